@@ -1,0 +1,49 @@
+// An outline is a cross-section as it was measured: points in the order that the gauge traced
+// them, joined by straight lines. It may run either way, and double back under a rail's head.
+import csv
+import ./lengths { Coordinate }
+
+// y runs sideways, away from the flange, and z runs up.
+pub data Point { y: Coordinate, z: Coordinate }
+
+pub type Part = wheel | rail
+
+// A mistake in one of the survey's CSV files.
+pub data BadLine { line: Int, problem: Text }
+
+// Reads CSV with the columns y_mm and z_mm, leaving out the points that the gauge dropped.
+pub fn parse(text: Str) -> List<Point> {
+  var points = List<Point>()
+  each_row(text, "y_mm", "z_mm", (line, y, z) => {
+    if not is_dropout(y) and not is_dropout(z) {
+      points.push(Point { y: coordinate(line, y), z: coordinate(line, z) })
+    }
+  })
+
+  points
+}
+
+// Passes each row's line number, and its trimmed cells in the two named columns, to `handle`.
+pub fn each_row(text: Str, first: Str, second: Str, handle: fn(Int, Str, Str) fails BadLine) {
+  {
+    var reader = csv.named_reader(text, ',')
+    (some(first_at), some(second_at)) = (column(reader, first), column(reader, second))
+      else fail BadLine { line: 1, problem: "expected the columns {first} and {second}" }
+    while reader.next() {
+      handle(reader.line, reader.row[first_at].trim(), reader.row[second_at].trim())
+    }
+  } catch csv.ParseError(e) {
+    fail BadLine { line: e.line, problem: "{e.kind.message()}" }
+  }
+}
+
+fn column(reader: csv.Reader, name: Str) -> Int? {
+  reader.names.find_where(heading => heading.trim() == name)
+}
+
+fn is_dropout(cell: Str) -> Bool { cell.is_empty() or cell.equals_no_case_ascii("nan") }
+
+fn coordinate(line: Int, cell: Str) -> Coordinate {
+  lengths.parse_coordinate(cell)
+    else fail BadLine { line, problem: "\"{cell}\" isn't a length from -1000 to 1000 mm" }
+}
