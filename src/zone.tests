@@ -1,0 +1,55 @@
+const wheel_zone = Zone(:wheel, 5000, 2000)
+const rail_zone = Zone(:rail, 5000, 2000)
+
+// A point at each whole millimeter from `from` to `to`.
+fn trace_of(from: Int, to: Int, height: fn(Int) -> Int) -> List<Point> {
+  List.filled_by(to - from + 1, i => Point { y: (from + i) * 1000, z: height(from + i) })
+}
+
+fn flat(from: Int, to: Int) -> List<Point> { trace_of(from, to, _ => 0) }
+
+// A head that's flat out to 25 mm, and then falls a millimeter in each.
+fn head(from: Int, to: Int) -> List<Point> { trace_of(from, to, y => min(0, 25 - y.abs()) * 1000) }
+
+test "a wheel has to reach as far as it can be shifted over the rail" {
+  expect wheel_zone.missing_stretch(flat(-45, 45)) is none
+  expect wheel_zone.missing_stretch(flat(-45, 45).reversed()) is none
+  expect wheel_zone.missing_stretch(flat(-44, 45)) == Stretch { from: -45_000, to: -44_000 }
+  expect wheel_zone.missing_stretch(flat(-45, 44)) == Stretch { from: 44_000, to: 45_000 }
+  expect wheel_zone.missing_stretch(head(-40, 40)) is not none
+}
+
+test "a rail may end inside the zone once it has gone around both corners" {
+  expect rail_zone.missing_stretch(head(-35, 35)) is none
+  expect rail_zone.missing_stretch(flat(-40, 40)) is none
+  expect rail_zone.missing_stretch(head(-34, 35)) == Stretch { from: -40_000, to: -34_000 }
+  expect rail_zone.missing_stretch(head(-35, 34)) == Stretch { from: 34_000, to: 40_000 }
+}
+
+test "a hole counts only if it's in the zone and longer than the spacing" {
+  expect wheel_zone.missing_stretch(flat(-45, 3) + flat(5, 45)) is none
+  expect wheel_zone.missing_stretch(flat(-45, 3) + flat(6, 45)) == Stretch { from: 3000, to: 6000 }
+  expect wheel_zone.missing_stretch(flat(-70, -60) + flat(-45, 45)) is none
+  expect wheel_zone.missing_stretch(flat(-70, -60) + flat(-44, 45)) is not none
+  expect wheel_zone.missing_stretch(flat(-70, -60) + flat(60, 70)) is not none
+}
+
+test "a hole in a steep face counts by its whole length" {
+  cliff = trace_of(-45, 45, y => if y < -38 { -5000 } else { 0 })
+  expect wheel_zone.missing_stretch(cliff) == Stretch { from: -39_000, to: -38_000 }
+}
+
+test "empty, single, shuffled, off-center and upside-down outlines are incomplete" {
+  expect rail_zone.missing_stretch([]) == Stretch { from: -40_000, to: 40_000 }
+  expect rail_zone.missing_stretch(flat(0, 0)) is not none
+  expect rail_zone.missing_stretch(head(0, 35) + head(-35, -1)) is not none
+  expect rail_zone.missing_stretch(head(-35, 35).map(p => Point { ..p, y: p.y + 36_000 }))
+    is not none
+  expect rail_zone.missing_stretch(head(-35, 35).map(p => Point { ..p, z: -p.z })) is not none
+}
+
+test "cutting 3 mm or more out of a wheel's zone is always noticed" (at: u8, more: u8) {
+  from = Int(at) % 88 - 45
+  points = flat(-50, 50).filter(p => not (from * 1000 < p.y < (from + 3 + more) * 1000))
+  expect wheel_zone.missing_stretch(points) is not none
+}
