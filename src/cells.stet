@@ -19,6 +19,13 @@ pub fn Cells.reset(edit self, from: Int, to: Int) {
   @words.grow_by((to - from).ceil_div(word_bits), 0)
 }
 
+// Makes this a copy of `other`, reusing the memory.
+pub fn Cells.set_to(edit self, other: Cells) {
+  @first = other.first
+  @words.clear()
+  @words.extend(other.words)
+}
+
 pub fn Cells.has(self, cell: Int) -> Bool {
   at = cell - @first
   0 <= at < @words.size * word_bits and ((@words[at / word_bits] >> (at % word_bits)) & 1) == 1

@@ -1,0 +1,75 @@
+// Slides one wheel across one rail, measures how they fit, and judges the result.
+import ./cells { Cells }
+import ./contact { Contact, Tolerance }
+import ./profile { Profile, cell_width }
+
+// The wheel is tried at shift 0, and at `steps` shifts each way that are `stride` cells apart.
+pub data Sweep { steps: Size, stride: Int where it > 0, tolerance: Tolerance }
+
+// These are all in micrometers.
+pub data Fit {
+  rail_band: Int,   // how much of the rail's width is touched at any shift
+  wheel_band: Int,  // the same for the wheel
+  jump: Int,        // the farthest that the contact leaps from one shift to the next
+  split: Int,       // the widest clear stretch between two places that touch at once
+}
+
+// A pairing is bad if a band is below `band`, or if its jump or split reaches the limit here.
+pub data Limits { band: Int, jump: Int, split: Int }
+
+pub data Faults { narrow_band: Bool, jump: Bool, double_contact: Bool }
+
+pub fn Faults.is_bad(self) -> Bool { @narrow_band or @jump or @double_contact }
+
+pub fn Fit.faults(self, limits: Limits) -> Faults {
+  Faults {
+    narrow_band: min(@rail_band, @wheel_band) < limits.band,
+    jump: @jump >= limits.jump,
+    double_contact: @split >= limits.split,
+  }
+}
+
+// Settles the wheel at each shift in turn, and passes on the shift, the contact and its patch.
+pub fn Sweep.each_contact(self, wheel: Profile, rail: Profile, visit: fn(Int, Contact, Cells)) {
+  var touching = Cells(0, 0)
+  for step in -@steps..=@steps {
+    shift = step * @stride
+    settled = contact.settle(wheel, rail, shift, @tolerance, edit touching)
+    visit(shift, settled, touching)
+  }
+}
+
+pub fn Sweep.measure(self, wheel: Profile, rail: Profile) -> Fit {
+  var on_rail = Cells(rail.first, rail.end()), on_wheel = Cells(wheel.first, wheel.end())
+  var jump = 0, split = 0
+  var last_cell: Int? = none, last_touching = Cells(0, 0)
+  @each_contact(wheel, rail, (shift, settled, touching) => {
+    on_rail.add_all(touching, 0)
+    on_wheel.add_all(touching, -shift)
+    split = max(split, touching.widest_break())
+    if last_cell is some(last) {
+      (from, to) = (min(last, settled.cell), max(last, settled.cell))
+      if to - from > jump and is_leap(from, to, last_touching, touching) { jump = to - from }
+    }
+
+    last_cell = settled.cell
+    last_touching.set_to(touching)
+  })
+
+  Fit {
+    rail_band: on_rail.count() * cell_width,
+    wheel_band: on_wheel.count() * cell_width,
+    jump: jump * cell_width,
+    split: split * cell_width,
+  }
+}
+
+// In a wide patch, a micrometer of roughness can move the smallest gap a long way. That's no jump,
+// so a move counts only if it passes over rail that's touched neither before nor after it.
+fn is_leap(from: Int, to: Int, before: Cells, after: Cells) -> Bool {
+  for cell in from..to {
+    if not before.has(cell) and not after.has(cell) { return true }
+  }
+
+  false
+}
