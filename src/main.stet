@@ -2,10 +2,18 @@
 import cli
 import error
 import io
+import system
+import ./files
+import ./inspection
+import ./profile { Profile }
 import ./sample
+import ./settings { Settings }
+import ./zone { Zone }
 
 // Finds the wheels and rails that fit each other badly, and ranks which to repair.
 type Command =
+  | inspect(wheel: cli.File, rail: cli.File, Settings)  // show one pairing, shift by shift
+
   | sample(SampleOptions)  // write a made-up survey to try the other commands on
 
 data SampleOptions {
@@ -17,6 +25,21 @@ data SampleOptions {
 
 Command is cli.Cli
 SampleOptions is cli.Cli { out as "--out FOLDER" }
+
+fn inspect(wheel_file: cli.File, rail_file: cli.File, settings: Settings) {
+  wheel = complete_profile(wheel_file, settings.zone(:wheel))
+  rail = complete_profile(rail_file, settings.zone(:rail))
+  io.with_stdout(add => add(inspection.text(wheel, rail, settings)))
+}
+
+fn complete_profile(file: cli.File, zone: Zone) -> Profile {
+  match files.read_profile(file.path(), zone) {
+    :complete(profile) => profile
+    :incomplete(stretch) => {
+      fail error.other("{file} is set aside: {system.unquoted_line(stretch.description())}")
+    }
+  }
+}
 
 fn write_sample(options: SampleOptions) {
   folder = options.out.path()
@@ -31,6 +54,7 @@ fn write_sample(options: SampleOptions) {
 
 fn run(command: Command) {
   match command {
+    :inspect(wheel, rail, settings) => inspect(wheel, rail, settings)
     :sample(options) => write_sample(options)
   }
 }

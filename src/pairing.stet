@@ -21,6 +21,14 @@ pub data Faults { narrow_band: Bool, jump: Bool, double_contact: Bool }
 
 pub fn Faults.is_bad(self) -> Bool { @narrow_band or @jump or @double_contact }
 
+pub fn Faults.names(self) -> List<Text> {
+  var names = List<Text>()
+  if @narrow_band { names.push("narrow band") }
+  if @jump { names.push("jump") }
+  if @double_contact { names.push("double contact") }
+  names
+}
+
 pub fn Fit.faults(self, limits: Limits) -> Faults {
   Faults {
     narrow_band: min(@rail_band, @wheel_band) < limits.band,

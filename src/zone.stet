@@ -1,5 +1,5 @@
 // The contact zone, and the rule for setting aside an outline that doesn't cover it.
-import ./lengths { Coordinate }
+import ./lengths { Coordinate, in_millimeters }
 import ./outline { Part, Point }
 
 // A rail's zone reaches this far each way from its center, which takes in the widest heads.
@@ -16,6 +16,10 @@ pub data Zone { part: Part, reach: Int where it > 0, max_spacing: Distance }
 
 // The sideways extent of a stretch that wasn't measured.
 pub data Stretch { from: Int, to: Int }
+
+pub fn Stretch.description(self) -> Text {
+  "not measured from {in_millimeters(@from)} to {in_millimeters(@to)} mm"
+}
 
 // A wheel's zone is all of it that can be shifted over the rail's.
 pub fn Zone.new(part: Part, max_shift: Distance, max_spacing: Distance) -> Zone {

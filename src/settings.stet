@@ -1,0 +1,49 @@
+// The options that say how profiles are tried and judged.
+import cli
+import ./lengths { Millimeters }
+import ./outline { Part }
+import ./pairing { Limits, Sweep }
+import ./profile { cell_width }
+import ./zone { Zone }
+
+type Length = Millimeters where 0 <= it <= 1000, "must be from 0 to 1000 mm"
+type Threshold = Length where it > 0, "must be above 0"
+type Shift = Length where it.units % cell_width == 0, "must be a multiple of 0.1 mm"
+
+pub data Settings {
+  max_shift: Shift = 5,        // slide each wheel this far each way
+  shift_step: Shift = 0.5,     // in steps of this size
+  touch: Length = 0.05,        // count a settled gap up to this as touching
+  band: Length = 8,            // a wear band below this width is narrow
+  jump: Threshold = 10,        // a contact that leaps this far in one step has jumped
+  split: Threshold = 10,       // two places that touch this far apart are a double contact
+  max_spacing: Threshold = 2,  // points farther apart than this have a missing stretch between them
+}
+  where shift_step > 0 and max_shift.units % shift_step.units == 0,
+    "--shift-step must be above 0, and go evenly into --max-shift"
+
+pub Settings is cli.Cli {
+  max_shift as "--max-shift MM",
+  shift_step as "--shift-step MM",
+  touch as "--touch MM",
+  band as "--band MM",
+  jump as "--jump MM",
+  split as "--split MM",
+  max_spacing as "--max-spacing MM"
+}
+
+pub fn Settings.zone(self, part: Part) -> Zone { Zone(part, @max_shift.units, @max_spacing.units) }
+
+pub fn Settings.sweep(self) -> Sweep {
+  Sweep {
+    steps: @max_shift.units / @shift_step.units,
+    stride: @shift_step.units / cell_width,
+    tolerance: @touch.units,
+  }
+}
+
+pub fn Settings.limits(self) -> Limits {
+  Limits { band: @band.units, jump: @jump.units, split: @split.units }
+}
+
+expect Settings {}.sweep() == Sweep { steps: 10, stride: 5, tolerance: 50 }
