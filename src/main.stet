@@ -3,15 +3,18 @@ import cli
 import error
 import io
 import system
+import ./export
 import ./files
 import ./inspection
 import ./profile { Profile }
 import ./sample
 import ./settings { Settings }
+import ./survey { Survey }
 import ./zone { Zone }
 
 // Finds the wheels and rails that fit each other badly, and ranks which to repair.
 type Command =
+  | pairs(folder: cli.File, Settings)                   // print every pairing's measures as CSV
   | inspect(wheel: cli.File, rail: cli.File, Settings)  // show one pairing, shift by shift
 
   | sample(SampleOptions)  // write a made-up survey to try the other commands on
@@ -25,6 +28,25 @@ data SampleOptions {
 
 Command is cli.Cli
 SampleOptions is cli.Cli { out as "--out FOLDER" }
+
+fn export_pairs(folder: cli.File, settings: Settings) {
+  measured = files.read_survey(folder.path(), settings)
+  log_set_aside(measured)
+  require_pairings(measured)
+  io.with_stdout(add => export.write(measured, settings, add))
+}
+
+fn log_set_aside(measured: Survey) {
+  for each in measured.set_aside() {
+    Log.line("set aside {system.unquoted_line("{each.file}: {each.reason.description()}")}")
+  }
+}
+
+// With nothing to pair, "no bad pairings" would be false comfort.
+fn require_pairings(measured: Survey) {
+  if measured.wheels.members.is_empty() { fail error.other("there's no complete wheel to try") }
+  if measured.rails.members.is_empty() { fail error.other("there's no complete rail to try") }
+}
 
 fn inspect(wheel_file: cli.File, rail_file: cli.File, settings: Settings) {
   wheel = complete_profile(wheel_file, settings.zone(:wheel))
@@ -54,6 +76,7 @@ fn write_sample(options: SampleOptions) {
 
 fn run(command: Command) {
   match command {
+    :pairs(folder, settings) => export_pairs(folder, settings)
     :inspect(wheel, rail, settings) => inspect(wheel, rail, settings)
     :sample(options) => write_sample(options)
   }

@@ -29,6 +29,7 @@ fn outline_file(reach: Int, height: fn(Int) -> Int?) -> Text {
 const flat_wheel = outline_file(45, _ => 1000)
 const hollow_wheel = outline_file(45, y => if y.abs() < 15 { 2000 } else { 1000 })
 const holed_wheel = outline_file(45, y => if 0 < y < 5 { none } else { 1000 })
+const ridged_rail = outline_file(40, y => -10 * y * y)
 const round_rail = outline_file(40, y => -y * y)
 
 fn failure(message: Str) -> CommandResult {
@@ -69,5 +70,57 @@ test "options out of range are refused" with scenarios {
   option = each("--shift-step 0", "--shift-step 0.25", "--shift-step 2", "--touch=-1", "--jump 0")
   with_files([], () => {
     expect run_command("inspect w.csv r.csv {option}").exit_code == 2
+  })
+}
+
+// A survey in the folder s. Each of `changes` replaces or adds a file.
+fn with_survey(changes: [(Str, Str)], scene: fn()) {
+  var files: List<(Str, Str)> = [
+    ("s/wheels.csv", "name,traffic\nflat,10\nholed,1000\nhollow,3\n"),
+    ("s/wheels/flat.csv", flat_wheel),
+    ("s/wheels/holed.csv", holed_wheel),
+    ("s/wheels/hollow.csv", hollow_wheel),
+    ("s/rails.csv", "name,traffic\nround,5\nridged,2\n"),
+    ("s/rails/round.csv", round_rail),
+    ("s/rails/ridged.csv", ridged_rail),
+  ]
+  files.retain(file => not changes.any(change => change.0 == file.0))
+  with_files(files + changes, scene)
+}
+
+test "pairs has every complete wheel on every complete rail, and names the rest" with scenarios {
+  with_survey([("s/rails/stray.csv", round_rail), ("s/target-rail.csv", "y_mm,z_mm\n")], () => {
+    expect run_command("pairs s") == CommandResult {
+      stdout: """
+        wheel,rail,traffic,rail_band_mm,wheel_band_mm,jump_mm,split_mm,faults
+        flat,round,50,14.3,24.3,0.0,0.0,
+        flat,ridged,20,4.5,14.5,0.0,0.0,narrow band
+        hollow,round,15,13.4,4.8,29.5,29.8,narrow band & jump & double contact
+        hollow,ridged,6,5.3,14.9,10.1,7.8,narrow band & jump
+
+        """,
+      stderr: """
+        set aside wheels/holed.csv: not measured from 0.0 to 5.0 mm
+        set aside rails/stray.csv: not in the list of traffic
+        set aside target-rail.csv: not measured from -40.0 to 40.0 mm
+
+        """,
+    }
+  })
+}
+
+test "a damaged survey stops the run" with scenarios {
+  (file, text, message) = each(
+    ("s/rails.csv", "name,traffic\nround,x", "\"s/rails.csv\", line 2: \"x\" isn't a whole"),
+    ("s/rails.csv", "name,traffic\ngone,1", "\"s/rails/gone.csv\": no such file"),
+    ("s/rails.csv", "name,traffic\n", "there's no complete rail"),
+    ("s/wheels.csv", "name,traffic\nholed,1", "there's no complete wheel"),
+    ("s/wheels/flat.csv", "y_mm,z_mm\n1,2,3", "\"s/wheels/flat.csv\", line 2: "),
+    ("s/target-wheel.csv", "", "\"s/target-wheel.csv\", line 1: expected the columns"),
+  )
+  with_survey([(file, text)], () => {
+    ran = run_command("pairs s")
+    expect ran.exit_code == 1 and ran.stdout == ""
+    expect ran.stderr.contains(message)
   })
 }

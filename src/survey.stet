@@ -1,0 +1,60 @@
+// A survey's measured wheels and rails, and the list files that give their traffic.
+import ./outline { BadLine }
+import ./profile { Profile }
+import ./zone { Stretch }
+
+// Any whole number that's in proportion to use, such as trips in a year.
+pub type Traffic = u32
+
+pub data Listing { name: Text, traffic: Traffic }
+pub data Member { name: Text, traffic: Traffic, profile: Profile }
+
+pub type Reason = incomplete(Stretch) | unlisted
+pub data SetAside { file: Text, reason: Reason }
+
+// All the wheels, or all the rails. `target` is the shape that a repair would give them.
+pub data Group { members: List<Member>, target: Profile?, set_aside: List<SetAside> }
+
+pub data Survey { wheels: Group, rails: Group }
+
+pub fn Survey.set_aside(self) -> List<SetAside> { @wheels.set_aside + @rails.set_aside }
+
+pub fn Reason.description(self) -> Text {
+  match self {
+    :incomplete(stretch) => stretch.description()
+    :unlisted => "not in the list of traffic"
+  }
+}
+
+// Reads CSV with the columns name and traffic.
+pub fn parse_list(text: Str) -> List<Listing> {
+  var listings = List<Listing>(), names = Set<Text>()
+  outline.each_row(text, "name", "traffic", (line, name, figure) => {
+    if name.is_empty() or name.contains("/") {
+      fail BadLine { line, problem: "a name can't be empty or contain a slash" }
+    }
+
+    if names.has(name) { fail BadLine { line, problem: "{name} is listed twice" } }
+    traffic = parse_traffic(figure) else fail BadLine {
+      line,
+      problem: "\"{figure}\" isn't a whole number from 0 to {Traffic.max_value()}",
+    }
+
+    names.add(name)
+    listings.push(Listing { name, traffic })
+  })
+
+  listings
+}
+
+fn parse_traffic(text: Str) -> Traffic? { Traffic.of(try text.to_int()) }
+
+test "a list gives each name its traffic" {
+  expect parse_list("traffic,name\n0, a b\n4294967295,c\n")
+    == [Listing { name: "a b", traffic: 0 }, Listing { name: "c", traffic: 4_294_967_295 }]
+}
+
+test "a bad name or figure is refused" {
+  row = each("a,2", ",2", "../b,2", "b,-1", "b,1.5", "b,4294967296", "b,")
+  expect parse_list("name,traffic\na,1\n{row}\n") fails BadLine { line: 3, .. }
+}
