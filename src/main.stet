@@ -7,6 +7,7 @@ import ./export
 import ./files
 import ./inspection
 import ./profile { Profile }
+import ./report
 import ./sample
 import ./settings { Settings }
 import ./survey { Survey }
@@ -14,7 +15,8 @@ import ./zone { Zone }
 
 // Finds the wheels and rails that fit each other badly, and ranks which to repair.
 type Command =
-  | pairs(folder: cli.File, Settings)                   // print every pairing's measures as CSV
+  | survey(folder: cli.File, Settings)  // report the bad pairings, and rank the repairs
+  | pairs(folder: cli.File, Settings)  // print every pairing's measures as CSV
   | inspect(wheel: cli.File, rail: cli.File, Settings)  // show one pairing, shift by shift
 
   | sample(SampleOptions)  // write a made-up survey to try the other commands on
@@ -29,10 +31,16 @@ data SampleOptions {
 Command is cli.Cli
 SampleOptions is cli.Cli { out as "--out FOLDER" }
 
+fn report_survey(folder: cli.File, settings: Settings) {
+  measured = files.read_survey(folder.path(), settings)
+  require_pairings(measured)
+  io.with_stdout(add => add(report.text(measured, settings)))
+}
+
 fn export_pairs(folder: cli.File, settings: Settings) {
   measured = files.read_survey(folder.path(), settings)
-  log_set_aside(measured)
   require_pairings(measured)
+  log_set_aside(measured)
   io.with_stdout(add => export.write(measured, settings, add))
 }
 
@@ -44,8 +52,12 @@ fn log_set_aside(measured: Survey) {
 
 // With nothing to pair, "no bad pairings" would be false comfort.
 fn require_pairings(measured: Survey) {
-  if measured.wheels.members.is_empty() { fail error.other("there's no complete wheel to try") }
-  if measured.rails.members.is_empty() { fail error.other("there's no complete rail to try") }
+  has_wheels = not measured.wheels.members.is_empty()
+  if has_wheels and not measured.rails.members.is_empty() { return }
+  log_set_aside(measured)
+  fail error.other(
+    if has_wheels { "there's no complete rail" } else { "there's no complete wheel" }
+  )
 }
 
 fn inspect(wheel_file: cli.File, rail_file: cli.File, settings: Settings) {
@@ -76,6 +88,7 @@ fn write_sample(options: SampleOptions) {
 
 fn run(command: Command) {
   match command {
+    :survey(folder, settings) => report_survey(folder, settings)
     :pairs(folder, settings) => export_pairs(folder, settings)
     :inspect(wheel, rail, settings) => inspect(wheel, rail, settings)
     :sample(options) => write_sample(options)

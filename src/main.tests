@@ -124,3 +124,60 @@ test "a damaged survey stops the run" with scenarios {
     expect ran.stderr.contains(message)
   })
 }
+
+test "survey reports the faults, and ranks repairs to the best measured shapes" with scenarios {
+  with_survey([], () => {
+    expect run_command("survey s").stdout == """
+      Tried 2 wheels on 2 rails, at 21 shifts each.
+      Bad pairings: 3 of 4, with traffic 41 (45.1%).
+
+      Set aside
+        wheels/holed.csv  not measured from 0.0 to 5.0 mm
+
+      Narrow wear bands: 3 pairings, with traffic 41 (45.1%).
+        wheel   rail    traffic  size
+        flat    ridged       20  4.5 mm on the rail
+        hollow  round        15  4.8 mm on the wheel
+        hollow  ridged        6  5.3 mm on the rail
+
+      Contact jumps: 2 pairings, with traffic 21 (23.1%).
+        wheel   rail    traffic  size
+        hollow  round        15  29.5 mm
+        hollow  ridged        6  10.1 mm
+
+      Double contacts: 1 pairing, with traffic 15 (16.5%).
+        wheel   rail   traffic  size
+        hollow  round       15  29.8 mm apart
+
+      Repairs, best first
+        Wheels would be reshaped to the shape of flat, the best one measured.
+        Rails would be ground to the shape of round, the best one measured.
+        rank  repair                saves  bad traffic left
+           1  grind rail ridged        20                21
+           2  reshape wheel hollow     21                 0
+
+      """
+  })
+}
+
+test "targets that fit badly lead to no repairs" with scenarios {
+  with_survey([("s/target-wheel.csv", hollow_wheel), ("s/target-rail.csv", ridged_rail)], () => {
+    report = run_command("survey s").stdout
+    expect report.contains("Bad pairings: 3 of 4,")
+    expect report.ends_with("""
+      Repairs: none would reduce the bad traffic
+        Wheels would be reshaped to target-wheel.csv.
+        Rails would be ground to target-rail.csv.
+
+      """)
+  })
+}
+
+test "a survey with nothing wrong, or with no traffic, needs no repairs" with scenarios {
+  with_survey([("s/rails.csv", "name,traffic\nround,0\nridged,0")], () => {
+    expect run_command("survey s").stdout.ends_with("Repairs: none needed\n")
+    report = run_command("survey s --band 0 --jump 99 --split 99").stdout
+    expect report.contains("Bad pairings: 0 of 4, with traffic 0.\n")
+    expect report.contains("Double contacts: none\n")
+  })
+}

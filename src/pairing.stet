@@ -17,16 +17,26 @@ pub data Fit {
 // A pairing is bad if a band is below `band`, or if its jump or split reaches the limit here.
 pub data Limits { band: Int, jump: Int, split: Int }
 
+pub table Fault  | label: Str       | heading: Str {
+  narrow_band    | "narrow band"    | "Narrow wear bands"
+  jump           | "jump"           | "Contact jumps"
+  double_contact | "double contact" | "Double contacts"
+}
+
 pub data Faults { narrow_band: Bool, jump: Bool, double_contact: Bool }
 
 pub fn Faults.is_bad(self) -> Bool { @narrow_band or @jump or @double_contact }
 
-pub fn Faults.names(self) -> List<Text> {
-  var names = List<Text>()
-  if @narrow_band { names.push("narrow band") }
-  if @jump { names.push("jump") }
-  if @double_contact { names.push("double contact") }
-  names
+pub fn Faults.has(self, fault: Fault) -> Bool {
+  match fault {
+    :narrow_band => @narrow_band
+    :jump => @jump
+    :double_contact => @double_contact
+  }
+}
+
+pub fn Faults.names(self) -> List<Str> {
+  Fault.all.filter(fault => @has(fault)).map(fault => fault.label)
 }
 
 pub fn Fit.faults(self, limits: Limits) -> Faults {
