@@ -26,6 +26,15 @@ pub fn Cells.set_to(edit self, other: Cells) {
   @words.extend(other.words)
 }
 
+// Gives up the room in the empty words at each end, so that later loops don't visit them.
+pub fn Cells.trim(edit self) {
+  start = @words.find_where(word => word != 0) else return
+  last = @words.find_last_where(word => word != 0) else panic("a word isn't empty")
+  for i in start..=last { @words[i - start] = @words[i] }
+  @words.truncate(last + 1 - start)
+  @first += start * word_bits
+}
+
 pub fn Cells.has(self, cell: Int) -> Bool {
   at = cell - @first
   0 <= at < @words.size * word_bits and ((@words[at / word_bits] >> (at % word_bits)) & 1) == 1

@@ -26,3 +26,11 @@ test "adding a moved set agrees with a list" (words: List<u32>, a: u8, b: u8) {
   whole.add_all(part, b)
   expect Set.of(members(whole)) == Set.of(members(part).flat_map(n => [n + a, n + b]))
 }
+
+test "trimming keeps every cell" (words: List<u32>, padding: u8) {
+  zeros = List.filled(padding % 3, u32(0))
+  cells = Cells { first: 5, words: zeros + words + zeros }
+  var trimmed = copy cells
+  trimmed.trim()
+  expect members(trimmed) == members(cells)
+}

@@ -36,6 +36,7 @@ pub fn settle(
 
   touching.reset(from, to)
   mark_within(above, below, i32(gap + tolerance), edit touching.words)
+  touching.trim()
 
   start = (touching.lowest() else panic("the cell with the smallest gap touches")) - from
   at = find_gap(above, below, gap, start) else panic("a touching cell has the smallest gap")
