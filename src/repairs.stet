@@ -2,6 +2,8 @@
 //
 // A pairing weighs its wheel's traffic times its rail's, and the *bad traffic* is the weight of all
 // the bad pairings. A repair gives a wheel or a rail the shape of its side's target.
+part repairs_proof
+
 import ./outline { Part }
 
 // The traffic of each wheel or of each rail, and the position of the one that's the target.
@@ -22,17 +24,39 @@ data Each<T> { wheels: List<T>, rails: List<T> }
 // Takes the repair that saves the most, again and again, until none saves anything. A repair also
 // has to help by itself, so that it does good even if those above it are put off.
 pub fn rank(verdicts: Verdicts) -> List<Step> {
+  // Each repair lowers the bad traffic by just its saving, after those above it.
+  claim every i in 0..result.size {
+    result[i].saving > 0
+      and bad_traffic(verdicts, result[..i + 1])
+        == bad_traffic(verdicts, result[..i]) - result[i].saving
+  }
+
+  // It would also lower the bad traffic if it were the only one done.
+  claim every step in result { bad_traffic(verdicts, [step]) < bad_traffic(verdicts, []) }
+
   nothing_done = verdicts.for_each(_ => false)
   alone = verdicts.for_each(repair => verdicts.saving(nothing_done, repair))
   var done = copy nothing_done, savings = copy alone, steps = List<Step>()
   while best_repair(savings, alone) is some(repair) {
+    invariant records(verdicts, done, steps)
+    invariant every i in 0..steps.size {
+      steps[i].saving > 0
+        and bad_traffic(verdicts, steps[..i + 1])
+          == bad_traffic(verdicts, steps[..i]) - steps[i].saving
+    }
+
+    invariant every step in steps { bad_traffic(verdicts, [step]) < bad_traffic(verdicts, []) }
+
     // The running savings only choose the repair. What's recommended is worked out afresh.
     saving = verdicts.saving(done, repair)
     if saving <= 0 or verdicts.saving(nothing_done, repair) <= 0 {
       panic("the running savings are wrong")
     }
 
-    steps.push(Step { repair, saving })
+    step = Step { repair, saving }
+    proof saving_is_exact(verdicts, done, steps, step)
+    proof saving_is_exact(verdicts, nothing_done, [], step)
+    steps.push(step)
     verdicts.update_savings(edit savings, done, repair)
     done.set(repair, true)
   }
@@ -56,9 +80,20 @@ fn best_repair(savings: Each<i128>, alone: Each<i128>) -> Repair? {
 
 // Returns the bad traffic that a repair would remove now, which is negative if it would do harm.
 fn Verdicts.saving(self, done: Each<Bool>, repair: Repair) -> i128 {
+  require repair.index < done.of(repair.part).size
+  require done.wheels.size == @wheels.traffic.size, done.rails.size == @rails.traffic.size
+  claim result
+    == if done.of(repair.part)[repair.index] {
+      0
+    } else {
+      saved(self, done, repair, done.of(opposite(repair.part)).size)
+    }
+
   var total: i128 = 0
   if done.of(repair.part)[repair.index] { return total }
   for other, is_done in done.of(opposite(repair.part)) {
+    invariant total == saved(self, done, repair, other)
+
     total += @saving_with(repair, other, is_done)
   }
 
