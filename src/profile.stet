@@ -19,8 +19,18 @@ pub fn Profile.end(self) -> Int { @first + @heights.size }
 
 pub fn cell_at(y: Int) -> Int { (y + cell_width / 2).floor_div(cell_width) }
 
+spec fn Profile.height_at(self, y: Int) -> Height? {
+  @heights.get((y + cell_width / 2).floor_div(cell_width) - @first)
+}
+
 pub fn resample(part: Part, points: [Point]) -> Profile {
   require points.size > 0
+
+  // No measured point sticks out of the profile, where the other part could pass through it.
+  claim every point in points {
+    result.height_at(point.y) is some(height)
+      and if part is :rail { height >= point.z } else { height <= point.z }
+  }
 
   match part {
     :rail => upper_envelope(points)
@@ -33,6 +43,9 @@ pub fn resample(part: Part, points: [Point]) -> Profile {
 
 fn upper_envelope(points: [Point]) -> Profile {
   require points.size > 0
+  claim every point in points {
+    result.height_at(point.y) is some(height) and height >= point.z
+  }
 
   var low = points[0].y, high = points[0].y
   for point in points { (low, high) = (min(low, point.y), max(high, point.y)) }
@@ -54,12 +67,20 @@ fn upper_envelope(points: [Point]) -> Profile {
 
 // Raises the cells on both sides of each edge that the line crosses, rounding up.
 fn Profile.raise_edges(edit self, left: Point, right: Point) {
+  claim is_no_lower(self, old self)
+
   for cell in cell_at(left.y)..cell_at(right.y) {
     edge = cell * cell_width + cell_width / 2
     z = left.z + ((right.z - left.z) * (edge - left.y)).ceil_div(right.y - left.y)
     @raise(cell, z)
     @raise(cell + 1, z)
   }
+}
+
+spec fn is_no_lower(after: Profile, before: Profile) -> Bool {
+  after.first == before.first
+    and after.heights.size == before.heights.size
+    and every i in 0..after.heights.size { after.heights[i] >= before.heights[i] }
 }
 
 fn Profile.raise(edit self, cell: Int, z: Int) {
