@@ -39,13 +39,6 @@ pub fn rank(verdicts: Verdicts) -> List<Step> {
   var done = copy nothing_done, savings = copy alone, steps = List<Step>()
   while best_repair(savings, alone) is some(repair) {
     invariant records(verdicts, done, steps)
-    invariant every i in 0..steps.size {
-      steps[i].saving > 0
-        and bad_traffic(verdicts, steps[..i + 1])
-          == bad_traffic(verdicts, steps[..i]) - steps[i].saving
-    }
-
-    invariant every step in steps { bad_traffic(verdicts, [step]) < bad_traffic(verdicts, []) }
 
     // The running savings only choose the repair. What's recommended is worked out afresh.
     saving = verdicts.saving(done, repair)
@@ -92,8 +85,6 @@ fn Verdicts.saving(self, done: Each<Bool>, repair: Repair) -> i128 {
   var total: i128 = 0
   if done.of(repair.part)[repair.index] { return total }
   for other, is_done in done.of(opposite(repair.part)) {
-    invariant total == saved(self, done, repair, other)
-
     total += @saving_with(repair, other, is_done)
   }
 

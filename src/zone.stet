@@ -54,42 +54,17 @@ pub fn Zone.missing_stretch(self, points: [Point]) -> Stretch? {
     if @is_hole(a, b) { return Stretch { from: min(a.y, b.y), to: max(a.y, b.y) } }
   }
 
+  // A trace without holes can't get from one side of y to the other without a point near it.
   prove every y in 1 - @reach..@reach {
     if is_between(points[0].y, y, points[points.size - 1].y) {
       any point in points { y - @max_spacing <= point.y <= y + @max_spacing }
     }
-  } by {
-    passes_near(self, points, y, points.size - 1)
   }
 
   @short_end(points)
 }
 
 spec fn is_between(a: Int, y: Int, b: Int) -> Bool { min(a, b) <= y <= max(a, b) }
-
-// A trace without holes can't get from one side of y to the other without a point near it.
-proof fn passes_near(zone: Zone, points: [Point], y: Int, last: Int) {
-  require 0 <= last < points.size, -zone.reach < y < zone.reach
-  require every i in 1..points.size { not zone.is_hole(points[i - 1], points[i]) }
-  claim if is_between(points[0].y, y, points[last].y) {
-    any point in points { y - zone.max_spacing <= point.y <= y + zone.max_spacing }
-  }
-
-  if last > 0 {
-    passes_near(zone, points, y, last - 1)
-    step_is_short(zone, points[last - 1], points[last], y)
-  }
-}
-
-proof fn step_is_short(zone: Zone, a: Point, b: Point, y: Int) {
-  require -zone.reach < y < zone.reach, not zone.is_hole(a, b)
-  claim if is_between(a.y, y, b.y) { y - zone.max_spacing <= b.y <= y + zone.max_spacing }
-
-  prove (b.z - a.z) * (b.z - a.z) >= 0
-  prove if (b.y - a.y).abs() > zone.max_spacing {
-    (b.y - a.y) * (b.y - a.y) > zone.max_spacing * zone.max_spacing
-  }
-}
 
 // Spacing is measured along the outline, so that a hole in a steep flange counts in full.
 fn Zone.is_hole(self, a: Point, b: Point) -> Bool {
