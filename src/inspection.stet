@@ -23,9 +23,10 @@ pub fn text(wheel: Profile, rail: Profile, settings: Settings) -> Text {
 
   fit = settings.sweep().measure(wheel, rail)
   faults = fit.faults(settings.limits())
+  (on_rail, on_wheel) = (in_millimeters(fit.rail_band), in_millimeters(fit.wheel_band))
   """
     {unicode.format_table(rows, [:right, :right, :right, :right])}
-    Wear band: {in_millimeters(fit.rail_band)} mm on the rail, {in_millimeters(fit.wheel_band)} mm on the wheel
+    Wear band: {on_rail} mm on the rail, {on_wheel} mm on the wheel
     Longest jump: {in_millimeters(fit.jump)} mm
     Widest split: {in_millimeters(fit.split)} mm
     Verdict: {if faults.is_bad() { faults.names().join(", ") } else { "good" }}

@@ -11,13 +11,7 @@ import ./survey { Group, Survey }
 pub fn text(survey: Survey, settings: Settings) -> Text {
   found = Findings(survey, settings)
   (every_pairing, bad) = (found.tally(_ => true), found.tally(faults => faults.is_bad()))
-  var sections = List<Text>()
-  sections.push("""
-    Tried {survey.wheels.members.size.with_noun("wheel", "wheels")} on {survey.rails.members.size.with_noun("rail", "rails")}, at {(2 * settings.sweep().steps + 1).with_noun("shift", "shifts")} each.
-    Bad pairings: {bad.count.with_commas()} of {every_pairing.count.with_commas()}, with traffic {share(bad.traffic, every_pairing.traffic)}.
-
-    """)
-
+  var sections: List<Text> = [summary(survey, settings, bad, every_pairing)]
   if not survey.set_aside().is_empty() { sections.push(set_aside_section(survey)) }
   for fault in Fault.all {
     tally = found.tally(faults => faults.has(fault))
@@ -26,6 +20,18 @@ pub fn text(survey: Survey, settings: Settings) -> Text {
 
   sections.push(repair_section(survey, found.verdicts(), bad.traffic))
   sections.join("\n")
+}
+
+fn summary(survey: Survey, settings: Settings, bad: Tally, every_pairing: Tally) -> Text {
+  wheels = survey.wheels.members.size.with_noun("wheel", "wheels")
+  rails = survey.rails.members.size.with_noun("rail", "rails")
+  shifts = (2 * settings.sweep().steps + 1).with_noun("shift", "shifts")
+  count = "{bad.count.with_commas()} of {every_pairing.count.with_commas()}"
+  """
+    Tried {wheels} on {rails}, at {shifts} each.
+    Bad pairings: {count}, with traffic {share(bad.traffic, every_pairing.traffic)}.
+
+    """
 }
 
 fn set_aside_section(survey: Survey) -> Text {
@@ -94,7 +100,8 @@ fn repair_section(survey: Survey, verdicts: Verdicts, bad_traffic: i128) -> Text
 
 fn target_name(group: Group, side: Side, part: Str) -> Text {
   if group.target is not none { return "target-{part}.csv" }
-  "the shape of {printf.replace_control_chars(group.members[side.target].name)}, the best one measured"
+  name = printf.replace_control_chars(group.members[side.target].name)
+  "the shape of {name}, the best one measured"
 }
 
 fn indented(rows: [List<Text>], alignments: [unicode.Align]) -> Text {

@@ -1,5 +1,5 @@
 #!/usr/bin/env python3
-"""Checks the built program's vector code against exact fractions, starting from the CSV files."""
+"""Checks the built program's gaps against exact fractions, starting from the CSV files."""
 import csv
 import math
 import os
