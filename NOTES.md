@@ -19,3 +19,20 @@
    effect on any finding or repair.
 4. Every other wheel is tried on every other rail at every shift.
 5. Each recommended repair lowers the traffic-weighted count of bad pairings, by the amount shown.
+
+## Other rules that a user would notice
+- Coordinates are rounded to the nearest micrometer, and have to be within 1,000 mm of the origin.
+  Traffic is from 0 to 4,294,967,295.
+- A point with a blank or NaN cell is a dropout, and is left out. Any other damage, a name that's
+  listed twice, or a listed file that's missing stops the run, and the message names the file.
+- Spacing is measured along the outline, so a spike longer than `--max-spacing` counts as a missing
+  stretch. Outside the contact zone, a missing stretch is bridged by a straight line.
+- A .csv file in wheels/ or rails/ that its list doesn't name is reported as set aside.
+- A target has to be complete too. If it's set aside, the best measured profile stands in.
+- With no complete wheel, or no complete rail, `survey` and `pairs` fail instead of reporting that
+  nothing is wrong.
+- If several cells share the smallest gap, the contact is the one nearest the flange.
+- Among repairs that save the same, wheels come before rails, and then it's the order of the lists.
+- `survey` shows the five busiest pairings for each fault. `pairs` has all of them, and names what
+  was set aside on standard error.
+- `sample` won't write to a folder that exists.
