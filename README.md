@@ -40,7 +40,7 @@ where its file puts it, so it can be negative.
 
 Profiles are resampled into cells 0.1 mm wide. A cell keeps the rail's highest point or the wheel's
 lowest, so a gap may be a little under the true one: by about 5 micrometers on a 1 in 20 tread, and
-up to 0.3 mm on a flange. The geometry is rigid, with no roll, yaw or load.
+0.3 mm on a 70° flange. The geometry is rigid, with no roll, yaw or load.
 
 | Option | Default, mm | Meaning |
 |-|-|-|
