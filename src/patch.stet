@@ -1,0 +1,204 @@
+// A set of cells for each lane: where a wheel touches each of 64 rails.
+//
+// A byte holds a *group* of only five cells. A question about a group is then one lookup in a table
+// that fits a vector, and the usual shift, 0.5 mm, moves a set by a whole group.
+import ./lanes { Bytes, Words, any_lane, bytes_by, lane_count, words_by }
+
+pub const group_cells = 5
+
+// Groups are numbered in a byte.
+pub const max_groups = 256
+
+const full_group: u8 = 0b11111
+
+// Bit i of groups[g][k] is for cell g * group_cells + i in lane k. The groups outside from..to are
+// empty, whatever the list still holds there.
+pub data Patch { from: Size, to: Size, groups: List<Bytes> }
+
+// A cell for each lane, as its group and its place in that.
+pub data Places { group: Bytes, bit: Bytes }
+
+pub fn Patch.new(groups: Size) -> Patch {
+  Patch { from: 0, to: 0, groups: List.filled(groups, [0; lane_count]) }
+}
+
+pub inline fn Patch.group(self, g: Int) -> Bytes {
+  if @from <= g < @to { @groups[g] } else { [0; lane_count] }
+}
+
+pub simd fn Patch.clear(edit self) {
+  for edit group in @groups[@from..@to] { group = [0; lane_count] }
+  (@from, @to) = (0, 0)
+}
+
+// Adds each cell of `other`, moved up by `offset`. This patch must only have been made by `new`,
+// `clear` and `add`, so that its list holds nothing stale.
+pub simd fn Patch.add(edit self, other: Patch, offset: Size) {
+  added = other.groups[other.from..other.to]
+  (start, bits) = (other.from + offset / group_cells, offset % group_cells)
+  end = start + added.size + Int(bits > 0)
+  (@from, @to) = (if @from == @to { start } else { min(@from, start) }, max(@to, end))
+
+  edit own = @groups[start..end]
+  if bits == 0 {
+    for g, group in added {
+      for k in 0..lane_count { own[g][k] |= group[k] }
+    }
+  } else {
+    for g, group in added {
+      for k in 0..lane_count { own[g][k] |= (group[k] <<% bits) & full_group }
+      for k in 0..lane_count { own[g + 1][k] |= group[k] >> (group_cells - bits) }
+    }
+  }
+}
+
+pub simd fn Patch.count(self) -> Words {
+  var total = [u16(0); lane_count]
+  for run in @groups[@from..@to].chunks(byte_run) {
+    var count = [u8(0); lane_count]
+    for group in run {
+      for k in 0..lane_count { count[k] +%= u8(group[k].count_ones()) }
+    }
+
+    for k in 0..lane_count { total[k] +%= count[k] }
+  }
+
+  total
+}
+
+// The cells of this many groups can be counted, or numbered from 1, in a byte.
+const byte_run = 50
+
+// Something about each of the 32 groups that there can be.
+type Table = [u8; 32]
+
+fn table_of(entry: fn(u8) -> Int) -> Table {
+  var entries = [u8(0); 32]
+  for group in 1..32 { entries[group] = u8(entry(u8(group))) }
+  entries
+}
+
+inline fn look_up(entries: Table, group: u8) -> u8 { entries[Int(group & full_group)] }
+
+// For the gth group of a run, the place of its lowest cell, and the place after its highest. Both
+// are 0 for an empty group.
+const starts = List.filled_by(byte_run, g => table_of(x => g * group_cells + x.trailing_zeros()))
+const ends = List.filled_by(byte_run, g => table_of(x => g * group_cells + x.bit_width()))
+
+const widest_inner_break = group_cells - 2
+
+const inner_breaks = table_of(group => {
+  var widest = 0, run = 0
+  for bit in group.trailing_zeros()..group.bit_width() {
+    run = if ((group >> bit) & 1) == 0 { run + 1 } else { 0 }
+    widest = max(widest, run)
+  }
+
+  widest
+})
+
+// Raises each lane of `widest` to the most cells in a row that are missing between two of its own.
+pub simd fn Patch.widen_to_breaks(self, edit widest: Words) {
+  groups = @groups[@from..@to]
+  var found = [u8(0); lane_count]
+  if any_lane(k => widest[k] < widest_inner_break) {
+    for group in groups {
+      for k in 0..lane_count { found[k] = max(found[k], look_up(inner_breaks, group[k])) }
+    }
+  }
+
+  // Until a lane's first cell, its `end` is so high that no break is counted from it.
+  if groups.size <= byte_run {
+    var end = [u8.max_value(); lane_count]
+    for g, group in groups {
+      (start_of, end_of) = (starts[g], ends[g])
+      for k in 0..lane_count {
+        found[k] = max(found[k], look_up(start_of, group[k]).saturating_sub(end[k]))
+        end[k] = if group[k] != 0 { look_up(end_of, group[k]) } else { end[k] }
+      }
+    }
+  } else {
+    var end = [u16.max_value(); lane_count], longest = widest
+    for g, group in groups {
+      if not any_lane(k => group[k] != 0) { continue }
+      at = u16(g * group_cells)
+      for k in 0..lane_count {
+        start = at +% look_up(starts[0], group[k])
+        longest[k] = if group[k] != 0 {
+          max(longest[k], start.saturating_sub(end[k]))
+        } else {
+          longest[k]
+        }
+
+        end[k] = if group[k] != 0 { at +% look_up(ends[0], group[k]) } else { end[k] }
+      }
+    }
+
+    widest = longest
+  }
+
+  for k in 0..lane_count { widest[k] = max(widest[k], found[k]) }
+}
+
+// Returns each lane's lowest cell. Every lane has to have one.
+pub simd fn Patch.lowest(self) -> Places {
+  require @to <= max_groups
+
+  var number = [u8(0); lane_count], cells = [u8(0); lane_count]
+  for g in reverse @from..@to {
+    group = @groups[g]
+    for k in 0..lane_count {
+      number[k] = if group[k] != 0 { u8(g) } else { number[k] }
+      cells[k] = if group[k] != 0 { group[k] } else { cells[k] }
+    }
+  }
+
+  Places { group: number, bit: bytes_by(k => look_up(starts[0], cells[k])) }
+}
+
+// Returns how far each lane's contact moves from `last` to `now`, or 0 if every cell on the way is
+// in one of the two patches.
+pub simd fn leaps(before: Patch, last: Places, after: Patch, now: Places) -> Words {
+  from = words_by(k => u16(last.group[k]) * group_cells + last.bit[k])
+  to = words_by(k => u16(now.group[k]) * group_cells + now.bit[k])
+  low = bytes_by(k => min(last.group[k], now.group[k]))
+  high = bytes_by(k => max(last.group[k], now.group[k]))
+
+  // The way takes in the first group from one cell up, and the last group below another.
+  first_cells =
+    bytes_by(k => look_up(cells_from, if from[k] <= to[k] { last.bit[k] } else { now.bit[k] }))
+  last_cells =
+    bytes_by(k => ~look_up(cells_from, if from[k] <= to[k] { now.bit[k] } else { last.bit[k] }))
+
+  var missed = [u8(0); lane_count]
+  for g in Int(lanes.smallest(low))..=Int(lanes.largest(high)) {
+    (a, b, number) = (before.group(g), after.group(g), u8(g))
+    for k in 0..lane_count {
+      head = if number > low[k] {
+        full_group
+      } else if number == low[k] {
+        first_cells[k]
+      } else {
+        0
+      }
+
+      tail = if number < high[k] {
+        full_group
+      } else if number == high[k] {
+        last_cells[k]
+      } else {
+        0
+      }
+
+      missed[k] |= head & tail & ~(a[k] | b[k])
+    }
+  }
+
+  words_by(k => if missed[k] != 0 { max(from[k], to[k]) - min(from[k], to[k]) } else { 0 })
+}
+
+const cells_from: Table = {
+  var entries = [u8(0); 32]
+  for bit in 0..group_cells { entries[bit] = (full_group <<% bit) & full_group }
+  entries
+}

@@ -1,0 +1,77 @@
+import random
+
+// Each lane is a few runs of cells, or for some a scatter. The list has stale groups around them.
+fn random_patch(edit rng: random.Rng, from: Size, to: Size) -> Patch {
+  var groups = List.filled(to + 2, [full_group; lane_count])
+  for k in 0..lane_count {
+    var is_in = rng.chance(0.5)
+    odds = [2, 9, 200][k % 3]
+    for g in from..to {
+      groups[g][k] = 0
+      for bit in 0..group_cells {
+        if rng.below(odds) == 0 { is_in = not is_in }
+        if is_in { groups[g][k] |= u8(1) << bit }
+      }
+    }
+
+    groups[from + rng.below(to - from)][k] |= u8(1) << rng.below(group_cells)
+  }
+
+  Patch { from, to, groups }
+}
+
+fn members(patch: Patch, lane: Int) -> List<Int> {
+  var cells = List<Int>()
+  for cell in patch.from * 5..patch.to * 5 {
+    if ((patch.groups[cell / 5][lane] >> (cell % 5)) & 1) == 1 { cells.push(cell) }
+  }
+
+  cells
+}
+
+test "counts, breaks and lowest cells agree with a list" (seed: u32) {
+  var rng = random.new(seed)
+  from = rng.below(9)
+  patch = random_patch(edit rng, from, from + [1, 2, 7, 50, 51, 110][rng.below(6)])
+  at_least = u16(rng.below(5))
+  var widest = [at_least; lane_count]
+  patch.widen_to_breaks(edit widest)
+  (count, lowest) = (patch.count(), patch.lowest())
+  for k in 0..lane_count {
+    cells = members(patch, k)
+    var expected = Int(at_least)
+    for i in 1..cells.size { expected = max(expected, cells[i] - cells[i - 1] - 1) }
+    expect (Int(widest[k]), Int(count[k])) == (expected, cells.size)
+    expect Int(lowest.group[k]) * 5 + lowest.bit[k] == cells[0]
+  }
+}
+
+test "adding moved patches agrees with a list" (seed: u32) {
+  var rng = random.new(seed), whole = Patch(16)
+  part = random_patch(edit rng, 2, 7)
+  (a, b) = (rng.below(40), rng.below(40))
+  whole.add(part, rng.below(40))
+  whole.clear()
+  whole.add(part, a)
+  whole.add(part, b)
+  for k in 0..lane_count {
+    expect Set.of(members(whole, k)) == Set.of(members(part, k).flat_map(n => [n + a, n + b]))
+  }
+}
+
+fn places(cells: [Int]) -> Places {
+  Places { group: bytes_by(k => u8(cells[k] / 5)), bit: bytes_by(k => u8(cells[k] % 5)) }
+}
+
+test "a move is a leap if it passes a cell that's in neither patch" (seed: u32) {
+  var rng = random.new(seed)
+  (before, after) = (random_patch(edit rng, 1, 6), random_patch(edit rng, 3 + rng.below(5), 9))
+  last = List.filled_by(lane_count, k => rng.choice(members(before, k)) else panic("it has one"))
+  now = List.filled_by(lane_count, k => rng.choice(members(after, k)) else panic("it has one"))
+  found = leaps(before, places(last), after, places(now))
+  for k in 0..lane_count {
+    (low, high) = (min(last[k], now[k]), max(last[k], now[k]))
+    touched = Set.of(members(before, k) + members(after, k)).count(cell => low <= cell <= high)
+    expect found[k] == if touched < high - low + 1 { high - low } else { 0 }
+  }
+}
