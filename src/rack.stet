@@ -1,0 +1,148 @@
+// The rails, laid out so that a wheel can be lowered onto 64 of them at once.
+//
+// A rail is kept as its *depth* below a level of its own, in 16 bits. That changes all of its gaps
+// by the same amount, and so doesn't change where a wheel touches it.
+import parallel
+import ./lanes { Bytes, Words, bytes_by, lane_count, words_by }
+import ./likeness
+import ./patch { group_cells, max_groups }
+import ./profile { Profile }
+
+// Gaps are bounded a *block* of cells at a time, and only the blocks that may touch are visited.
+pub const block_groups = 2
+pub const block_cells = block_groups * group_cells
+
+// A depth stops here, in micrometers, and so does a wheel's height. A cell that's missing has it
+// too. An answer is only used if every gap that it rests on is smaller.
+pub const far: u16 = 31_000
+
+// What a rail's slope takes from its depths is at most this, which is added to keep them positive.
+pub const max_slope: u16 = 1000
+
+// A rack takes the rails that are within this many cells of the center, wherever they aren't far.
+const max_reach = max_groups * group_cells / 2
+
+// Rails of much the same shape, which touch a wheel in much the same places.
+pub data Bundle {
+  rails: List<Size>,    // which rail each lane has. Any lanes left over repeat the last
+  depths: List<Words>,  // for each cell, plus max_slope
+  least: List<u16>,     // for each block, the least depth in any lane, once the slope is taken off
+  most: List<u16>,      // and the greatest
+  excess: List<Bytes>,  // for each cell, how far that's above its block's least, up to 255
+}
+
+// Cells are numbered from `first`. `slopes` has how far the average rail is below its highest in
+// each cell's block. Moving that from the rails to the wheel leaves both nearly level where they
+// touch, which makes a block's bounds tight. `loose` has the rails that are in no bundle.
+pub data Rack { first: Int, slopes: List<u16>, bundles: List<Bundle>, loose: List<Size> }
+
+pub fn Rack.blocks(self) -> Size { @slopes.size / block_cells }
+
+pub fn Rack.new(rails: [Profile]) -> Rack {
+  heads = parallel.map(rails, rail => Head(rail))
+  var held = List<Size>(), loose = List<Size>(), first = max_reach, end = -max_reach
+  for i, head in heads {
+    if -max_reach <= head.first and head.end <= max_reach {
+      held.push(i)
+      (first, end) = (min(first, head.first), max(end, head.end))
+    } else {
+      loose.push(i)
+    }
+  }
+
+  if held.is_empty() { return Rack { first: 0, slopes: [], bundles: [], loose } }
+
+  size = (end - first).round_up(block_cells)
+  slopes =
+    average_slopes(held.size, size, i => depths_of(rails[held[i]], heads[held[i]].top, first, size))
+  groups = likeness.groups(held, heads.map(head => head.shape), lane_count)
+  bundles = parallel.map(groups, members => {
+    // Each rail is set as deep as the deepest, on average, so that their gaps are alike.
+    level = members.map(i => heads[i].level).max() else panic("a group has members")
+    columns =
+      members.map(i => depths_of(rails[i], heads[i].top + level - heads[i].level, first, size))
+    Bundle(members, columns, slopes)
+  })
+
+  Rack { first, slopes, bundles, loose }
+}
+
+// The cells of a rail that aren't far below its top. `level` is its crown's average depth, and
+// `shape` says how the crown differs from that.
+data Head { first: Int, end: Int, top: Int, level: Int, shape: likeness.Shape }
+
+// The crown is described by its average depth in strips of this many cells.
+const strip_cells = 16
+
+fn Head.new(rail: Profile) -> Head {
+  top = Int(rail.heights.max() else panic("a profile has cells"))
+  first = rail.heights.find_where(z => top - z < far) else panic("the top isn't far")
+  last = rail.heights.find_last_where(z => top - z < far) else panic("the top isn't far")
+
+  width = likeness.features * strip_cells
+  crown = depths_of(rail, top, -width / 2, width)
+  level = crown.sum(depth => Int(depth)) / width
+  var shape = [F32(0); likeness.features]
+  for i in 0..shape.size {
+    shape[i] = F32(crown.chunk(i, strip_cells).sum(depth => Int(depth)) - level * strip_cells)
+  }
+
+  Head { first: rail.first + first, end: rail.first + last + 1, top, level, shape }
+}
+
+// Returns how far the cells from `first` on are below `level`, which is at or above the top.
+simd fn depths_of(rail: Profile, level: Int, first: Int, size: Size) -> List<u16> {
+  var depths = List.filled(size, far)
+  (from, to) = (max(first, rail.first), min(first + size, rail.end()))
+  if from >= to { return depths }
+  (heights, top) = (rail.heights[from - rail.first..to - rail.first], i32(level))
+  edit shared = depths[from - first..to - first]
+  for i, height in heights { shared[i] = u16(min(top - height, i32(far))) }
+  depths
+}
+
+// Any slopes give the same answers, so a sample of the rails will do.
+const slope_samples = 100
+
+fn average_slopes(rails: Size, size: Size, depths: fn(Int) -> List<u16>) -> List<u16> {
+  samples = min(rails, slope_samples)
+  var totals = List.filled(size, 0)
+  for sample in 0..samples {
+    for cell, depth in depths(sample * rails / samples) { totals[cell] += depth }
+  }
+
+  var slopes = List<u16>()
+  for block in totals.chunks(block_cells) {
+    least = block.min() else panic("a block has cells")
+    for total in block { slopes.push(u16(min((total - least) / samples, max_slope))) }
+  }
+
+  slopes
+}
+
+simd fn Bundle.new(take rails: List<Size>, columns: [List<u16>], slopes: [u16]) -> Bundle {
+  var depths = List.filled(slopes.size, [u16(0); lane_count])
+  for k in 0..lane_count {
+    for cell, depth in columns[min(k, columns.size - 1)] { depths[cell][k] = depth + max_slope }
+  }
+
+  var least = List<u16>()
+  var most = List<u16>()
+  var excess = List.filled(slopes.size, [u8(0); lane_count])
+  for at in 0..slopes.size by block_cells {
+    var low = u16.max_value(), high: u16 = 0
+    for cell in at..at + block_cells {
+      level = words_by(k => depths[cell][k] - slopes[cell])
+      for k in 0..lane_count { (low, high) = (min(low, level[k]), max(high, level[k])) }
+    }
+
+    for cell in at..at + block_cells {
+      excess[cell] = bytes_by(k => u8(min(depths[cell][k] - slopes[cell] - low, 255)))
+    }
+
+    least.push(low)
+    most.push(high)
+  }
+
+  Bundle { rails, depths, least, most, excess }
+}
