@@ -6,6 +6,11 @@ import ./profile { Profile, cell_width }
 // The wheel is tried at shift 0, and at `steps` shifts each way that are `stride` cells apart.
 pub data Sweep { steps: Size, stride: Int where it > 0, tolerance: Tolerance }
 
+pub fn Sweep.shifts(self) -> Size { 2 * @steps + 1 }
+
+// The largest shift, in cells.
+pub fn Sweep.reach(self) -> Size { @steps * @stride }
+
 // These are all in micrometers.
 pub data Fit {
   rail_band: Int,   // how much of the rail's width is touched at any shift

@@ -1,0 +1,311 @@
+// Lowers one wheel onto a bundle of 64 rails. Nearly all of a survey's time goes here.
+//
+// A gap here is the wheel's height plus the rail's depth. Bounds on each block's gaps leave only a
+// few blocks to look at. There the gaps are usually within 255 micrometers of the lowest bound, and
+// are worked out exactly in bytes that stop at 255. Otherwise they're worked out in 16 bits.
+import ./lanes { Bytes, Words, bytes_by, lane_count, words_by }
+import ./patch { Patch, Places, group_cells }
+import ./rack { Bundle, block_cells, block_groups, far, max_slope }
+import ./stance { Layout, Stance, Steps, set_steps }
+
+// The blocks from..to, for each step of a set.
+pub data Windows { from: Steps = [0; set_steps], to: Steps = [0; set_steps] }
+
+// What's known about one set of steps.
+pub data Bounds {
+  floor: Steps = [0; set_steps],    // no gap is below this
+  ceiling: Steps = [0; set_steps],  // no lane's smallest gap is above this
+  near: Windows = Windows {},       // where a lane's smallest gap can be
+  touching: Windows = Windows {},   // where a lane can touch
+}
+
+// Each lane's smallest gap at one step, and the first block that has it.
+pub data Rest { gap: Words = [0; lane_count], block: Bytes = [0; lane_count] }
+
+// The wheel, at rest on each of a bundle's rails at every step.
+pub data Lowering { tolerance: u16, bounds: List<Bounds>, rests: List<Rest> }
+
+pub fn Lowering.new(stance: Stance) -> Lowering {
+  Lowering {
+    tolerance: u16(min(stance.sweep.tolerance, far + max_slope)),
+    bounds: List.filled(stance.sets.size, Bounds {}),
+    rests: List.filled(stance.sweep.shifts(), Rest {}),
+  }
+}
+
+// Settles the wheel at every step. Returns false if a cell that's far might touch.
+pub simd fn Lowering.settle(edit self, stance: Stance, bundle: Bundle) -> Bool {
+  for set, edit bounds in @bounds {
+    layout = stance.sets[set]
+    edit rests = @rests.chunk_up_to(set, set_steps)
+    bounds.estimate(layout, bundle)
+    if bounds.ceiling[..rests.size].any(gap => Int(gap) + @tolerance >= far + max_slope) {
+      return false
+    }
+
+    bounds.near = windows(layout, bundle, bounds.ceiling, 0)
+    for s, edit rest in rests {
+      (from, to, floor) = (Int(bounds.near.from[s]), Int(bounds.near.to[s]), bounds.floor[s])
+      if bounds.ceiling[s] - floor < 255 {
+        bounds.ceiling[s] = rest.settle_in_bytes(layout, s, bundle, from, to, floor)
+      } else {
+        heights = stance.heights[stance.offset(set * set_steps + s)..]
+        bounds.ceiling[s] = rest.settle_in_words(heights, bundle, from, to)
+      }
+    }
+
+    bounds.touching = windows(layout, bundle, bounds.ceiling, @tolerance)
+  }
+
+  true
+}
+
+// In the cell where the wheel is lowest in a block, no rail is deeper than the block's most.
+inline fn Bounds.estimate(edit self, layout: Layout, bundle: Bundle) {
+  require layout.least.size == bundle.least.size, layout.least.size == bundle.most.size
+
+  var floor = [u16.max_value(); set_steps], ceiling = [u16.max_value(); set_steps]
+  for block, least in layout.least {
+    for s in 0..set_steps {
+      floor[s] = min(floor[s], least[s] +% bundle.least[block])
+      ceiling[s] = min(ceiling[s], least[s] +% bundle.most[block])
+    }
+  }
+
+  (@floor, @ceiling) = (floor, ceiling)
+}
+
+// Returns the stretch of blocks outside which every gap is over `gap` by more than `margin`.
+inline fn windows(layout: Layout, bundle: Bundle, gap: Steps, margin: u16) -> Windows {
+  require layout.least.size == bundle.least.size
+
+  var limit = [u16(0); set_steps], passed = [u16(0); set_steps]
+  var from = [u16.max_value(); set_steps], to = [u16(0); set_steps]
+  for s in 0..set_steps { limit[s] = gap[s].saturating_add(margin) }
+  for block, least in layout.least {
+    for s in 0..set_steps {
+      is_in = least[s] +% bundle.least[block] <= limit[s]
+      from[s] = if is_in { min(from[s], passed[s]) } else { from[s] }
+      passed[s] +%= 1
+      to[s] = if is_in { passed[s] } else { to[s] }
+    }
+  }
+
+  Windows { from, to }
+}
+
+// Returns the largest of the lanes' gaps.
+inline fn Rest.settle_in_bytes(
+  edit self,
+  layout: Layout,
+  s: Size,
+  bundle: Bundle,
+  from: Size,
+  to: Size,
+  floor: u16,
+) -> u16 {
+  require s < set_steps, from <= to <= layout.least.size, to <= layout.span.size
+  require to <= bundle.least.size, to <= bundle.most.size
+  require to * block_cells <= layout.excess.size, to * block_cells <= bundle.excess.size
+
+  var smallest = [u8.max_value(); lane_count], first = [u8(0); lane_count]
+  for block in from..to {
+    lift = Int(layout.least[block][s]) + bundle.least[block] - floor
+    if lift >= 255 { continue }
+    wheel = layout.excess.chunk(block, block_cells)
+    rails = bundle.excess.chunk(block, block_cells)
+
+    // A sum that can't pass 255 needn't stop there, and twice as many of those run at once.
+    least = if Int(layout.span[block][s]) + bundle.most[block] - bundle.least[block] <= 255 {
+      least_sum(wheel, s, rails, (a, b) => a +% b)
+    } else {
+      least_sum(wheel, s, rails, (a, b) => a.saturating_add(b))
+    }
+
+    for k in 0..lane_count {
+      gap = least[k].saturating_add(u8.wrap(lift))
+      first[k] = if gap < smallest[k] { u8.wrap(block) } else { first[k] }
+      smallest[k] = min(smallest[k], gap)
+    }
+  }
+
+  @gap = words_by(k => floor +% smallest[k])
+  @block = first
+  floor + lanes.largest(smallest)
+}
+
+inline fn least_sum(
+  wheel: [[u32; set_steps]],
+  s: Size,
+  rails: [Bytes],
+  add: fn(u8, u8) -> u8,
+) -> Bytes {
+  require wheel.size == block_cells, rails.size == block_cells, s < set_steps
+
+  var least = [u8.max_value(); lane_count]
+  for c in 0..block_cells {
+    height = repeated(wheel[c][s])
+    for k in 0..lane_count { least[k] = min(least[k], add(height[k], rails[c][k])) }
+  }
+
+  least
+}
+
+// Fills a row with a word's four bytes, over and over.
+inline fn repeated(word: u32) -> Bytes {
+  words = [word; lane_count / 4]
+  var row = [u8(0); lane_count]
+  for i in 0..lane_count / 4 {
+    for byte in 0..4 { row[4 * i + byte] = u8.wrap(words[i] >> (8 * byte)) }
+  }
+
+  row
+}
+
+simd fn Rest.settle_in_words(
+  edit self,
+  heights: [u16],
+  bundle: Bundle,
+  from: Size,
+  to: Size,
+) -> u16 {
+  var smallest = [u16.max_value(); lane_count], first = [u16(0); lane_count]
+  for block in from..to {
+    wheel = heights.chunk(block, block_cells)
+    rails = bundle.depths.chunk(block, block_cells)
+    var least = [u16.max_value(); lane_count]
+    for c in 0..block_cells {
+      for k in 0..lane_count { least[k] = min(least[k], wheel[c] +% rails[c][k]) }
+    }
+
+    for k in 0..lane_count {
+      first[k] = if least[k] < smallest[k] { u16.wrap(block) } else { first[k] }
+      smallest[k] = min(smallest[k], least[k])
+    }
+  }
+
+  @gap = smallest
+  @block = bytes_by(k => u8.wrap(first[k]))
+  var largest: u16 = 0
+  for k in 0..lane_count { largest = max(largest, smallest[k]) }
+  largest
+}
+
+// The blocks outside which no lane has its smallest gap.
+pub fn Lowering.near(self, step: Size) -> (Size, Size) {
+  near = @bounds[step / set_steps].near
+  (near.from[step % set_steps], near.to[step % set_steps])
+}
+
+// The blocks outside which no lane touches.
+pub fn Lowering.touching(self, step: Size) -> (Size, Size) {
+  touching = @bounds[step / set_steps].touching
+  (touching.from[step % set_steps], touching.to[step % set_steps])
+}
+
+// Sets `patch` to the cells that touch at a step.
+pub fn Lowering.mark_touching(self, stance: Stance, bundle: Bundle, step: Size, edit patch: Patch) {
+  (from, to) = @touching(step)
+  @mark(stance, bundle, step, from, to, @tolerance, edit patch)
+}
+
+// Returns each lane's first cell that has its smallest gap.
+pub simd fn Lowering.contacts(
+  self,
+  stance: Stance,
+  bundle: Bundle,
+  step: Size,
+  edit scratch: Patch,
+) -> Places {
+  blocks = @rests[step].block
+  @mark(
+    stance,
+    bundle,
+    step,
+    lanes.smallest(blocks),
+    Int(lanes.largest(blocks)) + 1,
+    0,
+    edit scratch,
+  )
+  scratch.lowest()
+}
+
+// Sets `patch` to the cells of the blocks from..to whose gap is within `margin` of the smallest.
+pub simd fn Lowering.mark(
+  self,
+  stance: Stance,
+  bundle: Bundle,
+  step: Size,
+  from: Size,
+  to: Size,
+  margin: u16,
+  edit patch: Patch,
+) {
+  (set, s) = (step / set_steps, step % set_steps)
+  (floor, ceiling) = (@bounds[set].floor[s], @bounds[set].ceiling[s])
+  rest = @rests[step]
+  (patch.from, patch.to) = (from * block_groups, to * block_groups)
+  if ceiling - floor + margin < 255 {
+    too_wide = bytes_by(k => u8.wrap(rest.gap[k] +% (margin + 1 -% floor)))
+    mark_in_bytes(stance.sets[set], s, bundle, from, to, floor, too_wide, edit patch.groups)
+  } else {
+    widest = words_by(k => rest.gap[k] +% margin)
+    heights = stance.heights[stance.offset(step)..]
+    for g in patch.from..patch.to {
+      wheel = heights.chunk(g, group_cells)
+      rails = bundle.depths.chunk(g, group_cells)
+      var bits = [u16(0); lane_count]
+      for c in 0..group_cells {
+        for k in 0..lane_count {
+          bits[k] = if wheel[c] +% rails[c][k] <= widest[k] {
+            bits[k] +% (u16(1) << c)
+          } else {
+            bits[k]
+          }
+        }
+      }
+
+      patch.groups[g] = bytes_by(k => u8.wrap(bits[k]))
+    }
+  }
+}
+
+inline fn mark_in_bytes(
+  layout: Layout,
+  s: Size,
+  bundle: Bundle,
+  from: Size,
+  to: Size,
+  floor: u16,
+  too_wide: Bytes,
+  edit groups: [Bytes],
+) {
+  require s < set_steps, from <= to <= layout.least.size, to <= bundle.least.size
+  require to * block_cells <= layout.excess.size, to * block_cells <= bundle.excess.size
+  require to * block_groups <= groups.size
+
+  for block in from..to {
+    lift = Int(layout.least[block][s]) + bundle.least[block] - floor
+    edit marked = groups.chunk(block, block_groups)
+    if lift >= 255 {
+      for g in 0..block_groups { marked[g] = [0; lane_count] }
+      continue
+    }
+
+    limit = bytes_by(k => too_wide[k].saturating_sub(u8.wrap(lift)))
+    wheel = layout.excess.chunk(block, block_cells)
+    rails = bundle.excess.chunk(block, block_cells)
+    for g in 0..block_groups {
+      var bits = [u8(0); lane_count]
+      for c in 0..group_cells {
+        height = repeated(wheel[g * group_cells + c][s])
+        for k in 0..lane_count {
+          gap = height[k].saturating_add(rails[g * group_cells + c][k])
+          bits[k] = if gap < limit[k] { bits[k] +% (u8(1) << c) } else { bits[k] }
+        }
+      }
+
+      marked[g] = bits
+    }
+  }
+}

@@ -1,0 +1,50 @@
+import ./pairing { Sweep }
+import ./plain
+import ./profile { Height, Profile }
+import ./rack { Rack }
+import ./shapes { Scene }
+
+// Returns false if the gaps were too large to work out.
+fn expect_plain_answers(scene: Scene) -> Bool {
+  rack = Rack(scene.rails)
+  bundle = rack.bundles[0]
+  var stance = Stance(rack, scene.sweep), lowering = Lowering(stance)
+  var patch = Patch(rack.blocks() * block_groups)
+  stance.place(scene.wheel, rack)
+  if not lowering.settle(stance, bundle) { return false }
+
+  for step in 0..scene.sweep.shifts() {
+    shift = (step - scene.sweep.steps) * scene.sweep.stride
+    contacts = lowering.contacts(stance, bundle, step, edit patch)
+    lowering.mark_touching(stance, bundle, step, edit patch)
+    for k, rail in bundle.rails {
+      expected = plain.settle(scene.wheel, scene.rails[rail], shift, scene.sweep.tolerance)
+      expect rack.first + Int(contacts.group[k]) * 5 + contacts.bit[k] == expected.cell
+      expect shapes.cells_in(patch.groups, patch.from, patch.to, k, rack.first) == expected.touching
+    }
+  }
+
+  true
+}
+
+test "each lane settles as a plain calculation says" (seed: u32) {
+  _ = expect_plain_answers(shapes.scene(seed, 6))
+}
+
+fn stepped(rise: Int) -> Profile {
+  Profile { first: -10, heights: List.filled_by(20, i => Height(if i == 3 { rise } else { 0 })) }
+}
+
+test "gaps are exact on both sides of what fits a byte" {
+  (rise, tolerance) =
+    each((253, 0), (254, 0), (255, 0), (256, 0), (0, 254), (0, 255), (204, 50), (205, 50))
+  sweep = Sweep { steps: 1, stride: 1, tolerance }
+  rails = [stepped(0), stepped(rise), stepped(-rise), stepped(-tolerance - 1)]
+  expect expect_plain_answers(Scene { wheel: stepped(each(0, -300, 255)), rails, sweep })
+}
+
+test "it gives up only if a cell that's far might touch" {
+  (tolerance, is_settled) = each((30_999, true), (31_000, false), (1_000_000, false))
+  sweep = Sweep { steps: 0, stride: 1, tolerance }
+  expect expect_plain_answers(Scene { wheel: stepped(0), rails: [stepped(0)], sweep }) == is_settled
+}

@@ -1,0 +1,48 @@
+// Made-up wheels and rails, for comparing the code that takes 64 rails at once with the plain one.
+import random
+import ./pairing { Sweep }
+import ./profile { Height, Profile }
+
+pub data Scene { wheel: Profile, rails: List<Profile>, sweep: Sweep }
+
+// The rails vary from nearly the same to wildly different, so that the gaps fall on both sides of
+// what fits a byte, and of what fits 16 bits.
+pub fn scene(seed: u32, most_rails: Size) -> Scene {
+  var rng = random.new(seed)
+  (noise, variety) = ([1, 20, 90, 300][rng.below(4)], [1, 1, 30, 200, 3000, 40_000][rng.below(6)])
+  tolerance = [0, 9, 50, 50, 150 + rng.below(120), 2000, 40_000][rng.below(7)]
+  steps = [0, 1, 2, 3, 17][rng.below(5)]
+  sweep = Sweep { steps, stride: if steps > 3 { 1 } else { [1, 3, 5, 10][rng.below(4)] }, tolerance }
+  reach = if steps <= 1 and rng.chance(0.3) { 150 } else { 5 + rng.below(25) }
+
+  crown = rng.below(40) * 30 / reach
+  rails = List.filled_by(1 + rng.below(most_rails), _ => {
+    bumpy(edit rng, reach, -crown, rng.below(variety), noise)
+  })
+
+  wheel_reach = max(reach + sweep.reach() - rng.below(4), sweep.reach() + 1)
+  wheel = bumpy(edit rng, wheel_reach, -rng.below(crown + 9), rng.below(variety + 60), noise)
+  Scene { wheel, rails, sweep }
+}
+
+// A parabola with a ripple and noise on it, at a height of its own.
+fn bumpy(edit rng: random.Rng, reach: Int, curve: Int, ripple: Int, noise: Int) -> Profile {
+  (first, base, period) = (rng.below(3) - reach, rng.below(99_000), 3 + rng.below(40))
+  heights = List.filled_by(reach - rng.below(3) - first + 1, i => {
+    cell = first + i
+    wave = (i % (2 * period) - period).abs() * ripple / period
+    Height(base + curve * cell * cell / 100 + wave + rng.below(noise))
+  })
+
+  Profile { first, heights }
+}
+
+// The cells of one lane of a patch, as a rail numbers them.
+pub fn cells_in(groups: [[u8; 64]], from: Size, to: Size, lane: Int, first: Int) -> List<Int> {
+  var cells = List<Int>()
+  for cell in from * 5..to * 5 {
+    if ((groups[cell / 5][lane] >> (cell % 5)) & 1) == 1 { cells.push(first + cell) }
+  }
+
+  cells
+}

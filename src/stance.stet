@@ -1,0 +1,98 @@
+// One wheel, laid out over a rack's cells at every shift. All of the rack's bundles share it.
+//
+// The shifts are numbered in *steps* from 0, which is the one farthest toward the flange side.
+import ./pairing { Sweep }
+import ./profile { Profile }
+import ./rack { Rack, block_cells, far }
+
+// Bounds are worked out for a *set* of this many steps at once, a lane for each.
+pub const set_steps = 32
+pub type Steps = [u16; set_steps]
+
+// The wheel at one set of steps, with the rack's slopes added to its heights.
+pub data Layout {
+  least: List<Steps>,  // for each block, the least height
+  span: List<Steps>,   // and how far the greatest is above that
+
+  // For each cell, how far it's above its block's least, up to 255. That's repeated in all four
+  // bytes, since a word can be loaded into every lane at no cost, and a byte can't.
+  excess: List<[u32; set_steps]>,
+}
+
+// `heights` has the cells that any shift puts over the rack, measured from the lowest of them.
+pub data Stance { sweep: Sweep, heights: List<u16>, sets: List<Layout>, strided: List<u16> }
+
+pub fn Stance.new(rack: Rack, sweep: Sweep) -> Stance {
+  layout = Layout {
+    least: List.filled(rack.blocks(), [0; set_steps]),
+    span: List.filled(rack.blocks(), [0; set_steps]),
+    excess: List.filled(rack.slopes.size, [0; set_steps]),
+  }
+
+  sets = List.filled(sweep.shifts().ceil_div(set_steps), layout)
+  Stance { sweep, heights: List.filled(rack.slopes.size + 2 * sweep.reach(), far), sets, strided: [] }
+}
+
+// Returns how far the wheel's cells, as `heights` numbers them, are ahead of the rack's.
+pub fn Stance.offset(self, step: Size) -> Size { 2 * @sweep.reach() - step * @sweep.stride }
+
+pub simd fn Stance.place(edit self, wheel: Profile, rack: Rack) {
+  @read_heights(wheel, rack.first - @sweep.reach())
+
+  // Each row of `strided` has every stride-th height, from the last one backward, so the heights
+  // that a cell of the rack meets at one step after another are next to each other.
+  (cells, stride) = (rack.slopes.size, @sweep.stride)
+  row_size = cells / stride + 1 + @sets.size * set_steps
+  @strided.clear()
+  @strided.grow_by(min(stride, cells) * row_size, far)
+  for row in 0..min(stride, cells) {
+    var at = row * row_size, i = @heights.size - 1 - row
+    while i >= 0 {
+      @strided[at] = @heights[i]
+      (at, i) = (at + 1, i - stride)
+    }
+  }
+
+  for set, edit layout in @sets {
+    var row = 0, column = set * set_steps
+    for block in reverse 0..rack.blocks() {
+      slopes = rack.slopes.chunk(block, block_cells)
+      var sloped = [[u16(0); set_steps]; block_cells]
+      var least = [u16.max_value(); set_steps], most = [u16(0); set_steps]
+      for i in 0..block_cells {
+        c = block_cells - 1 - i
+        at = row * row_size + column
+        heights = @strided[at..at + set_steps]
+        for s in 0..set_steps {
+          sloped[c][s] = heights[s] +% slopes[c]
+          (least[s], most[s]) = (min(least[s], sloped[c][s]), max(most[s], sloped[c][s]))
+        }
+
+        (row, column) = if row + 1 == stride { (0, column + 1) } else { (row + 1, column) }
+      }
+
+      layout.least[block] = least
+      for s in 0..set_steps { layout.span[block][s] = most[s] -% least[s] }
+      edit excess = layout.excess.chunk(block, block_cells)
+      for c in 0..block_cells {
+        for s in 0..set_steps {
+          byte = min(sloped[c][s] -% least[s], 255)
+          pair = u32(byte | (byte <<% 8))
+          excess[c][s] = pair | (pair << 16)
+        }
+      }
+    }
+  }
+}
+
+inline fn Stance.read_heights(edit self, wheel: Profile, first: Int) {
+  @heights.fill(far)
+  (from, to) = (max(first, wheel.first), min(first + @heights.size, wheel.end()))
+  if from >= to { return }
+
+  shared = wheel.heights[from - wheel.first..to - wheel.first]
+  var lowest = i32.max_value()
+  for height in shared { lowest = min(lowest, height) }
+  edit heights = @heights[from - first..to - first]
+  for i, height in shared { heights[i] = u16.wrap(min(height -% lowest, i32(far))) }
+}
