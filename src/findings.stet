@@ -1,7 +1,9 @@
 // Tries every wheel on every rail, and sums up what was found.
 import parallel
+import ./fitter { Fitter, Widths }
 import ./pairing { Faults }
 import ./profile { Profile }
+import ./rack { Rack }
 import ./repairs { Side, Verdicts }
 import ./settings { Settings }
 import ./survey { Group, Survey }
@@ -16,13 +18,21 @@ pub data Pairing { wheel: Size, rail: Size, traffic: i128 }
 pub data Tally { count: Int = 0, traffic: i128 = 0, busiest: List<Pairing> = [] }
 
 const busiest_shown = 5
+const wheels_per_job = 32
 
 pub fn Findings.new(survey: Survey, settings: Settings) -> Findings {
   (sweep, limits) = (settings.sweep(), settings.limits())
   rails = shapes(survey.rails)
-  faults = parallel.map(shapes(survey.wheels), wheel => {
-    rails.map(rail => sweep.measure(wheel, rail).faults(limits))
-  })
+  (wheels, rack) = (shapes(survey.wheels), Rack(rails))
+  faults = parallel
+    .map(wheels.chunks(wheels_per_job).list(), job => {
+      var fitter = Fitter(rack, sweep), widths = List.filled(rails.size, Widths {})
+      job.map(wheel => {
+        fitter.measure(wheel, rack, rails, edit widths)
+        widths.map(each => each.fit().faults(limits))
+      })
+    })
+    .flatten()
 
   Findings { survey, faults }
 }

@@ -20,7 +20,10 @@ pub inline fn words_by(value: fn(Lane) -> u16) -> Words {
 
 pub inline fn any_lane(holds: fn(Lane) -> Bool) -> Bool {
   var found: u64 = 0
-  for k in 0..lane_count { found |= if holds(k) { u64(1) << k } else { 0 } }
+  for k in 0..lane_count {
+    found |= if holds(k) { u64(1) << k } else { 0 }
+  }
+
   found != 0
 }
 

@@ -9,7 +9,7 @@ pub const group_cells = 5
 // Groups are numbered in a byte.
 pub const max_groups = 256
 
-const full_group: u8 = 0b11111
+pub const full_group: u8 = 0b11111
 
 // Bit i of groups[g][k] is for cell g * group_cells + i in lane k. The groups outside from..to are
 // empty, whatever the list still holds there.

@@ -12,7 +12,12 @@ pub fn scene(seed: u32, most_rails: Size) -> Scene {
   (noise, variety) = ([1, 20, 90, 300][rng.below(4)], [1, 1, 30, 200, 3000, 40_000][rng.below(6)])
   tolerance = [0, 9, 50, 50, 150 + rng.below(120), 2000, 40_000][rng.below(7)]
   steps = [0, 1, 2, 3, 17][rng.below(5)]
-  sweep = Sweep { steps, stride: if steps > 3 { 1 } else { [1, 3, 5, 10][rng.below(4)] }, tolerance }
+  sweep = Sweep {
+    steps,
+    stride: if steps > 3 { 1 } else { [1, 3, 5, 10][rng.below(4)] },
+    tolerance,
+  }
+
   reach = if steps <= 1 and rng.chance(0.3) { 150 } else { 5 + rng.below(25) }
 
   crown = rng.below(40) * 30 / reach

@@ -30,7 +30,12 @@ pub fn Stance.new(rack: Rack, sweep: Sweep) -> Stance {
   }
 
   sets = List.filled(sweep.shifts().ceil_div(set_steps), layout)
-  Stance { sweep, heights: List.filled(rack.slopes.size + 2 * sweep.reach(), far), sets, strided: [] }
+  Stance {
+    sweep,
+    heights: List.filled(rack.slopes.size + 2 * sweep.reach(), far),
+    sets,
+    strided: [],
+  }
 }
 
 // Returns how far the wheel's cells, as `heights` numbers them, are ahead of the rack's.

@@ -1,0 +1,148 @@
+// Measures how one wheel after another fits every rail, as `Sweep.measure` would for each pairing.
+import ./lanes { Words, any_lane, bytes_by, lane_count, words_by }
+import ./lowering { Lowering }
+import ./pairing { Fit, Sweep }
+import ./patch { Patch, Places, group_cells }
+import ./profile { Profile, cell_width }
+import ./rack { Bundle, Rack, block_cells, block_groups }
+import ./stance { Stance }
+
+// A Fit in cells, which is a quarter of the size.
+pub data Widths { rail_band: u16 = 0, wheel_band: u16 = 0, jump: u16 = 0, split: u16 = 0 }
+
+pub fn Widths.of(fit: Fit) -> Widths {
+  Widths {
+    rail_band: u16(fit.rail_band / cell_width),
+    wheel_band: u16(fit.wheel_band / cell_width),
+    jump: u16(fit.jump / cell_width),
+    split: u16(fit.split / cell_width),
+  }
+}
+
+pub fn Widths.fit(self) -> Fit {
+  Fit {
+    rail_band: Int(@rail_band) * cell_width,
+    wheel_band: Int(@wheel_band) * cell_width,
+    jump: Int(@jump) * cell_width,
+    split: Int(@split) * cell_width,
+  }
+}
+
+// Working space, which is costly enough to keep from one wheel to the next.
+pub type Fitter {
+  stance: Stance,
+  lowering: Lowering,
+  patches: [Patch; 2],  // at the latest even step, and the latest odd one
+  on_rail: Patch,
+  on_wheel: Patch,
+  scratch: Patch,
+  located: Int? = none,  // the step that `contacts` is for
+  contacts: Places,
+}
+
+pub fn Fitter.new(rack: Rack, sweep: Sweep) -> Fitter {
+  stance = Stance(rack, sweep)
+  groups = rack.blocks() * block_groups
+  Fitter {
+    lowering: Lowering(stance),
+    stance,
+    patches: [Patch(groups), Patch(groups)],
+    on_rail: Patch(groups),
+    on_wheel: Patch(groups + (2 * sweep.reach()).ceil_div(group_cells)),
+    scratch: Patch(groups),
+    contacts: Places { group: [0; lane_count], bit: [0; lane_count] },
+  }
+}
+
+// Sets widths[r] to how the wheel fits rails[r]. The rack has to have been made from those rails.
+pub fn Fitter.measure(
+  edit self,
+  wheel: Profile,
+  rack: Rack,
+  rails: [Profile],
+  edit widths: [Widths],
+) {
+  sweep = @stance.sweep
+  @stance.place(wheel, rack)
+  for bundle in rack.bundles {
+    if @lowering.settle(@stance, bundle) {
+      @measure_bundle(bundle, edit widths)
+    } else {
+      for r in bundle.rails { widths[r] = Widths.of(sweep.measure(wheel, rails[r])) }
+    }
+  }
+
+  for r in rack.loose { widths[r] = Widths.of(sweep.measure(wheel, rails[r])) }
+}
+
+simd fn Fitter.measure_bundle(edit self, bundle: Bundle, edit widths: [Widths]) {
+  @start_bundle()
+  var jump = [u16(0); lane_count], split = [u16(0); lane_count]
+  for step in 0..@lowering.rests.size {
+    @mark(bundle, step)
+    @patches[step % 2].widen_to_breaks(edit split)
+    if step > 0 and @may_leap(step, jump) { @raise_to_leaps(bundle, step, edit jump) }
+  }
+
+  (rail_band, wheel_band) = (@on_rail.count(), @on_wheel.count())
+  for k, r in bundle.rails {
+    widths[r] = Widths {
+      rail_band: rail_band[k],
+      wheel_band: wheel_band[k],
+      jump: jump[k],
+      split: split[k],
+    }
+  }
+}
+
+inline fn Fitter.start_bundle(edit self) {
+  @on_rail.clear()
+  @on_wheel.clear()
+  @located = none
+}
+
+// Finds the cells that touch at a step, and adds them to the wear bands.
+inline fn Fitter.mark(edit self, bundle: Bundle, step: Size) {
+  edit touching = @patches[step % 2]
+  @lowering.mark_touching(@stance, bundle, step, edit touching)
+  @on_rail.add(touching, 0)
+  @on_wheel.add(touching, @stance.offset(step))
+}
+
+// Returns false if the contacts' blocks show that no lane leaps farther than `known` on the way to
+// a step. That step and the one before it have to be marked.
+inline fn Fitter.may_leap(self, step: Size, known: Words) -> Bool {
+  (last, now) = (@lowering.rests[step - 1].block, @lowering.rests[step].block)
+  low = bytes_by(k => min(last[k], now[k]))
+  high = bytes_by(k => max(last[k], now[k]))
+  (before, after) = (@lowering.near(step - 1), @lowering.near(step))
+  var filled = [patch.full_group; lane_count]
+  for block in min(before.0, after.0)..max(before.1, after.1) {
+    (a, b) = (@patches[0].group(2 * block), @patches[1].group(2 * block))
+    (c, d) = (@patches[0].group(2 * block + 1), @patches[1].group(2 * block + 1))
+    for k in 0..lane_count {
+      both = (a[k] | b[k]) & (c[k] | d[k])
+      filled[k] = if low[k] <= u8.wrap(block) <= high[k] { filled[k] & both } else { filled[k] }
+    }
+  }
+
+  any_lane(k => (filled[k] != patch.full_group) & (farthest_move(low[k], high[k]) > known[k]))
+}
+
+// The most cells that a contact can have moved, if it went from one of these blocks to the other.
+inline fn farthest_move(low: u8, high: u8) -> u16 {
+  u16(high -% low) * block_cells + (block_cells - 1)
+}
+
+simd fn Fitter.raise_to_leaps(edit self, bundle: Bundle, step: Size, edit jump: Words) {
+  last = if @located == step - 1 {
+    @contacts
+  } else {
+    @lowering.contacts(@stance, bundle, step - 1, edit @scratch)
+  }
+
+  @contacts = @lowering.contacts(@stance, bundle, step, edit @scratch)
+  @located = step
+  found = patch.leaps(@patches[(step - 1) % 2], last, @patches[step % 2], @contacts)
+  jump = words_by(k => max(jump[k], found[k]))
+}
