@@ -1,50 +1,36 @@
 // Every pairing's measures as CSV, for a spreadsheet or another program.
-import csv
-import parallel
+import cores
+import io
 import ./fitter { Fitter, Widths }
-import ./lengths { in_millimeters }
 import ./rack { Rack }
+import ./rows { RowWriter }
 import ./settings { Settings }
-import ./survey { Member, Survey }
+import ./survey { Survey }
 
-const header = "wheel,rail,traffic,rail_band_mm,wheel_band_mm,jump_mm,split_mm,faults\n"
+// Each core takes this many wheels at a time, and their rows are printed while others are made.
+const wheels_per_job = 4
 
-// Rows are made for this many wheels at a time, so that the whole output is never in memory.
-const wheels_per_batch = 64
-const wheels_per_job = 8
-
-pub fn write<E>(survey: Survey, settings: Settings, add: fn([u8]) fails E) {
-  add(header)
+pub fn print(survey: Survey, settings: Settings) {
   rails = survey.rails.members.map(member => member.profile)
-  rack = Rack(rails)
-  for batch in survey.wheels.members.chunks(wheels_per_batch) {
-    texts = parallel.map(batch.chunks(wheels_per_job).list(), job => {
-      var fitter = Fitter(rack, settings.sweep()), widths = List.filled(rails.size, Widths {})
-      job.map(wheel => {
+  (rack, sweep) = (Rack(rails), settings.sweep())
+  widest_rail = rails.map(rail => rail.heights.size).max() else 0
+  writer = RowWriter(survey.rails.members, settings.limits(), widest_rail + 2 * sweep.reach())
+
+  io.with_stdout(add => add(rows.header))
+  _ = cores.fold(
+    survey.wheels.members.chunks(wheels_per_job).list(),
+    :in_order,
+    0,
+    job => {
+      var fitter = Fitter(rack, sweep), widths = List.filled(rails.size, Widths {})
+      var text = List<u8>()
+      for wheel in job {
         fitter.measure(wheel.profile, rack, rails, edit widths)
-        rows(wheel, survey.rails.members, widths, settings)
-      })
-    })
+        writer.add_rows(wheel.name, wheel.traffic, widths, edit text)
+      }
 
-    for text in texts.flatten() { add(text) }
-  }
-}
-
-fn rows(wheel: Member, rails: [Member], widths: [Widths], settings: Settings) -> Text {
-  var writer = csv.Writer.for_people(',', line_ending: :lf)
-  for r, rail in rails {
-    fit = widths[r].fit()
-    writer.write_row([
-      wheel.name,
-      rail.name,
-      "{u64(wheel.traffic) * rail.traffic}",
-      in_millimeters(fit.rail_band),
-      in_millimeters(fit.wheel_band),
-      in_millimeters(fit.jump),
-      in_millimeters(fit.split),
-      fit.faults(settings.limits()).names().join(" & "),
-    ])
-  }
-
-  writer.take_text()
+      text
+    },
+    (edit _, take text) => io.with_stdout(add => add(text)),
+  )
 }

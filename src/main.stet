@@ -41,7 +41,7 @@ fn export_pairs(folder: cli.File, settings: Settings) {
   measured = files.read_survey(folder.path(), settings)
   require_pairings(measured)
   log_set_aside(measured)
-  io.with_stdout(add => export.write(measured, settings, add))
+  export.print(measured, settings)
 }
 
 fn log_set_aside(measured: Survey) {

@@ -32,6 +32,15 @@ pub data Faults { narrow_band: Bool, jump: Bool, double_contact: Bool }
 
 pub fn Faults.is_bad(self) -> Bool { @narrow_band or @jump or @double_contact }
 
+// A bit for each fault, in the order of the table.
+pub fn Faults.bits(self) -> u8 {
+  u8(Int(@narrow_band) | (Int(@jump) << 1) | (Int(@double_contact) << 2))
+}
+
+pub fn Faults.from_bits(bits: u8) -> Faults {
+  Faults { narrow_band: (bits & 1) != 0, jump: (bits & 2) != 0, double_contact: (bits & 4) != 0 }
+}
+
 pub fn Faults.has(self, fault: Fault) -> Bool {
   match fault {
     :narrow_band => @narrow_band
