@@ -1,6 +1,6 @@
 // Tries every wheel on every rail, and sums up what was found.
 import parallel
-import ./fitter { Fitter, Widths }
+import ./fitter { Fitter }
 import ./pairing { Faults }
 import ./profile { Profile }
 import ./rack { Rack }
@@ -26,10 +26,10 @@ pub fn Findings.new(survey: Survey, settings: Settings) -> Findings {
   (wheels, rack) = (shapes(survey.wheels), Rack(rails))
   faults = parallel
     .map(wheels.chunks(wheels_per_job).list(), job => {
-      var fitter = Fitter(rack, sweep), widths = List.filled(rails.size, Widths {})
+      var fitter = Fitter(rack, sweep), bits = List.filled(rails.size, u8(0))
       job.map(wheel => {
-        fitter.measure(wheel, rack, rails, edit widths)
-        widths.map(each => each.fit().faults(limits))
+        fitter.judge(wheel, rack, rails, limits, edit bits)
+        bits.map(each => Faults.from_bits(each))
       })
     })
     .flatten()

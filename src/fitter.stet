@@ -1,7 +1,9 @@
 // Measures how one wheel after another fits every rail, as `Sweep.measure` would for each pairing.
+part fitter_faults
+
 import ./lanes { Words, any_lane, bytes_by, lane_count, words_by }
 import ./lowering { Lowering }
-import ./pairing { Fit, Sweep }
+import ./pairing { Faults, Fit, Limits, Sweep }
 import ./patch { Patch, Places, group_cells }
 import ./profile { Profile, cell_width }
 import ./rack { Bundle, Rack, block_cells, block_groups }
@@ -32,7 +34,8 @@ pub fn Widths.fit(self) -> Fit {
 pub type Fitter {
   stance: Stance,
   lowering: Lowering,
-  patches: [Patch; 2],  // at the latest even step, and the latest odd one
+  patches: [Patch; 2],               // at the latest even step, and the latest odd one
+  marked: [Int?; 2] = [none, none],  // which steps those are
   on_rail: Patch,
   on_wheel: Patch,
   scratch: Patch,
@@ -98,11 +101,13 @@ simd fn Fitter.measure_bundle(edit self, bundle: Bundle, edit widths: [Widths]) 
 inline fn Fitter.start_bundle(edit self) {
   @on_rail.clear()
   @on_wheel.clear()
-  @located = none
+  (@marked, @located) = ([none, none], none)
 }
 
 // Finds the cells that touch at a step, and adds them to the wear bands.
 inline fn Fitter.mark(edit self, bundle: Bundle, step: Size) {
+  if @marked[step % 2] == step { return }
+  @marked[step % 2] = step
   edit touching = @patches[step % 2]
   @lowering.mark_touching(@stance, bundle, step, edit touching)
   @on_rail.add(touching, 0)

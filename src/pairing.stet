@@ -20,7 +20,7 @@ pub data Fit {
 }
 
 // A pairing is bad if a band is below `band`, or if its jump or split reaches the limit here.
-pub data Limits { band: Int, jump: Int, split: Int }
+pub data Limits { band: Int, jump: Int where it > 0, split: Int where it > 0 }
 
 pub table Fault  | label: Str       | heading: Str {
   narrow_band    | "narrow band"    | "Narrow wear bands"
@@ -33,8 +33,12 @@ pub data Faults { narrow_band: Bool, jump: Bool, double_contact: Bool }
 pub fn Faults.is_bad(self) -> Bool { @narrow_band or @jump or @double_contact }
 
 // A bit for each fault, in the order of the table.
-pub fn Faults.bits(self) -> u8 {
-  u8(Int(@narrow_band) | (Int(@jump) << 1) | (Int(@double_contact) << 2))
+pub fn Faults.bits(self) -> u8 { Faults.bits_of(@narrow_band, @jump, @double_contact) }
+
+pub inline fn Faults.bits_of(narrow_band: Bool, jump: Bool, double_contact: Bool) -> u8 {
+  (if narrow_band { u8(1) } else { 0 })
+    | (if jump { 2 } else { 0 })
+    | (if double_contact { 4 } else { 0 })
 }
 
 pub fn Faults.from_bits(bits: u8) -> Faults {

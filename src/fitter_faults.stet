@@ -1,0 +1,122 @@
+// Finds a pairing's faults without measuring it in full. The wheel is still settled at every shift,
+// but the cells that touch are only marked where they could change the verdict.
+part of fitter
+
+// Sets faults[r] to the bits of the wheel's faults on rails[r].
+pub fn Fitter.judge(
+  edit self,
+  wheel: Profile,
+  rack: Rack,
+  rails: [Profile],
+  limits: Limits,
+  edit faults: [u8],
+) {
+  sweep = @stance.sweep
+  least = Thresholds(limits)
+  @stance.place(wheel, rack)
+  for bundle in rack.bundles {
+    if @lowering.settle(@stance, bundle) {
+      @judge_bundle(bundle, least, edit faults)
+    } else {
+      for r in bundle.rails {
+        faults[r] = sweep.measure(wheel, rails[r]).faults(limits).bits()
+      }
+    }
+  }
+
+  for r in rack.loose {
+    faults[r] = sweep.measure(wheel, rails[r]).faults(limits).bits()
+  }
+}
+
+// The fewest cells that reach each limit.
+data Thresholds { band: u16, jump: u16, split: u16 }
+
+fn Thresholds.new(limits: Limits) -> Thresholds {
+  Thresholds {
+    band: u16(limits.band.ceil_div(cell_width)),
+    jump: u16(limits.jump.ceil_div(cell_width)),
+    split: u16(limits.split.ceil_div(cell_width)),
+  }
+}
+
+simd fn Fitter.judge_bundle(edit self, bundle: Bundle, least: Thresholds, edit faults: [u8]) {
+  @start_bundle()
+
+  // Measures below the limits don't matter, so these start just short of them.
+  var jump = [least.jump - 1; lane_count], split = [least.split - 1; lane_count]
+  for step in 0..@lowering.rests.size {
+    if step > 0 and @may_jump(step, jump, least.jump) {
+      @mark(bundle, step - 1)
+      @mark(bundle, step)
+      @raise_to_leaps(bundle, step, edit jump)
+    }
+
+    if @may_split(bundle, step, split, least.split) {
+      @mark(bundle, step)
+      @patches[step % 2].widen_to_breaks(edit split)
+    }
+  }
+
+  band = @narrower_band(bundle, least.band)
+  bits = words_by(k => {
+    u16(Faults.bits_of(band[k] < least.band, jump[k] >= least.jump, split[k] >= least.split))
+  })
+
+  for k, r in bundle.rails { faults[r] = u8.wrap(bits[k]) }
+}
+
+// Whether a lane that hasn't jumped yet may move far enough to, on the way to a step.
+inline fn Fitter.may_jump(self, step: Size, jump: Words, least: u16) -> Bool {
+  (last, now) = (@lowering.rests[step - 1].block, @lowering.rests[step].block)
+  moved = words_by(k => farthest_move(min(last[k], now[k]), max(last[k], now[k])))
+  any_lane(k => (jump[k] < least) & (moved[k] >= least))
+}
+
+// Whether a lane that hasn't split yet may do so at a step. It can't if it touches in each of a few
+// blocks that are spread over the stretch where it can touch at all.
+inline fn Fitter.may_split(
+  edit self,
+  bundle: Bundle,
+  step: Size,
+  split: Words,
+  least: u16,
+) -> Bool {
+  if not any_lane(k => split[k] < least) { return false }
+
+  // Cells in blocks that are this far apart, or less, have too few between them to be a split.
+  safe_distance = (Int(least) - (block_cells - 1)).floor_div(block_cells)
+  if safe_distance <= 0 { return true }
+
+  (from, to) = @lowering.touching(step)
+  distance = to - 1 - from
+  stretches = distance.ceil_div(safe_distance)
+  for i in 1..stretches {
+    block = from + i * distance / stretches
+    @lowering.mark(@stance, bundle, step, block, block + 1, @lowering.tolerance, edit @scratch)
+    groups = @scratch.groups.chunk(block, block_groups)
+    touches = words_by(k => groups[0][k] | groups[1][k])
+    if any_lane(k => (split[k] < least) & (touches[k] == 0)) { return true }
+  }
+
+  false
+}
+
+// Returns the narrower of each lane's wear bands, or at least `enough` if both are that wide.
+inline fn Fitter.narrower_band(edit self, bundle: Bundle, enough: u16) -> Words {
+  // One step is usually enough, and the last adds the most to the first.
+  last = @lowering.rests.size - 1
+  for step in [0, last] {
+    @mark(bundle, step)
+    band = @marked_band()
+    if not any_lane(k => band[k] < enough) { return band }
+  }
+
+  for step in 1..last { @mark(bundle, step) }
+  @marked_band()
+}
+
+inline fn Fitter.marked_band(self) -> Words {
+  (on_rail, on_wheel) = (@on_rail.count(), @on_wheel.count())
+  words_by(k => min(on_rail[k], on_wheel[k]))
+}
