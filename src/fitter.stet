@@ -2,7 +2,7 @@
 part fitter_faults
 
 import ./lanes { Words, any_lane, bytes_by, lane_count, words_by }
-import ./lowering { Lowering }
+import ./lowering { Gauge, Lowering }
 import ./pairing { Faults, Fit, Limits, Sweep }
 import ./patch { Patch, Places, group_cells }
 import ./profile { Profile, cell_width }
@@ -38,7 +38,6 @@ pub type Fitter {
   marked: [Int?; 2] = [none, none],  // which steps those are
   on_rail: Patch,
   on_wheel: Patch,
-  scratch: Patch,
   located: Int? = none,  // the step that `contacts` is for
   contacts: Places,
 }
@@ -52,7 +51,6 @@ pub fn Fitter.new(rack: Rack, sweep: Sweep) -> Fitter {
     patches: [Patch(groups), Patch(groups)],
     on_rail: Patch(groups),
     on_wheel: Patch(groups + (2 * sweep.reach()).ceil_div(group_cells)),
-    scratch: Patch(groups),
     contacts: Places { group: [0; lane_count], bit: [0; lane_count] },
   }
 }
@@ -105,11 +103,11 @@ inline fn Fitter.start_bundle(edit self) {
 }
 
 // Finds the cells that touch at a step, and adds them to the wear bands.
-inline fn Fitter.mark(edit self, bundle: Bundle, step: Size) {
+simd fn Fitter.mark(edit self, bundle: Bundle, step: Size) {
   if @marked[step % 2] == step { return }
   @marked[step % 2] = step
   edit touching = @patches[step % 2]
-  @lowering.mark_touching(@stance, bundle, step, edit touching)
+  @lowering.mark(@stance, bundle, step, edit touching)
   @on_rail.add(touching, 0)
   @on_wheel.add(touching, @stance.offset(step))
 }
@@ -120,18 +118,23 @@ inline fn Fitter.may_leap(self, step: Size, known: Words) -> Bool {
   (last, now) = (@lowering.rests[step - 1].block, @lowering.rests[step].block)
   low = bytes_by(k => min(last[k], now[k]))
   high = bytes_by(k => max(last[k], now[k]))
-  (before, after) = (@lowering.near(step - 1), @lowering.near(step))
-  var filled = [patch.full_group; lane_count]
-  for block in min(before.0, after.0)..max(before.1, after.1) {
-    (a, b) = (@patches[0].group(2 * block), @patches[1].group(2 * block))
-    (c, d) = (@patches[0].group(2 * block + 1), @patches[1].group(2 * block + 1))
+  (even, odd) = (@patches[0], @patches[1])
+  (from, to) = (max(even.from, odd.from) / block_groups, min(even.to, odd.to) / block_groups)
+  var filled =
+    bytes_by(k => if (u8(from) <= low[k]) & (high[k] < u8(to)) { patch.full_group } else { 0 })
+  (a, b) = (even.groups[..to * block_groups], odd.groups[..to * block_groups])
+  for block in max(from, lanes.smallest(low))..min(to, Int(lanes.largest(high)) + 1) {
+    g = block * block_groups
     for k in 0..lane_count {
-      both = (a[k] | b[k]) & (c[k] | d[k])
+      both = (a[g][k] | b[g][k]) & (a[g + 1][k] | b[g + 1][k])
       filled[k] = if low[k] <= u8.wrap(block) <= high[k] { filled[k] & both } else { filled[k] }
     }
   }
 
-  any_lane(k => (filled[k] != patch.full_group) & (farthest_move(low[k], high[k]) > known[k]))
+  // Comparing bytes with words is slow.
+  farthest = words_by(k => farthest_move(low[k], high[k]))
+  holed = words_by(k => filled[k] ^ patch.full_group)
+  any_lane(k => (holed[k] != 0) & (farthest[k] > known[k]))
 }
 
 // The most cells that a contact can have moved, if it went from one of these blocks to the other.
@@ -143,10 +146,10 @@ simd fn Fitter.raise_to_leaps(edit self, bundle: Bundle, step: Size, edit jump: 
   last = if @located == step - 1 {
     @contacts
   } else {
-    @lowering.contacts(@stance, bundle, step - 1, edit @scratch)
+    @lowering.contacts(@stance, bundle, step - 1)
   }
 
-  @contacts = @lowering.contacts(@stance, bundle, step, edit @scratch)
+  @contacts = @lowering.contacts(@stance, bundle, step)
   @located = step
   found = patch.leaps(@patches[(step - 1) % 2], last, @patches[step % 2], @contacts)
   jump = words_by(k => max(jump[k], found[k]))

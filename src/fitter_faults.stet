@@ -47,14 +47,11 @@ simd fn Fitter.judge_bundle(edit self, bundle: Bundle, least: Thresholds, edit f
   var jump = [least.jump - 1; lane_count], split = [least.split - 1; lane_count]
   for step in 0..@lowering.rests.size {
     if step > 0 and @may_jump(step, jump, least.jump) {
-      @mark(bundle, step - 1)
-      @mark(bundle, step)
-      @raise_to_leaps(bundle, step, edit jump)
+      @find_jumps(bundle, step, edit jump, least.jump)
     }
 
     if @may_split(bundle, step, split, least.split) {
-      @mark(bundle, step)
-      @patches[step % 2].widen_to_breaks(edit split)
+      @find_splits(bundle, step, edit split, least.split)
     }
   }
 
@@ -73,15 +70,38 @@ inline fn Fitter.may_jump(self, step: Size, jump: Words, least: u16) -> Bool {
   any_lane(k => (jump[k] < least) & (moved[k] >= least))
 }
 
+// Raises `jump` to at least `least` in each lane that jumps on the way to a step.
+simd fn Fitter.find_jumps(edit self, bundle: Bundle, step: Size, edit jump: Words, least: u16) {
+  // A jump usually passes over the middle of where the lanes rest, and nothing touches there.
+  (last, now) = (@lowering.rests[step - 1].block, @lowering.rests[step].block)
+  low = bytes_by(k => min(last[k], now[k]))
+  high = bytes_by(k => max(last[k], now[k]))
+  middle = u8((Int(lanes.smallest(low)) + lanes.largest(high)) / 2)
+  before = @gauge(bundle, step - 1).reaches(middle)
+  after = @gauge(bundle, step).reaches(middle)
+  passed = bytes_by(k => {
+    if (low[k] < middle) & (middle < high[k]) & ((before[k] | after[k]) == 0) {
+      high[k] -% low[k] -% 1
+    } else {
+      0
+    }
+  })
+
+  jump = words_by(k => max(jump[k], u16(passed[k]) * block_cells))
+  if not @may_jump(step, jump, least) { return }
+
+  @mark(bundle, step - 1)
+  @mark(bundle, step)
+  @raise_to_leaps(bundle, step, edit jump)
+}
+
+inline fn Fitter.gauge(self, bundle: Bundle, step: Size) -> Gauge {
+  @lowering.gauge(@stance, bundle, step, @lowering.tolerance)
+}
+
 // Whether a lane that hasn't split yet may do so at a step. It can't if it touches in each of a few
 // blocks that are spread over the stretch where it can touch at all.
-inline fn Fitter.may_split(
-  edit self,
-  bundle: Bundle,
-  step: Size,
-  split: Words,
-  least: u16,
-) -> Bool {
+inline fn Fitter.may_split(self, bundle: Bundle, step: Size, split: Words, least: u16) -> Bool {
   if not any_lane(k => split[k] < least) { return false }
 
   // Cells in blocks that are this far apart, or less, have too few between them to be a split.
@@ -91,15 +111,43 @@ inline fn Fitter.may_split(
   (from, to) = @lowering.touching(step)
   distance = to - 1 - from
   stretches = distance.ceil_div(safe_distance)
+  gauge = @gauge(bundle, step)
   for i in 1..stretches {
-    block = from + i * distance / stretches
-    @lowering.mark(@stance, bundle, step, block, block + 1, @lowering.tolerance, edit @scratch)
-    groups = @scratch.groups.chunk(block, block_groups)
-    touches = words_by(k => groups[0][k] | groups[1][k])
+    reached = gauge.reaches(from + i * distance / stretches)
+    touches = words_by(k => reached[k])
     if any_lane(k => (split[k] < least) & (touches[k] == 0)) { return true }
   }
 
   false
+}
+
+// Raises `split` to at least `least` in each lane that splits at a step.
+simd fn Fitter.find_splits(edit self, bundle: Bundle, step: Size, edit split: Words, least: u16) {
+  // The blocks that a lane doesn't touch, between two that it does, tell its break to two blocks.
+  (from, to) = @lowering.touching(step)
+  gauge = @gauge(bundle, step)
+  var clear = [u8(0); lane_count], end = [u8.max_value(); lane_count]
+  for block in from..to {
+    reached = gauge.reaches(block)
+    for k in 0..lane_count {
+      clear[k] = if reached[k] != 0 {
+        max(clear[k], u8.wrap(block).saturating_sub(end[k]))
+      } else {
+        clear[k]
+      }
+
+      end[k] = if reached[k] != 0 { u8.wrap(block + 1) } else { end[k] }
+    }
+  }
+
+  shortest = words_by(k => u16(clear[k]) * block_cells)
+  split = words_by(k => max(split[k], shortest[k]))
+  if not any_lane(k => (split[k] < least) & (shortest[k] +% 2 * (block_cells - 1) >= least)) {
+    return
+  }
+
+  @mark(bundle, step)
+  @patches[step % 2].widen_to_breaks(edit split)
 }
 
 // Returns the narrower of each lane's wear bands, or at least `enough` if both are that wide.

@@ -3,7 +3,7 @@
 // A gap here is the wheel's height plus the rail's depth. Bounds on each block's gaps leave only a
 // few blocks to look at. There the gaps are usually within 255 micrometers of the lowest bound, and
 // are worked out exactly in bytes that stop at 255. Otherwise they're worked out in 16 bits.
-import ./lanes { Bytes, Words, bytes_by, lane_count, words_by }
+import ./lanes { Bytes, Words, any_lane, bytes_by, lane_count, words_by }
 import ./patch { Patch, Places, group_cells }
 import ./rack { Bundle, block_cells, block_groups, far, max_slope }
 import ./stance { Layout, Stance, Steps, set_steps }
@@ -15,7 +15,6 @@ pub data Windows { from: Steps = [0; set_steps], to: Steps = [0; set_steps] }
 pub data Bounds {
   floor: Steps = [0; set_steps],    // no gap is below this
   ceiling: Steps = [0; set_steps],  // no lane's smallest gap is above this
-  near: Windows = Windows {},       // where a lane's smallest gap can be
   touching: Windows = Windows {},   // where a lane can touch
 }
 
@@ -43,11 +42,12 @@ pub simd fn Lowering.settle(edit self, stance: Stance, bundle: Bundle) -> Bool {
       return false
     }
 
-    bounds.near = windows(layout, bundle, bounds.ceiling, 0)
+    near = windows(layout, bundle, bounds.ceiling, 0)
     for s, edit rest in rests {
-      (from, to, floor) = (Int(bounds.near.from[s]), Int(bounds.near.to[s]), bounds.floor[s])
+      (from, to, floor) = (Int(near.from[s]), Int(near.to[s]), bounds.floor[s])
       if bounds.ceiling[s] - floor < 255 {
-        bounds.ceiling[s] = rest.settle_in_bytes(layout, s, bundle, from, to, floor)
+        bounds.ceiling[s] =
+          rest.settle_in_bytes(layout, s, bundle, from, to, floor, bounds.ceiling[s])
       } else {
         heights = stance.heights[stance.offset(set * set_steps + s)..]
         bounds.ceiling[s] = rest.settle_in_words(heights, bundle, from, to)
@@ -103,6 +103,7 @@ inline fn Rest.settle_in_bytes(
   from: Size,
   to: Size,
   floor: u16,
+  ceiling: u16,
 ) -> u16 {
   require s < set_steps, from <= to <= layout.least.size, to <= layout.span.size
   require to <= bundle.least.size, to <= bundle.most.size
@@ -110,20 +111,10 @@ inline fn Rest.settle_in_bytes(
 
   var smallest = [u8.max_value(); lane_count], first = [u8(0); lane_count]
   for block in from..to {
-    lift = Int(layout.least[block][s]) + bundle.least[block] - floor
-    if lift >= 255 { continue }
-    wheel = layout.excess.chunk(block, block_cells)
-    rails = bundle.excess.chunk(block, block_cells)
-
-    // A sum that can't pass 255 needn't stop there, and twice as many of those run at once.
-    least = if Int(layout.span[block][s]) + bundle.most[block] - bundle.least[block] <= 255 {
-      least_sum(wheel, s, rails, (a, b) => a +% b)
-    } else {
-      least_sum(wheel, s, rails, (a, b) => a.saturating_add(b))
-    }
-
+    if least_gap(layout, s, bundle, block) > ceiling { continue }
+    gaps = block_gaps(layout, s, bundle, block, floor)
     for k in 0..lane_count {
-      gap = least[k].saturating_add(u8.wrap(lift))
+      gap = gaps[k]
       first[k] = if gap < smallest[k] { u8.wrap(block) } else { first[k] }
       smallest[k] = min(smallest[k], gap)
     }
@@ -132,6 +123,28 @@ inline fn Rest.settle_in_bytes(
   @gap = words_by(k => floor +% smallest[k])
   @block = first
   floor + lanes.largest(smallest)
+}
+
+// No gap in the block is below this.
+inline fn least_gap(layout: Layout, s: Size, bundle: Bundle, block: Size) -> Int {
+  Int(layout.least[block][s]) + bundle.least[block]
+}
+
+// Returns how far each lane's smallest gap in a block is above `floor`, up to 255. The block's
+// least gap has to be within 255 of that.
+inline fn block_gaps(layout: Layout, s: Size, bundle: Bundle, block: Size, floor: u16) -> Bytes {
+  lift = u8.wrap(least_gap(layout, s, bundle, block) - floor)
+  wheel = layout.excess.chunk(block, block_cells)
+  rails = bundle.excess.chunk(block, block_cells)
+
+  // A sum that can't pass 255 needn't stop there, and twice as many of those run at once.
+  least = if Int(layout.span[block][s]) + bundle.most[block] - bundle.least[block] <= 255 {
+    least_sum(wheel, s, rails, (a, b) => a +% b)
+  } else {
+    least_sum(wheel, s, rails, (a, b) => a.saturating_add(b))
+  }
+
+  bytes_by(k => least[k].saturating_add(lift))
 }
 
 inline fn least_sum(
@@ -171,13 +184,7 @@ simd fn Rest.settle_in_words(
 ) -> u16 {
   var smallest = [u16.max_value(); lane_count], first = [u16(0); lane_count]
   for block in from..to {
-    wheel = heights.chunk(block, block_cells)
-    rails = bundle.depths.chunk(block, block_cells)
-    var least = [u16.max_value(); lane_count]
-    for c in 0..block_cells {
-      for k in 0..lane_count { least[k] = min(least[k], wheel[c] +% rails[c][k]) }
-    }
-
+    least = wide_block_gaps(heights, bundle, block)
     for k in 0..lane_count {
       first[k] = if least[k] < smallest[k] { u16.wrap(block) } else { first[k] }
       smallest[k] = min(smallest[k], least[k])
@@ -191,10 +198,15 @@ simd fn Rest.settle_in_words(
   largest
 }
 
-// The blocks outside which no lane has its smallest gap.
-pub fn Lowering.near(self, step: Size) -> (Size, Size) {
-  near = @bounds[step / set_steps].near
-  (near.from[step % set_steps], near.to[step % set_steps])
+inline fn wide_block_gaps(heights: [u16], bundle: Bundle, block: Size) -> Words {
+  wheel = heights.chunk(block, block_cells)
+  rails = bundle.depths.chunk(block, block_cells)
+  var least = [u16.max_value(); lane_count]
+  for c in 0..block_cells {
+    for k in 0..lane_count { least[k] = min(least[k], wheel[c] +% rails[c][k]) }
+  }
+
+  least
 }
 
 // The blocks outside which no lane touches.
@@ -203,109 +215,124 @@ pub fn Lowering.touching(self, step: Size) -> (Size, Size) {
   (touching.from[step % set_steps], touching.to[step % set_steps])
 }
 
-// Sets `patch` to the cells that touch at a step.
-pub fn Lowering.mark_touching(self, stance: Stance, bundle: Bundle, step: Size, edit patch: Patch) {
-  (from, to) = @touching(step)
-  @mark(stance, bundle, step, from, to, @tolerance, edit patch)
+// One step, ready for asking which cells are within some margin of each lane's smallest gap.
+pub data Gauge {
+  layout: read Layout,
+  s: Int where 0 <= it < set_steps,
+  heights: [u16],
+  bundle: read Bundle,
+  floor: u16,
+  widest: Int,      // the widest gap that's within the margin in any lane
+  limits: Words,    // the widest in each lane
+  too_wide: Bytes,  // the next wider, above `floor`, if the gaps fit bytes
 }
 
-// Returns each lane's first cell that has its smallest gap.
-pub simd fn Lowering.contacts(
+pub inline fn Lowering.gauge(
   self,
   stance: Stance,
   bundle: Bundle,
   step: Size,
-  edit scratch: Patch,
-) -> Places {
-  blocks = @rests[step].block
-  @mark(
-    stance,
-    bundle,
-    step,
-    lanes.smallest(blocks),
-    Int(lanes.largest(blocks)) + 1,
-    0,
-    edit scratch,
-  )
-  scratch.lowest()
-}
-
-// Sets `patch` to the cells of the blocks from..to whose gap is within `margin` of the smallest.
-pub simd fn Lowering.mark(
-  self,
-  stance: Stance,
-  bundle: Bundle,
-  step: Size,
-  from: Size,
-  to: Size,
   margin: u16,
-  edit patch: Patch,
-) {
+) -> Gauge {
   (set, s) = (step / set_steps, step % set_steps)
-  (floor, ceiling) = (@bounds[set].floor[s], @bounds[set].ceiling[s])
-  rest = @rests[step]
-  (patch.from, patch.to) = (from * block_groups, to * block_groups)
-  if ceiling - floor + margin < 255 {
-    too_wide = bytes_by(k => u8.wrap(rest.gap[k] +% (margin + 1 -% floor)))
-    mark_in_bytes(stance.sets[set], s, bundle, from, to, floor, too_wide, edit patch.groups)
-  } else {
-    widest = words_by(k => rest.gap[k] +% margin)
-    heights = stance.heights[stance.offset(step)..]
-    for g in patch.from..patch.to {
-      wheel = heights.chunk(g, group_cells)
-      rails = bundle.depths.chunk(g, group_cells)
-      var bits = [u16(0); lane_count]
-      for c in 0..group_cells {
-        for k in 0..lane_count {
-          bits[k] = if wheel[c] +% rails[c][k] <= widest[k] {
-            bits[k] +% (u16(1) << c)
-          } else {
-            bits[k]
-          }
-        }
-      }
-
-      patch.groups[g] = bytes_by(k => u8.wrap(bits[k]))
-    }
+  (floor, rest) = (@bounds[set].floor[s], @rests[step])
+  limits = words_by(k => rest.gap[k] +% margin)
+  Gauge {
+    layout: stance.sets[set],
+    s,
+    heights: stance.heights[stance.offset(step)..],
+    bundle,
+    floor,
+    widest: Int(@bounds[set].ceiling[s]) + margin,
+    limits,
+    too_wide: bytes_by(k => u8.wrap(limits[k] +% (1 -% floor))),
   }
 }
 
-inline fn mark_in_bytes(
-  layout: Layout,
-  s: Size,
-  bundle: Bundle,
-  from: Size,
-  to: Size,
-  floor: u16,
-  too_wide: Bytes,
-  edit groups: [Bytes],
-) {
-  require s < set_steps, from <= to <= layout.least.size, to <= bundle.least.size
-  require to * block_cells <= layout.excess.size, to * block_cells <= bundle.excess.size
-  require to * block_groups <= groups.size
+inline fn Gauge.fits_bytes(self) -> Bool { @widest - @floor < 255 }
 
-  for block in from..to {
-    lift = Int(layout.least[block][s]) + bundle.least[block] - floor
-    edit marked = groups.chunk(block, block_groups)
-    if lift >= 255 {
-      for g in 0..block_groups { marked[g] = [0; lane_count] }
-      continue
-    }
+inline fn Gauge.rules_out(self, block: Size) -> Bool {
+  least_gap(@layout, @s, @bundle, block) > @widest
+}
 
-    limit = bytes_by(k => too_wide[k].saturating_sub(u8.wrap(lift)))
-    wheel = layout.excess.chunk(block, block_cells)
-    rails = bundle.excess.chunk(block, block_cells)
+// Returns 1 for each lane that has a cell of the block within the margin, and 0 for the others.
+pub inline fn Gauge.reaches(self, block: Size) -> Bytes {
+  if @rules_out(block) { return [0; lane_count] }
+  if @fits_bytes() {
+    gaps = block_gaps(@layout, @s, @bundle, block, @floor)
+    bytes_by(k => if gaps[k] < @too_wide[k] { 1 } else { 0 })
+  } else {
+    gaps = wide_block_gaps(@heights, @bundle, block)
+    within = words_by(k => if gaps[k] <= @limits[k] { 1 } else { 0 })
+    bytes_by(k => u8.wrap(within[k]))
+  }
+}
+
+// Returns the cells of a block that are within the margin, as a Patch holds them.
+pub inline fn Gauge.cells(self, block: Size) -> [Bytes; block_groups] {
+  var groups = [[u8(0); lane_count]; block_groups]
+  if @rules_out(block) { return groups }
+  if @fits_bytes() {
+    lift = u8.wrap(least_gap(@layout, @s, @bundle, block) - @floor)
+    limit = bytes_by(k => @too_wide[k].saturating_sub(lift))
+    wheel = @layout.excess.chunk(block, block_cells)
+    rails = @bundle.excess.chunk(block, block_cells)
     for g in 0..block_groups {
-      var bits = [u8(0); lane_count]
       for c in 0..group_cells {
-        height = repeated(wheel[g * group_cells + c][s])
+        height = repeated(wheel[g * group_cells + c][@s])
         for k in 0..lane_count {
           gap = height[k].saturating_add(rails[g * group_cells + c][k])
-          bits[k] = if gap < limit[k] { bits[k] +% (u8(1) << c) } else { bits[k] }
+          groups[g][k] = if gap < limit[k] { groups[g][k] +% (u8(1) << c) } else { groups[g][k] }
+        }
+      }
+    }
+  } else {
+    wheel = @heights.chunk(block, block_cells)
+    rails = @bundle.depths.chunk(block, block_cells)
+    for g in 0..block_groups {
+      var bits = [u16(0); lane_count]
+      for c in 0..group_cells {
+        for k in 0..lane_count {
+          gap = wheel[g * group_cells + c] +% rails[g * group_cells + c][k]
+          bits[k] = if gap <= @limits[k] { bits[k] +% (u16(1) << c) } else { bits[k] }
         }
       }
 
-      marked[g] = bits
+      groups[g] = bytes_by(k => u8.wrap(bits[k]))
     }
+  }
+
+  groups
+}
+
+// Sets `touching` to the cells that touch at a step.
+pub simd fn Lowering.mark(self, stance: Stance, bundle: Bundle, step: Size, edit touching: Patch) {
+  (from, to) = @touching(step)
+  gauge = @gauge(stance, bundle, step, @tolerance)
+  (touching.from, touching.to) = (from * block_groups, to * block_groups)
+  edit groups = touching.groups[..to * block_groups]
+  for block in from..to {
+    cells = gauge.cells(block)
+    for g in 0..block_groups { groups[block * block_groups + g] = cells[g] }
+  }
+}
+
+// Returns each lane's first cell that has its smallest gap.
+pub simd fn Lowering.contacts(self, stance: Stance, bundle: Bundle, step: Size) -> Places {
+  gauge = @gauge(stance, bundle, step, 0)
+  blocks = @rests[step].block
+  var low = [u8(0); lane_count], high = [u8(0); lane_count]
+  for block in Int(lanes.smallest(blocks))..=Int(lanes.largest(blocks)) {
+    if not any_lane(k => blocks[k] == u8.wrap(block)) { continue }
+    cells = gauge.cells(block)
+    for k in 0..lane_count {
+      low[k] = if blocks[k] == u8.wrap(block) { cells[0][k] } else { low[k] }
+      high[k] = if blocks[k] == u8.wrap(block) { cells[1][k] } else { high[k] }
+    }
+  }
+
+  Places {
+    group: bytes_by(k => blocks[k] +% blocks[k] +% if low[k] == 0 { 1 } else { 0 }),
+    bit: bytes_by(k => patch.lowest_bit(if low[k] == 0 { high[k] } else { low[k] })),
   }
 }

@@ -15,12 +15,17 @@ fn expect_plain_answers(scene: Scene) -> Bool {
 
   for step in 0..scene.sweep.shifts() {
     shift = (step - scene.sweep.steps) * scene.sweep.stride
-    contacts = lowering.contacts(stance, bundle, step, edit patch)
-    lowering.mark_touching(stance, bundle, step, edit patch)
+    contacts = lowering.contacts(stance, bundle, step)
+    lowering.mark(stance, bundle, step, edit patch)
+    gauge = lowering.gauge(stance, bundle, step, lowering.tolerance)
+    reached = List.filled_by(rack.blocks(), block => gauge.reaches(block))
     for k, rail in bundle.rails {
       expected = plain.settle(scene.wheel, scene.rails[rail], shift, scene.sweep.tolerance)
       expect rack.first + Int(contacts.group[k]) * 5 + contacts.bit[k] == expected.cell
       expect shapes.cells_in(patch.groups, patch.from, patch.to, k, rack.first) == expected.touching
+      for block, row in reached {
+        expect (row[k] == 1) == expected.touching.any(cell => (cell - rack.first) / 10 == block)
+      }
     }
   }
 

@@ -26,14 +26,14 @@ pub inline fn Patch.group(self, g: Int) -> Bytes {
   if @from <= g < @to { @groups[g] } else { [0; lane_count] }
 }
 
-pub simd fn Patch.clear(edit self) {
+pub inline fn Patch.clear(edit self) {
   for edit group in @groups[@from..@to] { group = [0; lane_count] }
   (@from, @to) = (0, 0)
 }
 
 // Adds each cell of `other`, moved up by `offset`. This patch must only have been made by `new`,
 // `clear` and `add`, so that its list holds nothing stale.
-pub simd fn Patch.add(edit self, other: Patch, offset: Size) {
+pub inline fn Patch.add(edit self, other: Patch, offset: Size) {
   added = other.groups[other.from..other.to]
   (start, bits) = (other.from + offset / group_cells, offset % group_cells)
   end = start + added.size + Int(bits > 0)
@@ -52,7 +52,7 @@ pub simd fn Patch.add(edit self, other: Patch, offset: Size) {
   }
 }
 
-pub simd fn Patch.count(self) -> Words {
+pub inline fn Patch.count(self) -> Words {
   var total = [u16(0); lane_count]
   for run in @groups[@from..@to].chunks(byte_run) {
     var count = [u8(0); lane_count]
@@ -97,8 +97,11 @@ const inner_breaks = table_of(group => {
   widest
 })
 
+// Returns the place of a group's lowest cell.
+pub inline fn lowest_bit(group: u8) -> u8 { look_up(starts[0], group) }
+
 // Raises each lane of `widest` to the most cells in a row that are missing between two of its own.
-pub simd fn Patch.widen_to_breaks(self, edit widest: Words) {
+pub inline fn Patch.widen_to_breaks(self, edit widest: Words) {
   groups = @groups[@from..@to]
   var found = [u8(0); lane_count]
   if any_lane(k => widest[k] < widest_inner_break) {
@@ -107,53 +110,59 @@ pub simd fn Patch.widen_to_breaks(self, edit widest: Words) {
     }
   }
 
-  // Until a lane's first cell, its `end` is so high that no break is counted from it.
-  if groups.size <= byte_run {
-    var end = [u8.max_value(); lane_count]
-    for g, group in groups {
-      (start_of, end_of) = (starts[g], ends[g])
+  ends_of_first = breaks_in_run(groups.first_items(byte_run), edit found)
+  if groups.size > byte_run {
+    var end =
+      words_by(k => if ends_of_first[k] == no_cell { u16.max_value() } else { ends_of_first[k] })
+    for at in byte_run..groups.size by byte_run {
+      run = groups[at..].first_items(byte_run)
+      (start_in_run, end_in_run) = (first_cells(run), breaks_in_run(run, edit found))
+      offset = u16(at * group_cells)
+      start = words_by(k => start_in_run[k])
       for k in 0..lane_count {
-        found[k] = max(found[k], look_up(start_of, group[k]).saturating_sub(end[k]))
-        end[k] = if group[k] != 0 { look_up(end_of, group[k]) } else { end[k] }
+        is_touched = start[k] != no_cell
+        between = if is_touched { (offset +% start[k]).saturating_sub(end[k]) } else { 0 }
+        widest[k] = max(widest[k], between)
+        end[k] = if is_touched { offset +% end_in_run[k] } else { end[k] }
       }
     }
-  } else {
-    var end = [u16.max_value(); lane_count], longest = widest
-    for g, group in groups {
-      if not any_lane(k => group[k] != 0) { continue }
-      at = u16(g * group_cells)
-      for k in 0..lane_count {
-        start = at +% look_up(starts[0], group[k])
-        longest[k] = if group[k] != 0 {
-          max(longest[k], start.saturating_sub(end[k]))
-        } else {
-          longest[k]
-        }
-
-        end[k] = if group[k] != 0 { at +% look_up(ends[0], group[k]) } else { end[k] }
-      }
-    }
-
-    widest = longest
   }
 
   for k in 0..lane_count { widest[k] = max(widest[k], found[k]) }
 }
 
-// Returns each lane's lowest cell. Every lane has to have one.
-pub simd fn Patch.lowest(self) -> Places {
-  require @to <= max_groups
+// This is above every place in a run, so no break is counted from it.
+const no_cell: u8 = 255
 
-  var number = [u8(0); lane_count], cells = [u8(0); lane_count]
-  for g in reverse @from..@to {
-    group = @groups[g]
+// Raises `widest` to the breaks between a run's groups. Returns the place after each lane's last
+// cell.
+inline fn breaks_in_run(run: [Bytes], edit widest: Bytes) -> Bytes {
+  require run.size <= byte_run
+
+  var end = [no_cell; lane_count]
+  for g, group in run {
+    (start_of, end_of) = (starts[g], ends[g])
     for k in 0..lane_count {
-      number[k] = if group[k] != 0 { u8(g) } else { number[k] }
-      cells[k] = if group[k] != 0 { group[k] } else { cells[k] }
+      widest[k] = max(widest[k], look_up(start_of, group[k]).saturating_sub(end[k]))
+      end[k] = if group[k] != 0 { look_up(end_of, group[k]) } else { end[k] }
     }
   }
 
-  Places { group: number, bit: bytes_by(k => look_up(starts[0], cells[k])) }
+  end
+}
+
+inline fn first_cells(run: [Bytes]) -> Bytes {
+  require run.size <= byte_run
+
+  var start = [no_cell; lane_count]
+  for g, group in reverse run {
+    start_of = starts[g]
+    for k in 0..lane_count {
+      start[k] = if group[k] != 0 { look_up(start_of, group[k]) } else { start[k] }
+    }
+  }
+
+  start
 }
 
 // Returns how far each lane's contact moves from `last` to `now`, or 0 if every cell on the way is
@@ -165,27 +174,21 @@ pub simd fn leaps(before: Patch, last: Places, after: Patch, now: Places) -> Wor
   high = bytes_by(k => max(last.group[k], now.group[k]))
 
   // The way takes in the first group from one cell up, and the last group below another.
-  first_cells =
+  head_cells =
     bytes_by(k => look_up(cells_from, if from[k] <= to[k] { last.bit[k] } else { now.bit[k] }))
-  last_cells =
+  tail_cells =
     bytes_by(k => ~look_up(cells_from, if from[k] <= to[k] { now.bit[k] } else { last.bit[k] }))
 
   var missed = [u8(0); lane_count]
   for g in Int(lanes.smallest(low))..=Int(lanes.largest(high)) {
     (a, b, number) = (before.group(g), after.group(g), u8(g))
     for k in 0..lane_count {
-      head = if number > low[k] {
-        full_group
-      } else if number == low[k] {
-        first_cells[k]
-      } else {
-        0
-      }
+      head = if number > low[k] { full_group } else if number == low[k] { head_cells[k] } else { 0 }
 
       tail = if number < high[k] {
         full_group
       } else if number == high[k] {
-        last_cells[k]
+        tail_cells[k]
       } else {
         0
       }

@@ -29,20 +29,19 @@ fn members(patch: Patch, lane: Int) -> List<Int> {
   cells
 }
 
-test "counts, breaks and lowest cells agree with a list" (seed: u32) {
+test "counts and breaks agree with a list" (seed: u32) {
   var rng = random.new(seed)
   from = rng.below(9)
   patch = random_patch(edit rng, from, from + [1, 2, 7, 50, 51, 110][rng.below(6)])
   at_least = u16(rng.below(5))
   var widest = [at_least; lane_count]
   patch.widen_to_breaks(edit widest)
-  (count, lowest) = (patch.count(), patch.lowest())
+  count = patch.count()
   for k in 0..lane_count {
     cells = members(patch, k)
     var expected = Int(at_least)
     for i in 1..cells.size { expected = max(expected, cells[i] - cells[i - 1] - 1) }
     expect (Int(widest[k]), Int(count[k])) == (expected, cells.size)
-    expect Int(lowest.group[k]) * 5 + lowest.bit[k] == cells[0]
   }
 }
 
