@@ -1,40 +1,71 @@
 // Tries every wheel on every rail, and sums up what was found.
 import parallel
 import ./fitter { Fitter }
-import ./pairing { Faults }
+import ./pairing { Fault }
 import ./profile { Profile }
 import ./rack { Rack }
-import ./repairs { Side, Verdicts }
+import ./repairs { Side, Verdicts, stripe_rails }
 import ./settings { Settings }
-import ./survey { Group, Survey }
-
-// faults[w][r] is for wheel w on rail r. A supplied target comes after the members of its group,
-// with no traffic.
-pub type Findings { survey: read Survey, faults: List<List<Faults>> }
+import ./survey { Group, Survey, Traffic }
 
 pub data Pairing { wheel: Size, rail: Size, traffic: i128 }
 
 // How many measured pairings are of some kind, their traffic, and the few that have the most.
 pub data Tally { count: Int = 0, traffic: i128 = 0, busiest: List<Pairing> = [] }
 
+// In the verdicts, a supplied target comes after the members of its group, with no traffic.
+pub data Findings { bad: Tally, by_fault: List<Tally>, verdicts: Verdicts }
+
 const busiest_shown = 5
-const wheels_per_job = 32
+const wheels_per_job = 64
+
+// What's found for a few wheels. `stripes` has their part of `Verdicts.bad`.
+data Found { bad: Tally, by_fault: List<Tally>, stripes: List<List<u64>> }
+
+fn Found.new(rails: Size) -> Found {
+  stripes = List.filled(rails.ceil_div(stripe_rails), List<u64>())
+  Found { bad: Tally {}, by_fault: Fault.all.map(_ => Tally {}), stripes }
+}
 
 pub fn Findings.new(survey: Survey, settings: Settings) -> Findings {
-  (sweep, limits) = (settings.sweep(), settings.limits())
-  rails = shapes(survey.rails)
-  (wheels, rack) = (shapes(survey.wheels), Rack(rails))
-  faults = parallel
-    .map(wheels.chunks(wheels_per_job).list(), job => {
-      var fitter = Fitter(rack, sweep), bits = List.filled(rails.size, u8(0))
-      job.map(wheel => {
-        fitter.judge(wheel, rack, rails, limits, edit bits)
-        bits.map(each => Faults.from_bits(each))
-      })
-    })
-    .flatten()
+  (wheels, rails) = (shapes(survey.wheels), shapes(survey.rails))
+  (rack, rail_traffic) = (Rack(rails), traffic_of(survey.rails))
+  parts = parallel.filled_by(wheels.size.ceil_div(wheels_per_job), job => {
+    var fitter = Fitter(rack, settings.sweep()), faults = List.filled(rails.size, u8(0))
+    var found = Found(rails.size)
+    for w in job * wheels_per_job..min((job + 1) * wheels_per_job, wheels.size) {
+      fitter.judge(wheels[w], rack, rails, settings.limits(), edit faults)
+      found.add_verdicts(faults)
+      if survey.wheels.members.get(w) is some(wheel) {
+        found.add_row(Row {
+          wheel: w,
+          traffic: wheel.traffic,
+          rail_traffic,
+          faults: faults[..rail_traffic.size],
+        })
+      }
+    }
 
-  Findings { survey, faults }
+    found
+  })
+
+  var found = Found(rails.size)
+  for part in take parts { found.append(part) }
+  verdicts = Verdicts {
+    wheels: side(survey.wheels, wheel => rails_met(found.stripes, wheel, rail_traffic)),
+    rails: side(survey.rails, rail => wheels_met(found.stripes, rail, survey.wheels)),
+    bad: take found.stripes,
+  }
+
+  Findings { bad: found.bad, by_fault: found.by_fault, verdicts }
+}
+
+pub fn every_pairing(survey: Survey) -> Tally {
+  (wheels, rails) = (survey.wheels.members, survey.rails.members)
+  Tally {
+    count: wheels.size * rails.size,
+    traffic: wheels.sum(wheel => i128(wheel.traffic)) * rails.sum(rail => i128(rail.traffic)),
+  }
 }
 
 fn shapes(group: Group) -> List<Profile> {
@@ -43,50 +74,105 @@ fn shapes(group: Group) -> List<Profile> {
   profiles
 }
 
-pub fn Findings.tally(self, counts: fn(Faults) -> Bool) -> Tally {
-  var tally = Tally {}
-  for w, wheel in @survey.wheels.members {
-    for r, rail in @survey.rails.members {
-      if counts(@faults[w][r]) {
-        tally.add(Pairing { wheel: w, rail: r, traffic: i128(wheel.traffic) * rail.traffic })
-      }
+fn traffic_of(group: Group) -> List<Traffic> { group.members.map(member => member.traffic) }
+
+// One measured wheel, and the bits of its faults on each measured rail.
+data Row { wheel: Size, traffic: Traffic, rail_traffic: [Traffic], faults: [u8] }
+  where rail_traffic.size == faults.size
+
+simd fn Found.add_verdicts(edit self, faults: [u8]) {
+  for s, edit stripe in @stripes {
+    var word: u64 = 0
+    for k, bits in faults.chunk_up_to(s, stripe_rails) {
+      word |= if bits != 0 { u64(1) << k } else { 0 }
+    }
+
+    stripe.push(word)
+  }
+}
+
+fn Found.add_row(edit self, row: Row) {
+  @bad.add_row(row, u8.max_value())
+  for fault in Fault.all { @by_fault[Int(fault)].add_row(row, fault.bit()) }
+}
+
+fn Found.append(edit self, later: Found) {
+  @bad.append(later.bad)
+  for i, tally in later.by_fault { @by_fault[i].append(tally) }
+  for s, stripe in later.stripes { @stripes[s].extend(stripe) }
+}
+
+// No sum of this many traffic figures can overflow.
+const run_size = 1 << 20
+
+// Adds the pairings that have any of the faults in `mask`.
+simd fn Tally.add_row(edit self, row: Row, mask: u8) {
+  var heaviest: u32 = 0
+  for start in 0..row.faults.size by run_size {
+    var count: u32 = 0, traffic = 0
+    for r in start..min(start + run_size, row.faults.size) {
+      counts = (row.faults[r] & mask) != 0
+      weight = if counts { row.rail_traffic[r] } else { 0 }
+      count += if counts { 1 } else { 0 }
+      traffic += weight
+      heaviest = max(heaviest, weight)
+    }
+
+    @count += count
+    @traffic += i128(traffic) * row.traffic
+  }
+
+  if not @has_room_for(i128(heaviest) * row.traffic) { return }
+  for rail, bits in row.faults {
+    traffic = i128(row.traffic) * row.rail_traffic[rail]
+    if @has_room_for(traffic) and (bits & mask) != 0 {
+      @rank(Pairing { wheel: row.wheel, rail, traffic })
     }
   }
-
-  tally
 }
 
-fn Tally.add(edit self, pairing: Pairing) {
-  @count += 1
-  @traffic += pairing.traffic
-  place = @busiest.count(other => other.traffic >= pairing.traffic)
-  if place < busiest_shown {
-    @busiest.insert(place, pairing)
-    @busiest.truncate(busiest_shown)
-  }
+fn Tally.append(edit self, later: Tally) {
+  @count += later.count
+  @traffic += later.traffic
+  for pairing in later.busiest { @rank(pairing) }
 }
 
-pub fn Findings.verdicts(self) -> Verdicts {
-  bad = @faults.map(row => row.map(faults => faults.is_bad()))
-  (wheels, rails) = (@survey.wheels, @survey.rails)
-  Verdicts {
-    wheels: side(wheels, rails, (wheel, rail) => bad[wheel][rail]),
-    rails: side(rails, wheels, (rail, wheel) => bad[wheel][rail]),
-    bad,
-  }
+fn Tally.has_room_for(self, traffic: i128) -> Bool {
+  @busiest.size < busiest_shown or traffic > @busiest[busiest_shown - 1].traffic
+}
+
+// Among pairings that have the same traffic, the earlier ones stay ahead.
+fn Tally.rank(edit self, pairing: Pairing) {
+  @busiest.insert(@busiest.count(other => other.traffic >= pairing.traffic), pairing)
+  @busiest.truncate(busiest_shown)
 }
 
 // If no target was supplied, the member that meets the least bad traffic stands in for it.
-fn side(group: Group, opposite: Group, is_bad: fn(Int, Int) -> Bool) -> Side {
-  traffic = group.members.map(member => member.traffic)
+fn side(group: Group, bad_traffic_met: pure fn(Int) -> Int) -> Side {
+  traffic = traffic_of(group)
   if group.target is not none { return Side { traffic: traffic + [0], target: traffic.size } }
 
-  var met = List.filled(traffic.size, 0)
-  for own in 0..met.size {
-    for other, member in opposite.members {
-      if is_bad(own, other) { met[own] += member.traffic }
+  met = parallel.filled_by(traffic.size, bad_traffic_met)
+  Side { traffic, target: met.find_min_by(amount => amount) else panic("a group has members") }
+}
+
+simd fn rails_met(stripes: [List<u64>], wheel: Size, rail_traffic: [Traffic]) -> Int {
+  var total = 0
+  for s, stripe in stripes {
+    var met = 0
+    for k, traffic in rail_traffic.chunk_up_to(s, stripe_rails) {
+      met += if ((stripe[wheel] >> k) & 1) == 1 { Int(traffic) } else { 0 }
     }
+
+    total += met
   }
 
-  Side { traffic, target: met.find_min_by(amount => amount) else panic("a group has members") }
+  total
+}
+
+fn wheels_met(stripes: [List<u64>], rail: Size, wheels: Group) -> Int {
+  (stripe, k) = (stripes[rail / stripe_rails], rail % stripe_rails)
+  var met = 0
+  for w, wheel in wheels.members { met += Int((stripe[w] >> k) & 1) * wheel.traffic }
+  met
 }

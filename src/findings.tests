@@ -49,7 +49,7 @@ fn carry_out(edit survey: Survey, verdicts: Verdicts, repair: Repair) {
 test "the tally agrees with a plain calculation of every pairing" (seed: u32) {
   var rng = random.new(seed)
   measured = Survey { wheels: random_group(edit rng), rails: random_group(edit rng) }
-  tally = Findings(measured, small).tally(faults => faults.is_bad())
+  tally = Findings(measured, small).bad
   weights = plain_bad(measured)
   expect (tally.count, tally.traffic) == (weights.size, weights.sum())
   expect tally.busiest.map(each => each.traffic) == weights.sorted().reversed().first_items(5)
@@ -58,7 +58,7 @@ test "the tally agrees with a plain calculation of every pairing" (seed: u32) {
 test "carrying out each repair and surveying again shows its saving" (seed: u32) {
   var rng = random.new(seed)
   measured = Survey { wheels: random_group(edit rng), rails: random_group(edit rng) }
-  verdicts = Findings(measured, small).verdicts()
+  verdicts = Findings(measured, small).verdicts
   var repaired = copy measured
   for step in repairs.rank(verdicts) {
     before = plain_bad(repaired).sum()

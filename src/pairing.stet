@@ -32,6 +32,8 @@ pub data Faults { narrow_band: Bool, jump: Bool, double_contact: Bool }
 
 pub fn Faults.is_bad(self) -> Bool { @narrow_band or @jump or @double_contact }
 
+pub fn Fault.bit(self) -> u8 { u8(1 << Int(self)) }
+
 // A bit for each fault, in the order of the table.
 pub fn Faults.bits(self) -> u8 { Faults.bits_of(@narrow_band, @jump, @double_contact) }
 
@@ -108,4 +110,9 @@ fn is_leap(from: Int, to: Int, before: Cells, after: Cells) -> Bool {
   }
 
   false
+}
+
+test "a fault's bit is set just if a pairing has it" (faults: Faults, fault: Fault) {
+  expect ((faults.bits() & fault.bit()) != 0) == faults.has(fault)
+  expect Faults.from_bits(faults.bits()) == faults
 }

@@ -2,16 +2,31 @@
 //
 // A pairing weighs its wheel's traffic times its rail's, and the *bad traffic* is the weight of all
 // the bad pairings. A repair gives a wheel or a rail the shape of its side's target.
-part repairs_proof
+part repairs_proof, repairs_running
 
+import parallel
 import ./outline { Part }
 
 // The traffic of each wheel or of each rail, and the position of the one that's the target.
 pub data Side { traffic: List<u32>, target: Size } where target < traffic.size
 
-// bad[w][r] says whether wheel w fits rail r badly.
-pub data Verdicts { wheels: Side, rails: Side, bad: List<List<Bool>> }
-  where bad.size == wheels.traffic.size and every row in bad { row.size == rails.traffic.size }
+// The rails are in *stripes* of this many, so that a word holds a wheel's verdicts on one stripe.
+pub const stripe_rails = 64
+
+// Bit k of bad[s][w] says whether wheel w fits rail s * stripe_rails + k badly.
+pub data Verdicts { wheels: Side, rails: Side, bad: List<List<u64>> }
+  where bad.size == rails.traffic.size.ceil_div(stripe_rails)
+    and every stripe in bad { stripe.size == wheels.traffic.size }
+
+pub fn Verdicts.is_bad(self, wheel: Size, rail: Size) -> Bool {
+  require wheel < @wheels.traffic.size, rail < @rails.traffic.size
+
+  has_bit(@bad[rail / stripe_rails][wheel], rail % stripe_rails)
+}
+
+type Bit = Int where 0 <= it < stripe_rails
+
+inline fn has_bit(word: u64, k: Bit) -> Bool { ((word >> k) & 1) == 1 }
 
 pub data Repair { part: Part, index: Size }
 
@@ -25,19 +40,22 @@ data Each<T> { wheels: List<T>, rails: List<T> }
 // has to help by itself, so that it does good even if those above it are put off.
 pub fn rank(verdicts: Verdicts) -> List<Step> {
   // Each repair lowers the bad traffic by just its saving, after those above it.
-  claim every i in 0..result.size {
+  tested claim every i in 0..result.size {
     result[i].saving > 0
       and bad_traffic(verdicts, result[..i + 1])
         == bad_traffic(verdicts, result[..i]) - result[i].saving
   }
 
   // It would also lower the bad traffic if it were the only one done.
-  claim every step in result { bad_traffic(verdicts, [step]) < bad_traffic(verdicts, []) }
+  tested claim every step in result { bad_traffic(verdicts, [step]) < bad_traffic(verdicts, []) }
 
-  nothing_done = verdicts.for_each(_ => false)
-  alone = verdicts.for_each(repair => verdicts.saving(nothing_done, repair))
-  var done = copy nothing_done, savings = copy alone, steps = List<Step>()
-  while best_repair(savings, alone) is some(repair) {
+  nothing_done = Each {
+    wheels: List.filled(verdicts.wheels.traffic.size, false),
+    rails: List.filled(verdicts.rails.traffic.size, false),
+  }
+
+  var done = copy nothing_done, running = Running(verdicts, nothing_done), steps = List<Step>()
+  while running.best() is some(repair) {
     invariant records(verdicts, done, steps)
 
     // The running savings only choose the repair. What's recommended is worked out afresh.
@@ -50,85 +68,82 @@ pub fn rank(verdicts: Verdicts) -> List<Step> {
     proof saving_is_exact(verdicts, done, steps, step)
     proof saving_is_exact(verdicts, nothing_done, [], step)
     steps.push(step)
-    verdicts.update_savings(edit savings, done, repair)
+    running.carry_out(verdicts, repair)
     done.set(repair, true)
   }
 
   steps
 }
 
-// On a tie, wheels come before rails, and then it's the order of their lists.
-fn best_repair(savings: Each<i128>, alone: Each<i128>) -> Repair? {
-  var best: Repair? = none, most: i128 = 0
-  for part in Part.all {
-    for index, saving in savings.of(part) {
-      if saving > most and alone.of(part)[index] > 0 {
-        (best, most) = (Repair { part, index }, saving)
-      }
-    }
-  }
-
-  best
-}
-
 // Returns the bad traffic that a repair would remove now, which is negative if it would do harm.
 fn Verdicts.saving(self, done: Each<Bool>, repair: Repair) -> i128 {
   require repair.index < done.of(repair.part).size
   require done.wheels.size == @wheels.traffic.size, done.rails.size == @rails.traffic.size
-  claim result
+  tested claim result
     == if done.of(repair.part)[repair.index] {
       0
     } else {
       saved(self, done, repair, done.of(opposite(repair.part)).size)
     }
 
+  if done.of(repair.part)[repair.index] { return 0 }
+  match repair.part {
+    :wheel => @wheel_gain(done.rails, repair.index) * @wheels.traffic[repair.index]
+    :rail => @rail_gain(done.wheels, repair.index) * @rails.traffic[repair.index]
+  }
+}
+
+// A repair's *gain* is its saving for each unit of its own traffic.
+simd fn Verdicts.wheel_gain(self, is_ground: [Bool], wheel: Size) -> i128 {
+  require wheel < @wheels.traffic.size, is_ground.size == @rails.traffic.size
+
+  (is_bad_on_target, stays_bad_on_target) =
+    (@is_bad(wheel, @rails.target), @is_bad(@wheels.target, @rails.target))
   var total: i128 = 0
-  if done.of(repair.part)[repair.index] { return total }
-  for other, is_done in done.of(opposite(repair.part)) {
-    total += @saving_with(repair, other, is_done)
+  for s, stripe in @bad {
+    (before, after) = (stripe[wheel], stripe[@wheels.target])
+    traffic = @rails.traffic.chunk_up_to(s, stripe_rails)
+    done = is_ground.chunk_up_to(s, stripe_rails)
+    var gain = 0
+    for k in 0..traffic.size {
+      is_bad = if done[k] { is_bad_on_target } else { has_bit(before, k) }
+      stays_bad = if done[k] { stays_bad_on_target } else { has_bit(after, k) }
+      gain += relief(traffic[k], is_bad, stays_bad)
+    }
+
+    total += gain
   }
 
   total
 }
 
-// The part of a repair's saving that's from its pairing with `other`, on the opposite side.
-fn Verdicts.saving_with(self, repair: Repair, other: Size, is_other_done: Bool) -> i128 {
-  match repair.part {
-    :wheel => {
-      @cost(repair.index, false, other, is_other_done)
-        - @cost(repair.index, true, other, is_other_done)
+// No sum of this many traffic figures can overflow.
+const run_size = 1 << 20
+
+simd fn Verdicts.rail_gain(self, is_reshaped: [Bool], rail: Size) -> i128 {
+  require rail < @rails.traffic.size, is_reshaped.size == @wheels.traffic.size
+
+  (own, ideal) = (@bad[rail / stripe_rails], @bad[@rails.target / stripe_rails])
+  (own_bit, ideal_bit) = (rail % stripe_rails, @rails.target % stripe_rails)
+  (own_of_target, ideal_of_target) = (own[@wheels.target], ideal[@wheels.target])
+  traffic = @wheels.traffic
+  var total: i128 = 0
+  for start in 0..traffic.size by run_size {
+    var gain = 0
+    for w in start..min(start + run_size, traffic.size) {
+      before = if is_reshaped[w] { own_of_target } else { own[w] }
+      after = if is_reshaped[w] { ideal_of_target } else { ideal[w] }
+      gain += relief(traffic[w], has_bit(before, own_bit), has_bit(after, ideal_bit))
     }
-    :rail => {
-      @cost(other, is_other_done, repair.index, false)
-        - @cost(other, is_other_done, repair.index, true)
-    }
+
+    total += gain
   }
+
+  total
 }
 
-// A pairing's weight if it's bad, and otherwise 0.
-fn Verdicts.cost(self, wheel: Size, is_reshaped: Bool, rail: Size, is_ground: Bool) -> i128 {
-  row = if is_reshaped { @wheels.target } else { wheel }
-  column = if is_ground { @rails.target } else { rail }
-  if @bad[row][column] { i128(@wheels.traffic[wheel]) * @rails.traffic[rail] } else { 0 }
-}
-
-// A repair changes one pairing of each on the opposite side, and none of the others on its own.
-fn Verdicts.update_savings(self, edit savings: Each<i128>, done: Each<Bool>, repair: Repair) {
-  savings.set(repair, 0)
-  part = opposite(repair.part)
-  for index, is_done in done.of(part) {
-    if is_done { continue }
-    other = Repair { part, index }
-    change = @saving_with(other, repair.index, true) - @saving_with(other, repair.index, false)
-    savings.set(other, savings.of(part)[index] + change)
-  }
-}
-
-fn Verdicts.for_each<T>(self, value: fn(Repair) -> T) -> Each<T> {
-  Each {
-    wheels: List.filled_by(@wheels.traffic.size, index => value(Repair { part: :wheel, index })),
-    rails: List.filled_by(@rails.traffic.size, index => value(Repair { part: :rail, index })),
-  }
+inline fn relief(traffic: u32, is_bad: Bool, stays_bad: Bool) -> Int {
+  (if is_bad { Int(traffic) } else { 0 }) - (if stays_bad { Int(traffic) } else { 0 })
 }
 
 fn Each.of<T>(self, part: Part) -> [T] {

@@ -2,11 +2,22 @@ import random
 
 // Each row is a wheel, with an x for each rail that it fits badly. The targets come last.
 fn verdicts_of(wheels: List<u32>, rails: List<u32>, rows: [Str]) -> Verdicts {
-  Verdicts {
-    wheels: Side { traffic: wheels, target: wheels.size - 1 },
-    rails: Side { traffic: rails, target: rails.size - 1 },
-    bad: rows.map(row => row.bytes.map(mark => mark == 'x')),
+  verdicts_from(
+    Side { traffic: wheels, target: wheels.size - 1 },
+    Side { traffic: rails, target: rails.size - 1 },
+    rows.map(row => row.bytes.map(mark => mark == 'x')),
+  )
+}
+
+fn verdicts_from(take wheels: Side, take rails: Side, rows: [List<Bool>]) -> Verdicts {
+  var bad = List.filled(rails.traffic.size.ceil_div(64), List.filled(rows.size, u64(0)))
+  for w, row in rows {
+    for r, is_bad in row {
+      if is_bad { bad[r / 64][w] |= u64(1) << (r % 64) }
+    }
   }
+
+  Verdicts { wheels, rails, bad }
 }
 
 fn step(part: Part, index: Size, saving: i128) -> Step {
@@ -45,7 +56,7 @@ fn recount(verdicts: Verdicts, repairs: [Repair]) -> i128 {
     for r, rail_traffic in verdicts.rails.traffic {
       row = if repairs.has(Repair { part: :wheel, index: w }) { verdicts.wheels.target } else { w }
       column = if repairs.has(Repair { part: :rail, index: r }) { verdicts.rails.target } else { r }
-      if verdicts.bad[row][column] { total += i128(wheel_traffic) * rail_traffic }
+      if verdicts.is_bad(row, column) { total += i128(wheel_traffic) * rail_traffic }
     }
   }
 
@@ -77,6 +88,23 @@ test "the ranking is the one that recounting everything gives" (seed: u32) {
   var rng = random.new(seed)
   (wheels, rails) = (random_side(edit rng), random_side(edit rng))
   bad = wheels.traffic.map(_ => rails.traffic.map(_ => rng.chance(0.4)))
-  verdicts = Verdicts { wheels, rails, bad }
+  verdicts = verdicts_from(wheels, rails, bad)
+  expect rank(verdicts) == plain_rank(verdicts)
+}
+
+// Only a few have any traffic, which keeps the plain ranking short.
+fn long_side(edit rng: random.Rng, size: Size) -> Side {
+  var traffic = List.filled(size, u32(0))
+  for _ in 0..5 { traffic[rng.below(size)] = u32(1 + rng.below(3)) }
+  traffic[size - 1] = 2
+  Side { traffic, target: rng.below(size) }
+}
+
+test "so is a ranking of more than one stripe" (seed: u32, has_many_rails: Bool) {
+  var rng = random.new(seed)
+  (many, few) = (long_side(edit rng, 64 + rng.below(70)), random_side(edit rng))
+  (wheels, rails) = if has_many_rails { (few, many) } else { (many, few) }
+  bad = wheels.traffic.map(_ => rails.traffic.map(_ => rng.chance(0.4)))
+  verdicts = verdicts_from(wheels, rails, bad)
   expect rank(verdicts) == plain_rank(verdicts)
 }

@@ -37,12 +37,9 @@ spec fn weight_if_bad(
 ) -> Int {
   (wheels, rails) = (verdicts.wheels, verdicts.rails)
   if not (0 <= wheel < wheels.traffic.size and 0 <= rail < rails.traffic.size) { return 0 }
-  fits = verdicts.bad[if is_reshaped { wheels.target } else { wheel }]
-  if fits[if is_ground { rails.target } else { rail }] {
-    wheels.traffic[wheel] * rails.traffic[rail]
-  } else {
-    0
-  }
+  row = if is_reshaped { wheels.target } else { wheel }
+  column = if is_ground { rails.target } else { rail }
+  if verdicts.is_bad(row, column) { wheels.traffic[wheel] * rails.traffic[rail] } else { 0 }
 }
 
 // Whether `done` marks just the repairs that are in the steps.

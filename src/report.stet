@@ -10,15 +10,15 @@ import ./survey { Group, Survey }
 
 pub fn text(survey: Survey, settings: Settings) -> Text {
   found = Findings(survey, settings)
-  (every_pairing, bad) = (found.tally(_ => true), found.tally(faults => faults.is_bad()))
+  (every_pairing, bad) = (findings.every_pairing(survey), found.bad)
   var sections: List<Text> = [summary(survey, settings, bad, every_pairing)]
   if not survey.set_aside().is_empty() { sections.push(set_aside_section(survey)) }
   for fault in Fault.all {
-    tally = found.tally(faults => faults.has(fault))
+    tally = found.by_fault[Int(fault)]
     sections.push(fault_section(survey, settings, fault, tally, every_pairing.traffic))
   }
 
-  sections.push(repair_section(survey, found.verdicts(), bad.traffic))
+  sections.push(repair_section(survey, found.verdicts, bad.traffic))
   sections.join("\n")
 }
 
