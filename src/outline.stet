@@ -1,5 +1,7 @@
 // An outline is a cross-section as it was measured: points in the order that the gauge traced
 // them, joined by straight lines. It may run either way, and double back under a rail's head.
+part outline_simple
+
 import csv
 import ./lengths { Coordinate }
 
@@ -12,7 +14,9 @@ pub type Part = wheel | rail
 pub data BadLine { line: Int, problem: Text }
 
 // Reads CSV with the columns y_mm and z_mm, leaving out the points that the gauge dropped.
-pub fn parse(text: Str) -> List<Point> {
+pub fn parse(text: Str) -> List<Point> { parse_simple(text) else parse_any(text) }
+
+fn parse_any(text: Str) -> List<Point> {
   var points = List<Point>()
   each_row(text, "y_mm", "z_mm", (line, y, z) => {
     if not is_dropout(y) and not is_dropout(z) {
