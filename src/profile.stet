@@ -3,7 +3,7 @@
 // Sampling at each cell's center could miss a burr between two centers, and let a wheel sink
 // through it. So a rail's cell holds the highest that its outline gets anywhere in the cell, and a
 // wheel's the lowest. That also drops whatever part of a rail's trace runs under its head.
-import ./lengths { max_coordinate }
+import ./lengths { Coordinate, max_coordinate }
 import ./outline { Part, Point }
 
 // Cell n is centered on y = n * cell_width.
@@ -17,13 +17,16 @@ pub data Profile { first: Int, heights: List<Height> }
 // The number of the cell after the last.
 pub fn Profile.end(self) -> Int { @first + @heights.size }
 
-pub fn cell_at(y: Int) -> Int { (y + cell_width / 2).floor_div(cell_width) }
+// Dividing a number that can't be negative is quicker.
+pub fn cell_at(y: Coordinate) -> Int {
+  (y + max_coordinate + cell_width / 2) / cell_width - max_coordinate / cell_width
+}
 
 spec fn Profile.height_at(self, y: Int) -> Height? {
   @heights.get((y + cell_width / 2).floor_div(cell_width) - @first)
 }
 
-pub fn resample(part: Part, points: [Point]) -> Profile {
+pub simd fn resample(part: Part, points: [Point]) -> Profile {
   require points.size > 0
 
   // No measured point sticks out of the profile, where the other part could pass through it.
@@ -41,7 +44,7 @@ pub fn resample(part: Part, points: [Point]) -> Profile {
   }
 }
 
-fn upper_envelope(points: [Point]) -> Profile {
+simd fn upper_envelope(points: [Point]) -> Profile {
   require points.size > 0
   claim every point in points {
     result.height_at(point.y) is some(height) and height >= point.z
@@ -53,34 +56,37 @@ fn upper_envelope(points: [Point]) -> Profile {
   // The outline is unbroken, so it passes through every one of these cells and sets its height.
   first = cell_at(low)
   size = cell_at(high) - first + 1
-  var profile = Profile { first, heights: List.filled(size, Height(-max_coordinate)) }
 
-  // A straight line is highest in a cell either at its own end or at the cell's edge.
-  for point in points { profile.raise(cell_at(point.y), point.z) }
+  // A straight line is highest in a cell either at its own end or at the cell's edge. edges[i] is
+  // the highest that the outline crosses from cell first + i - 1 to the next.
+  var edges = List.filled(size + 1, Height(-max_coordinate))
   for i in 1..points.size {
     (a, b) = (points[i - 1], points[i])
-    if a.y <= b.y { profile.raise_edges(a, b) } else { profile.raise_edges(b, a) }
+    if a.y <= b.y {
+      raise_edges(edit edges, first, a, b)
+    } else {
+      raise_edges(edit edges, first, b, a)
+    }
   }
 
+  var profile = Profile { first, heights: List.filled_by(size, i => max(edges[i], edges[i + 1])) }
+  for point in points { profile.raise(cell_at(point.y), point.z) }
   profile
 }
 
-// Raises the cells on both sides of each edge that the line crosses, rounding up.
-fn Profile.raise_edges(edit self, left: Point, right: Point) {
-  claim is_no_lower(self, old self)
+// Raises each edge that the line crosses to the line's height there, rounded up.
+inline fn raise_edges(edit edges: [Height], first: Int, left: Point, right: Point) {
+  require left.y <= right.y
 
-  for cell in cell_at(left.y)..cell_at(right.y) {
-    edge = cell * cell_width + cell_width / 2
-    z = left.z + ((right.z - left.z) * (edge - left.y)).ceil_div(right.y - left.y)
-    @raise(cell, z)
-    @raise(cell + 1, z)
+  // The height is a mean of the two ends, weighted by how near they are. They're measured from the
+  // lowest that a height can be, so that nothing is negative.
+  (width, from, to) = (right.y - left.y, cell_at(left.y), cell_at(right.y))
+  (left_z, right_z) = (left.z + max_coordinate, right.z + max_coordinate)
+  var weighted = left_z * width + (right_z - left_z) * (from * cell_width + cell_width / 2 - left.y)
+  for edit edge in edges[from + 1 - first..to + 1 - first] {
+    edge = max(edge, Height(Int(u64(weighted + width - 1) / u64(width)) - max_coordinate))
+    weighted += (right_z - left_z) * cell_width
   }
-}
-
-spec fn is_no_lower(after: Profile, before: Profile) -> Bool {
-  after.first == before.first
-    and after.heights.size == before.heights.size
-    and every i in 0..after.heights.size { after.heights[i] >= before.heights[i] }
 }
 
 fn Profile.raise(edit self, cell: Int, z: Int) {
