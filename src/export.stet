@@ -11,10 +11,10 @@ import ./survey { Survey }
 const wheels_per_job = 4
 
 pub fn print(survey: Survey, settings: Settings) {
-  rails = survey.rails.members.map(member => member.profile)
-  (rack, sweep) = (Rack(rails), settings.sweep())
-  widest_rail = rails.map(rail => rail.heights.size).max() else 0
-  writer = RowWriter(survey.rails.members, settings.limits(), widest_rail + 2 * sweep.reach())
+  rails = survey.rails.members
+  (rack, sweep) = (Rack(rails.map(rail => rail.profile)), settings.sweep())
+  widest_rail = rails.map(rail => rail.profile.size).max() else 0
+  writer = RowWriter(rails, settings.limits(), widest_rail + 2 * sweep.reach())
 
   io.with_stdout(add => add(rows.header))
   _ = cores.fold(
@@ -25,7 +25,7 @@ pub fn print(survey: Survey, settings: Settings) {
       var fitter = Fitter(rack, sweep), widths = List.filled(rails.size, Widths {})
       var text = List<u8>()
       for wheel in job {
-        fitter.measure(wheel.profile, rack, rails, edit widths)
+        fitter.measure(wheel.profile.unpack(), rack, edit widths)
         writer.add_rows(wheel.name, wheel.traffic, widths, edit text)
       }
 

@@ -3,29 +3,51 @@ import cores
 import error
 import io
 import system
+import ./lengths { max_coordinate }
 import ./outline { BadLine }
-import ./profile { Profile }
+import ./packed { Packed, Span }
+import ./profile { cell_at }
 import ./settings { Settings }
 import ./survey { Group, Member, SetAside, Survey }
 import ./zone { Stretch, Zone }
 
-pub type Reading = complete(Profile) | incomplete(Stretch)
+pub type Reading = complete(Packed) | incomplete(Stretch)
+
+const every_cell = Span { from: cell_at(-max_coordinate), to: cell_at(max_coordinate) + 1 }
+
+// Every complete profile has this one.
+const center_cell = Span { from: 0, to: 1 }
 
 pub fn read_survey(folder: Path, settings: Settings) -> Survey {
-  Survey {
-    wheels: read_group(folder, settings.zone(:wheel)),
-    rails: read_group(folder, settings.zone(:rail)),
+  // The rails say how much of each wheel to keep. But a mistake in the wheels is reported first.
+  rails = read_group(folder, settings.zone(:rail), every_cell) catch e {
+    _ = read_group(folder, settings.zone(:wheel), center_cell)
+    fail e
   }
+
+  Survey { wheels: read_group(folder, settings.zone(:wheel), over_rails(rails, settings)), rails }
 }
 
-fn read_group(folder: Path, zone: Zone) -> Group {
+// The cells of a wheel that some shift puts over some rail.
+fn over_rails(rails: Group, settings: Settings) -> Span {
+  var span = center_cell
+  reach = settings.sweep().reach()
+  for rail in rails.shapes() {
+    span = Span { from: min(span.from, rail.first - reach), to: max(span.to, rail.end() + reach) }
+  }
+
+  span
+}
+
+fn read_group(folder: Path, zone: Zone, span: Span) -> Group {
   kind = "{zone.part.name}s"
   list_path: Path = "{folder}/{kind}.csv"
   listings = survey.parse_list(io.read_text(list_path)) catch BadLine(bad) {
     fail mistake_in(list_path, bad)
   }
 
-  readings = cores.map(listings, each => read_profile("{folder}/{kind}/{each.name}.csv", zone))
+  readings =
+    cores.map(listings, each => read_profile("{folder}/{kind}/{each.name}.csv", zone, span))
 
   var group = Group { members: [], target: none, set_aside: [] }
   for i, reading in take readings {
@@ -48,7 +70,7 @@ fn read_group(folder: Path, zone: Zone) -> Group {
 
   target = "target-{zone.part.name}.csv"
   if io.exists("{folder}/{target}") {
-    match read_profile("{folder}/{target}", zone) {
+    match read_profile("{folder}/{target}", zone, span) {
       :complete(profile) => group.target = profile
       :incomplete(stretch) => {
         group.set_aside.push(SetAside { file: target, reason: :incomplete(stretch) })
@@ -60,10 +82,10 @@ fn read_group(folder: Path, zone: Zone) -> Group {
 }
 
 // Every profile comes in through here, and only a complete one is resampled.
-pub fn read_profile(path: Path, zone: Zone) -> Reading {
+pub fn read_profile(path: Path, zone: Zone, span: Span = every_cell) -> Reading {
   points = outline.parse(io.read_text(path)) catch BadLine(bad) { fail mistake_in(path, bad) }
   if zone.missing_stretch(points) is some(stretch) { return :incomplete(stretch) }
-  :complete(profile.resample(zone.part, points))
+  :complete(packed.resample(zone.part, points, span))
 }
 
 fn mistake_in(path: Path, bad: BadLine) -> error.Error {

@@ -2,7 +2,6 @@
 import parallel
 import ./fitter { Fitter }
 import ./pairing { Fault }
-import ./profile { Profile }
 import ./rack { Rack }
 import ./repairs { Side, Verdicts, stripe_rails }
 import ./settings { Settings }
@@ -28,13 +27,13 @@ fn Found.new(rails: Size) -> Found {
 }
 
 pub fn Findings.new(survey: Survey, settings: Settings) -> Findings {
-  (wheels, rails) = (shapes(survey.wheels), shapes(survey.rails))
+  (wheels, rails) = (survey.wheels.shapes(), survey.rails.shapes())
   (rack, rail_traffic) = (Rack(rails), traffic_of(survey.rails))
   parts = parallel.filled_by(wheels.size.ceil_div(wheels_per_job), job => {
     var fitter = Fitter(rack, settings.sweep()), faults = List.filled(rails.size, u8(0))
     var found = Found(rails.size)
     for w in job * wheels_per_job..min((job + 1) * wheels_per_job, wheels.size) {
-      fitter.judge(wheels[w], rack, rails, settings.limits(), edit faults)
+      fitter.judge(wheels[w].unpack(), rack, settings.limits(), edit faults)
       found.add_verdicts(faults)
       if survey.wheels.members.get(w) is some(wheel) {
         found.add_row(Row {
@@ -66,12 +65,6 @@ pub fn every_pairing(survey: Survey) -> Tally {
     count: wheels.size * rails.size,
     traffic: wheels.sum(wheel => i128(wheel.traffic)) * rails.sum(rail => i128(rail.traffic)),
   }
-}
-
-fn shapes(group: Group) -> List<Profile> {
-  var profiles = group.members.map(member => member.profile)
-  if group.target is some(target) { profiles.push(target) }
-  profiles
 }
 
 fn traffic_of(group: Group) -> List<Traffic> { group.members.map(member => member.traffic) }

@@ -1,20 +1,21 @@
 import random
+import ./packed { Packed }
 import ./plain
-import ./profile { Height }
+import ./profile { Height, Profile }
 import ./repairs { Repair }
 import ./survey { Member }
 
 // These limits suit profiles that are only a few millimeters wide.
 const small = Settings { max_shift: 0.2, shift_step: 0.2, band: 1.2, jump: 1.5, split: 1 }
 
-fn wavy(edit rng: random.Rng) -> Profile {
+fn wavy(edit rng: random.Rng) -> Packed {
   var height = 0
   heights = List.filled_by(40, _ => {
     height += rng.below(41) - 20
     Height(height)
   })
 
-  Profile { first: -20, heights }
+  Packed(Profile { first: -20, heights })
 }
 
 fn random_group(edit rng: random.Rng) -> Group {
@@ -30,7 +31,7 @@ fn plain_bad(survey: Survey) -> List<i128> {
   var weights = List<i128>()
   for wheel in survey.wheels.members {
     for rail in survey.rails.members {
-      fit = plain.fit(wheel.profile, rail.profile, [-2, 0, 2], 50)
+      fit = plain.fit(wheel.profile.unpack(), rail.profile.unpack(), [-2, 0, 2], 50)
       if fit.rail_band < 1200 or fit.wheel_band < 1200 or fit.jump >= 1500 or fit.split >= 1000 {
         weights.push(wheel.traffic * rail.traffic)
       }

@@ -55,25 +55,23 @@ pub fn Fitter.new(rack: Rack, sweep: Sweep) -> Fitter {
   }
 }
 
-// Sets widths[r] to how the wheel fits rails[r]. The rack has to have been made from those rails.
-pub fn Fitter.measure(
-  edit self,
-  wheel: Profile,
-  rack: Rack,
-  rails: [Profile],
-  edit widths: [Widths],
-) {
+// Sets widths[r] to how the wheel fits the rack's rail r.
+pub fn Fitter.measure(edit self, wheel: Profile, rack: Rack, edit widths: [Widths]) {
   sweep = @stance.sweep
   @stance.place(wheel, rack)
   for bundle in rack.bundles {
     if @lowering.settle(@stance, bundle) {
       @measure_bundle(bundle, edit widths)
     } else {
-      for r in bundle.rails { widths[r] = Widths.of(sweep.measure(wheel, rails[r])) }
+      for r in bundle.rails {
+        widths[r] = Widths.of(sweep.measure(wheel, rack.rails[r].unpack()))
+      }
     }
   }
 
-  for r in rack.loose { widths[r] = Widths.of(sweep.measure(wheel, rails[r])) }
+  for r in rack.loose {
+    widths[r] = Widths.of(sweep.measure(wheel, rack.rails[r].unpack()))
+  }
 }
 
 simd fn Fitter.measure_bundle(edit self, bundle: Bundle, edit widths: [Widths]) {

@@ -9,17 +9,16 @@ fn plain_fits(scene: Scene) -> List<Fit> {
 }
 
 fn expect_plain_fits(scene: Scene) {
-  rack = Rack(scene.rails)
+  rack = shapes.rack_of(scene.rails)
   var fitter = Fitter(rack, scene.sweep), widths = List.filled(scene.rails.size, Widths {})
 
   // What's left from another wheel mustn't matter.
   fitter.measure(
     Profile { ..scene.wheel, heights: scene.wheel.heights.reversed() },
     rack,
-    scene.rails,
     edit widths,
   )
-  fitter.measure(scene.wheel, rack, scene.rails, edit widths)
+  fitter.measure(scene.wheel, rack, edit widths)
   expect widths.map(each => each.fit()) == plain_fits(scene)
 }
 
@@ -37,7 +36,7 @@ test "faults are those of the plain measures, with limits at or just above one o
   seed: u32,
 ) {
   scene = shapes.scene(seed, 4)
-  (rack, fits) = (Rack(scene.rails), plain_fits(scene))
+  (rack, fits) = (shapes.rack_of(scene.rails), plain_fits(scene))
   var fitter = Fitter(rack, scene.sweep), faults = List.filled(fits.size, u8(7))
   for extra in [0, 1, 2500] {
     limits = Limits {
@@ -46,7 +45,7 @@ test "faults are those of the plain measures, with limits at or just above one o
       split: max(fits[0].split + extra, 1),
     }
 
-    fitter.judge(scene.wheel, rack, scene.rails, limits, edit faults)
+    fitter.judge(scene.wheel, rack, limits, edit faults)
     expect faults == fits.map(fit => fit.faults(limits).bits())
   }
 }
@@ -67,16 +66,10 @@ test "a split or a jump that just reaches its limit is found, wherever it is in 
 
   scene.rails[0].heights[at + clear + 2] = 3
 
-  (rack, fit) = (Rack(scene.rails), plain_fits(scene)[0])
+  (rack, fit) = (shapes.rack_of(scene.rails), plain_fits(scene)[0])
   expect (fit.split, fit.jump) == (clear * 100, (clear + 2) * 100)
   var fitter = Fitter(rack, scene.sweep), faults = [u8(0)]
-  fitter.judge(
-    scene.wheel,
-    rack,
-    scene.rails,
-    Limits { band: 0, jump: fit.jump, split: fit.split },
-    edit faults,
-  )
+  fitter.judge(scene.wheel, rack, Limits { band: 0, jump: fit.jump, split: fit.split }, edit faults)
   expect Faults.from_bits(faults[0])
     == Faults { narrow_band: false, jump: true, double_contact: true }
 }

@@ -2,15 +2,8 @@
 // but the cells that touch are only marked where they could change the verdict.
 part of fitter
 
-// Sets faults[r] to the bits of the wheel's faults on rails[r].
-pub fn Fitter.judge(
-  edit self,
-  wheel: Profile,
-  rack: Rack,
-  rails: [Profile],
-  limits: Limits,
-  edit faults: [u8],
-) {
+// Sets faults[r] to the bits of the wheel's faults on the rack's rail r.
+pub fn Fitter.judge(edit self, wheel: Profile, rack: Rack, limits: Limits, edit faults: [u8]) {
   sweep = @stance.sweep
   least = Thresholds(limits)
   @stance.place(wheel, rack)
@@ -19,13 +12,13 @@ pub fn Fitter.judge(
       @judge_bundle(bundle, least, edit faults)
     } else {
       for r in bundle.rails {
-        faults[r] = sweep.measure(wheel, rails[r]).faults(limits).bits()
+        faults[r] = sweep.measure(wheel, rack.rails[r].unpack()).faults(limits).bits()
       }
     }
   }
 
   for r in rack.loose {
-    faults[r] = sweep.measure(wheel, rails[r]).faults(limits).bits()
+    faults[r] = sweep.measure(wheel, rack.rails[r].unpack()).faults(limits).bits()
   }
 }
 

@@ -6,7 +6,7 @@ import ./shapes { Scene }
 
 // Returns false if the gaps were too large to work out.
 fn expect_plain_answers(scene: Scene) -> Bool {
-  rack = Rack(scene.rails)
+  rack = shapes.rack_of(scene.rails)
   bundle = rack.bundles[0]
   var stance = Stance(rack, scene.sweep), lowering = Lowering(stance)
   var patch = Patch(rack.blocks() * block_groups)

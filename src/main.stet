@@ -68,7 +68,7 @@ fn inspect(wheel_file: cli.File, rail_file: cli.File, settings: Settings) {
 
 fn complete_profile(file: cli.File, zone: Zone) -> Profile {
   match files.read_profile(file.path(), zone) {
-    :complete(profile) => profile
+    :complete(profile) => profile.unpack()
     :incomplete(stretch) => {
       fail error.other("{file} is set aside: {system.unquoted_line(stretch.description())}")
     }

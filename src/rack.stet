@@ -5,6 +5,7 @@
 import parallel
 import ./lanes { Bytes, Words, bytes_by, lane_count, words_by }
 import ./likeness
+import ./packed { Packed }
 import ./patch { group_cells, max_groups }
 import ./profile { Profile }
 
@@ -34,12 +35,18 @@ pub data Bundle {
 // Cells are numbered from `first`. `slopes` has how far the average rail is below its highest in
 // each cell's block. Moving that from the rails to the wheel leaves both nearly level where they
 // touch, which makes a block's bounds tight. `loose` has the rails that are in no bundle.
-pub data Rack { first: Int, slopes: List<u16>, bundles: List<Bundle>, loose: List<Size> }
+pub data Rack {
+  rails: List<Packed>,
+  first: Int,
+  slopes: List<u16>,
+  bundles: List<Bundle>,
+  loose: List<Size>,
+}
 
 pub fn Rack.blocks(self) -> Size { @slopes.size / block_cells }
 
-pub fn Rack.new(rails: [Profile]) -> Rack {
-  heads = parallel.map(rails, rail => Head(rail))
+pub fn Rack.new(take rails: List<Packed>) -> Rack {
+  heads = parallel.map(rails, rail => Head(rail.unpack()))
   var held = List<Size>(), loose = List<Size>(), first = max_reach, end = -max_reach
   for i, head in heads {
     if -max_reach <= head.first and head.end <= max_reach {
@@ -50,21 +57,27 @@ pub fn Rack.new(rails: [Profile]) -> Rack {
     }
   }
 
-  if held.is_empty() { return Rack { first: 0, slopes: [], bundles: [], loose } }
+  if held.is_empty() {
+    return Rack { rails, first: 0, slopes: [], bundles: [], loose }
+  }
 
   size = (end - first).round_up(block_cells)
-  slopes =
-    average_slopes(held.size, size, i => depths_of(rails[held[i]], heads[held[i]].top, first, size))
+  slopes = average_slopes(
+    held.size,
+    size,
+    i => depths_of(rails[held[i]].unpack(), heads[held[i]].top, first, size),
+  )
   groups = likeness.groups(held, heads.map(head => head.shape), lane_count)
   bundles = parallel.map(groups, members => {
     // Each rail is set as deep as the deepest, on average, so that their gaps are alike.
     level = members.map(i => heads[i].level).max() else panic("a group has members")
-    columns =
-      members.map(i => depths_of(rails[i], heads[i].top + level - heads[i].level, first, size))
+    columns = members.map(
+      i => depths_of(rails[i].unpack(), heads[i].top + level - heads[i].level, first, size)
+    )
     Bundle(members, columns, slopes)
   })
 
-  Rack { first, slopes, bundles, loose }
+  Rack { rails, first, slopes, bundles, loose }
 }
 
 // The cells of a rail that aren't far below its top. `level` is its crown's average depth, and

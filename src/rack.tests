@@ -1,5 +1,6 @@
 import random
 import ./profile { Height }
+import ./shapes
 
 fn level_rail(first: Int, size: Size, height: Height) -> Profile {
   Profile { first, heights: List.filled(size, height) }
@@ -11,10 +12,10 @@ test "a rail that's too wide is left loose, unless the rest of it is far below i
     heights: List.filled_by(1401, i => if (i - 700).abs() <= 12 { 5 } else { -170_000 }),
   }
 
-  rack = Rack([level_rail(-700, 1401, 0), footed, level_rail(-3, 20, 7)])
+  rack = shapes.rack_of([level_rail(-700, 1401, 0), footed, level_rail(-3, 20, 7)])
   expect (rack.loose, rack.bundles.map(bundle => bundle.rails)) == ([0], [[1, 2]])
   expect (rack.first, rack.blocks()) == (-12, 3)
-  expect Rack([level_rail(600, 41, 0)]).bundles.is_empty()
+  expect shapes.rack_of([level_rail(600, 41, 0)]).bundles.is_empty()
 }
 
 test "a bundle has each rail's shape, within its bounds" (seed: u32) {
@@ -25,7 +26,7 @@ test "a bundle has each rail's shape, within its bounds" (seed: u32) {
     Profile { first: rng.below(9) - 9, heights }
   })
 
-  rack = Rack(rails)
+  rack = shapes.rack_of(rails)
   expect rack.bundles.flat_map(bundle => bundle.rails).sorted()
     == List.filled_by(rails.size, i => i)
   for bundle in rack.bundles {

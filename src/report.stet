@@ -51,7 +51,7 @@ fn fault_section(
   var rows: List<List<Text>> = [["wheel", "rail", "traffic", "size"]]
   for pairing in tally.busiest {
     (wheel, rail) = (survey.wheels.members[pairing.wheel], survey.rails.members[pairing.rail])
-    fit = settings.sweep().measure(wheel.profile, rail.profile)
+    fit = settings.sweep().measure(wheel.profile.unpack(), rail.profile.unpack())
     rows.push([wheel.name, rail.name, grouped(pairing.traffic), size_of(fault, fit)])
   }
 

@@ -1,4 +1,5 @@
 import random
+import ./packed { Packed }
 import ./profile { Profile }
 
 const limits = Limits { band: 8000, jump: 10_000, split: 10_000 }
@@ -16,7 +17,7 @@ fn any_traffic(edit rng: random.Rng) -> Traffic {
 test "rows are just what the CSV writer makes of them" (seed: u32) {
   var rng = random.new(seed)
   rails = List.filled_by(1 + rng.below(40), _ => {
-    profile = Profile { first: 0, heights: [] }
+    profile = Packed(Profile { first: 0, heights: [] })
     Member { name: any_name(edit rng), traffic: any_traffic(edit rng), profile }
   })
 

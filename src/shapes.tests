@@ -1,9 +1,13 @@
 // Made-up wheels and rails, for comparing the code that takes 64 rails at once with the plain one.
 import random
+import ./packed { Packed }
 import ./pairing { Sweep }
 import ./profile { Height, Profile }
+import ./rack { Rack }
 
 pub data Scene { wheel: Profile, rails: List<Profile>, sweep: Sweep }
+
+pub fn rack_of(rails: [Profile]) -> Rack { Rack(rails.map(rail => Packed(rail))) }
 
 // The rails vary from nearly the same to wildly different, so that the gaps fall on both sides of
 // what fits a byte, and of what fits 16 bits.
