@@ -40,13 +40,14 @@ pub type Fitter {
   on_wheel: Patch,
   located: Int? = none,  // the step that `contacts` is for
   contacts: Places,
+  doubts: List<Doubt> = [],
 }
 
 pub fn Fitter.new(rack: Rack, sweep: Sweep) -> Fitter {
   stance = Stance(rack, sweep)
   groups = rack.blocks() * block_groups
   Fitter {
-    lowering: Lowering(stance),
+    lowering: Lowering(stance, rack.blocks()),
     stance,
     patches: [Patch(groups), Patch(groups)],
     on_rail: Patch(groups),

@@ -33,18 +33,43 @@ fn Thresholds.new(limits: Limits) -> Thresholds {
   }
 }
 
+// A step at which whole blocks may not decide. A split comes with each lane's `shortest_breaks`.
+type Doubt = jump(Size) | split(Size, Words)
+
 simd fn Fitter.judge_bundle(edit self, bundle: Bundle, least: Thresholds, edit faults: [u8]) {
   @start_bundle()
 
   // Measures below the limits don't matter, so these start just short of them.
   var jump = [least.jump - 1; lane_count], split = [least.split - 1; lane_count]
+  @doubts.clear()
   for step in 0..@lowering.rests.size {
     if step > 0 and @may_jump(step, jump, least.jump) {
-      @find_jumps(bundle, step, edit jump, least.jump)
+      @find_plain_jumps(bundle, step, edit jump)
+      @doubts.push(:jump(step))
     }
 
     if @may_split(bundle, step, split, least.split) {
-      @find_splits(bundle, step, edit split, least.split)
+      shortest = @shortest_breaks(bundle, step)
+      split = words_by(k => max(split[k], shortest[k]))
+      @doubts.push(:split(step, shortest))
+    }
+  }
+
+  // A lane that's in doubt at one step is often plainly at fault at another, so this comes last.
+  for i in 0..@doubts.size {
+    match @doubts[i] {
+      :jump(step) => if @may_jump(step, jump, least.jump) {
+        @mark(bundle, step - 1)
+        @mark(bundle, step)
+        @raise_to_leaps(bundle, step, edit jump)
+      }
+      :split(step, shortest) => {
+        longest = words_by(k => shortest[k] +% 2 * (block_cells - 1))
+        if any_lane(k => (split[k] < least.split) & (longest[k] >= least.split)) {
+          @mark(bundle, step)
+          @patches[step % 2].widen_to_breaks(edit split)
+        }
+      }
     }
   }
 
@@ -63,9 +88,9 @@ inline fn Fitter.may_jump(self, step: Size, jump: Words, least: u16) -> Bool {
   any_lane(k => (jump[k] < least) & (moved[k] >= least))
 }
 
-// Raises `jump` to at least `least` in each lane that jumps on the way to a step.
-simd fn Fitter.find_jumps(edit self, bundle: Bundle, step: Size, edit jump: Words, least: u16) {
-  // A jump usually passes over the middle of where the lanes rest, and nothing touches there.
+// Raises `jump` to the whole blocks that a contact passes on the way to a step, if it plainly
+// leaps. A jump usually passes the middle of where the lanes rest, and nothing touches there.
+simd fn Fitter.find_plain_jumps(self, bundle: Bundle, step: Size, edit jump: Words) {
   (last, now) = (@lowering.rests[step - 1].block, @lowering.rests[step].block)
   low = bytes_by(k => min(last[k], now[k]))
   high = bytes_by(k => max(last[k], now[k]))
@@ -81,11 +106,6 @@ simd fn Fitter.find_jumps(edit self, bundle: Bundle, step: Size, edit jump: Word
   })
 
   jump = words_by(k => max(jump[k], u16(passed[k]) * block_cells))
-  if not @may_jump(step, jump, least) { return }
-
-  @mark(bundle, step - 1)
-  @mark(bundle, step)
-  @raise_to_leaps(bundle, step, edit jump)
 }
 
 inline fn Fitter.gauge(self, bundle: Bundle, step: Size) -> Gauge {
@@ -114,9 +134,9 @@ inline fn Fitter.may_split(self, bundle: Bundle, step: Size, split: Words, least
   false
 }
 
-// Raises `split` to at least `least` in each lane that splits at a step.
-simd fn Fitter.find_splits(edit self, bundle: Bundle, step: Size, edit split: Words, least: u16) {
-  // The blocks that a lane doesn't touch, between two that it does, tell its break to two blocks.
+// Returns the cells in each lane's longest run of blocks that don't touch, between two that do. Its
+// widest break is at least that, and has less than a block more at each end.
+simd fn Fitter.shortest_breaks(self, bundle: Bundle, step: Size) -> Words {
   (from, to) = @lowering.touching(step)
   gauge = @gauge(bundle, step)
   var clear = [u8(0); lane_count], end = [u8.max_value(); lane_count]
@@ -133,27 +153,20 @@ simd fn Fitter.find_splits(edit self, bundle: Bundle, step: Size, edit split: Wo
     }
   }
 
-  shortest = words_by(k => u16(clear[k]) * block_cells)
-  split = words_by(k => max(split[k], shortest[k]))
-  if not any_lane(k => (split[k] < least) & (shortest[k] +% 2 * (block_cells - 1) >= least)) {
-    return
-  }
-
-  @mark(bundle, step)
-  @patches[step % 2].widen_to_breaks(edit split)
+  words_by(k => u16(clear[k]) * block_cells)
 }
 
 // Returns the narrower of each lane's wear bands, or at least `enough` if both are that wide.
 inline fn Fitter.narrower_band(edit self, bundle: Bundle, enough: u16) -> Words {
   // One step is usually enough, and the last adds the most to the first.
-  last = @lowering.rests.size - 1
-  for step in [0, last] {
-    @mark(bundle, step)
+  steps = @lowering.rests.size
+  for i in 0..steps {
+    @mark(bundle, if i % 2 == 0 { i / 2 } else { steps - 1 - i / 2 })
+    if not (i + 1).is_power_of_two() { continue }
     band = @marked_band()
     if not any_lane(k => band[k] < enough) { return band }
   }
 
-  for step in 1..last { @mark(bundle, step) }
   @marked_band()
 }
 

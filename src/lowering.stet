@@ -15,20 +15,23 @@ pub data Windows { from: Steps = [0; set_steps], to: Steps = [0; set_steps] }
 pub data Bounds {
   floor: Steps = [0; set_steps],    // no gap is below this
   ceiling: Steps = [0; set_steps],  // no lane's smallest gap is above this
+  largest: Steps = [0; set_steps],  // the largest of the lanes' smallest gaps
   touching: Windows = Windows {},   // where a lane can touch
 }
 
 // Each lane's smallest gap at one step, and the first block that has it.
 pub data Rest { gap: Words = [0; lane_count], block: Bytes = [0; lane_count] }
 
-// The wheel, at rest on each of a bundle's rails at every step.
-pub data Lowering { tolerance: u16, bounds: List<Bounds>, rests: List<Rest> }
+// The wheel, at rest on each of a bundle's rails at every step. `known` has a row for each block at
+// each step, which is its `block_gaps` if the step was settled in bytes and looked at that block.
+pub data Lowering { tolerance: u16, bounds: List<Bounds>, rests: List<Rest>, known: List<Bytes> }
 
-pub fn Lowering.new(stance: Stance) -> Lowering {
+pub fn Lowering.new(stance: Stance, blocks: Size) -> Lowering {
   Lowering {
     tolerance: u16(min(stance.sweep.tolerance, far + max_slope)),
     bounds: List.filled(stance.sets.size, Bounds {}),
     rests: List.filled(stance.sweep.shifts(), Rest {}),
+    known: List.filled(stance.sweep.shifts() * blocks, [0; lane_count]),
   }
 }
 
@@ -44,21 +47,23 @@ pub simd fn Lowering.settle(edit self, stance: Stance, bundle: Bundle) -> Bool {
 
     near = windows(layout, bundle, bounds.ceiling, 0)
     for s, edit rest in rests {
-      (from, to, floor) = (Int(near.from[s]), Int(near.to[s]), bounds.floor[s])
-      if bounds.ceiling[s] - floor < 255 {
-        bounds.ceiling[s] =
-          rest.settle_in_bytes(layout, s, bundle, from, to, floor, bounds.ceiling[s])
+      (from, to, step) = (Int(near.from[s]), Int(near.to[s]), set * set_steps + s)
+      (floor, ceiling) = (bounds.floor[s], bounds.ceiling[s])
+      bounds.largest[s] = if fits_bytes(floor, ceiling) {
+        edit known = @known.chunk(step, bundle.least.size)
+        rest.settle_in_bytes(layout, s, bundle, from, to, floor, ceiling, edit known)
       } else {
-        heights = stance.heights[stance.offset(set * set_steps + s)..]
-        bounds.ceiling[s] = rest.settle_in_words(heights, bundle, from, to)
+        rest.settle_in_words(stance.heights[stance.offset(step)..], bundle, from, to)
       }
     }
 
-    bounds.touching = windows(layout, bundle, bounds.ceiling, @tolerance)
+    bounds.touching = windows(layout, bundle, bounds.largest, @tolerance)
   }
 
   true
 }
+
+inline fn fits_bytes(floor: u16, widest: Int) -> Bool { widest - floor < 255 }
 
 // In the cell where the wheel is lowest in a block, no rail is deeper than the block's most.
 inline fn Bounds.estimate(edit self, layout: Layout, bundle: Bundle) {
@@ -104,15 +109,17 @@ inline fn Rest.settle_in_bytes(
   to: Size,
   floor: u16,
   ceiling: u16,
+  edit known: [Bytes],
 ) -> u16 {
   require s < set_steps, from <= to <= layout.least.size, to <= layout.span.size
-  require to <= bundle.least.size, to <= bundle.most.size
+  require to <= bundle.least.size, to <= bundle.most.size, to <= known.size
   require to * block_cells <= layout.excess.size, to * block_cells <= bundle.excess.size
 
   var smallest = [u8.max_value(); lane_count], first = [u8(0); lane_count]
   for block in from..to {
     if least_gap(layout, s, bundle, block) > ceiling { continue }
     gaps = block_gaps(layout, s, bundle, block, floor)
+    known[block] = gaps
     for k in 0..lane_count {
       gap = gaps[k]
       first[k] = if gap < smallest[k] { u8.wrap(block) } else { first[k] }
@@ -221,6 +228,8 @@ pub data Gauge {
   s: Int where 0 <= it < set_steps,
   heights: [u16],
   bundle: read Bundle,
+  known: [Bytes],
+  known_to: Int,  // a block is known if its least gap is at most this
   floor: u16,
   widest: Int,      // the widest gap that's within the margin in any lane
   limits: Words,    // the widest in each lane
@@ -235,21 +244,23 @@ pub inline fn Lowering.gauge(
   margin: u16,
 ) -> Gauge {
   (set, s) = (step / set_steps, step % set_steps)
-  (floor, rest) = (@bounds[set].floor[s], @rests[step])
+  (floor, ceiling, rest) = (@bounds[set].floor[s], @bounds[set].ceiling[s], @rests[step])
   limits = words_by(k => rest.gap[k] +% margin)
   Gauge {
     layout: stance.sets[set],
     s,
     heights: stance.heights[stance.offset(step)..],
     bundle,
+    known: @known.chunk(step, bundle.least.size),
+    known_to: if fits_bytes(floor, ceiling) { ceiling } else { -1 },
     floor,
-    widest: Int(@bounds[set].ceiling[s]) + margin,
+    widest: Int(@bounds[set].largest[s]) + margin,
     limits,
     too_wide: bytes_by(k => u8.wrap(limits[k] +% (1 -% floor))),
   }
 }
 
-inline fn Gauge.fits_bytes(self) -> Bool { @widest - @floor < 255 }
+inline fn Gauge.fits_bytes(self) -> Bool { fits_bytes(@floor, @widest) }
 
 inline fn Gauge.rules_out(self, block: Size) -> Bool {
   least_gap(@layout, @s, @bundle, block) > @widest
@@ -259,7 +270,8 @@ inline fn Gauge.rules_out(self, block: Size) -> Bool {
 pub inline fn Gauge.reaches(self, block: Size) -> Bytes {
   if @rules_out(block) { return [0; lane_count] }
   if @fits_bytes() {
-    gaps = block_gaps(@layout, @s, @bundle, block, @floor)
+    is_known = least_gap(@layout, @s, @bundle, block) <= @known_to
+    gaps = if is_known { @known[block] } else { block_gaps(@layout, @s, @bundle, block, @floor) }
     bytes_by(k => if gaps[k] < @too_wide[k] { 1 } else { 0 })
   } else {
     gaps = wide_block_gaps(@heights, @bundle, block)

@@ -8,7 +8,7 @@ import ./shapes { Scene }
 fn expect_plain_answers(scene: Scene) -> Bool {
   rack = shapes.rack_of(scene.rails)
   bundle = rack.bundles[0]
-  var stance = Stance(rack, scene.sweep), lowering = Lowering(stance)
+  var stance = Stance(rack, scene.sweep), lowering = Lowering(stance, rack.blocks())
   var patch = Patch(rack.blocks() * block_groups)
   stance.place(scene.wheel, rack)
   if not lowering.settle(stance, bundle) { return false }

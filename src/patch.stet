@@ -69,16 +69,17 @@ pub inline fn Patch.count(self) -> Words {
 // The cells of this many groups can be counted, or numbered from 1, in a byte.
 const byte_run = 50
 
-// Something about each of the 32 groups that there can be.
-type Table = [u8; 32]
+// Something about each group that there can be. With AVX-512, a table that fills a vector is the
+// quickest to read, so it has unused entries.
+type Table = [u8; 64]
 
 fn table_of(entry: fn(u8) -> Int) -> Table {
-  var entries = [u8(0); 32]
-  for group in 1..32 { entries[group] = u8(entry(u8(group))) }
+  var entries = [u8(0); 64]
+  for group in 1..=full_group { entries[group] = u8(entry(group)) }
   entries
 }
 
-inline fn look_up(entries: Table, group: u8) -> u8 { entries[Int(group & full_group)] }
+inline fn look_up(entries: Table, group: u8) -> u8 { entries[Int(group & 63)] }
 
 // For the gth group of a run, the place of its lowest cell, and the place after its highest. Both
 // are 0 for an empty group.
@@ -201,7 +202,7 @@ pub simd fn leaps(before: Patch, last: Places, after: Patch, now: Places) -> Wor
 }
 
 const cells_from: Table = {
-  var entries = [u8(0); 32]
+  var entries = [u8(0); 64]
   for bit in 0..group_cells { entries[bit] = (full_group <<% bit) & full_group }
   entries
 }
