@@ -3,7 +3,7 @@ import parallel
 import ./fitter { Fitter }
 import ./pairing { Fault }
 import ./rack { Rack }
-import ./repairs { Side, Verdicts, stripe_rails }
+import ./repairs { Side, Verdicts, run_size, stripe_rails }
 import ./settings { Settings }
 import ./survey { Group, Survey, Traffic }
 
@@ -51,8 +51,8 @@ pub fn Findings.new(survey: Survey, settings: Settings) -> Findings {
   var found = Found(rails.size)
   for part in take parts { found.append(part) }
   verdicts = Verdicts {
-    wheels: side(survey.wheels, wheel => rails_met(found.stripes, wheel, rail_traffic)),
-    rails: side(survey.rails, rail => wheels_met(found.stripes, rail, survey.wheels)),
+    wheels: side(survey.wheels, () => repairs.met_by_wheels(found.stripes, rail_traffic)),
+    rails: side(survey.rails, () => repairs.met_by_rails(found.stripes, traffic_of(survey.wheels))),
     bad: take found.stripes,
   }
 
@@ -94,9 +94,6 @@ fn Found.append(edit self, later: Found) {
   for i, tally in later.by_fault { @by_fault[i].append(tally) }
   for s, stripe in later.stripes { @stripes[s].extend(stripe) }
 }
-
-// No sum of this many traffic figures can overflow.
-const run_size = 1 << 20
 
 // Adds the pairings that have any of the faults in `mask`.
 simd fn Tally.add_row(edit self, row: Row, mask: u8) {
@@ -141,31 +138,10 @@ fn Tally.rank(edit self, pairing: Pairing) {
 }
 
 // If no target was supplied, the member that meets the least bad traffic stands in for it.
-fn side(group: Group, bad_traffic_met: pure fn(Int) -> Int) -> Side {
+fn side(group: Group, bad_traffic_met: fn() -> List<Int>) -> Side {
   traffic = traffic_of(group)
   if group.target is not none { return Side { traffic: traffic + [0], target: traffic.size } }
 
-  met = parallel.filled_by(traffic.size, bad_traffic_met)
-  Side { traffic, target: met.find_min_by(amount => amount) else panic("a group has members") }
-}
-
-simd fn rails_met(stripes: [List<u64>], wheel: Size, rail_traffic: [Traffic]) -> Int {
-  var total = 0
-  for s, stripe in stripes {
-    var met = 0
-    for k, traffic in rail_traffic.chunk_up_to(s, stripe_rails) {
-      met += if ((stripe[wheel] >> k) & 1) == 1 { Int(traffic) } else { 0 }
-    }
-
-    total += met
-  }
-
-  total
-}
-
-fn wheels_met(stripes: [List<u64>], rail: Size, wheels: Group) -> Int {
-  (stripe, k) = (stripes[rail / stripe_rails], rail % stripe_rails)
-  var met = 0
-  for w, wheel in wheels.members { met += Int((stripe[w] >> k) & 1) * wheel.traffic }
-  met
+  target = bad_traffic_met()[..traffic.size].find_min_by(amount => amount)
+  Side { traffic, target: target else panic("a group has members") }
 }

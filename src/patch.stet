@@ -83,8 +83,10 @@ inline fn look_up(entries: Table, group: u8) -> u8 { entries[Int(group & 63)] }
 
 // For the gth group of a run, the place of its lowest cell, and the place after its highest. Both
 // are 0 for an empty group.
-const starts = List.filled_by(byte_run, g => table_of(x => g * group_cells + x.trailing_zeros()))
-const ends = List.filled_by(byte_run, g => table_of(x => g * group_cells + x.bit_width()))
+const starts: [Table] =
+  List.filled_by(byte_run, g => table_of(x => g * group_cells + x.trailing_zeros()))
+
+const ends: [Table] = List.filled_by(byte_run, g => table_of(x => g * group_cells + x.bit_width()))
 
 const widest_inner_break = group_cells - 2
 

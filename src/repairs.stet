@@ -4,7 +4,6 @@
 // the bad pairings. A repair gives a wheel or a rail the shape of its side's target.
 part repairs_proof, repairs_running
 
-import parallel
 import ./outline { Part }
 
 // The traffic of each wheel or of each rail, and the position of the one that's the target.
@@ -25,6 +24,8 @@ pub fn Verdicts.is_bad(self, wheel: Size, rail: Size) -> Bool {
 }
 
 type Bit = Int where 0 <= it < stripe_rails
+
+inline fn bit_of(word: u64, k: Bit) -> Int { Int((word >> k) & 1) }
 
 inline fn has_bit(word: u64, k: Bit) -> Bool { ((word >> k) & 1) == 1 }
 
@@ -54,7 +55,7 @@ pub fn rank(verdicts: Verdicts) -> List<Step> {
     rails: List.filled(verdicts.rails.traffic.size, false),
   }
 
-  var done = copy nothing_done, running = Running(verdicts, nothing_done), steps = List<Step>()
+  var done = copy nothing_done, running = Running(verdicts), steps = List<Step>()
   while running.best() is some(repair) {
     invariant records(verdicts, done, steps)
 
@@ -103,13 +104,13 @@ simd fn Verdicts.wheel_gain(self, is_ground: [Bool], wheel: Size) -> i128 {
   for s, stripe in @bad {
     (before, after) = (stripe[wheel], stripe[@wheels.target])
     traffic = @rails.traffic.chunk_up_to(s, stripe_rails)
-    done = is_ground.chunk_up_to(s, stripe_rails)
+    done = is_ground[s * stripe_rails..][..traffic.size]
     var gain = 0
-    for k in 0..traffic.size {
+    each_up_to_64(traffic.size, k => {
       is_bad = if done[k] { is_bad_on_target } else { has_bit(before, k) }
       stays_bad = if done[k] { stays_bad_on_target } else { has_bit(after, k) }
       gain += relief(traffic[k], is_bad, stays_bad)
-    }
+    })
 
     total += gain
   }
@@ -117,29 +118,38 @@ simd fn Verdicts.wheel_gain(self, is_ground: [Bool], wheel: Size) -> i128 {
   total
 }
 
-// No sum of this many traffic figures can overflow.
-const run_size = 1 << 20
-
 simd fn Verdicts.rail_gain(self, is_reshaped: [Bool], rail: Size) -> i128 {
   require rail < @rails.traffic.size, is_reshaped.size == @wheels.traffic.size
 
   (own, ideal) = (@bad[rail / stripe_rails], @bad[@rails.target / stripe_rails])
   (own_bit, ideal_bit) = (rail % stripe_rails, @rails.target % stripe_rails)
-  (own_of_target, ideal_of_target) = (own[@wheels.target], ideal[@wheels.target])
-  traffic = @wheels.traffic
+  on_target = bit_of(own[@wheels.target], own_bit) - bit_of(ideal[@wheels.target], ideal_bit)
   var total: i128 = 0
-  for start in 0..traffic.size by run_size {
+  for start in 0..is_reshaped.size by 64 {
+    size = min(64, is_reshaped.size - start)
+    (traffic, done) = (@wheels.traffic[start..][..size], is_reshaped[start..][..size])
+    (own_words, ideal_words) = (own[start..][..size], ideal[start..][..size])
     var gain = 0
-    for w in start..min(start + run_size, traffic.size) {
-      before = if is_reshaped[w] { own_of_target } else { own[w] }
-      after = if is_reshaped[w] { ideal_of_target } else { ideal[w] }
-      gain += relief(traffic[w], has_bit(before, own_bit), has_bit(after, ideal_bit))
-    }
+    each_up_to_64(size, i => {
+      as_measured = bit_of(own_words[i], own_bit) - bit_of(ideal_words[i], ideal_bit)
+      gain += Int(traffic[i]) * if done[i] { on_target } else { as_measured }
+    })
 
     total += gain
   }
 
   total
+}
+
+// A loop of just 64 becomes a few of the widest vector instructions.
+inline fn each_up_to_64(count: Size, visit: fn(Bit)) {
+  require count <= 64
+
+  if count == 64 {
+    for k in 0..64 { visit(k) }
+  } else {
+    for k in 0..count { visit(k) }
+  }
 }
 
 inline fn relief(traffic: u32, is_bad: Bool, stays_bad: Bool) -> Int {

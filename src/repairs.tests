@@ -80,8 +80,8 @@ fn plain_rank(verdicts: Verdicts) -> List<Step> {
 }
 
 fn random_side(edit rng: random.Rng) -> Side {
-  size = 1 + rng.below(7)
-  Side { traffic: List.filled_by(size, _ => u32(rng.below(5))), target: rng.below(size) }
+  (size, unit) = (1 + rng.below(7), [1, 1, 1_000_000_000][rng.below(3)])
+  Side { traffic: List.filled_by(size, _ => u32(rng.below(5) * unit)), target: rng.below(size) }
 }
 
 test "the ranking is the one that recounting everything gives" (seed: u32) {
