@@ -8,7 +8,7 @@ import ./settings { Settings }
 import ./survey { Survey }
 
 // Each core takes this many wheels at a time, and their rows are printed while others are made.
-const wheels_per_job = 4
+const wheels_per_job = 2
 
 pub fn print(survey: Survey, settings: Settings) {
   rails = survey.rails.members
@@ -24,6 +24,7 @@ pub fn print(survey: Survey, settings: Settings) {
     job => {
       var fitter = Fitter(rack, sweep), widths = List.filled(rails.size, Widths {})
       var text = List<u8>()
+      text.reserve(job.size * rails.size * rows.usual_row_size)
       for wheel in job {
         fitter.measure(wheel.profile.unpack(), rack, edit widths)
         writer.add_rows(wheel.name, wheel.traffic, widths, edit text)

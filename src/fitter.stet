@@ -47,7 +47,7 @@ pub fn Fitter.new(rack: Rack, sweep: Sweep) -> Fitter {
   stance = Stance(rack, sweep)
   groups = rack.blocks() * block_groups
   Fitter {
-    lowering: Lowering(stance, rack.blocks()),
+    lowering: Lowering(stance),
     stance,
     patches: [Patch(groups), Patch(groups)],
     on_rail: Patch(groups),

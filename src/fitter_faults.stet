@@ -6,6 +6,7 @@ part of fitter
 pub fn Fitter.judge(edit self, wheel: Profile, rack: Rack, limits: Limits, edit faults: [u8]) {
   sweep = @stance.sweep
   least = Thresholds(limits)
+  @lowering.remember_blocks(rack.blocks())
   @stance.place(wheel, rack)
   for bundle in rack.bundles {
     if @lowering.settle(@stance, bundle) {

@@ -26,13 +26,18 @@ pub data Rest { gap: Words = [0; lane_count], block: Bytes = [0; lane_count] }
 // each step, which is its `block_gaps` if the step was settled in bytes and looked at that block.
 pub data Lowering { tolerance: u16, bounds: List<Bounds>, rests: List<Rest>, known: List<Bytes> }
 
-pub fn Lowering.new(stance: Stance, blocks: Size) -> Lowering {
+pub fn Lowering.new(stance: Stance) -> Lowering {
   Lowering {
     tolerance: u16(min(stance.sweep.tolerance, far + max_slope)),
     bounds: List.filled(stance.sets.size, Bounds {}),
     rests: List.filled(stance.sweep.shifts(), Rest {}),
-    known: List.filled(stance.sweep.shifts() * blocks, [0; lane_count]),
+    known: [],
   }
+}
+
+// Has `settle` keep the blocks' gaps from now on, which makes `Gauge.reaches` quicker.
+pub fn Lowering.remember_blocks(edit self, blocks: Size) {
+  @known.grow_to(@rests.size * blocks, [0; lane_count])
 }
 
 // Settles the wheel at every step. Returns false if a cell that's far might touch.
@@ -50,7 +55,7 @@ pub simd fn Lowering.settle(edit self, stance: Stance, bundle: Bundle) -> Bool {
       (from, to, step) = (Int(near.from[s]), Int(near.to[s]), set * set_steps + s)
       (floor, ceiling) = (bounds.floor[s], bounds.ceiling[s])
       bounds.largest[s] = if fits_bytes(floor, ceiling) {
-        edit known = @known.chunk(step, bundle.least.size)
+        edit known = @known.chunk(step, if @known.is_empty() { 0 } else { bundle.least.size })
         rest.settle_in_bytes(layout, s, bundle, from, to, floor, ceiling, edit known)
       } else {
         rest.settle_in_words(stance.heights[stance.offset(step)..], bundle, from, to)
@@ -112,14 +117,14 @@ inline fn Rest.settle_in_bytes(
   edit known: [Bytes],
 ) -> u16 {
   require s < set_steps, from <= to <= layout.least.size, to <= layout.span.size
-  require to <= bundle.least.size, to <= bundle.most.size, to <= known.size
+  require to <= bundle.least.size, to <= bundle.most.size
   require to * block_cells <= layout.excess.size, to * block_cells <= bundle.excess.size
 
   var smallest = [u8.max_value(); lane_count], first = [u8(0); lane_count]
   for block in from..to {
     if least_gap(layout, s, bundle, block) > ceiling { continue }
     gaps = block_gaps(layout, s, bundle, block, floor)
-    known[block] = gaps
+    if block < known.size { known[block] = gaps }
     for k in 0..lane_count {
       gap = gaps[k]
       first[k] = if gap < smallest[k] { u8.wrap(block) } else { first[k] }
@@ -251,8 +256,8 @@ pub inline fn Lowering.gauge(
     s,
     heights: stance.heights[stance.offset(step)..],
     bundle,
-    known: @known.chunk(step, bundle.least.size),
-    known_to: if fits_bytes(floor, ceiling) { ceiling } else { -1 },
+    known: @known.chunk(step, if @known.is_empty() { 0 } else { bundle.least.size }),
+    known_to: if fits_bytes(floor, ceiling) and not @known.is_empty() { ceiling } else { -1 },
     floor,
     widest: Int(@bounds[set].largest[s]) + margin,
     limits,

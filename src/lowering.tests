@@ -8,8 +8,9 @@ import ./shapes { Scene }
 fn expect_plain_answers(scene: Scene) -> Bool {
   rack = shapes.rack_of(scene.rails)
   bundle = rack.bundles[0]
-  var stance = Stance(rack, scene.sweep), lowering = Lowering(stance, rack.blocks())
+  var stance = Stance(rack, scene.sweep), lowering = Lowering(stance)
   var patch = Patch(rack.blocks() * block_groups)
+  if scene.rails.size % 2 == 0 { lowering.remember_blocks(rack.blocks()) }
   stance.place(scene.wheel, rack)
   if not lowering.settle(stance, bundle) { return false }
 

@@ -9,6 +9,9 @@ import ./survey { Member, Traffic }
 
 pub const header = "wheel,rail,traffic,rail_band_mm,wheel_band_mm,jump_mm,split_mm,faults\n"
 
+// Enough for most rows, on average.
+pub const usual_row_size = 56
+
 // A piece is copied whole, and the next one then overwrites its padding.
 data Piece<n> { bytes: [u8; n], size: u8 }
 
