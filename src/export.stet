@@ -7,8 +7,9 @@ import ./rows { RowWriter }
 import ./settings { Settings }
 import ./survey { Survey }
 
-// Each core takes this many wheels at a time, and their rows are printed while others are made.
-const wheels_per_job = 2
+// Each core takes whole wheels, with about this many pairings in all, and their rows are printed
+// while others are made.
+const pairings_per_job = 5000
 
 pub fn print(survey: Survey, settings: Settings) {
   rails = survey.rails.members
@@ -18,7 +19,7 @@ pub fn print(survey: Survey, settings: Settings) {
 
   io.with_stdout(add => add(rows.header))
   _ = cores.fold(
-    survey.wheels.members.chunks(wheels_per_job).list(),
+    survey.wheels.members.chunks(pairings_per_job.ceil_div(rails.size)).list(),
     :in_order,
     0,
     job => {

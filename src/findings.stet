@@ -1,5 +1,5 @@
 // Tries every wheel on every rail, and sums up what was found.
-import parallel
+import cores
 import ./fitter { Fitter }
 import ./pairing { Fault }
 import ./rack { Rack }
@@ -16,7 +16,7 @@ pub data Tally { count: Int = 0, traffic: i128 = 0, busiest: List<Pairing> = [] 
 pub data Findings { bad: Tally, by_fault: List<Tally>, verdicts: Verdicts }
 
 const busiest_shown = 5
-const wheels_per_job = 64
+const wheels_per_job = 32
 
 // What's found for a few wheels. `stripes` has their part of `Verdicts.bad`.
 data Found { bad: Tally, by_fault: List<Tally>, stripes: List<List<u64>> }
@@ -29,27 +29,29 @@ fn Found.new(rails: Size) -> Found {
 pub fn Findings.new(survey: Survey, settings: Settings) -> Findings {
   (wheels, rails) = (survey.wheels.shapes(), survey.rails.shapes())
   (rack, rail_traffic) = (Rack(rails), traffic_of(survey.rails))
-  parts = parallel.filled_by(wheels.size.ceil_div(wheels_per_job), job => {
-    var fitter = Fitter(rack, settings.sweep()), faults = List.filled(rails.size, u8(0))
-    var found = Found(rails.size)
-    for w in job * wheels_per_job..min((job + 1) * wheels_per_job, wheels.size) {
-      fitter.judge(wheels[w].unpack(), rack, settings.limits(), edit faults)
-      found.add_verdicts(faults)
-      if survey.wheels.members.get(w) is some(wheel) {
-        found.add_row(Row {
-          wheel: w,
-          traffic: wheel.traffic,
-          rail_traffic,
-          faults: faults[..rail_traffic.size],
-        })
+  var nothing_found = Found(rails.size)
+  for edit stripe in nothing_found.stripes { stripe.reserve_exact(wheels.size) }
+  var found = cores.fold(
+    List.filled_by(wheels.size.ceil_div(wheels_per_job), job => job * wheels_per_job),
+    :in_order,
+    nothing_found,
+    first => {
+      var fitter = Fitter(rack, settings.sweep()), faults = List.filled(rails.size, u8(0))
+      var part = Found(rails.size)
+      for w in first..min(first + wheels_per_job, wheels.size) {
+        fitter.judge(wheels[w].unpack(), rack, settings.limits(), edit faults)
+        part.add_verdicts(faults)
+        if survey.wheels.members.get(w) is some(wheel) {
+          measured = faults[..rail_traffic.size]
+          part.add_row(Row { wheel: w, traffic: wheel.traffic, rail_traffic, faults: measured })
+        }
       }
-    }
 
-    found
-  })
+      part
+    },
+    (edit so_far, take part) => so_far.append(part),
+  )
 
-  var found = Found(rails.size)
-  for part in take parts { found.append(part) }
   verdicts = Verdicts {
     wheels: side(survey.wheels, () => repairs.met_by_wheels(found.stripes, rail_traffic)),
     rails: side(survey.rails, () => repairs.met_by_rails(found.stripes, traffic_of(survey.wheels))),

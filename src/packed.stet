@@ -1,12 +1,22 @@
-// A profile as a survey keeps it: only the cells that matter, in about a byte each.
+// A profile as a survey keeps it: only the cells that matter, in less than a byte each.
+import masks
+import ./lengths { max_coordinate }
 import ./outline { Part, Point }
 import ./profile { Height, Profile, cell_at }
 
-// Each cell is a byte that says how far it is above the one before, or else `escape` and its
-// height.
-pub type Packed { pub readonly first: Int, pub readonly size: Size, bytes: Frozen<List<u8>> }
+// The cells are in *runs*. A run's first word has its least rise from one cell to the next, and how
+// many bits it takes to say how far any of its rises is above that. Then there's a word for each of
+// those bits, which has that bit of every cell. The first cell rises from `start`.
+pub type Packed {
+  pub readonly first: Int,
+  pub readonly size: Size,
+  start: Height,
+  words: Frozen<List<u32>>,
+}
 
-const escape: u8 = 128
+const run_cells = 32
+const max_rise = 2 * max_coordinate
+const width_bits = 5
 
 // The cells from..to.
 pub data Span { from: Int, to: Int }
@@ -34,37 +44,51 @@ inline fn Span.misses(self, a: Point, b: Point) -> Bool {
 }
 
 simd fn pack(first: Int, heights: [Height]) -> Packed {
-  var escapes = 1
-  for i in 1..heights.size { escapes += Int(not is_small(heights[i] - heights[i - 1])) }
+  var rises = List.filled(heights.size.round_up(run_cells), i32(0))
+  for i in 1..heights.size { rises[i] = heights[i] - heights[i - 1] }
 
-  var bytes = List.filled(heights.size + 4 * escapes, escape), at = 0
-  for i, height in heights {
-    if i > 0 and is_small(height - heights[i - 1]) {
-      bytes[at] = u8.wrap(height - heights[i - 1])
-      at += 1
-    } else {
-      bytes.store_le32(at + 1, u32.wrap(height))
-      at += 5
+  var words = List<u32>()
+  words.reserve(rises.size)
+  for i in 0..rises.size / run_cells {
+    run = rises.chunk(i, run_cells)
+    var least = i32.max_value(), most = i32.min_value()
+    for k in 0..run_cells { (least, most) = (min(least, run[k]), max(most, run[k])) }
+
+    width = (most - least).bit_width()
+    words.push(u32(((Int(least) + max_rise) << width_bits) | width))
+    for bit in 0..width {
+      mask = i32(1 << bit)
+      words.push(masks.bitmask_x32(k => ((run[k] -% least) & mask) != 0))
     }
   }
 
-  Packed { first, size: heights.size, bytes: Frozen.of(bytes) }
+  // The copy has no room to spare.
+  Packed {
+    first,
+    size: heights.size,
+    start: heights.first() else 0,
+    words: Frozen.of(copy words[..]),
+  }
 }
 
-inline fn is_small(rise: i32) -> Bool { (-128 < rise) & (rise < 128) }
-
-pub fn Packed.unpack(self) -> Profile {
-  var heights = List.filled(@size, Height(0)), height = 0, at = 0
-  for edit cell in heights {
-    if @bytes[at] != escape {
-      height += i8.wrap(@bytes[at])
-      at += 1
-    } else {
-      height = i32.wrap(@bytes.load_le32(at + 1))
-      at += 5
+pub simd fn Packed.unpack(self) -> Profile {
+  var heights = List.filled(@size, Height(0)), height: i32 = @start, at = 0
+  for i in 0..@size.ceil_div(run_cells) {
+    (least, width) = (Int(@words[at] >> width_bits) - max_rise, Int(@words[at] % (1 << width_bits)))
+    var above_least = [u32(0); run_cells]
+    for bit, word in @words[at + 1..at + 1 + width] {
+      value = u32(1 << bit)
+      for k in 0..run_cells {
+        above_least[k] |= if ((word >> k) & 1) == 1 { value } else { 0 }
+      }
     }
 
-    cell = Height(height)
+    for k, edit cell in heights.chunk_up_to(i, run_cells) {
+      cell = Height(height + least + above_least[k])
+      height = cell
+    }
+
+    at += 1 + width
   }
 
   Profile { first: @first, heights }
@@ -74,9 +98,11 @@ test "any profile unpacks as it was" (first: i16, heights: List<Height>) {
   expect Packed(Profile { first, heights }).unpack() == Profile { first, heights }
 }
 
-test "so do rises on both sides of what fits a byte" {
-  whole = Profile { first: 0, heights: [0, 127, 0, 128, 0, -129, 0, 1_000_000, -1_000_000] }
-  expect Packed(whole).unpack() == whole
+test "so do rises of every size, over several runs" {
+  top = min((1 << each(0..22)) - 1, 2_000_000) - 1_000_000
+  heights =
+    List.filled_by(each(31, 32, 33, 70), i => Height(if i % 3 == 0 { top } else { -1_000_000 }))
+  expect Packed(Profile { first: 0, heights }).unpack() == Profile { first: 0, heights }
 }
 
 type Near = Int where -900 <= it <= 900

@@ -23,13 +23,14 @@ pub data Layout {
 pub data Stance { sweep: Sweep, heights: List<u16>, sets: List<Layout>, strided: List<u16> }
 
 pub fn Stance.new(rack: Rack, sweep: Sweep) -> Stance {
-  layout = Layout {
-    least: List.filled(rack.blocks(), [0; set_steps]),
-    span: List.filled(rack.blocks(), [0; set_steps]),
-    excess: List.filled(rack.slopes.size, [0; set_steps]),
-  }
+  sets = List.filled_by(sweep.shifts().ceil_div(set_steps), _ => {
+    Layout {
+      least: List.filled(rack.blocks(), [0; set_steps]),
+      span: List.filled(rack.blocks(), [0; set_steps]),
+      excess: List.filled(rack.slopes.size, [0; set_steps]),
+    }
+  })
 
-  sets = List.filled(sweep.shifts().ceil_div(set_steps), layout)
   Stance {
     sweep,
     heights: List.filled(rack.slopes.size + 2 * sweep.reach(), far),
