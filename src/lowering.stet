@@ -285,63 +285,90 @@ pub inline fn Gauge.reaches(self, block: Size) -> Bytes {
   }
 }
 
-// Returns the cells of a block that are within the margin, as a Patch holds them.
-pub inline fn Gauge.cells(self, block: Size) -> [Bytes; block_groups] {
-  var groups = [[u8(0); lane_count]; block_groups]
-  if @rules_out(block) { return groups }
+// Sets `groups` to the cells that are within the margin, as a Patch holds them, for the blocks that
+// start at `first`.
+pub inline fn Gauge.mark(self, first: Size, edit groups: [Bytes]) {
+  blocks = groups.size / block_groups
+  (start, cells) = (first * block_cells, blocks * block_cells)
   if @fits_bytes() {
-    lift = u8.wrap(least_gap(@layout, @s, @bundle, block) - @floor)
-    limit = bytes_by(k => @too_wide[k].saturating_sub(lift))
-    wheel = @layout.excess.chunk(block, block_cells)
-    rails = @bundle.excess.chunk(block, block_cells)
-    for g in 0..block_groups {
-      for c in 0..group_cells {
-        height = repeated(wheel[g * group_cells + c][@s])
-        for k in 0..lane_count {
-          gap = height[k].saturating_add(rails[g * group_cells + c][k])
-          groups[g][k] = if gap < limit[k] { groups[g][k] +% (u8(1) << c) } else { groups[g][k] }
-        }
+    (wheel_least, rail_least) = (@layout.least[first..][..blocks], @bundle.least[first..][..blocks])
+    (wheel, rails) = (@layout.excess[start..][..cells], @bundle.excess[start..][..cells])
+    for i in 0..blocks {
+      least = Int(wheel_least[i][@s]) + rail_least[i]
+      edit marked = groups.chunk(i, block_groups)
+      if least > @widest {
+        for g in 0..block_groups { marked[g] = [0; lane_count] }
+        continue
+      }
+
+      limit = bytes_by(k => @too_wide[k].saturating_sub(u8.wrap(least - @floor)))
+      for g in 0..block_groups {
+        group = i * block_groups + g
+        marked[g] =
+          cells_below(wheel.chunk(group, group_cells), @s, rails.chunk(group, group_cells), limit)
       }
     }
   } else {
-    wheel = @heights.chunk(block, block_cells)
-    rails = @bundle.depths.chunk(block, block_cells)
-    for g in 0..block_groups {
-      var bits = [u16(0); lane_count]
-      for c in 0..group_cells {
-        for k in 0..lane_count {
-          gap = wheel[g * group_cells + c] +% rails[g * group_cells + c][k]
-          bits[k] = if gap <= @limits[k] { bits[k] +% (u16(1) << c) } else { bits[k] }
-        }
-      }
+    (wheel, rails) = (@heights[start..][..cells], @bundle.depths[start..][..cells])
+    for g in 0..blocks * block_groups {
+      groups[g] =
+        wide_cells_within(wheel.chunk(g, group_cells), rails.chunk(g, group_cells), @limits)
+    }
+  }
+}
 
-      groups[g] = bytes_by(k => u8.wrap(bits[k]))
+inline fn cells_below(wheel: [[u32; set_steps]], s: Size, rails: [Bytes], limit: Bytes) -> Bytes {
+  require wheel.size == group_cells, rails.size == group_cells, s < set_steps
+
+  var bits = [u8(0); lane_count]
+  for c in 0..group_cells {
+    height = repeated(wheel[c][s])
+    for k in 0..lane_count {
+      gap = height[k].saturating_add(rails[c][k])
+      bits[k] = if gap < limit[k] { bits[k] +% (u8(1) << c) } else { bits[k] }
     }
   }
 
-  groups
+  bits
+}
+
+inline fn wide_cells_within(wheel: [u16], rails: [Words], limits: Words) -> Bytes {
+  require wheel.size == group_cells, rails.size == group_cells
+
+  var bits = [u16(0); lane_count]
+  for c in 0..group_cells {
+    for k in 0..lane_count {
+      gap = wheel[c] +% rails[c][k]
+      bits[k] = if gap <= limits[k] { bits[k] +% (u16(1) << c) } else { bits[k] }
+    }
+  }
+
+  bytes_by(k => u8.wrap(bits[k]))
 }
 
 // Sets `touching` to the cells that touch at a step.
-pub simd fn Lowering.mark(self, stance: Stance, bundle: Bundle, step: Size, edit touching: Patch) {
+pub inline fn Lowering.mark(
+  self,
+  stance: Stance,
+  bundle: Bundle,
+  step: Size,
+  edit touching: Patch,
+) {
   (from, to) = @touching(step)
-  gauge = @gauge(stance, bundle, step, @tolerance)
   (touching.from, touching.to) = (from * block_groups, to * block_groups)
-  edit groups = touching.groups[..to * block_groups]
-  for block in from..to {
-    cells = gauge.cells(block)
-    for g in 0..block_groups { groups[block * block_groups + g] = cells[g] }
-  }
+  @gauge(stance, bundle, step, @tolerance)
+    .mark(from, edit touching.groups[from * block_groups..to * block_groups])
 }
 
 // Returns each lane's first cell that has its smallest gap.
 pub simd fn Lowering.contacts(self, stance: Stance, bundle: Bundle, step: Size) -> Places {
   gauge = @gauge(stance, bundle, step, 0)
   blocks = @rests[step].block
+  var cells = [[u8(0); lane_count]; block_groups]
   var low = [u8(0); lane_count], high = [u8(0); lane_count]
   for block in Int(lanes.smallest(blocks))..=Int(lanes.largest(blocks)) {
     if not any_lane(k => blocks[k] == u8.wrap(block)) { continue }
-    cells = gauge.cells(block)
+    gauge.mark(block, edit cells)
     for k in 0..lane_count {
       low[k] = if blocks[k] == u8.wrap(block) { cells[0][k] } else { low[k] }
       high[k] = if blocks[k] == u8.wrap(block) { cells[1][k] } else { high[k] }
