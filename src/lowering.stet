@@ -3,9 +3,13 @@
 // A gap here is the wheel's height plus the rail's depth. Bounds on each block's gaps leave only a
 // few blocks to look at. There the gaps are usually within 255 micrometers of the lowest bound, and
 // are worked out exactly in bytes that stop at 255. Otherwise they're worked out in 16 bits.
+//
+// The wrapping operations here never wrap, unless a comment says so. A block's number is below 128,
+// `settle` gives up unless every gap plus the tolerance is below 32,000, and a gap is only narrowed
+// to a byte after `fits_bytes`.
 import ./lanes { Bytes, Words, any_lane, bytes_by, lane_count, words_by }
 import ./patch { Patch, Places, group_cells }
-import ./rack { Bundle, block_cells, block_groups, far, max_slope }
+import ./rack { Bundle, Depth, Levels, block_cells, block_groups, far, max_slope }
 import ./stance { Layout, Stance, Steps, set_steps }
 
 // The blocks from..to, for each step of a set.
@@ -77,8 +81,8 @@ inline fn Bounds.estimate(edit self, layout: Layout, bundle: Bundle) {
   var floor = [u16.max_value(); set_steps], ceiling = [u16.max_value(); set_steps]
   for block, least in layout.least {
     for s in 0..set_steps {
-      floor[s] = min(floor[s], least[s] +% bundle.least[block])
-      ceiling[s] = min(ceiling[s], least[s] +% bundle.most[block])
+      floor[s] = min(floor[s], least[s] + bundle.least[block])
+      ceiling[s] = min(ceiling[s], least[s] + bundle.most[block])
     }
   }
 
@@ -94,7 +98,7 @@ inline fn windows(layout: Layout, bundle: Bundle, gap: Steps, margin: u16) -> Wi
   for s in 0..set_steps { limit[s] = gap[s].saturating_add(margin) }
   for block, least in layout.least {
     for s in 0..set_steps {
-      is_in = least[s] +% bundle.least[block] <= limit[s]
+      is_in = least[s] + bundle.least[block] <= limit[s]
       from[s] = if is_in { min(from[s], passed[s]) } else { from[s] }
       passed[s] +%= 1
       to[s] = if is_in { passed[s] } else { to[s] }
@@ -189,7 +193,7 @@ inline fn repeated(word: u32) -> Bytes {
 
 simd fn Rest.settle_in_words(
   edit self,
-  heights: [u16],
+  heights: [Depth],
   bundle: Bundle,
   from: Size,
   to: Size,
@@ -210,12 +214,12 @@ simd fn Rest.settle_in_words(
   largest
 }
 
-inline fn wide_block_gaps(heights: [u16], bundle: Bundle, block: Size) -> Words {
+inline fn wide_block_gaps(heights: [Depth], bundle: Bundle, block: Size) -> Words {
   wheel = heights.chunk(block, block_cells)
   rails = bundle.depths.chunk(block, block_cells)
   var least = [u16.max_value(); lane_count]
   for c in 0..block_cells {
-    for k in 0..lane_count { least[k] = min(least[k], wheel[c] +% rails[c][k]) }
+    for k in 0..lane_count { least[k] = min(least[k], wheel[c] + rails[c][k]) }
   }
 
   least
@@ -231,7 +235,7 @@ pub fn Lowering.touching(self, step: Size) -> (Size, Size) {
 pub data Gauge {
   layout: read Layout,
   s: Int where 0 <= it < set_steps,
-  heights: [u16],
+  heights: [Depth],
   bundle: read Bundle,
   known: [Bytes],
   known_to: Int,  // a block is known if its least gap is at most this
@@ -261,6 +265,8 @@ pub inline fn Lowering.gauge(
     floor,
     widest: Int(@bounds[set].largest[s]) + margin,
     limits,
+
+    // This may wrap if the gaps don't fit bytes, and then it isn't used.
     too_wide: bytes_by(k => u8.wrap(limits[k] +% (1 -% floor))),
   }
 }
@@ -325,25 +331,25 @@ inline fn cells_below(wheel: [[u32; set_steps]], s: Size, rails: [Bytes], limit:
     height = repeated(wheel[c][s])
     for k in 0..lane_count {
       gap = height[k].saturating_add(rails[c][k])
-      bits[k] = if gap < limit[k] { bits[k] +% (u8(1) << c) } else { bits[k] }
+      bits[k] = if gap < limit[k] { bits[k] + (u8(1) << c) } else { bits[k] }
     }
   }
 
   bits
 }
 
-inline fn wide_cells_within(wheel: [u16], rails: [Words], limits: Words) -> Bytes {
+inline fn wide_cells_within(wheel: [Depth], rails: [Levels], limits: Words) -> Bytes {
   require wheel.size == group_cells, rails.size == group_cells
 
   var bits = [u16(0); lane_count]
   for c in 0..group_cells {
     for k in 0..lane_count {
-      gap = wheel[c] +% rails[c][k]
-      bits[k] = if gap <= limits[k] { bits[k] +% (u16(1) << c) } else { bits[k] }
+      gap = wheel[c] + rails[c][k]
+      bits[k] = if gap <= limits[k] { bits[k] + (u16(1) << c) } else { bits[k] }
     }
   }
 
-  bytes_by(k => u8.wrap(bits[k]))
+  bytes_by(k => u8(bits[k]))
 }
 
 // Sets `touching` to the cells that touch at a step.

@@ -58,7 +58,7 @@ simd fn pack(first: Int, heights: [Height]) -> Packed {
     words.push(u32(((Int(least) + max_rise) << width_bits) | width))
     for bit in 0..width {
       mask = i32(1 << bit)
-      words.push(masks.bitmask_x32(k => ((run[k] -% least) & mask) != 0))
+      words.push(masks.bitmask_x32(k => ((run[k] - least) & mask) != 0))
     }
   }
 

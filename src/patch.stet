@@ -52,6 +52,7 @@ pub inline fn Patch.add(edit self, other: Patch, offset: Size) {
   }
 }
 
+// The sums can't wrap, since a patch of a wheel has at most 20,480 cells.
 pub inline fn Patch.count(self) -> Words {
   var total = [u16(0); lane_count]
   for run in @groups[@from..@to].chunks(byte_run) {

@@ -3,7 +3,7 @@
 // A rail is kept as its *depth* below a level of its own, in 16 bits. That changes all of its gaps
 // by the same amount, and so doesn't change where a wheel touches it.
 import parallel
-import ./lanes { Bytes, Words, bytes_by, lane_count, words_by }
+import ./lanes { Bytes, bytes_by, lane_count, words_by }
 import ./likeness
 import ./packed { Packed }
 import ./patch { group_cells, max_groups }
@@ -20,16 +20,23 @@ pub const far: u16 = 31_000
 // What a rail's slope takes from its depths is at most this, which is added to keep them positive.
 pub const max_slope: u16 = 1000
 
+pub type Depth = u16 where it <= far
+pub type Slope = u16 where it <= max_slope
+
+// A depth or a height with a slope added. The sum of two fits 16 bits.
+pub type Level = u16 where it <= far + max_slope
+pub type Levels = [Level; lane_count]
+
 // A rack takes the rails that are within this many cells of the center, wherever they aren't far.
 const max_reach = max_groups * group_cells / 2
 
 // Rails of much the same shape, which touch a wheel in much the same places.
 pub data Bundle {
-  rails: List<Size>,    // which rail each lane has. Any lanes left over repeat the last
-  depths: List<Words>,  // for each cell, plus max_slope
-  least: List<u16>,     // for each block, the least depth in any lane, once the slope is taken off
-  most: List<u16>,      // and the greatest
-  excess: List<Bytes>,  // for each cell, how far that's above its block's least, up to 255
+  rails: List<Size>,     // which rail each lane has. Any lanes left over repeat the last
+  depths: List<Levels>,  // for each cell, plus max_slope
+  least: List<Level>,    // for each block, the least depth in any lane, once the slope is taken off
+  most: List<Level>,     // and the greatest
+  excess: List<Bytes>,   // for each cell, how far that's above its block's least, up to 255
 }
 
 // Cells are numbered from `first`. `slopes` has how far the average rail is below its highest in
@@ -38,7 +45,7 @@ pub data Bundle {
 pub data Rack {
   rails: List<Packed>,
   first: Int,
-  slopes: List<u16>,
+  slopes: List<Slope>,
   bundles: List<Bundle>,
   loose: List<Size>,
 }
@@ -104,8 +111,8 @@ fn Head.new(rail: Profile) -> Head {
 }
 
 // Returns how far the cells from `first` on are below `level`, which is at or above the top.
-simd fn depths_of(rail: Profile, level: Int, first: Int, size: Size) -> List<u16> {
-  var depths = List.filled(size, far)
+simd fn depths_of(rail: Profile, level: Int, first: Int, size: Size) -> List<Depth> {
+  var depths = List.filled(size, Depth(far))
   (from, to) = (max(first, rail.first), min(first + size, rail.end()))
   if from >= to { return depths }
   (heights, top) = (rail.heights[from - rail.first..to - rail.first], i32(level))
@@ -117,14 +124,14 @@ simd fn depths_of(rail: Profile, level: Int, first: Int, size: Size) -> List<u16
 // Any slopes give the same answers, so a sample of the rails will do.
 const slope_samples = 100
 
-fn average_slopes(rails: Size, size: Size, depths: fn(Int) -> List<u16>) -> List<u16> {
+fn average_slopes(rails: Size, size: Size, depths: fn(Int) -> List<Depth>) -> List<Slope> {
   samples = min(rails, slope_samples)
   var totals = List.filled(size, 0)
   for sample in 0..samples {
     for cell, depth in depths(sample * rails / samples) { totals[cell] += depth }
   }
 
-  var slopes = List<u16>()
+  var slopes = List<Slope>()
   for block in totals.chunks(block_cells) {
     least = block.min() else panic("a block has cells")
     for total in block { slopes.push(u16(min((total - least) / samples, max_slope))) }
@@ -133,14 +140,14 @@ fn average_slopes(rails: Size, size: Size, depths: fn(Int) -> List<u16>) -> List
   slopes
 }
 
-simd fn Bundle.new(take rails: List<Size>, columns: [List<u16>], slopes: [u16]) -> Bundle {
-  var depths = List.filled(slopes.size, [u16(0); lane_count])
+simd fn Bundle.new(take rails: List<Size>, columns: [List<Depth>], slopes: [Slope]) -> Bundle {
+  var depths = List.filled(slopes.size, [Level(0); lane_count])
   for k in 0..lane_count {
     for cell, depth in columns[min(k, columns.size - 1)] { depths[cell][k] = depth + max_slope }
   }
 
-  var least = List<u16>()
-  var most = List<u16>()
+  var least = List<Level>()
+  var most = List<Level>()
   var excess = List.filled(slopes.size, [u8(0); lane_count])
   for at in 0..slopes.size by block_cells {
     var low = u16.max_value(), high: u16 = 0

@@ -126,7 +126,7 @@ fn put_long_traffic(edit row: [u8], at: Size, traffic: u64) -> Size {
 const ascii_zeros: u64 = 0x3030_3030_3030_3030
 
 // Returns a digit in each byte, with the first in the lowest. Each step halves every group of
-// digits at once, and divides by multiplying.
+// digits at once, and divides by multiplying. No group grows into the next, so nothing wraps.
 inline fn eight_digits(number: u32) -> u64 {
   fours = u64(number / 10_000) | (u64(number % 10_000) << 32)
   hundreds = ((fours *% 10_486) >> 20) & 0x7f_0000_007f

@@ -3,7 +3,7 @@
 // The shifts are numbered in *steps* from 0, which is the one farthest toward the flange side.
 import ./pairing { Sweep }
 import ./profile { Profile }
-import ./rack { Rack, block_cells, far }
+import ./rack { Depth, Level, Rack, block_cells, far, max_slope }
 
 // Bounds are worked out for a *set* of this many steps at once, a lane for each.
 pub const set_steps = 32
@@ -11,8 +11,8 @@ pub type Steps = [u16; set_steps]
 
 // The wheel at one set of steps, with the rack's slopes added to its heights.
 pub data Layout {
-  least: List<Steps>,  // for each block, the least height
-  span: List<Steps>,   // and how far the greatest is above that
+  least: List<[Level; set_steps]>,  // for each block, the least height
+  span: List<Steps>,                // and how far the greatest is above that
 
   // For each cell, how far it's above its block's least, up to 255. That's repeated in all four
   // bytes, since a word can be loaded into every lane at no cost, and a byte can't.
@@ -20,12 +20,12 @@ pub data Layout {
 }
 
 // `heights` has the cells that any shift puts over the rack, measured from the lowest of them.
-pub data Stance { sweep: Sweep, heights: List<u16>, sets: List<Layout>, strided: List<u16> }
+pub data Stance { sweep: Sweep, heights: List<Depth>, sets: List<Layout>, strided: List<Depth> }
 
 pub fn Stance.new(rack: Rack, sweep: Sweep) -> Stance {
   sets = List.filled_by(sweep.shifts().ceil_div(set_steps), _ => {
     Layout {
-      least: List.filled(rack.blocks(), [0; set_steps]),
+      least: List.filled(rack.blocks(), [Level(0); set_steps]),
       span: List.filled(rack.blocks(), [0; set_steps]),
       excess: List.filled(rack.slopes.size, [0; set_steps]),
     }
@@ -33,7 +33,7 @@ pub fn Stance.new(rack: Rack, sweep: Sweep) -> Stance {
 
   Stance {
     sweep,
-    heights: List.filled(rack.slopes.size + 2 * sweep.reach(), far),
+    heights: List.filled(rack.slopes.size + 2 * sweep.reach(), Depth(far)),
     sets,
     strided: [],
   }
@@ -64,26 +64,28 @@ pub simd fn Stance.place(edit self, wheel: Profile, rack: Rack) {
     for block in reverse 0..rack.blocks() {
       slopes = rack.slopes.chunk(block, block_cells)
       var sloped = [[u16(0); set_steps]; block_cells]
-      var least = [u16.max_value(); set_steps], most = [u16(0); set_steps]
+      var least = [far + max_slope; set_steps], most = [u16(0); set_steps]
       for i in 0..block_cells {
         c = block_cells - 1 - i
         at = row * row_size + column
         heights = @strided[at..at + set_steps]
         for s in 0..set_steps {
-          sloped[c][s] = heights[s] +% slopes[c]
+          sloped[c][s] = heights[s] + slopes[c]
           (least[s], most[s]) = (min(least[s], sloped[c][s]), max(most[s], sloped[c][s]))
         }
 
         (row, column) = if row + 1 == stride { (0, column + 1) } else { (row + 1, column) }
       }
 
-      layout.least[block] = least
+      for s in 0..set_steps { layout.least[block][s] = least[s] }
+
+      // Nothing is below its block's least, so neither difference wraps.
       for s in 0..set_steps { layout.span[block][s] = most[s] -% least[s] }
       edit excess = layout.excess.chunk(block, block_cells)
       for c in 0..block_cells {
         for s in 0..set_steps {
           byte = min(sloped[c][s] -% least[s], 255)
-          pair = u32(byte | (byte <<% 8))
+          pair = u32(byte | (byte << 8))
           excess[c][s] = pair | (pair << 16)
         }
       }
@@ -97,8 +99,8 @@ inline fn Stance.read_heights(edit self, wheel: Profile, first: Int) {
   if from >= to { return }
 
   shared = wheel.heights[from - wheel.first..to - wheel.first]
-  var lowest = i32.max_value()
+  var lowest = shared[0]
   for height in shared { lowest = min(lowest, height) }
   edit heights = @heights[from - first..to - first]
-  for i, height in shared { heights[i] = u16.wrap(min(height -% lowest, i32(far))) }
+  for i, height in shared { heights[i] = Depth(min(height - lowest, i32(far))) }
 }
