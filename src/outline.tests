@@ -36,7 +36,9 @@ fn any_cell(edit rng: random.Rng) -> Text {
   }
 
   sign = if rng.chance(0.5) { "-" } else { "" }
-  places = List.filled_by(rng.below(12), _ => ["0", "0", "5", "4", "9"][rng.below(5)]).join("")
+  places = List
+    .filled_by([3, rng.below(12)][rng.below(2)], _ => ["0", "0", "5", "4", "9"][rng.below(5)])
+    .join("")
   "{sign}{rng.below([10, 1000][rng.below(2)])}{if places.is_empty() { "" } else { "." }}{places}"
 }
 

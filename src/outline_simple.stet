@@ -47,6 +47,17 @@ type WindowOffset = Int where 0 <= it < number_window
 inline fn plain_number(window: [u8]) -> (Coordinate, WindowOffset)? {
   require window.size == number_window
 
+  // Neighboring rows are laid out alike. So these branches are foreseen, and the processor can
+  // start on the next number before it has finished this one.
+  bytes = window.load_le64(0)
+  if window[0] == '-' {
+    if three_places(bytes >> 8, 2) is some(length) { return (-length, 7) }
+    if three_places(bytes >> 8, 1) is some(length) { return (-length, 6) }
+  } else {
+    if three_places(bytes, 2) is some(length) { return (length, 6) }
+    if three_places(bytes, 1) is some(length) { return (length, 5) }
+  }
+
   start = Int(window[0] == '-')
   var at = start, whole = 0
   for _ in 0..max_whole_digits {
@@ -83,6 +94,22 @@ inline fn plain_number(window: [u8]) -> (Coordinate, WindowOffset)? {
   }
 
   (try Coordinate.of(if start == 1 { -length } else { length }), at)
+}
+
+// Reads a number such as 12.345 from the low bytes of a word, if it has that many digits before its
+// point, and just three after it.
+inline fn three_places(bytes: u64, whole_digits: Int) -> Coordinate? {
+  require 1 <= whole_digits <= 2
+
+  // It's padded to three digits, which leaves the byte that ends it at the top.
+  digits = (bytes ^ 0x3030_3030_3030_3030) <<% (8 * (3 - whole_digits))
+  if u8.wrap(digits >> 24) != ('.' ^ '0') { return none }
+  others = ((digits & 0x7f7f_7f7f_7f7f_7f7f) + 0x7676_7676_7676_7676) | digits
+  if (others & 0x8080_8080_8080_8080) != 0x8000_0000_8000_0000 { return none }
+
+  firsts: u64 = 0x0000_000f_0000_000f
+  halves = (digits & firsts) * 100 + ((digits >> 8) & firsts) * 10 + ((digits >> 16) & firsts)
+  Int(u32.wrap(halves)) * 1000 + Int(halves >> 32)
 }
 
 // Reads a row that's blank, is near the end, or has a dropout, spaces or some other kind of number.
