@@ -41,14 +41,14 @@ data Each<T> { wheels: List<T>, rails: List<T> }
 // has to help by itself, so that it does good even if those above it are put off.
 pub fn rank(verdicts: Verdicts) -> List<Step> {
   // Each repair lowers the bad traffic by just its saving, after those above it.
-  tested claim every i in 0..result.size {
+  claim every i in 0..result.size {
     result[i].saving > 0
       and bad_traffic(verdicts, result[..i + 1])
         == bad_traffic(verdicts, result[..i]) - result[i].saving
   }
 
   // It would also lower the bad traffic if it were the only one done.
-  tested claim every step in result { bad_traffic(verdicts, [step]) < bad_traffic(verdicts, []) }
+  claim every step in result { bad_traffic(verdicts, [step]) < bad_traffic(verdicts, []) }
 
   nothing_done = Each {
     wheels: List.filled(verdicts.wheels.traffic.size, false),
@@ -80,7 +80,7 @@ pub fn rank(verdicts: Verdicts) -> List<Step> {
 fn Verdicts.saving(self, done: Each<Bool>, repair: Repair) -> i128 {
   require repair.index < done.of(repair.part).size
   require done.wheels.size == @wheels.traffic.size, done.rails.size == @rails.traffic.size
-  tested claim result
+  claim result
     == if done.of(repair.part)[repair.index] {
       0
     } else {
@@ -88,6 +88,7 @@ fn Verdicts.saving(self, done: Each<Bool>, repair: Repair) -> i128 {
     }
 
   if done.of(repair.part)[repair.index] { return 0 }
+  proof saved_is_gain_by_traffic(self, done, repair, done.of(opposite(repair.part)).size)
   match repair.part {
     :wheel => @wheel_gain(done.rails, repair.index) * @wheels.traffic[repair.index]
     :rail => @rail_gain(done.wheels, repair.index) * @rails.traffic[repair.index]
@@ -97,16 +98,21 @@ fn Verdicts.saving(self, done: Each<Bool>, repair: Repair) -> i128 {
 // A repair's *gain* is its saving for each unit of its own traffic.
 simd fn Verdicts.wheel_gain(self, is_ground: [Bool], wheel: Size) -> i128 {
   require wheel < @wheels.traffic.size, is_ground.size == @rails.traffic.size
+  claim result == wheel_gained(self, is_ground, wheel, is_ground.size)
 
   (is_bad_on_target, stays_bad_on_target) =
     (@is_bad(wheel, @rails.target), @is_bad(@wheels.target, @rails.target))
   var total: i128 = 0
   for s, stripe in @bad {
+    invariant total == wheel_gained(self, is_ground, wheel, min(s * stripe_rails, is_ground.size))
+
     (before, after) = (stripe[wheel], stripe[@wheels.target])
     traffic = @rails.traffic.chunk_up_to(s, stripe_rails)
     done = is_ground[s * stripe_rails..][..traffic.size]
     var gain = 0
     each_up_to_64(traffic.size, k => {
+      invariant total + gain == wheel_gained(self, is_ground, wheel, s * stripe_rails + k)
+
       is_bad = if done[k] { is_bad_on_target } else { has_bit(before, k) }
       stays_bad = if done[k] { stays_bad_on_target } else { has_bit(after, k) }
       gain += relief(traffic[k], is_bad, stays_bad)
@@ -120,17 +126,23 @@ simd fn Verdicts.wheel_gain(self, is_ground: [Bool], wheel: Size) -> i128 {
 
 simd fn Verdicts.rail_gain(self, is_reshaped: [Bool], rail: Size) -> i128 {
   require rail < @rails.traffic.size, is_reshaped.size == @wheels.traffic.size
+  claim result == rail_gained(self, is_reshaped, rail, is_reshaped.size)
 
   (own, ideal) = (@bad[rail / stripe_rails], @bad[@rails.target / stripe_rails])
   (own_bit, ideal_bit) = (rail % stripe_rails, @rails.target % stripe_rails)
   on_target = bit_of(own[@wheels.target], own_bit) - bit_of(ideal[@wheels.target], ideal_bit)
   var total: i128 = 0
-  for start in 0..is_reshaped.size by 64 {
+  for run in 0..is_reshaped.size.ceil_div(64) {
+    invariant total == rail_gained(self, is_reshaped, rail, min(run * 64, is_reshaped.size))
+
+    start = run * 64
     size = min(64, is_reshaped.size - start)
     (traffic, done) = (@wheels.traffic[start..][..size], is_reshaped[start..][..size])
     (own_words, ideal_words) = (own[start..][..size], ideal[start..][..size])
     var gain = 0
     each_up_to_64(size, i => {
+      invariant total + gain == rail_gained(self, is_reshaped, rail, start + i)
+
       as_measured = bit_of(own_words[i], own_bit) - bit_of(ideal_words[i], ideal_bit)
       gain += Int(traffic[i]) * if done[i] { on_target } else { as_measured }
     })
@@ -142,7 +154,7 @@ simd fn Verdicts.rail_gain(self, is_reshaped: [Bool], rail: Size) -> i128 {
 }
 
 // A loop of just 64 becomes a few of the widest vector instructions.
-inline fn each_up_to_64(count: Size, visit: fn(Bit)) {
+inline fn each_up_to_64(count: Size, visit: fn(Int)) {
   require count <= 64
 
   if count == 64 {

@@ -68,6 +68,56 @@ spec fn saved(verdicts: Verdicts, done: Each<Bool>, repair: Repair, count: Int) 
   }
 }
 
+// What reshaping a wheel saves on the first `rails` rails, for each unit of its own traffic.
+spec fn wheel_gained(verdicts: Verdicts, is_ground: [Bool], wheel: Int, rails: Int) -> Int {
+  require 0 <= wheel < verdicts.wheels.traffic.size
+  require rails <= is_ground.size, is_ground.size == verdicts.rails.traffic.size
+
+  if rails <= 0 { return 0 }
+  (rail, target) = (rails - 1, verdicts.wheels.target)
+  shape = if is_ground[rail] { verdicts.rails.target } else { rail }
+  wheel_gained(verdicts, is_ground, wheel, rail) + relief(
+    verdicts.rails.traffic[rail],
+    verdicts.is_bad(wheel, shape),
+    verdicts.is_bad(target, shape),
+  )
+}
+
+// The same for grinding a rail.
+spec fn rail_gained(verdicts: Verdicts, is_reshaped: [Bool], rail: Int, wheels: Int) -> Int {
+  require 0 <= rail < verdicts.rails.traffic.size
+  require wheels <= is_reshaped.size, is_reshaped.size == verdicts.wheels.traffic.size
+
+  if wheels <= 0 { return 0 }
+  (wheel, target) = (wheels - 1, verdicts.rails.target)
+  shape = if is_reshaped[wheel] { verdicts.wheels.target } else { wheel }
+  rail_gained(verdicts, is_reshaped, rail, wheel) + relief(
+    verdicts.wheels.traffic[wheel],
+    verdicts.is_bad(shape, rail),
+    verdicts.is_bad(shape, target),
+  )
+}
+
+proof fn saved_is_gain_by_traffic(
+  verdicts: Verdicts,
+  done: Each<Bool>,
+  repair: Repair,
+  count: Int,
+) {
+  require done.wheels.size == verdicts.wheels.traffic.size,
+    done.rails.size == verdicts.rails.traffic.size
+  require repair.index < done.of(repair.part).size,
+    0 <= count <= done.of(opposite(repair.part)).size
+  claim saved(verdicts, done, repair, count) == match repair.part {
+    :wheel => wheel_gained(verdicts, done.rails, repair.index, count)
+      * verdicts.wheels.traffic[repair.index]
+    :rail =>
+      rail_gained(verdicts, done.wheels, repair.index, count) * verdicts.rails.traffic[repair.index]
+  }
+
+  if count > 0 { saved_is_gain_by_traffic(verdicts, done, repair, count - 1) }
+}
+
 spec fn is_next(verdicts: Verdicts, done: Each<Bool>, steps: [Step], repair: Repair) -> Bool {
   records(verdicts, done, steps)
     and repair.index < done.of(repair.part).size
