@@ -10,6 +10,7 @@ import ./survey { Survey }
 // Each core takes whole wheels, with about this many pairings in all, and their rows are printed
 // while others are made.
 const pairings_per_job = 5000
+const max_wheels_per_job = 64
 
 pub fn print(survey: Survey, settings: Settings) {
   rails = survey.rails.members
@@ -17,9 +18,10 @@ pub fn print(survey: Survey, settings: Settings) {
   widest_rail = rails.map(rail => rail.profile.size).max() else 0
   writer = RowWriter(rails, settings.limits(), widest_rail + 2 * sweep.reach())
 
+  wheels_per_job = min(pairings_per_job.ceil_div(rails.size), max_wheels_per_job)
   io.with_stdout(add => add(rows.header))
   _ = cores.fold(
-    survey.wheels.members.chunks(pairings_per_job.ceil_div(rails.size)).list(),
+    survey.wheels.members.chunks(wheels_per_job).list(),
     :in_order,
     0,
     job => {

@@ -32,6 +32,12 @@ test "so do several bundles, and a rail that's too wide for any" {
   expect_plain_fits(scene)
 }
 
+test "so does a rack with no bundles" {
+  var scene = shapes.scene(each(1, 2), 1)
+  scene.rails = [Profile { first: -700, heights: List.filled(1400, 0) }]
+  expect_plain_fits(scene)
+}
+
 test "faults are those of the plain measures, with limits at or just above one of them" (
   seed: u32,
 ) {

@@ -1,7 +1,4 @@
 // Sorts things into groups of much the same shape. Only speed depends on how well it does.
-
-import arrays
-
 pub const features = 16
 pub type Shape = [F32; features]
 
@@ -85,7 +82,8 @@ inline fn dot(a: Shape, b: Shape) -> F32 {
 fn unit(take direction: Shape) -> Shape {
   var largest = F32(1)
   for feature in direction { largest = max(largest, feature.abs()) }
-  arrays.map(direction, feature => feature / largest)
+  for edit feature in direction { feature /= largest }
+  direction
 }
 
 test "every item is in one group, and only one group is short" (levels: List<i16>, size: u8) {

@@ -1,6 +1,5 @@
 // The rows that `pairs` prints. There are millions, so each is put together from ready-made pieces.
 import csv
-import hint
 import ./fitter { Widths }
 import ./lengths { in_millimeters }
 import ./pairing { Faults, Fit, Limits }
@@ -116,7 +115,6 @@ inline fn put_traffic(edit row: [u8], at: Size, traffic: u64) -> Size {
 }
 
 fn put_long_traffic(edit row: [u8], at: Size, traffic: u64) -> Size {
-  hint.no_inline()
   end = put_traffic(edit row, at, traffic / 100_000_000) - 1
   row.store_le64(end, eight_digits(u32(traffic % 100_000_000)) | ascii_zeros)
   row[end + 8] = ','
