@@ -19,8 +19,7 @@ and `=` wherever else it touches. These three of its rows show a hollow wheel ch
         -1.0    1864    -14.8     -13.8  ............=O==.................................
 
 The exit code is 0 if the command ran, whatever it found or set aside, 1 for input that can't be
-used, and 2 for a wrong command line. A survey of 4,000 wheels on 1,000 rails took 5 seconds and
-73 MB on four cores.
+used, and 2 for a wrong command line.
 
 ## A survey's folder
 
@@ -59,12 +58,34 @@ A pairing's traffic is its wheel's times its rail's. Repairs are ranked one at a
 of the bad pairings' traffic each removes after those above it. That's a good order, but not always
 the shortest possible list.
 
+## Speed
+
+On four cores with AVX-512, for 8,000 wheels on 1,500 rails with 0.01 mm of gauge noise:
+
+| | Time | Memory |
+|-|-|-|
+| `survey` | 0.5 s | 18 MB |
+| `pairs`, writing 467 MB to a file | 0.9 s | 24 MB |
+
+With only AVX2 they take about 0.9 s and 2 s. Rails that differ widely in shape take about twice as
+long. `bench/load.py` writes these surveys.
+
+The rails are sorted into bundles of 64 that are much alike (src/rack.stet), and a wheel is lowered
+onto a whole bundle at once, with a vector lane for each rail (src/lowering.stet). Bounds rule out
+most of the cells, and the rest are worked out exactly, usually in bytes. Pairings are instead
+measured one at a time, some 30 times slower, if a rail's head is over 128 mm wide, or if a cell
+could touch that's 31 mm or more from the wheel's lowest point and the rail's highest, taken
+together. The answers are the same either way.
+
 ## What's proved, and what's tested
 
 Proved, for every input on which the function returns:
-- The vector code's gap is exactly the smallest over the cells that wheel and rail share, and the
-  contact is at a cell with that gap. So in no cell is the settled wheel below the rail.
-- Resampling leaves no measured point sticking out of its cell.
+- In the vector code that `inspect` uses, which takes one pairing at a time, the gap is exactly the
+  smallest over the cells that wheel and rail share, and the contact is at a cell with that gap. So
+  in no cell is the settled wheel below the rail. **That doesn't cover the code that `survey` and
+  `pairs` use for 64 rails at once,** which is only tested.
+- Resampling leaves no measured point sticking out of its cell. Cutting a wheel down to the part
+  that can meet a rail, and packing the cells for storage, are only tested.
 - An outline that's accepted has a measured point within `--max-spacing`, sideways, of every place
   in a wheel's zone, or in a rail's zone between the ends of its trace.
 - Given which pairings are bad, each repair's saving is exactly the fall in the traffic-weighted
@@ -74,11 +95,14 @@ Checked on every run: each repair's saving is above zero, both in its turn and i
 done. The program would stop rather than recommend one that isn't.
 
 Only tested:
-- Against plain calculations: the lines between measured points, which cells touch, bands, jumps
-  and splits, that every pairing and shift is tried, and that the best repair comes first.
+- Against plain calculations: the contacts on 64 rails at once, the lines between measured points,
+  which cells touch, bands, jumps and splits, that every pairing and shift is tried, and that the
+  best repair comes first.
+- Against the CSV library: the quick ways of reading a profile and of writing the rows of `pairs`.
 - By examples: reading files, where a rail's trace may end, leaving set-aside profiles out, and the
   printed output.
-- On the built program: gaps and clearances against exact fractions (test/plain.py), and carrying
-  out a large survey's repairs and surveying again (test/run.sh).
+- On the built program: gaps and clearances against exact fractions (test/plain.py), `pairs` and
+  `survey` against `inspect` (test/bundles.py), and carrying out a large survey's repairs and
+  surveying again (test/run.sh).
 
 All of the test data is made up. The program hasn't been tried on real measurements.

@@ -1,4 +1,5 @@
-// Lowers one wheel onto one rail at one sideways shift. Nearly all of a survey's time goes here.
+// Lowers one wheel onto one rail at one sideways shift. This is for `inspect`, and for the rare
+// pairings that lowering.stet can't take.
 import ./cells { Cells, word_bits }
 import ./lengths
 import ./profile { Height, Profile }

@@ -1,4 +1,6 @@
 // Measures how one wheel after another fits every rail, as `Sweep.measure` would for each pairing.
+//
+// Nothing here wraps: a block's number is below 128, and a lower one is taken from a higher.
 part fitter_faults
 
 import ./lanes { Words, any_lane, bytes_by, lane_count, words_by }
