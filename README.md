@@ -73,9 +73,9 @@ long. `bench/load.py` writes these surveys.
 The rails are sorted into bundles of 64 that are much alike (src/rack.stet), and a wheel is lowered
 onto a whole bundle at once, with a vector lane for each rail (src/lowering.stet). Bounds rule out
 most of the cells, and the rest are worked out exactly, usually in bytes. Pairings are instead
-measured one at a time, some 30 times slower, if a rail's head is over 128 mm wide, or if a cell
-could touch that's 31 mm or more from the wheel's lowest point and the rail's highest, taken
-together. The answers are the same either way.
+measured one at a time, some 30 times slower, if a rail's head reaches over 64 mm from its center,
+or if a place that might touch is about 31 mm from the wheel's lowest point and the rail's highest,
+taken together. The answers are the same either way.
 
 ## What's proved, and what's tested
 
