@@ -67,8 +67,8 @@ On four cores with AVX-512, for 8,000 wheels on 1,500 rails with 0.01 mm of gaug
 | `survey` | 0.5 s | 18 MB |
 | `pairs`, writing 467 MB to a file | 0.9 s | 24 MB |
 
-With only AVX2 they take about 0.9 s and 2 s. Rails that differ widely in shape take about twice as
-long. `bench/load.py` writes these surveys.
+With only AVX2 they take about 0.9 s and 2 s. Profiles that differ widely in shape take about 1.4 s
+in either command. `bench/load.py` writes these surveys.
 
 The rails are sorted into bundles of 64 that are much alike (src/rack.stet), and a wheel is lowered
 onto a whole bundle at once, with a vector lane for each rail (src/lowering.stet). Bounds rule out
