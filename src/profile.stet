@@ -3,6 +3,8 @@
 // Sampling at each cell's center could miss a burr between two centers, and let a wheel sink
 // through it. So a rail's cell holds the highest that its outline gets anywhere in the cell, and a
 // wheel's the lowest. That also drops whatever part of a rail's trace runs under its head.
+part profile_proof
+
 import ./lengths { Coordinate, max_coordinate }
 import ./outline { Part, Point }
 
@@ -17,6 +19,12 @@ pub data Profile { first: Int, heights: List<Height> }
 // The number of the cell after the last.
 pub fn Profile.end(self) -> Int { @first + @heights.size }
 
+pub spec fn Profile.has(self, cell: Int) -> Bool { 0 <= cell - @first < @heights.size }
+
+pub spec fn Profile.at(self, cell: Int) -> Int {
+  if @has(cell) { @heights[cell - @first] } else { 0 }
+}
+
 // Dividing a number that can't be negative is quicker.
 pub fn cell_at(y: Coordinate) -> Int {
   (y + max_coordinate + cell_width / 2) / cell_width - max_coordinate / cell_width
@@ -26,6 +34,32 @@ spec fn Profile.height_at(self, y: Int) -> Height? {
   @heights.get((y + cell_width / 2).floor_div(cell_width) - @first)
 }
 
+// Whether the profile has each cell that the straight line from a to b passes through, and the line
+// doesn't stick out of any. A cell's two edges count, so that covers fractions of a micrometer too.
+pub spec fn Profile.encloses(self, part: Part, a: Point, b: Point) -> Bool {
+  (left, right) = if a.y <= b.y { (a, b) } else { (b, a) }
+  every cell in cell_at(left.y)..cell_at(right.y) + 1 {
+    @has(cell) and encloses_in_cell(part, @at(cell), cell, left, right)
+  }
+}
+
+spec fn encloses_in_cell(part: Part, height: Int, cell: Int, left: Point, right: Point) -> Bool {
+  every y in max(left.y, edge_before(cell))..min(right.y, edge_before(cell + 1)) + 1 {
+    if part is :rail {
+      height * (right.y - left.y) >= scaled_line(left, right, y)
+    } else {
+      height * (right.y - left.y) <= scaled_line(left, right, y)
+    }
+  }
+}
+
+// The line's height at y, times its width, which makes it a whole number.
+pub spec fn scaled_line(left: Point, right: Point, y: Int) -> Int {
+  left.z * (right.y - left.y) + (right.z - left.z) * (y - left.y)
+}
+
+spec fn edge_before(cell: Int) -> Int { cell * cell_width - cell_width / 2 }
+
 pub simd fn resample(part: Part, points: [Point]) -> Profile {
   require points.size > 0
 
@@ -34,6 +68,9 @@ pub simd fn resample(part: Part, points: [Point]) -> Profile {
     result.height_at(point.y) is some(height)
       and if part is :rail { height >= point.z } else { height <= point.z }
   }
+
+  // Nor does any part of the lines between them.
+  claim every i in 1..points.size { result.encloses(part, points[i - 1], points[i]) }
 
   match part {
     :rail => upper_envelope(points)
@@ -50,6 +87,8 @@ simd fn upper_envelope(points: [Point]) -> Profile {
     result.height_at(point.y) is some(height) and height >= point.z
   }
 
+  claim every i in 1..points.size { result.encloses(:rail, points[i - 1], points[i]) }
+
   var low = points[0].y, high = points[0].y
   for point in points { (low, high) = (min(low, point.y), max(high, point.y)) }
 
@@ -61,6 +100,9 @@ simd fn upper_envelope(points: [Point]) -> Profile {
   // the highest that the outline crosses from cell first + i - 1 to the next.
   var edges = List.filled(size + 1, Height(-max_coordinate))
   for i in 1..points.size {
+    invariant edges.size == size + 1
+    invariant every j in 1..i { tops_line(edges, first, points[j - 1], points[j]) }
+
     (a, b) = (points[i - 1], points[i])
     if a.y <= b.y {
       raise_edges(edit edges, first, a, b)
@@ -70,7 +112,20 @@ simd fn upper_envelope(points: [Point]) -> Profile {
   }
 
   var profile = Profile { first, heights: List.filled_by(size, i => max(edges[i], edges[i + 1])) }
-  for point in points { profile.raise(cell_at(point.y), point.z) }
+  for done, point in points {
+    invariant profile.first == first, profile.heights.size == size
+    invariant every i in 0..size { profile.heights[i] >= max(edges[i], edges[i + 1]) }
+    invariant every i in 0..done {
+      profile.has(cell_at(points[i].y)) and profile.at(cell_at(points[i].y)) >= points[i].z
+    }
+
+    profile.raise(cell_at(point.y), point.z)
+  }
+
+  prove every i in 1..points.size { profile.encloses(:rail, points[i - 1], points[i]) } by {
+    edges_and_ends_enclose(profile, edges, points[i - 1], points[i])
+  }
+
   profile
 }
 
@@ -78,12 +133,23 @@ simd fn upper_envelope(points: [Point]) -> Profile {
 inline fn raise_edges(edit edges: [Height], first: Int, left: Point, right: Point) {
   require left.y <= right.y
 
+  // It never lowers an edge, so the earlier lines stay covered.
+  claim every i in 0..edges.size { edges[i] >= (old edges)[i] }
+  claim tops_edges(edges, first, left, right)
+
   // The height is a mean of the two ends, weighted by how near they are. They're measured from the
   // lowest that a height can be, so that nothing is negative.
   (width, from, to) = (right.y - left.y, cell_at(left.y), cell_at(right.y))
   (left_z, right_z) = (left.z + max_coordinate, right.z + max_coordinate)
   var weighted = left_z * width + (right_z - left_z) * (from * cell_width + cell_width / 2 - left.y)
-  for edit edge in edges[from + 1 - first..to + 1 - first] {
+  for i, edit edge in edges[from + 1 - first..to + 1 - first] {
+    invariant every j in 0..edges.size { edges[j] >= (old edges)[j] }
+    invariant weighted
+      == scaled_line(left, right, edge_before(from + 1 + i)) + max_coordinate * width
+    invariant every j in from + 1 - first..from + 1 - first + i {
+      tops(edges[j], left, right, edge_before(first + j))
+    }
+
     edge = max(edge, Height(Int(u64(weighted + width - 1) / u64(width)) - max_coordinate))
     weighted += (right_z - left_z) * cell_width
   }
