@@ -60,6 +60,39 @@ pub spec fn scaled_line(left: Point, right: Point, y: Int) -> Int {
 
 spec fn edge_before(cell: Int) -> Int { cell * cell_width - cell_width / 2 }
 
+// Whether the profile has a cell just if the outline reaches it, and at the height that hugs it.
+pub spec fn Profile.follows(self, part: Part, points: [Point], cell: Int) -> Bool {
+  @has(cell) == reaches(points, cell) and (not @has(cell) or hugs(part, points, cell, @at(cell)))
+}
+
+pub spec fn reaches(points: [Point], cell: Int) -> Bool {
+  (any point in points { cell_at(point.y) <= cell })
+    and (any point in points { cell_at(point.y) >= cell })
+}
+
+// Of the heights that the outline doesn't stick out of in a cell, this is the nearest to it.
+pub spec fn hugs(part: Part, points: [Point], cell: Int, height: Int) -> Bool {
+  clears(part, points, cell, height) and every other in -max_coordinate..max_coordinate + 1 {
+    if clears(part, points, cell, other) { is_within(part, height, other) }
+  }
+}
+
+pub spec fn clears(part: Part, points: [Point], cell: Int, height: Int) -> Bool {
+  (every point in points { cell_at(point.y) != cell or is_within(part, point.z, height) })
+    and (every i in 1..points.size { clears_line(part, points[i - 1], points[i], cell, height) })
+}
+
+pub spec fn clears_line(part: Part, a: Point, b: Point, cell: Int, height: Int) -> Bool {
+  (left, right) = if a.y <= b.y { (a, b) } else { (b, a) }
+  not (cell_at(left.y) <= cell <= cell_at(right.y))
+    or encloses_in_cell(part, height, cell, left, right)
+}
+
+// Whether z is on the metal's side of `height`.
+spec fn is_within(part: Part, z: Int, height: Int) -> Bool {
+  if part is :rail { z <= height } else { z >= height }
+}
+
 pub simd fn resample(part: Part, points: [Point]) -> Profile {
   require points.size > 0
 
@@ -72,11 +105,25 @@ pub simd fn resample(part: Part, points: [Point]) -> Profile {
   // Nor does any part of the lines between them.
   claim every i in 1..points.size { result.encloses(part, points[i - 1], points[i]) }
 
+  // And no cell stands a micrometer farther out than that needs, which leaves just one answer.
+  claim every cell: Int { result.follows(part, points, cell) }
+
   match part {
     :rail => upper_envelope(points)
     :wheel => {
-      flipped = upper_envelope(points.map(point => Point { y: point.y, z: -point.z }))
-      Profile { first: flipped.first, heights: flipped.heights.map(height => Height(-height)) }
+      upside_down = points.map(point => Point { y: point.y, z: -point.z })
+      flipped = upper_envelope(upside_down)
+      wheel = Profile {
+        first: flipped.first,
+        heights: flipped.heights.map(height => Height(-height)),
+      }
+
+      prove every cell: Int { wheel.follows(:wheel, points, cell) } by {
+        flipping_keeps_the_fit(points, upside_down, cell, wheel.at(cell))
+        prove flipped.follows(:rail, upside_down, cell)
+      }
+
+      wheel
     }
   }
 }
@@ -88,9 +135,16 @@ simd fn upper_envelope(points: [Point]) -> Profile {
   }
 
   claim every i in 1..points.size { result.encloses(:rail, points[i - 1], points[i]) }
+  claim every cell: Int { result.follows(:rail, points, cell) }
 
   var low = points[0].y, high = points[0].y
-  for point in points { (low, high) = (min(low, point.y), max(high, point.y)) }
+  for done, point in points {
+    invariant any each in points { each.y == low }
+    invariant any each in points { each.y == high }
+    invariant every i in 0..done { low <= points[i].y <= high }
+
+    (low, high) = (min(low, point.y), max(high, point.y))
+  }
 
   // The outline is unbroken, so it passes through every one of these cells and sets its height.
   first = cell_at(low)
@@ -102,12 +156,18 @@ simd fn upper_envelope(points: [Point]) -> Profile {
   for i in 1..points.size {
     invariant edges.size == size + 1
     invariant every j in 1..i { tops_line(edges, first, points[j - 1], points[j]) }
+    invariant every e in 0..edges.size { is_needed(points, first + e, edges[e]) }
 
     (a, b) = (points[i - 1], points[i])
+    spec before = edges
     if a.y <= b.y {
       raise_edges(edit edges, first, a, b)
     } else {
       raise_edges(edit edges, first, b, a)
+    }
+
+    prove every e in 0..edges.size { is_needed(points, first + e, edges[e]) } by {
+      if edges[e] != before[e] { a_crossing_is_needed(points, i, first + e, edges[e]) }
     }
   }
 
@@ -115,6 +175,7 @@ simd fn upper_envelope(points: [Point]) -> Profile {
   for done, point in points {
     invariant profile.first == first, profile.heights.size == size
     invariant every i in 0..size { profile.heights[i] >= max(edges[i], edges[i + 1]) }
+    invariant every i in 0..size { is_not_too_high(points, first + i, profile.heights[i]) }
     invariant every i in 0..done {
       profile.has(cell_at(points[i].y)) and profile.at(cell_at(points[i].y)) >= points[i].z
     }
@@ -126,6 +187,8 @@ simd fn upper_envelope(points: [Point]) -> Profile {
     edges_and_ends_enclose(profile, edges, points[i - 1], points[i])
   }
 
+  prove every cell: Int { profile.has(cell) == reaches(points, cell) }
+  prove every cell in first..first + size { clears(:rail, points, cell, profile.at(cell)) }
   profile
 }
 
@@ -136,6 +199,9 @@ inline fn raise_edges(edit edges: [Height], first: Int, left: Point, right: Poin
   // It never lowers an edge, so the earlier lines stay covered.
   claim every i in 0..edges.size { edges[i] >= (old edges)[i] }
   claim tops_edges(edges, first, left, right)
+  claim every i in 0..edges.size {
+    edges[i] == (old edges)[i] or crosses_at(left, right, first + i, edges[i])
+  }
 
   // The height is a mean of the two ends, weighted by how near they are. They're measured from the
   // lowest that a height can be, so that nothing is negative.
@@ -144,6 +210,10 @@ inline fn raise_edges(edit edges: [Height], first: Int, left: Point, right: Poin
   var weighted = left_z * width + (right_z - left_z) * (from * cell_width + cell_width / 2 - left.y)
   for i, edit edge in edges[from + 1 - first..to + 1 - first] {
     invariant every j in 0..edges.size { edges[j] >= (old edges)[j] }
+    invariant every j in 0..edges.size {
+      edges[j] == (old edges)[j] or crosses_at(left, right, first + j, edges[j])
+    }
+
     invariant weighted
       == scaled_line(left, right, edge_before(from + 1 + i)) + max_coordinate * width
     invariant every j in from + 1 - first..from + 1 - first + i {

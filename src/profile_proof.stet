@@ -1,4 +1,5 @@
-// Why no line sticks out of a profile. None of this is in the built program.
+// Why no line sticks out of a profile, and no cell stands off from its outline.
+// None of this is in the built program.
 part of profile
 
 // Whether `height` is at or above the line at y.
@@ -51,5 +52,64 @@ proof fn edges_and_ends_enclose(profile: Profile, edges: [Height], a: Point, b: 
       to,
     )
     tops_between(height, left, right, from, to)
+  }
+}
+
+// Whether the line crosses into `cell` from the one before, less than a micrometer below `height`.
+spec fn crosses_at(left: Point, right: Point, cell: Int, height: Int) -> Bool {
+  cell_at(left.y) < cell <= cell_at(right.y)
+    and not tops(height - 1, left, right, edge_before(cell))
+}
+
+spec fn is_not_too_high(points: [Point], cell: Int, height: Int) -> Bool {
+  every other in -max_coordinate..max_coordinate + 1 {
+    if clears(:rail, points, cell, other) { height <= other }
+  }
+}
+
+// Whether both `cell` and the one before it have to be this high.
+spec fn is_needed(points: [Point], cell: Int, height: Int) -> Bool {
+  is_not_too_high(points, cell - 1, height) and is_not_too_high(points, cell, height)
+}
+
+proof fn a_crossing_is_needed(points: [Point], i: Int, cell: Int, height: Int) {
+  require 1 <= i < points.size
+  require crosses_at(points[i - 1], points[i], cell, height)
+    or crosses_at(points[i], points[i - 1], cell, height)
+  claim is_needed(points, cell, height)
+
+  (a, b) = (points[i - 1], points[i])
+  (left, right) = if a.y <= b.y { (a, b) } else { (b, a) }
+  prove every other in -max_coordinate..height {
+    not clears_line(:rail, a, b, cell - 1, other) and not clears_line(:rail, a, b, cell, other)
+  } by {
+    if tops(other, left, right, edge_before(cell)) {
+      higher_tops(other, height - 1, left, right, edge_before(cell))
+    }
+  }
+}
+
+proof fn flipping_keeps_the_fit(points: [Point], flipped: [Point], cell: Int, height: Int) {
+  require flipped.size == points.size
+  require every i, point in points { flipped[i].y == point.y and flipped[i].z == -point.z }
+  claim reaches(points, cell) == reaches(flipped, cell)
+  claim if hugs(:rail, flipped, cell, -height) { hugs(:wheel, points, cell, height) }
+
+  flipping_clears(points, flipped, cell, height)
+  prove every other in -max_coordinate..max_coordinate + 1 {
+    clears(:wheel, points, cell, other) == clears(:rail, flipped, cell, -other)
+  } by {
+    flipping_clears(points, flipped, cell, other)
+  }
+}
+
+proof fn flipping_clears(points: [Point], flipped: [Point], cell: Int, height: Int) {
+  require flipped.size == points.size
+  require every i, point in points { flipped[i].y == point.y and flipped[i].z == -point.z }
+  claim clears(:wheel, points, cell, height) == clears(:rail, flipped, cell, -height)
+
+  prove every i in 1..points.size {
+    clears_line(:wheel, points[i - 1], points[i], cell, height)
+      == clears_line(:rail, flipped[i - 1], flipped[i], cell, -height)
   }
 }
