@@ -1,4 +1,6 @@
 // A profile as a survey keeps it: only the cells that matter, in less than a byte each.
+part packed_proof
+
 import masks
 import ./lengths { max_coordinate }
 import ./outline { Part, Point }
@@ -12,7 +14,12 @@ pub type Packed {
   pub readonly size: Size,
   start: Height,
   words: Frozen<List<u32>>,
+  pub readonly cells: ProofOnly<Profile>,  // what was packed
+  run_starts: ProofOnly<List<Int>>,        // where each run's words start, and the last one's end
 }
+  claim @cells.first == @first, @cells.heights.size == @size
+  claim @size == 0 or @start == @cells.heights[0]
+  claim holds_runs(@words, @run_starts, @cells.heights, @size.ceil_div(run_cells))
 
 const run_cells = 32
 const max_rise = 2 * max_coordinate
@@ -23,7 +30,11 @@ pub data Span { from: Int, to: Int }
 
 pub fn Packed.end(self) -> Int { @first + @size }
 
-pub fn Packed.new(whole: Profile) -> Packed { pack(whole.first, whole.heights) }
+pub fn Packed.new(whole: Profile) -> Packed {
+  claim result.cells == whole
+
+  pack(whole.first, whole.heights)
+}
 
 // Resamples the cells of an outline that are in `span`, which it has to reach.
 pub fn resample(part: Part, points: [Point], span: Span) -> Packed {
@@ -44,22 +55,22 @@ inline fn Span.misses(self, a: Point, b: Point) -> Bool {
 }
 
 simd fn pack(first: Int, heights: [Height]) -> Packed {
+  claim result.cells.first == first, result.cells.heights == heights
+
   var rises = List.filled(heights.size.round_up(run_cells), i32(0))
   for i in 1..heights.size { rises[i] = heights[i] - heights[i - 1] }
+  prove every i in 0..rises.size { rises[i] == rise_to(heights, i) }
 
   var words = List<u32>()
+  spec var run_starts: List<Int> = [0]
   words.reserve(rises.size)
   for i in 0..rises.size / run_cells {
-    run = rises.chunk(i, run_cells)
-    var least = i32.max_value(), most = i32.min_value()
-    for k in 0..run_cells { (least, most) = (min(least, run[k]), max(most, run[k])) }
+    invariant holds_runs(words, run_starts, heights, i), run_starts[i] == words.size
 
-    width = (most - least).bit_width()
-    words.push(u32(((Int(least) + max_rise) << width_bits) | width))
-    for bit in 0..width {
-      mask = i32(1 << bit)
-      words.push(masks.bitmask_x32(k => ((run[k] - least) & mask) != 0))
-    }
+    spec before = words
+    pack_run(rises.chunk(i, run_cells), edit words)
+    proof one_more_run(before, words, run_starts, heights, i)
+    spec run_starts = run_starts + [words.size]
   }
 
   // The copy has no room to spare.
@@ -68,22 +79,81 @@ simd fn pack(first: Int, heights: [Height]) -> Packed {
     size: heights.size,
     start: heights.first() else 0,
     words: Frozen.of(copy words[..]),
+    cells: proof_only(Profile { first, heights }),
+    run_starts: proof_only(run_starts),
   }
 }
 
-pub simd fn Packed.unpack(self) -> Profile {
-  var heights = List.filled(@size, Height(0)), height: i32 = @start, at = 0
-  for i in 0..@size.ceil_div(run_cells) {
-    (least, width) = (Int(@words[at] >> width_bits) - max_rise, Int(@words[at] % (1 << width_bits)))
-    var above_least = [u32(0); run_cells]
-    for bit, word in @words[at + 1..at + 1 + width] {
-      value = u32(1 << bit)
-      for k in 0..run_cells {
-        above_least[k] |= if ((word >> k) & 1) == 1 { value } else { 0 }
+inline fn pack_run(run: [i32], edit words: List<u32>) {
+  require run.size == run_cells
+  claim words.size > old words.size, words[..old words.size] == old words
+  claim every k in 0..run_cells { holds_rise(words[old words.size..], k, run[k]) }
+
+  var least = i32.max_value(), most = i32.min_value()
+  for k in 0..run_cells {
+    invariant every j in 0..k { least <= run[j] <= most }
+
+    (least, most) = (min(least, run[k]), max(most, run[k]))
+  }
+
+  width = (most - least).bit_width()
+  head = u32(((Int(least) + max_rise) << width_bits) + width)
+  words.push(head)
+  spec at = words.size
+  for bit in 0..width {
+    invariant words.size == at + bit, words[..at] == old words + [head]
+    invariant every b in 0..bit {
+      every k in 0..run_cells {
+        has_bit32(words[at + b], k) == has_bit32(u32(run[k] - least), b)
       }
     }
 
+    words.push(bit_plane(run, least, bit))
+  }
+
+  prove every k in 0..run_cells { spells(words[at..], k, run[k] - least) } by {
+    no_bits_above_width(run[k] - least, most - least)
+  }
+}
+
+// Returns one bit of each rise's excess over `least`.
+inline fn bit_plane(run: [i32], least: i32, bit: Size) -> u32 {
+  require run.size == run_cells, bit < 31
+  proved require every rise in run { 0 <= rise - least <= i32.max_value() }
+  claim every k in 0..run_cells { has_bit32(result, k) == has_bit32(u32(run[k] - least), bit) }
+
+  mask = i32(1 << bit)
+  prove every k in 0..run_cells {
+    (((run[k] - least) & mask) != 0) == has_bit32(u32(run[k] - least), bit)
+  } by {
+    mask_tests_a_bit(run[k] - least, bit)
+  }
+
+  masks.bitmask_x32(k => ((run[k] - least) & mask) != 0)
+}
+
+pub simd fn Packed.unpack(self) -> Profile {
+  // Every cell comes back as it was packed.
+  claim result == @cells
+
+  var heights = List.filled(@size, Height(0)), height: i32 = @start, at = 0
+  for i in 0..@size.ceil_div(run_cells) {
+    invariant at == @run_starts[i], heights.size == @size
+    invariant is_unpacked(heights, height, @cells.heights, min(i * run_cells, @size))
+
+    (least, width) = (Int(@words[at] >> width_bits) - max_rise, Int(@words[at] % (1 << width_bits)))
+    above_least = from_planes(@words[at + 1..at + 1 + width])
+    prove every k in 0..run_cells {
+      least + above_least[k] == rise_to(@cells.heights, i * run_cells + k)
+    } by {
+      rise = rise_to(@cells.heights, i * run_cells + k)
+      prove holds_rise(@words[at..@run_starts[i + 1]], k, rise)
+      one_spelling(@words[at + 1..at + 1 + width], k, above_least[k], rise - least)
+    }
+
     for k, edit cell in heights.chunk_up_to(i, run_cells) {
+      invariant is_unpacked(heights, height, @cells.heights, i * run_cells + k)
+
       cell = Height(height + least + above_least[k])
       height = cell
     }
@@ -92,6 +162,26 @@ pub simd fn Packed.unpack(self) -> Profile {
   }
 
   Profile { first: @first, heights }
+}
+
+inline fn from_planes(planes: [u32]) -> [u32; run_cells] {
+  claim every k in 0..run_cells { spells(planes, k, result[k]) }
+
+  var numbers = [u32(0); run_cells]
+  for bit, word in planes {
+    invariant every k in 0..run_cells { spells(planes[..bit], k, numbers[k]) }
+
+    value = u32(1 << bit)
+    for k in 0..run_cells {
+      invariant every j in 0..k { spells(planes[..bit + 1], j, numbers[j]) }
+      invariant every j in k..run_cells { spells(planes[..bit], j, numbers[j]) }
+
+      proof set_bit_if32(numbers[k], bit, has_bit32(word, k))
+      numbers[k] |= if ((word >> k) & 1) == 1 { value } else { 0 }
+    }
+  }
+
+  numbers
 }
 
 test "any profile unpacks as it was" (first: i16, heights: List<Height>) {

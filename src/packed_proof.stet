@@ -1,0 +1,75 @@
+// Why a profile unpacks as it was. None of this is in the built program.
+part of packed
+
+spec fn rise_to(heights: [Height], i: Int) -> Int {
+  if 1 <= i < heights.size { heights[i] - heights[i - 1] } else { 0 }
+}
+
+// Whether the planes' kth bits are the bits of `number`.
+spec fn spells(planes: [u32], k: Int, number: Int) -> Bool {
+  0 <= number <= u32.max_value() and every bit in 0..32 {
+    has_bit32(u32(number), bit) == (bit < planes.size and has_bit32(planes[bit], k))
+  }
+}
+
+// Whether one run's words give its kth cell this rise.
+spec fn holds_rise(run: [u32], k: Int, rise: Int) -> Bool {
+  run.size > 0
+    and run.size == 1 + run[0] % (1 << width_bits)
+    and spells(run[1..], k, rise + max_rise - run[0] / (1 << width_bits))
+}
+
+spec fn holds_runs(words: [u32], starts: [Int], heights: [Height], runs: Int) -> Bool {
+  runs >= 0
+    and starts.size == runs + 1
+    and starts[0] == 0
+    and (every start in starts { 0 <= start <= words.size })
+    and every i in 0..runs {
+      starts[i] < starts[i + 1] and holds_run(words[starts[i]..starts[i + 1]], heights, i)
+    }
+}
+
+spec fn holds_run(run: [u32], heights: [Height], i: Int) -> Bool {
+  every k in 0..run_cells { holds_rise(run, k, rise_to(heights, i * run_cells + k)) }
+}
+
+// Whether the first `done` cells are right, and `height` is what the next one rises from.
+spec fn is_unpacked(heights: [Height], height: Int, cells: [Height], done: Int) -> Bool {
+  0 <= done <= cells.size
+    and heights.size == cells.size
+    and (every i in 0..done { heights[i] == cells[i] })
+    and (cells.size == 0 or height == cells[max(done - 1, 0)])
+}
+
+proof fn one_more_run(before: [u32], words: [u32], starts: [Int], heights: [Height], runs: Int) {
+  require holds_runs(before, starts, heights, runs), starts[runs] == before.size
+  require before.size < words.size, words[..before.size] == before
+  require holds_run(words[before.size..], heights, runs)
+  claim holds_runs(words, starts + [words.size], heights, runs + 1)
+
+  prove every i in 0..runs {
+    words[starts[i]..starts[i + 1]] == before[starts[i]..starts[i + 1]]
+  }
+}
+
+proof fn one_spelling(planes: [u32], k: Int, a: Int, b: Int) {
+  require spells(planes, k, a), spells(planes, k, b)
+  claim a == b
+
+  same_bits(u32(a), u32(b))
+}
+
+proof fn same_bits(a: u32, b: u32) {
+  require every bit in 0..32 { has_bit32(a, bit) == has_bit32(b, bit) }
+  claim a == b by bits
+}
+
+proof fn no_bits_above_width(number: i32, most: i32) {
+  require 0 <= number <= most
+  claim every bit in 0..32 { bit < most.bit_width() or not has_bit32(u32(number), bit) }
+}
+
+proof fn mask_tests_a_bit(number: i32, bit: Int) {
+  require number >= 0, 0 <= bit < 31
+  claim ((number & i32(1 << bit)) != 0) == has_bit32(u32(number), bit)
+}
