@@ -38,16 +38,39 @@ pub fn Packed.new(whole: Profile) -> Packed {
 
 // Resamples the cells of an outline that are in `span`, which it has to reach.
 pub fn resample(part: Part, points: [Point], span: Span) -> Packed {
-  require points.size > 0
+  require points.size > 0, span.from < span.to
+
+  // In the span, it has just the cells that the whole outline has, at the same heights.
+  claim every cell in span.from..span.to { result.cells.follows(part, points, cell) }
+  claim span.from <= result.first, result.first + result.size <= span.to
 
   // A line with both ends beyond the same side of the span can't change a cell in it.
   var start = 0, last = points.size - 1
-  while start < last and span.misses(points[start], points[start + 1]) { start += 1 }
-  while start < last and span.misses(points[last - 1], points[last]) { last -= 1 }
+  while start < last and span.misses(points[start], points[start + 1]) {
+    invariant 0 <= start <= last, is_beyond(span, points, 0, start)
+
+    start += 1
+  }
+
+  while start < last and span.misses(points[last - 1], points[last]) {
+    invariant start <= last < points.size, is_beyond(span, points, last, points.size - 1)
+
+    last -= 1
+  }
 
   whole = profile.resample(part, points[start..last + 1])
+  prove every cell in span.from..span.to { whole.follows(part, points, cell) } by {
+    ends_dont_matter(part, points, span, start, last, cell)
+    prove whole.follows(part, points[start..last + 1], cell)
+  }
+
   (from, to) = (max(span.from, whole.first), min(span.to, whole.end()))
-  pack(from, whole.heights[from - whole.first..to - whole.first])
+  kept = pack(from, whole.heights[from - whole.first..to - whole.first])
+  prove every cell in span.from..span.to {
+    kept.cells.has(cell) == whole.has(cell) and kept.cells.at(cell) == whole.at(cell)
+  }
+
+  kept
 }
 
 inline fn Span.misses(self, a: Point, b: Point) -> Bool {

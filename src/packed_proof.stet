@@ -1,4 +1,5 @@
-// Why a profile unpacks as it was. None of this is in the built program.
+// Why a profile unpacks as it was, and cropping it changes no cell that's kept. None of this is in
+// the built program.
 part of packed
 
 spec fn rise_to(heights: [Height], i: Int) -> Int {
@@ -72,4 +73,34 @@ proof fn no_bits_above_width(number: i32, most: i32) {
 proof fn mask_tests_a_bit(number: i32, bit: Int) {
   require number >= 0, 0 <= bit < 31
   claim ((number & i32(1 << bit)) != 0) == has_bit32(u32(number), bit)
+}
+
+// Whether the points from..=to are all on one side of the span, unless there's only one.
+spec fn is_beyond(span: Span, points: [Point], from: Int, to: Int) -> Bool {
+  require 0 <= from <= to < points.size
+
+  from == to
+    or (every i in from..to + 1 { cell_at(points[i].y) < span.from })
+    or (every i in from..to + 1 { cell_at(points[i].y) >= span.to })
+}
+
+proof fn ends_dont_matter(
+  part: Part,
+  points: [Point],
+  span: Span,
+  start: Int,
+  last: Int,
+  cell: Int,
+) {
+  require 0 <= start <= last < points.size, span.from <= cell < span.to
+  require is_beyond(span, points, 0, start), is_beyond(span, points, last, points.size - 1)
+
+  spec kept = points[start..last + 1]
+  claim profile.reaches(kept, cell) == profile.reaches(points, cell)
+  claim every height in -max_coordinate..max_coordinate + 1 {
+    profile.clears(part, kept, cell, height) == profile.clears(part, points, cell, height)
+  }
+
+  prove every i in start..last + 1 { points[i] == kept[i - start] }
+  prove kept[0] == points[start], kept[last - start] == points[last]
 }
