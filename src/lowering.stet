@@ -72,6 +72,11 @@ pub simd fn Lowering.settle(edit self, stance: Stance, bundle: Bundle) -> Bool {
   true
 }
 
+// The smallest gap on lane k's rail, as `contact.settle` gives it.
+pub fn Lowering.gap(self, stance: Stance, bundle: Bundle, step: Size, k: Size) -> Int {
+  Int(@rests[step].gap[k]) - max_slope + stance.base - bundle.levels[k]
+}
+
 inline fn fits_bytes(floor: u16, widest: Int) -> Bool { widest - floor < 255 }
 
 // In the cell where the wheel is lowest in a block, no rail is deeper than the block's most.

@@ -33,6 +33,7 @@ const max_reach = max_groups * group_cells / 2
 // Rails of much the same shape, which touch a wheel in much the same places.
 pub data Bundle {
   rails: List<Size>,     // which rail each lane has. Any lanes left over repeat the last
+  levels: List<Int>,     // the height that each of those rails' depths are measured from
   depths: List<Levels>,  // for each cell, plus max_slope
   least: List<Level>,    // for each block, the least depth in any lane, once the slope is taken off
   most: List<Level>,     // and the greatest
@@ -78,10 +79,7 @@ pub fn Rack.new(take rails: List<Packed>) -> Rack {
   bundles = parallel.map(groups, members => {
     // Each rail is set as deep as the deepest, on average, so that their gaps are alike.
     level = members.map(i => heads[i].level).max() else panic("a group has members")
-    columns = members.map(
-      i => depths_of(rails[i].unpack(), heads[i].top + level - heads[i].level, first, size)
-    )
-    Bundle(members, columns, slopes)
+    Bundle(members, members.map(i => heads[i].top + level - heads[i].level), rails, first, slopes)
   })
 
   Rack { rails, first, slopes, bundles, loose }
@@ -140,7 +138,17 @@ fn average_slopes(rails: Size, size: Size, depths: fn(Int) -> List<Depth>) -> Li
   slopes
 }
 
-simd fn Bundle.new(take rails: List<Size>, columns: [List<Depth>], slopes: [Slope]) -> Bundle {
+simd fn Bundle.new(
+  take members: List<Size>,
+  take levels: List<Int>,
+  rails: [Packed],
+  first: Int,
+  slopes: [Slope],
+) -> Bundle {
+  columns = List.filled_by(
+    members.size,
+    k => depths_of(rails[members[k]].unpack(), levels[k], first, slopes.size),
+  )
   var depths = List.filled(slopes.size, [Level(0); lane_count])
   for k in 0..lane_count {
     for cell, depth in columns[min(k, columns.size - 1)] { depths[cell][k] = depth + max_slope }
@@ -164,5 +172,5 @@ simd fn Bundle.new(take rails: List<Size>, columns: [List<Depth>], slopes: [Slop
     most.push(high)
   }
 
-  Bundle { rails, depths, least, most, excess }
+  Bundle { rails: members, levels, depths, least, most, excess }
 }

@@ -19,8 +19,14 @@ pub data Layout {
   excess: List<[u32; set_steps]>,
 }
 
-// `heights` has the cells that any shift puts over the rack, measured from the lowest of them.
-pub data Stance { sweep: Sweep, heights: List<Depth>, sets: List<Layout>, strided: List<Depth> }
+// `heights` has the cells that any shift puts over the rack, measured up from `base`.
+pub data Stance {
+  sweep: Sweep,
+  base: Int,
+  heights: List<Depth>,
+  sets: List<Layout>,
+  strided: List<Depth>,
+}
 
 pub fn Stance.new(rack: Rack, sweep: Sweep) -> Stance {
   sets = List.filled_by(sweep.shifts().ceil_div(set_steps), _ => {
@@ -33,6 +39,7 @@ pub fn Stance.new(rack: Rack, sweep: Sweep) -> Stance {
 
   Stance {
     sweep,
+    base: 0,
     heights: List.filled(rack.slopes.size + 2 * sweep.reach(), Depth(far)),
     sets,
     strided: [],
@@ -101,6 +108,7 @@ inline fn Stance.read_heights(edit self, wheel: Profile, first: Int) {
   shared = wheel.heights[from - wheel.first..to - wheel.first]
   var lowest = shared[0]
   for height in shared { lowest = min(lowest, height) }
+  @base = lowest
   edit heights = @heights[from - first..to - first]
   for i, height in shared { heights[i] = Depth(min(height - lowest, i32(far))) }
 }
