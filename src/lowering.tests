@@ -55,3 +55,23 @@ test "it gives up only if a cell that's far might touch" {
   sweep = Sweep { steps: 0, stride: 1, tolerance }
   expect expect_plain_answers(Scene { wheel: stepped(0), rails: [stepped(0)], sweep }) == is_settled
 }
+
+// A rail's head with a ledge beside it, and a wheel whose flange hangs over the far end of that.
+fn flange_over_ledge(flange: Int, ledge: Int) -> Scene {
+  wheel = List.filled_by(61, i => Height(if i < 10 { -flange } else { 0 }))
+  rail = List.filled_by(61, i => Height(if i < 40 { -ledge } else { 0 }))
+  Scene {
+    wheel: Profile { first: -50, heights: wheel },
+    rails: [Profile { first: -50, heights: rail }],
+    sweep: Sweep { steps: 1, stride: 2, tolerance: 50 },
+  }
+}
+
+test "it gives up if a flange reaches a part of the rail that's too deep for the rack" {
+  expect not expect_plain_answers(flange_over_ledge(each(31_950, 32_000, 35_000), 32_000))
+}
+
+test "but not if the flange is clear of it, however deep they both are" {
+  (flange, ledge) = each((31_949, 32_000), (36_000, 150_000))
+  expect expect_plain_answers(flange_over_ledge(flange, ledge))
+}

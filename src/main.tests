@@ -109,6 +109,23 @@ test "pairs has every complete wheel on every complete rail, and names the rest"
   })
 }
 
+test "a flange that lands on a ledge beside the rail's head is judged as inspect judges it"
+    with scenarios {
+  wheel = outline_file(70, y => if y < -45 { 2000 * (y + 58).abs() - 35_000 } else { 0 })
+  rail = outline_file(70, y => if y.abs() > 40 { -32_000 } else { 0 })
+  changes: List<(Str, Str)> = [
+    ("s/wheels/flat.csv", wheel),
+    ("s/rails/round.csv", rail),
+    ("s/rails.csv", "name,traffic\nround,5"),
+  ]
+  with_survey(changes, () => {
+    closely = run_command("inspect s/wheels/flat.csv s/rails/round.csv").stdout
+    expect closely.contains("Wear band: 2.1 mm on the rail, 0.1 mm on the wheel\n")
+    expect run_command("pairs s").stdout.contains("flat,round,50,2.1,0.1,0.5,0.0,narrow band\n")
+    expect run_command("survey s").stdout.contains("flat   round       50  0.1 mm on the wheel\n")
+  })
+}
+
 test "a damaged survey stops the run" with scenarios {
   (file, text, message) = each(
     ("s/rails.csv", "name,traffic\nround,x", "\"s/rails.csv\", line 2: \"x\" isn't a whole"),

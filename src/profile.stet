@@ -25,6 +25,16 @@ pub spec fn Profile.at(self, cell: Int) -> Int {
   if @has(cell) { @heights[cell - @first] } else { 0 }
 }
 
+// The lowest of the cells in from..to, or the highest that a cell can be if it has none of them.
+pub inline fn Profile.lowest_in(self, from: Int, to: Int) -> Height {
+  var lowest = Height(max_coordinate)
+  for i in max(from - @first, 0)..min(to - @first, @heights.size) {
+    lowest = min(lowest, @heights[i])
+  }
+
+  lowest
+}
+
 // Dividing a number that can't be negative is quicker.
 pub fn cell_at(y: Coordinate) -> Int {
   (y + max_coordinate + cell_width / 2) / cell_width - max_coordinate / cell_width

@@ -8,6 +8,7 @@ import ./likeness
 import ./packed { Packed }
 import ./patch { group_cells, max_groups }
 import ./profile { Profile }
+import ./skirt { Skirt }
 
 // Gaps are bounded a *block* of cells at a time, and only the blocks that may touch are visited.
 pub const block_groups = 2
@@ -42,13 +43,15 @@ pub data Bundle {
 
 // Cells are numbered from `first`. `slopes` has how far the average rail is below its highest in
 // each cell's block. Moving that from the rails to the wheel leaves both nearly level where they
-// touch, which makes a block's bounds tight. `loose` has the rails that are in no bundle.
+// touch, which makes a block's bounds tight. `loose` has the rails that are in no bundle, and
+// `skirt` has the cells of the others that are outside the rack.
 pub data Rack {
   rails: List<Packed>,
   first: Int,
   slopes: List<Slope>,
   bundles: List<Bundle>,
   loose: List<Size>,
+  skirt: Skirt,
 }
 
 pub fn Rack.blocks(self) -> Size { @slopes.size / block_cells }
@@ -66,7 +69,7 @@ pub fn Rack.new(take rails: List<Packed>) -> Rack {
   }
 
   if held.is_empty() {
-    return Rack { rails, first: 0, slopes: [], bundles: [], loose }
+    return Rack { rails, first: 0, slopes: [], bundles: [], loose, skirt: Skirt(0, 0) }
   }
 
   size = (end - first).round_up(block_cells)
@@ -82,7 +85,24 @@ pub fn Rack.new(take rails: List<Packed>) -> Rack {
     Bundle(members, members.map(i => heads[i].top + level - heads[i].level), rails, first, slopes)
   })
 
-  Rack { rails, first, slopes, bundles, loose }
+  skirt = skirt_of(rails, heads, held, first, first + size)
+  Rack { rails, first, slopes, bundles, loose, skirt }
+}
+
+fn skirt_of(rails: [Packed], heads: [Head], held: [Size], from: Int, to: Int) -> Skirt {
+  var first = from, end = to
+  for i in held {
+    (first, end) = (min(first, rails[i].first), max(end, rails[i].end()))
+  }
+
+  var skirt = Skirt(first, end)
+  for i in held {
+    if rails[i].first < from or rails[i].end() > to {
+      skirt.add(rails[i].unpack(), heads[i].top, from, to)
+    }
+  }
+
+  skirt
 }
 
 // The cells of a rail that aren't far below its top. `level` is its crown's average depth, and

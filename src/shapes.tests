@@ -25,13 +25,25 @@ pub fn scene(seed: u32, most_rails: Size) -> Scene {
   reach = if steps <= 1 and rng.chance(0.3) { 150 } else { 5 + rng.below(25) }
 
   crown = rng.below(40) * 30 / reach
-  rails = List.filled_by(1 + rng.below(most_rails), _ => {
+  var rails = List.filled_by(1 + rng.below(most_rails), _ => {
     bumpy(edit rng, reach, -crown, rng.below(variety), noise)
   })
 
   wheel_reach = max(reach + sweep.reach() - rng.below(4), sweep.reach() + 1)
-  wheel = bumpy(edit rng, wheel_reach, -rng.below(crown + 9), rng.below(variety + 60), noise)
+  var wheel = bumpy(edit rng, wheel_reach, -rng.below(crown + 9), rng.below(variety + 60), noise)
+  if rng.chance(0.25) {
+    // A flange comes down about as far as the ledges, which are mostly too deep for the rack.
+    depth = 30_900 + rng.below(3000)
+    for edit rail in rails { add_ledges(edit rail, depth + rng.below(200)) }
+    add_ledges(edit wheel, depth - 500 + rng.below(1000))
+  }
+
   Scene { wheel, rails, sweep }
+}
+
+fn add_ledges(edit shape: Profile, depth: Int) {
+  ledge = List.filled(20, Height(shape.heights[shape.heights.size / 2] - depth))
+  shape = Profile { first: shape.first - ledge.size, heights: ledge + shape.heights + ledge }
 }
 
 // A parabola with a ripple and noise on it, at a height of its own.

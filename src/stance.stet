@@ -50,7 +50,7 @@ pub fn Stance.new(rack: Rack, sweep: Sweep) -> Stance {
 pub fn Stance.offset(self, step: Size) -> Size { 2 * @sweep.reach() - step * @sweep.stride }
 
 pub simd fn Stance.place(edit self, wheel: Profile, rack: Rack) {
-  @read_heights(wheel, rack.first - @sweep.reach())
+  @read_heights(wheel, rack)
 
   // Each row of `strided` has every stride-th height, from the last one backward, so the heights
   // that a cell of the rack meets at one step after another are next to each other.
@@ -100,15 +100,20 @@ pub simd fn Stance.place(edit self, wheel: Profile, rack: Rack) {
   }
 }
 
-inline fn Stance.read_heights(edit self, wheel: Profile, first: Int) {
+inline fn Stance.read_heights(edit self, wheel: Profile, rack: Rack) {
+  first = rack.first - @sweep.reach()
+
+  // The base is usually the lowest of these cells. It's set lower if that's what it takes to make
+  // every gap over the skirt far, so that settling gives up before the wheel could touch there.
+  lowest = wheel.lowest_in(first, first + @heights.size)
+  base = i32(rack.skirt.clearance(wheel, @sweep.reach(), Int(lowest) + far) - far)
+  @base = base
+
   @heights.fill(far)
   (from, to) = (max(first, wheel.first), min(first + @heights.size, wheel.end()))
   if from >= to { return }
 
   shared = wheel.heights[from - wheel.first..to - wheel.first]
-  var lowest = shared[0]
-  for height in shared { lowest = min(lowest, height) }
-  @base = lowest
   edit heights = @heights[from - first..to - first]
-  for i, height in shared { heights[i] = Depth(min(height - lowest, i32(far))) }
+  for i, height in shared { heights[i] = Depth(min(height - base, i32(far))) }
 }
