@@ -6,9 +6,17 @@ pub type Shape = [F32; features]
 // `size` items, except that one may have fewer.
 pub fn groups(take items: List<Size>, shapes: [Shape], size: Size) -> List<List<Size>> {
   require size > 0
+  claim every item: Size { times_in(result, item) == items.count_of(item) }
+  claim every group in result { group.size <= size }
 
   var pending: List<List<Size>> = [items], finished = List<List<Size>>()
   while pending.pop() is some(part) {
+    invariant every item: Size {
+      times_in(pending, item) + times_in(finished, item) == (old items).count_of(item)
+    }
+
+    invariant every group in finished { group.size <= size }
+
     if part.size <= size {
       finished.push(part)
       continue
@@ -16,16 +24,25 @@ pub fn groups(take items: List<Size>, shapes: [Shape], size: Size) -> List<List<
 
     ranked = along_main_axis(part, shapes)
     cut = best_cut(ranked.map(each => each.0), size)
-    pending.push(ranked[cut..].map(each => each.1))
-    pending.push(ranked[..cut].map(each => each.1))
+    in_order = ranked.map(each => each.1)
+    pending.push(in_order[cut..])
+    pending.push(in_order[..cut])
   }
 
   finished
 }
 
+pub spec fn times_in(groups: [List<Size>], item: Size) -> Int {
+  groups.sum(group => group.count_of(item))
+}
+
 // Returns the items in order along the direction in which they differ most, each with its distance
 // from their mean. Power iteration finds that direction.
 simd fn along_main_axis(items: [Size], shapes: [Shape]) -> List<(Int, Size)> {
+  claim every item: Size {
+    result.map(each => each.1).count_of(item) == items.count_of(item)
+  }
+
   var mean = [F32(0); features]
   for item in items {
     for f in 0..features { mean[f] += shapes[item][f] / F32(items.size) }

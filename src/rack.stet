@@ -45,21 +45,32 @@ pub data Bundle {
 // each cell's block. Moving that from the rails to the wheel leaves both nearly level where they
 // touch, which makes a block's bounds tight. `loose` has the rails that are in no bundle, and
 // `skirt` has the cells of the others that are outside the rack.
-pub data Rack {
-  rails: List<Packed>,
-  first: Int,
-  slopes: List<Slope>,
-  bundles: List<Bundle>,
-  loose: List<Size>,
-  skirt: Skirt,
+pub type Rack {
+  pub readonly rails: List<Packed>,
+  pub readonly first: Int,
+  pub readonly slopes: List<Slope>,
+  pub readonly bundles: List<Bundle>,
+  pub readonly loose: List<Size>,
+  pub readonly skirt: Skirt,
 }
+  // Every rail has just one place: it's in a lane of some bundle, or it's loose.
+  claim every r in 0..@rails.size {
+    @bundles.sum(bundle => bundle.rails.count_of(r)) + @loose.count_of(r) == 1
+  }
+  claim every bundle in @bundles { bundle.rails.size <= lane_count }
 
 pub fn Rack.blocks(self) -> Size { @slopes.size / block_cells }
 
 pub fn Rack.new(take rails: List<Packed>) -> Rack {
+  claim identical(result.rails, rails)
+
   heads = parallel.map(rails, rail => Head(rail.unpack()))
   var held = List<Size>(), loose = List<Size>(), first = max_reach, end = -max_reach
   for i, head in heads {
+    invariant every r: Size {
+      held.count_of(r) + loose.count_of(r) == if r < i { 1 } else { 0 }
+    }
+
     if -max_reach <= head.first and head.end <= max_reach {
       held.push(i)
       (first, end) = (min(first, head.first), max(end, head.end))
@@ -79,14 +90,25 @@ pub fn Rack.new(take rails: List<Packed>) -> Rack {
     i => depths_of(rails[held[i]].unpack(), heads[held[i]].top, first, size),
   )
   groups = likeness.groups(held, heads.map(head => head.shape), lane_count)
-  bundles = parallel.map(groups, members => {
+  bundles = bundles_of(groups, rails, heads, first, slopes)
+  skirt = skirt_of(rails, heads, held, first, first + size)
+  Rack { rails, first, slopes, bundles, loose, skirt }
+}
+
+fn bundles_of(
+  groups: [List<Size>],
+  rails: [Packed],
+  heads: [Head],
+  first: Int,
+  slopes: [Slope],
+) -> List<Bundle> {
+  claim result.map(bundle => bundle.rails) == groups
+
+  parallel.map(groups, members => {
     // Each rail is set as deep as the deepest, on average, so that their gaps are alike.
     level = members.map(i => heads[i].level).max() else panic("a group has members")
     Bundle(members, members.map(i => heads[i].top + level - heads[i].level), rails, first, slopes)
   })
-
-  skirt = skirt_of(rails, heads, held, first, first + size)
-  Rack { rails, first, slopes, bundles, loose, skirt }
 }
 
 fn skirt_of(rails: [Packed], heads: [Head], held: [Size], from: Int, to: Int) -> Skirt {
@@ -165,6 +187,8 @@ simd fn Bundle.new(
   first: Int,
   slopes: [Slope],
 ) -> Bundle {
+  claim result.rails == members
+
   columns = List.filled_by(
     members.size,
     k => depths_of(rails[members[k]].unpack(), levels[k], first, slopes.size),
