@@ -7,7 +7,9 @@ pub type Shape = [F32; features]
 pub fn groups(take items: List<Size>, shapes: [Shape], size: Size) -> List<List<Size>> {
   require size > 0
   claim every item: Size { times_in(result, item) == items.count_of(item) }
-  claim every group in result { group.size <= size }
+  claim every group in result {
+    group.size <= size and every item in group { items.has(item) }
+  }
 
   var pending: List<List<Size>> = [items], finished = List<List<Size>>()
   while pending.pop() is some(part) {
@@ -29,7 +31,18 @@ pub fn groups(take items: List<Size>, shapes: [Shape], size: Size) -> List<List<
     pending.push(in_order[..cut])
   }
 
+  prove every group in finished {
+    every item in group { (old items).has(item) }
+  } by {
+    members_are_counted(finished, group, item)
+  }
+
   finished
+}
+
+proof fn members_are_counted(groups: [List<Size>], group: List<Size>, item: Size) {
+  require groups.has(group), group.has(item)
+  claim times_in(groups, item) > 0
 }
 
 pub spec fn times_in(groups: [List<Size>], item: Size) -> Int {

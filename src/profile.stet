@@ -27,6 +27,8 @@ pub spec fn Profile.at(self, cell: Int) -> Int {
 
 // The lowest of the cells in from..to, or the highest that a cell can be if it has none of them.
 pub inline fn Profile.lowest_in(self, from: Int, to: Int) -> Height {
+  claim every cell in from..to { not @has(cell) or result <= @at(cell) }
+
   var lowest = Height(max_coordinate)
   for i in max(from - @first, 0)..min(to - @first, @heights.size) {
     lowest = min(lowest, @heights[i])

@@ -57,7 +57,59 @@ pub type Rack {
   claim every r in 0..@rails.size {
     @bundles.sum(bundle => bundle.rails.count_of(r)) + @loose.count_of(r) == 1
   }
-  claim every bundle in @bundles { bundle.rails.size <= lane_count }
+  // A lane has the cells of the rail that it names, and the skirt has any that are left over.
+  claim every bundle in @bundles { bundle.holds(@rails, @first) }
+  claim every bundle in @bundles { bundle.is_skirted(@rails, @skirt, @first) }
+  claim every bundle in @bundles { bundle.is_bounded(@slopes) }
+  claim @slopes.size % block_cells == 0
+
+// How far a rail's cell is below `level`, unless it's far or missing.
+pub spec fn depth_at(rail: Profile, level: Int, cell: Int) -> Int {
+  if rail.has(cell) and level - rail.at(cell) < far { level - rail.at(cell) } else { far }
+}
+
+pub spec fn Bundle.holds(self, rails: [Packed], first: Int) -> Bool {
+  @levels.size == @rails.size and @rails.size <= lane_count and every k, r in @rails {
+    r < rails.size and every c, row in @depths {
+      row[k] == depth_at(rails[r].cells, @levels[k], first + c) + max_slope
+    }
+  }
+}
+
+pub spec fn Bundle.is_skirted(self, rails: [Packed], skirt: Skirt, first: Int) -> Bool {
+  @levels.size == @rails.size and every k, r in @rails {
+    r < rails.size and skirt.covers(rails[r].cells, @levels[k], first, first + @depths.size)
+  }
+}
+
+// Whether `least`, `most` and `excess` are true to the depths.
+pub spec fn Bundle.is_bounded(self, slopes: [Slope]) -> Bool {
+  @depths.size == slopes.size
+    and @excess.size == slopes.size
+    and @least.size * block_cells == slopes.size
+    and @most.size == @least.size
+    and every c in 0..slopes.size {
+      is_row_bounded(
+        @depths[c],
+        slopes[c],
+        @least[c / block_cells],
+        @most[c / block_cells],
+        @excess[c],
+      )
+    }
+}
+
+pub spec fn is_row_bounded(
+  depths: Levels,
+  slope: Int,
+  least: Int,
+  most: Int,
+  excess: Bytes,
+) -> Bool {
+  every k in 0..lane_count {
+    least <= depths[k] - slope <= most and excess[k] == min(depths[k] - slope - least, 255)
+  }
+}
 
 pub fn Rack.blocks(self) -> Size { @slopes.size / block_cells }
 
@@ -92,6 +144,11 @@ pub fn Rack.new(take rails: List<Packed>) -> Rack {
   groups = likeness.groups(held, heads.map(head => head.shape), lane_count)
   bundles = bundles_of(groups, rails, heads, first, slopes)
   skirt = skirt_of(rails, heads, held, first, first + size)
+  prove every g, bundle in bundles { bundle.rails == groups[g] }
+  prove every bundle in bundles {
+    every r in bundle.rails { held.has(r) }
+  }
+
   Rack { rails, first, slopes, bundles, loose, skirt }
 }
 
@@ -102,7 +159,11 @@ fn bundles_of(
   first: Int,
   slopes: [Slope],
 ) -> List<Bundle> {
+  require slopes.size % block_cells == 0
   claim result.map(bundle => bundle.rails) == groups
+  claim every bundle in result {
+    bundle.holds(rails, first) and bundle.is_bounded(slopes) and is_above_tops(bundle, heads)
+  }
 
   parallel.map(groups, members => {
     // Each rail is set as deep as the deepest, on average, so that their gaps are alike.
@@ -111,14 +172,28 @@ fn bundles_of(
   })
 }
 
+spec fn is_above_tops(bundle: Bundle, heads: [Head]) -> Bool {
+  bundle.levels.size == bundle.rails.size
+    and every k, r in bundle.rails { r < heads.size and bundle.levels[k] >= heads[r].top }
+}
+
 fn skirt_of(rails: [Packed], heads: [Head], held: [Size], from: Int, to: Int) -> Skirt {
+  require heads.size == rails.size
+  claim every i in held {
+    i < rails.size and result.covers(rails[i].cells, heads[i].top, from, to)
+  }
+
   var first = from, end = to
   for i in held {
     (first, end) = (min(first, rails[i].first), max(end, rails[i].end()))
   }
 
   var skirt = Skirt(first, end)
-  for i in held {
+  for done, i in held {
+    invariant every r in held[..done] {
+      r < rails.size and skirt.covers(rails[r].cells, heads[r].top, from, to)
+    }
+
     if rails[i].first < from or rails[i].end() > to {
       skirt.add(rails[i].unpack(), heads[i].top, from, to)
     }
@@ -152,6 +227,9 @@ fn Head.new(rail: Profile) -> Head {
 
 // Returns how far the cells from `first` on are below `level`, which is at or above the top.
 simd fn depths_of(rail: Profile, level: Int, first: Int, size: Size) -> List<Depth> {
+  claim result.size == size
+  claim every c, depth in result { depth == depth_at(rail, level, first + c) }
+
   var depths = List.filled(size, Depth(far))
   (from, to) = (max(first, rail.first), min(first + size, rail.end()))
   if from >= to { return depths }
@@ -165,6 +243,8 @@ simd fn depths_of(rail: Profile, level: Int, first: Int, size: Size) -> List<Dep
 const slope_samples = 100
 
 fn average_slopes(rails: Size, size: Size, depths: fn(Int) -> List<Depth>) -> List<Slope> {
+  claim result.size == size
+
   samples = min(rails, slope_samples)
   var totals = List.filled(size, 0)
   for sample in 0..samples {
@@ -187,34 +267,96 @@ simd fn Bundle.new(
   first: Int,
   slopes: [Slope],
 ) -> Bundle {
-  claim result.rails == members
+  require members.size <= lane_count, levels.size == members.size, slopes.size % block_cells == 0
+  claim result.rails == members, result.levels == levels
+  claim result.holds(rails, first), result.is_bounded(slopes)
 
   columns = List.filled_by(
     members.size,
     k => depths_of(rails[members[k]].unpack(), levels[k], first, slopes.size),
   )
-  var depths = List.filled(slopes.size, [Level(0); lane_count])
-  for k in 0..lane_count {
-    for cell, depth in columns[min(k, columns.size - 1)] { depths[cell][k] = depth + max_slope }
-  }
+  depths = side_by_side(columns, slopes.size)
 
   var least = List<Level>()
   var most = List<Level>()
   var excess = List.filled(slopes.size, [u8(0); lane_count])
-  for at in 0..slopes.size by block_cells {
-    var low = u16.max_value(), high: u16 = 0
-    for cell in at..at + block_cells {
-      level = words_by(k => depths[cell][k] - slopes[cell])
-      for k in 0..lane_count { (low, high) = (min(low, level[k]), max(high, level[k])) }
+  for block in 0..slopes.size / block_cells {
+    invariant least.size == block, most.size == block, excess.size == slopes.size
+    invariant every c in 0..block * block_cells {
+      is_row_bounded(depths[c], slopes[c], least[c / block_cells], most[c / block_cells], excess[c])
     }
 
-    for cell in at..at + block_cells {
-      excess[cell] = bytes_by(k => u8(min(depths[cell][k] - slopes[cell] - low, 255)))
-    }
-
+    at = block * block_cells
+    (low, high) = extremes(depths, slopes, at)
     least.push(low)
     most.push(high)
+    for cell in at..at + block_cells {
+      invariant excess.size == slopes.size
+      invariant every c in 0..cell {
+        is_row_bounded(
+          depths[c],
+          slopes[c],
+          least[c / block_cells],
+          most[c / block_cells],
+          excess[c],
+        )
+      }
+
+      excess[cell] = bytes_by(k => u8(min(depths[cell][k] - slopes[cell] - low, 255)))
+    }
   }
 
   Bundle { rails: members, levels, depths, least, most, excess }
+}
+
+// Gives each column a lane, with max_slope added.
+inline fn side_by_side(columns: [List<Depth>], size: Size) -> List<Levels> {
+  require columns.size <= lane_count
+  proved require every column in columns { column.size == size }
+  claim result.size == size
+  claim every k, column in columns {
+    every c, row in result { row[k] == column[c] + max_slope }
+  }
+
+  var depths = List.filled(size, [Level(0); lane_count])
+  for k in 0..lane_count {
+    invariant depths.size == size
+    invariant every j in 0..min(k, columns.size) {
+      every c, row in depths { row[j] == columns[j][c] + max_slope }
+    }
+
+    column = columns[min(k, columns.size - 1)]
+    for cell, depth in column {
+      invariant depths.size == size
+      invariant every j in 0..min(k, columns.size) {
+        every c, row in depths { row[j] == columns[j][c] + max_slope }
+      }
+
+      invariant every c in 0..cell { depths[c][k] == column[c] + max_slope }
+
+      depths[cell][k] = depth + max_slope
+    }
+  }
+
+  depths
+}
+
+// The least and the greatest depth in the block that starts at `at`, once the slope is taken off.
+inline fn extremes(depths: [Levels], slopes: [Slope], at: Size) -> (u16, u16) {
+  require at + block_cells <= depths.size, slopes.size == depths.size
+  claim every c in at..at + block_cells {
+    every k in 0..lane_count { result.0 <= depths[c][k] - slopes[c] <= result.1 }
+  }
+
+  var low = u16.max_value(), high: u16 = 0
+  for cell in at..at + block_cells {
+    invariant every c in at..cell {
+      every k in 0..lane_count { low <= depths[c][k] - slopes[c] <= high }
+    }
+
+    level = words_by(k => depths[cell][k] - slopes[cell])
+    (low, high) = (min(low, lanes.smallest_word(level)), max(high, lanes.largest_word(level)))
+  }
+
+  (low, high)
 }

@@ -13,9 +13,40 @@ pub fn Skirt.new(from: Int, to: Int) -> Skirt {
   Skirt { first: from, depths: List.filled(to - from, bottomless) }
 }
 
+// Whether the skirt has each of a rail's cells outside from..to, no deeper than it's below `level`.
+pub spec fn Skirt.covers(self, rail: Profile, level: Int, from: Int, to: Int) -> Bool {
+  every cell in rail.first..rail.first + rail.heights.size {
+    from <= cell < to
+      or (0 <= cell - @first < @depths.size and @depths[cell - @first] <= level - rail.at(cell))
+  }
+}
+
+// Whether no depth, plus the height of a wheel's cell that's within `reach` of it, is below
+// `least`.
+pub spec fn Skirt.is_clear(self, wheel: Profile, reach: Int, least: Int) -> Bool {
+  every i, depth in @depths { stays_above(wheel, @first + i, reach, least - depth) }
+}
+
+spec fn stays_above(wheel: Profile, middle: Int, reach: Int, height: Int) -> Bool {
+  every cell in middle - reach..middle + reach + 1 {
+    not wheel.has(cell) or wheel.at(cell) >= height
+  }
+}
+
 // Adds the cells of a rail that are outside from..to.
 pub fn Skirt.add(edit self, rail: Profile, top: Int, from: Int, to: Int) {
+  claim @covers(rail, top, from, to)
+  claim @first == old @first, @depths.size == old @depths.size
+  claim every i, depth in @depths { depth <= (old @depths)[i] }
+
   for i, height in rail.heights {
+    invariant @depths.size == old @depths.size
+    invariant every j, depth in @depths { depth <= (old @depths)[j] }
+    invariant every cell in rail.first..rail.first + i {
+      from <= cell < to
+        or (0 <= cell - @first < @depths.size and @depths[cell - @first] <= top - rail.at(cell))
+    }
+
     cell = rail.first + i
     if from <= cell < to { continue }
     edit depth = @depths[cell - @first]
@@ -26,9 +57,14 @@ pub fn Skirt.add(edit self, rail: Profile, top: Int, from: Int, to: Int) {
 // Returns the least sum of a depth and the height of a wheel's cell that's within `reach` of it, or
 // `limit` if that's less.
 pub simd fn Skirt.clearance(self, wheel: Profile, reach: Size, limit: Int) -> Int {
+  claim result <= limit, @is_clear(wheel, reach, result)
+
   lowest = wheel.lowest_in(wheel.first, wheel.end())
   var least = limit
   for i, depth in @depths {
+    invariant least <= limit
+    invariant every j in 0..i { stays_above(wheel, @first + j, reach, least - @depths[j]) }
+
     if Int(lowest) + depth >= least { continue }
     cell = @first + i
     least = min(least, Int(wheel.lowest_in(cell - reach, cell + reach + 1)) + depth)
