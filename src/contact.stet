@@ -29,6 +29,7 @@ pub fn settle(
 
   claim is_under(wheel, rail, shift, result.cell)
   claim gap_at(wheel, rail, shift, result.cell) == result.gap
+  claim is_smallest_gap(wheel, rail, shift, result.gap)
 
   (from, to) = (max(rail.first, wheel.first + shift), min(rail.end(), wheel.end() + shift))
   above = wheel.heights[from - shift - wheel.first..to - shift - wheel.first]
@@ -42,6 +43,18 @@ pub fn settle(
   start = (touching.lowest() else panic("the cell with the smallest gap touches")) - from
   at = find_gap(above, below, gap, start) else panic("a touching cell has the smallest gap")
   Contact { gap, cell: from + at }
+}
+
+// Whether the wheel, lowered by `gap`, rests on the rail in some cell and is below it in none.
+pub spec fn is_smallest_gap(wheel: Profile, rail: Profile, shift: Int, gap: Int) -> Bool {
+  end = rail.first + rail.heights.size
+  (any cell in rail.first..end { is_within(wheel, rail, shift, cell, gap) })
+    and (every cell in rail.first..end { not is_within(wheel, rail, shift, cell, gap - 1) })
+}
+
+// Whether the wheel is over one of the rail's cells, with a gap of at most `limit`.
+pub spec fn is_within(wheel: Profile, rail: Profile, shift: Int, cell: Int, limit: Int) -> Bool {
+  is_under(wheel, rail, shift, cell) and gap_at(wheel, rail, shift, cell) <= limit
 }
 
 spec fn is_under(wheel: Profile, rail: Profile, shift: Int, cell: Int) -> Bool {

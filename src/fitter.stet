@@ -44,6 +44,10 @@ pub type Fitter {
   contacts: Places,
   doubts: List<Doubt> = [],
 }
+  claim @lowering.suits(@stance.sweep)
+
+// Whether the wheel is at rest on each of the bundle's rails, at every shift.
+spec fn Fitter.rests_on(self, bundle: Bundle) -> Bool { @lowering.is_settled(@stance, bundle) }
 
 pub fn Fitter.new(rack: Rack, sweep: Sweep) -> Fitter {
   stance = Stance(rack, sweep)
@@ -78,6 +82,8 @@ pub fn Fitter.measure(edit self, wheel: Profile, rack: Rack, edit widths: [Width
 }
 
 simd fn Fitter.measure_bundle(edit self, bundle: Bundle, edit widths: [Widths]) {
+  proved require @rests_on(bundle)
+
   @start_bundle()
   var jump = [u16(0); lane_count], split = [u16(0); lane_count]
   for step in 0..@lowering.rests.size {
@@ -105,6 +111,8 @@ inline fn Fitter.start_bundle(edit self) {
 
 // Finds the cells that touch at a step, and adds them to the wear bands.
 simd fn Fitter.mark(edit self, bundle: Bundle, step: Size) {
+  proved require @rests_on(bundle)
+
   if @marked[step % 2] == step { return }
   @marked[step % 2] = step
   edit touching = @patches[step % 2]
@@ -144,6 +152,8 @@ inline fn farthest_move(low: u8, high: u8) -> u16 {
 }
 
 simd fn Fitter.raise_to_leaps(edit self, bundle: Bundle, step: Size, edit jump: Words) {
+  proved require @rests_on(bundle)
+
   last = if @located == step - 1 {
     @contacts
   } else {

@@ -38,6 +38,8 @@ fn Thresholds.new(limits: Limits) -> Thresholds {
 type Doubt = jump(Size) | split(Size, Words)
 
 simd fn Fitter.judge_bundle(edit self, bundle: Bundle, least: Thresholds, edit faults: [u8]) {
+  proved require @rests_on(bundle)
+
   @start_bundle()
 
   // Measures below the limits don't matter, so these start just short of them.
@@ -92,6 +94,8 @@ inline fn Fitter.may_jump(self, step: Size, jump: Words, least: u16) -> Bool {
 // Raises `jump` to the whole blocks that a contact passes on the way to a step, if it plainly
 // leaps. A jump usually passes the middle of where the lanes rest, and nothing touches there.
 simd fn Fitter.find_plain_jumps(self, bundle: Bundle, step: Size, edit jump: Words) {
+  proved require @rests_on(bundle)
+
   (last, now) = (@lowering.rests[step - 1].block, @lowering.rests[step].block)
   low = bytes_by(k => min(last[k], now[k]))
   high = bytes_by(k => max(last[k], now[k]))
@@ -110,12 +114,16 @@ simd fn Fitter.find_plain_jumps(self, bundle: Bundle, step: Size, edit jump: Wor
 }
 
 inline fn Fitter.gauge(self, bundle: Bundle, step: Size) -> Gauge {
+  proved require @rests_on(bundle)
+
   @lowering.gauge(@stance, bundle, step, @lowering.tolerance)
 }
 
 // Whether a lane that hasn't split yet may do so at a step. It can't if it touches in each of a few
 // blocks that are spread over the stretch where it can touch at all.
 inline fn Fitter.may_split(self, bundle: Bundle, step: Size, split: Words, least: u16) -> Bool {
+  proved require @rests_on(bundle)
+
   if not any_lane(k => split[k] < least) { return false }
 
   // Cells in blocks that are this far apart, or less, have too few between them to be a split.
@@ -138,6 +146,8 @@ inline fn Fitter.may_split(self, bundle: Bundle, step: Size, split: Words, least
 // Returns the cells in each lane's longest run of blocks that don't touch, between two that do. Its
 // widest break is at least that, and has less than a block more at each end.
 simd fn Fitter.shortest_breaks(self, bundle: Bundle, step: Size) -> Words {
+  proved require @rests_on(bundle)
+
   (from, to) = @lowering.touching(step)
   gauge = @gauge(bundle, step)
   var clear = [u8(0); lane_count], end = [u8.max_value(); lane_count]
@@ -159,6 +169,8 @@ simd fn Fitter.shortest_breaks(self, bundle: Bundle, step: Size) -> Words {
 
 // Returns the narrower of each lane's wear bands, or at least `enough` if both are that wide.
 inline fn Fitter.narrower_band(edit self, bundle: Bundle, enough: u16) -> Words {
+  proved require @rests_on(bundle)
+
   // One step is usually enough, and the last adds the most to the first.
   steps = @lowering.rests.size
   for i in 0..steps {

@@ -7,10 +7,15 @@
 // The wrapping operations here never wrap, unless a comment says so. A block's number is below 128,
 // `settle` gives up unless every gap plus the tolerance is below 32,000, and a gap is only narrowed
 // to a byte after `fits_bytes`.
+part lowering_proof
+
+import ./contact
+import ./pairing { Sweep }
+import ./profile { Profile }
 import ./lanes { Bytes, Words, any_lane, bytes_by, lane_count, words_by }
 import ./patch { Patch, Places, group_cells }
 import ./rack { Bundle, Depth, Levels, block_cells, block_groups, far, max_slope }
-import ./stance { Layout, Stance, Steps, set_steps }
+import ./stance { Layout, Stance, Steps, every_byte, set_steps }
 
 // The blocks from..to, for each step of a set.
 pub data Windows { from: Steps = [0; set_steps], to: Steps = [0; set_steps] }
@@ -28,52 +33,151 @@ pub data Rest { gap: Words = [0; lane_count], block: Bytes = [0; lane_count] }
 
 // The wheel, at rest on each of a bundle's rails at every step. `known` has a row for each block at
 // each step, which is its `block_gaps` if the step was settled in bytes and looked at that block.
-pub data Lowering { tolerance: u16, bounds: List<Bounds>, rests: List<Rest>, known: List<Bytes> }
+pub data Lowering {
+  tolerance: u16,
+  bounds: List<Bounds>,
+  rests: List<Rest>,
+  known: List<List<Bytes>>,
+}
 
 pub fn Lowering.new(stance: Stance) -> Lowering {
+  claim result.suits(stance.sweep)
+
   Lowering {
     tolerance: u16(min(stance.sweep.tolerance, far + max_slope)),
-    bounds: List.filled(stance.sets.size, Bounds {}),
+    bounds: List.filled(stance.sweep.shifts().ceil_div(set_steps), Bounds {}),
     rests: List.filled(stance.sweep.shifts(), Rest {}),
-    known: [],
+    known: List.filled(stance.sweep.shifts(), List<Bytes>()),
   }
 }
 
 // Has `settle` keep the blocks' gaps from now on, which makes `Gauge.reaches` quicker.
 pub fn Lowering.remember_blocks(edit self, blocks: Size) {
-  @known.grow_to(@rests.size * blocks, [0; lane_count])
+  claim @known.size == old @known.size
+
+  for edit rows in @known { rows.grow_to(blocks, [0; lane_count]) }
 }
 
 // Settles the wheel at every step. Returns false if a cell that's far might touch.
 pub simd fn Lowering.settle(edit self, stance: Stance, bundle: Bundle) -> Bool {
-  for set, edit bounds in @bounds {
-    layout = stance.sets[set]
-    edit rests = @rests.chunk_up_to(set, set_steps)
-    bounds.estimate(layout, bundle)
-    if bounds.ceiling[..rests.size].any(gap => Int(gap) + @tolerance >= far + max_slope) {
-      return false
+  proved require @suits(stance.sweep), stance.is_over(bundle)
+
+  // At every shift, each lane's gap is exactly the smallest over the whole of the rail that it
+  // names. So the settled wheel touches that rail, and is nowhere below it.
+  claim if result {
+    every step in 0..2 * stance.sweep.steps + 1 {
+      every k in 0..bundle.rails.size { @has_smallest_gap(stance, bundle, step, k) }
+    }
+  }
+
+  claim @suits(stance.sweep), if result { @is_settled(stance, bundle) }
+
+  for set in 0..@bounds.size {
+    invariant @suits(stance.sweep)
+    invariant every step in 0..min(set * set_steps, @rests.size) {
+      @is_settled_at(stance, bundle, step)
     }
 
-    near = windows(layout, bundle, bounds.ceiling, 0)
-    for s, edit rest in rests {
-      (from, to, step) = (Int(near.from[s]), Int(near.to[s]), set * set_steps + s)
-      (floor, ceiling) = (bounds.floor[s], bounds.ceiling[s])
-      bounds.largest[s] = if fits_bytes(floor, ceiling) {
-        edit known = @known.chunk(step, if @known.is_empty() { 0 } else { bundle.least.size })
-        rest.settle_in_bytes(layout, s, bundle, from, to, floor, ceiling, edit known)
-      } else {
-        rest.settle_in_words(stance.heights[stance.offset(step)..], bundle, from, to)
-      }
-    }
+    if not @settle_set(stance, bundle, set) { return false }
+  }
 
-    bounds.touching = windows(layout, bundle, bounds.largest, @tolerance)
+  prove every step in 0..@rests.size {
+    every k in 0..bundle.rails.size { @has_smallest_gap(stance, bundle, step, k) }
+  } by {
+    a_rest_is_the_smallest_gap(self, stance, bundle, step, k)
   }
 
   true
 }
 
+pub spec fn Lowering.has_smallest_gap(
+  self,
+  stance: Stance,
+  bundle: Bundle,
+  step: Int,
+  k: Int,
+) -> Bool {
+  (rail, shift) = (rail_in(stance, bundle, k), stance.sweep.shift_at(step))
+  contact.is_smallest_gap(stance.wheel, rail, shift, @real_gap(stance, bundle, step, k))
+}
+
+// The rail that lane k names.
+spec fn rail_in(stance: Stance, bundle: Bundle, k: Int) -> Profile {
+  if 0 <= k < bundle.rails.size and bundle.rails[k] < stance.rack.rails.size {
+    stance.rack.rails[bundle.rails[k]].cells
+  } else {
+    Profile { first: 0, heights: [] }
+  }
+}
+
+// Lane k's gap, as a difference between the heights in the two profiles.
+spec fn Lowering.real_gap(self, stance: Stance, bundle: Bundle, step: Int, k: Int) -> Int {
+  if not (0 <= step < @rests.size and 0 <= k < min(bundle.levels.size, lane_count)) { return 0 }
+  @rests[step].gap[k] + stance.base - (bundle.levels[k] + max_slope)
+}
+
+inline fn Lowering.settle_set(edit self, stance: Stance, bundle: Bundle, set: Size) -> Bool {
+  proved require @suits(stance.sweep), stance.is_over(bundle), set < @bounds.size
+  claim @suits(stance.sweep), @agrees_before(old self, set)
+  claim if result {
+    every step in set * set_steps..min((set + 1) * set_steps, @rests.size) {
+      @is_settled_at(stance, bundle, step)
+    }
+  }
+
+  (layout, first) = (stance.sets[set], set * set_steps)
+  steps = min(@rests.size - first, set_steps)
+  prove every s in 0..steps { is_aligned(layout, s, stance.over(first + s), bundle) } by {
+    placing_aligns(stance, bundle, first + s)
+  }
+
+  edit bounds = @bounds[set]
+  bounds.estimate(layout, bundle)
+  if bounds.ceiling[..steps].any(gap => Int(gap) + @tolerance >= far + max_slope) { return false }
+
+  near = windows(layout, bundle, bounds.ceiling, 0)
+  for s in 0..steps {
+    invariant @suits(stance.sweep), @agrees_before(old self, set)
+    invariant every step in first..first + s {
+      bounds.has_settled(
+        layout,
+        step - first,
+        stance.over(step),
+        bundle,
+        @rests[step],
+        @known[step],
+      )
+    }
+
+    (from, to, step) = (Int(near.from[s]), Int(near.to[s]), first + s)
+    (floor, ceiling) = (bounds.floor[s], bounds.ceiling[s])
+    proof a_window_has_the_smallest(layout, s, stance.over(step), bundle, from, to, ceiling)
+    edit rest = @rests[step]
+    bounds.largest[s] = if fits_bytes(floor, ceiling) {
+      heights: ProofOnly<List<Depth>> = proof_only(stance.over(step))
+      rest.settle_in_bytes(layout, s, bundle, from, to, floor, ceiling, edit @known[step], heights)
+    } else {
+      prove stance.heights[stance.offset(step)..] == stance.over(step)
+      rest.settle_in_words(
+        stance.heights[stance.offset(step)..],
+        bundle,
+        from,
+        to,
+        proof_only(ceiling),
+      )
+    }
+
+    prove bounds.has_settled(layout, s, stance.over(step), bundle, @rests[step], @known[step])
+  }
+
+  bounds.touching = windows(layout, bundle, bounds.largest, @tolerance)
+  true
+}
+
 // The smallest gap on lane k's rail, as `contact.settle` gives it.
 pub fn Lowering.gap(self, stance: Stance, bundle: Bundle, step: Size, k: Size) -> Int {
+  claim result == @real_gap(stance, bundle, step, k)
+
   Int(@rests[step].gap[k]) - max_slope + stance.base - bundle.levels[k]
 }
 
@@ -82,10 +186,23 @@ inline fn fits_bytes(floor: u16, widest: Int) -> Bool { widest - floor < 255 }
 // In the cell where the wheel is lowest in a block, no rail is deeper than the block's most.
 inline fn Bounds.estimate(edit self, layout: Layout, bundle: Bundle) {
   require layout.least.size == bundle.least.size, layout.least.size == bundle.most.size
+  claim every s in 0..set_steps {
+    is_floor(layout, s, bundle, @floor[s], bundle.least.size)
+      and is_ceiling(layout, s, bundle, @ceiling[s])
+  }
 
   var floor = [u16.max_value(); set_steps], ceiling = [u16.max_value(); set_steps]
   for block, least in layout.least {
+    invariant every s in 0..set_steps {
+      is_floor(layout, s, bundle, floor[s], block) and is_ceiling(layout, s, bundle, ceiling[s])
+    }
+
     for s in 0..set_steps {
+      invariant every t in 0..set_steps {
+        is_floor(layout, t, bundle, floor[t], if t < s { block + 1 } else { block })
+          and is_ceiling(layout, t, bundle, ceiling[t])
+      }
+
       floor[s] = min(floor[s], least[s] + bundle.least[block])
       ceiling[s] = min(ceiling[s], least[s] + bundle.most[block])
     }
@@ -97,12 +214,25 @@ inline fn Bounds.estimate(edit self, layout: Layout, bundle: Bundle) {
 // Returns the stretch of blocks outside which every gap is over `gap` by more than `margin`.
 inline fn windows(layout: Layout, bundle: Bundle, gap: Steps, margin: u16) -> Windows {
   require layout.least.size == bundle.least.size
+  proved require bundle.least.size <= max_blocks
+  claim every s in 0..set_steps {
+    is_window(layout, s, bundle, result.from[s], result.to[s], gap[s] + margin, bundle.least.size)
+  }
 
   var limit = [u16(0); set_steps], passed = [u16(0); set_steps]
   var from = [u16.max_value(); set_steps], to = [u16(0); set_steps]
   for s in 0..set_steps { limit[s] = gap[s].saturating_add(margin) }
   for block, least in layout.least {
+    invariant every s in 0..set_steps {
+      passed[s] == block and is_window(layout, s, bundle, from[s], to[s], limit[s], block)
+    }
+
     for s in 0..set_steps {
+      invariant every t in 0..set_steps {
+        passed[t] == (if t < s { block + 1 } else { block })
+          and is_window(layout, t, bundle, from[t], to[t], limit[t], passed[t])
+      }
+
       is_in = least[s] + bundle.least[block] <= limit[s]
       from[s] = if is_in { min(from[s], passed[s]) } else { from[s] }
       passed[s] +%= 1
@@ -124,26 +254,50 @@ inline fn Rest.settle_in_bytes(
   floor: u16,
   ceiling: u16,
   edit known: [Bytes],
+  heights: ProofOnly<List<Depth>>,
 ) -> u16 {
   require s < set_steps, from <= to <= layout.least.size, to <= layout.span.size
   require to <= bundle.least.size, to <= bundle.most.size
   require to * block_cells <= layout.excess.size, to * block_cells <= bundle.excess.size
+  proved require is_aligned(layout, s, heights, bundle), ceiling - floor < 255
+  proved require is_floor(layout, s, bundle, floor, bundle.least.size)
+  proved require is_window(layout, s, bundle, from, to, ceiling, bundle.least.size)
+  proved require dips_to(heights, bundle, from, to, ceiling)
+  claim @is_lowest(heights, bundle), @has_largest(result)
+  claim known.size == old known.size,
+    knows(known, layout, s, heights, bundle, floor, ceiling, bundle.least.size)
 
+  proof least_gaps_are_bounds(layout, s, heights, bundle)
   var smallest = [u8.max_value(); lane_count], first = [u8(0); lane_count]
   for block in from..to {
-    if least_gap(layout, s, bundle, block) > ceiling { continue }
-    gaps = block_gaps(layout, s, bundle, block, floor)
-    if block < known.size { known[block] = gaps }
-    for k in 0..lane_count {
-      gap = gaps[k]
-      first[k] = if gap < smallest[k] { u8.wrap(block) } else { first[k] }
-      smallest[k] = min(smallest[k], gap)
+    invariant knows(known, layout, s, heights, bundle, floor, ceiling, block)
+    invariant every k in 0..lane_count {
+      is_lowest_yet(heights, bundle, k, floor + smallest[k], first[k], ceiling, block)
     }
+
+    if least_gap(layout, s, bundle, block) > ceiling { continue }
+    gaps = block_gaps(layout, s, bundle, block, floor, heights)
+    if block < known.size { known[block] = gaps }
+    keep_smaller(edit smallest, edit first, gaps, u8.wrap(block))
   }
 
   @gap = words_by(k => floor +% smallest[k])
   @block = first
   floor + lanes.largest(smallest)
+}
+
+// Lowers each lane of `smallest` to its gap in a block, and has `first` name the block if it falls.
+inline fn keep_smaller(edit smallest: Bytes, edit first: Bytes, gaps: Bytes, block: u8) {
+  claim every k, gap in gaps {
+    smallest[k] == min((old smallest)[k], gap)
+      and first[k] == if gap < (old smallest)[k] { block } else { (old first)[k] }
+  }
+
+  for k in 0..lane_count {
+    gap = gaps[k]
+    first[k] = if gap < smallest[k] { block } else { first[k] }
+    smallest[k] = min(smallest[k], gap)
+  }
 }
 
 // No gap in the block is below this.
@@ -153,7 +307,18 @@ inline fn least_gap(layout: Layout, s: Size, bundle: Bundle, block: Size) -> Int
 
 // Returns how far each lane's smallest gap in a block is above `floor`, up to 255. The block's
 // least gap has to be within 255 of that.
-inline fn block_gaps(layout: Layout, s: Size, bundle: Bundle, block: Size, floor: u16) -> Bytes {
+inline fn block_gaps(
+  layout: Layout,
+  s: Size,
+  bundle: Bundle,
+  block: Size,
+  floor: u16,
+  heights: ProofOnly<List<Depth>>,
+) -> Bytes {
+  proved require is_aligned(layout, s, heights, bundle), block < bundle.least.size
+  proved require 0 <= bound_at(layout, s, bundle, block) - floor <= 255
+  claim are_block_gaps(result, heights, bundle, block, floor)
+
   lift = u8.wrap(least_gap(layout, s, bundle, block) - floor)
   wheel = layout.excess.chunk(block, block_cells)
   rails = bundle.excess.chunk(block, block_cells)
@@ -163,6 +328,14 @@ inline fn block_gaps(layout: Layout, s: Size, bundle: Bundle, block: Size, floor
     least_sum(wheel, s, rails, (a, b) => a +% b)
   } else {
     least_sum(wheel, s, rails, (a, b) => a.saturating_add(b))
+  }
+
+  prove every k in 0..lane_count {
+    least[k] == min(block_gap(heights, bundle, block, k) - bound_at(layout, s, bundle, block), 255)
+  } by {
+    prove every c in 0..block_cells {
+      is_cell_aligned(layout, s, heights, bundle, block, block * block_cells + c, k)
+    }
   }
 
   bytes_by(k => least[k].saturating_add(lift))
@@ -175,11 +348,23 @@ inline fn least_sum(
   add: fn(u8, u8) -> u8,
 ) -> Bytes {
   require wheel.size == block_cells, rails.size == block_cells, s < set_steps
+  proved require every row in wheel { row[s] % every_byte == 0 }
+  claim every k in 0..lane_count {
+    (every c in 0..block_cells { result[k] <= add(byte_in(wheel[c][s]), rails[c][k]) })
+      and (result[k] == 255
+        or any c in 0..block_cells { result[k] == add(byte_in(wheel[c][s]), rails[c][k]) })
+  }
 
   var least = [u8.max_value(); lane_count]
   for c in 0..block_cells {
+    invariant every k in 0..lane_count {
+      (every i in 0..c { least[k] <= add(byte_in(wheel[i][s]), rails[i][k]) })
+        and (least[k] == 255
+          or any i in 0..c { least[k] == add(byte_in(wheel[i][s]), rails[i][k]) })
+    }
+
     height = repeated(wheel[c][s])
-    for k in 0..lane_count { least[k] = min(least[k], add(height[k], rails[c][k])) }
+    least = bytes_by(k => min(least[k], add(height[k], rails[c][k])))
   }
 
   least
@@ -187,6 +372,11 @@ inline fn least_sum(
 
 // Fills a row with a word's four bytes, over and over.
 inline fn repeated(word: u32) -> Bytes {
+  claim if word % every_byte == 0 {
+    every byte in result { byte == byte_in(word) }
+  }
+
+  proof if word % every_byte == 0 { every_byte_is_the_same(byte_in(word), word) }
   words = [word; lane_count / 4]
   var row = [u8(0); lane_count]
   for i in 0..lane_count / 4 {
@@ -202,29 +392,38 @@ simd fn Rest.settle_in_words(
   bundle: Bundle,
   from: Size,
   to: Size,
+  ceiling: ProofOnly<Int>,
 ) -> u16 {
+  proved require to <= bundle.least.size <= max_blocks, dips_to(heights, bundle, from, to, ceiling)
+  proved require ceiling < u16.max_value()
+  claim @is_lowest(heights, bundle), @has_largest(result)
+
   var smallest = [u16.max_value(); lane_count], first = [u16(0); lane_count]
   for block in from..to {
-    least = wide_block_gaps(heights, bundle, block)
-    for k in 0..lane_count {
-      first[k] = if least[k] < smallest[k] { u16.wrap(block) } else { first[k] }
-      smallest[k] = min(smallest[k], least[k])
+    invariant every k in 0..lane_count {
+      is_lowest_yet(heights, bundle, k, smallest[k], first[k], ceiling, block)
     }
+
+    least = wide_block_gaps(heights, bundle, block)
+    first = words_by(k => if least[k] < smallest[k] { u16.wrap(block) } else { first[k] })
+    smallest = words_by(k => min(smallest[k], least[k]))
   }
 
   @gap = smallest
   @block = bytes_by(k => u8.wrap(first[k]))
-  var largest: u16 = 0
-  for k in 0..lane_count { largest = max(largest, smallest[k]) }
-  largest
+  lanes.largest_word(smallest)
 }
 
 inline fn wide_block_gaps(heights: [Depth], bundle: Bundle, block: Size) -> Words {
+  claim every k, gap in result { gap == block_gap(heights, bundle, block, k) }
+
   wheel = heights.chunk(block, block_cells)
   rails = bundle.depths.chunk(block, block_cells)
   var least = [u16.max_value(); lane_count]
   for c in 0..block_cells {
-    for k in 0..lane_count { least[k] = min(least[k], wheel[c] + rails[c][k]) }
+    invariant every k, gap in least { gap == smallest_of(heights, bundle, block, k, c) }
+
+    least = words_by(k => min(least[k], wheel[c] + rails[c][k]))
   }
 
   least
@@ -257,16 +456,22 @@ pub inline fn Lowering.gauge(
   step: Size,
   margin: u16,
 ) -> Gauge {
+  proved require @is_settled(stance, bundle), margin <= @tolerance
+  claim result.is_true(), result.heights == stance.over(step), identical(result.bundle, bundle)
+  claim step < @rests.size,
+    every k, limit in result.limits { limit == @rests[step].gap[k] + margin }
+
   (set, s) = (step / set_steps, step % set_steps)
   (floor, ceiling, rest) = (@bounds[set].floor[s], @bounds[set].ceiling[s], @rests[step])
+  proof a_step_is_settled(self, stance, bundle, step)
   limits = words_by(k => rest.gap[k] +% margin)
   Gauge {
     layout: stance.sets[set],
     s,
     heights: stance.heights[stance.offset(step)..],
     bundle,
-    known: @known.chunk(step, if @known.is_empty() { 0 } else { bundle.least.size }),
-    known_to: if fits_bytes(floor, ceiling) and not @known.is_empty() { ceiling } else { -1 },
+    known: @known[step],
+    known_to: if fits_bytes(floor, ceiling) and not @known[step].is_empty() { ceiling } else { -1 },
     floor,
     widest: Int(@bounds[set].largest[s]) + margin,
     limits,
@@ -284,10 +489,17 @@ inline fn Gauge.rules_out(self, block: Size) -> Bool {
 
 // Returns 1 for each lane that has a cell of the block within the margin, and 0 for the others.
 pub inline fn Gauge.reaches(self, block: Size) -> Bytes {
+  proved require @is_true()
+
   if @rules_out(block) { return [0; lane_count] }
   if @fits_bytes() {
     is_known = least_gap(@layout, @s, @bundle, block) <= @known_to
-    gaps = if is_known { @known[block] } else { block_gaps(@layout, @s, @bundle, block, @floor) }
+    gaps = if is_known {
+      @known[block]
+    } else {
+      block_gaps(@layout, @s, @bundle, block, @floor, proof_only(@heights))
+    }
+
     bytes_by(k => if gaps[k] < @too_wide[k] { 1 } else { 0 })
   } else {
     gaps = wide_block_gaps(@heights, @bundle, block)
@@ -365,6 +577,8 @@ pub inline fn Lowering.mark(
   step: Size,
   edit touching: Patch,
 ) {
+  proved require @is_settled(stance, bundle)
+
   (from, to) = @touching(step)
   (touching.from, touching.to) = (from * block_groups, to * block_groups)
   @gauge(stance, bundle, step, @tolerance)
@@ -373,6 +587,8 @@ pub inline fn Lowering.mark(
 
 // Returns each lane's first cell that has its smallest gap.
 pub simd fn Lowering.contacts(self, stance: Stance, bundle: Bundle, step: Size) -> Places {
+  proved require @is_settled(stance, bundle)
+
   gauge = @gauge(stance, bundle, step, 0)
   blocks = @rests[step].block
   var cells = [[u8(0); lane_count]; block_groups]

@@ -8,6 +8,9 @@ pub data Sweep { steps: Size, stride: Int where it > 0, tolerance: Tolerance }
 
 pub fn Sweep.shifts(self) -> Size { 2 * @steps + 1 }
 
+// The shift at a step, which counts from 0 at the one farthest toward the flange side.
+pub spec fn Sweep.shift_at(self, step: Int) -> Int { (step - @steps) * @stride }
+
 // The largest shift, in cells.
 pub fn Sweep.reach(self) -> Size { @steps * @stride }
 

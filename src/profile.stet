@@ -31,6 +31,8 @@ pub inline fn Profile.lowest_in(self, from: Int, to: Int) -> Height {
 
   var lowest = Height(max_coordinate)
   for i in max(from - @first, 0)..min(to - @first, @heights.size) {
+    invariant every cell in from..@first + i { not @has(cell) or lowest <= @at(cell) }
+
     lowest = min(lowest, @heights[i])
   }
 

@@ -61,7 +61,7 @@ pub type Rack {
   claim every bundle in @bundles { bundle.holds(@rails, @first) }
   claim every bundle in @bundles { bundle.is_skirted(@rails, @skirt, @first) }
   claim every bundle in @bundles { bundle.is_bounded(@slopes) }
-  claim @slopes.size % block_cells == 0
+  claim @slopes.size % block_cells == 0, @slopes.size <= max_groups * group_cells
 
 // How far a rail's cell is below `level`, unless it's far or missing.
 pub spec fn depth_at(rail: Profile, level: Int, cell: Int) -> Int {
@@ -71,7 +71,7 @@ pub spec fn depth_at(rail: Profile, level: Int, cell: Int) -> Int {
 pub spec fn Bundle.holds(self, rails: [Packed], first: Int) -> Bool {
   @levels.size == @rails.size and @rails.size <= lane_count and every k, r in @rails {
     r < rails.size and every c, row in @depths {
-      row[k] == depth_at(rails[r].cells, @levels[k], first + c) + max_slope
+      row[k] >= max_slope and row[k] == depth_at(rails[r].cells, @levels[k], first + c) + max_slope
     }
   }
 }
@@ -119,6 +119,7 @@ pub fn Rack.new(take rails: List<Packed>) -> Rack {
   heads = parallel.map(rails, rail => Head(rail.unpack()))
   var held = List<Size>(), loose = List<Size>(), first = max_reach, end = -max_reach
   for i, head in heads {
+    invariant -max_reach <= first, end <= max_reach
     invariant every r: Size {
       held.count_of(r) + loose.count_of(r) == if r < i { 1 } else { 0 }
     }

@@ -5,7 +5,7 @@ part stance_proof
 
 import ./pairing { Sweep }
 import ./profile { Profile }
-import ./rack { Depth, Level, Rack, Slope, block_cells, far, max_slope }
+import ./rack { Bundle, Depth, Level, Rack, Slope, block_cells, far, max_slope }
 
 // Bounds are worked out for a *set* of this many steps at once, a lane for each.
 pub const set_steps = 32
@@ -35,6 +35,8 @@ pub data Stance {
   heights: List<Depth>,
   sets: List<Layout>,
   strided: Strided,
+  wheel: ProofOnly<Profile>,  // the latest to be placed
+  rack: ProofOnly<Rack>,      // and what it was placed over
 }
 
 pub fn Stance.new(rack: Rack, sweep: Sweep) -> Stance {
@@ -52,6 +54,8 @@ pub fn Stance.new(rack: Rack, sweep: Sweep) -> Stance {
     heights: List.filled(rack.slopes.size + 2 * sweep.reach(), Depth(far)),
     sets,
     strided: Strided {},
+    wheel: proof_only(Profile { first: 0, heights: [] }),
+    rack: proof_only(rack),
   }
 }
 
@@ -84,11 +88,22 @@ pub spec fn Stance.is_laid_out(self, slopes: [Slope]) -> Bool {
   }
 }
 
+pub spec fn Stance.is_placed(self) -> Bool { @holds(@wheel, @rack) and @is_laid_out(@rack.slopes) }
+
+// Whether a wheel is placed over the rack that this bundle is from.
+pub spec fn Stance.is_over(self, bundle: Bundle) -> Bool {
+  @is_placed()
+    and bundle.holds(@rack.rails, @rack.first)
+    and bundle.is_skirted(@rack.rails, @rack.skirt, @rack.first)
+    and bundle.is_bounded(@rack.slopes)
+}
+
 pub simd fn Stance.place(edit self, wheel: Profile, rack: Rack) {
   require @heights.size == rack.slopes.size + 2 * @sweep.reach()
   require @sweep.shifts() <= @sets.size * set_steps
-  claim @holds(wheel, rack), @is_laid_out(rack.slopes)
+  claim identical(@wheel, wheel), identical(@rack, rack), @is_placed()
 
+  (@wheel, @rack) = (proof_only(wheel), proof_only(rack))
   @read_heights(wheel, rack)
 
   (cells, stride) = (rack.slopes.size, @sweep.stride)
