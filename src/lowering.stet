@@ -7,13 +7,13 @@
 // The wrapping operations here never wrap, unless a comment says so. A block's number is below 128,
 // `settle` gives up unless every gap plus the tolerance is below 32,000, and a gap is only narrowed
 // to a byte after `fits_bytes`.
-part lowering_proof
+part lowering_proof, lowering_marks_proof
 
 import ./contact
 import ./pairing { Sweep }
 import ./profile { Profile }
 import ./lanes { Bytes, Words, any_lane, bytes_by, lane_count, words_by }
-import ./patch { Patch, Places, group_cells }
+import ./patch { Patch, Places, group_cells, marks }
 import ./rack { Bundle, Depth, Levels, block_cells, block_groups, far, max_slope }
 import ./stance { Layout, Stance, Steps, every_byte, set_steps }
 
@@ -99,6 +99,20 @@ pub spec fn Lowering.has_smallest_gap(
 ) -> Bool {
   (rail, shift) = (rail_in(stance, bundle, k), stance.sweep.shift_at(step))
   contact.is_smallest_gap(stance.wheel, rail, shift, @real_gap(stance, bundle, step, k))
+}
+
+// Whether the settled wheel is at most `margin` above a cell of lane k's rail.
+pub spec fn Lowering.is_near(
+  self,
+  stance: Stance,
+  bundle: Bundle,
+  step: Int,
+  k: Int,
+  cell: Int,
+  margin: Int,
+) -> Bool {
+  (rail, shift) = (rail_in(stance, bundle, k), stance.sweep.shift_at(step))
+  contact.is_within(stance.wheel, rail, shift, cell, @real_gap(stance, bundle, step, k) + margin)
 }
 
 // The rail that lane k names.
@@ -457,9 +471,7 @@ pub inline fn Lowering.gauge(
   margin: u16,
 ) -> Gauge {
   proved require @is_settled(stance, bundle), margin <= @tolerance
-  claim result.is_true(), result.heights == stance.over(step), identical(result.bundle, bundle)
-  claim step < @rests.size,
-    every k, limit in result.limits { limit == @rests[step].gap[k] + margin }
+  claim result.is_true(), @has_gauge(stance, bundle, step, margin, result)
 
   (set, s) = (step / set_steps, step % set_steps)
   (floor, ceiling, rest) = (@bounds[set].floor[s], @bounds[set].ceiling[s], @rests[step])
@@ -490,7 +502,11 @@ inline fn Gauge.rules_out(self, block: Size) -> Bool {
 // Returns 1 for each lane that has a cell of the block within the margin, and 0 for the others.
 pub inline fn Gauge.reaches(self, block: Size) -> Bytes {
   proved require @is_true()
+  claim every k, reached in result {
+    reached == if block_gap(@heights, @bundle, block, k) <= @limits[k] { 1 } else { 0 }
+  }
 
+  proof least_gaps_are_bounds(@layout, @s, @heights, @bundle)
   if @rules_out(block) { return [0; lane_count] }
   if @fits_bytes() {
     is_known = least_gap(@layout, @s, @bundle, block) <= @known_to
@@ -511,12 +527,18 @@ pub inline fn Gauge.reaches(self, block: Size) -> Bytes {
 // Sets `groups` to the cells that are within the margin, as a Patch holds them, for the blocks that
 // start at `first`.
 pub inline fn Gauge.mark(self, first: Size, edit groups: [Bytes]) {
+  proved require @is_true(), groups.size % block_groups == 0
+  claim every g, group in groups { @is_marked(group, first * block_groups + g) }
+
   blocks = groups.size / block_groups
   (start, cells) = (first * block_cells, blocks * block_cells)
   if @fits_bytes() {
     (wheel_least, rail_least) = (@layout.least[first..][..blocks], @bundle.least[first..][..blocks])
     (wheel, rails) = (@layout.excess[start..][..cells], @bundle.excess[start..][..cells])
     for i in 0..blocks {
+      invariant every g in 0..i * block_groups { @is_marked(groups[g], first * block_groups + g) }
+
+      proof bytes_decide(self, first + i)
       least = Int(wheel_least[i][@s]) + rail_least[i]
       edit marked = groups.chunk(i, block_groups)
       if least > @widest {
@@ -526,6 +548,8 @@ pub inline fn Gauge.mark(self, first: Size, edit groups: [Bytes]) {
 
       limit = bytes_by(k => @too_wide[k].saturating_sub(u8.wrap(least - @floor)))
       for g in 0..block_groups {
+        invariant every done in 0..g { @is_marked(marked[done], (first + i) * block_groups + done) }
+
         group = i * block_groups + g
         marked[g] =
           cells_below(wheel.chunk(group, group_cells), @s, rails.chunk(group, group_cells), limit)
@@ -534,6 +558,8 @@ pub inline fn Gauge.mark(self, first: Size, edit groups: [Bytes]) {
   } else {
     (wheel, rails) = (@heights[start..][..cells], @bundle.depths[start..][..cells])
     for g in 0..blocks * block_groups {
+      invariant every done in 0..g { @is_marked(groups[done], first * block_groups + done) }
+
       groups[g] =
         wide_cells_within(wheel.chunk(g, group_cells), rails.chunk(g, group_cells), @limits)
     }
@@ -542,13 +568,32 @@ pub inline fn Gauge.mark(self, first: Size, edit groups: [Bytes]) {
 
 inline fn cells_below(wheel: [[u32; set_steps]], s: Size, rails: [Bytes], limit: Bytes) -> Bytes {
   require wheel.size == group_cells, rails.size == group_cells, s < set_steps
+  proved require every row in wheel { row[s] % every_byte == 0 }
+  claim every k, group in result {
+    group <= patch.full_group and every c in 0..group_cells {
+      marks(group, c) == (byte_in(wheel[c][s]) + rails[c][k] < limit[k])
+    }
+  }
 
   var bits = [u8(0); lane_count]
   for c in 0..group_cells {
+    invariant every k, group in bits {
+      group < (1 << c) and every i in 0..c {
+        marks(group, i) == (byte_in(wheel[i][s]) + rails[i][k] < limit[k])
+      }
+    }
+
     height = repeated(wheel[c][s])
+    spec before = bits
     for k in 0..lane_count {
       gap = height[k].saturating_add(rails[c][k])
       bits[k] = if gap < limit[k] { bits[k] + (u8(1) << c) } else { bits[k] }
+    }
+
+    prove every k, group in bits {
+      extends(before[k], c, group, byte_in(wheel[c][s]) + rails[c][k] < limit[k])
+    } by {
+      one_more_mark(before[k], c, group, byte_in(wheel[c][s]) + rails[c][k] < limit[k])
     }
   }
 
@@ -557,12 +602,29 @@ inline fn cells_below(wheel: [[u32; set_steps]], s: Size, rails: [Bytes], limit:
 
 inline fn wide_cells_within(wheel: [Depth], rails: [Levels], limits: Words) -> Bytes {
   require wheel.size == group_cells, rails.size == group_cells
+  claim every k, group in result {
+    group <= patch.full_group
+      and every c in 0..group_cells { marks(group, c) == (wheel[c] + rails[c][k] <= limits[k]) }
+  }
 
   var bits = [u16(0); lane_count]
   for c in 0..group_cells {
+    invariant every k, group in bits {
+      group < (1 << c) and every i in 0..c {
+        marks(u8.wrap(group), i) == (wheel[i] + rails[i][k] <= limits[k])
+      }
+    }
+
+    spec before = bits
     for k in 0..lane_count {
       gap = wheel[c] + rails[c][k]
       bits[k] = if gap <= limits[k] { bits[k] + (u16(1) << c) } else { bits[k] }
+    }
+
+    prove every k, group in bits {
+      extends(before[k], c, group, wheel[c] + rails[c][k] <= limits[k])
+    } by {
+      one_more_mark(before[k], c, group, wheel[c] + rails[c][k] <= limits[k])
     }
   }
 
@@ -579,10 +641,28 @@ pub inline fn Lowering.mark(
 ) {
   proved require @is_settled(stance, bundle)
 
+  // They're just the rail's cells that are within the tolerance of the settled wheel.
+  claim every k in 0..bundle.rails.size {
+    every cell: Int {
+      touching.has(k, cell - stance.rack.first)
+        == @is_near(stance, bundle, step, k, cell, stance.sweep.tolerance)
+    }
+  }
+
   (from, to) = @touching(step)
   (touching.from, touching.to) = (from * block_groups, to * block_groups)
-  @gauge(stance, bundle, step, @tolerance)
-    .mark(from, edit touching.groups[from * block_groups..to * block_groups])
+  gauge = @gauge(stance, bundle, step, @tolerance)
+  gauge.mark(from, edit touching.groups[from * block_groups..to * block_groups])
+
+  prove every g in touching.from..touching.to { gauge.is_marked(touching.groups[g], g) }
+  prove every k in 0..bundle.rails.size {
+    every cell: Int {
+      touching.has(k, cell - stance.rack.first)
+        == @is_near(stance, bundle, step, k, cell, stance.sweep.tolerance)
+    }
+  } by {
+    a_patch_is_what_touches(self, stance, bundle, step, gauge, touching, k, cell)
+  }
 }
 
 // Returns each lane's first cell that has its smallest gap.

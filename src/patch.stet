@@ -22,6 +22,18 @@ pub fn Patch.new(groups: Size) -> Patch {
   Patch { from: 0, to: 0, groups: List.filled(groups, [0; lane_count]) }
 }
 
+pub spec fn marks(group: u8, bit: Int) -> Bool {
+  0 <= bit < group_cells and ((group >> bit) & 1) == 1
+}
+
+pub spec fn Patch.has(self, k: Int, cell: Int) -> Bool {
+  g = cell / group_cells
+  cell >= 0
+    and @from <= g < min(@to, @groups.size)
+    and 0 <= k < lane_count
+    and marks(@groups[g][k], cell % group_cells)
+}
+
 pub inline fn Patch.group(self, g: Int) -> Bytes {
   if @from <= g < @to { @groups[g] } else { [0; lane_count] }
 }
