@@ -23,8 +23,12 @@ pub inline fn words_by(value: fn(Lane) -> u16) -> Words {
 }
 
 pub inline fn any_lane(holds: fn(Lane) -> Bool) -> Bool {
+  claim result == any k in 0..lane_count { holds(k) }
+
   var found: u64 = 0
   for k in 0..lane_count {
+    invariant (found != 0) == any done in 0..k { holds(done) }
+
     found |= if holds(k) { u64(1) << k } else { 0 }
   }
 

@@ -115,6 +115,20 @@ pub spec fn Lowering.is_near(
   contact.is_within(stance.wheel, rail, shift, cell, @real_gap(stance, bundle, step, k) + margin)
 }
 
+pub spec fn Lowering.is_contact(
+  self,
+  stance: Stance,
+  bundle: Bundle,
+  step: Int,
+  k: Int,
+  cell: Int,
+) -> Bool {
+  @is_near(stance, bundle, step, k, cell, 0)
+    and every earlier in rail_in(stance, bundle, k).first..cell {
+      not @is_near(stance, bundle, step, k, earlier, 0)
+    }
+}
+
 // The rail that lane k names.
 spec fn rail_in(stance: Stance, bundle: Bundle, k: Int) -> Profile {
   if 0 <= k < bundle.rails.size and bundle.rails[k] < stance.rack.rails.size {
@@ -669,21 +683,46 @@ pub inline fn Lowering.mark(
 pub simd fn Lowering.contacts(self, stance: Stance, bundle: Bundle, step: Size) -> Places {
   proved require @is_settled(stance, bundle)
 
-  gauge = @gauge(stance, bundle, step, 0)
-  blocks = @rests[step].block
-  var cells = [[u8(0); lane_count]; block_groups]
-  var low = [u8(0); lane_count], high = [u8(0); lane_count]
-  for block in Int(lanes.smallest(blocks))..=Int(lanes.largest(blocks)) {
-    if not any_lane(k => blocks[k] == u8.wrap(block)) { continue }
-    gauge.mark(block, edit cells)
-    for k in 0..lane_count {
-      low[k] = if blocks[k] == u8.wrap(block) { cells[0][k] } else { low[k] }
-      high[k] = if blocks[k] == u8.wrap(block) { cells[1][k] } else { high[k] }
-    }
+  // The settled wheel rests on the rail at that cell, and at none that's nearer the flange.
+  claim every k in 0..bundle.rails.size {
+    @is_contact(stance, bundle, step, k, stance.rack.first + result.cell(k))
   }
 
-  Places {
+  gauge = @gauge(stance, bundle, step, 0)
+  blocks = @rests[step].block
+  (low, high) = gauge.mark_each(blocks)
+  places = Places {
     group: bytes_by(k => blocks[k] +% blocks[k] +% if low[k] == 0 { 1 } else { 0 }),
     bit: bytes_by(k => patch.lowest_bit(if low[k] == 0 { high[k] } else { low[k] })),
   }
+
+  proof a_step_is_settled(self, stance, bundle, step)
+  prove every k in 0..bundle.rails.size {
+    @is_contact(stance, bundle, step, k, stance.rack.first + places.cell(k))
+  } by {
+    a_block_has_a_mark(gauge, k, blocks[k], low[k], high[k])
+    the_lowest_mark_is_first(gauge, k, blocks[k], low[k], high[k], places.bit[k])
+    a_first_cell_is_the_contact(self, stance, bundle, step, k, places.cell(k))
+  }
+
+  places
+}
+
+// Marks a block of its own for each lane, and returns that block's two groups.
+inline fn Gauge.mark_each(self, blocks: Bytes) -> (Bytes, Bytes) {
+  proved require @is_true()
+  claim every k, block in blocks { @marks_block(k, block, result.0[k], result.1[k]) }
+
+  var cells = [[u8(0); lane_count]; block_groups]
+  var low = [u8(0); lane_count], high = [u8(0); lane_count]
+  for block in Int(lanes.smallest(blocks))..Int(lanes.largest(blocks)) + 1 {
+    invariant every k, own in blocks { own >= block or @marks_block(k, own, low[k], high[k]) }
+
+    if not any_lane(k => blocks[k] == u8.wrap(block)) { continue }
+    @mark(block, edit cells)
+    low = bytes_by(k => if blocks[k] == u8.wrap(block) { cells[0][k] } else { low[k] })
+    high = bytes_by(k => if blocks[k] == u8.wrap(block) { cells[1][k] } else { high[k] })
+  }
+
+  (low, high)
 }

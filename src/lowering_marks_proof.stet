@@ -3,11 +3,17 @@ part of lowering
 
 // Whether each lane of `row` marks just the cells of group g that are within its limit.
 pub spec fn Gauge.is_marked(self, row: Bytes, g: Int) -> Bool {
-  every k, group in row {
-    group <= patch.full_group and every c in 0..group_cells {
-      marks(group, c) == (gap_in(@heights, @bundle, g * group_cells + c, k) <= @limits[k])
-    }
+  every k, group in row { @marks_group(k, g, group) }
+}
+
+spec fn Gauge.marks_group(self, k: Int, g: Int, group: u8) -> Bool {
+  0 <= k < lane_count and group <= patch.full_group and every c in 0..group_cells {
+    marks(group, c) == (gap_in(@heights, @bundle, g * group_cells + c, k) <= @limits[k])
   }
+}
+
+spec fn Gauge.marks_block(self, k: Int, block: Int, low: u8, high: u8) -> Bool {
+  @marks_group(k, block * block_groups, low) and @marks_group(k, block * block_groups + 1, high)
 }
 
 // Whether `group` is `before` with one more cell, the cth, marked or not.
@@ -93,5 +99,80 @@ proof fn a_patch_is_what_touches(
       least_gaps_are_bounds(stance.sets[step / set_steps], step % set_steps, gauge.heights, bundle)
       a_block_has_its_gap(gauge.heights, bundle, c / block_cells, k)
     }
+  }
+}
+
+proof fn a_block_has_a_mark(gauge: Gauge, k: Int, block: Int, low: u8, high: u8) {
+  require gauge.marks_block(k, block, low, high)
+  require block_gap(gauge.heights, gauge.bundle, block, k) <= gauge.limits[k]
+  claim low != 0 or high != 0
+
+  a_block_has_its_gap(gauge.heights, gauge.bundle, block, k)
+  marks_by_cell(gauge, k, block, low, high)
+}
+
+proof fn marks_by_cell(gauge: Gauge, k: Int, block: Int, low: u8, high: u8) {
+  require gauge.marks_block(k, block, low, high)
+
+  spec from = block * block_cells
+  claim every cell in from..from + block_cells {
+    (gap_in(gauge.heights, gauge.bundle, cell, k) <= gauge.limits[k])
+      == (marks(low, cell - from) or marks(high, cell - from - group_cells))
+  }
+}
+
+// Whether `cell` is the first in its block with a gap of at most `limit`.
+spec fn is_first_within(
+  heights: [Depth],
+  bundle: Bundle,
+  k: Int,
+  block: Int,
+  cell: Int,
+  limit: Int,
+) -> Bool {
+  block * block_cells <= cell < (block + 1) * block_cells
+    and gap_in(heights, bundle, cell, k) <= limit
+    and every earlier in block * block_cells..cell { gap_in(heights, bundle, earlier, k) > limit }
+}
+
+proof fn the_lowest_mark_is_first(gauge: Gauge, k: Int, block: Int, low: u8, high: u8, bit: Int) {
+  spec group = if low == 0 { high } else { low }
+  spec cell = block * block_cells + bit + (if low == 0 { group_cells } else { 0 })
+
+  require gauge.marks_block(k, block, low, high)
+  require marks(group, bit), every lower in 0..bit { not marks(group, lower) }
+
+  claim is_first_within(gauge.heights, gauge.bundle, k, block, cell, gauge.limits[k])
+
+  marks_by_cell(gauge, k, block, low, high)
+}
+
+proof fn a_first_cell_is_the_contact(
+  lowering: Lowering,
+  stance: Stance,
+  bundle: Bundle,
+  step: Int,
+  k: Int,
+  c: Int,
+) {
+  require lowering.is_settled(stance, bundle),
+    0 <= step < lowering.rests.size,
+    0 <= k < bundle.rails.size
+
+  spec rest = lowering.rests[step]
+
+  require k < lane_count,
+    is_first_within(stance.over(step), bundle, k, rest.block[k], c, rest.gap[k])
+
+  claim lowering.is_contact(stance, bundle, step, k, stance.rack.first + c)
+
+  first = stance.rack.first
+  a_step_is_settled(lowering, stance, bundle, step)
+  lanes_are_true(stance, bundle, step, k, first + c, rest.gap[k])
+  prove every earlier in rail_in(stance, bundle, k).first..first + c {
+    not lowering.is_near(stance, bundle, step, k, earlier, 0)
+  } by {
+    lanes_are_true(stance, bundle, step, k, earlier, rest.gap[k])
+    a_block_has_its_gap(stance.over(step), bundle, (earlier - first) / block_cells, k)
   }
 }

@@ -18,6 +18,10 @@ pub data Patch { from: Size, to: Size, groups: List<Bytes> }
 // A cell for each lane, as its group and its place in that.
 pub data Places { group: Bytes, bit: Bytes }
 
+pub spec fn Places.cell(self, k: Int) -> Int {
+  if 0 <= k < lane_count { @group[k] * group_cells + @bit[k] } else { 0 }
+}
+
 pub fn Patch.new(groups: Size) -> Patch {
   Patch { from: 0, to: 0, groups: List.filled(groups, [0; lane_count]) }
 }
@@ -114,7 +118,13 @@ const inner_breaks = table_of(group => {
 })
 
 // Returns the place of a group's lowest cell.
-pub inline fn lowest_bit(group: u8) -> u8 { look_up(starts[0], group) }
+pub inline fn lowest_bit(group: u8) -> u8 {
+  claim if 0 < group <= full_group {
+    marks(group, result) and every bit in 0..Int(result) { not marks(group, bit) }
+  }
+
+  look_up(starts[0], group)
+}
 
 // Raises each lane of `widest` to the most cells in a row that are missing between two of its own.
 pub inline fn Patch.widen_to_breaks(self, edit widest: Words) {
