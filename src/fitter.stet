@@ -8,7 +8,7 @@ import ./lowering { Gauge, Lowering }
 import ./pairing { Faults, Fit, Limits, Sweep }
 import ./patch { Patch, Places, group_cells }
 import ./profile { Profile, cell_width }
-import ./rack { Bundle, Rack, block_cells, block_groups }
+import ./rack { Bundle, Rack, block_cells, block_groups, every_rail_has_a_place }
 import ./stance { Stance }
 
 // A Fit in cells, which is a quarter of the size.
@@ -64,43 +64,110 @@ pub fn Fitter.new(rack: Rack, sweep: Sweep) -> Fitter {
 
 // Sets widths[r] to how the wheel fits the rack's rail r.
 pub fn Fitter.measure(edit self, wheel: Profile, rack: Rack, edit widths: [Widths]) {
-  sweep = @stance.sweep
+  // No rail is left out, and each has the answer that was worked out for it.
+  claim every r in 0..rack.rails.size { is_measured(widths, r) }
+
+  // Those answers are for this wheel, at every shift.
+  claim before Fitter.measure_bundle(fitter, _) { fitter.is_trying(wheel, rack, old @stance.sweep) }
+  claim before Fitter.measure_alone(fitter, _, _, _) {
+    fitter.is_trying(wheel, rack, old @stance.sweep)
+  }
+
+  claim @stance.sweep == old @stance.sweep
+
   @stance.place(wheel, rack)
-  for bundle in rack.bundles {
+  for b, bundle in rack.bundles {
+    invariant @is_trying(wheel, rack, old @stance.sweep)
+    invariant every r in 0..rack.rails.size {
+      not is_in(rack.bundles[..b], r) or is_measured(widths, r)
+    }
+
     if @lowering.settle(@stance, bundle) {
-      @measure_bundle(bundle, edit widths)
+      found = @measure_bundle(bundle)
+      for k, r in bundle.rails {
+        invariant every done in 0..rack.rails.size {
+          not (is_in(rack.bundles[..b], done) or bundle.rails[..k].has(done))
+            or is_measured(widths, done)
+        }
+
+        widths[r] = found.in_lane(k)
+      }
     } else {
-      for r in bundle.rails {
-        widths[r] = Widths.of(sweep.measure(wheel, rack.rails[r].unpack()))
+      for k, r in bundle.rails {
+        invariant every done in 0..rack.rails.size {
+          not (is_in(rack.bundles[..b], done) or bundle.rails[..k].has(done))
+            or is_measured(widths, done)
+        }
+
+        widths[r] = Widths.of(@measure_alone(wheel, rack, r))
       }
     }
   }
 
-  for r in rack.loose {
-    widths[r] = Widths.of(sweep.measure(wheel, rack.rails[r].unpack()))
+  for k, r in rack.loose {
+    invariant every done in 0..rack.rails.size {
+      not (is_in(rack.bundles, done) or rack.loose[..k].has(done)) or is_measured(widths, done)
+    }
+
+    widths[r] = Widths.of(@measure_alone(wheel, rack, r))
   }
+
+  proof every_rail_has_a_place(rack)
 }
 
-simd fn Fitter.measure_bundle(edit self, bundle: Bundle, edit widths: [Widths]) {
+// Whether widths[r] came from the lane that has rail r, or from measuring that rail alone.
+spec fn is_measured(widths: [Widths], r: Int) -> Bool {
+  0 <= r < widths.size
+    and ((any Fitter.measure_bundle(_, bundle) returned found {
+      any k in 0..min(bundle.rails.size, lane_count) {
+        bundle.rails[k] == r and widths[r] == found.in_lane(k)
+      }
+    })
+      or any Fitter.measure_alone(_, _, _, rail) returned found {
+        rail == r and widths[r] == Widths.of(found)
+      })
+}
+
+spec fn is_in(bundles: [Bundle], r: Int) -> Bool {
+  any bundle in bundles { bundle.rails.has(r) }
+}
+
+spec fn Fitter.is_trying(self, wheel: Profile, rack: Rack, sweep: Sweep) -> Bool {
+  @stance.is_placed()
+    and identical(@stance.wheel, wheel)
+    and identical(@stance.rack, rack)
+    and @stance.sweep == sweep
+}
+
+// Measures one pairing, for a rail that's loose or in a bundle that couldn't be settled.
+fn Fitter.measure_alone(self, wheel: Profile, rack: Rack, r: Size) -> Fit {
+  proved require identical(@stance.wheel, wheel), identical(@stance.rack, rack)
+  claim result == @stance.sweep.measure(wheel, rack.rails[r].cells)
+
+  @stance.sweep.measure(wheel, rack.rails[r].unpack())
+}
+
+data LaneWidths { rail_band: Words, wheel_band: Words, jump: Words, split: Words }
+
+inline fn LaneWidths.in_lane(self, k: lanes.Lane) -> Widths {
+  Widths { rail_band: @rail_band[k], wheel_band: @wheel_band[k], jump: @jump[k], split: @split[k] }
+}
+
+simd fn Fitter.measure_bundle(edit self, bundle: Bundle) -> LaneWidths {
   proved require @rests_on(bundle)
+  claim every step in 0..2 * @stance.sweep.steps + 1 { Fitter.mark(step: step) called }
 
   @start_bundle()
   var jump = [u16(0); lane_count], split = [u16(0); lane_count]
   for step in 0..@lowering.rests.size {
+    invariant every done in 0..step { Fitter.mark(step: done) called }
+
     @mark(bundle, step)
     @patches[step % 2].widen_to_breaks(edit split)
     if step > 0 and @may_leap(step, jump) { @raise_to_leaps(bundle, step, edit jump) }
   }
 
-  (rail_band, wheel_band) = (@on_rail.count(), @on_wheel.count())
-  for k, r in bundle.rails {
-    widths[r] = Widths {
-      rail_band: rail_band[k],
-      wheel_band: wheel_band[k],
-      jump: jump[k],
-      split: split[k],
-    }
-  }
+  LaneWidths { rail_band: @on_rail.count(), wheel_band: @on_wheel.count(), jump, split }
 }
 
 inline fn Fitter.start_bundle(edit self) {

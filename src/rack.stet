@@ -63,6 +63,12 @@ pub type Rack {
   claim every bundle in @bundles { bundle.is_bounded(@slopes) }
   claim @slopes.size % block_cells == 0, @slopes.size <= max_groups * group_cells
 
+pub proof fn every_rail_has_a_place(rack: Rack) {
+  claim every r in 0..rack.rails.size {
+    rack.loose.has(r) or any bundle in rack.bundles { bundle.rails.has(r) }
+  }
+}
+
 // How far a rail's cell is below `level`, unless it's far or missing.
 pub spec fn depth_at(rail: Profile, level: Int, cell: Int) -> Int {
   if rail.has(cell) and level - rail.at(cell) < far { level - rail.at(cell) } else { far }
