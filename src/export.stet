@@ -2,10 +2,11 @@
 import cores
 import io
 import ./fitter { Fitter, Widths }
+import ./pairing { Sweep }
 import ./rack { Rack }
 import ./rows { RowWriter }
 import ./settings { Settings }
-import ./survey { Survey }
+import ./survey { Member, Survey }
 
 // Each core takes whole wheels, with about this many pairings in all, and their rows are printed
 // while others are made.
@@ -24,17 +25,30 @@ pub fn print(survey: Survey, settings: Settings) {
     survey.wheels.members.chunks(wheels_per_job).list(),
     :in_order,
     0,
-    job => {
-      var fitter = Fitter(rack, sweep), widths = List.filled(rails.size, Widths {})
-      var text = List<u8>()
-      text.reserve(job.size * rails.size * rows.usual_row_size)
-      for wheel in job {
-        fitter.measure(wheel.profile.unpack(), rack, edit widths)
-        writer.add_rows(wheel.name, wheel.traffic, widths, edit text)
-      }
-
-      text
-    },
+    job => rows_of(job, rack, sweep, writer),
     (edit _, take text) => io.with_stdout(add => add(text)),
   )
+}
+
+fn rows_of(wheels: [Member], rack: Rack, sweep: Sweep, writer: RowWriter) -> List<u8> {
+  // Each of the wheels is measured on the whole rack, at the shifts that were asked for.
+  claim every wheel in wheels { was_measured(wheel, rack, sweep) }
+
+  var fitter = Fitter(rack, sweep), widths = List.filled(rack.rails.size, Widths {})
+  var text = List<u8>()
+  text.reserve(wheels.size * rack.rails.size * rows.usual_row_size)
+  for w, wheel in wheels {
+    invariant fitter.sweep() == sweep, every done in wheels[..w] { was_measured(done, rack, sweep) }
+
+    fitter.measure(wheel.profile.unpack(), rack, edit widths)
+    writer.add_rows(wheel.name, wheel.traffic, widths, edit text)
+  }
+
+  text
+}
+
+spec fn was_measured(wheel: Member, rack: Rack, sweep: Sweep) -> Bool {
+  any Fitter.measure(fitter, lowered, under, _) returned _ {
+    lowered == wheel.profile.cells and identical(under, rack) and fitter.sweep() == sweep
+  }
 }

@@ -1,11 +1,12 @@
 // Tries every wheel on every rail, and sums up what was found.
 import cores
 import ./fitter { Fitter }
+import ./packed { Packed }
 import ./pairing { Fault }
 import ./rack { Rack }
 import ./repairs { Side, Verdicts, run_size, stripe_rails }
 import ./settings { Settings }
-import ./survey { Group, Survey, Traffic }
+import ./survey { Group, Member, Survey, Traffic }
 
 pub data Pairing { wheel: Size, rail: Size, traffic: i128 }
 
@@ -32,23 +33,10 @@ pub fn Findings.new(survey: Survey, settings: Settings) -> Findings {
   var nothing_found = Found(rails.size)
   for edit stripe in nothing_found.stripes { stripe.reserve_exact(wheels.size) }
   var found = cores.fold(
-    List.filled_by(wheels.size.ceil_div(wheels_per_job), job => job * wheels_per_job),
+    jobs(wheels.size),
     :in_order,
     nothing_found,
-    first => {
-      var fitter = Fitter(rack, settings.sweep()), faults = List.filled(rails.size, u8(0))
-      var part = Found(rails.size)
-      for w in first..min(first + wheels_per_job, wheels.size) {
-        fitter.judge(wheels[w].unpack(), rack, settings.limits(), edit faults)
-        part.add_verdicts(faults)
-        if survey.wheels.members.get(w) is some(wheel) {
-          measured = faults[..rail_traffic.size]
-          part.add_row(Row { wheel: w, traffic: wheel.traffic, rail_traffic, faults: measured })
-        }
-      }
-
-      part
-    },
+    job => judge_wheels(job, wheels, survey.wheels.members, rack, rail_traffic, settings),
     (edit so_far, take part) => so_far.append(part),
   )
 
@@ -59,6 +47,58 @@ pub fn Findings.new(survey: Survey, settings: Settings) -> Findings {
   }
 
   Findings { bad: found.bad, by_fault: found.by_fault, verdicts }
+}
+
+// The wheels from..to.
+data Job { from: Size, to: Size }
+
+fn jobs(wheels: Size) -> List<Job> {
+  // One after another, they take in every wheel once.
+  claim every j, job in result {
+    job.from == (if j == 0 { 0 } else { result[j - 1].to }) and job.from < job.to
+  }
+
+  claim (result.last()?.to else 0) == wheels
+
+  List.filled_by(wheels.ceil_div(wheels_per_job), j => {
+    Job { from: j * wheels_per_job, to: min((j + 1) * wheels_per_job, wheels) }
+  })
+}
+
+fn judge_wheels(
+  job: Job,
+  wheels: [Packed],
+  members: [Member],
+  rack: Rack,
+  rail_traffic: [Traffic],
+  settings: Settings,
+) -> Found {
+  // Each of the job's wheels is judged on the whole rack, at the shifts that were asked for.
+  claim every w in job.from..job.to { w < wheels.size and was_judged(wheels[w], rack, settings) }
+
+  var fitter = Fitter(rack, settings.sweep()), faults = List.filled(rack.rails.size, u8(0))
+  var part = Found(rack.rails.size)
+  for w in job.from..job.to {
+    invariant fitter.sweep() == settings.sweep()
+    invariant every done in job.from..w {
+      done < wheels.size and was_judged(wheels[done], rack, settings)
+    }
+
+    fitter.judge(wheels[w].unpack(), rack, settings.limits(), edit faults)
+    part.add_verdicts(faults)
+    if members.get(w) is some(wheel) {
+      measured = faults[..rail_traffic.size]
+      part.add_row(Row { wheel: w, traffic: wheel.traffic, rail_traffic, faults: measured })
+    }
+  }
+
+  part
+}
+
+spec fn was_judged(wheel: Packed, rack: Rack, settings: Settings) -> Bool {
+  any Fitter.judge(fitter, lowered, under, _, _) returned _ {
+    lowered == wheel.cells and identical(under, rack) and fitter.sweep() == settings.sweep()
+  }
 }
 
 pub fn every_pairing(survey: Survey) -> Tally {
@@ -76,14 +116,40 @@ data Row { wheel: Size, traffic: Traffic, rail_traffic: [Traffic], faults: [u8] 
   where rail_traffic.size == faults.size
 
 simd fn Found.add_verdicts(edit self, faults: [u8]) {
+  // Each stripe gets one more word, in which a rail's own bit says whether it has a fault.
+  claim @stripes.size == old @stripes.size
+  claim every s, stripe in @stripes { has_new_word(stripe, (old @stripes)[s], faults, s) }
+
   for s, edit stripe in @stripes {
-    var word: u64 = 0
-    for k, bits in faults.chunk_up_to(s, stripe_rails) {
-      word |= if bits != 0 { u64(1) << k } else { 0 }
+    invariant every done in 0..s {
+      has_new_word(@stripes[done], (old @stripes)[done], faults, done)
     }
 
-    stripe.push(word)
+    stripe.push(bad_bits(faults.chunk_up_to(s, stripe_rails)))
   }
+}
+
+spec fn has_new_word(stripe: [u64], before: [u64], faults: [u8], s: Int) -> Bool {
+  stripe.size == before.size + 1
+    and stripe[..before.size] == before
+    and every k in 0..stripe_rails {
+      has_bit(stripe[before.size], k) == ((faults.get(s * stripe_rails + k) else 0) != 0)
+    }
+}
+
+inline fn bad_bits(faults: [u8]) -> u64 {
+  require faults.size <= stripe_rails
+  claim every k in 0..stripe_rails { has_bit(result, k) == (k < faults.size and faults[k] != 0) }
+
+  var word: u64 = 0
+  for k, bits in faults {
+    invariant every j in 0..stripe_rails { has_bit(word, j) == (j < k and faults[j] != 0) }
+
+    proof set_bit_if(word, k, bits != 0)
+    word |= if bits != 0 { u64(1) << k } else { 0 }
+  }
+
+  word
 }
 
 fn Found.add_row(edit self, row: Row) {

@@ -71,3 +71,34 @@ test "carrying out each repair and surveying again shows its saving" (seed: u32)
     expect plain_bad(alone).sum() < plain_bad(measured).sum()
   }
 }
+
+test "each verdict is its own pairing's, over several jobs, bundles and stripes" {
+  var rng = random.new(3)
+  shapes = List.filled_by(12, _ => wavy(edit rng))
+  is_bad = shapes.map(wheel => {
+    shapes.map(rail => plain.fit(wheel.unpack(), rail.unpack(), [-2, 0, 2], 50).split >= 1000)
+  })
+
+  expect is_bad.any(row => row.has(true) and row.has(false))
+  (wheels, rails) =
+    (List.filled_by(65, _ => rng.below(12)), List.filled_by(129, _ => rng.below(12)))
+  measured = Survey { wheels: group_of(shapes, wheels), rails: group_of(shapes, rails) }
+  found = Findings(measured, Settings { ..small, band: 0, jump: 99 })
+  var traffic = 0
+  for w, wheel in wheels {
+    for r, rail in rails {
+      expect found.verdicts.is_bad(w, r) == is_bad[wheel][rail]
+      if is_bad[wheel][rail] { traffic += (w + 1) * (r + 1) }
+    }
+  }
+
+  expect found.bad.traffic == traffic
+}
+
+fn group_of(shapes: [Packed], chosen: [Int]) -> Group {
+  members = List.filled_by(chosen.size, i => {
+    Member { name: "{i}", traffic: u32(i + 1), profile: shapes[chosen[i]] }
+  })
+
+  Group { members, target: none, set_aside: [] }
+}

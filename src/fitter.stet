@@ -49,7 +49,11 @@ pub type Fitter {
 // Whether the wheel is at rest on each of the bundle's rails, at every shift.
 spec fn Fitter.rests_on(self, bundle: Bundle) -> Bool { @lowering.is_settled(@stance, bundle) }
 
+pub spec fn Fitter.sweep(self) -> Sweep { @stance.sweep }
+
 pub fn Fitter.new(rack: Rack, sweep: Sweep) -> Fitter {
+  claim result.sweep() == sweep
+
   stance = Stance(rack, sweep)
   groups = rack.blocks() * block_groups
   Fitter {

@@ -72,9 +72,17 @@ pub fn Fit.faults(self, limits: Limits) -> Faults {
 
 // Settles the wheel at each shift in turn, and passes on the shift, the contact and its patch.
 pub fn Sweep.each_contact(self, wheel: Profile, rail: Profile, visit: fn(Int, Contact, Cells)) {
+  claim every step in 0..2 * @steps + 1 {
+    contact.settle(wheel, rail, @shift_at(step), @tolerance, _) called
+  }
+
   var touching = Cells(0, 0)
-  for step in -@steps..=@steps {
-    shift = step * @stride
+  for step in 0..@shifts() {
+    invariant every done in 0..step {
+      contact.settle(wheel, rail, @shift_at(done), @tolerance, _) called
+    }
+
+    shift = (step - @steps) * @stride
     settled = contact.settle(wheel, rail, shift, @tolerance, edit touching)
     visit(shift, settled, touching)
   }

@@ -35,6 +35,10 @@ pub Settings is cli.Cli {
 pub fn Settings.zone(self, part: Part) -> Zone { Zone(part, @max_shift.units, @max_spacing.units) }
 
 pub fn Settings.sweep(self) -> Sweep {
+  // The shifts are --shift-step apart, and go all the way to --max-shift.
+  claim result.stride * cell_width == @shift_step.units
+  claim result.steps * result.stride * cell_width == @max_shift.units
+
   Sweep {
     steps: @max_shift.units / @shift_step.units,
     stride: @shift_step.units / cell_width,
