@@ -3,89 +3,106 @@ import cores
 import error
 import io
 import system
+import ./intake { Entry, Reading, SetAside }
 import ./lengths { max_coordinate }
 import ./outline { BadLine }
-import ./packed { Packed, Span }
+import ./packed { Span }
 import ./profile { cell_at }
 import ./settings { Settings }
-import ./survey { Group, Member, SetAside, Survey }
-import ./zone { Stretch, Zone }
-
-pub type Reading = complete(Packed) | incomplete(Stretch)
+import ./survey { Group, Survey }
+import ./zone { Zone }
 
 const every_cell = Span { from: cell_at(-max_coordinate), to: cell_at(max_coordinate) + 1 }
 
 // Every complete profile has this one.
 const center_cell = Span { from: 0, to: 1 }
 
-pub fn read_survey(folder: Path, settings: Settings) -> Survey {
+pub fn read_survey(folder: Path, settings: Settings) -> (Survey, List<SetAside>) {
+  // The rails are read whole, and the wheels as far as any shift can put them over any rail.
+  claim if succeeds {
+    any read_group(_, zone, span) returned group {
+      identical(group.0, result.0.rails) and zone == settings.zone(:rail) and span == every_cell
+    }
+  }
+
+  claim if succeeds {
+    any read_group(_, zone, span) returned group {
+      identical(group.0, result.0.wheels)
+        and zone == settings.zone(:wheel)
+        and takes_in(span, result.0.rails, settings.max_shift.units / profile.cell_width)
+    }
+  }
+
   // The rails say how much of each wheel to keep. But a mistake in the wheels is reported first.
-  rails = read_group(folder, settings.zone(:rail), every_cell) catch e {
+  (rails, rails_aside) = read_group(folder, settings.zone(:rail), every_cell) catch e {
     _ = read_group(folder, settings.zone(:wheel), center_cell)
     fail e
   }
 
-  Survey { wheels: read_group(folder, settings.zone(:wheel), over_rails(rails, settings)), rails }
+  (wheels, wheels_aside) =
+    read_group(folder, settings.zone(:wheel), over_rails(rails, settings.sweep().reach()))
+  (Survey { wheels, rails }, wheels_aside + rails_aside)
+}
+
+// Whether the span has every cell within `reach` of each of the rails, and of their target.
+spec fn takes_in(span: Span, rails: Group, reach: Int) -> Bool {
+  (every rail in rails.members { span.surrounds(rail.profile.cells, reach) })
+    and if rails.target is some(target) { span.surrounds(target.cells, reach) } else { true }
 }
 
 // The cells of a wheel that some shift puts over some rail.
-fn over_rails(rails: Group, settings: Settings) -> Span {
+fn over_rails(rails: Group, reach: Size) -> Span {
+  claim takes_in(result, rails, reach)
+
   var span = center_cell
-  reach = settings.sweep().reach()
-  for rail in rails.shapes() {
+  shapes = rails.shapes()
+  for i, rail in shapes {
+    invariant every done in 0..i { span.surrounds(shapes[done].cells, reach) }
+
     span = Span { from: min(span.from, rail.first - reach), to: max(span.to, rail.end() + reach) }
   }
 
   span
 }
 
-fn read_group(folder: Path, zone: Zone, span: Span) -> Group {
+fn read_group(folder: Path, zone: Zone, span: Span) -> (Group, List<SetAside>) {
   kind = "{zone.part.name}s"
   list_path: Path = "{folder}/{kind}.csv"
   listings = survey.parse_list(io.read_text(list_path)) catch BadLine(bad) {
     fail mistake_in(list_path, bad)
   }
 
-  readings =
-    cores.map(listings, each => read_profile("{folder}/{kind}/{each.name}.csv", zone, span))
+  entries = cores.map(listings, listing => {
+    reading = read_profile("{folder}/{kind}/{listing.name}.csv", zone, span)
+    Entry { listing, file: "{kind}/{listing.name}.csv", reading }
+  })
 
-  var group = Group { members: [], target: none, set_aside: [] }
-  for i, reading in take readings {
-    (name, traffic) = (listings[i].name, listings[i].traffic)
-    match take reading {
-      :complete(profile) => group.members.push(Member { name, traffic, profile })
-      :incomplete(stretch) => {
-        group.set_aside.push(SetAside { file: "{kind}/{name}.csv", reason: :incomplete(stretch) })
-      }
-    }
-  }
+  var set_aside = List<SetAside>()
+  var group = Group { members: intake.sort_out(entries, edit set_aside), target: none }
 
   // A profile with no traffic figure can't be weighed, but it mustn't go unnoticed.
   listed = Set.of(listings.map(each => "{each.name}.csv"))
   for name in io.list_names("{folder}/{kind}") {
     if name.ends_with(".csv") and not listed.has(name) {
-      group.set_aside.push(SetAside { file: "{kind}/{name}", reason: :unlisted })
+      set_aside.push(SetAside { file: "{kind}/{name}", reason: :unlisted })
     }
   }
 
   target = "target-{zone.part.name}.csv"
   if io.exists("{folder}/{target}") {
     match read_profile("{folder}/{target}", zone, span) {
-      :complete(profile) => group.target = profile
-      :incomplete(stretch) => {
-        group.set_aside.push(SetAside { file: target, reason: :incomplete(stretch) })
-      }
+      :complete(shape) => group.target = shape
+      :incomplete(stretch) =>
+        set_aside.push(SetAside { file: target, reason: :incomplete(stretch) })
     }
   }
 
-  group
+  (group, set_aside)
 }
 
-// Every profile comes in through here, and only a complete one is resampled.
 pub fn read_profile(path: Path, zone: Zone, span: Span = every_cell) -> Reading {
   points = outline.parse(io.read_text(path)) catch BadLine(bad) { fail mistake_in(path, bad) }
-  if zone.missing_stretch(points) is some(stretch) { return :incomplete(stretch) }
-  :complete(packed.resample(zone.part, points, span))
+  intake.examine(points, zone, span)
 }
 
 fn mistake_in(path: Path, bad: BadLine) -> error.Error {

@@ -23,7 +23,7 @@ fn random_group(edit rng: random.Rng) -> Group {
     Member { name: "{i}", traffic: u32(rng.below(9)), profile: wavy(edit rng) }
   })
 
-  Group { members, target: if rng.chance(0.5) { wavy(edit rng) } else { none }, set_aside: [] }
+  Group { members, target: if rng.chance(0.5) { wavy(edit rng) } else { none } }
 }
 
 // The traffic of each bad pairing.
@@ -100,5 +100,5 @@ fn group_of(shapes: [Packed], chosen: [Int]) -> Group {
     Member { name: "{i}", traffic: u32(i + 1), profile: shapes[chosen[i]] }
   })
 
-  Group { members, target: none, set_aside: [] }
+  Group { members, target: none }
 }

@@ -6,12 +6,18 @@ import system
 import ./export
 import ./files
 import ./inspection
+import ./intake { SetAside }
+import ./packed
 import ./profile { Profile }
 import ./report
 import ./sample
 import ./settings { Settings }
 import ./survey { Survey }
 import ./zone { Zone }
+
+// No outline becomes a profile without being examined for missing stretches.
+claim never uses profile.resample except [intake.examine]
+claim never uses packed.pack except [intake.examine]
 
 // Finds the wheels and rails that fit each other badly, and ranks which to repair.
 type Command =
@@ -32,29 +38,29 @@ Command is cli.Cli
 SampleOptions is cli.Cli { out as "--out FOLDER" }
 
 fn report_survey(folder: cli.File, settings: Settings) {
-  measured = files.read_survey(folder.path(), settings)
-  require_pairings(measured)
-  io.with_stdout(add => add(report.text(measured, settings)))
+  (measured, set_aside) = files.read_survey(folder.path(), settings)
+  require_pairings(measured, set_aside)
+  io.with_stdout(add => add(report.text(measured, set_aside, settings)))
 }
 
 fn export_pairs(folder: cli.File, settings: Settings) {
-  measured = files.read_survey(folder.path(), settings)
-  require_pairings(measured)
-  log_set_aside(measured)
+  (measured, set_aside) = files.read_survey(folder.path(), settings)
+  require_pairings(measured, set_aside)
+  log_set_aside(set_aside)
   export.print(measured, settings)
 }
 
-fn log_set_aside(measured: Survey) {
-  for each in measured.set_aside() {
+fn log_set_aside(set_aside: [SetAside]) {
+  for each in set_aside {
     Log.line("set aside {system.unquoted_line("{each.file}: {each.reason.description()}")}")
   }
 }
 
 // With nothing to pair, "no bad pairings" would be false comfort.
-fn require_pairings(measured: Survey) {
+fn require_pairings(measured: Survey, set_aside: [SetAside]) {
   has_wheels = not measured.wheels.members.is_empty()
   if has_wheels and not measured.rails.members.is_empty() { return }
-  log_set_aside(measured)
+  log_set_aside(set_aside)
   fail error.other(
     if has_wheels { "there's no complete rail" } else { "there's no complete wheel" }
   )

@@ -1,5 +1,5 @@
 // These tests run the real main on a simulated machine.
-import server/scenarios { CommandResult, read_file, run_command }
+import server/scenarios { CommandResult, read_file, run_command, write_file }
 
 fn with_files(files: [(Str, Str)], scene: fn()) {
   scenarios.run(main, autostart: false, files: files.map(x => (x.0, x.1.bytes)), scene)
@@ -196,5 +196,33 @@ test "a survey with nothing wrong, or with no traffic, needs no repairs" with sc
     report = run_command("survey s --band 0 --jump 99 --split 99").stdout
     expect report.contains("Bad pairings: 0 of 4, with traffic 0.\n")
     expect report.contains("Double contacts: none\n")
+  })
+}
+
+// A list with one more row, which comes after `at` of the others.
+fn list_with(rows: [Str], at: Size, name: Str, traffic: u32) -> Text {
+  var lines: List<Text> = rows.map(row => "{row}\n")
+  lines.insert(at, "{name},{traffic}\n")
+  "name,traffic\n{lines.join("")}"
+}
+
+test "set-aside profiles change nothing else, whatever their traffic or place" with scenarios {
+  (place, traffic) = each((0, u32.max_value()), (1, 0), (2, 7))
+  holed_rail = outline_file(70, y => if 0 < y < 5 { none } else { 9000 })
+  with_survey([("s/wheels.csv", "name,traffic\nflat,10\nhollow,3\n")], () => {
+    (report, pairs) = (run_command("survey s").stdout, run_command("pairs s").stdout)
+
+    write_file("s/wheels.csv", list_with(["flat,10", "hollow,3"], place, "holed", traffic))
+    write_file("s/rails.csv", list_with(["round,5", "ridged,2"], 2 - place, "holed", traffic))
+    write_file("s/rails/holed.csv", holed_rail)
+    write_file("s/target-wheel.csv", holed_wheel)
+    write_file("s/target-rail.csv", holed_rail)
+    named = ["wheels/holed.csv", "target-wheel.csv", "rails/holed.csv ", "target-rail.csv "].map(
+      file => "  {file}  not measured from 0.0 to 5.0 mm\n"
+    )
+    expect run_command("pairs s").stdout == pairs
+    expect report.contains("Bad pairings: 3 of 4,")
+    expect run_command("survey s").stdout
+      == report.replace("  wheels/holed.csv  not in the list of traffic\n", named.join(""))
   })
 }

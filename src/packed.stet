@@ -28,6 +28,11 @@ const width_bits = 5
 // The cells from..to.
 pub data Span { from: Int, to: Int }
 
+// Whether it has every cell that's within `reach` of the rail.
+pub spec fn Span.surrounds(self, rail: Profile, reach: Int) -> Bool {
+  @from <= rail.first - reach and rail.first + rail.heights.size + reach <= @to
+}
+
 pub fn Packed.end(self) -> Int { @first + @size }
 
 pub fn Packed.new(whole: Profile) -> Packed {

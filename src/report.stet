@@ -2,17 +2,18 @@
 import printf
 import unicode
 import ./findings { Findings, Tally }
+import ./intake { SetAside }
 import ./lengths { in_millimeters }
 import ./pairing { Fault, Fit }
 import ./repairs { Side, Verdicts }
 import ./settings { Settings }
 import ./survey { Group, Survey }
 
-pub fn text(survey: Survey, settings: Settings) -> Text {
+pub fn text(survey: Survey, set_aside: [SetAside], settings: Settings) -> Text {
   found = Findings(survey, settings)
   (every_pairing, bad) = (findings.every_pairing(survey), found.bad)
   var sections: List<Text> = [summary(survey, settings, bad, every_pairing)]
-  if not survey.set_aside().is_empty() { sections.push(set_aside_section(survey)) }
+  if not set_aside.is_empty() { sections.push(set_aside_section(set_aside)) }
   for fault in Fault.all {
     tally = found.by_fault[Int(fault)]
     sections.push(fault_section(survey, settings, fault, tally, every_pairing.traffic))
@@ -34,8 +35,8 @@ fn summary(survey: Survey, settings: Settings, bad: Tally, every_pairing: Tally)
     """
 }
 
-fn set_aside_section(survey: Survey) -> Text {
-  rows: List<List<Text>> = survey.set_aside().map(each => [each.file, each.reason.description()])
+fn set_aside_section(set_aside: [SetAside]) -> Text {
+  rows: List<List<Text>> = set_aside.map(each => [each.file, each.reason.description()])
   "Set aside\n{indented(rows, [])}"
 }
 

@@ -1,7 +1,6 @@
 // A survey's measured wheels and rails, and the list files that give their traffic.
 import ./outline { BadLine }
 import ./packed { Packed }
-import ./zone { Stretch }
 
 // Any whole number that's in proportion to use, such as trips in a year.
 pub type Traffic = u32
@@ -9,12 +8,11 @@ pub type Traffic = u32
 pub data Listing { name: Text, traffic: Traffic }
 pub data Member { name: Text, traffic: Traffic, profile: Packed }
 
-pub type Reason = incomplete(Stretch) | unlisted
-pub data SetAside { file: Text, reason: Reason }
-
 // All the wheels, or all the rails. `target` is the shape that a repair would give them.
-pub data Group { members: List<Member>, target: Packed?, set_aside: List<SetAside> }
+pub data Group { members: List<Member>, target: Packed? }
 
+// This is all that the findings and repairs are worked out from. It holds nothing about the
+// profiles that were set aside, so those can't affect them.
 pub data Survey { wheels: Group, rails: Group }
 
 // The members' profiles, and then the target's if there is one.
@@ -22,15 +20,6 @@ pub fn Group.shapes(self) -> List<Packed> {
   var shapes = @members.map(member => member.profile)
   if @target is some(target) { shapes.push(target) }
   shapes
-}
-
-pub fn Survey.set_aside(self) -> List<SetAside> { @wheels.set_aside + @rails.set_aside }
-
-pub fn Reason.description(self) -> Text {
-  match self {
-    :incomplete(stretch) => stretch.description()
-    :unlisted => "not in the list of traffic"
-  }
 }
 
 // Reads CSV with the columns name and traffic.

@@ -1,0 +1,74 @@
+// Sorts the outlines that were read into those that are surveyed and those that are set aside.
+import ./outline { Point }
+import ./packed { Packed, Span }
+import ./survey { Listing, Member }
+import ./zone { Stretch, Zone }
+
+pub type Reading = complete(Packed) | incomplete(Stretch)
+
+pub type Reason = incomplete(Stretch) | unlisted
+pub data SetAside { file: Text, reason: Reason }
+
+pub fn Reason.description(self) -> Text {
+  match self {
+    :incomplete(stretch) => stretch.description()
+    :unlisted => "not in the list of traffic"
+  }
+}
+
+// Every profile comes in through here, as main.stet claims.
+pub fn examine(points: [Point], zone: Zone, span: Span) -> Reading {
+  // An outline becomes a profile just if it has no missing stretch.
+  claim (result is :complete(_)) == (zone.missing_stretch(points) is none)
+  claim if result is :complete(kept) {
+    every cell in span.from..span.to { kept.cells.follows(zone.part, points, cell) }
+  }
+
+  if zone.missing_stretch(points) is some(stretch) { return :incomplete(stretch) }
+  :complete(packed.resample(zone.part, points, span))
+}
+
+// One line of a list, and what was found in its file.
+pub data Entry { listing: Listing, file: Text, reading: Reading }
+
+// Returns the complete entries, and adds the others to `set_aside`.
+pub fn sort_out(take entries: List<Entry>, edit set_aside: List<SetAside>) -> List<Member> {
+  // Each complete one is kept, in order, with its own name and traffic. Each other one is named.
+  claim identical(result, entries.flat_map(entry => as_member(entry)))
+  claim set_aside == old set_aside + entries.flat_map(entry => as_set_aside(entry))
+
+  var members = List<Member>()
+  for i, entry in take entries {
+    invariant identical(members, (old entries)[..i].flat_map(each => as_member(each)))
+    invariant set_aside == old set_aside + (old entries)[..i].flat_map(each => as_set_aside(each))
+
+    Entry { listing, file, reading } = take entry
+    match take reading {
+      :complete(profile) =>
+        members.push(Member { name: listing.name, traffic: listing.traffic, profile })
+      :incomplete(stretch) => set_aside.push(SetAside { file, reason: :incomplete(stretch) })
+    }
+  }
+
+  members
+}
+
+spec fn as_member(entry: Entry) -> [Member] {
+  :complete(profile) = entry.reading else return []
+  [Member { name: entry.listing.name, traffic: entry.listing.traffic, profile }]
+}
+
+spec fn as_set_aside(entry: Entry) -> [SetAside] {
+  :incomplete(stretch) = entry.reading else return []
+  [SetAside { file: entry.file, reason: :incomplete(stretch) }]
+}
+
+// Wherever it's listed, and with whatever traffic, an incomplete profile leaves the members just as
+// they'd be without it.
+pub proof fn a_set_aside_profile_has_no_effect(before: [Entry], entry: Entry, after: [Entry]) {
+  require entry.reading is :incomplete(_)
+  claim identical(
+    (before + [entry] + after).flat_map(each => as_member(each)),
+    (before + after).flat_map(each => as_member(each)),
+  )
+}
