@@ -1,8 +1,12 @@
 // Lowers one wheel onto one rail at one sideways shift. This is for `inspect`, and for the rare
 // pairings that lowering.stet can't take.
+part contact_outlines
+
 import ./cells { Cells, word_bits }
-import ./lengths
-import ./profile { Height, Profile }
+import ./lengths { Coordinate }
+import ./outline { Part, Point }
+import ./packed { Span }
+import ./profile { Height, Profile, cell_at, cell_width }
 
 // `gap` is the smallest vertical gap, in micrometers, and so how far the wheel drops to settle.
 // `cell` is the rail's cell that has it, or on a tie the one nearest the flange.

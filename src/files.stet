@@ -14,6 +14,10 @@ import ./zone { Zone }
 
 const every_cell = Span { from: cell_at(-max_coordinate), to: cell_at(max_coordinate) + 1 }
 
+claim every y in -max_coordinate..max_coordinate + 1 {
+  every_cell.from <= cell_at(y) < every_cell.to
+}
+
 // Every complete profile has this one.
 const center_cell = Span { from: 0, to: 1 }
 
@@ -66,6 +70,8 @@ fn over_rails(rails: Group, reach: Size) -> Span {
 }
 
 fn read_group(folder: Path, zone: Zone, span: Span) -> (Group, List<SetAside>) {
+  claim before intake.examine(_, used, kept) { used == zone and kept == span }
+
   kind = "{zone.part.name}s"
   list_path: Path = "{folder}/{kind}.csv"
   listings = survey.parse_list(io.read_text(list_path)) catch BadLine(bad) {
