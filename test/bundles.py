@@ -28,6 +28,19 @@ def roughen(path):
         file.write("y_mm,z_mm\n" + "".join(rows))
 
 
+def extend(path, corners):
+    """Carries a profile on from its end on the flange side, by each (across, up) in turn."""
+    with open(path) as file:
+        points = [tuple(map(float, line.split(","))) for line in list(file)[1:]]
+    if points[0] < points[-1]:
+        points.reverse()
+    for across, up in corners:
+        y, z = points[-1]
+        points += [(y + across * i / 50, z + up * i / 50) for i in range(1, 51)]
+    with open(path, "w") as file:
+        file.write("y_mm,z_mm\n" + "".join(f"{y:.3f},{z:.3f}\n" for y, z in points))
+
+
 def check(*options):
     rows = list(csv.DictReader(run("pairs", "fleet", *options).splitlines()))
     assert len(rows) == 39 * 137
@@ -57,3 +70,11 @@ check("--max-shift", "12", "--shift-step", "0.3")
 check("--touch", "0.01", "--band", "4", "--jump", "3", "--split", "2.5")
 check("--touch", "0.4", "--band", "30")
 check("--touch", "40", "--max-shift", "0")
+
+# Each rail gets a ledge that's too deep for the rack, and some of the flanges reach it.
+for path in sorted(glob.glob("fleet/rails/*.csv")):
+    extend(path, [(0, -rng.uniform(25, 30)), (-60, 0)])
+for path in sorted(glob.glob("fleet/wheels/*.csv")):
+    extend(path, [(-5, -rng.uniform(0, 30))])
+
+check()
