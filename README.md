@@ -75,17 +75,33 @@ onto a whole bundle at once, with a vector lane for each rail (src/lowering.stet
 most of the cells, and the rest are worked out exactly, usually in bytes. Pairings are instead
 measured one at a time, some 30 times slower, if a rail's head reaches over 64 mm from its center,
 or if a place that might touch is about 31 mm from the wheel's lowest point and the rail's highest,
-taken together. The answers are the same either way.
+taken together, or is 31 mm or more down the rail. The answers are the same either way.
 
 ## What's proved, and what's tested
 
 Proved, for every input on which the function returns:
-- In the vector code that `inspect` uses, which takes one pairing at a time, the gap is exactly the
-  smallest over the cells that wheel and rail share, and the contact is at a cell with that gap. So
-  in no cell is the settled wheel below the rail. **That doesn't cover the code that `survey` and
-  `pairs` use for 64 rails at once,** which is only tested.
-- Resampling leaves no measured point sticking out of its cell. Cutting a wheel down to the part
-  that can meet a rail, and packing the cells for storage, are only tested.
+- **The gap** is exactly the smallest over the cells that wheel and rail share, and the contact is at
+  a cell with that gap. That holds both for one pairing at a time (`contact.settle`, which `inspect`
+  uses) and for 64 rails at once (src/lowering.stet, which `survey` and `pairs` use). For 64 at once,
+  it's also proved that a tie goes to the cell nearest the flange, and that the cells marked as
+  touching are just those within `--touch`. The proofs stop there: turning those cells into bands,
+  jumps, splits and verdicts is only tested.
+- **A settled wheel never passes through the rail.** At each whole micrometer across, no place on its
+  outline is below the rail's, at a measured point or on a line between two
+  (src/contact_outlines.stet). That proof starts from what's proved of the profiles and of the gap.
+  That each command hands the one to the other is only tested.
+- **Cells.** No point or line sticks out of its cell, and no cell stands farther out than that needs.
+  Each cell of a wheel that a shift can put over a rail is kept, at the height that the whole outline
+  gives it, and unpacks as it was. Turning cells into depths changes no gap that could touch.
+- **Every pairing.** Each rail is in just one lane of one bundle, or is measured alone. A wheel is
+  settled on every rail at every shift, and each rail gets the answer of its own lane. Each job tries
+  all of its wheels, and the jobs of `survey` take in every wheel once. Making the jobs of `pairs`,
+  running the jobs, and gathering their answers into tallies and rows are only tested.
+- **Setting aside.** An outline becomes a profile just if no missing stretch is found in it, and
+  nothing else resamples or packs one. Of the listed profiles that were read, each incomplete one
+  goes on the set-aside list, and leaves the others, with their order and traffic, as they'd be
+  without it. The findings and repairs aren't given that list. Printing it, unlisted files, and the
+  stand-in for a set-aside target are only tested.
 - An outline that's accepted has a measured point within `--max-spacing`, sideways, of every place
   in a wheel's zone, or in a rail's zone between the ends of its trace.
 - Given which pairings are bad, each repair's saving is exactly the fall in the traffic-weighted
@@ -94,13 +110,12 @@ Proved, for every input on which the function returns:
 Checked on every run: each repair's saving is above zero, both in its turn and if it's the only one
 done. The program would stop rather than recommend one that isn't.
 
-Only tested:
-- Against plain calculations: the contacts on 64 rails at once, the lines between measured points,
-  which cells touch, bands, jumps and splits, that every pairing and shift is tried, and that the
-  best repair comes first.
+Tested, beyond what's proved:
+- Against plain calculations: bands, jumps, splits and verdicts, the tallies, that the best repair
+  comes first, and for one pairing at a time, ties and which cells touch.
 - Against the CSV library: the quick ways of reading a profile and of writing the rows of `pairs`.
-- By examples: reading files, where a rail's trace may end, leaving set-aside profiles out, and the
-  printed output.
+- By examples: reading files, where a rail's trace may end, the printed output, and when the code
+  for 64 rails gives up and leaves them to be measured one at a time.
 - On the built program: gaps and clearances against exact fractions (test/plain.py), `pairs` and
   `survey` against `inspect` (test/bundles.py), and carrying out a large survey's repairs and
   surveying again (test/run.sh).
