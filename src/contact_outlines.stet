@@ -38,7 +38,6 @@ pub proof fn a_settled_wheel_never_passes_through_the_rail(
 
   cell = cell_at(y)
   a_place_is_in_its_cell(:rail, rail_outline, rail, y, rail_z, scale)
-  prove cell_at(wheel_y) == cell - shift
   a_place_is_in_its_cell(:wheel, wheel_outline, wheel, wheel_y, wheel_z, scale)
   prove wheel.at(cell - shift) - gap >= rail.at(cell)
 }
@@ -63,7 +62,6 @@ proof fn a_place_is_in_its_cell(
       shape.has(cell_at(y)) and is_inside(part, z, scale, shape.at(cell_at(y)))
     }
   } by {
-    prove profile.reaches(points, cell_at(y))
     a_line_is_inside(part, points[i - 1], points[i], y, z, scale, shape.at(cell_at(y)))
   }
 }
@@ -86,8 +84,6 @@ proof fn a_line_is_inside(
   (left, right) = if a.y <= b.y { (a, b) } else { (b, a) }
   if left.y < right.y {
     (width, line) = (right.y - left.y, profile.scaled_line(left, right, y))
-    prove z * width == line * scale
-    prove is_inside(part, line, width, height)
     equal_fractions(part, line, width, z, scale, height)
   }
 }

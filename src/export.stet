@@ -37,9 +37,7 @@ fn rows_of(wheels: [Member], rack: Rack, sweep: Sweep, writer: RowWriter) -> Lis
   var fitter = Fitter(rack, sweep), widths = List.filled(rack.rails.size, Widths {})
   var text = List<u8>()
   text.reserve(wheels.size * rack.rails.size * rows.usual_row_size)
-  for w, wheel in wheels {
-    invariant fitter.sweep() == sweep, every done in wheels[..w] { was_measured(done, rack, sweep) }
-
+  for wheel in wheels {
     fitter.measure(wheel.profile.unpack(), rack, edit widths)
     writer.add_rows(wheel.name, wheel.traffic, widths, edit text)
   }

@@ -60,9 +60,7 @@ fn over_rails(rails: Group, reach: Size) -> Span {
 
   var span = center_cell
   shapes = rails.shapes()
-  for i, rail in shapes {
-    invariant every done in 0..i { span.surrounds(shapes[done].cells, reach) }
-
+  for rail in shapes {
     span = Span { from: min(span.from, rail.first - reach), to: max(span.to, rail.end() + reach) }
   }
 

@@ -79,7 +79,6 @@ fn judge_wheels(
   var fitter = Fitter(rack, settings.sweep()), faults = List.filled(rack.rails.size, u8(0))
   var part = Found(rack.rails.size)
   for w in job.from..job.to {
-    invariant fitter.sweep() == settings.sweep()
     invariant every done in job.from..w {
       done < wheels.size and was_judged(wheels[done], rack, settings)
     }
@@ -120,13 +119,7 @@ simd fn Found.add_verdicts(edit self, faults: [u8]) {
   claim @stripes.size == old @stripes.size
   claim every s, stripe in @stripes { has_new_word(stripe, (old @stripes)[s], faults, s) }
 
-  for s, edit stripe in @stripes {
-    invariant every done in 0..s {
-      has_new_word(@stripes[done], (old @stripes)[done], faults, done)
-    }
-
-    stripe.push(bad_bits(faults.chunk_up_to(s, stripe_rails)))
-  }
+  for s, edit stripe in @stripes { stripe.push(bad_bits(faults.chunk_up_to(s, stripe_rails))) }
 }
 
 spec fn has_new_word(stripe: [u64], before: [u64], faults: [u8], s: Int) -> Bool {
@@ -143,9 +136,6 @@ inline fn bad_bits(faults: [u8]) -> u64 {
 
   var word: u64 = 0
   for k, bits in faults {
-    invariant every j in 0..stripe_rails { has_bit(word, j) == (j < k and faults[j] != 0) }
-
-    proof set_bit_if(word, k, bits != 0)
     word |= if bits != 0 { u64(1) << k } else { 0 }
   }
 

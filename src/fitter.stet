@@ -164,8 +164,6 @@ simd fn Fitter.measure_bundle(edit self, bundle: Bundle) -> LaneWidths {
   @start_bundle()
   var jump = [u16(0); lane_count], split = [u16(0); lane_count]
   for step in 0..@lowering.rests.size {
-    invariant every done in 0..step { Fitter.mark(step: done) called }
-
     @mark(bundle, step)
     @patches[step % 2].widen_to_breaks(edit split)
     if step > 0 and @may_leap(step, jump) { @raise_to_leaps(bundle, step, edit jump) }

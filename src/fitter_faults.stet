@@ -22,7 +22,6 @@ pub fn Fitter.judge(edit self, wheel: Profile, rack: Rack, limits: Limits, edit 
   @lowering.remember_blocks(rack.blocks())
   @stance.place(wheel, rack)
   for b, bundle in rack.bundles {
-    invariant @is_trying(wheel, rack, old @stance.sweep)
     invariant every r in 0..rack.rails.size {
       not is_in(rack.bundles[..b], r) or is_judged(faults, limits, r)
     }

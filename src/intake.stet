@@ -38,10 +38,7 @@ pub fn sort_out(take entries: List<Entry>, edit set_aside: List<SetAside>) -> Li
   claim set_aside == old set_aside + entries.flat_map(entry => as_set_aside(entry))
 
   var members = List<Member>()
-  for i, entry in take entries {
-    invariant identical(members, (old entries)[..i].flat_map(each => as_member(each)))
-    invariant set_aside == old set_aside + (old entries)[..i].flat_map(each => as_set_aside(each))
-
+  for entry in take entries {
     Entry { listing, file, reading } = take entry
     match take reading {
       :complete(profile) =>

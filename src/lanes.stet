@@ -27,8 +27,6 @@ pub inline fn any_lane(holds: fn(Lane) -> Bool) -> Bool {
 
   var found: u64 = 0
   for k in 0..lane_count {
-    invariant (found != 0) == any done in 0..k { holds(done) }
-
     found |= if holds(k) { u64(1) << k } else { 0 }
   }
 

@@ -73,7 +73,6 @@ pub simd fn Lowering.settle(edit self, stance: Stance, bundle: Bundle) -> Bool {
   claim @suits(stance.sweep), if result { @is_settled(stance, bundle) }
 
   for set in 0..@bounds.size {
-    invariant @suits(stance.sweep)
     invariant every step in 0..min(set * set_steps, @rests.size) {
       @is_settled_at(stance, bundle, step)
     }
@@ -155,9 +154,7 @@ inline fn Lowering.settle_set(edit self, stance: Stance, bundle: Bundle, set: Si
 
   (layout, first) = (stance.sets[set], set * set_steps)
   steps = min(@rests.size - first, set_steps)
-  prove every s in 0..steps { is_aligned(layout, s, stance.over(first + s), bundle) } by {
-    placing_aligns(stance, bundle, first + s)
-  }
+  prove every s in 0..steps { is_aligned(layout, s, stance.over(first + s), bundle) }
 
   edit bounds = @bounds[set]
   bounds.estimate(layout, bundle)
@@ -221,16 +218,7 @@ inline fn Bounds.estimate(edit self, layout: Layout, bundle: Bundle) {
 
   var floor = [u16.max_value(); set_steps], ceiling = [u16.max_value(); set_steps]
   for block, least in layout.least {
-    invariant every s in 0..set_steps {
-      is_floor(layout, s, bundle, floor[s], block) and is_ceiling(layout, s, bundle, ceiling[s])
-    }
-
     for s in 0..set_steps {
-      invariant every t in 0..set_steps {
-        is_floor(layout, t, bundle, floor[t], if t < s { block + 1 } else { block })
-          and is_ceiling(layout, t, bundle, ceiling[t])
-      }
-
       floor[s] = min(floor[s], least[s] + bundle.least[block])
       ceiling[s] = min(ceiling[s], least[s] + bundle.most[block])
     }
@@ -251,10 +239,6 @@ inline fn windows(layout: Layout, bundle: Bundle, gap: Steps, margin: u16) -> Wi
   var from = [u16.max_value(); set_steps], to = [u16(0); set_steps]
   for s in 0..set_steps { limit[s] = gap[s].saturating_add(margin) }
   for block, least in layout.least {
-    invariant every s in 0..set_steps {
-      passed[s] == block and is_window(layout, s, bundle, from[s], to[s], limit[s], block)
-    }
-
     for s in 0..set_steps {
       invariant every t in 0..set_steps {
         passed[t] == (if t < s { block + 1 } else { block })
@@ -360,10 +344,6 @@ inline fn block_gaps(
 
   prove every k in 0..lane_count {
     least[k] == min(block_gap(heights, bundle, block, k) - bound_at(layout, s, bundle, block), 255)
-  } by {
-    prove every c in 0..block_cells {
-      is_cell_aligned(layout, s, heights, bundle, block, block * block_cells + c, k)
-    }
   }
 
   bytes_by(k => least[k].saturating_add(lift))
@@ -385,12 +365,6 @@ inline fn least_sum(
 
   var least = [u8.max_value(); lane_count]
   for c in 0..block_cells {
-    invariant every k in 0..lane_count {
-      (every i in 0..c { least[k] <= add(byte_in(wheel[i][s]), rails[i][k]) })
-        and (least[k] == 255
-          or any i in 0..c { least[k] == add(byte_in(wheel[i][s]), rails[i][k]) })
-    }
-
     height = repeated(wheel[c][s])
     least = bytes_by(k => min(least[k], add(height[k], rails[c][k])))
   }
@@ -448,11 +422,7 @@ inline fn wide_block_gaps(heights: [Depth], bundle: Bundle, block: Size) -> Word
   wheel = heights.chunk(block, block_cells)
   rails = bundle.depths.chunk(block, block_cells)
   var least = [u16.max_value(); lane_count]
-  for c in 0..block_cells {
-    invariant every k, gap in least { gap == smallest_of(heights, bundle, block, k, c) }
-
-    least = words_by(k => min(least[k], wheel[c] + rails[c][k]))
-  }
+  for c in 0..block_cells { least = words_by(k => min(least[k], wheel[c] + rails[c][k])) }
 
   least
 }
@@ -520,7 +490,6 @@ pub inline fn Gauge.reaches(self, block: Size) -> Bytes {
     reached == if block_gap(@heights, @bundle, block, k) <= @limits[k] { 1 } else { 0 }
   }
 
-  proof least_gaps_are_bounds(@layout, @s, @heights, @bundle)
   if @rules_out(block) { return [0; lane_count] }
   if @fits_bytes() {
     is_known = least_gap(@layout, @s, @bundle, block) <= @known_to
@@ -550,8 +519,6 @@ pub inline fn Gauge.mark(self, first: Size, edit groups: [Bytes]) {
     (wheel_least, rail_least) = (@layout.least[first..][..blocks], @bundle.least[first..][..blocks])
     (wheel, rails) = (@layout.excess[start..][..cells], @bundle.excess[start..][..cells])
     for i in 0..blocks {
-      invariant every g in 0..i * block_groups { @is_marked(groups[g], first * block_groups + g) }
-
       proof bytes_decide(self, first + i)
       least = Int(wheel_least[i][@s]) + rail_least[i]
       edit marked = groups.chunk(i, block_groups)
@@ -572,8 +539,6 @@ pub inline fn Gauge.mark(self, first: Size, edit groups: [Bytes]) {
   } else {
     (wheel, rails) = (@heights[start..][..cells], @bundle.depths[start..][..cells])
     for g in 0..blocks * block_groups {
-      invariant every done in 0..g { @is_marked(groups[done], first * block_groups + done) }
-
       groups[g] =
         wide_cells_within(wheel.chunk(g, group_cells), rails.chunk(g, group_cells), @limits)
     }
@@ -598,16 +563,9 @@ inline fn cells_below(wheel: [[u32; set_steps]], s: Size, rails: [Bytes], limit:
     }
 
     height = repeated(wheel[c][s])
-    spec before = bits
     for k in 0..lane_count {
       gap = height[k].saturating_add(rails[c][k])
       bits[k] = if gap < limit[k] { bits[k] + (u8(1) << c) } else { bits[k] }
-    }
-
-    prove every k, group in bits {
-      extends(before[k], c, group, byte_in(wheel[c][s]) + rails[c][k] < limit[k])
-    } by {
-      one_more_mark(before[k], c, group, byte_in(wheel[c][s]) + rails[c][k] < limit[k])
     }
   }
 
@@ -668,7 +626,6 @@ pub inline fn Lowering.mark(
   gauge = @gauge(stance, bundle, step, @tolerance)
   gauge.mark(from, edit touching.groups[from * block_groups..to * block_groups])
 
-  prove every g in touching.from..touching.to { gauge.is_marked(touching.groups[g], g) }
   prove every k in 0..bundle.rails.size {
     every cell: Int {
       touching.has(k, cell - stance.rack.first)
@@ -701,7 +658,6 @@ pub simd fn Lowering.contacts(self, stance: Stance, bundle: Bundle, step: Size) 
     @is_contact(stance, bundle, step, k, stance.rack.first + places.cell(k))
   } by {
     a_block_has_a_mark(gauge, k, blocks[k], low[k], high[k])
-    the_lowest_mark_is_first(gauge, k, blocks[k], low[k], high[k], places.bit[k])
     a_first_cell_is_the_contact(self, stance, bundle, step, k, places.cell(k))
   }
 

@@ -27,7 +27,7 @@ spec fn extends(before: u16, c: Int, group: u16, is_marked: Bool) -> Bool {
 proof fn one_more_mark(before: u16, c: Int, group: u16, is_marked: Bool) {
   require 0 <= c < group_cells, before < (1 << c)
   require group == if is_marked { before + (1 << c) } else { before }
-  claim extends(before, c, group, is_marked) by { cases c }
+  claim extends(before, c, group, is_marked)
 }
 
 proof fn bytes_decide(gauge: Gauge, block: Int) {
@@ -36,8 +36,6 @@ proof fn bytes_decide(gauge: Gauge, block: Int) {
   spec least = bound_at(gauge.layout, gauge.s, gauge.bundle, block)
   claim every cell in block * block_cells..(block + 1) * block_cells {
     gauge.layout.excess[cell][gauge.s] % every_byte == 0
-  } by {
-    unfold is_block_aligned(gauge.layout, gauge.s, gauge.heights, gauge.bundle, block, 0)
   }
 
   claim every cell in block * block_cells..(block + 1) * block_cells {
@@ -46,8 +44,6 @@ proof fn bytes_decide(gauge: Gauge, block: Int) {
         == (byte_in(gauge.layout.excess[cell][gauge.s]) + gauge.bundle.excess[cell][k] + least
           <= gauge.limits[k])
     }
-  } by {
-    unfold is_block_aligned(gauge.layout, gauge.s, gauge.heights, gauge.bundle, block, k)
   }
 }
 
@@ -92,33 +88,13 @@ proof fn a_patch_is_what_touches(
   a_step_is_settled(lowering, stance, bundle, step)
   lanes_are_true(stance, bundle, step, k, cell, gauge.limits[k])
   c = cell - stance.rack.first
-  prove touching.has(k, c) == (gap_in(gauge.heights, bundle, c, k) <= gauge.limits[k]) by {
-    if c >= 0 and touching.from <= c / group_cells < touching.to {
-      prove gauge.is_marked(touching.groups[c / group_cells], c / group_cells)
-    } else {
-      least_gaps_are_bounds(stance.sets[step / set_steps], step % set_steps, gauge.heights, bundle)
-      a_block_has_its_gap(gauge.heights, bundle, c / block_cells, k)
-    }
-  }
+  prove touching.has(k, c) == (gap_in(gauge.heights, bundle, c, k) <= gauge.limits[k])
 }
 
 proof fn a_block_has_a_mark(gauge: Gauge, k: Int, block: Int, low: u8, high: u8) {
   require gauge.marks_block(k, block, low, high)
   require block_gap(gauge.heights, gauge.bundle, block, k) <= gauge.limits[k]
   claim low != 0 or high != 0
-
-  a_block_has_its_gap(gauge.heights, gauge.bundle, block, k)
-  marks_by_cell(gauge, k, block, low, high)
-}
-
-proof fn marks_by_cell(gauge: Gauge, k: Int, block: Int, low: u8, high: u8) {
-  require gauge.marks_block(k, block, low, high)
-
-  spec from = block * block_cells
-  claim every cell in from..from + block_cells {
-    (gap_in(gauge.heights, gauge.bundle, cell, k) <= gauge.limits[k])
-      == (marks(low, cell - from) or marks(high, cell - from - group_cells))
-  }
 }
 
 // Whether `cell` is the first in its block with a gap of at most `limit`.
@@ -133,18 +109,6 @@ spec fn is_first_within(
   block * block_cells <= cell < (block + 1) * block_cells
     and gap_in(heights, bundle, cell, k) <= limit
     and every earlier in block * block_cells..cell { gap_in(heights, bundle, earlier, k) > limit }
-}
-
-proof fn the_lowest_mark_is_first(gauge: Gauge, k: Int, block: Int, low: u8, high: u8, bit: Int) {
-  spec group = if low == 0 { high } else { low }
-  spec cell = block * block_cells + bit + (if low == 0 { group_cells } else { 0 })
-
-  require gauge.marks_block(k, block, low, high)
-  require marks(group, bit), every lower in 0..bit { not marks(group, lower) }
-
-  claim is_first_within(gauge.heights, gauge.bundle, k, block, cell, gauge.limits[k])
-
-  marks_by_cell(gauge, k, block, low, high)
 }
 
 proof fn a_first_cell_is_the_contact(

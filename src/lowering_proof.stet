@@ -319,39 +319,6 @@ proof fn placing_aligns(stance: Stance, bundle: Bundle, step: Int) {
   require stance.is_over(bundle), 0 <= step <= 2 * stance.sweep.steps
   claim step / set_steps < stance.sets.size
   claim is_aligned(stance.sets[step / set_steps], step % set_steps, stance.over(step), bundle)
-
-  slopes_cancel(
-    stance.sets[step / set_steps],
-    step % set_steps,
-    stance.over(step),
-    bundle,
-    stance.rack.slopes,
-  )
-}
-
-proof fn slopes_cancel(
-  layout: Layout,
-  s: Int,
-  heights: [Depth],
-  bundle: Bundle,
-  slopes: [rack.Slope],
-) {
-  require layout.describes(s, heights, slopes),
-    bundle.is_bounded(slopes),
-    bundle.least.size <= max_blocks
-  claim is_aligned(layout, s, heights, bundle)
-
-  prove every block in 0..bundle.least.size {
-    every k in 0..lane_count { is_block_aligned(layout, s, heights, bundle, block, k) }
-  } by {
-    prove layout.describes_block(s, heights, slopes, block)
-    a_block_has_its_gap(heights, bundle, block, k)
-    prove every cell in block * block_cells..(block + 1) * block_cells {
-      is_cell_aligned(layout, s, heights, bundle, block, cell, k)
-    }
-
-    prove block_gap(heights, bundle, block, k) <= layout.least[block][s] + bundle.most[block]
-  }
 }
 
 proof fn a_block_has_its_gap(heights: [Depth], bundle: Bundle, block: Int, k: Int) {
@@ -363,8 +330,6 @@ proof fn a_block_has_its_gap(heights: [Depth], bundle: Bundle, block: Int, k: In
   claim any cell in block * block_cells..(block + 1) * block_cells {
     gap_in(heights, bundle, cell, k) == gap
   }
-
-  unfold block_gap(heights, bundle, block, k)
 }
 
 proof fn least_gaps_are_bounds(layout: Layout, s: Int, heights: [Depth], bundle: Bundle) {
@@ -375,9 +340,6 @@ proof fn least_gaps_are_bounds(layout: Layout, s: Int, heights: [Depth], bundle:
         <= block_gap(heights, bundle, block, k)
         <= layout.least[block][s] + bundle.most[block]
     }
-  } by {
-    unfold is_block_aligned(layout, s, heights, bundle, block, k)
-    a_block_has_its_gap(heights, bundle, block, k)
   }
 }
 
@@ -394,8 +356,6 @@ proof fn a_window_has_the_smallest(
   require is_ceiling(layout, s, bundle, ceiling),
     is_window(layout, s, bundle, from, to, ceiling, bundle.least.size)
   claim dips_to(heights, bundle, from, to, ceiling)
-
-  least_gaps_are_bounds(layout, s, heights, bundle)
 }
 
 // A lane's gap is the real one, less a constant, unless both are far. That takes in the cells that
@@ -413,26 +373,6 @@ proof fn lanes_are_true(stance: Stance, bundle: Bundle, step: Int, k: Int, cell:
     cell,
     limit + stance.base - bundle.levels[k] - max_slope,
   ) == (gap_in(stance.over(step), bundle, cell - stance.rack.first, k) <= limit)
-
-  (reach, c) = (stance.sweep.steps * stance.sweep.stride, cell - stance.rack.first)
-  prove -reach <= shift <= reach,
-    (2 * stance.sweep.steps - step) * stance.sweep.stride == reach - shift
-  if 0 <= c < bundle.depths.size {
-    prove stance.over(step)[c] == stance.heights[reach - shift + c]
-    prove bundle.depths[c][k] == rack.depth_at(rail, bundle.levels[k], cell) + max_slope
-  } else {
-    if rail.has(cell) and stance.wheel.has(cell - shift) {
-      skirt = stance.rack.skirt
-      prove skirt.covers(
-        rail,
-        bundle.levels[k],
-        stance.rack.first,
-        stance.rack.first + bundle.depths.size,
-      )
-      prove skirt.depths[cell - skirt.first] <= bundle.levels[k] - rail.at(cell)
-      prove stance.wheel.at(cell - shift) >= stance.base + far - skirt.depths[cell - skirt.first]
-    }
-  }
 }
 
 // What's known of one step, with nothing hidden.
@@ -475,7 +415,6 @@ proof fn a_step_is_settled(lowering: Lowering, stance: Stance, bundle: Bundle, s
     )
 
   placing_aligns(stance, bundle, step)
-  least_gaps_are_bounds(layout, s, heights, bundle)
 }
 
 proof fn a_rest_is_the_smallest_gap(
@@ -500,7 +439,6 @@ proof fn a_rest_is_the_smallest_gap(
     a_block_has_its_gap(heights, bundle, (cell - first) / block_cells, k)
   }
 
-  a_block_has_its_gap(heights, bundle, rest.block[k], k)
   prove every c in 0..bundle.depths.size {
     gap_in(heights, bundle, c, k) != rest.gap[k]
       or contact.is_within(stance.wheel, rail, shift, first + c, gap)

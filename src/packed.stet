@@ -57,23 +57,15 @@ pub fn resample(part: Part, points: [Point], span: Span) -> Packed {
     start += 1
   }
 
-  while start < last and span.misses(points[last - 1], points[last]) {
-    invariant start <= last < points.size, is_beyond(span, points, last, points.size - 1)
-
-    last -= 1
-  }
+  while start < last and span.misses(points[last - 1], points[last]) { last -= 1 }
 
   whole = profile.resample(part, points[start..last + 1])
   prove every cell in span.from..span.to { whole.follows(part, points, cell) } by {
     ends_dont_matter(part, points, span, start, last, cell)
-    prove whole.follows(part, points[start..last + 1], cell)
   }
 
   (from, to) = (max(span.from, whole.first), min(span.to, whole.end()))
   kept = pack(from, whole.heights[from - whole.first..to - whole.first])
-  prove every cell in span.from..span.to {
-    kept.cells.has(cell) == whole.has(cell) and kept.cells.at(cell) == whole.at(cell)
-  }
 
   kept
 }
@@ -87,7 +79,6 @@ simd fn pack(first: Int, heights: [Height]) -> Packed {
 
   var rises = List.filled(heights.size.round_up(run_cells), i32(0))
   for i in 1..heights.size { rises[i] = heights[i] - heights[i - 1] }
-  prove every i in 0..rises.size { rises[i] == rise_to(heights, i) }
 
   var words = List<u32>()
   spec var run_starts: List<Int> = [0]
@@ -95,9 +86,7 @@ simd fn pack(first: Int, heights: [Height]) -> Packed {
   for i in 0..rises.size / run_cells {
     invariant holds_runs(words, run_starts, heights, i), run_starts[i] == words.size
 
-    spec before = words
     pack_run(rises.chunk(i, run_cells), edit words)
-    proof one_more_run(before, words, run_starts, heights, i)
     spec run_starts = run_starts + [words.size]
   }
 
@@ -151,11 +140,6 @@ inline fn bit_plane(run: [i32], least: i32, bit: Size) -> u32 {
   claim every k in 0..run_cells { has_bit32(result, k) == has_bit32(u32(run[k] - least), bit) }
 
   mask = i32(1 << bit)
-  prove every k in 0..run_cells {
-    (((run[k] - least) & mask) != 0) == has_bit32(u32(run[k] - least), bit)
-  } by {
-    mask_tests_a_bit(run[k] - least, bit)
-  }
 
   masks.bitmask_x32(k => ((run[k] - least) & mask) != 0)
 }
@@ -175,7 +159,6 @@ pub simd fn Packed.unpack(self) -> Profile {
       least + above_least[k] == rise_to(@cells.heights, i * run_cells + k)
     } by {
       rise = rise_to(@cells.heights, i * run_cells + k)
-      prove holds_rise(@words[at..@run_starts[i + 1]], k, rise)
       one_spelling(@words[at + 1..at + 1 + width], k, above_least[k], rise - least)
     }
 
@@ -197,14 +180,8 @@ inline fn from_planes(planes: [u32]) -> [u32; run_cells] {
 
   var numbers = [u32(0); run_cells]
   for bit, word in planes {
-    invariant every k in 0..run_cells { spells(planes[..bit], k, numbers[k]) }
-
     value = u32(1 << bit)
     for k in 0..run_cells {
-      invariant every j in 0..k { spells(planes[..bit + 1], j, numbers[j]) }
-      invariant every j in k..run_cells { spells(planes[..bit], j, numbers[j]) }
-
-      proof set_bit_if32(numbers[k], bit, has_bit32(word, k))
       numbers[k] |= if ((word >> k) & 1) == 1 { value } else { 0 }
     }
   }

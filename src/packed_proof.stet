@@ -42,37 +42,14 @@ spec fn is_unpacked(heights: [Height], height: Int, cells: [Height], done: Int) 
     and (cells.size == 0 or height == cells[max(done - 1, 0)])
 }
 
-proof fn one_more_run(before: [u32], words: [u32], starts: [Int], heights: [Height], runs: Int) {
-  require holds_runs(before, starts, heights, runs), starts[runs] == before.size
-  require before.size < words.size, words[..before.size] == before
-  require holds_run(words[before.size..], heights, runs)
-  claim holds_runs(words, starts + [words.size], heights, runs + 1)
-
-  prove every i in 0..runs {
-    words[starts[i]..starts[i + 1]] == before[starts[i]..starts[i + 1]]
-  }
-}
-
 proof fn one_spelling(planes: [u32], k: Int, a: Int, b: Int) {
   require spells(planes, k, a), spells(planes, k, b)
   claim a == b
-
-  same_bits(u32(a), u32(b))
-}
-
-proof fn same_bits(a: u32, b: u32) {
-  require every bit in 0..32 { has_bit32(a, bit) == has_bit32(b, bit) }
-  claim a == b by bits
 }
 
 proof fn no_bits_above_width(number: i32, most: i32) {
   require 0 <= number <= most
   claim every bit in 0..32 { bit < most.bit_width() or not has_bit32(u32(number), bit) }
-}
-
-proof fn mask_tests_a_bit(number: i32, bit: Int) {
-  require number >= 0, 0 <= bit < 31
-  claim ((number & i32(1 << bit)) != 0) == has_bit32(u32(number), bit)
 }
 
 // Whether the points from..=to are all on one side of the span, unless there's only one.
@@ -100,7 +77,4 @@ proof fn ends_dont_matter(
   claim every height in -max_coordinate..max_coordinate + 1 {
     profile.clears(part, kept, cell, height) == profile.clears(part, points, cell, height)
   }
-
-  prove every i in start..last + 1 { points[i] == kept[i - start] }
-  prove kept[0] == points[start], kept[last - start] == points[last]
 }

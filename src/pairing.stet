@@ -78,10 +78,6 @@ pub fn Sweep.each_contact(self, wheel: Profile, rail: Profile, visit: fn(Int, Co
 
   var touching = Cells(0, 0)
   for step in 0..@shifts() {
-    invariant every done in 0..step {
-      contact.settle(wheel, rail, @shift_at(done), @tolerance, _) called
-    }
-
     shift = (step - @steps) * @stride
     settled = contact.settle(wheel, rail, shift, @tolerance, edit touching)
     visit(shift, settled, touching)

@@ -134,7 +134,6 @@ pub simd fn resample(part: Part, points: [Point]) -> Profile {
 
       prove every cell: Int { wheel.follows(:wheel, points, cell) } by {
         flipping_keeps_the_fit(points, upside_down, cell, wheel.at(cell))
-        prove flipped.follows(:rail, upside_down, cell)
       }
 
       wheel
@@ -152,10 +151,9 @@ simd fn upper_envelope(points: [Point]) -> Profile {
   claim every cell: Int { result.follows(:rail, points, cell) }
 
   var low = points[0].y, high = points[0].y
-  for done, point in points {
+  for point in points {
     invariant any each in points { each.y == low }
     invariant any each in points { each.y == high }
-    invariant every i in 0..done { low <= points[i].y <= high }
 
     (low, high) = (min(low, point.y), max(high, point.y))
   }
@@ -168,7 +166,6 @@ simd fn upper_envelope(points: [Point]) -> Profile {
   // the highest that the outline crosses from cell first + i - 1 to the next.
   var edges = List.filled(size + 1, Height(-max_coordinate))
   for i in 1..points.size {
-    invariant edges.size == size + 1
     invariant every j in 1..i { tops_line(edges, first, points[j - 1], points[j]) }
     invariant every e in 0..edges.size { is_needed(points, first + e, edges[e]) }
 
@@ -186,13 +183,8 @@ simd fn upper_envelope(points: [Point]) -> Profile {
   }
 
   var profile = Profile { first, heights: List.filled_by(size, i => max(edges[i], edges[i + 1])) }
-  for done, point in points {
-    invariant profile.first == first, profile.heights.size == size
-    invariant every i in 0..size { profile.heights[i] >= max(edges[i], edges[i + 1]) }
+  for point in points {
     invariant every i in 0..size { is_not_too_high(points, first + i, profile.heights[i]) }
-    invariant every i in 0..done {
-      profile.has(cell_at(points[i].y)) and profile.at(cell_at(points[i].y)) >= points[i].z
-    }
 
     profile.raise(cell_at(point.y), point.z)
   }
@@ -201,8 +193,6 @@ simd fn upper_envelope(points: [Point]) -> Profile {
     edges_and_ends_enclose(profile, edges, points[i - 1], points[i])
   }
 
-  prove every cell: Int { profile.has(cell) == reaches(points, cell) }
-  prove every cell in first..first + size { clears(:rail, points, cell, profile.at(cell)) }
   profile
 }
 
@@ -223,11 +213,6 @@ inline fn raise_edges(edit edges: [Height], first: Int, left: Point, right: Poin
   (left_z, right_z) = (left.z + max_coordinate, right.z + max_coordinate)
   var weighted = left_z * width + (right_z - left_z) * (from * cell_width + cell_width / 2 - left.y)
   for i, edit edge in edges[from + 1 - first..to + 1 - first] {
-    invariant every j in 0..edges.size { edges[j] >= (old edges)[j] }
-    invariant every j in 0..edges.size {
-      edges[j] == (old edges)[j] or crosses_at(left, right, first + j, edges[j])
-    }
-
     invariant weighted
       == scaled_line(left, right, edge_before(from + 1 + i)) + max_coordinate * width
     invariant every j in from + 1 - first..from + 1 - first + i {

@@ -79,13 +79,8 @@ proof fn a_crossing_is_needed(points: [Point], i: Int, cell: Int, height: Int) {
   claim is_needed(points, cell, height)
 
   (a, b) = (points[i - 1], points[i])
-  (left, right) = if a.y <= b.y { (a, b) } else { (b, a) }
   prove every other in -max_coordinate..height {
     not clears_line(:rail, a, b, cell - 1, other) and not clears_line(:rail, a, b, cell, other)
-  } by {
-    if tops(other, left, right, edge_before(cell)) {
-      higher_tops(other, height - 1, left, right, edge_before(cell))
-    }
   }
 }
 
@@ -98,8 +93,6 @@ proof fn flipping_keeps_the_fit(points: [Point], flipped: [Point], cell: Int, he
   flipping_clears(points, flipped, cell, height)
   prove every other in -max_coordinate..max_coordinate + 1 {
     clears(:wheel, points, cell, other) == clears(:rail, flipped, cell, -other)
-  } by {
-    flipping_clears(points, flipped, cell, other)
   }
 }
 
@@ -107,9 +100,4 @@ proof fn flipping_clears(points: [Point], flipped: [Point], cell: Int, height: I
   require flipped.size == points.size
   require every i, point in points { flipped[i].y == point.y and flipped[i].z == -point.z }
   claim clears(:wheel, points, cell, height) == clears(:rail, flipped, cell, -height)
-
-  prove every i in 1..points.size {
-    clears_line(:wheel, points[i - 1], points[i], cell, height)
-      == clears_line(:rail, flipped[i - 1], flipped[i], cell, -height)
-  }
 }

@@ -196,11 +196,7 @@ fn skirt_of(rails: [Packed], heads: [Head], held: [Size], from: Int, to: Int) ->
   }
 
   var skirt = Skirt(first, end)
-  for done, i in held {
-    invariant every r in held[..done] {
-      r < rails.size and skirt.covers(rails[r].cells, heads[r].top, from, to)
-    }
-
+  for i in held {
     if rails[i].first < from or rails[i].end() > to {
       skirt.add(rails[i].unpack(), heads[i].top, from, to)
     }
@@ -289,16 +285,12 @@ simd fn Bundle.new(
   var excess = List.filled(slopes.size, [u8(0); lane_count])
   for block in 0..slopes.size / block_cells {
     invariant least.size == block, most.size == block, excess.size == slopes.size
-    invariant every c in 0..block * block_cells {
-      is_row_bounded(depths[c], slopes[c], least[c / block_cells], most[c / block_cells], excess[c])
-    }
 
     at = block * block_cells
     (low, high) = extremes(depths, slopes, at)
     least.push(low)
     most.push(high)
     for cell in at..at + block_cells {
-      invariant excess.size == slopes.size
       invariant every c in 0..cell {
         is_row_bounded(
           depths[c],
@@ -327,22 +319,8 @@ inline fn side_by_side(columns: [List<Depth>], size: Size) -> List<Levels> {
 
   var depths = List.filled(size, [Level(0); lane_count])
   for k in 0..lane_count {
-    invariant depths.size == size
-    invariant every j in 0..min(k, columns.size) {
-      every c, row in depths { row[j] == columns[j][c] + max_slope }
-    }
-
     column = columns[min(k, columns.size - 1)]
-    for cell, depth in column {
-      invariant depths.size == size
-      invariant every j in 0..min(k, columns.size) {
-        every c, row in depths { row[j] == columns[j][c] + max_slope }
-      }
-
-      invariant every c in 0..cell { depths[c][k] == column[c] + max_slope }
-
-      depths[cell][k] = depth + max_slope
-    }
+    for cell, depth in column { depths[cell][k] = depth + max_slope }
   }
 
   depths
@@ -357,10 +335,6 @@ inline fn extremes(depths: [Levels], slopes: [Slope], at: Size) -> (u16, u16) {
 
   var low = u16.max_value(), high: u16 = 0
   for cell in at..at + block_cells {
-    invariant every c in at..cell {
-      every k in 0..lane_count { low <= depths[c][k] - slopes[c] <= high }
-    }
-
     level = words_by(k => depths[cell][k] - slopes[cell])
     (low, high) = (min(low, lanes.smallest_word(level)), max(high, lanes.largest_word(level)))
   }

@@ -40,13 +40,6 @@ pub fn Skirt.add(edit self, rail: Profile, top: Int, from: Int, to: Int) {
   claim every i, depth in @depths { depth <= (old @depths)[i] }
 
   for i, height in rail.heights {
-    invariant @depths.size == old @depths.size
-    invariant every j, depth in @depths { depth <= (old @depths)[j] }
-    invariant every cell in rail.first..rail.first + i {
-      from <= cell < to
-        or (0 <= cell - @first < @depths.size and @depths[cell - @first] <= top - rail.at(cell))
-    }
-
     cell = rail.first + i
     if from <= cell < to { continue }
     edit depth = @depths[cell - @first]
@@ -62,9 +55,6 @@ pub simd fn Skirt.clearance(self, wheel: Profile, reach: Size, limit: Int) -> In
   lowest = wheel.lowest_in(wheel.first, wheel.end())
   var least = limit
   for i, depth in @depths {
-    invariant least <= limit
-    invariant every j in 0..i { stays_above(wheel, @first + j, reach, least - @depths[j]) }
-
     if Int(lowest) + depth >= least { continue }
     cell = @first + i
     least = min(least, Int(wheel.lowest_in(cell - reach, cell + reach + 1)) + depth)

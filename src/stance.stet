@@ -109,19 +109,7 @@ pub simd fn Stance.place(edit self, wheel: Profile, rack: Rack) {
   (cells, stride) = (rack.slopes.size, @sweep.stride)
   @strided.fill(@heights, stride, min(stride, cells), cells / stride + 1 + @sets.size * set_steps)
   for set, edit layout in @sets {
-    invariant every done in 0..set {
-      @sets[done].describes_set(done, @heights, stride, rack.slopes)
-    }
-
     layout.fill(set, @strided, rack.slopes, proof_only(@heights))
-  }
-
-  prove every step in 0..2 * @sweep.steps + 1 {
-    @sets[step / set_steps].describes(step % set_steps, @over(step), rack.slopes)
-  } by {
-    prove offset_of(@heights.size - cells, stride, step / set_steps, step % set_steps)
-      == (2 * @sweep.steps - step) * stride
-    prove (2 * @sweep.steps - step) * stride >= 0
   }
 }
 
@@ -134,26 +122,16 @@ inline fn Strided.fill(edit self, heights: [Depth], stride: Int, rows: Size, row
   @cells.clear()
   @cells.grow_by(rows * row_size, far)
   for row in 0..rows {
-    invariant every done in 0..row { @has_row(heights, done, row_size) }
-
-    spec before = self
     spec var column = 0
     var at = row * row_size, i = heights.size - 1 - row
     while i >= 0 {
       invariant column >= 0,
         at == row * row_size + column,
         i == heights.size - 1 - row - column * stride
-      invariant @cells.size == before.cells.size
-      invariant every j in 0..min(row * row_size, @cells.size) { @cells[j] == before.cells[j] }
-      invariant @has_row(heights, row, column)
 
       @cells[at] = heights[i]
       (at, i) = (at + 1, i - stride)
       spec column += 1
-    }
-
-    prove every done in 0..row { @has_row(heights, done, row_size) } by {
-      prove done * row_size + row_size <= row * row_size
     }
   }
 }
@@ -295,22 +273,9 @@ inline fn extremes(sloped: Sloped) -> ([Level; set_steps], Steps) {
   }
 
   var least = sloped[0], most = [u16(0); set_steps]
-  for c, row in sloped {
-    invariant every s in 0..set_steps {
-      any i in 0..block_cells { sloped[i][s] == least[s] }
-    }
-
-    invariant every i in 0..c {
-      every s in 0..set_steps { least[s] <= sloped[i][s] <= most[s] }
-    }
-
-    spec (low, high) = (least, most)
+  for row in sloped {
     for s in 0..set_steps {
       (least[s], most[s]) = (min(least[s], row[s]), max(most[s], row[s]))
-    }
-
-    prove every s in 0..set_steps {
-      least[s] == min(low[s], row[s]) and most[s] == max(high[s], row[s])
     }
   }
 

@@ -123,6 +123,5 @@ proof fn steps_are_adjacent(
         and strided.cells.get(row * strided.row_size + column + s) == height)
   }
 
-  prove row < cells, column - set * set_steps <= cells / strided.stride
   prove every s in 0..set_steps { strided.has_cell(heights, row, column + s) }
 }
