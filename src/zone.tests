@@ -26,6 +26,14 @@ test "a rail may end inside the zone once it has gone around both corners" {
   expect rail_zone.missing_stretch(head(-35, 34)) == Stretch { from: 34_000, to: 40_000 }
 }
 
+test "something higher beside the zone doesn't make up for half of a rail's head" {
+  check_rail = trace_of(-120, -85, _ => 20_000)
+  stray_point = [Point { y: -90_000, z: 15_000 }].list()
+  beside = each(check_rail, stray_point)
+  expect rail_zone.missing_stretch(beside + head(-45, 5)) == Stretch { from: 5000, to: 40_000 }
+  expect rail_zone.missing_stretch(beside + head(-45, 35)) is none
+}
+
 test "a hole counts only if it's in the zone and longer than the spacing" {
   expect wheel_zone.missing_stretch(flat(-45, 3) + flat(5, 45)) is none
   expect wheel_zone.missing_stretch(flat(-45, 3) + flat(6, 45)) == Stretch { from: 3000, to: 6000 }
