@@ -48,6 +48,11 @@ pub fn Zone.missing_stretch(self, points: [Point]) -> Stretch? {
     }
   }
 
+  // And a trace that's accepted never starts or stops on the surface that a wheel or rail runs on.
+  claim if result is none {
+    not @is_exposed(points, points[0]) and not @is_exposed(points, points[points.size - 1])
+  }
+
   if points.is_empty() { return Stretch { from: -@reach, to: @reach } }
   for i in 1..points.size {
     (a, b) = (points[i - 1], points[i])
@@ -65,6 +70,14 @@ pub fn Zone.missing_stretch(self, points: [Point]) -> Stretch? {
 }
 
 spec fn is_between(a: Int, y: Int, b: Int) -> Bool { min(a, b) <= y <= max(a, b) }
+
+// Whether a place is in the zone, and isn't 10 mm or more below some part of a rail that's there
+// too.
+spec fn Zone.is_exposed(self, points: [Point], place: Point) -> Bool {
+  -@reach < place.y < @reach
+    and not (@part is :rail
+      and any point in points { -@reach < point.y < @reach and point.z - place.z >= 10_000 })
+}
 
 // Spacing is measured along the outline, so that a hole in a steep flange counts in full.
 fn Zone.is_hole(self, a: Point, b: Point) -> Bool {
