@@ -52,7 +52,7 @@ lowest, so a gap may be a little under the true one: by about 5 micrometers on a
 
 The contact zone is 40 mm each side of a rail's center, and on a wheel that plus the largest shift.
 A profile is set aside if it has a missing stretch there, or ends too soon. A rail's trace may end
-inside the zone once it's 10 mm below the top.
+inside the zone once it's 10 mm below its highest point there.
 
 A pairing's traffic is its wheel's times its rail's. Repairs are ranked one at a time, by how much
 of the bad pairings' traffic each removes after those above it. That's a good order, but not always

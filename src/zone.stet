@@ -92,9 +92,7 @@ fn Zone.short_end(self, points: [Point]) -> Stretch? {
 
   (start, stop) = (points[0], points[points.size - 1])
   (inner, outer) = if start.y <= stop.y { (start, stop) } else { (stop, start) }
-  var top: Coordinate = start.z
-  for point in points { top = max(top, point.z) }
-
+  top = @top(points)
   if not @is_far_enough(-inner.y, top - inner.z) {
     return Stretch { from: -@reach, to: min(inner.y, @reach) }
   }
@@ -104,6 +102,16 @@ fn Zone.short_end(self, points: [Point]) -> Stretch? {
   }
 
   none
+}
+
+// The height of the highest point in the zone. A check rail beside it, say, may be higher.
+fn Zone.top(self, points: [Point]) -> Coordinate {
+  var top: Coordinate = -lengths.max_coordinate
+  for point in points {
+    if -@reach < point.y < @reach { top = max(top, point.z) }
+  }
+
+  top
 }
 
 // Whether a trace may end `out` from the center, on its own side, and `depth` below its top.
