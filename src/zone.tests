@@ -61,3 +61,34 @@ test "cutting 3 mm or more out of a wheel's zone is always noticed" (at: u8, mor
   points = flat(-50, 50).filter(p => not (from * 1000 < p.y < (from + 3 + more) * 1000))
   expect wheel_zone.missing_stretch(points) is not none
 }
+
+// A point at each millimeter along level and upright lines between the corners.
+fn through(corners: [(Int, Int)]) -> List<Point> {
+  var (y, z) = corners[0]
+  var points: List<Point> = [Point { y: y * 1000, z: z * 1000 }]
+  for (to_y, to_z) in corners {
+    while (y, z) != (to_y, to_z) {
+      (y, z) = (y + (to_y - y).sign(), z + (to_z - z).sign())
+      points.push(Point { y: y * 1000, z: z * 1000 })
+    }
+  }
+
+  points
+}
+
+// A whole cross-section, which ends where it starts. Its running surface is at a height of 0.
+fn section(part: Part) -> List<Point> {
+  if part is :wheel {
+    return through([(-70, -28), (-50, -28), (-50, 0), (62, 0), (62, 50), (-70, 50), (-70, -28)])
+  }
+
+  half =
+    through([(0, 0), (36, 0), (36, -40), (8, -40), (8, -140), (75, -140), (75, -160), (0, -160)])
+  half + half.reversed()[1..].map(point => Point { ..point, y: -point.y })
+}
+
+test "a section that's traced all the way around, or on past the tread, is complete" {
+  expect rail_zone.missing_stretch(section(:rail)) is none
+  expect wheel_zone.missing_stretch(section(:wheel)) is none
+  expect wheel_zone.missing_stretch(through([(-70, 0), (62, 0), (62, 40), (10, 40)])) is none
+}
