@@ -92,3 +92,25 @@ test "a section that's traced all the way around, or on past the tread, is compl
   expect wheel_zone.missing_stretch(section(:wheel)) is none
   expect wheel_zone.missing_stretch(through([(-70, 0), (62, 0), (62, 40), (10, 40)])) is none
 }
+
+test "wherever a section is left open, it's set aside just if that's on its running surface" (
+  part: Part,
+  at: u16,
+  opening: u8,
+  is_reversed: Bool,
+) {
+  (zone, whole) = (if part is :rail { rail_zone } else { wheel_zone }, section(part))
+  ring = if is_reversed { whole.reversed() } else { copy whole }
+  (from, steps) = (Int(at) % (ring.size - 1), ring.size - 1)
+  twice = ring + ring[1..]
+  to = from + steps - Int(opening) % 30
+  left_out = twice[to..=from + steps]
+  is_run_on = left_out.any(p => p.y.abs() < zone.reach and -10_000 < p.z <= 0)
+  (a, b) = (twice[from].y, twice[to].y)
+  expect zone.missing_stretch(twice[from..=to])
+    == if left_out.size > 1 and is_run_on {
+      Stretch { from: min(a, b), to: max(a, b) }
+    } else {
+      none
+    }
+}
