@@ -52,7 +52,8 @@ lowest, so a gap may be a little under the true one: by about 5 micrometers on a
 
 The contact zone is 40 mm each side of a rail's center, and on a wheel that plus the largest shift.
 A profile is set aside if it has a missing stretch there, or ends too soon. A rail's trace may end
-inside the zone once it's 10 mm below its highest point there.
+inside the zone once it's 10 mm below its highest point there. A trace may also go on around the
+back of the section, and end there or at the very point where it began.
 
 A pairing's traffic is its wheel's times its rail's. Repairs are ranked one at a time, by how much
 of the bad pairings' traffic each removes after those above it. That's a good order, but not always
@@ -103,7 +104,9 @@ Proved, for every input on which the function returns:
   without it. The findings and repairs aren't given that list. Printing it, unlisted files, and the
   stand-in for a set-aside target are only tested.
 - An outline that's accepted has a measured point within `--max-spacing`, sideways, of every place
-  in a wheel's zone, or in a rail's zone between the ends of its trace.
+  in a wheel's zone, or in as much of a rail's zone as its trace goes across. Unless it ends where it
+  began, each of its ends is outside the zone, 10 mm below a rail's top, or 10 mm above a wheel's
+  tread. That complete outlines are accepted is only tested.
 - Given which pairings are bad, each repair's saving is exactly the fall in the traffic-weighted
   count of bad pairings, after the repairs above it.
 
@@ -114,8 +117,9 @@ Tested, beyond what's proved:
 - Against plain calculations: bands, jumps, splits and verdicts, the tallies, that the best repair
   comes first, and for one pairing at a time, ties and which cells touch.
 - Against the CSV library: the quick ways of reading a profile and of writing the rows of `pairs`.
-- By examples: reading files, where a rail's trace may end, the printed output, and when the code
-  for 64 rails gives up and leaves them to be measured one at a time.
+- Against how they were drawn: which whole sections, left open at any place, are set aside.
+- By examples: reading files, the printed output, and when the code for 64 rails gives up and leaves
+  them to be measured one at a time.
 - On the built program: gaps and clearances against exact fractions (test/plain.py), `pairs` and
   `survey` against `inspect` (test/bundles.py), and carrying out a large survey's repairs and
   surveying again (test/run.sh).

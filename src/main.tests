@@ -126,6 +126,18 @@ test "a flange that lands on a ledge beside the rail's head is judged as inspect
   })
 }
 
+test "a wheel that's traced all the way around measures as its tread alone does" with scenarios {
+  var whole = copy hollow_wheel
+  whole.add("50,1\n50,60\n")
+  for y in reverse -50..50 { whole.add("{y},60\n") }
+  whole.add("-50,1\n-45,1\n")
+  with_survey([], () => {
+    before = run_command("pairs s")
+    write_file("s/wheels/hollow.csv", whole)
+    expect run_command("pairs s") == before
+  })
+}
+
 test "a damaged survey stops the run" with scenarios {
   (file, text, message) = each(
     ("s/rails.csv", "name,traffic\nround,x", "\"s/rails.csv\", line 2: \"x\" isn't a whole"),

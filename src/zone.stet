@@ -5,8 +5,9 @@ import ./outline { Part, Point }
 // A rail's zone reaches this far each way from its center, which takes in the widest heads.
 const rail_reach = 40_000
 
-// A rail's head may be narrower than the zone. A trace that ends this far below the top has gone
-// around the corner, so there's no more head to measure on that side.
+// A rail's head may be narrower than the zone. A trace that gets this far below the top has gone
+// around the corner, and is taken to have left the running surface. So has one that doubles back
+// this far above a wheel's tread.
 const corner_depth = 10_000
 
 pub type Distance = Int where 0 <= it <= lengths.max_coordinate
@@ -39,17 +40,16 @@ pub fn Zone.missing_stretch(self, points: [Point]) -> Stretch? {
       and @short_end(points) is none
       and every i in 1..points.size { not @is_hole(points[i - 1], points[i]) })
 
-  // So nothing is guessed from afar, in a wheel's whole zone or between the ends of a rail's trace.
+  // So nothing is guessed from afar, in a wheel's whole zone or as far across as a rail's trace
+  // goes.
   claim if result is none {
     every y in 1 - @reach..@reach {
-      if @part is :wheel or is_between(points[0].y, y, points[points.size - 1].y) {
-        any point in points { y - @max_spacing <= point.y <= y + @max_spacing }
-      }
+      if @part is :wheel or spans(points, y) { @is_near(points, y) }
     }
   }
 
-  // And a trace that's accepted never starts or stops on the surface that a wheel or rail runs on.
-  claim if result is none {
+  // And a trace that's accepted never starts or stops on the running surface, unless it's a loop.
+  claim if result is none and points[0] != points[points.size - 1] {
     not @is_exposed(points, points[0]) and not @is_exposed(points, points[points.size - 1])
   }
 
@@ -59,24 +59,44 @@ pub fn Zone.missing_stretch(self, points: [Point]) -> Stretch? {
     if @is_hole(a, b) { return Stretch { from: min(a.y, b.y), to: max(a.y, b.y) } }
   }
 
-  // A trace without holes can't get from one side of y to the other without a point near it.
   prove every y in 1 - @reach..@reach {
-    if is_between(points[0].y, y, points[points.size - 1].y) {
-      any point in points { y - @max_spacing <= point.y <= y + @max_spacing }
-    }
+    if spans(points, y) { @is_near(points, y) }
+  } by {
+    a_trace_passes_near(self, points, y, points.size)
   }
 
   @short_end(points)
 }
 
-spec fn is_between(a: Int, y: Int, b: Int) -> Bool { min(a, b) <= y <= max(a, b) }
+spec fn spans(points: [Point], y: Int) -> Bool {
+  (any point in points { point.y <= y }) and (any point in points { point.y >= y })
+}
 
-// Whether a place is in the zone, and isn't 10 mm or more below some part of a rail that's there
-// too.
+spec fn Zone.is_near(self, points: [Point], y: Int) -> Bool {
+  any point in points { y - @max_spacing <= point.y <= y + @max_spacing }
+}
+
+// A trace without holes can't get from one side of y to the other without a point near it.
+proof fn a_trace_passes_near(zone: Zone, points: [Point], y: Int, count: Size) {
+  require 0 < count <= points.size, -zone.reach < y < zone.reach
+  require every i in 1..points.size { not zone.is_hole(points[i - 1], points[i]) }
+  claim zone.is_near(points, y)
+    or (every i in 0..count { points[i].y < y })
+    or (every i in 0..count { points[i].y > y })
+
+  if count > 1 { a_trace_passes_near(zone, points, y, count - 1) }
+}
+
+// Whether a place is in the zone, and has nothing 10 mm or more in front of it. That's any higher
+// part of a rail in the zone, or the part of a wheel that's beneath it.
 spec fn Zone.is_exposed(self, points: [Point], place: Point) -> Bool {
-  -@reach < place.y < @reach
-    and not (@part is :rail
-      and any point in points { -@reach < point.y < @reach and point.z - place.z >= 10_000 })
+  -@reach < place.y < @reach and not any point in points {
+    if @part is :rail {
+      -@reach < point.y < @reach and point.z - place.z >= 10_000
+    } else {
+      place.y - @max_spacing <= point.y <= place.y + @max_spacing and place.z - point.z >= 10_000
+    }
+  }
 }
 
 // Spacing is measured along the outline, so that a hole in a steep flange counts in full.
@@ -86,22 +106,42 @@ fn Zone.is_hole(self, a: Point, b: Point) -> Bool {
   is_in_zone and across * across + up * up > @max_spacing * @max_spacing
 }
 
-// Returns what's left out because the trace starts or stops too soon.
+// Returns what's left out because the trace starts or stops too soon. It may double back, so its
+// ends needn't be the points that are farthest out.
 fn Zone.short_end(self, points: [Point]) -> Stretch? {
   require points.size > 0
+  claim if result is none and @part is :wheel { spans(points, -@reach) and spans(points, @reach) }
 
-  (start, stop) = (points[0], points[points.size - 1])
-  (inner, outer) = if start.y <= stop.y { (start, stop) } else { (stop, start) }
-  top = @top(points)
-  if not @is_far_enough(-inner.y, top - inner.z) {
-    return Stretch { from: -@reach, to: min(inner.y, @reach) }
+  (start, stop, top) = (points[0], points[points.size - 1], @top(points))
+  if not points.any(point => @is_far_enough(-point.y, top - point.z)) {
+    var least: Int = @reach
+    for point in points { least = min(least, point.y) }
+    return Stretch { from: -@reach, to: least }
   }
 
-  if not @is_far_enough(outer.y, top - outer.z) {
-    return Stretch { from: max(outer.y, -@reach), to: @reach }
+  if not points.any(point => @is_far_enough(point.y, top - point.z)) {
+    var most: Int = -@reach
+    for point in points { most = max(most, point.y) }
+    return Stretch { from: most, to: @reach }
   }
 
-  none
+  // It gets to both sides, but may have done so around the back, and left out part of the front.
+  if start == stop or (@may_end_at(start, points) and @may_end_at(stop, points)) { return none }
+
+  Stretch { from: min(start.y, stop.y), to: max(start.y, stop.y) }
+}
+
+// A trace may end outside the zone, well below a rail's top, or well above a wheel's tread.
+fn Zone.may_end_at(self, end: Point, points: [Point]) -> Bool {
+  claim if result { not @is_exposed(points, end) }
+
+  if end.y.abs() >= @reach { return true }
+  match @part {
+    :rail => @top(points) - end.z >= corner_depth
+    :wheel => points.any(
+      point => (point.y - end.y).abs() <= @max_spacing and end.z - point.z >= corner_depth
+    )
+  }
 }
 
 // The height of the highest point in the zone. A check rail beside it, say, may be higher.
@@ -114,7 +154,7 @@ fn Zone.top(self, points: [Point]) -> Coordinate {
   top
 }
 
-// Whether a trace may end `out` from the center, on its own side, and `depth` below its top.
+// Whether one side is covered by a trace that gets `out` from the center, `depth` below its top.
 fn Zone.is_far_enough(self, out: Int, depth: Int) -> Bool {
   out >= @reach or (@part is :rail and out > 0 and depth >= corner_depth)
 }
