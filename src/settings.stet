@@ -32,12 +32,21 @@ pub Settings is cli.Cli {
   max_spacing as "--max-spacing MM"
 }
 
-pub fn Settings.zone(self, part: Part) -> Zone { Zone(part, @max_shift.units, @max_spacing.units) }
+pub fn Settings.zone(self, part: Part) -> Zone {
+  // It's 40 mm each side of a rail's center, and on a wheel that plus --max-shift.
+  claim result.reach == 40_000 + if part is :wheel { @max_shift.units } else { 0 }
+  claim result.part == part, result.max_spacing == @max_spacing.units
+
+  Zone(part, @max_shift.units, @max_spacing.units)
+}
 
 pub fn Settings.sweep(self) -> Sweep {
   // The shifts are --shift-step apart, and go all the way to --max-shift.
   claim result.stride * cell_width == @shift_step.units
   claim result.steps * result.stride * cell_width == @max_shift.units
+
+  // A cell touches if it's within --touch.
+  claim result.tolerance == @touch.units
 
   Sweep {
     steps: @max_shift.units / @shift_step.units,
