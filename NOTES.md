@@ -11,6 +11,20 @@
 - **How narrow, how sudden, how far apart?** The spec gives no numbers. The defaults are guesses
   that a new conical wheel on a new rail passes, and options change them. An engineer should check
   them.
+- **How much untouched rail makes a jump?** One cell, 0.1 mm, is enough. So a gauge's noise can put a
+  jump in one wide patch: noise with a standard deviation of 0.01 mm gave 119 of a sample's 2,134 good
+  pairings a jump and no other fault, and its repairs went from 27 to 32. A jump could instead need
+  some least width of untouched rail, which would let some short real ones pass.
+- **How far down a rail's side must a trace go?** 10 mm, but a flange can touch lower than that. With
+  a sample's rails cut off there, and `--max-shift 8`, 12 of 2,842 pairings went from bad to good with
+  no warning. At the default shift none did. Asking for more would set aside shallower traces.
+- **What if a wheel lands outside the contact zone?** It's judged like any other contact, even on a
+  line that bridges a missing stretch. So one stray point beside a rail can make a good pairing bad,
+  with no warning. Such a rail could be set aside instead, or cut off at the zone.
+- **Does a hole under a rail's head matter?** The zone has no bottom, so a hole in the web sets the
+  rail aside, though no wheel can touch there. Holes that deep could be let through.
+- **Should a profile that's the wrong way round be refused?** A wheel that's mirrored or upside down
+  is surveyed as it's given, and a new one then looks bad. Telling would mean requiring a flange.
 
 ## Rules that must always hold
 1. Every gap, in whole micrometers, is exactly what a plain calculation gives.
@@ -27,7 +41,9 @@
   listed twice, or a listed file that's missing stops the run, and the message names the file.
 - Spacing is measured along the outline, so a spike longer than `--max-spacing` counts as a missing
   stretch. Outside the contact zone, a missing stretch is bridged by a straight line.
-- A .csv file in wheels/ or rails/ that its list doesn't name is reported as set aside.
+- A .csv file in wheels/ or rails/ that its list doesn't name is reported as set aside. Files with
+  any other ending, even .CSV, are ignored.
+- A link that leads out of the survey's folder stops the run.
 - A target has to be complete too. If it's set aside, the best measured profile stands in.
 - With no complete wheel, or no complete rail, `survey` and `pairs` fail instead of reporting that
   nothing is wrong.

@@ -46,7 +46,7 @@ lowest, so a gap may be a little under the true one: by about 5 micrometers on a
 | `--max-shift`, `--shift-step` | 5, 0.5 | The shifts that are tried each way. Even new shapes jump once this reaches the flange |
 | `--touch` | 0.05 | A cell touches if the settled wheel is at most this far above it |
 | `--band` | 8 | **Narrow band:** over all shifts, less than this width of the rail or of the wheel is touched |
-| `--jump` | 10 | **Jump:** in one step the smallest gap moves this far, over rail that's touched neither before nor after |
+| `--jump` | 10 | **Jump:** in one step the smallest gap moves this far, and some cell on the way, even one, is touched neither before nor after |
 | `--split` | 10 | **Double contact:** two places touch at once, with this much clear between them |
 | `--max-spacing` | 2 | Neighboring points that are farther apart have a missing stretch between them |
 
@@ -74,9 +74,10 @@ in either command. `bench/load.py` writes these surveys.
 The rails are sorted into bundles of 64 that are much alike (src/rack.stet), and a wheel is lowered
 onto a whole bundle at once, with a vector lane for each rail (src/lowering.stet). Bounds rule out
 most of the cells, and the rest are worked out exactly, usually in bytes. Pairings are instead
-measured one at a time, some 30 times slower, if a rail's head reaches over 64 mm from its center,
-or if a place that might touch is about 31 mm from the wheel's lowest point and the rail's highest,
-taken together, or is 31 mm or more down the rail. The answers are the same either way.
+measured one at a time, 30 to 80 times slower, if a rail's head, or a check rail in its file, reaches
+over 64 mm from its center, or if a place that might touch is about 31 mm from the wheel's lowest
+point and the rail's highest, taken together, or is 31 mm or more down the rail. The answers are the
+same either way.
 
 ## What's proved, and what's tested
 
