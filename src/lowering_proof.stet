@@ -315,12 +315,6 @@ proof fn every_byte_is_the_same(byte: u8, word: u32) {
   claim every i in 0..4 { u8.wrap(word >> (8 * i)) == byte }
 }
 
-proof fn placing_aligns(stance: Stance, bundle: Bundle, step: Int) {
-  require stance.is_over(bundle), 0 <= step <= 2 * stance.sweep.steps
-  claim step / set_steps < stance.sets.size
-  claim is_aligned(stance.sets[step / set_steps], step % set_steps, stance.over(step), bundle)
-}
-
 proof fn a_block_has_its_gap(heights: [Depth], bundle: Bundle, block: Int, k: Int) {
   spec gap = block_gap(heights, bundle, block, k)
   claim every cell in block * block_cells..(block + 1) * block_cells {
@@ -413,8 +407,6 @@ proof fn a_step_is_settled(lowering: Lowering, stance: Stance, bundle: Bundle, s
       bounds.ceiling[s],
       blocks,
     )
-
-  placing_aligns(stance, bundle, step)
 }
 
 proof fn a_rest_is_the_smallest_gap(
@@ -442,7 +434,5 @@ proof fn a_rest_is_the_smallest_gap(
   prove every c in 0..bundle.depths.size {
     gap_in(heights, bundle, c, k) != rest.gap[k]
       or contact.is_within(stance.wheel, rail, shift, first + c, gap)
-  } by {
-    lanes_are_true(stance, bundle, step, k, first + c, rest.gap[k])
   }
 }

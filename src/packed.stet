@@ -52,6 +52,7 @@ pub fn resample(part: Part, points: [Point], span: Span) -> Packed {
   // A line with both ends beyond the same side of the span can't change a cell in it.
   var start = 0, last = points.size - 1
   while start < last and span.misses(points[start], points[start + 1]) {
+    // All that has been dropped so far is beyond one side of the span.
     invariant 0 <= start <= last, is_beyond(span, points, 0, start)
 
     start += 1

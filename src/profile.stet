@@ -215,9 +215,6 @@ inline fn raise_edges(edit edges: [Height], first: Int, left: Point, right: Poin
   for i, edit edge in edges[from + 1 - first..to + 1 - first] {
     invariant weighted
       == scaled_line(left, right, edge_before(from + 1 + i)) + max_coordinate * width
-    invariant every j in from + 1 - first..from + 1 - first + i {
-      tops(edges[j], left, right, edge_before(first + j))
-    }
 
     edge = max(edge, Height(Int(u64(weighted + width - 1) / u64(width)) - max_coordinate))
     weighted += (right_z - left_z) * cell_width
