@@ -238,3 +238,99 @@ test "set-aside profiles change nothing else, whatever their traffic or place" w
       == report.replace("  wheels/holed.csv  not in the list of traffic\n", named.join(""))
   })
 }
+
+// An outline along straight lines between corners, with points under a millimeter apart. The
+// corners are in micrometers.
+fn traced(corners: [(Int, Int)]) -> Text {
+  var text = "y_mm,z_mm\n{corners[0].0}e-3,{corners[0].1}e-3\n"
+  for i in 1..corners.size {
+    (y, z) = corners[i - 1]
+    (across, up) = (corners[i].0 - y, corners[i].1 - z)
+    pieces = (across * across + up * up).isqrt() / 1000 + 1
+    for n in 1..=pieces {
+      text.add("{y + (across * n).floor_div(pieces)}e-3,{z + (up * n).floor_div(pieces)}e-3\n")
+    }
+  }
+
+  text
+}
+
+// A survey in the folder s, in which each list's traffic goes 1, 2, 3 and so on.
+fn with_profiles(wheels: [(Str, Text)], rails: [(Str, Text)], scene: fn()) {
+  with_files([], () => {
+    write_group("wheels", wheels)
+    write_group("rails", rails)
+    scene()
+  })
+}
+
+fn write_group(kind: Str, profiles: [(Str, Text)]) {
+  var list = "name,traffic\n"
+  for i, (name, text) in profiles {
+    list.add("{name},{i + 1}\n")
+    write_file("s/{kind}/{name}.csv", text)
+  }
+
+  write_file("s/{kind}.csv", list)
+}
+
+// A rail whose flat top is 40 mm wide, with a pit between each pair of places.
+fn pitted_rail(pits: [(Int, Int)]) -> Text {
+  var corners: List<(Int, Int)> = [(-36_000, -16_000), (-20_000, 0)]
+  for (from, to) in pits {
+    corners.extend([(from, 0), (from, -500), (to, -500), (to, 0)])
+  }
+
+  traced(corners + [(20_000, 0), (36_000, -16_000)])
+}
+
+// The wheel touches all of each rail's top, and its smallest gap goes from one edge to the other.
+fn with_pitted_rails(scene: fn()) {
+  rails: List<(Str, Text)> = [
+    ("smooth", pitted_rail([])),
+    ("pit01", pitted_rail([(-100, 100)])),
+    ("pit19", pitted_rail([(-100, 1900)])),
+    ("pit20", pitted_rail([(-100, 2000)])),
+    ("twopits", pitted_rail([(-5100, -3500), (2900, 4500)])),
+  ]
+  with_profiles([("W1", traced([(-50_000, -50), (0, 0), (50_000, -50)]))], rails, () => {
+    write_file("s/wheels.csv", "name,traffic\nW1,2\n")
+    write_file("s/target-rail.csv", pitted_rail([]))
+    scene()
+  })
+}
+
+test "a move is a jump only if it crosses 2 mm of untouched rail in one piece" with scenarios {
+  with_pitted_rails(() => {
+    expect run_command("pairs s").stdout == """
+      wheel,rail,traffic,rail_band_mm,wheel_band_mm,jump_mm,split_mm,faults
+      W1,smooth,2,40.3,50.3,0.0,0.0,
+      W1,pit01,4,40.2,50.3,0.0,0.1,
+      W1,pit19,6,38.4,50.3,0.0,1.9,
+      W1,pit20,8,38.3,50.3,39.1,2.0,jump
+      W1,twopits,10,37.3,50.3,0.0,1.5,
+
+      """
+    expect run_command("survey s").stdout == """
+      Tried 1 wheel on 5 rails, at 21 shifts each.
+      Bad pairings: 1 of 5, with traffic 8 (26.7%).
+
+      Narrow wear bands: none
+
+      Contact jumps: 1 pairing, with traffic 8 (26.7%).
+        wheel  rail   traffic  size
+        W1     pit20        8  39.1 mm
+
+      Double contacts: none
+
+      Repairs, best first
+        Wheels would be reshaped to the shape of W1, the best one measured.
+        Rails would be ground to target-rail.csv.
+        rank  repair            saves  bad traffic left
+           1  grind rail pit20      8                 0
+
+      """
+    expect run_command("inspect s/wheels/W1.csv s/rails/pit19.csv").stdout.contains("jump: 0.0 mm")
+    expect run_command("inspect s/wheels/W1.csv s/rails/pit20.csv").stdout.contains("jump: 39.1 mm")
+  })
+}
