@@ -1,3 +1,4 @@
+import random
 import ./plain
 import ./profile { Height }
 import ./shapes { Scene }
@@ -5,7 +6,7 @@ import ./shapes { Scene }
 fn plain_fits(scene: Scene) -> List<Fit> {
   sweep = scene.sweep
   shifts = List.filled_by(2 * sweep.steps + 1, i => (i - sweep.steps) * sweep.stride)
-  scene.rails.map(rail => plain.fit(scene.wheel, rail, shifts, sweep.tolerance))
+  scene.rails.map(rail => plain.fit(scene.wheel, rail, shifts, sweep.tolerance, sweep.clear))
 }
 
 fn expect_plain_fits(scene: Scene) {
@@ -67,7 +68,7 @@ test "a split or a jump that just reaches its limit is found, wherever it is in 
   var scene = Scene {
     wheel: Profile { first: -1, heights },
     rails: [rail],
-    sweep: Sweep { steps: 1, stride: 1, tolerance: 5 },
+    sweep: Sweep { steps: 1, stride: 1, tolerance: 5, clear: 1 },
   }
 
   scene.rails[0].heights[at + clear + 2] = 3
@@ -78,4 +79,42 @@ test "a split or a jump that just reaches its limit is found, wherever it is in 
   fitter.judge(scene.wheel, rack, Limits { band: 0, jump: fit.jump, split: fit.split }, edit faults)
   expect Faults.from_bits(faults[0])
     == Faults { narrow_band: false, jump: true, double_contact: true }
+}
+
+// A level rail with two pits. The first starts `at` cells from its end.
+fn pitted(width: Int, at: Int, first: Int, between: Int, second: Int) -> Profile {
+  heights = List.filled_by(width, i => {
+    is_in_pit = 0 <= i - at < first or 0 <= i - at - first - between < second
+    Height(if is_in_pit { -900 } else { 0 })
+  })
+
+  Profile { first: -width / 2, heights }
+}
+
+test "a move jumps just if one pit on the way is wide enough, wherever that is" (seed: u32) {
+  var rng = random.new(seed)
+  clear = if rng.chance(0.1) { 245 + rng.below(20) } else { 1 + rng.below(42) }
+  half = clear + 10 + rng.below(20)
+  pits = List.filled_by(1 + rng.below(3), _ => clear - rng.below(2))
+  rails = pits.map(pit => {
+    (between, second) = (1 + rng.below(3), rng.below(clear))
+    at = 1 + rng.below(2 * half - pit - between - second)
+    pitted(2 * half + 1, at, pit, between, second)
+  })
+
+  // This rests on one end of each rail and then on the other, and touches all but the pits.
+  roof = List.filled_by(2 * half + 3, i => Height(-(i - half - 1).abs()))
+  wheel = Profile { first: -half - 1, heights: roof }
+  sweep = Sweep { steps: 1, stride: 1, tolerance: half + 1, clear: u16(clear) }
+  jumps = pits.map(pit => if pit == clear { 2 * half * 100 } else { 0 })
+  expect rails.map(rail => sweep.measure(wheel, rail).jump) == jumps
+
+  rack = shapes.rack_of(rails)
+  var fitter = Fitter(rack, sweep), widths = List.filled(rails.size, Widths {})
+  fitter.measure(wheel, rack, edit widths)
+  expect widths.map(each => each.fit().jump) == jumps
+
+  var faults = List.filled(rails.size, u8(0))
+  fitter.judge(wheel, rack, Limits { band: 0, jump: 1, split: 1_000_000 }, edit faults)
+  expect faults.map(bits => Faults.from_bits(bits).jump) == jumps.map(jump => jump > 0)
 }

@@ -45,14 +45,14 @@ fn stepped(rise: Int) -> Profile {
 test "gaps are exact on both sides of what fits a byte" {
   (rise, tolerance) =
     each((253, 0), (254, 0), (255, 0), (256, 0), (0, 254), (0, 255), (204, 50), (205, 50))
-  sweep = Sweep { steps: 1, stride: 1, tolerance }
+  sweep = Sweep { steps: 1, stride: 1, tolerance, clear: 20 }
   rails = [stepped(0), stepped(rise), stepped(-rise), stepped(-tolerance - 1)]
   expect expect_plain_answers(Scene { wheel: stepped(each(0, -300, 255)), rails, sweep })
 }
 
 test "it gives up only if a cell that's far might touch" {
   (tolerance, is_settled) = each((30_999, true), (31_000, false), (1_000_000, false))
-  sweep = Sweep { steps: 0, stride: 1, tolerance }
+  sweep = Sweep { steps: 0, stride: 1, tolerance, clear: 20 }
   expect expect_plain_answers(Scene { wheel: stepped(0), rails: [stepped(0)], sweep }) == is_settled
 }
 
@@ -63,7 +63,7 @@ fn flange_over_ledge(flange: Int, ledge: Int) -> Scene {
   Scene {
     wheel: Profile { first: -50, heights: wheel },
     rails: [Profile { first: -50, heights: rail }],
-    sweep: Sweep { steps: 1, stride: 2, tolerance: 50 },
+    sweep: Sweep { steps: 1, stride: 2, tolerance: 50, clear: 20 },
   }
 }
 

@@ -4,7 +4,13 @@ import ./contact { Contact, Tolerance }
 import ./profile { Profile, cell_width }
 
 // The wheel is tried at shift 0, and at `steps` shifts each way that are `stride` cells apart.
-pub data Sweep { steps: Size, stride: Int where it > 0, tolerance: Tolerance }
+// Its contact leaps if it crosses `clear` cells in a row that are touched at neither shift.
+pub data Sweep {
+  steps: Size,
+  stride: Int where it > 0,
+  tolerance: Tolerance,
+  clear: u16 where it > 0,
+}
 
 pub fn Sweep.shifts(self) -> Size { 2 * @steps + 1 }
 
@@ -94,7 +100,7 @@ pub fn Sweep.measure(self, wheel: Profile, rail: Profile) -> Fit {
     split = max(split, touching.widest_break())
     if last_cell is some(last) {
       (from, to) = (min(last, settled.cell), max(last, settled.cell))
-      if to - from > jump and is_leap(from, to, last_touching, touching) { jump = to - from }
+      if to - from > jump and @is_leap(from, to, last_touching, touching) { jump = to - from }
     }
 
     last_cell = settled.cell
@@ -111,12 +117,19 @@ pub fn Sweep.measure(self, wheel: Profile, rail: Profile) -> Fit {
 
 // In a wide patch, a micrometer of roughness can move the smallest gap a long way. That's no jump,
 // so a move counts only if it passes over rail that's touched neither before nor after it.
-fn is_leap(from: Int, to: Int, before: Cells, after: Cells) -> Bool {
+fn Sweep.is_leap(self, from: Int, to: Int, before: Cells, after: Cells) -> Bool {
+  claim result
+    == any end in from + @clear..to + 1 { is_untouched(end - @clear, end, before, after) }
+
   for cell in from..to {
     if not before.has(cell) and not after.has(cell) { return true }
   }
 
   false
+}
+
+spec fn is_untouched(from: Int, to: Int, before: Cells, after: Cells) -> Bool {
+  every cell in from..to { not before.has(cell) and not after.has(cell) }
 }
 
 test "a fault's bit is set just if a pairing has it" (faults: Faults, fault: Fault) {

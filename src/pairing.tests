@@ -2,7 +2,7 @@ import random
 import ./plain
 import ./profile { Height }
 
-const sweep = Sweep { steps: 4, stride: 5, tolerance: 50 }
+const sweep = Sweep { steps: 4, stride: 5, tolerance: 50, clear: 20 }
 const limits = Limits { band: 8000, jump: 10_000, split: 10_000 }
 
 // A profile from cell -reach to reach.
@@ -50,7 +50,7 @@ test "a measure that equals its limit" {
 
 test "wavy profiles measure as a plain calculation says" (seed: u32, tolerance: u8) {
   var rng = random.new(seed), height = 0
-  (steps, stride) = (rng.below(4), 1 + rng.below(12))
+  (steps, stride, clear) = (rng.below(4), 1 + rng.below(12), u16(1 + rng.below(rng.below(30) + 1)))
   [wheel, rail] = List.filled_by(2, _ => {
     shaped(20 + rng.below(70), _ => {
       height += rng.below(41) - 20
@@ -59,6 +59,6 @@ test "wavy profiles measure as a plain calculation says" (seed: u32, tolerance: 
   }) else panic("there are two")
 
   shifts = List.filled_by(2 * steps + 1, i => (i - steps) * stride)
-  expect Sweep { steps, stride, tolerance }.measure(wheel, rail)
-    == plain.fit(wheel, rail, shifts, tolerance)
+  expect Sweep { steps, stride, tolerance, clear }.measure(wheel, rail)
+    == plain.fit(wheel, rail, shifts, tolerance, clear)
 }

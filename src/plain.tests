@@ -18,7 +18,7 @@ pub fn settle(wheel: Profile, rail: Profile, shift: Int, tolerance: Int) -> Sett
   Settled { gap, cell, touching: gaps.filter(g => g.0 - gap <= tolerance).map(g => g.1) }
 }
 
-pub fn fit(wheel: Profile, rail: Profile, shifts: [Int], tolerance: Int) -> Fit {
+pub fn fit(wheel: Profile, rail: Profile, shifts: [Int], tolerance: Int, clear: Int) -> Fit {
   settled = shifts.map(shift => settle(wheel, rail, shift, tolerance))
   var on_rail = Set<Int>(), on_wheel = Set<Int>(), jump = 0, split = 0
   for i, now in settled {
@@ -31,8 +31,10 @@ pub fn fit(wheel: Profile, rail: Profile, shifts: [Int], tolerance: Int) -> Fit 
     if i > 0 {
       last = settled[i - 1]
       (low, high) = (min(last.cell, now.cell), max(last.cell, now.cell))
-      touched = Set.of(last.touching + now.touching).count(cell => low <= cell <= high)
-      if touched < high - low + 1 { jump = max(jump, high - low) }
+      touched = (last.touching + now.touching).filter(cell => low <= cell <= high).sorted()
+      for k in 1..touched.size {
+        if touched[k] - touched[k - 1] - 1 >= clear { jump = max(jump, high - low) }
+      }
     }
   }
 

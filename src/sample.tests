@@ -7,7 +7,7 @@ const limits = Limits { band: 8000, jump: 10_000, split: 10_000 }
 fn faults_of(wheel_wear: Wear, rail_wear: Wear, steps: Size) -> pairing.Faults {
   above = profile.resample(:wheel, wheel(wheel_wear))
   below = profile.resample(:rail, rail(rail_wear))
-  Sweep { steps, stride: 5, tolerance: 50 }.measure(above, below).faults(limits)
+  Sweep { steps, stride: 5, tolerance: 50, clear: 20 }.measure(above, below).faults(limits)
 }
 
 test "new shapes are complete, and fit until the flange meets the rail" {

@@ -52,6 +52,7 @@ pub fn Settings.sweep(self) -> Sweep {
     steps: @max_shift.units / @shift_step.units,
     stride: @shift_step.units / cell_width,
     tolerance: @touch.units,
+    clear: 20,
   }
 }
 
@@ -59,4 +60,4 @@ pub fn Settings.limits(self) -> Limits {
   Limits { band: @band.units, jump: @jump.units, split: @split.units }
 }
 
-expect Settings {}.sweep() == Sweep { steps: 10, stride: 5, tolerance: 50 }
+expect Settings {}.sweep() == Sweep { steps: 10, stride: 5, tolerance: 50, clear: 20 }

@@ -20,6 +20,7 @@ pub fn scene(seed: u32, most_rails: Size) -> Scene {
     steps,
     stride: if steps > 3 { 1 } else { [1, 3, 5, 10][rng.below(4)] },
     tolerance,
+    clear: u16([1, 1, 2, 4, 9, 11, 20, 35][rng.below(8)]),
   }
 
   reach = if steps <= 1 and rng.chance(0.3) { 150 } else { 5 + rng.below(25) }
