@@ -11,10 +11,6 @@
 - **How narrow, how sudden, how far apart?** The spec gives no numbers. The defaults are guesses
   that a new conical wheel on a new rail passes, and options change them. An engineer should check
   them.
-- **How much untouched rail makes a jump?** One cell, 0.1 mm, is enough. So a gauge's noise can put a
-  jump in one wide patch: noise with a standard deviation of 0.01 mm gave 119 of a sample's 2,134 good
-  pairings a jump and no other fault, and its repairs went from 27 to 32. A jump could instead need
-  some least width of untouched rail, which would let some short real ones pass.
 - **How far down a rail's side must a trace go?** 10 mm, but a flange can touch lower than that. With
   a sample's rails cut off there, and `--max-shift 8`, 12 of 2,842 pairings went from bad to good with
   no warning. At the default shift none did. Asking for more would set aside shallower traces.
@@ -33,6 +29,8 @@
    effect on any finding or repair.
 4. Every other wheel is tried on every other rail at every shift.
 5. Each recommended repair lowers the traffic-weighted count of bad pairings, by the amount shown.
+6. Every jump that's reported crosses an unbroken stretch of rail, at least 2 mm wide,
+   that's touched neither before nor after, and every such move is counted. All three commands agree.
 
 ## Other rules that a user would notice
 - Coordinates are rounded to the nearest micrometer, and have to be within 1,000 mm of the origin.

@@ -42,6 +42,7 @@ pub type Fitter {
   on_wheel: Patch,
   located: Int? = none,  // the step that `contacts` is for
   contacts: Places,
+  way: Patch,  // what's touched between two contacts
   doubts: List<Doubt> = [],
 }
   claim @lowering.suits(@stance.sweep)
@@ -63,6 +64,7 @@ pub fn Fitter.new(rack: Rack, sweep: Sweep) -> Fitter {
     on_rail: Patch(groups),
     on_wheel: Patch(groups + (2 * sweep.reach()).ceil_div(group_cells)),
     contacts: Places { group: [0; lane_count], bit: [0; lane_count] },
+    way: Patch(groups),
   }
 }
 
@@ -212,7 +214,7 @@ inline fn Fitter.may_leap(self, step: Size, known: Words) -> Bool {
   // Comparing bytes with words is slow.
   farthest = words_by(k => farthest_move(low[k], high[k]))
   holed = words_by(k => filled[k] ^ patch.full_group)
-  any_lane(k => (holed[k] != 0) & (farthest[k] > known[k]))
+  any_lane(k => (holed[k] != 0) & (farthest[k] > max(known[k], @stance.sweep.clear)))
 }
 
 // The most cells that a contact can have moved, if it went from one of these blocks to the other.
@@ -231,6 +233,7 @@ simd fn Fitter.raise_to_leaps(edit self, bundle: Bundle, step: Size, edit jump: 
 
   @contacts = @lowering.contacts(@stance, bundle, step)
   @located = step
-  found = patch.leaps(@patches[(step - 1) % 2], last, @patches[step % 2], @contacts)
+  (before, after) = (@patches[(step - 1) % 2], @patches[step % 2])
+  found = patch.leaps(before, last, after, @contacts, @stance.sweep.clear, edit @way)
   jump = words_by(k => max(jump[k], found[k]))
 }

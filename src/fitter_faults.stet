@@ -148,11 +148,20 @@ simd fn Fitter.find_plain_jumps(self, bundle: Bundle, step: Size, edit jump: Wor
   (last, now) = (@lowering.rests[step - 1].block, @lowering.rests[step].block)
   low = bytes_by(k => min(last[k], now[k]))
   high = bytes_by(k => max(last[k], now[k]))
-  middle = u8((Int(lanes.smallest(low)) + lanes.largest(high)) / 2)
-  before = @gauge(bundle, step - 1).reaches(middle)
-  after = @gauge(bundle, step).reaches(middle)
+  (lowest, highest) = (Int(lanes.smallest(low)), Int(lanes.largest(high)))
+  blocks = Int(@stance.sweep.clear).ceil_div(block_cells)
+  if highest - lowest <= blocks { return }
+
+  from = (lowest + highest + 1 - blocks) / 2
+  (before, after) = (@gauge(bundle, step - 1), @gauge(bundle, step))
+  var touched = [u8(0); lane_count]
+  for block in from..from + blocks {
+    (a, b) = (before.reaches(block), after.reaches(block))
+    for k in 0..lane_count { touched[k] |= a[k] | b[k] }
+  }
+
   passed = bytes_by(k => {
-    if (low[k] < middle) & (middle < high[k]) & ((before[k] | after[k]) == 0) {
+    if (low[k] < u8(from)) & (u8(from + blocks) <= high[k]) & (touched[k] == 0) {
       high[k] -% low[k] -% 1
     } else {
       0

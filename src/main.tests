@@ -121,7 +121,7 @@ test "a flange that lands on a ledge beside the rail's head is judged as inspect
   with_survey(changes, () => {
     closely = run_command("inspect s/wheels/flat.csv s/rails/round.csv").stdout
     expect closely.contains("Wear band: 2.1 mm on the rail, 0.1 mm on the wheel\n")
-    expect run_command("pairs s").stdout.contains("flat,round,50,2.1,0.1,0.5,0.0,narrow band\n")
+    expect run_command("pairs s").stdout.contains("flat,round,50,2.1,0.1,0.0,0.0,narrow band\n")
     expect run_command("survey s").stdout.contains("flat   round       50  0.1 mm on the wheel\n")
   })
 }

@@ -116,13 +116,22 @@ pub fn Sweep.measure(self, wheel: Profile, rail: Profile) -> Fit {
 }
 
 // In a wide patch, a micrometer of roughness can move the smallest gap a long way. That's no jump,
-// so a move counts only if it passes over rail that's touched neither before nor after it.
+// even across a pit, so a move counts only if it passes a wide enough stretch of untouched rail.
 fn Sweep.is_leap(self, from: Int, to: Int, before: Cells, after: Cells) -> Bool {
   claim result
     == any end in from + @clear..to + 1 { is_untouched(end - @clear, end, before, after) }
 
+  var start = from  // where the latest untouched stretch began
   for cell in from..to {
-    if not before.has(cell) and not after.has(cell) { return true }
+    invariant from <= start <= cell, is_untouched(start, cell, before, after)
+    invariant cell - start < @clear
+    invariant start == from or before.has(start - 1) or after.has(start - 1)
+    invariant every end in from + @clear..cell + 1 {
+      not is_untouched(end - @clear, end, before, after)
+    }
+
+    if before.has(cell) or after.has(cell) { start = cell + 1 }
+    if cell + 1 - start >= @clear { return true }
   }
 
   false

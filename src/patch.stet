@@ -191,22 +191,30 @@ inline fn first_cells(run: [Bytes]) -> Bytes {
   start
 }
 
-// Returns how far each lane's contact moves from `last` to `now`, or 0 if every cell on the way is
-// in one of the two patches.
-pub simd fn leaps(before: Patch, last: Places, after: Patch, now: Places) -> Words {
+// Returns how far each lane's contact moves from `last` to `now`, or 0 unless there are `clear`
+// cells in a row on the way that are in neither patch. `way` is working space.
+pub simd fn leaps(
+  before: Patch,
+  last: Places,
+  after: Patch,
+  now: Places,
+  clear: u16,
+  edit way: Patch,
+) -> Words {
   from = words_by(k => u16(last.group[k]) * group_cells + last.bit[k])
   to = words_by(k => u16(now.group[k]) * group_cells + now.bit[k])
   low = bytes_by(k => min(last.group[k], now.group[k]))
   high = bytes_by(k => max(last.group[k], now.group[k]))
 
-  // The way takes in the first group from one cell up, and the last group below another.
+  // The way takes in the first group from one cell up, and the last group up to another.
   head_cells =
     bytes_by(k => look_up(cells_from, if from[k] <= to[k] { last.bit[k] } else { now.bit[k] }))
   tail_cells =
-    bytes_by(k => ~look_up(cells_from, if from[k] <= to[k] { now.bit[k] } else { last.bit[k] }))
+    bytes_by(k => ~look_up(cells_above, if from[k] <= to[k] { now.bit[k] } else { last.bit[k] }))
 
-  var missed = [u8(0); lane_count]
-  for g in Int(lanes.smallest(low))..=Int(lanes.largest(high)) {
+  (way.from, way.to) = (lanes.smallest(low), Int(lanes.largest(high)) + 1)
+  for g in way.from..way.to {
+    var touched = [u8(0); lane_count]
     (a, b, number) = (before.group(g), after.group(g), u8(g))
     for k in 0..lane_count {
       head = if number > low[k] { full_group } else if number == low[k] { head_cells[k] } else { 0 }
@@ -219,15 +227,26 @@ pub simd fn leaps(before: Patch, last: Places, after: Patch, now: Places) -> Wor
         0
       }
 
-      missed[k] |= head & tail & ~(a[k] | b[k])
+      touched[k] = head & tail & (a[k] | b[k])
     }
+
+    way.groups[g] = touched
   }
 
-  words_by(k => if missed[k] != 0 { max(from[k], to[k]) - min(from[k], to[k]) } else { 0 })
+  // Both contacts touch, so each untouched stretch between them is a break.
+  var widest = [clear - 1; lane_count]
+  way.widen_to_breaks(edit widest)
+  words_by(k => if widest[k] >= clear { max(from[k], to[k]) - min(from[k], to[k]) } else { 0 })
 }
 
 const cells_from: Table = {
   var entries = [u8(0); 64]
   for bit in 0..group_cells { entries[bit] = (full_group <<% bit) & full_group }
+  entries
+}
+
+const cells_above: Table = {
+  var entries = [u8(0); 64]
+  for bit in 0..group_cells { entries[bit] = cells_from[bit + 1] }
   entries
 }

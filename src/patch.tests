@@ -62,15 +62,18 @@ fn places(cells: [Int]) -> Places {
   Places { group: bytes_by(k => u8(cells[k] / 5)), bit: bytes_by(k => u8(cells[k] % 5)) }
 }
 
-test "a move is a leap if it passes a cell that's in neither patch" (seed: u32) {
-  var rng = random.new(seed)
+test "a move is a leap if it passes enough cells in a row that are in neither patch" (seed: u32) {
+  var rng = random.new(seed), way = random_patch(edit rng, 0, 9)
+  clear = u16([1, 1, 2, 3, 4, 5, 6, 20][rng.below(8)])
   (before, after) = (random_patch(edit rng, 1, 6), random_patch(edit rng, 3 + rng.below(5), 9))
   last = List.filled_by(lane_count, k => rng.choice(members(before, k)) else panic("it has one"))
   now = List.filled_by(lane_count, k => rng.choice(members(after, k)) else panic("it has one"))
-  found = leaps(before, places(last), after, places(now))
+  found = leaps(before, places(last), after, places(now), clear, edit way)
   for k in 0..lane_count {
     (low, high) = (min(last[k], now[k]), max(last[k], now[k]))
-    touched = Set.of(members(before, k) + members(after, k)).count(cell => low <= cell <= high)
-    expect found[k] == if touched < high - low + 1 { high - low } else { 0 }
+    touched = (members(before, k) + members(after, k)).filter(cell => low <= cell <= high).sorted()
+    is_leap =
+      touched.any(cell => cell < high and not touched.any(next => cell < next <= cell + clear))
+    expect found[k] == if is_leap { high - low } else { 0 }
   }
 }
