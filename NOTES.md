@@ -29,7 +29,7 @@
    effect on any finding or repair.
 4. Every other wheel is tried on every other rail at every shift.
 5. Each recommended repair lowers the traffic-weighted count of bad pairings, by the amount shown.
-6. Every jump that's reported crosses an unbroken stretch of rail, at least 2 mm wide,
+6. Every jump that's reported crosses an unbroken stretch of rail, at least `--jump-clear` wide,
    that's touched neither before nor after, and every such move is counted. All three commands agree.
 
 ## Other rules that a user would notice

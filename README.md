@@ -46,7 +46,8 @@ lowest, so a gap may be a little under the true one: by about 5 micrometers on a
 | `--max-shift`, `--shift-step` | 5, 0.5 | The shifts that are tried each way. Even new shapes jump once this reaches the flange |
 | `--touch` | 0.05 | A cell touches if the settled wheel is at most this far above it |
 | `--band` | 8 | **Narrow band:** over all shifts, less than this width of the rail or of the wheel is touched |
-| `--jump` | 10 | **Jump:** in one step the smallest gap moves this far, and crosses an unbroken 2 mm of rail that's touched neither before nor after |
+| `--jump` | 10 | **Jump:** in one step the smallest gap moves this far, and crosses a clear stretch. The jump's size is the whole move |
+| `--jump-clear` | 2 | A clear stretch is at least this much rail, in one piece, that's touched neither before nor after. It's rounded up to whole cells |
 | `--split` | 10 | **Double contact:** two places touch at once, with this much clear between them |
 | `--max-spacing` | 2 | Neighboring points that are farther apart have a missing stretch between them |
 

@@ -6,7 +6,14 @@ import ./repairs { Repair }
 import ./survey { Member }
 
 // These limits suit profiles that are only a few millimeters wide.
-const small = Settings { max_shift: 0.2, shift_step: 0.2, band: 1.2, jump: 1.5, split: 1 }
+const small = Settings {
+  max_shift: 0.2,
+  shift_step: 0.2,
+  band: 1.2,
+  jump: 1.5,
+  jump_clear: 0.3,
+  split: 1,
+}
 
 fn wavy(edit rng: random.Rng) -> Packed {
   var height = 0
@@ -31,7 +38,7 @@ fn plain_bad(survey: Survey) -> List<i128> {
   var weights = List<i128>()
   for wheel in survey.wheels.members {
     for rail in survey.rails.members {
-      fit = plain.fit(wheel.profile.unpack(), rail.profile.unpack(), [-2, 0, 2], 50, 20)
+      fit = plain.fit(wheel.profile.unpack(), rail.profile.unpack(), [-2, 0, 2], 50, 3)
       if fit.rail_band < 1200 or fit.wheel_band < 1200 or fit.jump >= 1500 or fit.split >= 1000 {
         weights.push(wheel.traffic * rail.traffic)
       }
@@ -76,7 +83,7 @@ test "each verdict is its own pairing's, over several jobs, bundles and stripes"
   var rng = random.new(3)
   shapes = List.filled_by(12, _ => wavy(edit rng))
   is_bad = shapes.map(wheel => {
-    shapes.map(rail => plain.fit(wheel.unpack(), rail.unpack(), [-2, 0, 2], 50, 20).split >= 1000)
+    shapes.map(rail => plain.fit(wheel.unpack(), rail.unpack(), [-2, 0, 2], 50, 3).split >= 1000)
   })
 
   expect is_bad.any(row => row.has(true) and row.has(false))

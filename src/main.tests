@@ -67,7 +67,15 @@ test "inspect refuses an incomplete, damaged or missing file" with scenarios {
 }
 
 test "options out of range are refused" with scenarios {
-  option = each("--shift-step 0", "--shift-step 0.25", "--shift-step 2", "--touch=-1", "--jump 0")
+  option = each(
+    "--shift-step 0",
+    "--shift-step 0.25",
+    "--shift-step 2",
+    "--touch=-1",
+    "--jump 0",
+    "--jump-clear 0",
+    "--jump-clear 1000.001",
+  )
   with_files([], () => {
     expect run_command("inspect w.csv r.csv {option}").exit_code == 2
   })
@@ -122,6 +130,7 @@ test "a flange that lands on a ledge beside the rail's head is judged as inspect
     closely = run_command("inspect s/wheels/flat.csv s/rails/round.csv").stdout
     expect closely.contains("Wear band: 2.1 mm on the rail, 0.1 mm on the wheel\n")
     expect run_command("pairs s").stdout.contains("flat,round,50,2.1,0.1,0.0,0.0,narrow band\n")
+    expect run_command("pairs s --jump-clear 0.1").stdout.contains("flat,round,50,2.1,0.1,0.5,0.0,")
     expect run_command("survey s").stdout.contains("flat   round       50  0.1 mm on the wheel\n")
   })
 }
@@ -332,5 +341,25 @@ test "a move is a jump only if it crosses 2 mm of untouched rail in one piece" w
       """
     expect run_command("inspect s/wheels/W1.csv s/rails/pit19.csv").stdout.contains("jump: 0.0 mm")
     expect run_command("inspect s/wheels/W1.csv s/rails/pit20.csv").stdout.contains("jump: 39.1 mm")
+  })
+}
+
+test "--jump-clear says how wide that piece has to be" with scenarios {
+  with_pitted_rails(() => {
+    expect run_command("pairs s --jump-clear 0.1").stdout == """
+      wheel,rail,traffic,rail_band_mm,wheel_band_mm,jump_mm,split_mm,faults
+      W1,smooth,2,40.3,50.3,0.0,0.0,
+      W1,pit01,4,40.2,50.3,39.1,0.1,jump
+      W1,pit19,6,38.4,50.3,39.1,1.9,jump
+      W1,pit20,8,38.3,50.3,39.1,2.0,jump
+      W1,twopits,10,37.3,50.3,39.1,1.5,jump
+
+      """
+    for (width, bad) in [("0.001", 4), ("1.9", 2), ("1.901", 1), ("2.001", 0), ("1000", 0)] {
+      expect run_command("survey s --jump-clear {width}").stdout.contains("pairings: {bad} of 5")
+    }
+
+    refused = run_command("survey s --jump-clear 0")
+    expect refused.exit_code == 2 and refused.stdout == "" and refused.stderr.contains("jump-clear")
   })
 }

@@ -16,6 +16,7 @@ pub data Settings {
   touch: Length = 0.05,        // count a settled gap up to this as touching
   band: Length = 8,            // a wear band below this width is narrow
   jump: Threshold = 10,        // a contact that leaps this far in one step has jumped
+  jump_clear: Threshold = 2,   // a leap has to cross this much untouched rail in one piece
   split: Threshold = 10,       // two places that touch this far apart are a double contact
   max_spacing: Threshold = 2,  // points farther apart than this have a missing stretch between them
 }
@@ -28,6 +29,7 @@ pub Settings is cli.Cli {
   touch as "--touch MM",
   band as "--band MM",
   jump as "--jump MM",
+  jump_clear as "--jump-clear MM",
   split as "--split MM",
   max_spacing as "--max-spacing MM"
 }
@@ -48,11 +50,14 @@ pub fn Settings.sweep(self) -> Sweep {
   // A cell touches if it's within --touch.
   claim result.tolerance == @touch.units
 
+  // A leap has to cross the fewest cells that are at least --jump-clear wide.
+  claim (result.clear - 1) * cell_width < @jump_clear.units <= result.clear * cell_width
+
   Sweep {
     steps: @max_shift.units / @shift_step.units,
     stride: @shift_step.units / cell_width,
     tolerance: @touch.units,
-    clear: 20,
+    clear: u16(@jump_clear.units.ceil_div(cell_width)),
   }
 }
 

@@ -69,6 +69,9 @@ check()
 check("--max-shift", "12", "--shift-step", "0.3")
 check("--touch", "0.01", "--band", "4", "--jump", "3", "--split", "2.5")
 check("--touch", "0.4", "--band", "30")
+check("--jump-clear", "0.1")
+check("--touch", "0.02", "--jump", "1", "--jump-clear", "0.75")
+check("--jump-clear", "26")
 check("--touch", "40", "--max-shift", "0")
 
 # Each rail gets a ledge that's too deep for the rack, and some of the flanges reach it.
