@@ -363,3 +363,58 @@ test "--jump-clear says how wide that piece has to be" with scenarios {
     expect refused.exit_code == 2 and refused.stdout == "" and refused.stderr.contains("jump-clear")
   })
 }
+
+const flanged: List<(Int, Int)> = [
+  (-68_000, -20_000),
+  (-60_000, -28_000),
+  (-52_000, -20_000),
+  (-47_000, 0),
+  (60_000, 0),
+]
+
+// The report on a survey of one wheel, which fits the two rails that aren't set aside.
+fn report_of_two_good_rails(set_aside: [Str]) -> Text {
+  """
+    Tried 1 wheel on 2 rails, at 21 shifts each.
+    Bad pairings: 0 of 2, with traffic 0 (0.0%).
+
+    Set aside
+      {set_aside.join("\n  ")}
+
+    Narrow wear bands: none
+
+    Contact jumps: none
+
+    Double contacts: none
+
+    Repairs: none needed
+
+    """
+}
+
+fn with_first_point(point: Str, file: Str) -> Text { file.replace("z_mm\n", "z_mm\n{point}\n") }
+
+test "a stray point beside a rail sets it aside, unless the way there is all 40 mm down"
+    with scenarios {
+  head: List<(Int, Int)> = [(-40_000, -2700), (-20_000, 0), (20_000, 0), (40_000, -2700)]
+  rails: List<(Str, Text)> = [
+    ("clean", traced(head)),
+    ("stray", with_first_point("-50,-2.7", traced(head))),
+    ("field", traced(head) + "60,-170\n"),
+    ("low", with_first_point("-70,-45", traced([(-41_000, -40_000), (-41_000, -2700)] + head))),
+    ("high", with_first_point("-70,-45", traced([(-41_000, -39_999), (-41_000, -2700)] + head))),
+  ]
+  with_profiles([("W1", traced(flanged))], rails, () => {
+    expect run_command("survey s").stdout == report_of_two_good_rails([
+      "rails/stray.csv  not measured from -50.0 to -40.0 mm",
+      "rails/field.csv  not measured from 40.0 to 60.0 mm",
+      "rails/high.csv   not measured from -70.0 to -41.0 mm",
+    ])
+    expect run_command("inspect s/wheels/W1.csv s/rails/stray.csv")
+      == failure("s/rails/stray.csv is set aside: not measured from -50.0 to -40.0 mm")
+
+    write_file("s/target-rail.csv", rails[1].1)
+    expect run_command("pairs s").stderr
+      .ends_with("target-rail.csv: not measured from -50.0 to -40.0 mm\n")
+  })
+}
