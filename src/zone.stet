@@ -48,6 +48,15 @@ pub fn Zone.missing_stretch(self, points: [Point]) -> Stretch? {
     }
   }
 
+  // Outside a rail's zone too, a line that's guessed is all 40 mm or more below the top.
+  claim if result is none and @part is :rail {
+    every i in 1..points.size {
+      (a, b) = (points[i - 1], points[i])
+      (b.y - a.y) * (b.y - a.y) + (b.z - a.z) * (b.z - a.z) <= @max_spacing * @max_spacing
+        or @is_below_top(points, max(a.z, b.z), 40_000)
+    }
+  }
+
   // And a trace that's accepted never starts or stops on the running surface, unless it's a loop.
   claim if result is none and points[0] != points[points.size - 1] {
     not @is_exposed(points, points[0]) and not @is_exposed(points, points[points.size - 1])
@@ -85,6 +94,11 @@ proof fn a_trace_passes_near(zone: Zone, points: [Point], y: Int, count: Size) {
     or (every i in 0..count { points[i].y > y })
 
   if count > 1 { a_trace_passes_near(zone, points, y, count - 1) }
+}
+
+// Whether some point in the zone is at least `depth` above z.
+spec fn Zone.is_below_top(self, points: [Point], z: Int, depth: Int) -> Bool {
+  any point in points { -@reach < point.y < @reach and point.z - z >= depth }
 }
 
 // Whether a place is in the zone, and has nothing 10 mm or more in front of it. That's any higher

@@ -1,3 +1,5 @@
+import random
+
 const wheel_zone = Zone(:wheel, 5000, 2000)
 const rail_zone = Zone(:rail, 5000, 2000)
 
@@ -113,4 +115,33 @@ test "wherever a section is left open, it's set aside just if that's on its runn
     } else {
       none
     }
+}
+
+test "of the holes in a rail, the first that's in its zone or under 40 mm down is named" (
+  seed: u32,
+) {
+  var rng = random.new(seed)
+
+  // A check rail stands beside the head, and higher. The floor between them is 41 mm down.
+  whole =
+    through([(-90, 20), (-70, 20), (-70, -41), (-45, -41), (-45, 0), (45, 0), (45, -60), (-9, -60)])
+  (side, lift) = (if rng.chance(0.5) { 1 } else { -1 }, rng.below(900_000) - 450_000)
+  course = if rng.chance(0.5) { whole.reversed() } else { copy whole }
+  var points = List<Point>(), first: Stretch? = none, at = 0
+  while at < course.size {
+    a = course[at]
+    points.push(Point { y: side * a.y, z: a.z + lift })
+
+    // Six steps are too far even around a corner.
+    is_skipping = at + 6 < course.size and rng.chance(0.005)
+    at += if is_skipping { 6 } else { 1 }
+    if is_skipping and first is none {
+      b = course[at]
+      if [a, b].any(end => end.y.abs() < 40_000 or end.z > -40_000) {
+        first = Stretch { from: min(side * a.y, side * b.y), to: max(side * a.y, side * b.y) }
+      }
+    }
+  }
+
+  expect rail_zone.missing_stretch(points) == first
 }
