@@ -14,11 +14,6 @@
 - **How far down a rail's side must a trace go?** 10 mm, but a flange can touch lower than that. With
   a sample's rails cut off there, and `--max-shift 8`, 12 of 2,842 pairings went from bad to good with
   no warning. At the default shift none did. Asking for more would set aside shallower traces.
-- **What if a wheel lands outside the contact zone?** It's judged like any other contact, even on a
-  line that bridges a missing stretch. So one stray point beside a rail can make a good pairing bad,
-  with no warning. Such a rail could be set aside instead, or cut off at the zone.
-- **Does a hole under a rail's head matter?** The zone has no bottom, so a hole in the web sets the
-  rail aside, though no wheel can touch there. Holes that deep could be let through.
 - **Should a profile that's the wrong way round be refused?** A wheel that's mirrored or upside down
   is surveyed as it's given, and a new one then looks bad. Telling would mean requiring a flange.
 
@@ -31,6 +26,8 @@
 5. Each recommended repair lowers the traffic-weighted count of bad pairings, by the amount shown.
 6. Every jump that's reported crosses an unbroken stretch of rail, at least `--jump-clear` wide,
    that's touched neither before nor after, and every such move is counted. All three commands agree.
+7. A rail that's surveyed has no missing stretch, anywhere across, that comes less than 40 mm below
+   its top.
 
 ## Other rules that a user would notice
 - Coordinates are rounded to the nearest micrometer, and have to be within 1,000 mm of the origin.
@@ -38,7 +35,10 @@
 - A point with a blank or NaN cell is a dropout, and is left out. Any other damage, a name that's
   listed twice, or a listed file that's missing stops the run, and the message names the file.
 - Spacing is measured along the outline, so a spike longer than `--max-spacing` counts as a missing
-  stretch. Outside the contact zone, a missing stretch is bridged by a straight line.
+  stretch. A missing stretch that doesn't set a profile aside is bridged by a straight line, and a
+  contact on that line is judged like any other.
+- Of a profile's missing stretches, the first hole in the trace is named. An end that comes too soon
+  is only named if no hole counts.
 - A .csv file in wheels/ or rails/ that its list doesn't name is reported as set aside. Files with
   any other ending, even .CSV, are ignored.
 - A link that leads out of the survey's folder stops the run.

@@ -52,9 +52,12 @@ lowest, so a gap may be a little under the true one: by about 5 micrometers on a
 | `--max-spacing` | 2 | Neighboring points that are farther apart have a missing stretch between them |
 
 The contact zone is 40 mm each side of a rail's center, and on a wheel that plus the largest shift.
-A profile is set aside if it has a missing stretch there, or ends too soon. A rail's trace may end
-inside the zone once it's 10 mm below its highest point there. A trace may also go on around the
-back of the section, and end there or at the very point where it began.
+A rail's top is its highest point in the zone. A profile is set aside, and named, if:
+- **It has a missing stretch in the zone,** at any depth, even in a rail's web.
+- **It's a rail with a missing stretch outside the zone,** unless both ends of that are 40 mm or more
+  below its top. So take stray points out of a file, and any check rail that the trace jumps to.
+- **It ends too soon.** A rail's trace may end inside the zone once it's 10 mm below its top. A trace
+  may also go on around the back of the section, and end there or at the very point where it began.
 
 A pairing's traffic is its wheel's times its rail's. Repairs are ranked one at a time, by how much
 of the bad pairings' traffic each removes after those above it. That's a good order, but not always

@@ -120,7 +120,8 @@ test "pairs has every complete wheel on every complete rail, and names the rest"
 test "a flange that lands on a ledge beside the rail's head is judged as inspect judges it"
     with scenarios {
   wheel = outline_file(70, y => if y < -45 { 2000 * (y + 58).abs() - 35_000 } else { 0 })
-  rail = outline_file(70, y => if y.abs() > 40 { -32_000 } else { 0 })
+  half: List<(Int, Int)> = [(70_000, -32_000), (41_000, -32_000), (40_000, 0)]
+  rail = traced(half.map(((y, z)) => (-y, z)) + half.reversed())
   changes: List<(Str, Str)> = [
     ("s/wheels/flat.csv", wheel),
     ("s/rails/round.csv", rail),

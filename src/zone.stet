@@ -10,6 +10,9 @@ const rail_reach = 40_000
 // this far above a wheel's tread.
 const corner_depth = 10_000
 
+// Beside the zone, a wheel is taken not to reach what's this far below a rail's top.
+const unreached_depth = 40_000
+
 pub type Distance = Int where 0 <= it <= lengths.max_coordinate
 
 // What an outline has to cover: y from -reach to reach, with points at most max_spacing apart.
@@ -32,13 +35,14 @@ pub fn Zone.new(part: Part, max_shift: Distance, max_spacing: Distance) -> Zone 
   Zone { part, reach, max_spacing }
 }
 
-// Returns a stretch of the zone that the outline leaves out, or none if it's complete.
+// Returns a stretch that the outline leaves out where a wheel could touch, or none if it's
+// complete.
 pub fn Zone.missing_stretch(self, points: [Point]) -> Stretch? {
-  // An outline is accepted just when it spans the zone, and has no hole there.
+  // An outline is accepted just when it spans the zone, and has no hole that counts.
   claim (result is none)
     == (points.size > 0
       and @short_end(points) is none
-      and every i in 1..points.size { not @is_hole(points[i - 1], points[i]) })
+      and every i in 1..points.size { not @is_hole(points[i - 1], points[i], @top(points)) })
 
   // So nothing is guessed from afar, in a wheel's whole zone or as far across as a rail's trace
   // goes.
@@ -63,15 +67,17 @@ pub fn Zone.missing_stretch(self, points: [Point]) -> Stretch? {
   }
 
   if points.is_empty() { return Stretch { from: -@reach, to: @reach } }
+
+  top = @top(points)
   for i in 1..points.size {
     (a, b) = (points[i - 1], points[i])
-    if @is_hole(a, b) { return Stretch { from: min(a.y, b.y), to: max(a.y, b.y) } }
+    if @is_hole(a, b, top) { return Stretch { from: min(a.y, b.y), to: max(a.y, b.y) } }
   }
 
   prove every y in 1 - @reach..@reach {
     if spans(points, y) { @is_near(points, y) }
   } by {
-    a_trace_passes_near(self, points, y, points.size)
+    a_trace_passes_near(self, points, top, y, points.size)
   }
 
   @short_end(points)
@@ -86,14 +92,14 @@ spec fn Zone.is_near(self, points: [Point], y: Int) -> Bool {
 }
 
 // A trace without holes can't get from one side of y to the other without a point near it.
-proof fn a_trace_passes_near(zone: Zone, points: [Point], y: Int, count: Size) {
+proof fn a_trace_passes_near(zone: Zone, points: [Point], top: Coordinate, y: Int, count: Size) {
   require 0 < count <= points.size, -zone.reach < y < zone.reach
-  require every i in 1..points.size { not zone.is_hole(points[i - 1], points[i]) }
+  require every i in 1..points.size { not zone.is_hole(points[i - 1], points[i], top) }
   claim zone.is_near(points, y)
     or (every i in 0..count { points[i].y < y })
     or (every i in 0..count { points[i].y > y })
 
-  if count > 1 { a_trace_passes_near(zone, points, y, count - 1) }
+  if count > 1 { a_trace_passes_near(zone, points, top, y, count - 1) }
 }
 
 // Whether some point in the zone is at least `depth` above z.
@@ -114,10 +120,11 @@ spec fn Zone.is_exposed(self, points: [Point], place: Point) -> Bool {
 }
 
 // Spacing is measured along the outline, so that a hole in a steep flange counts in full.
-fn Zone.is_hole(self, a: Point, b: Point) -> Bool {
+fn Zone.is_hole(self, a: Point, b: Point, top: Coordinate) -> Bool {
   (across, up) = (b.y - a.y, b.z - a.z)
   is_in_zone = min(a.y, b.y) < @reach and max(a.y, b.y) > -@reach
-  is_in_zone and across * across + up * up > @max_spacing * @max_spacing
+  may_be_landed_on = @part is :rail and top - max(a.z, b.z) < unreached_depth
+  (is_in_zone or may_be_landed_on) and across * across + up * up > @max_spacing * @max_spacing
 }
 
 // Returns what's left out because the trace starts or stops too soon. It may double back, so its
@@ -160,6 +167,10 @@ fn Zone.may_end_at(self, end: Point, points: [Point]) -> Bool {
 
 // The height of the highest point in the zone. A check rail beside it, say, may be higher.
 fn Zone.top(self, points: [Point]) -> Coordinate {
+  claim every point in points { not -@reach < point.y < @reach or point.z <= result }
+  claim result == -lengths.max_coordinate
+    or any point in points { -@reach < point.y < @reach and point.z == result }
+
   var top: Coordinate = -lengths.max_coordinate
   for point in points {
     if -@reach < point.y < @reach { top = max(top, point.z) }

@@ -29,14 +29,21 @@ test "a rail may end inside the zone once it has gone around both corners" {
 }
 
 test "something higher beside the zone doesn't make up for half of a rail's head" {
-  check_rail = trace_of(-120, -85, _ => 20_000)
-  stray_point = [Point { y: -90_000, z: 15_000 }].list()
-  beside = each(check_rail, stray_point)
-  expect rail_zone.missing_stretch(beside + head(-45, 5)) == Stretch { from: 5000, to: 40_000 }
-  expect rail_zone.missing_stretch(beside + head(-45, 35)) is none
+  // It's joined to the head by a trace that goes down 45 mm, and has a hole there.
+  check_rail = through([(-120, 20), (-85, 20), (-85, -45)]) + through([(-45, -45), (-45, -20)])
+  expect rail_zone.missing_stretch(check_rail + head(-45, 5)) == Stretch { from: 5000, to: 40_000 }
+  expect rail_zone.missing_stretch(check_rail + head(-45, 35)) is none
 }
 
-test "a hole counts only if it's in the zone and longer than the spacing" {
+test "a hole on the way to a check rail or a stray point is named, before a short end is" {
+  (beside, from) = each(
+    (trace_of(-120, -85, _ => 20_000), -85_000),
+    ([Point { y: -90_000, z: 15_000 }].list(), -90_000),
+  )
+  expect rail_zone.missing_stretch(beside + head(-45, each(5, 35))) == Stretch { from, to: -45_000 }
+}
+
+test "a wheel's hole counts only if it's in the zone and longer than the spacing" {
   expect wheel_zone.missing_stretch(flat(-45, 3) + flat(5, 45)) is none
   expect wheel_zone.missing_stretch(flat(-45, 3) + flat(6, 45)) == Stretch { from: 3000, to: 6000 }
   expect wheel_zone.missing_stretch(flat(-70, -60) + flat(-45, 45)) is none
