@@ -419,3 +419,39 @@ test "a stray point beside a rail sets it aside, unless the way there is all 40 
       .ends_with("target-rail.csv: not measured from -50.0 to -40.0 mm\n")
   })
 }
+
+// A head with upright sides, traced this far down its flange side and its other side.
+fn head_down_to(flange_side: Int, other_side: Int) -> List<(Int, Int)> {
+  [
+    (-35_000, -flange_side),
+    (-35_000, -5000),
+    (-20_000, 0),
+    (20_000, 0),
+    (35_000, -5000),
+    (35_000, -other_side),
+  ]
+}
+
+test "a rail's trace has to go 16 mm down its flange side, and 10 mm down the other"
+    with scenarios {
+  rails: List<(Str, Text)> = [
+    ("deep", traced(head_down_to(16_000, 10_000))),
+    ("shallow", traced(head_down_to(15_999, 20_000))),
+    ("backward", traced(head_down_to(12_000, 20_000).reversed())),
+    ("field", traced(head_down_to(20_000, 9999))),
+    ("wide", traced([(-40_000, -5000), (-20_000, 0), (20_000, 0), (40_000, -5000)])),
+  ]
+  with_profiles([("W1", traced([(-50_000, 0), (50_000, 0)]))], rails, () => {
+    expect run_command("survey s").stdout == report_of_two_good_rails([
+      "rails/shallow.csv   not measured from -40.0 to -35.0 mm",
+      "rails/backward.csv  not measured from -40.0 to -35.0 mm",
+      "rails/field.csv     not measured from 35.0 to 40.0 mm",
+    ])
+    expect run_command("inspect s/wheels/W1.csv s/rails/shallow.csv")
+      == failure("s/rails/shallow.csv is set aside: not measured from -40.0 to -35.0 mm")
+
+    write_file("s/target-rail.csv", rails[1].1)
+    expect run_command("pairs s").stderr
+      .ends_with("target-rail.csv: not measured from -40.0 to -35.0 mm\n")
+  })
+}
