@@ -66,6 +66,13 @@ pub fn Zone.missing_stretch(self, points: [Point]) -> Stretch? {
     not @is_exposed(points, points[0]) and not @is_exposed(points, points[points.size - 1])
   }
 
+  // Even a loop has to get to the zone's edge on a rail's flange side, or 16 mm down.
+  claim if result is none and @part is :rail {
+    any point in points {
+      point.y <= -@reach or (point.y < 0 and @is_below_top(points, point.z, 16_000))
+    }
+  }
+
   if points.is_empty() { return Stretch { from: -@reach, to: @reach } }
 
   top = @top(points)
@@ -108,11 +115,12 @@ spec fn Zone.is_below_top(self, points: [Point], z: Int, depth: Int) -> Bool {
 }
 
 // Whether a place is in the zone, and has nothing 10 mm or more in front of it. That's any higher
-// part of a rail in the zone, or the part of a wheel that's beneath it.
+// part of a rail in the zone, or the part of a wheel that's beneath it. On a rail's flange side it
+// takes 16 mm.
 spec fn Zone.is_exposed(self, points: [Point], place: Point) -> Bool {
   -@reach < place.y < @reach and not any point in points {
     if @part is :rail {
-      -@reach < point.y < @reach and point.z - place.z >= 10_000
+      -@reach < point.y < @reach and point.z - place.z >= if place.y < 0 { 16_000 } else { 10_000 }
     } else {
       place.y - @max_spacing <= point.y <= place.y + @max_spacing and place.z - point.z >= 10_000
     }

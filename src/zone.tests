@@ -114,7 +114,10 @@ test "wherever a section is left open, it's set aside just if that's on its runn
   twice = ring + ring[1..]
   to = from + steps - Int(opening) % 30
   left_out = twice[to..=from + steps]
-  is_run_on = left_out.any(p => p.y.abs() < zone.reach and -10_000 < p.z <= 0)
+  is_run_on = left_out.any(p => {
+    p.y.abs() < zone.reach and (if p.y < 0 { -16_000 } else { -10_000 }) < p.z <= 0
+  })
+
   (a, b) = (twice[from].y, twice[to].y)
   expect zone.missing_stretch(twice[from..=to])
     == if left_out.size > 1 and is_run_on {
@@ -151,4 +154,30 @@ test "of the holes in a rail, the first that's in its zone or under 40 mm down i
   }
 
   expect rail_zone.missing_stretch(points) == first
+}
+
+test "wherever a trace stops on each side of a head, it's complete just if both are far enough down" {
+  for flange_side in 1..20 {
+    for other_side in 8..18 {
+      points = through([(-36, -flange_side), (-36, 0), (36, 0), (36, -other_side)])
+      expected: Stretch? = if flange_side < 16 {
+        Stretch { from: -40_000, to: -36_000 }
+      } else if other_side < 10 {
+        Stretch { from: 36_000, to: 40_000 }
+      } else {
+        none
+      }
+
+      expect rail_zone.missing_stretch(points) == expected
+      expect rail_zone.missing_stretch(points.reversed()) == expected
+    }
+  }
+}
+
+test "nor may a trace that goes around the back end higher than that" {
+  (y, depth, is_complete) = each((-36, 15, false), (-36, 16, true), (36, 9, false), (36, 10, true))
+  points = through([(y, -depth), (y, 0), (-y, 0), (-y, -30), (y, -30), (y, -25)])
+  expected: Stretch? = if is_complete { none } else { Stretch { from: y * 1000, to: y * 1000 } }
+  expect rail_zone.missing_stretch(points) == expected
+  expect rail_zone.missing_stretch(points.reversed()) == expected
 }
