@@ -11,9 +11,6 @@
 - **How narrow, how sudden, how far apart?** The spec gives no numbers. The defaults are guesses
   that a new conical wheel on a new rail passes, and options change them. An engineer should check
   them.
-- **How far down a rail's side must a trace go?** 10 mm, but a flange can touch lower than that. With
-  a sample's rails cut off there, and `--max-shift 8`, 12 of 2,842 pairings went from bad to good with
-  no warning. At the default shift none did. Asking for more would set aside shallower traces.
 - **Should a profile that's the wrong way round be refused?** A wheel that's mirrored or upside down
   is surveyed as it's given, and a new one then looks bad. Telling would mean requiring a flange.
 

@@ -56,8 +56,9 @@ A rail's top is its highest point in the zone. A profile is set aside, and named
 - **It has a missing stretch in the zone,** at any depth, even in a rail's web.
 - **It's a rail with a missing stretch outside the zone,** unless both ends of that are 40 mm or more
   below its top. So take stray points out of a file, and any check rail that the trace jumps to.
-- **It ends too soon.** A rail's trace may end inside the zone once it's 10 mm below its top. A trace
-  may also go on around the back of the section, and end there or at the very point where it began.
+- **It ends too soon.** A rail's trace may end inside the zone once it's 16 mm below its top on the
+  flange side (negative y), or 10 mm on the other. A trace may also go on around the back of the
+  section, and end there or at the very point where it began.
 
 A pairing's traffic is its wheel's times its rail's. Repairs are ranked one at a time, by how much
 of the bad pairings' traffic each removes after those above it. That's a good order, but not always
@@ -110,8 +111,10 @@ Proved, for every input on which the function returns:
   stand-in for a set-aside target are only tested.
 - An outline that's accepted has a measured point within `--max-spacing`, sideways, of every place
   in a wheel's zone, or in as much of a rail's zone as its trace goes across. Unless it ends where it
-  began, each of its ends is outside the zone, 10 mm below a rail's top, or 10 mm above a wheel's
-  tread. That complete outlines are accepted is only tested.
+  began, each of its ends is outside the zone, 10 mm below a rail's top (16 mm on the flange side),
+  or 10 mm above a wheel's tread. A rail's trace gets to the zone's edge on the flange side, or 16 mm
+  down there, and has no missing stretch, anywhere across, that comes less than 40 mm below its top.
+  That complete outlines are accepted, and which stretch is named, are only tested.
 - Given which pairings are bad, each repair's saving is exactly the fall in the traffic-weighted
   count of bad pairings, after the repairs above it.
 

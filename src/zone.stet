@@ -10,6 +10,9 @@ const rail_reach = 40_000
 // this far above a wheel's tread.
 const corner_depth = 10_000
 
+// On a rail's flange side it takes this much, which is as deep as track gauge is measured.
+const gauge_depth = 16_000
+
 // Beside the zone, a wheel is taken not to reach what's this far below a rail's top.
 const unreached_depth = 40_000
 
@@ -142,13 +145,13 @@ fn Zone.short_end(self, points: [Point]) -> Stretch? {
   claim if result is none and @part is :wheel { spans(points, -@reach) and spans(points, @reach) }
 
   (start, stop, top) = (points[0], points[points.size - 1], @top(points))
-  if not points.any(point => @is_far_enough(-point.y, top - point.z)) {
+  if not points.any(point => @is_far_enough(-point.y, point, top)) {
     var least: Int = @reach
     for point in points { least = min(least, point.y) }
     return Stretch { from: -@reach, to: least }
   }
 
-  if not points.any(point => @is_far_enough(point.y, top - point.z)) {
+  if not points.any(point => @is_far_enough(point.y, point, top)) {
     var most: Int = -@reach
     for point in points { most = max(most, point.y) }
     return Stretch { from: most, to: @reach }
@@ -166,7 +169,7 @@ fn Zone.may_end_at(self, end: Point, points: [Point]) -> Bool {
 
   if end.y.abs() >= @reach { return true }
   match @part {
-    :rail => @top(points) - end.z >= corner_depth
+    :rail => is_around_corner(end, @top(points))
     :wheel => points.any(
       point => (point.y - end.y).abs() <= @max_spacing and end.z - point.z >= corner_depth
     )
@@ -187,7 +190,11 @@ fn Zone.top(self, points: [Point]) -> Coordinate {
   top
 }
 
-// Whether one side is covered by a trace that gets `out` from the center, `depth` below its top.
-fn Zone.is_far_enough(self, out: Int, depth: Int) -> Bool {
-  out >= @reach or (@part is :rail and out > 0 and depth >= corner_depth)
+// Whether one side is covered by a trace that gets to a point, which is `out` from the center.
+fn Zone.is_far_enough(self, out: Int, point: Point, top: Coordinate) -> Bool {
+  out >= @reach or (@part is :rail and out > 0 and is_around_corner(point, top))
+}
+
+fn is_around_corner(point: Point, top: Coordinate) -> Bool {
+  top - point.z >= if point.y < 0 { gauge_depth } else { corner_depth }
 }

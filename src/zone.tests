@@ -22,10 +22,12 @@ test "a wheel has to reach as far as it can be shifted over the rail" {
 }
 
 test "a rail may end inside the zone once it has gone around both corners" {
-  expect rail_zone.missing_stretch(head(-35, 35)) is none
+  // This head is 16 mm down at -39 mm, and 10 mm down at 35 mm.
+  worn = trace_of(-39, 35, y => min(0, min(23 + y, 25 - y)) * 1000)
+  expect rail_zone.missing_stretch(worn) is none
   expect rail_zone.missing_stretch(flat(-40, 40)) is none
-  expect rail_zone.missing_stretch(head(-34, 35)) == Stretch { from: -40_000, to: -34_000 }
-  expect rail_zone.missing_stretch(head(-35, 34)) == Stretch { from: 34_000, to: 40_000 }
+  expect rail_zone.missing_stretch(worn[1..]) == Stretch { from: -40_000, to: -38_000 }
+  expect rail_zone.missing_stretch(worn[..worn.size - 1]) == Stretch { from: 34_000, to: 40_000 }
 }
 
 test "something higher beside the zone doesn't make up for half of a rail's head" {
@@ -59,10 +61,10 @@ test "a hole in a steep face counts by its whole length" {
 test "empty, single, shuffled, off-center and upside-down outlines are incomplete" {
   expect rail_zone.missing_stretch([]) == Stretch { from: -40_000, to: 40_000 }
   expect rail_zone.missing_stretch(flat(0, 0)) is not none
-  expect rail_zone.missing_stretch(head(0, 35) + head(-35, -1)) is not none
-  expect rail_zone.missing_stretch(head(-35, 35).map(p => Point { ..p, y: p.y + 36_000 }))
+  expect rail_zone.missing_stretch(head(0, 35) + head(-41, -1)) is not none
+  expect rail_zone.missing_stretch(head(-41, 35).map(p => Point { ..p, y: p.y + 42_000 }))
     is not none
-  expect rail_zone.missing_stretch(head(-35, 35).map(p => Point { ..p, z: -p.z })) is not none
+  expect rail_zone.missing_stretch(head(-41, 35).map(p => Point { ..p, z: -p.z })) is not none
 }
 
 test "cutting 3 mm or more out of a wheel's zone is always noticed" (at: u8, more: u8) {
