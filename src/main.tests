@@ -455,3 +455,59 @@ test "a rail's trace has to go 16 mm down its flange side, and 10 mm down the ot
       .ends_with("target-rail.csv: not measured from -40.0 to -35.0 mm\n")
   })
 }
+
+test "a wheel whose flange is on the wrong side is set aside" with scenarios {
+  mirrored = flanged.map(((y, z)) => (-y, z))
+  beyond_hole = traced([(-555, 0), (-60_000, 0)]).trim_prefix("y_mm,z_mm\n")
+  wheels: List<(Str, Text)> = [
+    ("right", traced(flanged)),
+    ("mirrored", traced(mirrored)),
+    ("lip", traced([(-50_000, 0), (50_000, 0), (55_000, -10_000)])),
+    ("smalllip", traced([(-50_000, 0), (50_000, 0), (55_000, -9999)])),
+    ("both", traced(mirrored[..4] + [(4399, 0)]) + beyond_hole),
+  ]
+  rails: List<(Str, Text)> = [
+    ("R1", traced(head_down_to(16_000, 10_000))),
+    ("ridge", traced([(-36_000, -18_000), (0, 0), (36_000, -18_000)])),
+  ]
+  with_profiles(wheels, rails, () => {
+    write_file("s/target-wheel.csv", traced(mirrored))
+    expect run_command("survey s").stdout == """
+      Tried 2 wheels on 2 rails, at 21 shifts each.
+      Bad pairings: 2 of 4, with traffic 10 (66.7%).
+
+      Set aside
+        wheels/mirrored.csv  flange on the wrong side
+        wheels/lip.csv       flange on the wrong side
+        wheels/both.csv      not measured from -0.555 to 4.399 mm
+        target-wheel.csv     flange on the wrong side
+
+      Narrow wear bands: 2 pairings, with traffic 10 (66.7%).
+        wheel     rail   traffic  size
+        smalllip  ridge        8  0.3 mm on the rail
+        right     ridge        2  0.3 mm on the rail
+
+      Contact jumps: none
+
+      Double contacts: none
+
+      Repairs, best first
+        Wheels would be reshaped to the shape of right, the best one measured.
+        Rails would be ground to the shape of R1, the best one measured.
+        rank  repair            saves  bad traffic left
+           1  grind rail ridge     10                 0
+
+      """
+    expect run_command("inspect s/wheels/mirrored.csv s/rails/R1.csv")
+      == failure("s/wheels/mirrored.csv is set aside: flange on the wrong side")
+
+    pairs = run_command("pairs s")
+    expect pairs.stderr.starts_with("set aside wheels/mirrored.csv: flange on the wrong side\n")
+    write_file("s/wheels.csv", "name,traffic\nright,1\nsmalllip,4\n")
+    expect run_command("pairs s").stdout == pairs.stdout
+
+    write_file("s/wheels.csv", "name,traffic\nmirrored,1\n")
+    alone = run_command("survey s")
+    expect alone.exit_code == 1 and alone.stderr.ends_with("there's no complete wheel\n")
+  })
+}
