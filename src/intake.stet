@@ -18,14 +18,24 @@ pub fn Reason.description(self) -> Text {
 
 // Every profile comes in through here, as main.stet claims.
 pub fn examine(points: [Point], zone: Zone, span: Span) -> Reading {
-  // An outline becomes a profile just if it has no missing stretch.
-  claim (result is :complete(_)) == (zone.missing_stretch(points) is none)
+  // An outline becomes a profile just if it has no missing stretch, and isn't a wheel that's the
+  // wrong way round.
+  claim (result is :complete(_))
+    == (zone.missing_stretch(points) is none
+      and not (zone.part is :wheel and hangs_on_wrong_side(points)))
   claim if result is :complete(kept) {
     every cell in span.from..span.to { kept.cells.follows(zone.part, points, cell) }
   }
 
   if zone.missing_stretch(points) is some(stretch) { return :incomplete(stretch) }
   :complete(packed.resample(zone.part, points, span))
+}
+
+// Whether some point at positive y is 10 mm or more below all of those that aren't.
+spec fn hangs_on_wrong_side(points: [Point]) -> Bool {
+  any low in points {
+    low.y > 0 and every other in points { other.y > 0 or other.z - low.z >= 10_000 }
+  }
 }
 
 // One line of a list, and what was found in its file.
