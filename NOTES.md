@@ -11,14 +11,12 @@
 - **How narrow, how sudden, how far apart?** The spec gives no numbers. The defaults are guesses
   that a new conical wheel on a new rail passes, and options change them. An engineer should check
   them.
-- **Should a profile that's the wrong way round be refused?** A wheel that's mirrored or upside down
-  is surveyed as it's given, and a new one then looks bad. Telling would mean requiring a flange.
 
 ## Rules that must always hold
 1. Every gap, in whole micrometers, is exactly what a plain calculation gives.
 2. A settled wheel touches the rail and never passes through it, even between the samples.
-3. A profile with a missing stretch in the contact zone is set aside, and I'm told. It has no
-   effect on any finding or repair.
+3. A profile with a missing stretch in the contact zone is set aside. A profile that's set aside,
+   for any reason, is named and has no effect on any finding or repair.
 4. Every other wheel is tried on every other rail at every shift.
 5. Each recommended repair lowers the traffic-weighted count of bad pairings, by the amount shown.
 6. Every jump that's reported crosses an unbroken stretch of rail, at least `--jump-clear` wide,
@@ -39,8 +37,8 @@
 - A .csv file in wheels/ or rails/ that its list doesn't name is reported as set aside. Files with
   any other ending, even .CSV, are ignored.
 - A link that leads out of the survey's folder stops the run.
-- A target has to be complete too. If it's set aside, the best measured profile stands in.
-- With no complete wheel, or no complete rail, `survey` and `pairs` fail instead of reporting that
+- A target is set aside by the same rules as any profile. If it is, the best measured profile stands in.
+- If every wheel is set aside, or every rail, `survey` and `pairs` fail instead of reporting that
   nothing is wrong.
 - If several cells share the smallest gap, the contact is the one nearest the flange.
 - Among repairs that save the same, wheels come before rails, and then it's the order of the lists.

@@ -59,6 +59,9 @@ A rail's top is its highest point in the zone. A profile is set aside, and named
 - **It ends too soon.** A rail's trace may end inside the zone once it's 16 mm below its top on the
   flange side (negative y), or 10 mm on the other. A trace may also go on around the back of the
   section, and end there or at the very point where it began.
+- **It's a wheel with its flange on the wrong side:** its lowest point at positive y is 10 mm or more
+  below its lowest at zero or negative y. It isn't turned round for you. If it also has a missing
+  stretch, only that is named.
 
 A pairing's traffic is its wheel's times its rail's. Repairs are ranked one at a time, by how much
 of the bad pairings' traffic each removes after those above it. That's a good order, but not always
@@ -104,10 +107,11 @@ Proved, for every input on which the function returns:
   settled on every rail at every shift, and each rail gets the answer of its own lane. Each job tries
   all of its wheels, and the jobs of `survey` take in every wheel once. Making the jobs of `pairs`,
   running the jobs, and gathering their answers into tallies and rows are only tested.
-- **Setting aside.** An outline becomes a profile just if no missing stretch is found in it, and
-  nothing else resamples or packs one. Of the listed profiles that were read, each incomplete one
-  goes on the set-aside list, and leaves the others, with their order and traffic, as they'd be
-  without it. The findings and repairs aren't given that list. Printing it, unlisted files, and the
+- **Setting aside.** An outline becomes a profile just if no missing stretch is found in it and it
+  isn't a wheel with its flange on the wrong side. Nothing else resamples or packs one. Of the listed
+  profiles that were read, each that's refused goes on the set-aside list with its reason, and leaves
+  the others, with their order and traffic, as they'd be without it.
+  The findings and repairs aren't given that list. Printing it, unlisted files, and the
   stand-in for a set-aside target are only tested.
 - An outline that's accepted has a measured point within `--max-spacing`, sideways, of every place
   in a wheel's zone, or in as much of a rail's zone as its trace goes across. Unless it ends where it

@@ -96,8 +96,7 @@ fn read_group(folder: Path, zone: Zone, span: Span) -> (Group, List<SetAside>) {
   if io.exists("{folder}/{target}") {
     match read_profile("{folder}/{target}", zone, span) {
       :complete(shape) => group.target = shape
-      :incomplete(stretch) =>
-        set_aside.push(SetAside { file: target, reason: :incomplete(stretch) })
+      :refused(reason) => set_aside.push(SetAside { file: target, reason })
     }
   }
 

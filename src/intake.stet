@@ -4,14 +4,18 @@ import ./packed { Packed, Span }
 import ./survey { Listing, Member }
 import ./zone { Stretch, Zone }
 
-pub type Reading = complete(Packed) | incomplete(Stretch)
+// A wheel that's this much lower at positive y than anywhere else has its flange there.
+const flange_depth = 10_000
 
-pub type Reason = incomplete(Stretch) | unlisted
+pub type Reading = complete(Packed) | refused(Reason)
+
+pub type Reason = incomplete(Stretch) | wrong_side | unlisted
 pub data SetAside { file: Text, reason: Reason }
 
 pub fn Reason.description(self) -> Text {
   match self {
     :incomplete(stretch) => stretch.description()
+    :wrong_side => "flange on the wrong side"
     :unlisted => "not in the list of traffic"
   }
 }
@@ -23,12 +27,31 @@ pub fn examine(points: [Point], zone: Zone, span: Span) -> Reading {
   claim (result is :complete(_))
     == (zone.missing_stretch(points) is none
       and not (zone.part is :wheel and hangs_on_wrong_side(points)))
+
+  // A missing stretch is the reason that's given, if there is one.
+  claim if result is :refused(reason) {
+    reason
+      == if zone.missing_stretch(points) is some(stretch) {
+        :incomplete(stretch)
+      } else {
+        :wrong_side
+      }
+  }
+
   claim if result is :complete(kept) {
     every cell in span.from..span.to { kept.cells.follows(zone.part, points, cell) }
   }
 
-  if zone.missing_stretch(points) is some(stretch) { return :incomplete(stretch) }
+  if zone.missing_stretch(points) is some(stretch) { return :refused(:incomplete(stretch)) }
+  if zone.part is :wheel and has_flange_on_wrong_side(points) { return :refused(:wrong_side) }
   :complete(packed.resample(zone.part, points, span))
+}
+
+fn has_flange_on_wrong_side(points: [Point]) -> Bool {
+  require points.size > 0
+
+  lowest = points.min_by(point => point.z) else panic("it has points")
+  lowest.y > 0 and points.all(point => point.y > 0 or point.z - lowest.z >= flange_depth)
 }
 
 // Whether some point at positive y is 10 mm or more below all of those that aren't.
@@ -53,7 +76,7 @@ pub fn sort_out(take entries: List<Entry>, edit set_aside: List<SetAside>) -> Li
     match take reading {
       :complete(profile) =>
         members.push(Member { name: listing.name, traffic: listing.traffic, profile })
-      :incomplete(stretch) => set_aside.push(SetAside { file, reason: :incomplete(stretch) })
+      :refused(reason) => set_aside.push(SetAside { file, reason })
     }
   }
 
@@ -66,14 +89,14 @@ spec fn as_member(entry: Entry) -> [Member] {
 }
 
 spec fn as_set_aside(entry: Entry) -> [SetAside] {
-  :incomplete(stretch) = entry.reading else return []
-  [SetAside { file: entry.file, reason: :incomplete(stretch) }]
+  :refused(reason) = entry.reading else return []
+  [SetAside { file: entry.file, reason }]
 }
 
-// Wherever it's listed, and with whatever traffic, an incomplete profile leaves the members just as
+// Wherever it's listed, and with whatever traffic, a refused profile leaves the members just as
 // they'd be without it.
 pub proof fn a_set_aside_profile_has_no_effect(before: [Entry], entry: Entry, after: [Entry]) {
-  require entry.reading is :incomplete(_)
+  require entry.reading is :refused(_)
   claim identical(
     (before + [entry] + after).flat_map(each => as_member(each)),
     (before + after).flat_map(each => as_member(each)),

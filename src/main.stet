@@ -15,7 +15,7 @@ import ./settings { Settings }
 import ./survey { Survey }
 import ./zone { Zone }
 
-// No outline becomes a profile without being examined for missing stretches.
+// No outline becomes a profile without being examined.
 claim never uses profile.resample except [intake.examine]
 claim never uses packed.pack except [intake.examine]
 
@@ -75,8 +75,8 @@ fn inspect(wheel_file: cli.File, rail_file: cli.File, settings: Settings) {
 fn complete_profile(file: cli.File, zone: Zone) -> Profile {
   match files.read_profile(file.path(), zone) {
     :complete(profile) => profile.unpack()
-    :incomplete(stretch) => {
-      fail error.other("{file} is set aside: {system.unquoted_line(stretch.description())}")
+    :refused(reason) => {
+      fail error.other("{file} is set aside: {system.unquoted_line(reason.description())}")
     }
   }
 }
