@@ -1,16 +1,9 @@
 # Notes
 
 ## Open questions about the spec
-- **What does a repair leave behind?** The spec doesn't say. The engineer may supply a target wheel
-  and a target rail. Without one, the measured profile that meets the least bad traffic stands in.
-  Whether there's enough metal left to cut that shape, and what it costs, isn't considered.
-- **Must a repair help by itself, or after those ranked above it?** It has to do both. So a repair
-  that only pays once another is done isn't listed until the next survey.
-- **What is a pairing's traffic?** The wheel's figure times the rail section's, as if every wheel
-  ran over every section. Routes aren't modeled.
-- **How narrow, how sudden, how far apart?** The spec gives no numbers. The defaults are guesses
-  that a new conical wheel on a new rail passes, and options change them. An engineer should check
-  them.
+- **Should light noise never make a jump?** With a standard deviation of 0.01 mm, 4 to 13 of a
+  sample's 2,087 good pairings still got one, in three tries. Nearly all touched in two places,
+  over 2 mm apart, even without noise. Their moves meet the rule, so they're counted.
 
 ## Rules that must always hold
 1. Every gap, in whole micrometers, is exactly what a plain calculation gives.
@@ -25,6 +18,13 @@
    its top.
 
 ## Other rules that a user would notice
+- A repair leaves the target's shape. Without a target, the measured profile that meets the least
+  bad traffic stands in. Whether there's enough metal left, and what it costs, isn't considered.
+- A repair has to help both by itself and after those ranked above it. So one that only pays once
+  another is done isn't listed until the next survey.
+- A pairing's traffic is the wheel's figure times the rail section's, as if every wheel ran over
+  every section. Routes aren't modeled.
+- The default thresholds are those in README.md. A new conical wheel on a new rail passes them.
 - Coordinates are rounded to the nearest micrometer, and have to be within 1,000 mm of the origin.
   Traffic is from 0 to 4,294,967,295.
 - A point with a blank or NaN cell is a dropout, and is left out. Any other damage, a name that's
@@ -37,7 +37,7 @@
 - A .csv file in wheels/ or rails/ that its list doesn't name is reported as set aside. Files with
   any other ending, even .CSV, are ignored.
 - A link that leads out of the survey's folder stops the run.
-- A target is set aside by the same rules as any profile. If it is, the best measured profile stands in.
+- A target is set aside by the same rules as any profile, and then the best measured one stands in.
 - If every wheel is set aside, or every rail, `survey` and `pairs` fail instead of reporting that
   nothing is wrong.
 - If several cells share the smallest gap, the contact is the one nearest the flange.

@@ -67,6 +67,20 @@ A pairing's traffic is its wheel's times its rail's. Repairs are ranked one at a
 of the bad pairings' traffic each removes after those above it. That's a good order, but not always
 the shortest possible list.
 
+## What these rules can't catch
+
+Each of these can still give a wrong verdict, with no warning.
+- **Heavier noise.** Noise can leave 2 mm of a patch untouched. On a sample of 60 wheels and 50 rails,
+  a standard deviation of 0.01 mm gave a jump to under 1% of the good pairings, 0.02 mm to about 5%,
+  and 0.03 mm to about 18%. Smooth such profiles, or raise `--touch` or `--jump-clear`.
+- **A flange that touches deeper.** A contact is missed if it's beyond where a rail's trace ends, which
+  may be just 16 mm down, or at the zone's edge. Outside the zone, a missing stretch that's 40 mm or
+  more down is bridged by a straight line, which a very deep flange could land on.
+- **A wheel's hole outside its zone.** It's bridged by a straight line too, so a stray point there, or
+  a hole in the flange, can make a contact or hide one.
+- **A wheel that's upside down, or traced without its flange.** The wrong side is told by a flange
+  that hangs down, so such a wheel may be surveyed as it's given, mirrored or not.
+
 ## Speed
 
 On four cores with AVX-512, for 8,000 wheels on 1,500 rails with 0.01 mm of gauge noise:
@@ -94,8 +108,12 @@ Proved, for every input on which the function returns:
   a cell with that gap. That holds both for one pairing at a time (`contact.settle`, which `inspect`
   uses) and for 64 rails at once (src/lowering.stet, which `survey` and `pairs` use). For 64 at once,
   it's also proved that a tie goes to the cell nearest the flange, and that the cells marked as
-  touching are just those within `--touch`. The proofs stop there: turning those cells into bands,
-  jumps, splits and verdicts is only tested.
+  touching are just those within `--touch`. Turning those cells into bands, jumps, splits and verdicts
+  is only tested, apart from the next rule.
+- **A jump's clear stretch,** for one pairing at a time. Given the two contacts and the cells that
+  touch, a move is taken as a leap just if an unbroken `--jump-clear` of the rail between them is
+  touched at neither shift. Keeping the longest leap, and the same rule for 64 rails at once, are only
+  tested.
 - **A settled wheel never passes through the rail.** At each whole micrometer across, no place on its
   outline is below the rail's, at a measured point or on a line between two
   (src/contact_outlines.stet). That proof starts from what's proved of the profiles and of the gap.
@@ -110,9 +128,8 @@ Proved, for every input on which the function returns:
 - **Setting aside.** An outline becomes a profile just if no missing stretch is found in it and it
   isn't a wheel with its flange on the wrong side. Nothing else resamples or packs one. Of the listed
   profiles that were read, each that's refused goes on the set-aside list with its reason, and leaves
-  the others, with their order and traffic, as they'd be without it.
-  The findings and repairs aren't given that list. Printing it, unlisted files, and the
-  stand-in for a set-aside target are only tested.
+  the others, with their order and traffic, as they'd be without it. The findings and repairs aren't
+  given that list. Printing it, unlisted files, and the stand-in for a set-aside target are only tested.
 - An outline that's accepted has a measured point within `--max-spacing`, sideways, of every place
   in a wheel's zone, or in as much of a rail's zone as its trace goes across. Unless it ends where it
   began, each of its ends is outside the zone, 10 mm below a rail's top (16 mm on the flange side),
@@ -129,7 +146,8 @@ Tested, beyond what's proved:
 - Against plain calculations: bands, jumps, splits and verdicts, the tallies, that the best repair
   comes first, and for one pairing at a time, ties and which cells touch.
 - Against the CSV library: the quick ways of reading a profile and of writing the rows of `pairs`.
-- Against how they were drawn: which whole sections, left open at any place, are set aside.
+- Against how they were drawn: which whole sections, left open at any place, are set aside, which of a
+  rail's holes is named, and which pits make a jump, in the code behind each of the three commands.
 - By examples: reading files, the printed output, and when the code for 64 rails gives up and leaves
   them to be measured one at a time.
 - On the built program: gaps and clearances against exact fractions (test/plain.py), `pairs` and
