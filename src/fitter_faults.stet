@@ -141,7 +141,8 @@ inline fn Fitter.may_jump(self, step: Size, jump: Words, least: u16) -> Bool {
 }
 
 // Raises `jump` to the whole blocks that a contact passes on the way to a step, if it plainly
-// leaps. A jump usually passes the middle of where the lanes rest, and nothing touches there.
+// leaps. A jump usually passes the middle of where the lanes rest, and nothing touches in enough
+// blocks there to make a clear stretch.
 simd fn Fitter.find_plain_jumps(self, bundle: Bundle, step: Size, edit jump: Words) {
   proved require @rests_on(bundle)
 

@@ -4,7 +4,7 @@ import ./packed { Packed, Span }
 import ./survey { Listing, Member }
 import ./zone { Stretch, Zone }
 
-// A wheel that's this much lower at positive y than anywhere else has its flange there.
+// A wheel that's this much lower at positive y than on the other side has its flange there.
 const flange_depth = 10_000
 
 pub type Reading = complete(Packed) | refused(Reason)
