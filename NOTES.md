@@ -1,27 +1,30 @@
 # Notes
 
 ## Open questions about the spec
-- **Should light noise never make a jump?** With a standard deviation of 0.01 mm, 4 to 13 of a
-  sample's 2,087 good pairings still got one, in three tries. Nearly all touched in two places,
-  over 2 mm apart, even without noise. Their moves meet the rule, so they're counted.
+None.
 
 ## Rules that must always hold
 1. Every gap, in whole micrometers, is exactly what a plain calculation gives.
 2. A settled wheel touches the rail and never passes through it, even between the samples.
 3. A profile with a missing stretch in the contact zone is set aside. A profile that's set aside,
-   for any reason, is named and has no effect on any finding or repair.
+   for any reason, is named and has no effect on any finding, repair or plan.
 4. Every other wheel is tried on every other rail at every shift.
 5. Each recommended repair lowers the traffic-weighted count of bad pairings, by the amount shown.
 6. Every jump that's reported crosses an unbroken stretch of rail, at least `--jump-clear` wide,
-   that's touched neither before nor after, and every such move is counted. All three commands agree.
+   that's touched neither before nor after, and every such move is counted, even if noise made it.
+   All the commands agree.
 7. A rail that's surveyed has no missing stretch, anywhere across, that comes less than 40 mm below
    its top.
+8. A plan never exceeds its budget, parts two mates, cuts a profile twice, or ranks a job that's too
+   worn. A wheel whose mate is set aside counts as having none.
+9. Every cut is exact to the micrometer, and never relies on adding metal at a compared cell.
+10. Each ranked job lowers the bad traffic by just the amount shown, counting any harm to a mate.
 
 ## Other rules that a user would notice
 - A repair leaves the target's shape. Without a target, the measured profile that meets the least
-  bad traffic stands in. Whether there's enough metal left, and what it costs, isn't considered.
-- A repair has to help both by itself and after those ranked above it. So one that only pays once
-  another is done isn't listed until the next survey.
+  bad traffic stands in. Only `plan` considers axles, the metal that's left and the cost.
+- A repair, or a plan's job, has to help both by itself and after those ranked above it. So one that
+  only pays once another is done isn't listed until the next survey.
 - A pairing's traffic is the wheel's figure times the rail section's, as if every wheel ran over
   every section. Routes aren't modeled.
 - The default thresholds are those in README.md. A new conical wheel on a new rail passes them.
@@ -38,10 +41,16 @@
   any other ending, even .CSV, are ignored.
 - A link that leads out of the survey's folder stops the run.
 - A target is set aside by the same rules as any profile, and then the best measured one stands in.
-- If every wheel is set aside, or every rail, `survey` and `pairs` fail instead of reporting that
-  nothing is wrong.
+- If every wheel is set aside, or every rail, `survey`, `pairs` and `plan` fail instead of reporting
+  that nothing is wrong.
 - If several cells share the smallest gap, the contact is the one nearest the flange.
 - Among repairs that save the same, wheels come before rails, and then it's the order of the lists.
+- Among a plan's jobs that save the same for their cost, it's that order too, with mates placed by
+  the earlier one. The jobs that are too worn are listed in that order, whatever the budget.
+- A bad `spare_mm`, or a third wheel on an axle, stops `plan` even if that profile is set aside. The
+  other commands ignore both columns, and `plan` ignores an `axle` in rails.csv.
+- `spare_mm` is rounded before its range is checked, and NaN there is a mistake, not a blank. Spaces
+  around an `axle` are dropped, and the rest has to match exactly, so 7 and 07 are different axles.
 - `survey` shows the five busiest pairings for each fault. `pairs` has all of them, and names what
   was set aside on standard error.
 - `sample` won't write to a folder that exists.
