@@ -9,7 +9,7 @@ import ./outline { BadLine }
 import ./packed { Span }
 import ./profile { cell_at }
 import ./settings { Settings }
-import ./survey { Group, Survey }
+import ./survey { Group, Purpose, Survey }
 import ./zone { Zone }
 
 const every_cell = Span { from: cell_at(-max_coordinate), to: cell_at(max_coordinate) + 1 }
@@ -21,16 +21,16 @@ claim every y in -max_coordinate..max_coordinate + 1 {
 // Every complete profile has this one.
 const center_cell = Span { from: 0, to: 1 }
 
-pub fn read_survey(folder: Path, settings: Settings) -> (Survey, List<SetAside>) {
+pub fn read_survey(folder: Path, settings: Settings, purpose: Purpose) -> (Survey, List<SetAside>) {
   // The rails are read whole, and the wheels as far as any shift can put them over any rail.
   claim if succeeds {
-    any read_group(_, zone, span) returned group {
+    any read_group(_, zone, span, _) returned group {
       identical(group.0, result.0.rails) and zone == settings.zone(:rail) and span == every_cell
     }
   }
 
   claim if succeeds {
-    any read_group(_, zone, span) returned group {
+    any read_group(_, zone, span, _) returned group {
       identical(group.0, result.0.wheels)
         and zone == settings.zone(:wheel)
         and takes_in(span, result.0.rails, settings.max_shift.units / profile.cell_width)
@@ -38,13 +38,13 @@ pub fn read_survey(folder: Path, settings: Settings) -> (Survey, List<SetAside>)
   }
 
   // The rails say how much of each wheel to keep. But a mistake in the wheels is reported first.
-  (rails, rails_aside) = read_group(folder, settings.zone(:rail), every_cell) catch e {
-    _ = read_group(folder, settings.zone(:wheel), center_cell)
+  (rails, rails_aside) = read_group(folder, settings.zone(:rail), every_cell, purpose) catch e {
+    _ = read_group(folder, settings.zone(:wheel), center_cell, purpose)
     fail e
   }
 
   (wheels, wheels_aside) =
-    read_group(folder, settings.zone(:wheel), over_rails(rails, settings.sweep().reach()))
+    read_group(folder, settings.zone(:wheel), over_rails(rails, settings.sweep().reach()), purpose)
   (Survey { wheels, rails }, wheels_aside + rails_aside)
 }
 
@@ -67,12 +67,12 @@ fn over_rails(rails: Group, reach: Size) -> Span {
   span
 }
 
-fn read_group(folder: Path, zone: Zone, span: Span) -> (Group, List<SetAside>) {
+fn read_group(folder: Path, zone: Zone, span: Span, purpose: Purpose) -> (Group, List<SetAside>) {
   claim before intake.examine(_, used, kept) { used == zone and kept == span }
 
   kind = "{zone.part.name}s"
   list_path: Path = "{folder}/{kind}.csv"
-  listings = survey.parse_list(io.read_text(list_path)) catch BadLine(bad) {
+  listings = survey.parse_list(io.read_text(list_path), zone.part, purpose) catch BadLine(bad) {
     fail mistake_in(list_path, bad)
   }
 

@@ -66,7 +66,7 @@ pub data Entry { listing: Listing, file: Text, reading: Reading }
 
 // Returns the complete entries, and adds the others to `set_aside`.
 pub fn sort_out(take entries: List<Entry>, edit set_aside: List<SetAside>) -> List<Member> {
-  // Each complete one is kept, in order, with its own name and traffic. Each other one is named.
+  // Each complete one is kept, in order, with all that its line says. Each other one is named.
   claim identical(result, entries.flat_map(entry => as_member(entry)))
   claim set_aside == old set_aside + entries.flat_map(entry => as_set_aside(entry))
 
@@ -74,8 +74,10 @@ pub fn sort_out(take entries: List<Entry>, edit set_aside: List<SetAside>) -> Li
   for entry in take entries {
     Entry { listing, file, reading } = take entry
     match take reading {
-      :complete(profile) =>
-        members.push(Member { name: listing.name, traffic: listing.traffic, profile })
+      :complete(profile) => {
+        Listing { name, traffic, spare, axle } = take listing
+        members.push(Member { name, traffic, profile, spare, axle })
+      }
       :refused(reason) => set_aside.push(SetAside { file, reason })
     }
   }
@@ -85,7 +87,8 @@ pub fn sort_out(take entries: List<Entry>, edit set_aside: List<SetAside>) -> Li
 
 spec fn as_member(entry: Entry) -> [Member] {
   :complete(profile) = entry.reading else return []
-  [Member { name: entry.listing.name, traffic: entry.listing.traffic, profile }]
+  Listing { name, traffic, spare, axle } = entry.listing
+  [Member { name, traffic, profile, spare, axle }]
 }
 
 spec fn as_set_aside(entry: Entry) -> [SetAside] {

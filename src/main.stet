@@ -38,13 +38,13 @@ Command is cli.Cli
 SampleOptions is cli.Cli { out as "--out FOLDER" }
 
 fn report_survey(folder: cli.File, settings: Settings) {
-  (measured, set_aside) = files.read_survey(folder.path(), settings)
+  (measured, set_aside) = files.read_survey(folder.path(), settings, :findings)
   require_pairings(measured, set_aside)
   io.with_stdout(add => add(report.text(measured, set_aside, settings)))
 }
 
 fn export_pairs(folder: cli.File, settings: Settings) {
-  (measured, set_aside) = files.read_survey(folder.path(), settings)
+  (measured, set_aside) = files.read_survey(folder.path(), settings, :findings)
   require_pairings(measured, set_aside)
   log_set_aside(set_aside)
   export.print(measured, settings)

@@ -18,27 +18,38 @@ pub fn parse(text: Str) -> List<Point> { parse_simple(text) else parse_any(text)
 
 fn parse_any(text: Str) -> List<Point> {
   var points = List<Point>()
-  each_row(text, "y_mm", "z_mm", (line, y, z) => {
+  each_row(text, "y_mm", "z_mm", (row, y, z) => {
     if not is_dropout(y) and not is_dropout(z) {
-      points.push(Point { y: coordinate(line, y), z: coordinate(line, z) })
+      points.push(Point { y: coordinate(row.line, y), z: coordinate(row.line, z) })
     }
   })
 
   points
 }
 
-// Passes each row's line number, and its trimmed cells in the two named columns, to `handle`.
-pub fn each_row(text: Str, first: Str, second: Str, handle: fn(Int, Str, Str) fails BadLine) {
+// Passes the reader at each row, and its trimmed cells in the two named columns, to `handle`.
+pub fn each_row(
+  text: Str,
+  first: Str,
+  second: Str,
+  handle: fn(csv.Reader, Str, Str) fails BadLine,
+) {
   {
     var reader = csv.named_reader(text, ',')
     (some(first_at), some(second_at)) = (column(reader, first), column(reader, second))
       else fail BadLine { line: 1, problem: "expected the columns {first} and {second}" }
     while reader.next() {
-      handle(reader.line, reader.row[first_at].trim(), reader.row[second_at].trim())
+      handle(reader, reader.row[first_at].trim(), reader.row[second_at].trim())
     }
   } catch csv.ParseError(e) {
     fail BadLine { line: e.line, problem: "{e.kind.message()}" }
   }
+}
+
+// Returns the row's trimmed cell in a column, or none if it's blank or there's no such column.
+pub fn optional_cell(row: csv.Reader, name: Str) -> Str? {
+  cell = row.row[try column(row, name)].trim()
+  if cell.is_empty() { none } else { cell }
 }
 
 fn column(reader: csv.Reader, name: Str) -> Int? {

@@ -1,12 +1,29 @@
 // A survey's measured wheels and rails, and the list files that give their traffic.
-import ./outline { BadLine }
+import csv
+import ./lengths { max_coordinate }
+import ./outline { BadLine, Part }
 import ./packed { Packed }
 
 // Any whole number that's in proportion to use, such as trips in a year.
 pub type Traffic = u32
 
-pub data Listing { name: Text, traffic: Traffic }
-pub data Member { name: Text, traffic: Traffic, profile: Packed }
+// The metal that's left to cut, in micrometers.
+pub type Spare = Int where 0 <= it <= max_coordinate
+
+// What a survey is read for. Only a plan needs the lists' other columns, which are otherwise
+// ignored.
+pub type Purpose = findings | plan
+
+// With no `spare`, there's no limit to a cut. Two wheels with the same `axle` are *mates*.
+pub data Listing { name: Text, traffic: Traffic, spare: Spare? = none, axle: Text? = none }
+
+pub data Member {
+  name: Text,
+  traffic: Traffic,
+  profile: Packed,
+  spare: Spare? = none,
+  axle: Text? = none,
+}
 
 // All the wheels, or all the rails. `target` is the shape that a repair would give them.
 pub data Group { members: List<Member>, target: Packed? }
@@ -22,10 +39,12 @@ pub fn Group.shapes(self) -> List<Packed> {
   shapes
 }
 
-// Reads CSV with the columns name and traffic.
-pub fn parse_list(text: Str) -> List<Listing> {
-  var listings = List<Listing>(), names = Set<Text>()
-  outline.each_row(text, "name", "traffic", (line, name, figure) => {
+// Reads CSV with the columns name and traffic. For a plan, it may have spare_mm, and for wheels
+// axle.
+pub fn parse_list(text: Str, part: Part, purpose: Purpose) -> List<Listing> {
+  var listings = List<Listing>(), names = Set<Text>(), wheels_on = Map<Text, Int>()
+  outline.each_row(text, "name", "traffic", (row, name, figure) => {
+    line = row.line
     if name.is_empty() or name.contains("/") {
       fail BadLine { line, problem: "a name can't be empty or contain a slash" }
     }
@@ -36,8 +55,14 @@ pub fn parse_list(text: Str) -> List<Listing> {
       problem: "\"{figure}\" isn't a whole number from 0 to {Traffic.max_value()}",
     }
 
+    var listing = Listing { name, traffic }
+    if purpose is :plan {
+      listing.spare = read_spare(row)
+      if part is :wheel { listing.axle = read_axle(row, edit wheels_on) }
+    }
+
     names.add(name)
-    listings.push(Listing { name, traffic })
+    listings.push(listing)
   })
 
   listings
@@ -45,12 +70,54 @@ pub fn parse_list(text: Str) -> List<Listing> {
 
 fn parse_traffic(text: Str) -> Traffic? { Traffic.of(try text.to_int()) }
 
+fn read_spare(row: csv.Reader) -> Spare? {
+  cell = try outline.optional_cell(row, "spare_mm")
+  parse_spare(cell)
+    else fail BadLine { line: row.line, problem: "\"{cell}\" isn't a length from 0 to 1000 mm" }
+}
+
+fn parse_spare(text: Str) -> Spare? { Spare.of(try lengths.parse_coordinate(text)) }
+
+// `wheels_on` counts the wheels that have been listed on each axle.
+fn read_axle(row: csv.Reader, edit wheels_on: Map<Text, Int>) -> Text? {
+  axle = try outline.optional_cell(row, "axle")
+  if wheels_on.get(axle) == 2 {
+    fail BadLine { line: row.line, problem: "axle {axle} already has two wheels" }
+  }
+
+  wheels_on.increment(axle)
+  axle
+}
+
 test "a list gives each name its traffic" {
-  expect parse_list("traffic,name\n0, a b\n4294967295,c\n")
+  expect parse_list("traffic,name\n0, a b\n4294967295,c\n", :wheel, :findings)
     == [Listing { name: "a b", traffic: 0 }, Listing { name: "c", traffic: 4_294_967_295 }]
 }
 
 test "a bad name or figure is refused" {
   row = each("a,2", ",2", "../b,2", "b,-1", "b,1.5", "b,4294967296", "b,")
-  expect parse_list("name,traffic\na,1\n{row}\n") fails BadLine { line: 3, .. }
+  expect parse_list("name,traffic\na,1\n{row}\n", :wheel, each(Purpose.all)) fails BadLine {
+    line: 3,
+    ..,
+  }
+}
+
+test "a plan's list gives the spare metal and the axles, where they aren't blank" {
+  text = "name, axle ,traffic,spare_mm\na,7,1,0\nb, ,1, \nc, 7 ,1,1.0006\nd,07,1,1e3\ne,,1,-0.0004\nf,,1,"
+  expect parse_list(text, :wheel, :plan).map(each => (each.axle, each.spare))
+    == [("7", 0), (none, none), ("7", 1001), ("07", 1_000_000), (none, 0), (none, none)]
+}
+
+test "a bad spare_mm is refused, but only for a plan" {
+  (spare, part) = (each("-0.001", "1000.001", "x", "NaN", "inf", "1 mm"), each(Part.all))
+  text = "name,traffic,spare_mm\na,1,5\nb,1,{spare}\n"
+  expect parse_list(text, part, :plan) fails BadLine { line: 3, .. }
+  expect parse_list(text, part, :findings).all(each => each.spare is none)
+}
+
+test "so is a third wheel on an axle, which means nothing for rails" {
+  text = "name,traffic,axle\na,1,A\nb,1,B\nc,1,A\n\nd,1,A\n"
+  expect parse_list(text, :wheel, :plan) fails BadLine { line: 6, .. }
+  expect parse_list(text, :wheel, :findings).all(each => each.axle is none)
+  expect parse_list(text, :rail, :plan).all(each => each.axle is none)
 }
