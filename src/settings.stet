@@ -1,4 +1,4 @@
-// The options that say how profiles are tried and judged.
+// The options that say how profiles are tried and judged, and what repairing them costs.
 import cli
 import ./lengths { Millimeters }
 import ./outline { Part }
@@ -32,6 +32,22 @@ pub Settings is cli.Cli {
   jump_clear as "--jump-clear MM",
   split as "--split MM",
   max_spacing as "--max-spacing MM"
+}
+
+type Price = Int where 1 <= it <= 4_294_967_295, "must be from 1 to 4294967295"
+
+pub data Costs {
+  turn_cost: Price = 1,         // what it costs to turn a wheel, along with any mate
+  pass_cost: Price = 1,         // what it costs to grind a rail, for each pass
+  pass_depth: Threshold = 0.2,  // how deep one pass grinds
+  budget: u32? = none,          // spend no more than this in all
+}
+
+pub Costs is cli.Cli {
+  turn_cost as "--turn-cost N",
+  pass_cost as "--pass-cost N",
+  pass_depth as "--pass-depth MM",
+  budget as "--budget N"
 }
 
 pub fn Settings.zone(self, part: Part) -> Zone {
