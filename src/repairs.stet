@@ -2,8 +2,9 @@
 //
 // A pairing weighs its wheel's traffic times its rail's, and the *bad traffic* is the weight of all
 // the bad pairings. A repair gives a wheel or a rail the shape of its side's target.
-part repairs_proof, repairs_running
+part repairs_offers, repairs_plan, repairs_proof, repairs_running
 
+import ./jobs { Cost, Job }
 import ./outline { Part }
 
 // The traffic of each wheel or of each rail, and the position of the one that's the target.
@@ -50,11 +51,7 @@ pub fn rank(verdicts: Verdicts) -> List<Step> {
   // It would also lower the bad traffic if it were the only one done.
   claim every step in result { bad_traffic(verdicts, [step]) < bad_traffic(verdicts, []) }
 
-  nothing_done = Each {
-    wheels: List.filled(verdicts.wheels.traffic.size, false),
-    rails: List.filled(verdicts.rails.traffic.size, false),
-  }
-
+  nothing_done = verdicts.nothing_done()
   var done = copy nothing_done, running = Running(verdicts), steps = List<Step>()
   while running.best() is some(repair) {
     invariant records(verdicts, done, steps)
@@ -74,6 +71,13 @@ pub fn rank(verdicts: Verdicts) -> List<Step> {
   }
 
   steps
+}
+
+fn Verdicts.nothing_done(self) -> Each<Bool> {
+  Each {
+    wheels: List.filled(@wheels.traffic.size, false),
+    rails: List.filled(@rails.traffic.size, false),
+  }
 }
 
 // Returns the bad traffic that a repair would remove now, which is negative if it would do harm.

@@ -108,3 +108,117 @@ test "so is a ranking of more than one stripe" (seed: u32, has_many_rails: Bool)
   verdicts = verdicts_from(wheels, rails, bad)
   expect rank(verdicts) == plain_rank(verdicts)
 }
+
+fn job_for(part: Part, index: Size, cost: Cost = 1, mate: Size? = none) -> Job {
+  Job { part, index, mate, cut: 0, cost, is_too_worn: false }
+}
+
+fn pick(job: Job, saving: i128) -> Pick { Pick { job, saving } }
+
+test "a plan takes the best value first, and passes over what it can't afford" {
+  verdicts = verdicts_of([10, 12, 1, 0], [1, 0], ["x.", "x.", "x.", ".."])
+  (cheap, dear, small) = (job_for(:wheel, 0, 2), job_for(:wheel, 1, 3), job_for(:wheel, 2, 2))
+  jobs = [small, dear, cheap]
+  expect plan(verdicts, jobs, 5).ranked == [pick(cheap, 10), pick(dear, 12)]
+  expect plan(verdicts, jobs, 4).ranked == [pick(cheap, 10), pick(small, 1)]
+  expect plan(verdicts, jobs, 0).ranked == []
+}
+
+test "the harm to a mate counts against a job" {
+  mates = job_for(:wheel, 0, mate: 1)
+  harm = each(u32(4), 5, 6)
+  verdicts = verdicts_of([5, harm, 0], [1, 1, 0], ["xx.", "...", "x.."])
+  expect plan(verdicts, [mates], none).ranked == if harm == 4 { [pick(mates, 1)] } else { [] }
+}
+
+test "a job that's too worn is listed with what it would save alone, whatever the budget" {
+  verdicts = verdicts_of([3, 4, 0], [5, 0], ["x.", "..", ".."])
+  jobs = [0, 1].map(index => Job { ..job_for(:wheel, index, 9), is_too_worn: true })
+  expect plan(verdicts, jobs + [job_for(:rail, 0)], each(u32(0), 99)).too_worn
+    == [pick(jobs[0], 15)]
+}
+
+test "values are compared exactly, even where a saving times a cost overflows" {
+  most = u32.max_value()
+  wheels = Side { traffic: List.filled(600, most) + [0], target: 600 }
+  rails = Side { traffic: [most - 1, most, 0], target: 2 }
+  verdicts = verdicts_from(wheels, rails, List.filled(601, [true, true, false].list()))
+
+  // With no discount they tie. With one, they differ by about one part in 10^16.
+  discount = each(0, 1)
+  first = job_for(:rail, 0, 4_000_000 * Int(most - 1))
+  second = job_for(:rail, 1, 4_000_000 * Int(most) - discount)
+  expect plan(verdicts, [first, second], none).ranked.map(each => each.job)
+    == if discount == 0 { [first, second] } else { [second, first] }
+}
+
+// Counts everything again, with these jobs done.
+fn bad_after(verdicts: Verdicts, jobs: [Job]) -> i128 {
+  var repairs = List<Repair>()
+  for job in jobs {
+    repairs.push(Repair { part: job.part, index: job.index })
+    if job.mate is some(index) { repairs.push(Repair { part: job.part, index }) }
+  }
+
+  recount(verdicts, repairs)
+}
+
+// Tries every job at every step.
+fn plain_plan(verdicts: Verdicts, jobs: [Job], budget: u32?) -> Plan {
+  at_first = bad_after(verdicts, [])
+  helpful = jobs
+    .map(job => pick(job, at_first - bad_after(verdicts, [job])))
+    .filter(each => each.saving > 0)
+  var ranked = List<Pick>()
+  loop {
+    done = ranked.map(each => each.job)
+    (before, spent) = (bad_after(verdicts, done), done.sum(job => Int(job.cost)))
+    var best: Pick? = none
+    for job in helpful.map(each => each.job) {
+      if job.is_too_worn or (budget is some(limit) and spent + job.cost > limit) { continue }
+      saving = before - bad_after(verdicts, done + [job])
+      if saving * (best?.job.cost else 1) > (best?.saving else 0) * job.cost {
+        best = pick(job, saving)
+      }
+    }
+
+    next = best else return Plan { ranked, too_worn: helpful.filter(each => each.job.is_too_worn) }
+    ranked.push(next)
+  }
+}
+
+fn random_jobs(edit rng: random.Rng, verdicts: Verdicts) -> List<Job> {
+  var jobs = List<Job>(), wheels = List.filled_by(verdicts.wheels.traffic.size, index => index)
+  while not wheels.is_empty() {
+    index = wheels.remove(0)
+    has_mate = not wheels.is_empty() and rng.chance(0.5)
+    mate: Size? = if has_mate { wheels.remove(rng.below(wheels.size)) } else { none }
+    jobs.push(job_for(:wheel, index, 1 + rng.below(3), mate))
+  }
+
+  for index in 0..verdicts.rails.traffic.size { jobs.push(job_for(:rail, index, 1 + rng.below(3))) }
+  jobs.map(job => Job { ..job, is_too_worn: rng.chance(0.15) })
+}
+
+test "the plan is the one that recounting everything gives" (seed: u32) {
+  var rng = random.new(seed)
+  for _ in 0..10 {
+    (wheels, rails) = (random_side(edit rng), random_side(edit rng))
+    bad = wheels.traffic.map(_ => rails.traffic.map(_ => rng.chance(0.4)))
+    verdicts = verdicts_from(wheels, rails, bad)
+    jobs = random_jobs(edit rng, verdicts)
+    budget: u32? = if rng.chance(0.5) { u32(rng.below(9)) } else { none }
+    expect plan(verdicts, jobs, budget) == plain_plan(verdicts, jobs, budget)
+  }
+}
+
+test "jobs are ranked across stripes, with ties in the order given" {
+  (part, count) = (each(Part.all), 150)
+  many = Side { traffic: List.filled_by(count, i => u32(1 + i * 7 % 10)) + [0], target: count }
+  one = Side { traffic: [1, 0], target: 1 }
+  (wheels, rails) = if part is :wheel { (many, one) } else { (one, many) }
+  bad = wheels.traffic.map(wheel => rails.traffic.map(rail => wheel > 0 and rail > 0))
+  jobs = List.filled_by(count, index => job_for(part, index, 1 + index % 3))
+  expect plan(verdicts_from(wheels, rails, bad), jobs, none).ranked.map(each => each.job)
+    == jobs.sorted_by(job => -6 * Int(many.traffic[job.index]) / job.cost)
+}
