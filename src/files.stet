@@ -29,11 +29,14 @@ pub fn read_survey(folder: Path, settings: Settings, purpose: Purpose) -> (Surve
     }
   }
 
+  // A plan's cuts need a wheel's whole zone too, however narrow the rails are.
   claim if succeeds {
     any read_group(_, zone, span, _) returned group {
       identical(group.0, result.0.wheels)
         and zone == settings.zone(:wheel)
         and takes_in(span, result.0.rails, settings.max_shift.units / profile.cell_width)
+        and (purpose is :findings
+          or (span.from * 100 <= -zone.reach and zone.reach < span.to * 100))
     }
   }
 
@@ -43,8 +46,14 @@ pub fn read_survey(folder: Path, settings: Settings, purpose: Purpose) -> (Surve
     fail e
   }
 
-  (wheels, wheels_aside) =
-    read_group(folder, settings.zone(:wheel), over_rails(rails, settings.sweep().reach()), purpose)
+  wheel_zone = settings.zone(:wheel)
+  var kept = over_rails(rails, settings.sweep().reach())
+  if purpose is :plan {
+    edge = wheel_zone.reach / profile.cell_width
+    kept = Span { from: min(kept.from, -edge), to: max(kept.to, edge + 1) }
+  }
+
+  (wheels, wheels_aside) = read_group(folder, wheel_zone, kept, purpose)
   (Survey { wheels, rails }, wheels_aside + rails_aside)
 }
 

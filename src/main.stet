@@ -8,10 +8,11 @@ import ./files
 import ./inspection
 import ./intake { SetAside }
 import ./packed
+import ./planning
 import ./profile { Profile }
 import ./report
 import ./sample
-import ./settings { Settings }
+import ./settings { Costs, Settings }
 import ./survey { Survey }
 import ./zone { Zone }
 
@@ -23,6 +24,7 @@ claim never uses packed.pack except [intake.examine]
 type Command =
   | survey(folder: cli.File, Settings)  // report the bad pairings, and rank the repairs
   | pairs(folder: cli.File, Settings)  // print every pairing's measures as CSV
+  | plan(folder: cli.File, Settings, Costs)  // plan the turning and grinding, as CSV
   | inspect(wheel: cli.File, rail: cli.File, Settings)  // show one pairing, shift by shift
 
   | sample(SampleOptions)  // write a made-up survey to try the other commands on
@@ -48,6 +50,13 @@ fn export_pairs(folder: cli.File, settings: Settings) {
   require_pairings(measured, set_aside)
   log_set_aside(set_aside)
   export.print(measured, settings)
+}
+
+fn print_plan(folder: cli.File, settings: Settings, costs: Costs) {
+  (measured, set_aside) = files.read_survey(folder.path(), settings, :plan)
+  require_pairings(measured, set_aside)
+  log_set_aside(set_aside)
+  io.with_stdout(add => add(planning.text(measured, settings, costs)))
 }
 
 fn log_set_aside(set_aside: [SetAside]) {
@@ -96,6 +105,7 @@ fn run(command: Command) {
   match command {
     :survey(folder, settings) => report_survey(folder, settings)
     :pairs(folder, settings) => export_pairs(folder, settings)
+    :plan(folder, settings, costs) => print_plan(folder, settings, costs)
     :inspect(wheel, rail, settings) => inspect(wheel, rail, settings)
     :sample(options) => write_sample(options)
   }

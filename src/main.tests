@@ -511,3 +511,177 @@ test "a wheel whose flange is on the wrong side is set aside" with scenarios {
     expect alone.exit_code == 1 and alone.stderr.ends_with("there's no complete wheel\n")
   })
 }
+
+// A wheel with a level tread, whose flange has worn `thinner`, and whose tread is `hollow`.
+fn worn_wheel(thinner: Int = 0, hollow: Int = 0, lift: Int = 0) -> Text {
+  var corners: List<(Int, Int)> = [(-56_000 - thinner, -25_000)]
+  for mm in 0..=25 {
+    corners.push((400 * mm - 51_000 - thinner, 1000 * mm - 25_000))
+  }
+
+  if hollow > 0 {
+    corners.extend([(-20_000, 0), (-15_000, hollow), (15_000, hollow), (20_000, 0)])
+  }
+
+  traced((corners + [(50_000, 0)]).map(((y, z)) => (y, z + lift)))
+}
+
+const new_side: List<(Int, Int)> = [(-34_000, -18_000), (-30_000, -2000)]
+
+// A rail with a level crown, which has a `ridge` down its middle.
+fn worn_rail(ridge: Int = 0, lift: Int = 0, flange_side: [(Int, Int)] = new_side) -> Text {
+  var corners = flange_side + [(-10_000, 0)]
+  if ridge > 0 { corners.extend([(-2000, 0), (0, ridge), (2000, 0)]) }
+  corners.extend([(10_000, 0), (30_000, -2000), (34_000, -18_000)])
+  traced(corners.map(((y, z)) => (y, z + lift)))
+}
+
+// A survey in the folder s, whose profiles are named W1, W2 and so on, and R1, R2 and so on.
+fn write_fleet(wheel_list: Str, wheels: [Text], rail_list: Str, rails: [Text]) {
+  write_file("s/wheels.csv", wheel_list)
+  write_file("s/rails.csv", rail_list)
+  for i, text in wheels { write_file("s/wheels/W{i + 1}.csv", text) }
+  for i, text in rails { write_file("s/rails/R{i + 1}.csv", text) }
+}
+
+fn with_new_targets(scene: fn()) {
+  with_files([("s/target-wheel.csv", worn_wheel()), ("s/target-rail.csv", worn_rail())], scene)
+}
+
+fn with_worn_fleet(scene: fn()) {
+  with_new_targets(() => {
+    write_fleet(
+      "name,traffic,axle\nW1,10,A\nW2,10,A\nW3,4,B\nW4,6,B\nW5,3,\n",
+      [
+        worn_wheel(1000, 1500),
+        worn_wheel(),
+        worn_wheel(0, 1500, 460_000),
+        worn_wheel(800),
+        worn_wheel(1600, 1500),
+      ],
+      "name,traffic\nR1,40\nR2,30\nR3,50\n",
+      [worn_rail(), worn_rail(400, 172_000), worn_rail(1001)],
+    )
+    scene()
+  })
+}
+
+fn planned(rows: [Str]) -> CommandResult {
+  lines = rows.map(row => "{row}\n").join("")
+  CommandResult { stdout: "rank,job,name,mate,cut_mm,cost,saves,bad_traffic_left\n{lines}" }
+}
+
+test "plan ranks whole jobs by what they save for their cost, within the budget" with scenarios {
+  with_worn_fleet(() => {
+    expect run_command("plan s") == planned([
+      "1,turn,W1,W2,1.0,1,400,2920",
+      "2,grind,R2,,0.4,2,780,2140",
+      "3,turn,W3,W4,2.0,1,280,1860",
+      "4,grind,R3,,1.001,6,1500,360",
+      "5,turn,W5,,2.5,1,360,0",
+    ])
+    expect run_command("plan s --turn-cost 300 --pass-cost 100 --budget 700")
+      == planned(["1,grind,R2,,0.4,200,480,2840", "2,turn,W1,W2,1.0,300,700,2140"])
+    expect run_command("plan s --budget 0") == planned([])
+  })
+}
+
+test "the jobs that are too worn come after the ranked ones" with scenarios {
+  with_worn_fleet(() => {
+    write_file(
+      "s/wheels.csv",
+      "name,traffic,axle,spare_mm\nW1,10,A,1\nW2,10,A,1.000\nW3,4,B,1.999\nW4,6,B,30\nW5,3,,0\n",
+    )
+    write_file("s/rails.csv", "name,traffic,spare_mm\nR1,40,0\nR2,30,0.4\nR3,50,1\n")
+    expect run_command("plan s --pass-depth 0.15") == planned([
+      "1,turn,W1,W2,1.0,1,400,2920",
+      "2,grind,R2,,0.4,3,780,2140",
+      ",too worn to turn,W3,W4,2.0,,160,",
+      ",too worn to turn,W5,,2.5,,120,",
+      ",too worn to grind,R3,,1.001,,800,",
+    ])
+  })
+}
+
+test "a cut takes in a wheel's whole zone, even over narrow rails, and 25 mm each way on a rail"
+    with scenarios {
+  with_new_targets(() => {
+    write_fleet(
+      "name,traffic\nW1,5\nW2,5\n",
+      [worn_wheel(3500, 1500), worn_wheel()],
+      "name,traffic\nR1,7\nR2,7\nR3,7\n",
+      [
+        worn_rail(),
+        worn_rail(300, 0, [(-29_000, -20_000), (-25_100, -1510)]),
+        worn_rail(300, 0, [
+          (-34_000, -18_000),
+          (-30_000, -2500),
+          (-25_000, -2000),
+          (-24_000, -1400),
+        ]),
+      ],
+    )
+    expect run_command("plan s --max-shift 3.0") == planned([
+      "1,turn,W1,,3.625,1,35,140", "2,grind,R2,,0.3,2,70,70", "3,grind,R3,,0.775,4,70,0",
+    ])
+  })
+}
+
+test "the best measured shapes stand in, and a wheel whose mate is set aside is turned alone"
+    with scenarios {
+  with_files([], () => {
+    write_fleet(
+      "name,traffic,axle,spare_mm\nW1,9,7,0\nW2,2,7,5\nW3,2,8,\nW4,5,8,\n",
+      [holed_wheel, worn_wheel(1000, 1500), worn_wheel(0, 1500), worn_wheel(lift: 3000)],
+      "name,traffic\nR1,3\nR2,4\n",
+      [worn_rail(200), worn_rail()],
+    )
+    expected =
+      planned(["1,grind,R1,,0.2,1,15,28", "2,turn,W2,,1.0,1,14,14", "3,turn,W3,W4,0.0,1,14,0"])
+    ran = run_command("plan s")
+    expect ran == CommandResult { ..expected, stderr: run_command("pairs s").stderr }
+    expect ran.stderr.starts_with("set aside wheels/W1.csv: not measured")
+  })
+}
+
+test "an axle isn't turned if its other wheel would lose more than the first gains" with scenarios {
+  stepped = traced([
+    (-56_000, -25_000),
+    (-51_000, -25_000),
+    (-41_000, 1000),
+    (0, 1000),
+    (5000, 0),
+    (50_000, 0),
+  ])
+  half: List<(Int, Int)> = new_side + [(-20_000, 0), (-8000, 0), (-7000, -300)]
+  dished = traced(half + half.reversed().map(((y, z)) => (-y, z)))
+  with_new_targets(() => {
+    write_fleet(
+      "name,traffic,axle\nW1,10,A\nW2,100,A\nW3,1,\n",
+      [worn_wheel(0, 1500), stepped, worn_wheel()],
+      "name,traffic\nR1,5\nR2,2\n",
+      [worn_rail(), dished],
+    )
+    expect run_command("plan s") == planned(["1,grind,R2,,1.295,7,2,70"])
+  })
+}
+
+test "a third wheel on an axle stops plan, but not pairs" with scenarios {
+  with_files([], () => {
+    wheels = List.filled(3, worn_wheel())
+    write_fleet("name,traffic,axle\nW1,1,A\nW2,1,A\nW3,1,A\n", wheels, "name,traffic\nR1,1\n", [
+      worn_rail(),
+    ])
+    expect run_command("plan s")
+      == failure("\"s/wheels.csv\", line 4: axle A already has two wheels")
+    expect run_command("pairs s") == CommandResult {
+      stdout: """
+        wheel,rail,traffic,rail_band_mm,wheel_band_mm,jump_mm,split_mm,faults
+        W1,R1,1,21.1,31.1,0.0,0.0,
+        W2,R1,1,21.1,31.1,0.0,0.0,
+        W3,R1,1,21.1,31.1,0.0,0.0,
+
+        """,
+    }
+  })
+}

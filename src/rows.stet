@@ -148,7 +148,7 @@ fn plain_row(wheel: Str, rail: Str, traffic: u64, fit: Fit, limits: Limits) -> T
 
 fn faults_cell(faults: Faults) -> Text { faults.names().join(" & ") }
 
-fn csv_row(cells: [Text]) -> Text {
+pub fn csv_row(cells: [Text]) -> Text {
   var writer = csv.Writer.for_people(',', line_ending: :lf)
   writer.write_row(cells)
   writer.take_text()
