@@ -685,3 +685,105 @@ test "a third wheel on an axle stops plan, but not pairs" with scenarios {
     }
   })
 }
+
+test "a bad spare_mm or a third wheel stops plan, even on a set-aside profile, and nothing else"
+    with scenarios {
+  (file, text, message) = each(
+    (
+      "s/wheels.csv",
+      "name,traffic,spare_mm\nflat,10,\nholed,1000,-1\nhollow,3,5\n",
+      "line 3: \"-1\" isn't a length from 0 to 1000 mm",
+    ),
+    (
+      "s/rails.csv",
+      "name,spare_mm,traffic\nround,1000,5\nridged,1000.001,2\n",
+      "line 3: \"1000.001\" isn't a length from 0 to 1000 mm",
+    ),
+    (
+      "s/wheels.csv",
+      "name,traffic,axle\nflat,10,A\nholed,1000,A\nhollow,3,A\n",
+      "line 4: axle A already has two wheels",
+    ),
+  )
+  with_survey([], () => {
+    (report, pairs) = (run_command("survey s"), run_command("pairs s"))
+    write_file(file, text)
+    expect run_command("plan s") == failure("\"{file}\", {message}")
+    expect run_command("survey s") == report and run_command("pairs s") == pairs
+  })
+}
+
+test "plan fails just as pairs does" with scenarios {
+  change = each(
+    ("s/rails.csv", "name,traffic\nround,x"),
+    ("s/rails.csv", "name,traffic\ngone,1"),
+    ("s/rails.csv", "name,traffic\n"),
+    ("s/wheels.csv", "name,traffic\nholed,1"),
+    ("s/wheels/flat.csv", "y_mm,z_mm\n1,2,3"),
+    ("s/target-wheel.csv", ""),
+  )
+  with_survey([change], () => {
+    ran = run_command("plan s")
+    expect ran.exit_code == 1 and ran == run_command("pairs s")
+  })
+}
+
+test "set-aside profiles change nothing in a plan, even as mates with no metal left"
+    with scenarios {
+  place = each(0, 1, 2)
+  with_survey([("s/wheels.csv", "name,traffic\nflat,10\nhollow,3\n")], () => {
+    expected = planned(["1,turn,hollow,,0.0,1,15,26", "2,grind,ridged,,5.603,29,26,0"]).stdout
+    expect run_command("plan s").stdout == expected
+
+    var wheels: List<Text> = ["flat,10,,", "hollow,3,A,"]
+    var rails: List<Text> = ["round,5", "ridged,2"]
+    wheels.insert(place, "holed,4294967295,A,0")
+    rails.insert(place, "holed,99")
+    write_file("s/wheels.csv", "name,traffic,axle,spare_mm\n{wheels.join("\n")}")
+    write_file("s/rails.csv", "name,traffic\n{rails.join("\n")}")
+    for file in ["rails/holed", "target-wheel", "target-rail"] {
+      write_file("s/{file}.csv", holed_wheel)
+    }
+
+    ran = run_command("plan s")
+    expect ran.stdout == expected
+    expect ran.stderr.lines().size == 4 and ran.stderr == run_command("pairs s").stderr
+  })
+}
+
+test "plan's options take just their ranges" with scenarios {
+  with_worn_fleet(() => {
+    for option in [
+      "--turn-cost 0",
+      "--turn-cost 4294967296",
+      "--pass-cost 0",
+      "--pass-cost 1.5",
+      "--pass-depth 0",
+      "--pass-depth 1000.001",
+      "--budget=-1",
+      "--budget 4294967296",
+      "--shift-step 2",
+    ] {
+      expect run_command("plan s {option}").exit_code == 2
+    }
+
+    // With no budget, even a job that costs more than the largest one is done.
+    dearest = "plan s --turn-cost 4294967295 --pass-cost 4294967295 --pass-depth 0.001"
+    expect run_command(dearest).stdout.ends_with("\n5,grind,R3,,1.001,4299262262295,1650,0\n")
+    expect run_command("{dearest} --budget 4294967295")
+      == planned(["1,turn,W1,W2,1.0,4294967295,400,2920"])
+  })
+}
+
+test "plan quotes names as pairs does" with scenarios {
+  changes: List<(Str, Str)> = [
+    ("s/wheels.csv", "name,traffic,axle\n\"a,\"\"b\",3,A\n=c,10,A\n"),
+    ("s/wheels/a,\"b.csv", hollow_wheel),
+    ("s/wheels/=c.csv", flat_wheel),
+  ]
+  with_survey(changes, () => {
+    pairs = run_command("pairs s").stdout
+    expect pairs.contains(`"a,""b",round,15,`) and pairs.contains(`"'=c","round","50",`)
+    expect run_command("plan s").stdout.lines()[1] == `"1","turn","a,""b","'=c","0.0","1","15","26"`
+  })
+}
