@@ -24,3 +24,25 @@ done < repairs
 
 "$PROGRAM" survey fleet > after
 test "$(bad_traffic after)" -eq "$promised"
+
+# Then it plans the rest, with the wheels in pairs, and does the same for the whole plan.
+awk 'NR == 1 { print $0 ",axle,spare_mm" } NR > 1 { print $0 "," int(NR / 2) "," NR % 3 }' \
+  fleet/wheels.csv > listed
+mv listed fleet/wheels.csv
+"$PROGRAM" plan fleet --turn-cost 5 --pass-cost 3 --budget 900 > plan.csv 2> set-aside-from-plan
+cmp set-aside set-aside-from-plan
+grep -q '^,too worn to turn,' plan.csv
+
+grep '^[0-9]' plan.csv > ranked
+spent=0
+while IFS=, read -r _rank job name mate _cut cost _saving left; do
+  if [ "$job" = turn ]; then part=wheel; else part=rail; fi
+  for each in $name $mate; do cp "fleet/target-$part.csv" "fleet/${part}s/$each.csv"; done
+  spent=$((spent + cost))
+  promised=$left
+done < ranked
+
+test "$spent" -gt 895
+test "$spent" -le 900
+"$PROGRAM" survey fleet > after
+test "$(bad_traffic after)" -eq "$promised"

@@ -1,0 +1,146 @@
+#!/usr/bin/env python3
+"""Checks the built program's plans against a slow one, made from the CSV files and from `pairs`."""
+import csv
+import os
+import random
+import shutil
+import subprocess
+from collections import defaultdict
+from fractions import Fraction
+
+
+def run(*arguments):
+    command = [os.environ["PROGRAM"], *map(str, arguments)]
+    output = subprocess.run(command, check=True, capture_output=True, text=True).stdout
+    return list(csv.DictReader(output.splitlines()))
+
+
+def read(path):
+    with open(path) as file:
+        return list(csv.DictReader(file))
+
+
+def write(path, rows):
+    with open(path, "w") as file:
+        writer = csv.DictWriter(file, list(rows[0]))
+        writer.writeheader()
+        writer.writerows(rows)
+
+
+def micrometers(text):
+    return round(float(text) * 1000)
+
+
+def surface(path, outward):
+    """How far each cell's metal stands out, rounded outward. `outward` is 1 for up, or -1."""
+    points = [(micrometers(row["y_mm"]), outward * micrometers(row["z_mm"])) for row in read(path)]
+    found = defaultdict(list)
+    for y, z in points:
+        found[(y + 50) // 100].append(z)
+    for (ay, az), (by, bz) in map(sorted, zip(points, points[1:])):
+        for cell in range((ay + 50) // 100, (by + 50) // 100):
+            z = az - (az - bz) * (cell * 100 + 50 - ay) // (by - ay)
+            found[cell].append(z)
+            found[cell + 1].append(z)
+    return {cell: max(heights) for cell, heights in found.items()}
+
+
+def cut(part, name, target, shift):
+    outward, reach = (1, 250) if part == "rail" else (-1, 400 + 10 * shift)
+    own, wanted = (surface(f"all/{part}s/{each}.csv", outward) for each in (name, target))
+    excess = {n: own[n] - wanted[n] for n in own if n in wanted and abs(n) <= reach}
+    return (max(excess.values()) if part == "rail" else excess[0]) - min(excess.values())
+
+
+def make_survey(rng):
+    """Writes the survey s, and a copy, all, in which the targets are listed with no traffic."""
+    for folder in "s", "all":
+        shutil.rmtree(folder, ignore_errors=True)
+    run("sample", "--out", "s", "--wheels", 20, "--rails", 12, "--seed", rng.randrange(10**6))
+    shutil.copytree("s", "all")
+    lists = {}
+    for part in "wheel", "rail":
+        rows = lists[part] = read(f"s/{part}s.csv")
+        axles = rng.sample([*"AABBCCDDEEFFGGHHII", "", "", "", ""], len(rows))
+        unit = rng.choice([1, 1_000_000_000])
+        for row, axle in zip(rows, axles):
+            spare = rng.choice(["", "", "0.02", "0.3"])
+            row.update(traffic=unit * rng.randrange(5), spare_mm=spare, axle=axle)
+        write(f"s/{part}s.csv", rows)
+        write(f"all/{part}s.csv", rows + [{"name": "target", "traffic": 0}])
+        shutil.copy(f"s/target-{part}.csv", f"all/{part}s/target.csv")
+        if rng.random() < 0.4:
+            os.remove(f"s/target-{part}.csv")
+    return lists
+
+
+def slow_plan(lists, shift, turn_cost, pass_cost, pass_depth, budget):
+    pairs = run("pairs", "all", "--max-shift", shift)
+    bad = {(pair["wheel"], pair["rail"]) for pair in pairs if pair["faults"]}
+    kept = {p: [row for row in lists[p] if any(row["name"] == x[p] for x in pairs)] for p in lists}
+
+    def met(wheel):
+        return sum(rail["traffic"] for rail in kept["rail"] if (wheel, rail["name"]) in bad)
+
+    def borne(rail):
+        return sum(wheel["traffic"] for wheel in kept["wheel"] if (wheel["name"], rail) in bad)
+
+    targets, jobs = {}, []
+    for part, badness in ("wheel", met), ("rail", borne):
+        stand_in = min((row["name"] for row in kept[part]), key=badness)
+        targets[part] = "target" if os.path.exists(f"s/target-{part}.csv") else stand_in
+        groups = defaultdict(list)
+        for row in kept[part]:
+            groups[part == "wheel" and row["axle"] or row["name"]].append(row)
+        for rows in groups.values():
+            names = [row["name"] for row in rows]
+            depth = max(cut(part, name, targets[part], shift) for name in names)
+            passes = max(1, -(-depth // pass_depth))
+            verb, cost = ("turn", turn_cost) if part == "wheel" else ("grind", passes * pass_cost)
+            is_worn = any(row["spare_mm"] and depth > micrometers(row["spare_mm"]) for row in rows)
+            jobs.append((verb, names, depth, cost, is_worn))
+
+    def bad_traffic(done):
+        def shape(part, row):
+            return targets[part] if row["name"] in done else row["name"]
+
+        return sum(
+            wheel["traffic"] * rail["traffic"]
+            for wheel in kept["wheel"]
+            for rail in kept["rail"]
+            if (shape("wheel", wheel), shape("rail", rail)) in bad
+        )
+
+    def saving(done, names):
+        return bad_traffic(done) - bad_traffic(done + names)
+
+    helpful = [job for job in jobs if saving([], job[1]) > 0]
+    done, plan = [], []
+    while choices := [j for j in helpful if not j[4] and j[3] <= budget and saving(done, j[1]) > 0]:
+        verb, names, depth, cost, _ = max(choices, key=lambda j: Fraction(saving(done, j[1]), j[3]))
+        left = bad_traffic(done + names)
+        plan.append([len(plan) + 1, verb, *(names + [""])[:2], depth, cost, saving(done, names), left])
+        done, budget = done + names, budget - cost
+    for verb, names, depth, _, is_worn in helpful:
+        if is_worn:
+            job = f"too worn to {verb}"
+            plan.append(["", job, *(names + [""])[:2], depth, "", saving([], names), ""])
+    return [[str(cell) for cell in row] for row in plan]
+
+
+seen = set()
+for seed in range(int(os.environ.get("SURVEYS", 20))):
+    rng = random.Random(seed)
+    lists = make_survey(rng)
+    shift, turn_cost, pass_cost = rng.choice([0, 3, 5, 8]), rng.randint(1, 4), rng.randint(1, 3)
+    pass_depth, budget = rng.choice([1, 150, 200, 5000]), rng.choice([None, rng.randrange(20)])
+    options = ["--max-shift", shift, "--turn-cost", turn_cost, "--pass-cost", pass_cost]
+    options += ["--pass-depth", pass_depth / 1000] + ([] if budget is None else ["--budget", budget])
+
+    plan = run("plan", "s", *options)
+    printed = [list({**row, "cut_mm": str(micrometers(row["cut_mm"]))}.values()) for row in plan]
+    money = float("inf") if budget is None else budget
+    assert printed == slow_plan(lists, shift, turn_cost, pass_cost, pass_depth, money), seed
+    seen |= {(row["job"], row["mate"] != "") for row in plan}
+
+assert len(seen) == 6, ("some kind of row never came up", seen)
