@@ -20,10 +20,25 @@ pub simd fn depth(zone: Zone, shape: Profile, target: Profile) -> Size {
   // These are how far the profile is above the target, where their files put them.
   at_center = own[-from] - wanted[-from]
   var least = at_center, most = at_center
+  spec var least_at = 0
+  spec var most_at = 0
   for i in 0..to - from {
+    invariant from <= least_at < to, least == shape.at(least_at) - target.at(least_at)
+    invariant from <= most_at < to, most == shape.at(most_at) - target.at(most_at)
+    invariant every cell in from..from + i { least <= shape.at(cell) - target.at(cell) <= most }
+
     above = own[i] - wanted[i]
+    spec least_at = if above < least { from + i } else { least_at }
+    spec most_at = if above > most { from + i } else { most_at }
     (least, most) = (min(least, above), max(most, above))
   }
+
+  prove every cell: Int {
+    is_compared(zone, shape, target, cell) == (from <= cell < to)
+  }
+
+  prove is_compared(zone, shape, target, least_at) and is_compared(zone, shape, target, most_at)
+  prove if zone.part is :rail { loss(:rail, shape, target, least, most_at) == most - least }
 
   // A rail's metal is below its outline, so its target rises by the least. A wheel's is above.
   match zone.part {

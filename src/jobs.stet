@@ -35,6 +35,12 @@ pub fn list(zone: Zone, members: [Member], target: Profile, costs: Costs) -> Lis
   depths = parallel.map(members, member => cuts.depth(zone, member.profile.unpack(), target))
   var jobs = List<Job>()
   for index, mate in find_mates(members) {
+    invariant every i in 0..members.size {
+      if i < index or (any j in 0..index { are_mates(members, i, j) }) {
+        any job in jobs { job.has(i) }
+      }
+    }
+
     if mate is some(earlier) and earlier < index { continue }
     other = mate else index
     cut = max(depths[index], depths[other])
@@ -60,6 +66,16 @@ fn find_mates(members: [Member]) -> List<Size?> {
 
   var mates = List<Size?>(), first_on = Map<Text, Size>()
   for i, member in members {
+    invariant mates.size == i
+    invariant every a in 0..i {
+      every b: Int { (mates[a] == b) == (b < i and are_mates(members, a, b)) }
+    }
+
+    invariant every axle, first in first_on { first < i and members[first].axle == axle }
+    invariant every a in 0..i {
+      if members[a].axle is some(axle) { first_on.has(axle) }
+    }
+
     mates.push(none)
     axle = member.axle else continue
     first = first_on.get_or_insert(axle, i)

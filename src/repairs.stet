@@ -2,7 +2,7 @@
 //
 // A pairing weighs its wheel's traffic times its rail's, and the *bad traffic* is the weight of all
 // the bad pairings. A repair gives a wheel or a rail the shape of its side's target.
-part repairs_offers, repairs_plan, repairs_proof, repairs_running
+part repairs_offers, repairs_plan, repairs_plan_proof, repairs_proof, repairs_running
 
 import ./jobs { Cost, Job }
 import ./outline { Part }

@@ -9,10 +9,23 @@ pub data Plan { ranked: List<Pick>, too_worn: List<Pick> }
 // Among jobs that save the same for their cost, wheels come before rails, and then it's the order
 // of `jobs`.
 pub fn plan(verdicts: Verdicts, jobs: [Job], budget: u32?) -> Plan {
+  claim is_sound(verdicts, result.ranked, budget)
+
+  // Each ranked job is one of those given, whole. It isn't too worn, and would help by itself.
+  claim every pick in result.ranked {
+    jobs.has(pick.job) and not pick.job.is_too_worn and saved_alone(verdicts, pick.job) > 0
+  }
+
+  // The others that are listed are just the too-worn ones that would help, in the order given.
+  claim result.too_worn.map(pick => pick.job)
+    == jobs.filter(job => job.is_too_worn and saved_alone(verdicts, job) > 0)
+  claim every pick in result.too_worn { pick.saving == saved_alone(verdicts, pick.job) }
+
   nothing_done = verdicts.nothing_done()
   var possible = List<Job>(), too_worn = List<Pick>()
   for job in jobs {
     saving = verdicts.job_saving(nothing_done, job)
+    proof job_saving_is_exact(verdicts, nothing_done, [], job)
     if saving <= 0 { continue }
     if job.is_too_worn { too_worn.push(Pick { job, saving }) } else { possible.push(job) }
   }
@@ -21,9 +34,16 @@ pub fn plan(verdicts: Verdicts, jobs: [Job], budget: u32?) -> Plan {
 }
 
 fn rank_jobs(verdicts: Verdicts, jobs: [Job], budget: u32?) -> List<Pick> {
+  claim is_sound(verdicts, result, budget)
+  claim every pick in result { jobs.has(pick.job) }
+
   var done = verdicts.nothing_done(), ranked = List<Pick>(), spent: i128 = 0
   var market = Market(verdicts, jobs)
   while market.take_best() is some(at) {
+    invariant records(verdicts, done, steps_in(ranked))
+    invariant spent == ranked.sum(pick => pick.job.cost)
+    invariant is_sound(verdicts, ranked, budget)
+
     // The money left only falls, so a job that doesn't fit now never will.
     job = jobs[at]
     if budget is some(limit) and spent + job.cost > limit { continue }
@@ -32,6 +52,7 @@ fn rank_jobs(verdicts: Verdicts, jobs: [Job], budget: u32?) -> List<Pick> {
     saving = verdicts.job_saving(done, job)
     if saving <= 0 { panic("the running savings are wrong") }
 
+    proof job_saving_is_exact(verdicts, done, steps_in(ranked), job)
     ranked.push(Pick { job, saving })
     spent += job.cost
     market.carry_out(verdicts, job)
@@ -44,6 +65,9 @@ fn rank_jobs(verdicts: Verdicts, jobs: [Job], budget: u32?) -> List<Pick> {
 
 // A wheel's pairings are all with rails, so what turning it saves doesn't depend on its mate.
 fn Verdicts.job_saving(self, done: Each<Bool>, job: Job) -> i128 {
+  require done.wheels.size == @wheels.traffic.size, done.rails.size == @rails.traffic.size
+  claim is_uncut(done, job), result == saved_by_job(self, done, job)
+
   is_cut = done.of(job.part)
   if is_cut[job.index] or is_cut[job.mate else job.index] { panic("a profile is in just one job") }
 

@@ -1,0 +1,85 @@
+// What the claims on `plan` mean, and why they hold. None of this is in the built program.
+part of repairs
+
+// The jobs fit the budget, no two of them cut the same profile, and each lowers the bad traffic by
+// just its saving, after those above it.
+spec fn is_sound(verdicts: Verdicts, ranked: [Pick], budget: u32?) -> Bool {
+  (if budget is some(limit) { ranked.sum(pick => pick.job.cost) <= limit } else { true })
+    and (every i in 0..ranked.size {
+      every j in 0..i { not overlap(ranked[j].job, ranked[i].job) }
+    })
+    and every i in 0..ranked.size {
+      ranked[i].saving > 0
+        and bad_traffic(verdicts, steps_in(ranked[..i + 1]))
+          == bad_traffic(verdicts, steps_in(ranked[..i])) - ranked[i].saving
+    }
+}
+
+spec fn overlap(a: Job, b: Job) -> Bool {
+  a.part == b.part and (a.has(b.index) or a.has(b.mate else b.index))
+}
+
+spec fn saved_alone(verdicts: Verdicts, job: Job) -> Int {
+  bad_traffic(verdicts, []) - bad_traffic(verdicts, steps_of(job))
+}
+
+// The repairs that the jobs amount to. `bad_traffic` doesn't look at a step's saving.
+spec fn steps_in(ranked: [Pick]) -> [Step] {
+  last = ranked.last() else return []
+  steps_in(ranked[..ranked.size - 1]) + steps_of(last.job)
+}
+
+spec fn steps_of(job: Job) -> [Step] {
+  own = step_for(job.part, job.index)
+  if job.mate is some(mate) { [own, step_for(job.part, mate)] } else { [own] }
+}
+
+spec fn step_for(part: Part, index: Size) -> Step {
+  Step { repair: Repair { part, index }, saving: 0 }
+}
+
+spec fn is_uncut(done: Each<Bool>, job: Job) -> Bool {
+  done.of(job.part).get(job.index) == false
+    and done.of(job.part).get(job.mate else job.index) == false
+}
+
+spec fn saved_by_job(verdicts: Verdicts, done: Each<Bool>, job: Job) -> Int {
+  (part, count) = (job.part, done.of(opposite(job.part)).size)
+  saved(verdicts, done, Repair { part, index: job.index }, count)
+    + if job.mate is some(index) { saved(verdicts, done, Repair { part, index }, count) } else { 0 }
+}
+
+// A job is one repair, or two in a row, of which the first doesn't change what the second saves.
+proof fn job_saving_is_exact(verdicts: Verdicts, done: Each<Bool>, steps: [Step], job: Job) {
+  require records(verdicts, done, steps), is_uncut(done, job)
+  claim bad_traffic(verdicts, steps) - bad_traffic(verdicts, steps + steps_of(job))
+    == saved_by_job(verdicts, done, job)
+
+  first = step_for(job.part, job.index)
+  saving_is_exact(verdicts, done, steps, first)
+  if job.mate is some(mate) {
+    second = step_for(job.part, mate)
+    halfway = with_done(done, first.repair)
+    saving_is_exact(verdicts, halfway, steps + [first], second)
+    own_side_doesnt_matter(verdicts, done, halfway, second.repair, done.of(opposite(job.part)).size)
+    prove steps + [first] + [second] == steps + steps_of(job)
+  }
+}
+
+fn with_done(take done: Each<Bool>, repair: Repair) -> Each<Bool> {
+  done.set(repair, true)
+  done
+}
+
+proof fn own_side_doesnt_matter(
+  verdicts: Verdicts,
+  a: Each<Bool>,
+  b: Each<Bool>,
+  repair: Repair,
+  count: Int,
+) {
+  require a.of(opposite(repair.part)) == b.of(opposite(repair.part))
+  claim saved(verdicts, a, repair, count) == saved(verdicts, b, repair, count)
+
+  if count > 0 { own_side_doesnt_matter(verdicts, a, b, repair, count - 1) }
+}
