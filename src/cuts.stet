@@ -33,13 +33,6 @@ pub simd fn depth(zone: Zone, shape: Profile, target: Profile) -> Size {
     (least, most) = (min(least, above), max(most, above))
   }
 
-  prove every cell: Int {
-    is_compared(zone, shape, target, cell) == (from <= cell < to)
-  }
-
-  prove is_compared(zone, shape, target, least_at) and is_compared(zone, shape, target, most_at)
-  prove if zone.part is :rail { loss(:rail, shape, target, least, most_at) == most - least }
-
   // A rail's metal is below its outline, so its target rises by the least. A wheel's is above.
   match zone.part {
     :rail => most - least

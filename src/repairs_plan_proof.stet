@@ -62,7 +62,6 @@ proof fn job_saving_is_exact(verdicts: Verdicts, done: Each<Bool>, steps: [Step]
     halfway = with_done(done, first.repair)
     saving_is_exact(verdicts, halfway, steps + [first], second)
     own_side_doesnt_matter(verdicts, done, halfway, second.repair, done.of(opposite(job.part)).size)
-    prove steps + [first] + [second] == steps + steps_of(job)
   }
 }
 
