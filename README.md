@@ -2,12 +2,13 @@
 
 Lowers every measured wagon wheel onto every measured rail profile, at a range of sideways shifts.
 It reports the pairings that wear in a narrow band, jump or touch in two places, and ranks which
-wheels to reshape and which rail sections to grind.
+wheels to reshape and which rail sections to grind. It also plans that work within a budget.
 
     stet build -o tmp/wheelrail
     tmp/wheelrail sample --out tmp/demo       # a made-up survey to try
     tmp/wheelrail survey tmp/demo             # the findings and the ranked repairs
     tmp/wheelrail pairs tmp/demo > tmp/pairs.csv
+    tmp/wheelrail plan tmp/demo --turn-cost 300 --pass-cost 100 --budget 2000
     tmp/wheelrail inspect tmp/demo/wheels/W22.csv tmp/demo/rails/R09.csv --shift-step 1
 
 `pairs` gives every pairing's measures. `inspect` shows one pairing, with `O` at the smallest gap
@@ -25,7 +26,7 @@ used, and 2 for a wrong command line.
 
 | File | Columns | |
 |-|-|-|
-| `wheels.csv`, `rails.csv` | `name`, `traffic` | Traffic is a whole number, such as a wheel's trips or a section's million gross tonnes |
+| `wheels.csv`, `rails.csv` | `name`, `traffic` | Traffic is a whole number, such as a wheel's trips or a section's million gross tonnes. `plan` also reads `spare_mm` and `axle` (below) |
 | `wheels/NAME.csv`, `rails/NAME.csv` | `y_mm`, `z_mm` | One cross-section, with its points in the order traced |
 | `target-wheel.csv`, `target-rail.csv` | `y_mm`, `z_mm` | Optional: the shape that a repair leaves. Otherwise the best measured one is used |
 
@@ -67,12 +68,54 @@ A pairing's traffic is its wheel's times its rail's. Repairs are ranked one at a
 of the bad pairings' traffic each removes after those above it. That's a good order, but not always
 the shortest possible list.
 
+## Planning the work
+
+`survey`'s repairs ignore axles, the metal that's left and money. `plan` counts all three. It has
+`survey`'s options, verdicts and targets, names what's set aside on standard error, and prints CSV:
+
+    rank,job,name,mate,cut_mm,cost,saves,bad_traffic_left
+    1,grind,R2,,0.4,2,840,1630
+    2,turn,W1,W2,1.0,1,400,1230
+    ,too worn to turn,W5,,2.5,,120,
+
+| Optional column | In | Meaning |
+|-|-|-|
+| `spare_mm` | both lists | The metal left to cut, from 0 to 1000. Blank means no limit |
+| `axle` | `wheels.csv` | Two wheels with the same text here, unless it's blank, are mates. A third is a mistake |
+
+| Option | Default | Meaning |
+|-|-|-|
+| `--turn-cost` | 1 | The cost of each turning job, from 1 to 4,294,967,295 |
+| `--pass-cost` | 1 | The cost of each grinding pass, in the same range |
+| `--pass-depth` | 0.2 mm | A rail's passes are its cut divided by this, rounded up, and at least one |
+| `--budget` | no limit | The most to spend, from 0 to 4,294,967,295 |
+
+A **job** grinds one rail, or turns one wheel and any mate, to the target. To find its **cut**, the
+profile and the target are compared at the cells that both have, from -25 to 25 mm on a rail and across
+the contact zone on a wheel. The target is moved straight up or down, to where it meets the profile and
+needs no metal added. A rail's cut is the most that it then loses, and a wheel's is what it loses at
+y = 0. Mates take the deeper of their cuts. A job is **too worn** if its cut exceeds the `spare_mm` of
+any profile in it.
+
+A job has to lower the bad traffic both alone and in its turn, counting any harm to a mate. Of those
+that aren't too worn and fit the money left, the one that saves the most for its cost is taken, again
+and again. Then come the too-worn jobs that would have helped, with what each would save alone.
+
+A plan has these limits:
+- **Mates are assumed to start equal in size.** If they don't, the larger one loses more than is shown.
+- **A wheel whose mate is set aside counts as having none,** so that mate's cut and metal aren't checked.
+- **A rail's sides aren't compared.** Beyond 25 mm from its center, the target may need a deeper cut, or
+  metal that isn't there, and so may a wheel's outside its zone. Savings assume the whole target.
+- **A better plan may exist.** Jobs are chosen one at a time, and another set may save more for the
+  same money.
+
 ## What these rules can't catch
 
 Each of these can still give a wrong verdict, with no warning.
-- **Heavier noise.** Noise can leave 2 mm of a patch untouched. On a sample of 60 wheels and 50 rails,
-  a standard deviation of 0.01 mm gave a jump to under 1% of the good pairings, 0.02 mm to about 5%,
-  and 0.03 mm to about 18%. Smooth such profiles, or raise `--touch` or `--jump-clear`.
+- **Heavier noise.** Noise can leave 2 mm of a patch untouched, and a move that meets the jump rule
+  counts even so. On a sample of 60 wheels and 50 rails, a standard deviation of 0.01 mm gave a jump to
+  under 1% of the good pairings, 0.02 mm to about 5%, and 0.03 mm to about 18%.
+  Smooth such profiles, or raise `--touch` or `--jump-clear`.
 - **A flange that touches deeper.** A contact is missed if it's beyond where a rail's trace ends, which
   may be just 16 mm down, or at the zone's edge. Outside the zone, a missing stretch that's 40 mm or
   more down is bridged by a straight line, which a very deep flange could land on.
@@ -91,7 +134,8 @@ On four cores with AVX-512, for 8,000 wheels on 1,500 rails with 0.01 mm of gaug
 | `pairs`, writing 467 MB to a file | 0.9 s | 24 MB |
 
 With only AVX2 they take about 0.9 s and 2 s. Profiles that differ widely in shape take about 1.4 s
-in either command. `bench/load.py` writes these surveys.
+in either command. `bench/load.py` writes these surveys. `plan` takes about 15% longer than `survey`, or
+up to 40% if nearly every profile needs a job, and the same memory.
 
 The rails are sorted into bundles of 64 that are much alike (src/rack.stet), and a wheel is lowered
 onto a whole bundle at once, with a vector lane for each rail (src/lowering.stet). Bounds rule out
@@ -106,7 +150,7 @@ same either way.
 Proved, for every input on which the function returns:
 - **The gap** is exactly the smallest over the cells that wheel and rail share, and the contact is at
   a cell with that gap. That holds both for one pairing at a time (`contact.settle`, which `inspect`
-  uses) and for 64 rails at once (src/lowering.stet, which `survey` and `pairs` use). For 64 at once,
+  uses) and for 64 rails at once (src/lowering.stet, which the other commands use). For 64 at once,
   it's also proved that a tie goes to the cell nearest the flange, and that the cells marked as
   touching are just those within `--touch`. Turning those cells into bands, jumps, splits and verdicts
   is only tested, apart from the next rule.
@@ -122,14 +166,14 @@ Proved, for every input on which the function returns:
   Each cell of a wheel that a shift can put over a rail is kept, at the height that the whole outline
   gives it, and unpacks as it was. Turning cells into depths changes no gap that could touch.
 - **Every pairing.** Each rail is in just one lane of one bundle, or is measured alone. A wheel is
-  settled on every rail at every shift, and each rail gets the answer of its own lane. Each job tries
-  all of its wheels, and the jobs of `survey` take in every wheel once. Making the jobs of `pairs`,
-  running the jobs, and gathering their answers into tallies and rows are only tested.
+  settled on every rail at every shift, and each rail gets the answer of its own lane. Each batch tries
+  all of its wheels, and those of `survey` and `plan` take in every wheel once. Making those of `pairs`,
+  running them, and gathering their answers into tallies and rows are only tested.
 - **Setting aside.** An outline becomes a profile just if no missing stretch is found in it and it
   isn't a wheel with its flange on the wrong side. Nothing else resamples or packs one. Of the listed
   profiles that were read, each that's refused goes on the set-aside list with its reason, and leaves
-  the others, with their order and traffic, as they'd be without it. The findings and repairs aren't
-  given that list. Printing it, unlisted files, and the stand-in for a set-aside target are only tested.
+  the others, with their order and traffic, as they'd be without it. The findings, repairs and plan
+  aren't given that list. Printing it, unlisted files, and the stand-in for a set-aside target are only tested.
 - An outline that's accepted has a measured point within `--max-spacing`, sideways, of every place
   in a wheel's zone, or in as much of a rail's zone as its trace goes across. Unless it ends where it
   began, each of its ends is outside the zone, 10 mm below a rail's top (16 mm on the flange side),
@@ -138,20 +182,31 @@ Proved, for every input on which the function returns:
   That complete outlines are accepted, and which stretch is named, are only tested.
 - Given which pairings are bad, each repair's saving is exactly the fall in the traffic-weighted
   count of bad pairings, after the repairs above it.
+- **A cut** is exact to the micrometer, with the target meeting the profile and no metal added at a
+  compared cell. For a plan, a wheel's whole zone is kept, however narrow the rails are.
+- **Jobs.** Each surveyed profile is in one job, along with just the wheel that has the same `axle`.
+  The job has the deeper cut and the right cost, and is too worn just if that cut exceeds a `spare_mm`.
+  Reading those two columns is only tested.
+- **A plan,** given the jobs and which pairings are bad, stays within its budget, and ranks only whole
+  jobs that aren't too worn and would help alone. Each saving is exactly the fall in bad traffic after
+  the jobs above it. Just the too-worn jobs that would help are listed, with what they'd save alone.
+  That the best job comes next and none is left out, and that `plan` passes on the right target and
+  prints what was worked out, are only tested.
 
 Checked on every run: each repair's saving is above zero, both in its turn and if it's the only one
-done. The program would stop rather than recommend one that isn't.
+done. So is each ranked job's in its turn, and it cuts no profile that's been cut already. The program
+would stop rather than recommend one that breaks those rules.
 
 Tested, beyond what's proved:
 - Against plain calculations: bands, jumps, splits and verdicts, the tallies, that the best repair
-  comes first, and for one pairing at a time, ties and which cells touch.
+  or job comes first, and for one pairing at a time, ties and which cells touch.
 - Against the CSV library: the quick ways of reading a profile and of writing the rows of `pairs`.
 - Against how they were drawn: which whole sections, left open at any place, are set aside, which of a
-  rail's holes is named, and which pits make a jump, in the code behind each of the three commands.
+  rail's holes is named, and which pits make a jump, in the code behind each of the commands.
 - By examples: reading files, the printed output, and when the code for 64 rails gives up and leaves
   them to be measured one at a time.
 - On the built program: gaps and clearances against exact fractions (test/plain.py), `pairs` and
-  `survey` against `inspect` (test/bundles.py), and carrying out a large survey's repairs and
-  surveying again (test/run.sh).
+  `survey` against `inspect` (test/bundles.py), whole plans against a slow one (test/plan.py), and
+  carrying out a large survey's repairs and its plan and surveying again (test/run.sh).
 
 All of the test data is made up. The program hasn't been tried on real measurements.
