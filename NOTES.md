@@ -1,7 +1,11 @@
 # Notes
 
 ## Open questions about the spec
-None.
+- **Should `plan` show the due jobs that it can't rank?** The ticket says that due jobs open the plan,
+  but one may cost more than the money left, be too worn, or not lower the bad traffic. Ranking it
+  would break rule 5, 8 or 10, or SPEC.md, so it gets no rank. Like any other job, it then has no row
+  at all, unless it's too worn and would have helped. So booked work can be missing with no warning,
+  and the money and savings shown assume that it isn't done.
 
 ## Rules that must always hold
 1. Every gap, in whole micrometers, is exactly what a plain calculation gives.
@@ -19,12 +23,14 @@ None.
    worn. A wheel whose mate is set aside counts as having none.
 9. Every cut is exact to the micrometer, and never relies on adding metal at a compared cell.
 10. Each ranked job lowers the bad traffic by just the amount shown, counting any harm to a mate.
+11. No job that isn't due is ranked above one that is.
+12. With nothing marked `yes` under `due`, the plan is just what it is without that column.
 
 ## Other rules that a user would notice
 - A repair leaves the target's shape. Without a target, the measured profile that meets the least
   bad traffic stands in. Only `plan` considers axles, the metal that's left and the cost.
-- A repair, or a plan's job, has to help both by itself and after those ranked above it. So one that
-  only pays once another is done isn't listed until the next survey.
+- A repair, or a plan's job, has to help both by itself and after those ranked above it, even if it's
+  due. So one that only pays once another is done isn't listed until the next survey.
 - A pairing's traffic is the wheel's figure times the rail section's, as if every wheel ran over
   every section. Routes aren't modeled.
 - The default thresholds are those in README.md. A new conical wheel on a new rail passes them.
@@ -46,9 +52,12 @@ None.
 - If several cells share the smallest gap, the contact is the one nearest the flange.
 - Among repairs that save the same, wheels come before rails, and then it's the order of the lists.
 - Among a plan's jobs that save the same for their cost, it's that order too, with mates placed by
-  the earlier one. The jobs that are too worn are listed in that order, whatever the budget.
-- A bad `spare_mm`, or a third wheel on an axle, stops `plan` even if that profile is set aside. The
-  other commands ignore both columns, and `plan` ignores an `axle` in rails.csv.
+  the earlier one. The jobs that are too worn are listed in that order, due or not, whatever the budget.
+- Each due job gets one turn, in that order, before any other job. One that's passed over costs
+  nothing, doesn't hold up those after it, and isn't ranked later, even if it would help by then.
+- A `yes` on a wheel that's set aside doesn't make its mate due.
+- A bad `spare_mm` or `due`, or a third wheel on an axle, stops `plan` even if that profile is set
+  aside. The other commands ignore all three columns, and `plan` ignores an `axle` in rails.csv.
 - `spare_mm` is rounded before its range is checked, and NaN there is a mistake, not a blank. Spaces
   around an `axle` are dropped, and the rest has to match exactly, so 7 and 07 are different axles.
 - `survey` shows the five busiest pairings for each fault. `pairs` has all of them, and names what
