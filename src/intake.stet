@@ -75,8 +75,8 @@ pub fn sort_out(take entries: List<Entry>, edit set_aside: List<SetAside>) -> Li
     Entry { listing, file, reading } = take entry
     match take reading {
       :complete(profile) => {
-        Listing { name, traffic, spare, axle } = take listing
-        members.push(Member { name, traffic, profile, spare, axle })
+        Listing { name, traffic, spare, axle, is_due } = take listing
+        members.push(Member { name, traffic, profile, spare, axle, is_due })
       }
       :refused(reason) => set_aside.push(SetAside { file, reason })
     }
@@ -87,8 +87,8 @@ pub fn sort_out(take entries: List<Entry>, edit set_aside: List<SetAside>) -> Li
 
 spec fn as_member(entry: Entry) -> [Member] {
   :complete(profile) = entry.reading else return []
-  Listing { name, traffic, spare, axle } = entry.listing
-  [Member { name, traffic, profile, spare, axle }]
+  Listing { name, traffic, spare, axle, is_due } = entry.listing
+  [Member { name, traffic, profile, spare, axle, is_due }]
 }
 
 spec fn as_set_aside(entry: Entry) -> [SetAside] {

@@ -10,8 +10,15 @@ import ./zone { Zone }
 pub type Cost = Int where it > 0
 
 // `index` and `mate` are positions among the members of `part`, and `cut` is in micrometers.
-pub data Job { part: Part, index: Size, mate: Size?, cut: Size, cost: Cost, is_too_worn: Bool }
-  where if mate is some(later) { index < later } else { true }
+pub data Job {
+  part: Part,
+  index: Size,
+  mate: Size?,
+  cut: Size,
+  cost: Cost,
+  is_too_worn: Bool,
+  is_due: Bool,
+} where if mate is some(later) { index < later } else { true }
 
 pub spec fn Job.has(self, member: Int) -> Bool { @index == member or @mate == member }
 
@@ -30,6 +37,7 @@ pub fn list(zone: Zone, members: [Member], target: Profile, costs: Costs) -> Lis
       and has_deepest_cut(job, zone, members, target)
       and is_priced(job, costs)
       and job.is_too_worn == exceeds_spare(job, members)
+      and job.is_due == has_due_member(job, members)
   }
 
   depths = parallel.map(members, member => cuts.depth(zone, member.profile.unpack(), target))
@@ -51,6 +59,7 @@ pub fn list(zone: Zone, members: [Member], target: Profile, costs: Costs) -> Lis
       cut,
       cost: cost_of(zone.part, cut, costs),
       is_too_worn: not can_spare(members[index], cut) or not can_spare(members[other], cut),
+      is_due: members[index].is_due or members[other].is_due,
     })
   }
 
@@ -135,4 +144,8 @@ spec fn exceeds_spare(job: Job, members: [Member]) -> Bool {
   any i in 0..members.size {
     job.has(i) and members[i].spare is some(spare) and job.cut > spare
   }
+}
+
+spec fn has_due_member(job: Job, members: [Member]) -> Bool {
+  any i in 0..members.size { job.has(i) and members[i].is_due }
 }

@@ -48,3 +48,13 @@ test "a wheel that needs no cut can still be too thin for its mate's" {
   (thin, hollow) = (worn(0, spare, "A"), worn(500, none, "A"))
   expect jobs_of(:wheel, each([thin, hollow], [hollow, thin]))[0].is_too_worn == (spare == 499)
 }
+
+test "a job is due if either of its wheels is" {
+  (first, second) = (each(false, true), each(false, true))
+  wheels = [
+    Member { ..worn(1, axle: "A"), is_due: first },
+    worn(2),
+    Member { ..worn(3, axle: "A"), is_due: second },
+  ]
+  expect jobs_of(:wheel, wheels).map(job => job.is_due) == [first or second, false]
+}

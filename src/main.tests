@@ -713,6 +713,20 @@ test "a bad spare_mm or a third wheel stops plan, even on a set-aside profile, a
   })
 }
 
+test "a bad due stops plan, even on a set-aside profile, and nothing else" with scenarios {
+  (file, text) = each(
+    ("s/wheels.csv", "name,traffic,due\nflat,10,yes\nholed,1000,soon\nhollow,3,\n"),
+    ("s/rails.csv", "name,traffic,due\nround,5,no\nridged,2,soon\n"),
+  )
+  with_survey([], () => {
+    (report, pairs) = (run_command("survey s"), run_command("pairs s"))
+    write_file(file, text)
+    expect run_command("plan s")
+      == failure("\"{file}\", line 3: due can be yes, no or blank, not \"soon\"")
+    expect run_command("survey s") == report and run_command("pairs s") == pairs
+  })
+}
+
 test "plan fails just as pairs does" with scenarios {
   change = each(
     ("s/rails.csv", "name,traffic\nround,x"),

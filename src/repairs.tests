@@ -110,7 +110,7 @@ test "so is a ranking of more than one stripe" (seed: u32, has_many_rails: Bool)
 }
 
 fn job_for(part: Part, index: Size, cost: Cost = 1, mate: Size? = none) -> Job {
-  Job { part, index, mate, cut: 0, cost, is_too_worn: false }
+  Job { part, index, mate, cut: 0, cost, is_too_worn: false, is_due: false }
 }
 
 fn pick(job: Job, saving: i128) -> Pick { Pick { job, saving } }

@@ -15,7 +15,14 @@ pub type Spare = Int where 0 <= it <= max_coordinate
 pub type Purpose = findings | plan
 
 // With no `spare`, there's no limit to a cut. Two wheels with the same `axle` are *mates*.
-pub data Listing { name: Text, traffic: Traffic, spare: Spare? = none, axle: Text? = none }
+// Work that's *due* is booked already.
+pub data Listing {
+  name: Text,
+  traffic: Traffic,
+  spare: Spare? = none,
+  axle: Text? = none,
+  is_due: Bool = false,
+}
 
 pub data Member {
   name: Text,
@@ -23,6 +30,7 @@ pub data Member {
   profile: Packed,
   spare: Spare? = none,
   axle: Text? = none,
+  is_due: Bool = false,
 }
 
 // All the wheels, or all the rails. `target` is the shape that a repair would give them.
@@ -39,8 +47,8 @@ pub fn Group.shapes(self) -> List<Packed> {
   shapes
 }
 
-// Reads CSV with the columns name and traffic. For a plan, it may have spare_mm, and for wheels
-// axle.
+// Reads CSV with the columns name and traffic. For a plan, it may have spare_mm and due, and for
+// wheels axle.
 pub fn parse_list(text: Str, part: Part, purpose: Purpose) -> List<Listing> {
   var listings = List<Listing>(), names = Set<Text>(), wheels_on = Map<Text, Int>()
   outline.each_row(text, "name", "traffic", (row, name, figure) => {
@@ -58,6 +66,7 @@ pub fn parse_list(text: Str, part: Part, purpose: Purpose) -> List<Listing> {
     var listing = Listing { name, traffic }
     if purpose is :plan {
       listing.spare = read_spare(row)
+      listing.is_due = read_due(row)
       if part is :wheel { listing.axle = read_axle(row, edit wheels_on) }
     }
 
@@ -77,6 +86,15 @@ fn read_spare(row: csv.Reader) -> Spare? {
 }
 
 fn parse_spare(text: Str) -> Spare? { Spare.of(try lengths.parse_coordinate(text)) }
+
+fn read_due(row: csv.Reader) -> Bool {
+  cell = outline.optional_cell(row, "due") else return false
+  match cell {
+    "yes" => true
+    "no" => false
+    else => fail BadLine { line: row.line, problem: "due can be yes, no or blank, not \"{cell}\"" }
+  }
+}
 
 // `wheels_on` counts the wheels that have been listed on each axle.
 fn read_axle(row: csv.Reader, edit wheels_on: Map<Text, Int>) -> Text? {
@@ -120,4 +138,19 @@ test "so is a third wheel on an axle, which means nothing for rails" {
   expect parse_list(text, :wheel, :plan) fails BadLine { line: 6, .. }
   expect parse_list(text, :wheel, :findings).all(each => each.axle is none)
   expect parse_list(text, :rail, :plan).all(each => each.axle is none)
+}
+
+test "a plan's list says what's due, and a blank or no column means that it isn't" {
+  part = each(Part.all)
+  text = "name, due ,traffic\na,yes,1\nb,no,1\nc,,1\nd, yes ,1\ne, no ,1\nf, ,1\n"
+  expect parse_list(text, part, :plan).map(each => each.is_due)
+    == [true, false, false, true, false, false]
+  expect not parse_list("name,traffic\na,1\n", part, :plan)[0].is_due
+}
+
+test "anything else under due is refused, but only for a plan" {
+  (due, part) = (each("soon", "Yes", "NO", "y", "1", "true", "yes no", "NaN"), each(Part.all))
+  text = "name,traffic,due\na,1,yes\nb,1,{due}\n"
+  expect parse_list(text, part, :plan) fails BadLine { line: 3, .. }
+  expect parse_list(text, part, :findings).all(each => not each.is_due)
 }
