@@ -152,6 +152,45 @@ test "values are compared exactly, even where a saving times a cost overflows" {
     == if discount == 0 { [first, second] } else { [second, first] }
 }
 
+fn due(job: Job) -> Job { Job { ..job, is_due: true } }
+
+test "due jobs come first in the order given, and the rest get the money that's left" {
+  verdicts = verdicts_of([10, 1, 2, 5, 0], [1, 0], ["x.", "x.", "x.", "x.", ".."])
+  (best, good) = (job_for(:wheel, 0, 2), job_for(:wheel, 3))
+  (worst, poor) = (due(job_for(:wheel, 1, 3)), due(job_for(:wheel, 2)))
+  jobs = [best, worst, poor, good]
+  expect plan(verdicts, jobs, none).ranked
+    == [pick(worst, 1), pick(poor, 2), pick(best, 10), pick(good, 5)]
+  expect plan(verdicts, jobs, 5).ranked == [pick(worst, 1), pick(poor, 2), pick(good, 5)]
+
+  // One that doesn't fit holds up none of the others.
+  expect plan(verdicts, jobs, 2).ranked == [pick(poor, 2), pick(good, 5)]
+  expect plan(verdicts, jobs, 0).ranked == []
+}
+
+test "a due job isn't ranked if it would do harm, or no good" {
+  mates = due(job_for(:wheel, 0, mate: 1))
+  verdicts = verdicts_of([5, each(u32(5), 6), 0], [1, 1, 0], ["xx.", "...", "x.."])
+  expect plan(verdicts, [mates], none) == Plan { ranked: [], too_worn: [] }
+}
+
+test "nor if it only helps once another is done" {
+  verdicts = verdicts_of([1, 0], [9, 1, 0], ["xxx", ".x."])
+  (wheel, rail) = (due(job_for(:wheel, 0)), due(job_for(:rail, 1)))
+  expect plan(verdicts, [wheel, rail], none).ranked == [pick(wheel, 9)]
+}
+
+test "a due job that saves nothing in its turn isn't ranked later, when it would" {
+  // Grinding the first rail helps the first wheel until that's turned, and harms the second until
+  // that is. It always helps the third.
+  verdicts = verdicts_of([2, 1, 1, 0], [1, 5, 0], ["xx.", ".xx", "x..", "..."])
+  (first, second, rail) = (due(job_for(:wheel, 0)), job_for(:wheel, 1), job_for(:rail, 0))
+  expect plan(verdicts, [first, second, rail], none).ranked
+    == [pick(first, 12), pick(second, 5), pick(rail, 1)]
+  expect plan(verdicts, [first, second, due(rail)], none).ranked
+    == [pick(first, 12), pick(second, 5)]
+}
+
 // Counts everything again, with these jobs done.
 fn bad_after(verdicts: Verdicts, jobs: [Job]) -> i128 {
   var repairs = List<Repair>()
@@ -170,11 +209,18 @@ fn plain_plan(verdicts: Verdicts, jobs: [Job], budget: u32?) -> Plan {
     .map(job => pick(job, at_first - bad_after(verdicts, [job])))
     .filter(each => each.saving > 0)
   var ranked = List<Pick>()
+  for job in helpful.map(each => each.job).filter(each => each.is_due and not each.is_too_worn) {
+    done = ranked.map(each => each.job)
+    saving = bad_after(verdicts, done) - bad_after(verdicts, done + [job])
+    if budget is some(limit) and (done + [job]).sum(each => Int(each.cost)) > limit { continue }
+    if saving > 0 { ranked.push(pick(job, saving)) }
+  }
+
   loop {
     done = ranked.map(each => each.job)
     (before, spent) = (bad_after(verdicts, done), done.sum(job => Int(job.cost)))
     var best: Pick? = none
-    for job in helpful.map(each => each.job) {
+    for job in helpful.map(each => each.job).filter(each => not each.is_due) {
       if job.is_too_worn or (budget is some(limit) and spent + job.cost > limit) { continue }
       saving = before - bad_after(verdicts, done + [job])
       if saving * (best?.job.cost else 1) > (best?.saving else 0) * job.cost {
@@ -209,6 +255,10 @@ test "the plan is the one that recounting everything gives" (seed: u32) {
     jobs = random_jobs(edit rng, verdicts)
     budget: u32? = if rng.chance(0.5) { u32(rng.below(9)) } else { none }
     expect plan(verdicts, jobs, budget) == plain_plan(verdicts, jobs, budget)
+
+    share = [0.2, 0.6, 1.0][rng.below(3)]
+    marked = jobs.map(job => Job { ..job, is_due: rng.chance(share) })
+    expect plan(verdicts, marked, budget) == plain_plan(verdicts, marked, budget)
   }
 }
 

@@ -1,4 +1,4 @@
-// Ranks whole jobs by what they save for their cost, within a budget.
+// Ranks whole jobs within a budget: the due ones first, then the rest by their saving for the cost.
 part of repairs
 
 pub data Pick { job: Job, saving: i128 }
@@ -6,8 +6,8 @@ pub data Pick { job: Job, saving: i128 }
 // A ranked job's saving is after those above it. One that's too worn has what it would save alone.
 pub data Plan { ranked: List<Pick>, too_worn: List<Pick> }
 
-// Among jobs that save the same for their cost, wheels come before rails, and then it's the order
-// of `jobs`.
+// The due jobs go in the order of `jobs`. Among others that save the same for their cost, wheels
+// come before rails, and then it's that order.
 pub fn plan(verdicts: Verdicts, jobs: [Job], budget: u32?) -> Plan {
   claim is_sound(verdicts, result.ranked, budget)
 
@@ -37,19 +37,24 @@ fn rank_jobs(verdicts: Verdicts, jobs: [Job], budget: u32?) -> List<Pick> {
   claim is_sound(verdicts, result, budget)
   claim every pick in result { jobs.has(pick.job) }
 
+  (due, others) = (jobs.filter(job => job.is_due), jobs.filter(job => not job.is_due))
   var done = verdicts.nothing_done(), ranked = List<Pick>(), spent: i128 = 0
-  var market = Market(verdicts, jobs)
-  while market.take_best() is some(at) {
+  var market = Market(verdicts, others)
+
+  // Each job gets one turn at most.
+  for turn in 0..jobs.size {
     invariant records(verdicts, done, steps_in(ranked))
     invariant spent == ranked.sum(pick => pick.job.cost)
     invariant is_sound(verdicts, ranked, budget)
 
+    job = if turn < due.size { due[turn] } else { others[market.take_best() else break] }
+
     // The money left only falls, so a job that doesn't fit now never will.
-    job = jobs[at]
     if budget is some(limit) and spent + job.cost > limit { continue }
 
     // The market only chooses the job. What's recommended is worked out afresh.
     saving = verdicts.job_saving(done, job)
+    if saving <= 0 and job.is_due { continue }
     if saving <= 0 { panic("the running savings are wrong") }
 
     proof job_saving_is_exact(verdicts, done, steps_in(ranked), job)
