@@ -5,8 +5,10 @@ import os
 import random
 import shutil
 import subprocess
-from collections import defaultdict
+from collections import defaultdict, namedtuple
 from fractions import Fraction
+
+Job = namedtuple("Job", "verb names depth cost is_worn is_due")
 
 
 def run(*arguments):
@@ -74,6 +76,14 @@ def make_survey(rng):
     return lists
 
 
+def mark_due(rng, lists):
+    for part, rows in lists.items():
+        share = rng.choice([0.1, 0.4, 1])
+        for row in rows:
+            row["due"] = "yes" if rng.random() < share else rng.choice(["no", ""])
+        write(f"s/{part}s.csv", rows)
+
+
 def slow_plan(lists, shift, turn_cost, pass_cost, pass_depth, budget):
     pairs = run("pairs", "all", "--max-shift", shift)
     bad = {(pair["wheel"], pair["rail"]) for pair in pairs if pair["faults"]}
@@ -98,7 +108,8 @@ def slow_plan(lists, shift, turn_cost, pass_cost, pass_depth, budget):
             passes = max(1, -(-depth // pass_depth))
             verb, cost = ("turn", turn_cost) if part == "wheel" else ("grind", passes * pass_cost)
             is_worn = any(row["spare_mm"] and depth > micrometers(row["spare_mm"]) for row in rows)
-            jobs.append((verb, names, depth, cost, is_worn))
+            is_due = any(row.get("due") == "yes" for row in rows)
+            jobs.append(Job(verb, names, depth, cost, is_worn, is_due))
 
     def bad_traffic(done):
         def shape(part, row):
@@ -114,14 +125,21 @@ def slow_plan(lists, shift, turn_cost, pass_cost, pass_depth, budget):
     def saving(done, names):
         return bad_traffic(done) - bad_traffic(done + names)
 
-    helpful = [job for job in jobs if saving([], job[1]) > 0]
+    def can_do(job):
+        return not job.is_worn and job.cost <= budget and saving(done, job.names) > 0
+
+    def in_turn():
+        yield from (job for job in helpful if job.is_due and can_do(job))
+        while choices := [job for job in helpful if not job.is_due and can_do(job)]:
+            yield max(choices, key=lambda job: Fraction(saving(done, job.names), job.cost))
+
+    helpful = [job for job in jobs if saving([], job.names) > 0]
     done, plan = [], []
-    while choices := [j for j in helpful if not j[4] and j[3] <= budget and saving(done, j[1]) > 0]:
-        verb, names, depth, cost, _ = max(choices, key=lambda j: Fraction(saving(done, j[1]), j[3]))
+    for verb, names, depth, cost, _, _ in in_turn():
         left = bad_traffic(done + names)
         plan.append([len(plan) + 1, verb, *(names + [""])[:2], depth, cost, saving(done, names), left])
         done, budget = done + names, budget - cost
-    for verb, names, depth, _, is_worn in helpful:
+    for verb, names, depth, _, is_worn, _ in helpful:
         if is_worn:
             job = f"too worn to {verb}"
             plan.append(["", job, *(names + [""])[:2], depth, "", saving([], names), ""])
@@ -137,10 +155,14 @@ for seed in range(int(os.environ.get("SURVEYS", 20))):
     options = ["--max-shift", shift, "--turn-cost", turn_cost, "--pass-cost", pass_cost]
     options += ["--pass-depth", pass_depth / 1000] + ([] if budget is None else ["--budget", budget])
 
-    plan = run("plan", "s", *options)
-    printed = [list({**row, "cut_mm": str(micrometers(row["cut_mm"]))}.values()) for row in plan]
     money = float("inf") if budget is None else budget
-    assert printed == slow_plan(lists, shift, turn_cost, pass_cost, pass_depth, money), seed
-    seen |= {(row["job"], row["mate"] != "") for row in plan}
+    for has_due in False, True:
+        if has_due:
+            mark_due(rng, lists)
+        plan = run("plan", "s", *options)
+        printed = [list({**row, "cut_mm": str(micrometers(row["cut_mm"]))}.values()) for row in plan]
+        expected = slow_plan(lists, shift, turn_cost, pass_cost, pass_depth, money)
+        assert printed == expected, (seed, has_due)
+        seen |= {(row["job"], row["mate"] != "", has_due) for row in plan}
 
-assert len(seen) == 6, ("some kind of row never came up", seen)
+assert len(seen) == 12, ("some kind of row never came up", seen)
