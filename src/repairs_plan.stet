@@ -16,6 +16,21 @@ pub fn plan(verdicts: Verdicts, jobs: [Job], budget: u32?) -> Plan {
     jobs.has(pick.job) and not pick.job.is_too_worn and saved_alone(verdicts, pick.job) > 0
   }
 
+  // No job that isn't due is ranked above one that is.
+  claim every i in 0..result.ranked.size {
+    every j in 0..i {
+      result.ranked[j].job.is_due or not result.ranked[i].job.is_due
+    }
+  }
+
+  // Of the due jobs that could be ranked, each is, in the order given, unless it doesn't fit or
+  // saves nothing in its turn.
+  spec candidates = jobs.filter(job => not job.is_too_worn and saved_alone(verdicts, job) > 0)
+  claim opens_with(
+    result.ranked,
+    taken_in_turn(verdicts, candidates.filter(job => job.is_due), budget),
+  )
+
   // The others that are listed are just the too-worn ones that would help, in the order given.
   claim result.too_worn.map(pick => pick.job)
     == jobs.filter(job => job.is_too_worn and saved_alone(verdicts, job) > 0)
@@ -23,7 +38,10 @@ pub fn plan(verdicts: Verdicts, jobs: [Job], budget: u32?) -> Plan {
 
   nothing_done = verdicts.nothing_done()
   var possible = List<Job>(), too_worn = List<Pick>()
-  for job in jobs {
+  for at, job in jobs {
+    invariant possible
+      == jobs[..at].filter(each => not each.is_too_worn and saved_alone(verdicts, each) > 0)
+
     saving = verdicts.job_saving(nothing_done, job)
     proof job_saving_is_exact(verdicts, nothing_done, [], job)
     if saving <= 0 { continue }
@@ -36,6 +54,7 @@ pub fn plan(verdicts: Verdicts, jobs: [Job], budget: u32?) -> Plan {
 fn rank_jobs(verdicts: Verdicts, jobs: [Job], budget: u32?) -> List<Pick> {
   claim is_sound(verdicts, result, budget)
   claim every pick in result { jobs.has(pick.job) }
+  claim opens_with(result, taken_in_turn(verdicts, jobs.filter(job => job.is_due), budget))
 
   (due, others) = (jobs.filter(job => job.is_due), jobs.filter(job => not job.is_due))
   var done = verdicts.nothing_done(), ranked = List<Pick>(), spent: i128 = 0
@@ -46,6 +65,12 @@ fn rank_jobs(verdicts: Verdicts, jobs: [Job], budget: u32?) -> List<Pick> {
     invariant records(verdicts, done, steps_in(ranked))
     invariant spent == ranked.sum(pick => pick.job.cost)
     invariant is_sound(verdicts, ranked, budget)
+    invariant if turn <= due.size { ranked == taken_in_turn(verdicts, due[..turn], budget) }
+
+    invariant if turn >= due.size { opens_with(ranked, taken_in_turn(verdicts, due, budget)) }
+    invariant if turn <= due.size {
+      every pick in ranked { pick.job.is_due }
+    }
 
     job = if turn < due.size { due[turn] } else { others[market.take_best() else break] }
 
@@ -54,10 +79,11 @@ fn rank_jobs(verdicts: Verdicts, jobs: [Job], budget: u32?) -> List<Pick> {
 
     // The market only chooses the job. What's recommended is worked out afresh.
     saving = verdicts.job_saving(done, job)
+    proof job_saving_is_exact(verdicts, done, steps_in(ranked), job)
     if saving <= 0 and job.is_due { continue }
     if saving <= 0 { panic("the running savings are wrong") }
 
-    proof job_saving_is_exact(verdicts, done, steps_in(ranked), job)
+    proof uncut_overlaps_none(verdicts, done, ranked, job)
     ranked.push(Pick { job, saving })
     spent += job.cost
     market.carry_out(verdicts, job)

@@ -15,6 +15,28 @@ spec fn is_sound(verdicts: Verdicts, ranked: [Pick], budget: u32?) -> Bool {
     }
 }
 
+// Whether the due jobs that are ranked are just these, and come first.
+spec fn opens_with(ranked: [Pick], due: [Pick]) -> Bool {
+  due.size <= ranked.size
+    and ranked[..due.size] == due
+    and every i in 0..ranked.size { ranked[i].job.is_due == (i < due.size) }
+}
+
+// Goes through the jobs in order, and takes each that fits the money left and lowers the bad
+// traffic.
+spec fn taken_in_turn(verdicts: Verdicts, jobs: [Job], budget: u32?) -> [Pick] {
+  job = jobs.last() else return []
+  above = taken_in_turn(verdicts, jobs[..jobs.size - 1], budget)
+  if budget is some(limit) and above.sum(pick => pick.job.cost) + job.cost > limit { return above }
+  steps = steps_in(above)
+  saved_now = bad_traffic(verdicts, steps) - bad_traffic(verdicts, steps + steps_of(job))
+  if saved_now > 0 and i128.of(saved_now) is some(saving) {
+    above + [Pick { job, saving }]
+  } else {
+    above
+  }
+}
+
 spec fn overlap(a: Job, b: Job) -> Bool {
   a.part == b.part and (a.has(b.index) or a.has(b.mate else b.index))
 }
@@ -63,6 +85,22 @@ proof fn job_saving_is_exact(verdicts: Verdicts, done: Each<Bool>, steps: [Step]
     saving_is_exact(verdicts, halfway, steps + [first], second)
     own_side_doesnt_matter(verdicts, done, halfway, second.repair, done.of(opposite(job.part)).size)
   }
+}
+
+proof fn uncut_overlaps_none(verdicts: Verdicts, done: Each<Bool>, ranked: [Pick], job: Job) {
+  require records(verdicts, done, steps_in(ranked)), is_uncut(done, job)
+  claim every pick in ranked { not overlap(pick.job, job) }
+
+  steps_cover(ranked, job.part, job.index)
+  steps_cover(ranked, job.part, job.mate else job.index)
+}
+
+proof fn steps_cover(ranked: [Pick], part: Part, index: Int) {
+  claim every pick in ranked {
+    if pick.job.part == part and pick.job.has(index) { is_repaired(steps_in(ranked), part, index) }
+  }
+
+  if ranked.size > 0 { steps_cover(ranked[..ranked.size - 1], part, index) }
 }
 
 fn with_done(take done: Each<Bool>, repair: Repair) -> Each<Bool> {
