@@ -26,7 +26,7 @@ used, and 2 for a wrong command line.
 
 | File | Columns | |
 |-|-|-|
-| `wheels.csv`, `rails.csv` | `name`, `traffic` | Traffic is a whole number, such as a wheel's trips or a section's million gross tonnes. `plan` also reads `spare_mm` and `axle` (below) |
+| `wheels.csv`, `rails.csv` | `name`, `traffic` | Traffic is a whole number, such as a wheel's trips or a section's million gross tonnes. `plan` also reads `spare_mm`, `axle` and `due` (below) |
 | `wheels/NAME.csv`, `rails/NAME.csv` | `y_mm`, `z_mm` | One cross-section, with its points in the order traced |
 | `target-wheel.csv`, `target-rail.csv` | `y_mm`, `z_mm` | Optional: the shape that a repair leaves. Otherwise the best measured one is used |
 
@@ -82,6 +82,7 @@ the shortest possible list.
 |-|-|-|
 | `spare_mm` | both lists | The metal left to cut, from 0 to 1000. Blank means no limit |
 | `axle` | `wheels.csv` | Two wheels with the same text here, unless it's blank, are mates. A third is a mistake |
+| `due` | both lists | `yes` if the work is booked already, or `no`, in lower case. Blank means `no`, and anything else is a mistake |
 
 | Option | Default | Meaning |
 |-|-|-|
@@ -95,13 +96,18 @@ profile and the target are compared at the cells that both have, from -25 to 25 
 the contact zone on a wheel. The target is moved straight up or down, to where it meets the profile and
 needs no metal added. A rail's cut is the most that it then loses, and a wheel's is what it loses at
 y = 0. Mates take the deeper of their cuts. A job is **too worn** if its cut exceeds the `spare_mm` of
-any profile in it.
+any profile in it. It's **due** if any profile in it is marked `yes`, so one wheel of an axle is enough.
 
-A job has to lower the bad traffic both alone and in its turn, counting any harm to a mate. Of those
-that aren't too worn and fit the money left, the one that saves the most for its cost is taken, again
-and again. Then come the too-worn jobs that would have helped, with what each would save alone.
+To be ranked, a job has to fit the money left, not be too worn, and lower the bad traffic both alone and
+in its turn, counting any harm to a mate. The due jobs come first, whatever their value for money:
+wheels before rails, then in the lists' order, with mates placed by the earlier one. Of the others, the
+one that saves the most for its cost is taken, again and again, from the money that the due jobs leave.
+Then come the too-worn jobs that would have helped, due or not, with what each would save alone.
 
 A plan has these limits:
+- **A due job can be left out, with no warning,** if it doesn't fit the money left or doesn't help. One
+  that's too worn gets no rank either. The rest is planned as if that work won't be done or paid for, so
+  check the plan against your bookings.
 - **Mates are assumed to start equal in size.** If they don't, the larger one loses more than is shown.
 - **A wheel whose mate is set aside counts as having none,** so that mate's cut and metal aren't checked.
 - **A rail's sides aren't compared.** Beyond 25 mm from its center, the target may need a deeper cut, or
@@ -186,12 +192,15 @@ Proved, for every input on which the function returns:
   compared cell. For a plan, a wheel's whole zone is kept, however narrow the rails are.
 - **Jobs.** Each surveyed profile is in one job, along with just the wheel that has the same `axle`.
   The job has the deeper cut and the right cost, and is too worn just if that cut exceeds a `spare_mm`.
-  Reading those two columns is only tested.
+  It's due just if one of its profiles is. Reading those three columns is only tested.
 - **A plan,** given the jobs and which pairings are bad, stays within its budget, and ranks only whole
   jobs that aren't too worn and would help alone. Each saving is exactly the fall in bad traffic after
   the jobs above it. Just the too-worn jobs that would help are listed, with what they'd save alone.
-  That the best job comes next and none is left out, and that `plan` passes on the right target and
-  prints what was worked out, are only tested.
+  No job that isn't due is ranked above one that is. The due jobs keep the order that they're given in,
+  and one is left out only if it's too worn, doesn't fit the money left, or doesn't help, alone or in
+  its turn. That the best of the other jobs comes next and none is left out, that a plan with nothing
+  due is unchanged, and that `plan` passes on the right target, gives the wheels' jobs before the
+  rails' and prints what was worked out, are only tested.
 
 Checked on every run: each repair's saving is above zero, both in its turn and if it's the only one
 done. So is each ranked job's in its turn, and it cuts no profile that's been cut already. The program
