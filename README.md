@@ -204,7 +204,8 @@ Proved, for every input on which the function returns:
 
 Checked on every run: each repair's saving is above zero, both in its turn and if it's the only one
 done. So is each ranked job's in its turn, and it cuts no profile that's been cut already. The program
-would stop rather than recommend one that breaks those rules.
+would stop rather than recommend one that breaks those rules, except that a due job that saves nothing
+is just passed over.
 
 Tested, beyond what's proved:
 - Against plain calculations: bands, jumps, splits and verdicts, the tallies, that the best repair
