@@ -153,54 +153,60 @@ same either way.
 
 ## What's proved, and what's tested
 
-Proved, for every input on which the function returns:
-- **The gap** is exactly the smallest over the cells that wheel and rail share, and the contact is at
-  a cell with that gap. That holds both for one pairing at a time (`contact.settle`, which `inspect`
-  uses) and for 64 rails at once (src/lowering.stet, which the other commands use). For 64 at once,
-  it's also proved that a tie goes to the cell nearest the flange, and that the cells marked as
-  touching are just those within `--touch`. Turning those cells into bands, jumps, splits and verdicts
-  is only tested, apart from the next rule.
-- **A jump's clear stretch,** for one pairing at a time. Given the two contacts and the cells that
-  touch, a move is taken as a leap just if an unbroken `--jump-clear` of the rail between them is
-  touched at neither shift. Keeping the longest leap, and the same rule for 64 rails at once, are only
-  tested.
-- **A settled wheel never passes through the rail.** At each whole micrometer across, no place on its
-  outline is below the rail's, at a measured point or on a line between two
-  (src/contact_outlines.stet). That proof starts from what's proved of the profiles and of the gap.
-  That each command hands the one to the other is only tested.
-- **Cells.** No point or line sticks out of its cell, and no cell stands farther out than that needs.
-  Each cell of a wheel that a shift can put over a rail is kept, at the height that the whole outline
-  gives it, and unpacks as it was. Turning cells into depths changes no gap that could touch.
-- **Every pairing.** Each rail is in just one lane of one bundle, or is measured alone. A wheel is
-  settled on every rail at every shift, and each rail gets the answer of its own lane. Each batch tries
-  all of its wheels, and those of `survey` and `plan` take in every wheel once. Making those of `pairs`,
-  running them, and gathering their answers into tallies and rows are only tested.
-- **Setting aside.** An outline becomes a profile just if no missing stretch is found in it and it
-  isn't a wheel with its flange on the wrong side. Nothing else resamples or packs one. Of the listed
-  profiles that were read, each that's refused goes on the set-aside list with its reason, and leaves
-  the others, with their order and traffic, as they'd be without it. The findings, repairs and plan
-  aren't given that list. Printing it, unlisted files, and the stand-in for a set-aside target are only tested.
-- An outline that's accepted has a measured point within `--max-spacing`, sideways, of every place
-  in a wheel's zone, or in as much of a rail's zone as its trace goes across. Unless it ends where it
-  began, each of its ends is outside the zone, 10 mm below a rail's top (16 mm on the flange side),
-  or 10 mm above a wheel's tread. A rail's trace gets to the zone's edge on the flange side, or 16 mm
-  down there, and has no missing stretch, anywhere across, that comes less than 40 mm below its top.
-  That complete outlines are accepted, and which stretch is named, are only tested.
-- Given which pairings are bad, each repair's saving is exactly the fall in the traffic-weighted
-  count of bad pairings, after the repairs above it.
-- **A cut** is exact to the micrometer, with the target meeting the profile and no metal added at a
-  compared cell. For a plan, a wheel's whole zone is kept, however narrow the rails are.
-- **Jobs.** Each surveyed profile is in one job, along with just the wheel that has the same `axle`.
-  The job has the deeper cut and the right cost, and is too worn just if that cut exceeds a `spare_mm`.
-  It's due just if one of its profiles is. Reading those three columns is only tested.
-- **A plan,** given the jobs and which pairings are bad, stays within its budget, and ranks only whole
-  jobs that aren't too worn and would help alone. Each saving is exactly the fall in bad traffic after
-  the jobs above it. Just the too-worn jobs that would help are listed, with what they'd save alone.
-  No job that isn't due is ranked above one that is. The due jobs keep the order that they're given in,
-  and one is left out only if it's too worn, doesn't fit the money left, or doesn't help, alone or in
-  its turn. That the best of the other jobs comes next and none is left out, that a plan with nothing
-  due is unchanged, and that `plan` passes on the right target, gives the wheels' jobs before the
-  rails' and prints what was worked out, are only tested.
+Each rule below is proved of one step of the work, for every input on which that step finishes. **What
+joins the steps is only tested:** reading the files, handing each step the right profiles, target and
+options (even `--budget`), adding up the answers, and printing them. So the totals of bad traffic,
+including what's left after each repair or job, are only tested.
+
+Profiles:
+- **Setting aside.** A profile is surveyed just if no missing stretch is found in it, and it isn't a
+  wheel with its flange on the wrong side. No profile can skip that check. A listed profile that fails
+  it goes on the set-aside list with its reason, and leaves the others, with their order and traffic, as
+  they'd be without it. Naming unlisted files is only tested.
+- **Missing stretches.** A profile with a missing stretch in the contact zone has to be set aside. These
+  parts of that rule are proved, for each profile that's surveyed:
+  - A rail has no missing stretch, anywhere across, that comes less than 40 mm below its top. On the
+    flange side, its trace gets to the zone's edge or 16 mm down.
+  - Every place in a wheel's zone is within `--max-spacing`, sideways, of a measured point. So is every
+    place in a rail's zone that its trace goes across.
+  - Unless a trace ends where it began, each end is outside the zone, 10 mm below a rail's top (16 mm
+    on the flange side), or 10 mm above a wheel's tread.
+
+  That leaves out a wheel's hole that's under twice `--max-spacing` across, as on a steep flange, and
+  a rail's that's 40 mm or more down, as in its web. Finding those is only tested. So are accepting a
+  complete profile, and which stretch is named.
+- **Cells.** No measured point, or line between two, sticks out of its cell, and no cell stands farther
+  out than that needs. Each cell of a wheel that a shift can put over a rail is kept, unchanged.
+
+Contact (`inspect` takes one pairing at a time, and the other commands usually take 64 rails at once):
+- **The gap** is exactly the smallest over the cells that wheel and rail share, and the contact is at a
+  cell with that gap. That holds in every command. For 64 rails at once, it's also proved that a tie goes to
+  the cell nearest the flange, and that the cells that touch are just those within `--touch`.
+- **A settled wheel never passes through the rail.** At each whole micrometer across, its outline is
+  nowhere below the rail's, at a measured point or on a line between two.
+- **Every wheel is tried on every rail at every shift.** It's proved that a wheel that's tried meets
+  every rail, and that each answer goes to its own rail. That no shift is missed is proved for 64 rails
+  at once, and only tested for one pairing at a time. That no wheel is missed is proved within each batch
+  of wheels, and that the batches take in every wheel is proved for `survey` and `plan`, but not `pairs`.
+- **A jump's clear stretch,** for one pairing at a time. Given two contacts and the cells that touch, the
+  move counts just if an unbroken `--jump-clear` of the rail between them is touched at neither shift.
+  **The rest of judging a pairing is only tested:** its bands, its longest jump, its splits and its verdict.
+
+Repairs and plans, given which pairings are bad:
+- **Each saving,** of a repair or of a ranked job, is exactly the fall in bad traffic after those above it.
+- **A cut** is exact to the micrometer at the cells that are compared. The target meets the profile at
+  one of them, and needs metal added at none. A wheel's whole zone is kept, however narrow the rails are.
+- **Jobs.** Each surveyed profile is in just one job, along with any mate. The job has the deeper cut and
+  the right cost. It's too worn just if that cut exceeds a `spare_mm`, and due just if one of its
+  profiles is.
+- **A plan** stays within its budget, and ranks only whole jobs that aren't too worn and would help
+  alone. It lists just the too-worn jobs that would help, with what each would save alone.
+- **Due jobs come first.** No other job is ranked above a due one. One is left out only if it's too worn,
+  doesn't fit the money left, or doesn't help, alone or in its turn. They keep the lists' order, but that
+  wheels come before rails is only tested.
+
+The other choices are only tested: which profile stands in for a target, that the best repair or other
+job comes next, that none that would help is left out, and that a plan with nothing due is unchanged.
 
 Checked on every run: each repair's saving is above zero, both in its turn and if it's the only one
 done. So is each ranked job's in its turn, and it cuts no profile that's been cut already. The program
