@@ -39,3 +39,64 @@ three start from the first case in ticket.jsonl.
    point of a flat wheel down 4.2 mm, at y = -50, turned a good pairing into a jump of 40 mm.
 8. **One odd rail can slow the whole survey.** With flanges 37 mm deep, 8,000 wheels on 1,500 rails took
    0.5 s. Giving just one rail a ledge out to y = -62, about 30 mm down, made it 27 s.
+
+## 2027-01-09, second review, at dd4926f
+**One bug found.** I tried what the first review didn't, on the built program:
+- **Whole sections** that start in different places, cut short at every point or with the tread dropped out.
+- **`inspect` and `survey`'s report,** on over 500 random surveys. Every gap, contact and map of 3,000
+  pairings matched a separate, plain model. The counts, shares and busiest pairings matched `pairs`,
+  apart from which way a share that's exactly halfway is rounded.
+- **Without AVX-512:** on 190 of those surveys, `survey`, `pairs` and `plan` gave the same output with AVX2.
+- **Running it:** odd options, `sample`'s refusals, pipes as files, odd unlisted files, 1 to 4 cores,
+  signals, a reader that stalls for two minutes, and a run that's suspended for as long.
+- **Size:** 60,000 wheels on 3 rails, 3 on 30,000, and 30,000 on 10,000 (3.5 s), and a profile of 21 MB.
+
+### Bug: a section with none of its running surface measured is surveyed, from its back
+**Input.** Run `sample --out demo`, and then this beside it. It draws W22 and R01 as whole sections, which
+README.md allows. `rim.csv` and `rail.csv`, copied over their originals, leave `survey`'s report unchanged.
+
+```python
+import math
+def read(name): return [tuple(map(float, row.split(","))) for row in list(open(name))[1:]]
+def via(*corners):  # straight lines, with a point at least every millimeter
+    return [(a + (c - a) * i / n, b + (d - b) * i / n) for (a, b), (c, d) in zip(corners, corners[1:])
+            for n in [math.ceil(math.hypot(c - a, d - b))] for i in range(n)]
+def write(name, points): open(name, "w").write("y_mm,z_mm\n" + "".join("%.3f,%.3f\n" % p for p in points))
+
+w = read("demo/wheels/W22.csv")
+rim = ([p for p in w[:-1] if p[0] >= 0] + via(w[-1], (62, 51.5), (-68, 45), w[0])
+       + [p for p in w if p[0] <= 0])
+write("rim.csv", rim)
+for mm in 44, 46:
+    write(f"rim-{mm}.csv", [(y, math.nan if abs(y) < mm and z < 10 else z) for y, z in rim])
+
+r = read("demo/rails/R01.csv")
+rail = (via((75, -150), (75, -160), (-75, -160), (-75, -150), (-8, -135), (-8, -50), (-35, -40), r[0])
+        + r[:-1] + via(r[-1], (37, -40), (8, -50), (8, -135), (75, -150)))
+write("rail.csv", rail)
+write("rail-cut.csv", rail[:160])
+```
+
+**The right answer** in both cases below is to set the profile aside and name it. SPEC.md says "Profiles
+with missing stretches in the contact zone are set aside", and so does rule 3 in NOTES.md. Here the running
+surface is missing across the whole zone. README.md's limits don't cover it, since both are the right way
+up and the wheel has its flange.
+
+**What the program did,** with exit 0 and no warning:
+1. **A badly worn wheel comes out good.** Copy `rim-46.csv` over `demo/wheels/W22.csv`. Its tread is NaN from
+   -46 to 46 mm. W22 is surveyed, and goes from 8 bad pairings of 9 to 1. Its repair was ranked second
+   and saved 69,020, and is now in neither `survey` nor `plan`. `inspect` on R09 says "good", with gaps of
+   about 49 mm, so it's the inside of the rim that rests on the rail. `rim-44.csv`, which has less
+   missing, is rightly set aside.
+2. **A rail is ground on the evidence of its foot.** Copy `rail-cut.csv` over `demo/rails/R01.csv`. That
+   file stops after 160 points, all 150 mm or more below the head. R01 is surveyed, and goes from 2 bad
+   pairings of 23 to all 23. `survey` had no repair for it and now ranks grinding it second, and `plan` asks
+   for a cut of 3.679 mm in 19 passes. `inspect` accepts `rail.csv` cut after any of its points from 126
+   to 207. The cut file is accepted as `target-rail.csv` too.
+
+### For the owner to decide
+The eight questions above are still open. One more:
+
+9. **Should `plan` say which shape its cuts are for?** Rename `demo/target-rail.csv` to `target_rail.csv`.
+   `survey` says that R01 stands in, but `plan` changes its cut for R04 to suit R01, and says so on neither
+   output. Someone with only the plan would grind to the wrong shape.
