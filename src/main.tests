@@ -373,11 +373,11 @@ const flanged: List<(Int, Int)> = [
   (60_000, 0),
 ]
 
-// The report on a survey of one wheel, which fits the two rails that aren't set aside.
-fn report_of_two_good_rails(set_aside: [Str]) -> Text {
+// The report on a survey in which all that isn't set aside fits well.
+fn good_report(tried: Str, pairings: Int, set_aside: [Str]) -> Text {
   """
-    Tried 1 wheel on 2 rails, at 21 shifts each.
-    Bad pairings: 0 of 2, with traffic 0 (0.0%).
+    Tried {tried}, at 21 shifts each.
+    Bad pairings: 0 of {pairings}, with traffic 0 (0.0%).
 
     Set aside
       {set_aside.join("\n  ")}
@@ -406,7 +406,7 @@ test "a stray point beside a rail sets it aside, unless the way there is all 40 
     ("high", with_first_point("-70,-45", traced([(-41_000, -39_999), (-41_000, -2700)] + head))),
   ]
   with_profiles([("W1", traced(flanged))], rails, () => {
-    expect run_command("survey s").stdout == report_of_two_good_rails([
+    expect run_command("survey s").stdout == good_report("1 wheel on 2 rails", 2, [
       "rails/stray.csv  not measured from -50.0 to -40.0 mm",
       "rails/field.csv  not measured from 40.0 to 60.0 mm",
       "rails/high.csv   not measured from -70.0 to -41.0 mm",
@@ -442,7 +442,7 @@ test "a rail's trace has to go 16 mm down its flange side, and 10 mm down the ot
     ("wide", traced([(-40_000, -5000), (-20_000, 0), (20_000, 0), (40_000, -5000)])),
   ]
   with_profiles([("W1", traced([(-50_000, 0), (50_000, 0)]))], rails, () => {
-    expect run_command("survey s").stdout == report_of_two_good_rails([
+    expect run_command("survey s").stdout == good_report("1 wheel on 2 rails", 2, [
       "rails/shallow.csv   not measured from -40.0 to -35.0 mm",
       "rails/backward.csv  not measured from -40.0 to -35.0 mm",
       "rails/field.csv     not measured from 35.0 to 40.0 mm",
@@ -509,6 +509,73 @@ test "a wheel whose flange is on the wrong side is set aside" with scenarios {
     write_file("s/wheels.csv", "name,traffic\nmirrored,1\n")
     alone = run_command("survey s")
     expect alone.exit_code == 1 and alone.stderr.ends_with("there's no complete wheel\n")
+  })
+}
+
+fn traced_in_mm(corners: [(Int, Int)]) -> Text {
+  traced(corners.map(((y, z)) => (y * 1000, z * 1000)))
+}
+
+test "a wheel is set aside if the rest of it hangs far below what's in its zone" with scenarios {
+  back: List<(Int, Int)> = [(62, 0), (62, 50), (-68, 50), (-68, -28), (-50, -28), (-50, 0)]
+  wheels: List<(Str, Text)> = [
+    ("whole", traced_in_mm([(0, 0)] + back + [(0, 0)])),
+    ("notread", traced_in_mm([(46, 0)] + back + [(-46, 0)])),
+    ("field10", traced([(-60_000, -28_000), (-50_000, 0), (50_000, 0), (60_000, -10_000)])),
+    ("field9", traced([(-60_000, -28_000), (-50_000, 0), (50_000, 0), (60_000, -9999)])),
+    ("flange45", traced([(-60_000, -45_000), (-50_000, 0), (50_000, 0)])),
+    ("flange44", traced([(-60_000, -44_999), (-50_000, 0), (50_000, 0)])),
+    ("mirrored", traced_in_mm([(-50, 0), (50, 0), (60, -28)])),
+  ]
+  with_profiles(wheels, [("R1", traced_in_mm([(-36, -20), (-36, 0), (36, 0), (36, -20)]))], () => {
+    expect run_command("survey s").stdout == good_report("3 wheels on 1 rail", 3, [
+      "wheels/notread.csv   running surface not measured",
+      "wheels/field10.csv   running surface not measured",
+      "wheels/flange45.csv  running surface not measured",
+      "wheels/mirrored.csv  flange on the wrong side",
+    ])
+    expect run_command("inspect s/wheels/notread.csv s/rails/R1.csv")
+      == failure("s/wheels/notread.csv is set aside: running surface not measured")
+
+    write_file("s/target-wheel.csv", wheels[1].1)
+    for command in ["pairs", "plan"] {
+      named = run_command("{command} s").stderr.lines()
+      expect named.has("set aside wheels/notread.csv: running surface not measured")
+      expect named.has("set aside target-wheel.csv: running surface not measured")
+    }
+  })
+}
+
+test "a rail is set aside if something is above its top, and nothing is far below it"
+    with scenarios {
+  foot: List<(Int, Int)> = [(75, -150), (75, -160), (-75, -160), (-75, -150)]
+  side: List<(Int, Int)> = [(-8, -135), (-8, -50), (-36, -40), (-36, 0)]
+  head: List<(Int, Int)> = [(-36, -45), (-36, 0), (36, 0), (36, -20)]
+  rails: List<(Str, Text)> = [
+    ("whole", traced_in_mm(foot + side + side.reversed().map(((y, z)) => (-y, z)) + [(75, -150)])),
+    ("foot", traced_in_mm(foot + [(-66, -148)])),
+    ("up5", traced([(-45_000, 0), (60_000, 0), (60_000, 5000)])),
+    ("up4", traced([(-45_000, 0), (60_000, 0), (60_000, 4999)])),
+    ("down10", traced([(-45_000, -10_000), (-45_000, 0), (60_000, 0), (60_000, 5000)])),
+    ("down9", traced([(-45_000, -9999), (-45_000, 0), (60_000, 0), (60_000, 5000)])),
+    ("check", traced_in_mm([(-90, 20), (-80, 20), (-80, -45)] + head)),
+  ]
+  with_profiles([("W1", traced_in_mm([(-46, 0), (46, 0)]))], rails, () => {
+    write_file("s/target-rail.csv", rails[1].1)
+    expect run_command("survey s").stdout == good_report("1 wheel on 4 rails", 4, [
+      "rails/foot.csv   running surface not measured",
+      "rails/up5.csv    running surface not measured",
+      "rails/down9.csv  running surface not measured",
+      "target-rail.csv  running surface not measured",
+    ])
+    expect run_command("inspect s/wheels/W1.csv s/rails/foot.csv")
+      == failure("s/rails/foot.csv is set aside: running surface not measured")
+
+    for command in ["pairs", "plan"] {
+      named = run_command("{command} s").stderr.lines()
+      expect named.has("set aside rails/foot.csv: running surface not measured")
+      expect named.has("set aside target-rail.csv: running surface not measured")
+    }
   })
 }
 
