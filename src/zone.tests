@@ -1,4 +1,6 @@
 import random
+import ./intake
+import ./packed { Span }
 
 const wheel_zone = Zone(:wheel, 5000, 2000)
 const rail_zone = Zone(:rail, 5000, 2000)
@@ -98,6 +100,10 @@ fn section(part: Part) -> List<Point> {
   half + half.reversed()[1..].map(point => Point { ..point, y: -point.y })
 }
 
+fn is_on_running_surface(zone: Zone, point: Point) -> Bool {
+  point.y.abs() < zone.reach and (if point.y < 0 { -16_000 } else { -10_000 }) < point.z <= 0
+}
+
 test "a section that's traced all the way around, or on past the tread, is complete" {
   expect rail_zone.missing_stretch(section(:rail)) is none
   expect wheel_zone.missing_stretch(section(:wheel)) is none
@@ -116,9 +122,7 @@ test "wherever a section is left open, it's set aside just if that's on its runn
   twice = ring + ring[1..]
   to = from + steps - Int(opening) % 30
   left_out = twice[to..=from + steps]
-  is_run_on = left_out.any(p => {
-    p.y.abs() < zone.reach and (if p.y < 0 { -16_000 } else { -10_000 }) < p.z <= 0
-  })
+  is_run_on = left_out.any(point => is_on_running_surface(zone, point))
 
   (a, b) = (twice[from].y, twice[to].y)
   expect zone.missing_stretch(twice[from..=to])
@@ -127,6 +131,47 @@ test "wherever a section is left open, it's set aside just if that's on its runn
     } else {
       none
     }
+}
+
+// A whole rail, whose foot is joined to a check rail that stands 20 mm higher.
+fn section_with_check_rail() -> List<Point> {
+  rail = section(:rail)
+  foot_at = rail.find(Point { y: -75_000, z: -160_000 }) else panic("it has a foot")
+  rail[..foot_at]
+    + through([(-75, -160), (-110, -160), (-110, 20), (-90, 20), (-90, -140), (-76, -140)])
+    + rail[foot_at + 20..]
+}
+
+// Whether a piece of a section keeps so near its back that nothing shows where the front was.
+fn is_scrap_of_back(part: Part, piece: [Point]) -> Bool {
+  piece.all(point => match part {
+    :wheel => point.z > if point.y < 0 { 5000 } else { 40_000 }
+    :rail => point.z < -155_000
+  })
+}
+
+test "whatever piece of a section is traced, it's surveyed just if it has all its running surface" (
+  seed: u32,
+) {
+  var rng = random.new(seed)
+  for (zone, whole) in [
+    (wheel_zone, section(:wheel)),
+    (rail_zone, section(:rail)),
+    (rail_zone, section_with_check_rail()),
+  ] {
+    (twice, steps) = (whole + whole[1..], whole.size - 1)
+    for _ in 0..20 {
+      (from, lift) = (rng.below(steps), rng.below(900_000) - 450_000)
+      to = from + if rng.chance(0.1) { steps } else { rng.below(steps) }
+      (piece, left_out) = (twice[from..=to], twice[to..=from + steps])
+      if is_scrap_of_back(zone.part, piece) { continue }
+
+      var points = piece.map(point => Point { ..point, z: point.z + lift })
+      if rng.chance(0.5) { points.reverse() }
+      expect (intake.examine(points, zone, Span { from: 0, to: 1 }) is :complete(_))
+        == (left_out.size == 1 or not left_out.any(point => is_on_running_surface(zone, point)))
+    }
+  }
 }
 
 test "of the holes in a rail, the first that's in its zone or under 40 mm down is named" (
