@@ -1,6 +1,10 @@
 # Notes
 
 ## Open questions about the spec
+- **Should two odd shapes be surveyed, though they look like a section's back?** The ticket wants every
+  whole section surveyed, and every rail joined to a check rail. But its rule for `running surface not
+  measured` also takes in a wheel whose flange is 45 mm deep or more, and a rail with a higher check rail
+  whose trace never gets 10 mm below its top. Its cases set such shapes aside, so the program does.
 - **Should `plan` show the due jobs that it can't rank?** The ticket says that due jobs open the plan,
   but one may cost more than the money left, be too worn, or not lower the bad traffic. Ranking it
   would break rule 5, 8 or 10, or SPEC.md, so it gets no rank. Like any other job, it then has no row
@@ -10,8 +14,9 @@
 ## Rules that must always hold
 1. Every gap, in whole micrometers, is exactly what a plain calculation gives.
 2. A settled wheel touches the rail and never passes through it, even between the samples.
-3. A profile with a missing stretch in the contact zone is set aside. A profile that's set aside,
-   for any reason, is named and has no effect on any finding, repair or plan.
+3. A profile with a missing stretch in the contact zone is set aside, and so is one that shows itself
+   to be just a section's back. A profile that's set aside, for any reason, is named and has no effect
+   on any finding, repair or plan.
 4. Every other wheel is tried on every other rail at every shift.
 5. Each recommended repair lowers the traffic-weighted count of bad pairings, by the amount shown.
 6. Every jump that's reported crosses an unbroken stretch of rail, at least `--jump-clear` wide,
@@ -25,6 +30,8 @@
 10. Each ranked job lowers the bad traffic by just the amount shown, counting any harm to a mate.
 11. No job that isn't due is ranked above one that is.
 12. With nothing marked `yes` under `due`, the plan is just what it is without that column.
+13. A whole section with its running surface measured is surveyed, wherever its trace starts, and so is
+    a rail joined to a higher check rail, but for the two shapes in the open question above.
 
 ## Other rules that a user would notice
 - A repair leaves the target's shape. Without a target, the measured profile that meets the least
@@ -43,6 +50,8 @@
   contact on that line is judged like any other.
 - Of a profile's missing stretches, the first hole in the trace is named. An end that comes too soon
   is only named if no hole counts.
+- A point on the zone's very edge isn't in the zone, so a tread that's measured only from there outward
+  counts as not measured.
 - A .csv file in wheels/ or rails/ that its list doesn't name is reported as set aside. Files with
   any other ending, even .CSV, are ignored.
 - A link that leads out of the survey's folder stops the run.

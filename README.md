@@ -63,6 +63,10 @@ A rail's top is its highest point in the zone. A profile is set aside, and named
 - **It's a wheel with its flange on the wrong side:** its lowest point at positive y is 10 mm or more
   below its lowest at zero or negative y. It isn't turned round for you. If it also has a missing
   stretch, only that is named.
+- **Its running surface isn't measured,** so that what's in the zone is the section's back. That's a
+  wheel with a point below all of those in its zone, by 10 mm or more at positive y, or by 45 mm or more
+  at negative y. Or it's a rail with a point 5 mm or more above its top, and none 10 mm or more below its
+  top. This is only named if nothing above applies, and if the zone has measured points.
 
 A pairing's traffic is its wheel's times its rail's. Repairs are ranked one at a time, by how much
 of the bad pairings' traffic each removes after those above it. That's a good order, but not always
@@ -127,6 +131,9 @@ Each of these can still give a wrong verdict, with no warning.
   more down is bridged by a straight line, which a very deep flange could land on.
 - **A wheel's hole outside its zone.** It's bridged by a straight line too, so a stray point there, or
   a hole in the flange, can make a contact or hide one.
+- **A scrap of a section's back.** A back is told by what stands out in front of it, beside the zone. So
+  the inside of a rim, or the underside of a foot, may still be surveyed if little or none of its sides
+  was traced. So may a rail whose head is wider than the zone, and is traced everywhere but on top.
 - **A wheel that's upside down, or traced without its flange.** The wrong side is told by a flange
   that hangs down, so such a wheel may be surveyed as it's given, mirrored or not.
 
@@ -159,10 +166,11 @@ options (even `--budget`), adding up the answers, and printing them. So the tota
 including what's left after each repair or job, are only tested.
 
 Profiles:
-- **Setting aside.** A profile is surveyed just if no missing stretch is found in it, and it isn't a
-  wheel with its flange on the wrong side. No profile can skip that check. A listed profile that fails
-  it goes on the set-aside list with its reason, and leaves the others, with their order and traffic, as
-  they'd be without it. Naming unlisted files is only tested.
+- **Setting aside.** A profile is surveyed just if no missing stretch is found in it, it isn't a
+  wheel with its flange on the wrong side, and it doesn't meet the rule above for a section's back. No
+  profile can skip that check. A listed profile that fails it goes on the set-aside list with its reason,
+  and leaves the others, with their order and traffic, as they'd be without it. Naming unlisted files is
+  only tested, and so is how well that rule tells a back from a running surface.
 - **Missing stretches.** A profile with a missing stretch in the contact zone has to be set aside. These
   parts of that rule are proved, for each profile that's surveyed:
   - A rail has no missing stretch, anywhere across, that comes less than 40 mm below its top. On the
@@ -217,8 +225,9 @@ Tested, beyond what's proved:
 - Against plain calculations: bands, jumps, splits and verdicts, the tallies, that the best repair
   or job comes first, and for one pairing at a time, ties and which cells touch.
 - Against the CSV library: the quick ways of reading a profile and of writing the rows of `pairs`.
-- Against how they were drawn: which whole sections, left open at any place, are set aside, which of a
-  rail's holes is named, and which pits make a jump, in the code behind each of the commands.
+- Against how they were drawn: which pieces of a whole section, of any length and from any place, are
+  set aside, which of a rail's holes is named, and which pits make a jump, in the code behind each of the
+  commands.
 - By examples: reading files, the printed output, and when the code for 64 rails gives up and leaves
   them to be measured one at a time.
 - On the built program: gaps and clearances against exact fractions (test/plain.py), `pairs` and

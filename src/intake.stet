@@ -9,32 +9,36 @@ const flange_depth = 10_000
 
 pub type Reading = complete(Packed) | refused(Reason)
 
-pub type Reason = incomplete(Stretch) | wrong_side | unlisted
+pub type Reason = incomplete(Stretch) | wrong_side | only_back | unlisted
 pub data SetAside { file: Text, reason: Reason }
 
 pub fn Reason.description(self) -> Text {
   match self {
     :incomplete(stretch) => stretch.description()
     :wrong_side => "flange on the wrong side"
+    :only_back => "running surface not measured"
     :unlisted => "not in the list of traffic"
   }
 }
 
 // Every profile comes in through here, as main.stet claims.
 pub fn examine(points: [Point], zone: Zone, span: Span) -> Reading {
-  // An outline becomes a profile just if it has no missing stretch, and isn't a wheel that's the
-  // wrong way round.
+  // An outline becomes a profile just if it has no missing stretch, isn't a wheel that's the
+  // wrong way round, and isn't just the back of a section.
   claim (result is :complete(_))
     == (zone.missing_stretch(points) is none
-      and not (zone.part is :wheel and hangs_on_wrong_side(points)))
+      and not (zone.part is :wheel and hangs_on_wrong_side(points))
+      and not zone.lacks_running_surface(points))
 
-  // A missing stretch is the reason that's given, if there is one.
+  // The first of those that applies is the reason that's given.
   claim if result is :refused(reason) {
     reason
       == if zone.missing_stretch(points) is some(stretch) {
         :incomplete(stretch)
-      } else {
+      } else if zone.part is :wheel and hangs_on_wrong_side(points) {
         :wrong_side
+      } else {
+        :only_back
       }
   }
 
@@ -44,6 +48,7 @@ pub fn examine(points: [Point], zone: Zone, span: Span) -> Reading {
 
   if zone.missing_stretch(points) is some(stretch) { return :refused(:incomplete(stretch)) }
   if zone.part is :wheel and has_flange_on_wrong_side(points) { return :refused(:wrong_side) }
+  if zone.holds_only_back(points) { return :refused(:only_back) }
   :complete(packed.resample(zone.part, points, span))
 }
 

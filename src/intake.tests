@@ -1,6 +1,7 @@
 import random
+import ./outline { Part }
 
-test "wherever a wheel's two sides are lowest, it's set aside just if they differ by 10 mm" (
+test "wherever a wheel's two sides are lowest, it's the wrong way round just if they differ by 10 mm" (
   seed: u32,
 ) {
   var rng = random.new(seed)
@@ -14,9 +15,25 @@ test "wherever a wheel's two sides are lowest, it's set aside just if they diffe
   })
 
   if rng.chance(0.5) { points.reverse() }
-  span = Span { from: 0, to: 1 }
-  expect (examine(points, Zone(:wheel, 5000, 99_000), span) is :complete(_)) == (lower_by < 10_000)
 
-  // A rail may have any shape.
-  expect examine(points, Zone(:rail, 5000, 99_000), span) is :complete(_)
+  // From the fifth point out, they're beyond both zones.
+  hangs_beside_zone = inner_at <= -5 and outer_at >= 5 and inner + lower_by >= 10_000
+  expect refusal(:wheel, points)
+    == if lower_by >= 10_000 { :wrong_side } else if hangs_beside_zone { :only_back } else { none }
+
+  // A rail has no wrong way round.
+  rises_beside_zone = outer_at >= 5 and lower_by < 0 and inner < 10_000
+  expect refusal(:rail, points) == if rises_beside_zone { :only_back } else { none }
+}
+
+fn refusal(part: Part, points: [Point]) -> Reason? {
+  :refused(reason) =
+    examine(points, Zone(part, 5000, 99_000), Span { from: 0, to: 1 }) else return none
+
+  reason
+}
+
+test "an outline with no point in its zone isn't taken for a back" {
+  points = [Point { y: -45_000, z: 0 }, Point { y: 45_000, z: 0 }]
+  expect refusal(each(Part.all), points) is none
 }

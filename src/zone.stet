@@ -16,6 +16,12 @@ const gauge_depth = 16_000
 // Beside the zone, a wheel is taken not to reach what's this far below a rail's top.
 const unreached_depth = 40_000
 
+// A wheel's flange doesn't hang this far below its tread.
+const max_flange_depth = 45_000
+
+// A rail's foot rises at least this far above its underside.
+const foot_height = 5000
+
 pub type Distance = Int where 0 <= it <= lengths.max_coordinate
 
 // What an outline has to cover: y from -reach to reach, with points at most max_spacing apart.
@@ -197,4 +203,65 @@ fn Zone.is_far_enough(self, out: Int, point: Point, top: Coordinate) -> Bool {
 
 fn is_around_corner(point: Point, top: Coordinate) -> Bool {
   top - point.z >= if point.y < 0 { gauge_depth } else { corner_depth }
+}
+
+// A trace around a section's back can span the zone, and have none of the running surface. What
+// gives it away is a part outside the zone that stands out in front of all that's inside.
+pub fn Zone.holds_only_back(self, points: [Point]) -> Bool {
+  claim result == @lacks_running_surface(points)
+
+  if not points.any(point => @has(point)) { return false }
+  match @part {
+    :wheel => {
+      bottom = @bottom(points)
+      points.any(
+        point => bottom - point.z >= if point.y < 0 { max_flange_depth } else { corner_depth }
+      )
+    }
+    :rail => {
+      // A check rail may be higher too, but then the head has sides that go down.
+      top = @top(points)
+      points.any(point => point.z - top >= foot_height)
+        and points.all(point => top - point.z < corner_depth)
+    }
+  }
+}
+
+// Whether the zone has measured points, and either a wheel has a point far below all of those, or a
+// rail has one 5 mm or more above them all and none 10 mm or more below its top.
+pub spec fn Zone.lacks_running_surface(self, points: [Point]) -> Bool {
+  (any point in points { -@reach < point.y < @reach })
+    and if @part is :wheel {
+      any low in points {
+        (low.y > 0 and @is_all_above(points, low.z + 10_000))
+          or (low.y < 0 and @is_all_above(points, low.z + 45_000))
+      }
+    } else {
+      (any high in points { @is_all_below(points, high.z - 5000) })
+        and not any low in points { @is_below_top(points, low.z, 10_000) }
+    }
+}
+
+spec fn Zone.is_all_above(self, points: [Point], z: Int) -> Bool {
+  every point in points { not -@reach < point.y < @reach or point.z >= z }
+}
+
+spec fn Zone.is_all_below(self, points: [Point], z: Int) -> Bool {
+  every point in points { not -@reach < point.y < @reach or point.z <= z }
+}
+
+fn Zone.has(self, point: Point) -> Bool { -@reach < point.y < @reach }
+
+// The height of the lowest point in the zone.
+fn Zone.bottom(self, points: [Point]) -> Coordinate {
+  claim @is_all_above(points, result)
+  claim result == lengths.max_coordinate
+    or any point in points { @has(point) and point.z == result }
+
+  var bottom: Coordinate = lengths.max_coordinate
+  for point in points {
+    if @has(point) { bottom = min(bottom, point.z) }
+  }
+
+  bottom
 }
