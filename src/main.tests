@@ -794,6 +794,25 @@ test "a bad due stops plan, even on a set-aside profile, and nothing else" with 
   })
 }
 
+test "a column's heading in capitals stops plan, and nothing else" with scenarios {
+  with_worn_fleet(() => {
+    (report, pairs) = (run_command("survey s"), run_command("pairs s"))
+    write_file(
+      "s/wheels.csv",
+      "name,traffic,axle, Spare_mm \nW1,10,A,0.1\nW2,10,A,\nW3,4,B,\nW4,6,B,\nW5,3,,\n",
+    )
+    write_file("s/rails.csv", "name,traffic,due\nR1,40,\nR2,30,\nR3,50,yes\n")
+    expect run_command("plan s")
+      == failure("\"s/wheels.csv\", line 1: the heading Spare_mm has to be in lower case")
+    expect run_command("survey s") == report and run_command("pairs s") == pairs
+
+    write_file("s/wheels.csv", "name,traffic\nW1,10\n")
+    write_file("s/rails.csv", "name,traffic,DUE\nR1,40,\n")
+    expect run_command("plan s")
+      == failure("\"s/rails.csv\", line 1: the heading DUE has to be in lower case")
+  })
+}
+
 test "plan fails just as pairs does" with scenarios {
   change = each(
     ("s/rails.csv", "name,traffic\nround,x"),
