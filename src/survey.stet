@@ -140,6 +140,33 @@ test "so is a third wheel on an axle, which means nothing for rails" {
   expect parse_list(text, :rail, :plan).all(each => each.axle is none)
 }
 
+test "whatever capitals a heading has, a column that would have been read is never just ignored" (
+  capitals: u8,
+  is_first: Bool,
+) {
+  (column, cell) = each(("spare_mm", "1"), ("axle", "A"), ("due", "yes"), ("dues", "yes"))
+  (part, purpose, space) = (each(Part.all), each(Purpose.all), each("", " "))
+  var heading = ""
+  for i in 0..column.size {
+    letter = column[i..i + 1]
+    heading += if ((capitals >> i) & 1) == 1 { letter.upper_ascii() } else { "{letter}" }
+  }
+
+  plain = parse_list("name,traffic\na,1\n", part, purpose)
+  in_lower_case = parse_list("name,traffic,{column}\na,1,{cell}\n", part, purpose)
+  text = if is_first {
+    "{space}{heading}{space},name,traffic\n{cell},a,1\n"
+  } else {
+    "name,traffic,{space}{heading}{space}\na,1,{cell}\n"
+  }
+
+  if heading == column or in_lower_case == plain {
+    expect parse_list(text, part, purpose) == in_lower_case
+  } else {
+    expect parse_list(text, part, purpose) fails BadLine { line: 1, .. }
+  }
+}
+
 test "a plan's list says what's due, and a blank or no column means that it isn't" {
   part = each(Part.all)
   text = "name, due ,traffic\na,yes,1\nb,no,1\nc,,1\nd, yes ,1\ne, no ,1\nf, ,1\n"
