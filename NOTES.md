@@ -67,6 +67,8 @@
 - A `yes` on a wheel that's set aside doesn't make its mate due.
 - A bad `spare_mm` or `due`, or a third wheel on an axle, stops `plan` even if that profile is set
   aside. The other commands ignore all three columns, and `plan` ignores an `axle` in rails.csv.
+- Of several headings that `plan` refuses for their capitals, the first is named. One is refused even
+  beside the same heading in lower case.
 - `spare_mm` is rounded before its range is checked, and NaN there is a mistake, not a blank. Spaces
   around an `axle` are dropped, and the rest has to match exactly, so 7 and 07 are different axles.
 - `survey` shows the five busiest pairings for each fault. `pairs` has all of them, and names what

@@ -88,6 +88,10 @@ the shortest possible list.
 | `axle` | `wheels.csv` | Two wheels with the same text here, unless it's blank, are mates. A third is a mistake |
 | `due` | both lists | `yes` if the work is booked already, or `no`, in lower case. Blank means `no`, and anything else is a mistake |
 
+Write these headings in lower case. If one differs only by capitals from a column that `plan` reads in
+that list, as `Spare_mm` does, `plan` stops and names it. Spaces around a heading are dropped. **Any other
+heading is ignored,** with no warning, even a misspelled one such as `spare`.
+
 | Option | Default | Meaning |
 |-|-|-|
 | `--turn-cost` | 1 | The cost of each turning job, from 1 to 4,294,967,295 |

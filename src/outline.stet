@@ -18,7 +18,7 @@ pub fn parse(text: Str) -> List<Point> { parse_simple(text) else parse_any(text)
 
 fn parse_any(text: Str) -> List<Point> {
   var points = List<Point>()
-  each_row(text, "y_mm", "z_mm", (row, y, z) => {
+  each_row(text, "y_mm", "z_mm", [], (row, y, z) => {
     if not is_dropout(y) and not is_dropout(z) {
       points.push(Point { y: coordinate(row.line, y), z: coordinate(row.line, z) })
     }
@@ -28,21 +28,34 @@ fn parse_any(text: Str) -> List<Point> {
 }
 
 // Passes the reader at each row, and its trimmed cells in the two named columns, to `handle`.
+// `optional` has the other columns that `handle` looks for.
 pub fn each_row(
   text: Str,
   first: Str,
   second: Str,
+  optional: [Str],
   handle: fn(csv.Reader, Str, Str) fails BadLine,
 ) {
   {
     var reader = csv.named_reader(text, ',')
     (some(first_at), some(second_at)) = (column(reader, first), column(reader, second))
       else fail BadLine { line: 1, problem: "expected the columns {first} and {second}" }
+    refuse_capitals(reader, optional)
     while reader.next() {
       handle(reader, reader.row[first_at].trim(), reader.row[second_at].trim())
     }
   } catch csv.ParseError(e) {
     fail BadLine { line: e.line, problem: "{e.kind.message()}" }
+  }
+}
+
+// Such a column would otherwise be taken to be absent.
+fn refuse_capitals(reader: csv.Reader, optional: [Str]) {
+  for written in reader.names {
+    heading = written.trim()
+    if optional.any(name => heading != name and heading.equals_no_case_ascii(name)) {
+      fail BadLine { line: reader.line, problem: "the heading {heading} has to be in lower case" }
+    }
   }
 }
 

@@ -51,7 +51,8 @@ pub fn Group.shapes(self) -> List<Packed> {
 // wheels axle.
 pub fn parse_list(text: Str, part: Part, purpose: Purpose) -> List<Listing> {
   var listings = List<Listing>(), names = Set<Text>(), wheels_on = Map<Text, Int>()
-  outline.each_row(text, "name", "traffic", (row, name, figure) => {
+  optional = optional_columns(part, purpose)
+  outline.each_row(text, "name", "traffic", optional, (row, name, figure) => {
     line = row.line
     if name.is_empty() or name.contains("/") {
       fail BadLine { line, problem: "a name can't be empty or contain a slash" }
@@ -75,6 +76,11 @@ pub fn parse_list(text: Str, part: Part, purpose: Purpose) -> List<Listing> {
   })
 
   listings
+}
+
+fn optional_columns(part: Part, purpose: Purpose) -> List<Str> {
+  if purpose is :findings { return [] }
+  if part is :wheel { ["spare_mm", "due", "axle"] } else { ["spare_mm", "due"] }
 }
 
 fn parse_traffic(text: Str) -> Traffic? { Traffic.of(try text.to_int()) }
@@ -165,6 +171,11 @@ test "whatever capitals a heading has, a column that would have been read is nev
   } else {
     expect parse_list(text, part, purpose) fails BadLine { line: 1, .. }
   }
+}
+
+test "such a heading is refused even with no rows, or beside the one in lower case" {
+  text = each("name,traffic,Due", "name,traffic,due,Due\na,1,no,yes")
+  expect parse_list(text, each(Part.all), :plan) fails BadLine { line: 1, .. }
 }
 
 test "a plan's list says what's due, and a blank or no column means that it isn't" {
