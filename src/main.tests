@@ -617,26 +617,34 @@ fn with_new_targets(scene: fn()) {
 
 fn with_worn_fleet(scene: fn()) {
   with_new_targets(() => {
-    write_fleet(
-      "name,traffic,axle\nW1,10,A\nW2,10,A\nW3,4,B\nW4,6,B\nW5,3,\n",
-      [
-        worn_wheel(1000, 1500),
-        worn_wheel(),
-        worn_wheel(0, 1500, 460_000),
-        worn_wheel(800),
-        worn_wheel(1600, 1500),
-      ],
-      "name,traffic\nR1,40\nR2,30\nR3,50\n",
-      [worn_rail(), worn_rail(400, 172_000), worn_rail(1001)],
-    )
+    write_worn_fleet()
     scene()
   })
 }
 
-fn planned(rows: [Str]) -> CommandResult {
-  lines = rows.map(row => "{row}\n").join("")
-  CommandResult { stdout: "rank,job,name,mate,cut_mm,cost,saves,bad_traffic_left\n{lines}" }
+fn write_worn_fleet() {
+  write_fleet(
+    "name,traffic,axle\nW1,10,A\nW2,10,A\nW3,4,B\nW4,6,B\nW5,3,\n",
+    [
+      worn_wheel(1000, 1500),
+      worn_wheel(),
+      worn_wheel(0, 1500, 460_000),
+      worn_wheel(800),
+      worn_wheel(1600, 1500),
+    ],
+    "name,traffic\nR1,40\nR2,30\nR3,50\n",
+    [worn_rail(), worn_rail(400, 172_000), worn_rail(1001)],
+  )
 }
+
+fn planned(rows: [Str], warnings: [Str] = []) -> CommandResult {
+  CommandResult {
+    stdout: "rank,job,name,mate,cut_mm,cost,saves,bad_traffic_left\n{as_lines(rows)}",
+    stderr: as_lines(warnings),
+  }
+}
+
+fn as_lines(lines: [Str]) -> Text { lines.map(line => "{line}\n").join("") }
 
 test "plan ranks whole jobs by what they save for their cost, within the budget" with scenarios {
   with_worn_fleet(() => {
@@ -986,5 +994,32 @@ test "a bad due stops plan after good ones, and survey still runs" with scenario
     expect run_command("plan s")
       == failure("\"s/rails.csv\", line 3: due can be yes, no or blank, not \"soon\"")
     expect run_command("survey s") == report
+  })
+}
+
+test "plan says which shape stands in for a target, even if no job is ranked" with scenarios {
+  with_files([("s/target-wheel.csv", worn_wheel()), ("s/target_rail.csv", worn_rail())], () => {
+    write_worn_fleet()
+    write_file("s/rails.csv", "name,traffic,Axle,Notes\nR1,40,x,\nR2,30,x,curve\nR3,50,x,\n")
+    expect run_command("plan s") == planned(
+      [
+        "1,turn,W1,W2,1.0,1,400,2920",
+        "2,grind,R2,,0.4,2,780,2140",
+        "3,turn,W3,W4,2.0,1,280,1860",
+        "4,grind,R3,,1.001,6,1500,360",
+        "5,turn,W5,,2.5,1,360,0",
+      ],
+      ["no target for rails: cuts are to the shape of R1"],
+    )
+
+    write_file("s/target-wheel.csv", holed_wheel)
+    expect run_command("plan s --budget 0") == planned(
+      [],
+      [
+        "set aside target-wheel.csv: not measured from 0.0 to 5.0 mm",
+        "no target for wheels: cuts are to the shape of W2",
+        "no target for rails: cuts are to the shape of R1",
+      ],
+    )
   })
 }
