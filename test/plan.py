@@ -12,9 +12,10 @@ Job = namedtuple("Job", "verb names depth cost is_worn is_due")
 
 
 def run(*arguments):
+    """Returns the rows that were printed, and the lines on standard error."""
     command = [os.environ["PROGRAM"], *map(str, arguments)]
-    output = subprocess.run(command, check=True, capture_output=True, text=True).stdout
-    return list(csv.DictReader(output.splitlines()))
+    ran = subprocess.run(command, check=True, capture_output=True, text=True)
+    return list(csv.DictReader(ran.stdout.splitlines())), ran.stderr.splitlines()
 
 
 def read(path):
@@ -71,9 +72,16 @@ def make_survey(rng):
         write(f"s/{part}s.csv", rows)
         write(f"all/{part}s.csv", rows + [{"name": "target", "traffic": 0}])
         shutil.copy(f"s/target-{part}.csv", f"all/{part}s/target.csv")
-        if rng.random() < 0.4:
+        luck = rng.random()
+        if luck < 0.2:
             os.remove(f"s/target-{part}.csv")
+        elif luck < 0.4:
+            write(f"s/target-{part}.csv", [{"y_mm": 0, "z_mm": 0}])
     return lists
+
+
+def has_target(part):
+    return os.path.exists(f"s/target-{part}.csv") and len(read(f"s/target-{part}.csv")) > 1
 
 
 def mark_due(rng, lists):
@@ -85,7 +93,8 @@ def mark_due(rng, lists):
 
 
 def slow_plan(lists, shift, turn_cost, pass_cost, pass_depth, budget):
-    pairs = run("pairs", "all", "--max-shift", shift)
+    """Returns the rows, and the warnings that follow the lines for what's set aside."""
+    pairs, _ = run("pairs", "all", "--max-shift", shift)
     bad = {(pair["wheel"], pair["rail"]) for pair in pairs if pair["faults"]}
     kept = {p: [row for row in lists[p] if any(row["name"] == x[p] for x in pairs)] for p in lists}
 
@@ -98,7 +107,7 @@ def slow_plan(lists, shift, turn_cost, pass_cost, pass_depth, budget):
     targets, jobs = {}, []
     for part, badness in ("wheel", met), ("rail", borne):
         stand_in = min((row["name"] for row in kept[part]), key=badness)
-        targets[part] = "target" if os.path.exists(f"s/target-{part}.csv") else stand_in
+        targets[part] = "target" if has_target(part) else stand_in
         groups = defaultdict(list)
         for row in kept[part]:
             groups[part == "wheel" and row["axle"] or row["name"]].append(row)
@@ -143,10 +152,16 @@ def slow_plan(lists, shift, turn_cost, pass_cost, pass_depth, budget):
         if is_worn:
             job = f"too worn to {verb}"
             plan.append(["", job, *(names + [""])[:2], depth, "", saving([], names), ""])
-    return [[str(cell) for cell in row] for row in plan]
+
+    warnings = [
+        f"no target for {part}s: cuts are to the shape of {name}"
+        for part, name in targets.items()
+        if name != "target"
+    ]
+    return [[str(cell) for cell in row] for row in plan], warnings
 
 
-seen = set()
+seen, warned = set(), set()
 for seed in range(int(os.environ.get("SURVEYS", 20))):
     rng = random.Random(seed)
     lists = make_survey(rng)
@@ -156,13 +171,17 @@ for seed in range(int(os.environ.get("SURVEYS", 20))):
     options += ["--pass-depth", pass_depth / 1000] + ([] if budget is None else ["--budget", budget])
 
     money = float("inf") if budget is None else budget
+    _, set_aside = run("pairs", "s", "--max-shift", shift)
     for has_due in False, True:
         if has_due:
             mark_due(rng, lists)
-        plan = run("plan", "s", *options)
+        plan, logged = run("plan", "s", *options)
         printed = [list({**row, "cut_mm": str(micrometers(row["cut_mm"]))}.values()) for row in plan]
-        expected = slow_plan(lists, shift, turn_cost, pass_cost, pass_depth, money)
+        expected, warnings = slow_plan(lists, shift, turn_cost, pass_cost, pass_depth, money)
         assert printed == expected, (seed, has_due)
+        assert logged == set_aside + warnings, (seed, has_due, logged, warnings)
+        warned |= {line.split(":")[0] for line in warnings}
         seen |= {(row["job"], row["mate"] != "", has_due) for row in plan}
 
 assert len(seen) == 12, ("some kind of row never came up", seen)
+assert len(warned) == 2, ("some kind of warning never came up", warned)
