@@ -32,6 +32,7 @@
 12. With nothing marked `yes` under `due`, the plan is just what it is without that column.
 13. A whole section with its running surface measured is surveyed, wherever its trace starts, and so is
     a rail joined to a higher check rail, but for the two shapes in the open question above.
+14. Each of `plan`'s warnings is printed just when it's true, and changes no row of the plan.
 
 ## Other rules that a user would notice
 - A repair leaves the target's shape. Without a target, the measured profile that meets the least

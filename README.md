@@ -112,6 +112,13 @@ wheels before rails, then in the lists' order, with mates placed by the earlier 
 one that saves the most for its cost is taken, again and again, from the money that the due jobs leave.
 Then come the too-worn jobs that would have helped, due or not, with what each would save alone.
 
+After what's set aside, standard error has these warnings, in this order. They change neither the CSV
+nor the exit code.
+
+| Warning | When |
+|-|-|
+| `no target for wheels: cuts are to the shape of W3` | The target is missing or set aside, so a measured profile stands in, even if no job is ranked. Then the same for `rails` |
+
 A plan has these limits:
 - **A due job can be left out, with no warning,** if it doesn't fit the money left or doesn't help. One
   that's too worn gets no rank either. The rest is planned as if that work won't be done or paid for, so

@@ -711,11 +711,12 @@ test "the best measured shapes stand in, and a wheel whose mate is set aside is 
       "name,traffic\nR1,3\nR2,4\n",
       [worn_rail(200), worn_rail()],
     )
-    expected =
-      planned(["1,grind,R1,,0.2,1,15,28", "2,turn,W2,,1.0,1,14,14", "3,turn,W3,W4,0.0,1,14,0"])
-    ran = run_command("plan s")
-    expect ran == CommandResult { ..expected, stderr: run_command("pairs s").stderr }
-    expect ran.stderr.starts_with("set aside wheels/W1.csv: not measured")
+    rows = ["1,grind,R1,,0.2,1,15,28", "2,turn,W2,,1.0,1,14,14", "3,turn,W3,W4,0.0,1,14,0"]
+    expect run_command("plan s") == planned(rows, [
+      "set aside wheels/W1.csv: not measured from 0.0 to 5.0 mm",
+      "no target for wheels: cuts are to the shape of W4",
+      "no target for rails: cuts are to the shape of R2",
+    ])
   })
 }
 
@@ -855,7 +856,13 @@ test "set-aside profiles change nothing in a plan, even as mates with no metal l
 
     ran = run_command("plan s")
     expect ran.stdout == expected
-    expect ran.stderr.lines().size == 4 and ran.stderr == run_command("pairs s").stderr
+    set_aside = run_command("pairs s").stderr
+    expect set_aside.lines().size == 4
+    expect ran.stderr
+      == set_aside + as_lines([
+        "no target for wheels: cuts are to the shape of flat",
+        "no target for rails: cuts are to the shape of round",
+      ])
   })
 }
 

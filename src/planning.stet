@@ -1,9 +1,9 @@
-// The plan for turning and grinding, as CSV.
+// The plan for turning and grinding, as CSV, and the warnings that go with it.
 import ./findings { Findings }
 import ./jobs { Job }
 import ./lengths { in_millimeters }
 import ./outline { Part }
-import ./repairs { Side }
+import ./repairs { Plan, Side }
 import ./rows { csv_row }
 import ./settings { Costs, Settings }
 import ./survey { Group, Survey }
@@ -11,13 +11,21 @@ import ./zone { Zone }
 
 const header = "rank,job,name,mate,cut_mm,cost,saves,bad_traffic_left\n"
 
-pub fn text(survey: Survey, settings: Settings, costs: Costs) -> Text {
+// Each warning is one line.
+pub data Printout { csv: Text, warnings: List<Text> }
+
+pub fn printout(survey: Survey, settings: Settings, costs: Costs) -> Printout {
   found = Findings(survey, settings)
   turns = jobs_for(survey.wheels, found.verdicts.wheels, settings.zone(:wheel), costs)
   grinds = jobs_for(survey.rails, found.verdicts.rails, settings.zone(:rail), costs)
   plan = repairs.plan(found.verdicts, turns + grinds, costs.budget)
+  warnings = stand_in_warnings(:wheel, survey.wheels, found.verdicts.wheels)
+    + stand_in_warnings(:rail, survey.rails, found.verdicts.rails)
+  Printout { csv: as_csv(survey, plan, found.bad.traffic), warnings }
+}
 
-  var out: Text = header, left = found.bad.traffic
+fn as_csv(survey: Survey, plan: Plan, bad_traffic: i128) -> Text {
+  var out: Text = header, left = bad_traffic
   for i, pick in plan.ranked {
     left -= pick.saving
     (job, saves) = (pick.job, "{pick.saving}")
@@ -49,4 +57,9 @@ fn work(survey: Survey, job: Job) -> List<Text> {
   members = if job.part is :wheel { survey.wheels.members } else { survey.rails.members }
   mate = if job.mate is some(index) { members[index].name } else { "" }
   [members[job.index].name, mate, in_millimeters(job.cut)]
+}
+
+fn stand_in_warnings(part: Part, group: Group, side: Side) -> List<Text> {
+  if group.target is not none { return [] }
+  ["no target for {part.name}s: cuts are to the shape of {group.members[side.target].name}"]
 }
