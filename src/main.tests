@@ -1030,3 +1030,24 @@ test "plan says which shape stands in for a target, even if no job is ranked" wi
     )
   })
 }
+
+test "plan warns of each set-aside mate that a ranked job would cut" with scenarios {
+  with_worn_fleet(() => {
+    write_file(
+      "s/wheels.csv",
+      "name,traffic,axle,spare_mm\nW1,10,A,\nW2,10,A,0\nW3,4,B,\nW4,6,B,\nW5,3,,\n",
+    )
+    write_file("s/wheels/W2.csv", holed_wheel)
+    set_aside = "set aside wheels/W2.csv: not measured from 0.0 to 5.0 mm"
+    rows = [
+      "1,turn,W1,,1.0,1,400,2120",
+      "2,grind,R2,,0.4,2,480,1640",
+      "3,turn,W3,W4,2.0,1,280,1360",
+      "4,turn,W5,,2.5,1,210,1150",
+      "5,grind,R3,,1.001,6,1150,0",
+    ]
+    expect run_command("plan s")
+      == planned(rows, [set_aside, "unchecked mate: turning W1 also cuts W2, which is set aside"])
+    expect run_command("plan s --budget 0") == planned([], [set_aside])
+  })
+}
