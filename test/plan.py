@@ -55,11 +55,18 @@ def cut(part, name, target, shift):
     return (max(excess.values()) if part == "rail" else excess[0]) - min(excess.values())
 
 
+def spoil(path):
+    """Leaves a profile with just one point, so that it's set aside."""
+    write(path, [{"y_mm": 0, "z_mm": 0}])
+
+
 def make_survey(rng):
     """Writes the survey s, and a copy, all, in which the targets are listed with no traffic."""
     for folder in "s", "all":
         shutil.rmtree(folder, ignore_errors=True)
     run("sample", "--out", "s", "--wheels", 20, "--rails", 12, "--seed", rng.randrange(10**6))
+    for name in rng.sample(sorted(os.listdir("s/wheels")), rng.choice([0, 2, 6])):
+        spoil(f"s/wheels/{name}")
     shutil.copytree("s", "all")
     lists = {}
     for part in "wheel", "rail":
@@ -76,7 +83,7 @@ def make_survey(rng):
         if luck < 0.2:
             os.remove(f"s/target-{part}.csv")
         elif luck < 0.4:
-            write(f"s/target-{part}.csv", [{"y_mm": 0, "z_mm": 0}])
+            spoil(f"s/target-{part}.csv")
     return lists
 
 
@@ -158,6 +165,16 @@ def slow_plan(lists, shift, turn_cost, pass_cost, pass_depth, budget):
         for part, name in targets.items()
         if name != "target"
     ]
+
+    # The lathe cuts every wheel that's listed on the axle, so any that the job leaves out is named.
+    axle_of = {row["name"]: row["axle"] for row in lists["wheel"]}
+    warnings += [
+        f"unchecked mate: turning {name} also cuts {other}, which is set aside"
+        for _, verb, name, mate, *_ in plan
+        if verb == "turn" and axle_of[name]
+        for other, axle in axle_of.items()
+        if axle == axle_of[name] and other not in (name, mate)
+    ]
     return [[str(cell) for cell in row] for row in plan], warnings
 
 
@@ -184,4 +201,4 @@ for seed in range(int(os.environ.get("SURVEYS", 20))):
         seen |= {(row["job"], row["mate"] != "", has_due) for row in plan}
 
 assert len(seen) == 12, ("some kind of row never came up", seen)
-assert len(warned) == 2, ("some kind of warning never came up", warned)
+assert len(warned) == 3, ("some kind of warning never came up", warned)
