@@ -16,7 +16,7 @@
 2. A settled wheel touches the rail and never passes through it, even between the samples.
 3. A profile with a missing stretch in the contact zone is set aside, and so is one that shows itself
    to be just a section's back. A profile that's set aside, for any reason, is named and has no effect
-   on any finding, repair or plan.
+   on any finding, repair or row of a plan.
 4. Every other wheel is tried on every other rail at every shift.
 5. Each recommended repair lowers the traffic-weighted count of bad pairings, by the amount shown.
 6. Every jump that's reported crosses an unbroken stretch of rail, at least `--jump-clear` wide,
@@ -25,7 +25,7 @@
 7. A rail that's surveyed has no missing stretch, anywhere across, that comes less than 40 mm below
    its top.
 8. A plan never exceeds its budget, parts two mates, cuts a profile twice, or ranks a job that's too
-   worn. A wheel whose mate is set aside counts as having none.
+   worn. A wheel whose mate is set aside counts as having none, but is never ranked without a warning.
 9. Every cut is exact to the micrometer, and never relies on adding metal at a compared cell.
 10. Each ranked job lowers the bad traffic by just the amount shown, counting any harm to a mate.
 11. No job that isn't due is ranked above one that is.

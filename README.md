@@ -118,6 +118,7 @@ nor the exit code.
 | Warning | When |
 |-|-|
 | `no target for wheels: cuts are to the shape of W3` | The target is missing or set aside, so a measured profile stands in, even if no job is ranked. Then the same for `rails` |
+| `unchecked mate: turning W1 also cuts W2, which is set aside` | For each ranked wheel whose listed mate is set aside, in the order of rank |
 
 A plan has these limits:
 - **A due job can be left out, with no warning,** if it doesn't fit the money left or doesn't help. One
@@ -125,6 +126,7 @@ A plan has these limits:
   check the plan against your bookings.
 - **Mates are assumed to start equal in size.** If they don't, the larger one loses more than is shown.
 - **A wheel whose mate is set aside counts as having none,** so that mate's cut and metal aren't checked.
+  The job is still ranked, with a warning.
 - **A rail's sides aren't compared.** Beyond 25 mm from its center, the target may need a deeper cut, or
   metal that isn't there, and so may a wheel's outside its zone. Savings assume the whole target.
 - **A better plan may exist.** Jobs are chosen one at a time, and another set may save more for the

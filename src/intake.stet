@@ -10,7 +10,9 @@ const flange_depth = 10_000
 pub type Reading = complete(Packed) | refused(Reason)
 
 pub type Reason = incomplete(Stretch) | wrong_side | only_back | unlisted
-pub data SetAside { file: Text, reason: Reason }
+
+// A target has no `listing`, and nor does a file that isn't listed.
+pub data SetAside { file: Text, reason: Reason, listing: Listing? = none }
 
 pub fn Reason.description(self) -> Text {
   match self {
@@ -83,7 +85,7 @@ pub fn sort_out(take entries: List<Entry>, edit set_aside: List<SetAside>) -> Li
         Listing { name, traffic, spare, axle, is_due } = take listing
         members.push(Member { name, traffic, profile, spare, axle, is_due })
       }
-      :refused(reason) => set_aside.push(SetAside { file, reason })
+      :refused(reason) => set_aside.push(SetAside { file, reason, listing })
     }
   }
 
@@ -98,7 +100,7 @@ spec fn as_member(entry: Entry) -> [Member] {
 
 spec fn as_set_aside(entry: Entry) -> [SetAside] {
   :refused(reason) = entry.reading else return []
-  [SetAside { file: entry.file, reason }]
+  [SetAside { file: entry.file, reason, listing: entry.listing }]
 }
 
 // Wherever it's listed, and with whatever traffic, a refused profile leaves the members just as

@@ -56,7 +56,7 @@ fn print_plan(folder: cli.File, settings: Settings, costs: Costs) {
   (measured, set_aside) = files.read_survey(folder.path(), settings, :plan)
   require_pairings(measured, set_aside)
   log_set_aside(set_aside)
-  printout = planning.printout(measured, settings, costs)
+  printout = planning.printout(measured, set_aside, settings, costs)
   for warning in printout.warnings { Log.line(system.unquoted_line(warning)) }
   io.with_stdout(add => add(printout.csv))
 }

@@ -716,6 +716,7 @@ test "the best measured shapes stand in, and a wheel whose mate is set aside is 
       "set aside wheels/W1.csv: not measured from 0.0 to 5.0 mm",
       "no target for wheels: cuts are to the shape of W4",
       "no target for rails: cuts are to the shape of R2",
+      "unchecked mate: turning W2 also cuts W1, which is set aside",
     ])
   })
 }
@@ -858,11 +859,12 @@ test "set-aside profiles change nothing in a plan, even as mates with no metal l
     expect ran.stdout == expected
     set_aside = run_command("pairs s").stderr
     expect set_aside.lines().size == 4
-    expect ran.stderr
-      == set_aside + as_lines([
-        "no target for wheels: cuts are to the shape of flat",
-        "no target for rails: cuts are to the shape of round",
-      ])
+    warnings = as_lines([
+      "no target for wheels: cuts are to the shape of flat",
+      "no target for rails: cuts are to the shape of round",
+      "unchecked mate: turning hollow also cuts holed, which is set aside",
+    ])
+    expect ran.stderr == set_aside + warnings
   })
 }
 

@@ -1,12 +1,13 @@
 // The plan for turning and grinding, as CSV, and the warnings that go with it.
 import ./findings { Findings }
+import ./intake { SetAside }
 import ./jobs { Job }
 import ./lengths { in_millimeters }
 import ./outline { Part }
-import ./repairs { Plan, Side }
+import ./repairs { Pick, Plan, Side }
 import ./rows { csv_row }
 import ./settings { Costs, Settings }
-import ./survey { Group, Survey }
+import ./survey { Group, Member, Survey }
 import ./zone { Zone }
 
 const header = "rank,job,name,mate,cut_mm,cost,saves,bad_traffic_left\n"
@@ -14,13 +15,19 @@ const header = "rank,job,name,mate,cut_mm,cost,saves,bad_traffic_left\n"
 // Each warning is one line.
 pub data Printout { csv: Text, warnings: List<Text> }
 
-pub fn printout(survey: Survey, settings: Settings, costs: Costs) -> Printout {
+pub fn printout(
+  survey: Survey,
+  set_aside: [SetAside],
+  settings: Settings,
+  costs: Costs,
+) -> Printout {
   found = Findings(survey, settings)
   turns = jobs_for(survey.wheels, found.verdicts.wheels, settings.zone(:wheel), costs)
   grinds = jobs_for(survey.rails, found.verdicts.rails, settings.zone(:rail), costs)
   plan = repairs.plan(found.verdicts, turns + grinds, costs.budget)
   warnings = stand_in_warnings(:wheel, survey.wheels, found.verdicts.wheels)
     + stand_in_warnings(:rail, survey.rails, found.verdicts.rails)
+    + mate_warnings(plan.ranked, survey.wheels.members, set_aside)
   Printout { csv: as_csv(survey, plan, found.bad.traffic), warnings }
 }
 
@@ -62,4 +69,21 @@ fn work(survey: Survey, job: Job) -> List<Text> {
 fn stand_in_warnings(part: Part, group: Group, side: Side) -> List<Text> {
   if group.target is not none { return [] }
   ["no target for {part.name}s: cuts are to the shape of {group.members[side.target].name}"]
+}
+
+// The lathe cuts both wheels of an axle, even if one of them couldn't be surveyed.
+fn mate_warnings(ranked: [Pick], wheels: [Member], set_aside: [SetAside]) -> List<Text> {
+  var set_aside_on = Map<Text, Text>()
+  for each in set_aside {
+    if each.listing is some(listing) and listing.axle is some(axle) {
+      set_aside_on[axle] = listing.name
+    }
+  }
+
+  ranked.filter_map(pick => {
+    if pick.job.part is :rail { return none }
+    wheel = wheels[pick.job.index]
+    mate = try set_aside_on.get(try wheel.axle)
+    "unchecked mate: turning {wheel.name} also cuts {mate}, which is set aside"
+  })
 }

@@ -29,11 +29,18 @@ test "$(bad_traffic after)" -eq "$promised"
 awk 'NR == 1 { print $0 ",axle,spare_mm" } NR > 1 { print $0 "," int(NR / 2) "," NR % 3 }' \
   fleet/wheels.csv > listed
 mv listed fleet/wheels.csv
-"$PROGRAM" plan fleet --turn-cost 5 --pass-cost 3 --budget 900 > plan.csv 2> set-aside-from-plan
-cmp set-aside set-aside-from-plan
+"$PROGRAM" plan fleet --turn-cost 5 --pass-cost 3 --budget 900 > plan.csv 2> logged
 grep -q '^,too worn to turn,' plan.csv
 
 grep '^[0-9]' plan.csv > ranked
+
+# Here a wheel is only turned alone if its mate, the one before it, is set aside.
+awk -F, '$2 == "turn" && $4 == "" {
+  printf "unchecked mate: turning %s also cuts W%02d, which is set aside\n", $3, substr($3, 2) - 1
+}' ranked > warnings
+test -s warnings
+cat set-aside warnings | cmp - logged
+
 spent=0
 while IFS=, read -r _rank job name mate _cut cost _saving left; do
   if [ "$job" = turn ]; then part=wheel; else part=rail; fi
