@@ -1053,3 +1053,30 @@ test "plan warns of each set-aside mate that a ranked job would cut" with scenar
     expect run_command("plan s --budget 0") == planned([], [set_aside])
   })
 }
+
+test "plan names each due job that gets no rank, with the first reason that applies"
+    with scenarios {
+  with_worn_fleet(() => {
+    plan = "plan s --turn-cost 300 --pass-cost 100"
+    write_file("s/rails.csv", "name,traffic,due\nR1,40,\nR2,30,\nR3,50,yes\n")
+    expect run_command("{plan} --budget 500") == planned(
+      ["1,grind,R2,,0.4,200,480,2840", "2,turn,W1,W2,1.0,300,700,2140"],
+      ["due but not ranked: grind R3: over the budget"],
+    )
+
+    write_file(
+      "s/wheels.csv",
+      "name,traffic,axle,spare_mm,due\nW1,10,A,,\nW2,10,A,,\nW3,4,B,1.999,\nW4,6,B,,yes\nW5,3,,,\n",
+    )
+    write_file("s/rails.csv", "name,traffic,due\nR1,40,yes\nR2,30,\nR3,50,\n")
+    too_worn = "due but not ranked: turn W3 and W4: too worn"
+    expect run_command("{plan} --budget 200") == planned(
+      ["1,grind,R2,,0.4,200,480,2840", ",too worn to turn,W3,W4,2.0,,160,"],
+      [too_worn, "due but not ranked: grind R1: doesn't help"],
+    )
+    expect run_command("{plan} --budget 99") == planned(
+      [",too worn to turn,W3,W4,2.0,,160,"],
+      [too_worn, "due but not ranked: grind R1: over the budget"],
+    )
+  })
+}
