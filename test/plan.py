@@ -3,6 +3,7 @@
 import csv
 import os
 import random
+import re
 import shutil
 import subprocess
 from collections import defaultdict, namedtuple
@@ -150,7 +151,7 @@ def slow_plan(lists, shift, turn_cost, pass_cost, pass_depth, budget):
             yield max(choices, key=lambda job: Fraction(saving(done, job.names), job.cost))
 
     helpful = [job for job in jobs if saving([], job.names) > 0]
-    done, plan = [], []
+    done, plan, money = [], [], budget
     for verb, names, depth, cost, _, _ in in_turn():
         left = bad_traffic(done + names)
         plan.append([len(plan) + 1, verb, *(names + [""])[:2], depth, cost, saving(done, names), left])
@@ -175,7 +176,23 @@ def slow_plan(lists, shift, turn_cost, pass_cost, pass_depth, budget):
         for other, axle in axle_of.items()
         if axle == axle_of[name] and other not in (name, mate)
     ]
+
+    for job in (job for job in jobs if job.is_due):
+        if job.names[0] in done:
+            money -= job.cost
+            continue
+        why = "too worn" if job.is_worn else "over the budget" if job.cost > money else "doesn't help"
+        warnings.append(f"due but not ranked: {job.verb} {' and '.join(job.names)}: {why}")
     return [[str(cell) for cell in row] for row in plan], warnings
+
+
+def forgotten(lists, plan, logged):
+    """The profiles marked due that are neither ranked, set aside nor named as having no rank."""
+    named = {row[cell] for row in plan if row["rank"] for cell in ("name", "mate")}
+    for line in logged:
+        if line.startswith(("set aside", "due but not ranked")):
+            named |= set(re.findall(r"[WR]\d+", line))
+    return {row["name"] for rows in lists.values() for row in rows if row.get("due") == "yes"} - named
 
 
 seen, warned = set(), set()
@@ -196,9 +213,10 @@ for seed in range(int(os.environ.get("SURVEYS", 20))):
         printed = [list({**row, "cut_mm": str(micrometers(row["cut_mm"]))}.values()) for row in plan]
         expected, warnings = slow_plan(lists, shift, turn_cost, pass_cost, pass_depth, money)
         assert printed == expected, (seed, has_due)
+        assert not (lost := forgotten(lists, plan, logged)), (seed, sorted(lost))
         assert logged == set_aside + warnings, (seed, has_due, logged, warnings)
-        warned |= {line.split(":")[0] for line in warnings}
+        warned |= {re.sub(r"[WR]\d+", "NAME", line) for line in warnings}
         seen |= {(row["job"], row["mate"] != "", has_due) for row in plan}
 
 assert len(seen) == 12, ("some kind of row never came up", seen)
-assert len(warned) == 3, ("some kind of warning never came up", warned)
+assert len(warned) == 12, ("some kind of warning never came up", warned)
