@@ -5,11 +5,6 @@
   whole section surveyed, and every rail joined to a check rail. But its rule for `running surface not
   measured` also takes in a wheel whose flange is 45 mm deep or more, and a rail with a higher check rail
   whose trace never gets 10 mm below its top. Its cases set such shapes aside, so the program does.
-- **Should `plan` show the due jobs that it can't rank?** The ticket says that due jobs open the plan,
-  but one may cost more than the money left, be too worn, or not lower the bad traffic. Ranking it
-  would break rule 5, 8 or 10, or SPEC.md, so it gets no rank. Like any other job, it then has no row
-  at all, unless it's too worn and would have helped. So booked work can be missing with no warning,
-  and the money and savings shown assume that it isn't done.
 
 ## Rules that must always hold
 1. Every gap, in whole micrometers, is exactly what a plain calculation gives.
@@ -33,6 +28,7 @@
 13. A whole section with its running surface measured is surveyed, wherever its trace starts, and so is
     a rail joined to a higher check rail, but for the two shapes in the open question above.
 14. Each of `plan`'s warnings is printed just when it's true, and changes no row of the plan.
+15. In a plan, every profile that's marked due is ranked, or named on standard error.
 
 ## Other rules that a user would notice
 - A repair leaves the target's shape. Without a target, the measured profile that meets the least

@@ -119,11 +119,11 @@ nor the exit code.
 |-|-|
 | `no target for wheels: cuts are to the shape of W3` | The target is missing or set aside, so a measured profile stands in, even if no job is ranked. Then the same for `rails` |
 | `unchecked mate: turning W1 also cuts W2, which is set aside` | For each ranked wheel whose listed mate is set aside, in the order of rank |
+| `due but not ranked: turn W3 and W4: too worn` | For each due job that gets no rank, in the order of their turns. The reason is the first that applies of `too worn`, `over the budget` (it costs more than the money left at its turn) and `doesn't help` (alone, or in its turn). A due profile that's set aside has just its set-aside line |
 
 A plan has these limits:
-- **A due job can be left out, with no warning,** if it doesn't fit the money left or doesn't help. One
-  that's too worn gets no rank either. The rest is planned as if that work won't be done or paid for, so
-  check the plan against your bookings.
+- **A due job can be left out,** which only standard error tells you. The rest is planned as if that work
+  won't be done or paid for.
 - **Mates are assumed to start equal in size.** If they don't, the larger one loses more than is shown.
 - **A wheel whose mate is set aside counts as having none,** so that mate's cut and metal aren't checked.
   The job is still ranked, with a warning.
@@ -225,6 +225,8 @@ Repairs and plans, given which pairings are bad:
 - **Due jobs come first.** No other job is ranked above a due one. One is left out only if it's too worn,
   doesn't fit the money left, or doesn't help, alone or in its turn. They keep the lists' order, but that
   wheels come before rails is only tested.
+- **No due job is forgotten.** Each is ranked, or else is listed for a warning, in its turn and with the
+  first reason that applies. Printing that list is only tested, and so are the other two warnings.
 
 The other choices are only tested: which profile stands in for a target, that the best repair or other
 job comes next, that none that would help is left out, and that a plan with nothing due is unchanged.
@@ -232,7 +234,7 @@ job comes next, that none that would help is left out, and that a plan with noth
 Checked on every run: each repair's saving is above zero, both in its turn and if it's the only one
 done. So is each ranked job's in its turn, and it cuts no profile that's been cut already. The program
 would stop rather than recommend one that breaks those rules, except that a due job that saves nothing
-is just passed over.
+is just passed over and named.
 
 Tested, beyond what's proved:
 - Against plain calculations: bands, jumps, splits and verdicts, the tallies, that the best repair
@@ -241,10 +243,11 @@ Tested, beyond what's proved:
 - Against how they were drawn: which pieces of a whole section, of any length and from any place, are
   set aside, which of a rail's holes is named, and which pits make a jump, in the code behind each of the
   commands.
+- With drawn capitals: which headings `plan` refuses.
 - By examples: reading files, the printed output, and when the code for 64 rails gives up and leaves
   them to be measured one at a time.
 - On the built program: gaps and clearances against exact fractions (test/plain.py), `pairs` and
-  `survey` against `inspect` (test/bundles.py), whole plans against a slow one (test/plan.py), and
-  carrying out a large survey's repairs and its plan and surveying again (test/run.sh).
+  `survey` against `inspect` (test/bundles.py), whole plans and their warnings against a slow one
+  (test/plan.py), and carrying out a large survey's repairs and its plan and surveying again (test/run.sh).
 
 All of the test data is made up. The program hasn't been tried on real measurements.

@@ -955,27 +955,39 @@ test "an axle with both wheels due is turned once, and a too-worn job is last, d
     "name,traffic,spare_mm\nR1,40,\nR2,30,0.4\nR3,50,1\n",
     "name,traffic,spare_mm,due\nR1,40,,\nR2,30,0.4,\nR3,50,1,yes\n",
   )
+  warnings: List<Str> = if rails.contains("yes") {
+    ["due but not ranked: grind R3: too worn"]
+  } else {
+    []
+  }
+
   with_worn_fleet(() => {
     write_file(
       "s/wheels.csv",
       "name,traffic,axle,due\nW1,10,A,\nW2,10,A,\nW3,4,B,yes\nW4,6,B,yes\nW5,3,,\n",
     )
     write_file("s/rails.csv", rails)
-    expect run_command("plan s") == planned([
+    rows = [
       "1,turn,W3,W4,2.0,1,160,3160",
       "2,turn,W1,W2,1.0,1,400,2760",
       "3,grind,R2,,0.4,2,900,1860",
       "4,turn,W5,,2.5,1,210,1650",
       ",too worn to grind,R3,,1.001,,800,",
-    ])
+    ]
+    expect run_command("plan s") == planned(rows, warnings)
   })
 }
 
 test "a due job that saves nothing, or costs too much, leaves the plan as it was" with scenarios {
   with_worn_fleet(() => {
     write_file("s/rails.csv", "name,traffic,due\nR1,40,yes\nR2,30,\nR3,50,yes\n")
-    expect run_command("plan s --turn-cost 300 --pass-cost 100 --budget 599")
-      == planned(["1,grind,R2,,0.4,200,480,2840", "2,turn,W1,W2,1.0,300,700,2140"])
+    expect run_command("plan s --turn-cost 300 --pass-cost 100 --budget 599") == planned(
+      ["1,grind,R2,,0.4,200,480,2840", "2,turn,W1,W2,1.0,300,700,2140"],
+      [
+        "due but not ranked: grind R1: doesn't help",
+        "due but not ranked: grind R3: over the budget",
+      ],
+    )
   })
 }
 

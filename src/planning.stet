@@ -4,7 +4,7 @@ import ./intake { SetAside }
 import ./jobs { Job }
 import ./lengths { in_millimeters }
 import ./outline { Part }
-import ./repairs { Pick, Plan, Side }
+import ./repairs { Miss, Pick, Plan, Side }
 import ./rows { csv_row }
 import ./settings { Costs, Settings }
 import ./survey { Group, Member, Survey }
@@ -28,6 +28,7 @@ pub fn printout(
   warnings = stand_in_warnings(:wheel, survey.wheels, found.verdicts.wheels)
     + stand_in_warnings(:rail, survey.rails, found.verdicts.rails)
     + mate_warnings(plan.ranked, survey.wheels.members, set_aside)
+    + plan.missed.map(miss => due_warning(survey, miss))
   Printout { csv: as_csv(survey, plan, found.bad.traffic), warnings }
 }
 
@@ -61,9 +62,12 @@ table verb(part: Part) -> Str {
 
 // The cells for a job's name, mate and cut.
 fn work(survey: Survey, job: Job) -> List<Text> {
-  members = if job.part is :wheel { survey.wheels.members } else { survey.rails.members }
-  mate = if job.mate is some(index) { members[index].name } else { "" }
-  [members[job.index].name, mate, in_millimeters(job.cut)]
+  mate = if job.mate is some(index) { name_of(survey, job.part, index) } else { "" }
+  [name_of(survey, job.part, job.index), mate, in_millimeters(job.cut)]
+}
+
+fn name_of(survey: Survey, part: Part, index: Size) -> Text {
+  if part is :wheel { survey.wheels.members[index].name } else { survey.rails.members[index].name }
 }
 
 fn stand_in_warnings(part: Part, group: Group, side: Side) -> List<Text> {
@@ -86,4 +90,11 @@ fn mate_warnings(ranked: [Pick], wheels: [Member], set_aside: [SetAside]) -> Lis
     mate = try set_aside_on.get(try wheel.axle)
     "unchecked mate: turning {wheel.name} also cuts {mate}, which is set aside"
   })
+}
+
+fn due_warning(survey: Survey, miss: Miss) -> Text {
+  job = miss.job
+  var names = name_of(survey, job.part, job.index)
+  if job.mate is some(index) { names.add(" and {name_of(survey, job.part, index)}") }
+  "due but not ranked: {verb(job.part)} {names}: {miss.obstacle.description}"
 }

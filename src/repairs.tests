@@ -154,6 +154,8 @@ test "values are compared exactly, even where a saving times a cost overflows" {
 
 fn due(job: Job) -> Job { Job { ..job, is_due: true } }
 
+fn miss(job: Job, obstacle: Obstacle) -> Miss { Miss { job, obstacle } }
+
 test "due jobs come first in the order given, and the rest get the money that's left" {
   verdicts = verdicts_of([10, 1, 2, 5, 0], [1, 0], ["x.", "x.", "x.", "x.", ".."])
   (best, good) = (job_for(:wheel, 0, 2), job_for(:wheel, 3))
@@ -168,10 +170,19 @@ test "due jobs come first in the order given, and the rest get the money that's 
   expect plan(verdicts, jobs, 0).ranked == []
 }
 
+test "a due job is over the budget by the money left at its own turn" {
+  verdicts = verdicts_of([1, 0, 1, 0, 1, 0], [1, 0], ["x.", "x.", "x.", "x.", "x.", ".."])
+  jobs = [0, 1, 2, 3].map(index => due(job_for(:wheel, index, 2)))
+  worn = Job { ..due(job_for(:wheel, 4, 9)), is_too_worn: true }
+  expect plan(verdicts, jobs + [worn], 4).missed
+    == [miss(jobs[1], :no_help), miss(jobs[3], :over_budget), miss(worn, :too_worn)]
+}
+
 test "a due job isn't ranked if it would do harm, or no good" {
   mates = due(job_for(:wheel, 0, mate: 1))
   verdicts = verdicts_of([5, each(u32(5), 6), 0], [1, 1, 0], ["xx.", "...", "x.."])
-  expect plan(verdicts, [mates], none) == Plan { ranked: [], too_worn: [] }
+  expect plan(verdicts, [mates], none)
+    == Plan { ranked: [], too_worn: [], missed: [miss(mates, :no_help)] }
 }
 
 test "nor if it only helps once another is done" {
@@ -208,12 +219,20 @@ fn plain_plan(verdicts: Verdicts, jobs: [Job], budget: u32?) -> Plan {
   helpful = jobs
     .map(job => pick(job, at_first - bad_after(verdicts, [job])))
     .filter(each => each.saving > 0)
-  var ranked = List<Pick>()
-  for job in helpful.map(each => each.job).filter(each => each.is_due and not each.is_too_worn) {
+  too_worn = helpful.filter(each => each.job.is_too_worn)
+  var ranked = List<Pick>(), missed = List<Miss>()
+  for job in jobs.filter(each => each.is_due) {
     done = ranked.map(each => each.job)
     saving = bad_after(verdicts, done) - bad_after(verdicts, done + [job])
-    if budget is some(limit) and (done + [job]).sum(each => Int(each.cost)) > limit { continue }
-    if saving > 0 { ranked.push(pick(job, saving)) }
+    if job.is_too_worn {
+      missed.push(miss(job, :too_worn))
+    } else if budget is some(limit) and (done + [job]).sum(each => Int(each.cost)) > limit {
+      missed.push(miss(job, :over_budget))
+    } else if saving > 0 and helpful.any(each => each.job == job) {
+      ranked.push(pick(job, saving))
+    } else {
+      missed.push(miss(job, :no_help))
+    }
   }
 
   loop {
@@ -228,7 +247,7 @@ fn plain_plan(verdicts: Verdicts, jobs: [Job], budget: u32?) -> Plan {
       }
     }
 
-    next = best else return Plan { ranked, too_worn: helpful.filter(each => each.job.is_too_worn) }
+    next = best else return Plan { ranked, too_worn, missed }
     ranked.push(next)
   }
 }

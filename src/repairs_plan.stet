@@ -3,8 +3,18 @@ part of repairs
 
 pub data Pick { job: Job, saving: i128 }
 
+// Why a job can't be ranked. The first that applies is the one that's given.
+pub table Obstacle | description: Str {
+  too_worn         | "too worn"
+  over_budget      | "over the budget"
+  no_help          | "doesn't help"
+}
+
+// A due job that got no rank.
+pub data Miss { job: Job, obstacle: Obstacle }
+
 // A ranked job's saving is after those above it. One that's too worn has what it would save alone.
-pub data Plan { ranked: List<Pick>, too_worn: List<Pick> }
+pub data Plan { ranked: List<Pick>, too_worn: List<Pick>, missed: List<Miss> }
 
 // The due jobs go in the order of `jobs`. Among others that save the same for their cost, wheels
 // come before rails, and then it's that order.
@@ -23,13 +33,15 @@ pub fn plan(verdicts: Verdicts, jobs: [Job], budget: u32?) -> Plan {
     }
   }
 
-  // Of the due jobs that could be ranked, each is, in the order given, unless it doesn't fit or
-  // saves nothing in its turn.
-  spec candidates = jobs.filter(job => not job.is_too_worn and saved_alone(verdicts, job) > 0)
-  claim opens_with(
-    result.ranked,
-    taken_in_turn(verdicts, candidates.filter(job => job.is_due), budget),
-  )
+  // Each due job has its turn, in the order given. It's ranked unless something is in its way, and
+  // then it's missed, for that reason.
+  claim opens_with(result.ranked, taken_in_turn(verdicts, jobs.filter(job => job.is_due), budget))
+  claim result.missed == missed_in_turn(verdicts, jobs.filter(job => job.is_due), budget)
+
+  // No booked work goes unmentioned.
+  claim every job in jobs {
+    not job.is_due or is_mentioned(job, result.ranked, result.missed)
+  }
 
   // The others that are listed are just the too-worn ones that would help, in the order given.
   claim result.too_worn.map(pick => pick.job)
@@ -37,35 +49,52 @@ pub fn plan(verdicts: Verdicts, jobs: [Job], budget: u32?) -> Plan {
   claim every pick in result.too_worn { pick.saving == saved_alone(verdicts, pick.job) }
 
   nothing_done = verdicts.nothing_done()
-  var possible = List<Job>(), too_worn = List<Pick>()
-  for at, job in jobs {
-    invariant possible
-      == jobs[..at].filter(each => not each.is_too_worn and saved_alone(verdicts, each) > 0)
-
+  var others = List<Job>(), too_worn = List<Pick>()
+  for job in jobs {
     saving = verdicts.job_saving(nothing_done, job)
     proof job_saving_is_exact(verdicts, nothing_done, [], job)
     if saving <= 0 { continue }
-    if job.is_too_worn { too_worn.push(Pick { job, saving }) } else { possible.push(job) }
+    if job.is_too_worn {
+      too_worn.push(Pick { job, saving })
+    } else if not job.is_due {
+      others.push(job)
+    }
   }
 
-  Plan { ranked: rank_jobs(verdicts, possible, budget), too_worn }
+  (ranked, missed) = rank_jobs(verdicts, jobs.filter(job => job.is_due), others, budget)
+  Plan { ranked, too_worn, missed }
 }
 
-fn rank_jobs(verdicts: Verdicts, jobs: [Job], budget: u32?) -> List<Pick> {
-  claim is_sound(verdicts, result, budget)
-  claim every pick in result { jobs.has(pick.job) }
-  claim opens_with(result, taken_in_turn(verdicts, jobs.filter(job => job.is_due), budget))
+// Each of the `others` would help by itself, and isn't too worn.
+fn rank_jobs(
+  verdicts: Verdicts,
+  due: [Job],
+  others: [Job],
+  budget: u32?,
+) -> (List<Pick>, List<Miss>) {
+  proved require every job in due { job.is_due }
+  proved require every job in others { not job.is_due and could_help(verdicts, job) }
+  claim is_sound(verdicts, result.0, budget)
+  claim every pick in result.0 {
+    (due.has(pick.job) or others.has(pick.job)) and could_help(verdicts, pick.job)
+  }
 
-  (due, others) = (jobs.filter(job => job.is_due), jobs.filter(job => not job.is_due))
-  var done = verdicts.nothing_done(), ranked = List<Pick>(), spent: i128 = 0
+  claim opens_with(result.0, taken_in_turn(verdicts, due, budget))
+  claim result.1 == missed_in_turn(verdicts, due, budget)
+  claim every job in due { is_mentioned(job, result.0, result.1) }
+
+  nothing_done = verdicts.nothing_done()
+  var done = copy nothing_done, ranked = List<Pick>(), missed = List<Miss>(), spent: i128 = 0
   var market = Market(verdicts, others)
 
   // Each job gets one turn at most.
-  for turn in 0..jobs.size {
+  for turn in 0..due.size + others.size {
     invariant records(verdicts, done, steps_in(ranked))
     invariant spent == ranked.sum(pick => pick.job.cost)
     invariant is_sound(verdicts, ranked, budget)
     invariant if turn <= due.size { ranked == taken_in_turn(verdicts, due[..turn], budget) }
+    invariant missed == missed_in_turn(verdicts, due[..min(turn, due.size)], budget)
+    invariant every job in due[..min(turn, due.size)] { is_mentioned(job, ranked, missed) }
 
     invariant if turn >= due.size { opens_with(ranked, taken_in_turn(verdicts, due, budget)) }
     invariant if turn <= due.size {
@@ -73,14 +102,26 @@ fn rank_jobs(verdicts: Verdicts, jobs: [Job], budget: u32?) -> List<Pick> {
     }
 
     job = if turn < due.size { due[turn] } else { others[market.take_best() else break] }
+    if job.is_too_worn {
+      missed.push(Miss { job, obstacle: :too_worn })
+      continue
+    }
 
     // The money left only falls, so a job that doesn't fit now never will.
-    if budget is some(limit) and spent + job.cost > limit { continue }
+    if budget is some(limit) and spent + job.cost > limit {
+      if job.is_due { missed.push(Miss { job, obstacle: :over_budget }) }
+      continue
+    }
 
     // The market only chooses the job. What's recommended is worked out afresh.
     saving = verdicts.job_saving(done, job)
     proof job_saving_is_exact(verdicts, done, steps_in(ranked), job)
-    if saving <= 0 and job.is_due { continue }
+    proof job_saving_is_exact(verdicts, nothing_done, [], job)
+    if job.is_due and (saving <= 0 or verdicts.job_saving(nothing_done, job) <= 0) {
+      missed.push(Miss { job, obstacle: :no_help })
+      continue
+    }
+
     if saving <= 0 { panic("the running savings are wrong") }
 
     proof uncut_overlaps_none(verdicts, done, ranked, job)
@@ -91,7 +132,7 @@ fn rank_jobs(verdicts: Verdicts, jobs: [Job], budget: u32?) -> List<Pick> {
     if job.mate is some(index) { done.set(Repair { part: job.part, index }, true) }
   }
 
-  ranked
+  (ranked, missed)
 }
 
 // A wheel's pairings are all with rails, so what turning it saves doesn't depend on its mate.

@@ -22,19 +22,50 @@ spec fn opens_with(ranked: [Pick], due: [Pick]) -> Bool {
     and every i in 0..ranked.size { ranked[i].job.is_due == (i < due.size) }
 }
 
-// Goes through the jobs in order, and takes each that fits the money left and lowers the bad
-// traffic.
+// Goes through the jobs in order, and takes each that has nothing in its way.
 spec fn taken_in_turn(verdicts: Verdicts, jobs: [Job], budget: u32?) -> [Pick] {
   job = jobs.last() else return []
   above = taken_in_turn(verdicts, jobs[..jobs.size - 1], budget)
-  if budget is some(limit) and above.sum(pick => pick.job.cost) + job.cost > limit { return above }
-  steps = steps_in(above)
-  saved_now = bad_traffic(verdicts, steps) - bad_traffic(verdicts, steps + steps_of(job))
-  if saved_now > 0 and i128.of(saved_now) is some(saving) {
+  if obstacle_to(verdicts, job, above, budget) is none
+      and i128.of(saved_after(verdicts, above, job)) is some(saving) {
     above + [Pick { job, saving }]
   } else {
     above
   }
+}
+
+// The rest of those jobs, each with what was in its way.
+spec fn missed_in_turn(verdicts: Verdicts, jobs: [Job], budget: u32?) -> [Miss] {
+  job = jobs.last() else return []
+  earlier = jobs[..jobs.size - 1]
+  missed = missed_in_turn(verdicts, earlier, budget)
+  above = taken_in_turn(verdicts, earlier, budget)
+  obstacle = obstacle_to(verdicts, job, above, budget) else return missed
+  missed + [Miss { job, obstacle }]
+}
+
+// The first reason, if there is one, that a job can't be ranked just after those `above`.
+spec fn obstacle_to(verdicts: Verdicts, job: Job, above: [Pick], budget: u32?) -> Obstacle? {
+  if job.is_too_worn { return :too_worn }
+  if budget is some(limit) and job.cost > limit - above.sum(pick => pick.job.cost) {
+    return :over_budget
+  }
+
+  if saved_alone(verdicts, job) > 0 and saved_after(verdicts, above, job) > 0 { return none }
+  :no_help
+}
+
+spec fn is_mentioned(job: Job, ranked: [Pick], missed: [Miss]) -> Bool {
+  (any pick in ranked { pick.job == job }) or (any miss in missed { miss.job == job })
+}
+
+spec fn could_help(verdicts: Verdicts, job: Job) -> Bool {
+  not job.is_too_worn and saved_alone(verdicts, job) > 0
+}
+
+spec fn saved_after(verdicts: Verdicts, above: [Pick], job: Job) -> Int {
+  steps = steps_in(above)
+  bad_traffic(verdicts, steps) - bad_traffic(verdicts, steps + steps_of(job))
 }
 
 spec fn overlap(a: Job, b: Job) -> Bool {
