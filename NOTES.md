@@ -1,10 +1,11 @@
 # Notes
 
 ## Open questions about the spec
-- **Should two odd shapes be surveyed, though they look like a section's back?** The ticket wants every
-  whole section surveyed, and every rail joined to a check rail. But its rule for `running surface not
-  measured` also takes in a wheel whose flange is 45 mm deep or more, and a rail with a higher check rail
-  whose trace never gets 10 mm below its top. Its cases set such shapes aside, so the program does.
+- **Should these odd shapes be surveyed, though they look like a section's back?** The ticket wants every
+  whole section surveyed if its running surface is measured, and every rail joined to a check rail. But
+  its rule for `running surface not measured` also takes in a wheel with a flange 45 mm deep or a lip 10 mm
+  deep beside its zone, and a rail with a higher check rail whose trace never gets 10 mm below its top.
+  The ticket's cases set such shapes aside, so the program does, even in a whole section.
 
 ## Rules that must always hold
 1. Every gap, in whole micrometers, is exactly what a plain calculation gives.
@@ -26,7 +27,7 @@
 11. No job that isn't due is ranked above one that is.
 12. With nothing marked `yes` under `due`, the plan is just what it is without that column.
 13. A whole section with its running surface measured is surveyed, wherever its trace starts, and so is
-    a rail joined to a higher check rail, but for the two shapes in the open question above.
+    a rail joined to a higher check rail, but for the shapes in the open question above.
 14. Each of `plan`'s warnings is printed just when it's true, and changes no row of the plan.
 15. In a plan, every profile that's marked due is ranked, or named on standard error.
 
