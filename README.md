@@ -11,7 +11,8 @@ wheels to reshape and which rail sections to grind. It also plans that work with
     tmp/wheelrail plan tmp/demo --turn-cost 300 --pass-cost 100 --budget 2000
     tmp/wheelrail inspect tmp/demo/wheels/W22.csv tmp/demo/rails/R09.csv --shift-step 1
 
-`pairs` gives every pairing's measures. `inspect` shows one pairing, with `O` at the smallest gap
+`survey` shows the five busiest pairings for each fault. `pairs` gives every pairing's measures, and
+names what's set aside on standard error. `inspect` shows one pairing, with `O` at the smallest gap
 and `=` wherever else it touches. These three of its rows show a hollow wheel changing sides:
 
     shift mm  gap um  rail mm  wheel mm  flange side
@@ -28,7 +29,7 @@ used, and 2 for a wrong command line.
 |-|-|-|
 | `wheels.csv`, `rails.csv` | `name`, `traffic` | Traffic is a whole number, such as a wheel's trips or a section's million gross tonnes. `plan` also reads `spare_mm`, `axle` and `due` (below) |
 | `wheels/NAME.csv`, `rails/NAME.csv` | `y_mm`, `z_mm` | One cross-section, with its points in the order traced |
-| `target-wheel.csv`, `target-rail.csv` | `y_mm`, `z_mm` | Optional: the shape that a repair leaves. Otherwise the best measured one is used |
+| `target-wheel.csv`, `target-rail.csv` | `y_mm`, `z_mm` | Optional: the shape that a repair leaves. If it's missing or set aside, the measured profile that meets the least bad traffic stands in |
 
 Give both parts as they sit on the track, with the rail's inclination included. z points up, so a
 flange hangs down. y points away from the flange, and is 0 at the center of the rail's head and at
@@ -53,7 +54,7 @@ lowest, so a gap may be a little under the true one: by about 5 micrometers on a
 | `--max-spacing` | 2 | Neighboring points that are farther apart have a missing stretch between them |
 
 The contact zone is 40 mm each side of a rail's center, and on a wheel that plus the largest shift.
-A rail's top is its highest point in the zone. A profile is set aside, and named, if:
+A rail's top is its highest point in the zone. A profile, even a target, is set aside and named if:
 - **It has a missing stretch in the zone,** at any depth, even in a rail's web.
 - **It's a rail with a missing stretch outside the zone,** unless both ends of that are 40 mm or more
   below its top. So take stray points out of a file, and any check rail that the trace jumps to.
@@ -68,9 +69,10 @@ A rail's top is its highest point in the zone. A profile is set aside, and named
   at negative y. Or it's a rail with a point 5 mm or more above its top, and none 10 mm or more below its
   top. This is only named if nothing above applies, and if the zone has measured points.
 
-A pairing's traffic is its wheel's times its rail's. Repairs are ranked one at a time, by how much
-of the bad pairings' traffic each removes after those above it. That's a good order, but not always
-the shortest possible list.
+A pairing's traffic is its wheel's times its rail's, as if every wheel ran over every section, since
+routes aren't modeled. Repairs are ranked one at a time, by how much of the bad pairings' traffic each
+removes after those above it. That's a good order, but not always the shortest possible list. A repair
+also has to help by itself, so one that only pays once another is done waits for the next survey.
 
 ## Planning the work
 
@@ -149,6 +151,10 @@ Each of these can still give a wrong verdict, with no warning.
   was traced. So may a rail whose head is wider than the zone, and is traced everywhere but on top.
 - **A wheel that's upside down, or traced without its flange.** The wrong side is told by a flange
   that hangs down, so such a wheel may be surveyed as it's given, mirrored or not.
+
+**A few odd shapes are set aside though their running surface is measured,** even as whole sections,
+because they look like a section's back. They are a wheel with a flange 45 mm deep or a lip 10 mm deep
+beside its zone, and a rail with a higher check rail whose trace never gets 10 mm below the rail's top.
 
 ## Speed
 
