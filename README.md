@@ -137,9 +137,12 @@ A plan has these limits:
 ## What these rules can't catch
 
 Each of these can still give a wrong verdict, with no warning.
-- **Heavier noise.** Noise can leave 2 mm of a patch untouched, and a move that meets the jump rule
-  counts even so. On a sample of 60 wheels and 50 rails, a standard deviation of 0.01 mm gave a jump to
-  under 1% of the good pairings, 0.02 mm to about 5%, and 0.03 mm to about 18%.
+- **Heavier noise.** Gauge noise mostly makes narrow bands, which `--jump-clear` doesn't help. On a sample
+  of 60 wheels and 50 rails, noise in the rails' heights alone made 31% of the good pairings bad at a
+  standard deviation of 0.02 mm, and 77% at 0.03 mm. Smooth such profiles.
+- **A jump that noise made.** Noise can leave 2 mm of a patch untouched, and a move that meets the jump rule
+  counts even so. On a sample of that size, a standard deviation of 0.01 mm gave a jump to under 1% of
+  the good pairings, 0.02 mm to about 5%, and 0.03 mm to about 18%. These figures count only jumps.
   Smooth such profiles, or raise `--touch` or `--jump-clear`.
 - **A flange that touches deeper.** A contact is missed if it's beyond where a rail's trace ends, which
   may be just 16 mm down, or at the zone's edge. Outside the zone, a missing stretch that's 40 mm or
@@ -151,6 +154,7 @@ Each of these can still give a wrong verdict, with no warning.
   was traced. So may a rail whose head is wider than the zone, and is traced everywhere but on top.
 - **A wheel that's upside down, or traced without its flange.** The wrong side is told by a flange
   that hangs down, so such a wheel may be surveyed as it's given, mirrored or not.
+- **A mirrored rail.** A rail that's the wrong way round isn't caught, and can make every pairing bad.
 
 **A few odd shapes are set aside though their running surface is measured,** even as whole sections,
 because they look like a section's back. They are a wheel with a flange 45 mm deep or a lip 10 mm deep
@@ -176,6 +180,9 @@ measured one at a time, 30 to 80 times slower, if a rail's head, or a check rail
 over 64 mm from its center, or if a place that might touch is about 31 mm from the wheel's lowest
 point and the rail's highest, taken together, or is 31 mm or more down the rail. The answers are the
 same either way.
+
+**One odd rail can slow the whole survey.** Under flanges 37 mm deep, giving just one rail a ledge about
+30 mm down took that survey from 0.5 s to 27 s.
 
 ## What's proved, and what's tested
 
