@@ -1,5 +1,10 @@
 // These tests run the real main on a simulated machine.
 import server/scenarios { CommandResult, read_file, run_command, write_file }
+import ./drawings {
+  Corner, flat_wheel, holed, holed_wheel, hollow_wheel, mirrored, new_side, ridged_rail, round_rail,
+  traced, worn_rail, worn_wheel,
+}
+import ./lengths { Millimeters }
 
 fn with_files(files: [(Str, Str)], scene: fn()) {
   scenarios.run(main, autostart: false, files: files.map(x => (x.0, x.1.bytes)), scene)
@@ -15,22 +20,6 @@ test "sample writes a survey, and never over a folder that's there" with scenari
     expect read_file("mine/wheels.csv") == "mine"
   })
 }
-
-// An outline with a point at each millimeter out to `reach`, and heights in micrometers.
-fn outline_file(reach: Int, height: fn(Int) -> Int?) -> Text {
-  var text = "y_mm,z_mm\n"
-  for y in -reach..=reach {
-    text.add(if height(y) is some(z) { "{y},{z}e-3\n" } else { "{y},\n" })
-  }
-
-  text
-}
-
-const flat_wheel = outline_file(45, _ => 1000)
-const hollow_wheel = outline_file(45, y => if y.abs() < 15 { 2000 } else { 1000 })
-const holed_wheel = outline_file(45, y => if 0 < y < 5 { none } else { 1000 })
-const ridged_rail = outline_file(40, y => -10 * y * y)
-const round_rail = outline_file(40, y => -y * y)
 
 fn failure(message: Str) -> CommandResult {
   CommandResult { exit_code: 1, stderr: "wheelrail: {message}\n" }
@@ -119,9 +108,9 @@ test "pairs has every complete wheel on every complete rail, and names the rest"
 
 test "a flange that lands on a ledge beside the rail's head is judged as inspect judges it"
     with scenarios {
-  wheel = outline_file(70, y => if y < -45 { 2000 * (y + 58).abs() - 35_000 } else { 0 })
-  half: List<(Int, Int)> = [(70_000, -32_000), (41_000, -32_000), (40_000, 0)]
-  rail = traced(half.map(((y, z)) => (-y, z)) + half.reversed())
+  wheel = traced([(-70, -11), (-58, -35), (-46, -11), (-45, 0), (70, 0)])
+  half: List<Corner> = [(70, -32), (41, -32), (40, 0)]
+  rail = traced(mirrored(half) + half.reversed())
   changes: List<(Str, Str)> = [
     ("s/wheels/flat.csv", wheel),
     ("s/rails/round.csv", rail),
@@ -230,7 +219,7 @@ fn list_with(rows: [Str], at: Size, name: Str, traffic: u32) -> Text {
 
 test "set-aside profiles change nothing else, whatever their traffic or place" with scenarios {
   (place, traffic) = each((0, u32.max_value()), (1, 0), (2, 7))
-  holed_rail = outline_file(70, y => if 0 < y < 5 { none } else { 9000 })
+  holed_rail = holed(70, 9)
   with_survey([("s/wheels.csv", "name,traffic\nflat,10\nhollow,3\n")], () => {
     (report, pairs) = (run_command("survey s").stdout, run_command("pairs s").stdout)
 
@@ -247,22 +236,6 @@ test "set-aside profiles change nothing else, whatever their traffic or place" w
     expect run_command("survey s").stdout
       == report.replace("  wheels/holed.csv  not in the list of traffic\n", named.join(""))
   })
-}
-
-// An outline along straight lines between corners, with points under a millimeter apart. The
-// corners are in micrometers.
-fn traced(corners: [(Int, Int)]) -> Text {
-  var text = "y_mm,z_mm\n{corners[0].0}e-3,{corners[0].1}e-3\n"
-  for i in 1..corners.size {
-    (y, z) = corners[i - 1]
-    (across, up) = (corners[i].0 - y, corners[i].1 - z)
-    pieces = (across * across + up * up).isqrt() / 1000 + 1
-    for n in 1..=pieces {
-      text.add("{y + (across * n).floor_div(pieces)}e-3,{z + (up * n).floor_div(pieces)}e-3\n")
-    }
-  }
-
-  text
 }
 
 // A survey in the folder s, in which each list's traffic goes 1, 2, 3 and so on.
@@ -285,25 +258,25 @@ fn write_group(kind: Str, profiles: [(Str, Text)]) {
 }
 
 // A rail whose flat top is 40 mm wide, with a pit between each pair of places.
-fn pitted_rail(pits: [(Int, Int)]) -> Text {
-  var corners: List<(Int, Int)> = [(-36_000, -16_000), (-20_000, 0)]
+fn pitted_rail(pits: [(Millimeters, Millimeters)]) -> Text {
+  var corners: List<Corner> = [(-36, -16), (-20, 0)]
   for (from, to) in pits {
-    corners.extend([(from, 0), (from, -500), (to, -500), (to, 0)])
+    corners.extend([(from, 0), (from, -0.5), (to, -0.5), (to, 0)])
   }
 
-  traced(corners + [(20_000, 0), (36_000, -16_000)])
+  traced(corners + [(20, 0), (36, -16)])
 }
 
 // The wheel touches all of each rail's top, and its smallest gap goes from one edge to the other.
 fn with_pitted_rails(scene: fn()) {
   rails: List<(Str, Text)> = [
     ("smooth", pitted_rail([])),
-    ("pit01", pitted_rail([(-100, 100)])),
-    ("pit19", pitted_rail([(-100, 1900)])),
-    ("pit20", pitted_rail([(-100, 2000)])),
-    ("twopits", pitted_rail([(-5100, -3500), (2900, 4500)])),
+    ("pit01", pitted_rail([(-0.1, 0.1)])),
+    ("pit19", pitted_rail([(-0.1, 1.9)])),
+    ("pit20", pitted_rail([(-0.1, 2)])),
+    ("twopits", pitted_rail([(-5.1, -3.5), (2.9, 4.5)])),
   ]
-  with_profiles([("W1", traced([(-50_000, -50), (0, 0), (50_000, -50)]))], rails, () => {
+  with_profiles([("W1", traced([(-50, -0.05), (0, 0), (50, -0.05)]))], rails, () => {
     write_file("s/wheels.csv", "name,traffic\nW1,2\n")
     write_file("s/target-rail.csv", pitted_rail([]))
     scene()
@@ -365,13 +338,7 @@ test "--jump-clear says how wide that piece has to be" with scenarios {
   })
 }
 
-const flanged: List<(Int, Int)> = [
-  (-68_000, -20_000),
-  (-60_000, -28_000),
-  (-52_000, -20_000),
-  (-47_000, 0),
-  (60_000, 0),
-]
+const flanged: List<Corner> = [(-68, -20), (-60, -28), (-52, -20), (-47, 0), (60, 0)]
 
 // The report on a survey in which all that isn't set aside fits well.
 fn good_report(tried: Str, pairings: Int, set_aside: [Str]) -> Text {
@@ -397,13 +364,13 @@ fn with_first_point(point: Str, file: Str) -> Text { file.replace("z_mm\n", "z_m
 
 test "a stray point beside a rail sets it aside, unless the way there is all 40 mm down"
     with scenarios {
-  head: List<(Int, Int)> = [(-40_000, -2700), (-20_000, 0), (20_000, 0), (40_000, -2700)]
+  head: List<Corner> = [(-40, -2.7), (-20, 0), (20, 0), (40, -2.7)]
   rails: List<(Str, Text)> = [
     ("clean", traced(head)),
     ("stray", with_first_point("-50,-2.7", traced(head))),
     ("field", traced(head) + "60,-170\n"),
-    ("low", with_first_point("-70,-45", traced([(-41_000, -40_000), (-41_000, -2700)] + head))),
-    ("high", with_first_point("-70,-45", traced([(-41_000, -39_999), (-41_000, -2700)] + head))),
+    ("low", with_first_point("-70,-45", traced([(-41, -40), (-41, -2.7)] + head))),
+    ("high", with_first_point("-70,-45", traced([(-41, -39.999), (-41, -2.7)] + head))),
   ]
   with_profiles([("W1", traced(flanged))], rails, () => {
     expect run_command("survey s").stdout == good_report("1 wheel on 2 rails", 2, [
@@ -421,27 +388,20 @@ test "a stray point beside a rail sets it aside, unless the way there is all 40 
 }
 
 // A head with upright sides, traced this far down its flange side and its other side.
-fn head_down_to(flange_side: Int, other_side: Int) -> List<(Int, Int)> {
-  [
-    (-35_000, -flange_side),
-    (-35_000, -5000),
-    (-20_000, 0),
-    (20_000, 0),
-    (35_000, -5000),
-    (35_000, -other_side),
-  ]
+fn head_down_to(flange_side: Millimeters, other_side: Millimeters) -> List<Corner> {
+  [(-35, -flange_side), (-35, -5), (-20, 0), (20, 0), (35, -5), (35, -other_side)]
 }
 
 test "a rail's trace has to go 16 mm down its flange side, and 10 mm down the other"
     with scenarios {
   rails: List<(Str, Text)> = [
-    ("deep", traced(head_down_to(16_000, 10_000))),
-    ("shallow", traced(head_down_to(15_999, 20_000))),
-    ("backward", traced(head_down_to(12_000, 20_000).reversed())),
-    ("field", traced(head_down_to(20_000, 9999))),
-    ("wide", traced([(-40_000, -5000), (-20_000, 0), (20_000, 0), (40_000, -5000)])),
+    ("deep", traced(head_down_to(16, 10))),
+    ("shallow", traced(head_down_to(15.999, 20))),
+    ("backward", traced(head_down_to(12, 20).reversed())),
+    ("field", traced(head_down_to(20, 9.999))),
+    ("wide", traced([(-40, -5), (-20, 0), (20, 0), (40, -5)])),
   ]
-  with_profiles([("W1", traced([(-50_000, 0), (50_000, 0)]))], rails, () => {
+  with_profiles([("W1", traced([(-50, 0), (50, 0)]))], rails, () => {
     expect run_command("survey s").stdout == good_report("1 wheel on 2 rails", 2, [
       "rails/shallow.csv   not measured from -40.0 to -35.0 mm",
       "rails/backward.csv  not measured from -40.0 to -35.0 mm",
@@ -457,21 +417,21 @@ test "a rail's trace has to go 16 mm down its flange side, and 10 mm down the ot
 }
 
 test "a wheel whose flange is on the wrong side is set aside" with scenarios {
-  mirrored = flanged.map(((y, z)) => (-y, z))
-  beyond_hole = traced([(-555, 0), (-60_000, 0)]).trim_prefix("y_mm,z_mm\n")
+  wrong_way = mirrored(flanged)
+  beyond_hole = traced([(-0.555, 0), (-60, 0)]).trim_prefix("y_mm,z_mm\n")
   wheels: List<(Str, Text)> = [
     ("right", traced(flanged)),
-    ("mirrored", traced(mirrored)),
-    ("lip", traced([(-50_000, 0), (50_000, 0), (55_000, -10_000)])),
-    ("smalllip", traced([(-50_000, 0), (50_000, 0), (55_000, -9999)])),
-    ("both", traced(mirrored[..4] + [(4399, 0)]) + beyond_hole),
+    ("mirrored", traced(wrong_way)),
+    ("lip", traced([(-50, 0), (50, 0), (55, -10)])),
+    ("smalllip", traced([(-50, 0), (50, 0), (55, -9.999)])),
+    ("both", traced(wrong_way[..4] + [(4.399, 0)]) + beyond_hole),
   ]
   rails: List<(Str, Text)> = [
-    ("R1", traced(head_down_to(16_000, 10_000))),
-    ("ridge", traced([(-36_000, -18_000), (0, 0), (36_000, -18_000)])),
+    ("R1", traced(head_down_to(16, 10))),
+    ("ridge", traced([(-36, -18), (0, 0), (36, -18)])),
   ]
   with_profiles(wheels, rails, () => {
-    write_file("s/target-wheel.csv", traced(mirrored))
+    write_file("s/target-wheel.csv", traced(wrong_way))
     expect run_command("survey s").stdout == """
       Tried 2 wheels on 2 rails, at 21 shifts each.
       Bad pairings: 2 of 4, with traffic 10 (66.7%).
@@ -512,22 +472,18 @@ test "a wheel whose flange is on the wrong side is set aside" with scenarios {
   })
 }
 
-fn traced_in_mm(corners: [(Int, Int)]) -> Text {
-  traced(corners.map(((y, z)) => (y * 1000, z * 1000)))
-}
-
 test "a wheel is set aside if the rest of it hangs far below what's in its zone" with scenarios {
-  back: List<(Int, Int)> = [(62, 0), (62, 50), (-68, 50), (-68, -28), (-50, -28), (-50, 0)]
+  back: List<Corner> = [(62, 0), (62, 50), (-68, 50), (-68, -28), (-50, -28), (-50, 0)]
   wheels: List<(Str, Text)> = [
-    ("whole", traced_in_mm([(0, 0)] + back + [(0, 0)])),
-    ("notread", traced_in_mm([(46, 0)] + back + [(-46, 0)])),
-    ("field10", traced([(-60_000, -28_000), (-50_000, 0), (50_000, 0), (60_000, -10_000)])),
-    ("field9", traced([(-60_000, -28_000), (-50_000, 0), (50_000, 0), (60_000, -9999)])),
-    ("flange45", traced([(-60_000, -45_000), (-50_000, 0), (50_000, 0)])),
-    ("flange44", traced([(-60_000, -44_999), (-50_000, 0), (50_000, 0)])),
-    ("mirrored", traced_in_mm([(-50, 0), (50, 0), (60, -28)])),
+    ("whole", traced([(0, 0)] + back + [(0, 0)])),
+    ("notread", traced([(46, 0)] + back + [(-46, 0)])),
+    ("field10", traced([(-60, -28), (-50, 0), (50, 0), (60, -10)])),
+    ("field9", traced([(-60, -28), (-50, 0), (50, 0), (60, -9.999)])),
+    ("flange45", traced([(-60, -45), (-50, 0), (50, 0)])),
+    ("flange44", traced([(-60, -44.999), (-50, 0), (50, 0)])),
+    ("mirrored", traced([(-50, 0), (50, 0), (60, -28)])),
   ]
-  with_profiles(wheels, [("R1", traced_in_mm([(-36, -20), (-36, 0), (36, 0), (36, -20)]))], () => {
+  with_profiles(wheels, [("R1", traced([(-36, -20), (-36, 0), (36, 0), (36, -20)]))], () => {
     expect run_command("survey s").stdout == good_report("3 wheels on 1 rail", 3, [
       "wheels/notread.csv   running surface not measured",
       "wheels/field10.csv   running surface not measured",
@@ -548,19 +504,19 @@ test "a wheel is set aside if the rest of it hangs far below what's in its zone"
 
 test "a rail is set aside if something is above its top, and nothing is far below it"
     with scenarios {
-  foot: List<(Int, Int)> = [(75, -150), (75, -160), (-75, -160), (-75, -150)]
-  side: List<(Int, Int)> = [(-8, -135), (-8, -50), (-36, -40), (-36, 0)]
-  head: List<(Int, Int)> = [(-36, -45), (-36, 0), (36, 0), (36, -20)]
+  foot: List<Corner> = [(75, -150), (75, -160), (-75, -160), (-75, -150)]
+  side: List<Corner> = [(-8, -135), (-8, -50), (-36, -40), (-36, 0)]
+  head: List<Corner> = [(-36, -45), (-36, 0), (36, 0), (36, -20)]
   rails: List<(Str, Text)> = [
-    ("whole", traced_in_mm(foot + side + side.reversed().map(((y, z)) => (-y, z)) + [(75, -150)])),
-    ("foot", traced_in_mm(foot + [(-66, -148)])),
-    ("up5", traced([(-45_000, 0), (60_000, 0), (60_000, 5000)])),
-    ("up4", traced([(-45_000, 0), (60_000, 0), (60_000, 4999)])),
-    ("down10", traced([(-45_000, -10_000), (-45_000, 0), (60_000, 0), (60_000, 5000)])),
-    ("down9", traced([(-45_000, -9999), (-45_000, 0), (60_000, 0), (60_000, 5000)])),
-    ("check", traced_in_mm([(-90, 20), (-80, 20), (-80, -45)] + head)),
+    ("whole", traced(foot + side + mirrored(side).reversed() + [(75, -150)])),
+    ("foot", traced(foot + [(-66, -148)])),
+    ("up5", traced([(-45, 0), (60, 0), (60, 5)])),
+    ("up4", traced([(-45, 0), (60, 0), (60, 4.999)])),
+    ("down10", traced([(-45, -10), (-45, 0), (60, 0), (60, 5)])),
+    ("down9", traced([(-45, -9.999), (-45, 0), (60, 0), (60, 5)])),
+    ("check", traced([(-90, 20), (-80, 20), (-80, -45)] + head)),
   ]
-  with_profiles([("W1", traced_in_mm([(-46, 0), (46, 0)]))], rails, () => {
+  with_profiles([("W1", traced([(-46, 0), (46, 0)]))], rails, () => {
     write_file("s/target-rail.csv", rails[1].1)
     expect run_command("survey s").stdout == good_report("1 wheel on 4 rails", 4, [
       "rails/foot.csv   running surface not measured",
@@ -577,30 +533,6 @@ test "a rail is set aside if something is above its top, and nothing is far belo
       expect named.has("set aside target-rail.csv: running surface not measured")
     }
   })
-}
-
-// A wheel with a level tread, whose flange has worn `thinner`, and whose tread is `hollow`.
-fn worn_wheel(thinner: Int = 0, hollow: Int = 0, lift: Int = 0) -> Text {
-  var corners: List<(Int, Int)> = [(-56_000 - thinner, -25_000)]
-  for mm in 0..=25 {
-    corners.push((400 * mm - 51_000 - thinner, 1000 * mm - 25_000))
-  }
-
-  if hollow > 0 {
-    corners.extend([(-20_000, 0), (-15_000, hollow), (15_000, hollow), (20_000, 0)])
-  }
-
-  traced((corners + [(50_000, 0)]).map(((y, z)) => (y, z + lift)))
-}
-
-const new_side: List<(Int, Int)> = [(-34_000, -18_000), (-30_000, -2000)]
-
-// A rail with a level crown, which has a `ridge` down its middle.
-fn worn_rail(ridge: Int = 0, lift: Int = 0, flange_side: [(Int, Int)] = new_side) -> Text {
-  var corners = flange_side + [(-10_000, 0)]
-  if ridge > 0 { corners.extend([(-2000, 0), (0, ridge), (2000, 0)]) }
-  corners.extend([(10_000, 0), (30_000, -2000), (34_000, -18_000)])
-  traced(corners.map(((y, z)) => (y, z + lift)))
 }
 
 // A survey in the folder s, whose profiles are named W1, W2 and so on, and R1, R2 and so on.
@@ -626,14 +558,14 @@ fn write_worn_fleet() {
   write_fleet(
     "name,traffic,axle\nW1,10,A\nW2,10,A\nW3,4,B\nW4,6,B\nW5,3,\n",
     [
-      worn_wheel(1000, 1500),
+      worn_wheel(1, 1.5),
       worn_wheel(),
-      worn_wheel(0, 1500, 460_000),
-      worn_wheel(800),
-      worn_wheel(1600, 1500),
+      worn_wheel(0, 1.5, 460),
+      worn_wheel(0.8),
+      worn_wheel(1.6, 1.5),
     ],
     "name,traffic\nR1,40\nR2,30\nR3,50\n",
-    [worn_rail(), worn_rail(400, 172_000), worn_rail(1001)],
+    [worn_rail(), worn_rail(0.4, 172), worn_rail(1.001)],
   )
 }
 
@@ -683,17 +615,12 @@ test "a cut takes in a wheel's whole zone, even over narrow rails, and 25 mm eac
   with_new_targets(() => {
     write_fleet(
       "name,traffic\nW1,5\nW2,5\n",
-      [worn_wheel(3500, 1500), worn_wheel()],
+      [worn_wheel(3.5, 1.5), worn_wheel()],
       "name,traffic\nR1,7\nR2,7\nR3,7\n",
       [
         worn_rail(),
-        worn_rail(300, 0, [(-29_000, -20_000), (-25_100, -1510)]),
-        worn_rail(300, 0, [
-          (-34_000, -18_000),
-          (-30_000, -2500),
-          (-25_000, -2000),
-          (-24_000, -1400),
-        ]),
+        worn_rail(0.3, 0, [(-29, -20), (-25.1, -1.51)]),
+        worn_rail(0.3, 0, [(-34, -18), (-30, -2.5), (-25, -2), (-24, -1.4)]),
       ],
     )
     expect run_command("plan s --max-shift 3.0") == planned([
@@ -707,9 +634,9 @@ test "the best measured shapes stand in, and a wheel whose mate is set aside is 
   with_files([], () => {
     write_fleet(
       "name,traffic,axle,spare_mm\nW1,9,7,0\nW2,2,7,5\nW3,2,8,\nW4,5,8,\n",
-      [holed_wheel, worn_wheel(1000, 1500), worn_wheel(0, 1500), worn_wheel(lift: 3000)],
+      [holed_wheel, worn_wheel(1, 1.5), worn_wheel(0, 1.5), worn_wheel(lift: 3)],
       "name,traffic\nR1,3\nR2,4\n",
-      [worn_rail(200), worn_rail()],
+      [worn_rail(0.2), worn_rail()],
     )
     rows = ["1,grind,R1,,0.2,1,15,28", "2,turn,W2,,1.0,1,14,14", "3,turn,W3,W4,0.0,1,14,0"]
     expect run_command("plan s") == planned(rows, [
@@ -722,20 +649,13 @@ test "the best measured shapes stand in, and a wheel whose mate is set aside is 
 }
 
 test "an axle isn't turned if its other wheel would lose more than the first gains" with scenarios {
-  stepped = traced([
-    (-56_000, -25_000),
-    (-51_000, -25_000),
-    (-41_000, 1000),
-    (0, 1000),
-    (5000, 0),
-    (50_000, 0),
-  ])
-  half: List<(Int, Int)> = new_side + [(-20_000, 0), (-8000, 0), (-7000, -300)]
-  dished = traced(half + half.reversed().map(((y, z)) => (-y, z)))
+  stepped = traced([(-56, -25), (-51, -25), (-41, 1), (0, 1), (5, 0), (50, 0)])
+  half: List<Corner> = new_side + [(-20, 0), (-8, 0), (-7, -0.3)]
+  dished = traced(half + mirrored(half).reversed())
   with_new_targets(() => {
     write_fleet(
       "name,traffic,axle\nW1,10,A\nW2,100,A\nW3,1,\n",
-      [worn_wheel(0, 1500), stepped, worn_wheel()],
+      [worn_wheel(0, 1.5), stepped, worn_wheel()],
       "name,traffic\nR1,5\nR2,2\n",
       [worn_rail(), dished],
     )
