@@ -4,9 +4,10 @@ import ./drawings {
   Corner, flat_wheel, holed, holed_wheel, hollow_wheel, mirrored, new_side, ridged_rail, round_rail,
   traced, worn_rail, worn_wheel,
 }
+import ./layouts { Layout, Row, small_survey, worn_fleet }
 import ./lengths { Millimeters }
 
-fn with_files(files: [(Str, Str)], scene: fn()) {
+fn with_files(files: [(Text, Text)], scene: fn()) {
   scenarios.run(main, autostart: false, files: files.map(x => (x.0, x.1.bytes)), scene)
 }
 
@@ -70,23 +71,11 @@ test "options out of range are refused" with scenarios {
   })
 }
 
-// A survey in the folder s. Each of `changes` replaces or adds a file.
-fn with_survey(changes: [(Str, Str)], scene: fn()) {
-  var files: List<(Str, Str)> = [
-    ("s/wheels.csv", "name,traffic\nflat,10\nholed,1000\nhollow,3\n"),
-    ("s/wheels/flat.csv", flat_wheel),
-    ("s/wheels/holed.csv", holed_wheel),
-    ("s/wheels/hollow.csv", hollow_wheel),
-    ("s/rails.csv", "name,traffic\nround,5\nridged,2\n"),
-    ("s/rails/round.csv", round_rail),
-    ("s/rails/ridged.csv", ridged_rail),
-  ]
-  files.retain(file => not changes.any(change => change.0 == file.0))
-  with_files(files + changes, scene)
-}
+fn with_survey(layout: Layout, scene: fn()) { with_files(layout.files(), scene) }
 
 test "pairs has every complete wheel on every complete rail, and names the rest" with scenarios {
-  with_survey([("s/rails/stray.csv", round_rail), ("s/target-rail.csv", "y_mm,z_mm\n")], () => {
+  with_survey(Layout { ..small_survey, target_rail: "y_mm,z_mm\n" }, () => {
+    write_file("s/rails/stray.csv", round_rail)
     expect run_command("pairs s") == CommandResult {
       stdout: """
         wheel,rail,traffic,rail_band_mm,wheel_band_mm,jump_mm,split_mm,faults
@@ -111,12 +100,8 @@ test "a flange that lands on a ledge beside the rail's head is judged as inspect
   wheel = traced([(-70, -11), (-58, -35), (-46, -11), (-45, 0), (70, 0)])
   half: List<Corner> = [(70, -32), (41, -32), (40, 0)]
   rail = traced(mirrored(half) + half.reversed())
-  changes: List<(Str, Str)> = [
-    ("s/wheels/flat.csv", wheel),
-    ("s/rails/round.csv", rail),
-    ("s/rails.csv", "name,traffic\nround,5"),
-  ]
-  with_survey(changes, () => {
+  wheels = [("flat,10", wheel)] + small_survey.wheels[1..]
+  with_survey(Layout { wheels, rails: [("round,5", rail)] }, () => {
     closely = run_command("inspect s/wheels/flat.csv s/rails/round.csv").stdout
     expect closely.contains("Wear band: 2.1 mm on the rail, 0.1 mm on the wheel\n")
     expect run_command("pairs s").stdout.contains("flat,round,50,2.1,0.1,0.0,0.0,narrow band\n")
@@ -130,7 +115,7 @@ test "a wheel that's traced all the way around measures as its tread alone does"
   whole.add("50,1\n50,60\n")
   for y in reverse -50..50 { whole.add("{y},60\n") }
   whole.add("-50,1\n-45,1\n")
-  with_survey([], () => {
+  with_survey(small_survey, () => {
     before = run_command("pairs s")
     write_file("s/wheels/hollow.csv", whole)
     expect run_command("pairs s") == before
@@ -146,7 +131,8 @@ test "a damaged survey stops the run" with scenarios {
     ("s/wheels/flat.csv", "y_mm,z_mm\n1,2,3", "\"s/wheels/flat.csv\", line 2: "),
     ("s/target-wheel.csv", "", "\"s/target-wheel.csv\", line 1: expected the columns"),
   )
-  with_survey([(file, text)], () => {
+  with_survey(small_survey, () => {
+    write_file(file, text)
     ran = run_command("pairs s")
     expect ran.exit_code == 1 and ran.stdout == ""
     expect ran.stderr.contains(message)
@@ -154,7 +140,7 @@ test "a damaged survey stops the run" with scenarios {
 }
 
 test "survey reports the faults, and ranks repairs to the best measured shapes" with scenarios {
-  with_survey([], () => {
+  with_survey(small_survey, () => {
     expect run_command("survey s").stdout == """
       Tried 2 wheels on 2 rails, at 21 shifts each.
       Bad pairings: 3 of 4, with traffic 41 (45.1%).
@@ -189,20 +175,24 @@ test "survey reports the faults, and ranks repairs to the best measured shapes" 
 }
 
 test "targets that fit badly lead to no repairs" with scenarios {
-  with_survey([("s/target-wheel.csv", hollow_wheel), ("s/target-rail.csv", ridged_rail)], () => {
-    report = run_command("survey s").stdout
-    expect report.contains("Bad pairings: 3 of 4,")
-    expect report.ends_with("""
-      Repairs: none would reduce the bad traffic
-        Wheels would be reshaped to target-wheel.csv.
-        Rails would be ground to target-rail.csv.
+  with_survey(
+    Layout { ..small_survey, target_wheel: hollow_wheel, target_rail: ridged_rail },
+    () => {
+      report = run_command("survey s").stdout
+      expect report.contains("Bad pairings: 3 of 4,")
+      expect report.ends_with("""
+        Repairs: none would reduce the bad traffic
+          Wheels would be reshaped to target-wheel.csv.
+          Rails would be ground to target-rail.csv.
 
-      """)
-  })
+        """)
+    },
+  )
 }
 
 test "a survey with nothing wrong, or with no traffic, needs no repairs" with scenarios {
-  with_survey([("s/rails.csv", "name,traffic\nround,0\nridged,0")], () => {
+  with_survey(small_survey, () => {
+    write_file("s/rails.csv", "name,traffic\nround,0\nridged,0")
     expect run_command("survey s").stdout.ends_with("Repairs: none needed\n")
     report = run_command("survey s --band 0 --jump 99 --split 99").stdout
     expect report.contains("Bad pairings: 0 of 4, with traffic 0.\n")
@@ -220,7 +210,8 @@ fn list_with(rows: [Str], at: Size, name: Str, traffic: u32) -> Text {
 test "set-aside profiles change nothing else, whatever their traffic or place" with scenarios {
   (place, traffic) = each((0, u32.max_value()), (1, 0), (2, 7))
   holed_rail = holed(70, 9)
-  with_survey([("s/wheels.csv", "name,traffic\nflat,10\nhollow,3\n")], () => {
+  with_survey(small_survey, () => {
+    write_file("s/wheels.csv", "name,traffic\nflat,10\nhollow,3\n")
     (report, pairs) = (run_command("survey s").stdout, run_command("pairs s").stdout)
 
     write_file("s/wheels.csv", list_with(["flat,10", "hollow,3"], place, "holed", traffic))
@@ -238,25 +229,6 @@ test "set-aside profiles change nothing else, whatever their traffic or place" w
   })
 }
 
-// A survey in the folder s, in which each list's traffic goes 1, 2, 3 and so on.
-fn with_profiles(wheels: [(Str, Text)], rails: [(Str, Text)], scene: fn()) {
-  with_files([], () => {
-    write_group("wheels", wheels)
-    write_group("rails", rails)
-    scene()
-  })
-}
-
-fn write_group(kind: Str, profiles: [(Str, Text)]) {
-  var list = "name,traffic\n"
-  for i, (name, text) in profiles {
-    list.add("{name},{i + 1}\n")
-    write_file("s/{kind}/{name}.csv", text)
-  }
-
-  write_file("s/{kind}.csv", list)
-}
-
 // A rail whose flat top is 40 mm wide, with a pit between each pair of places.
 fn pitted_rail(pits: [(Millimeters, Millimeters)]) -> Text {
   var corners: List<Corner> = [(-36, -16), (-20, 0)]
@@ -268,23 +240,20 @@ fn pitted_rail(pits: [(Millimeters, Millimeters)]) -> Text {
 }
 
 // The wheel touches all of each rail's top, and its smallest gap goes from one edge to the other.
-fn with_pitted_rails(scene: fn()) {
-  rails: List<(Str, Text)> = [
-    ("smooth", pitted_rail([])),
-    ("pit01", pitted_rail([(-0.1, 0.1)])),
-    ("pit19", pitted_rail([(-0.1, 1.9)])),
-    ("pit20", pitted_rail([(-0.1, 2)])),
-    ("twopits", pitted_rail([(-5.1, -3.5), (2.9, 4.5)])),
+fn pitted_survey() -> Layout {
+  rails: List<Row> = [
+    ("smooth,1", pitted_rail([])),
+    ("pit01,2", pitted_rail([(-0.1, 0.1)])),
+    ("pit19,3", pitted_rail([(-0.1, 1.9)])),
+    ("pit20,4", pitted_rail([(-0.1, 2)])),
+    ("twopits,5", pitted_rail([(-5.1, -3.5), (2.9, 4.5)])),
   ]
-  with_profiles([("W1", traced([(-50, -0.05), (0, 0), (50, -0.05)]))], rails, () => {
-    write_file("s/wheels.csv", "name,traffic\nW1,2\n")
-    write_file("s/target-rail.csv", pitted_rail([]))
-    scene()
-  })
+  wheel = traced([(-50, -0.05), (0, 0), (50, -0.05)])
+  Layout { wheels: [("W1,2", wheel)], rails, target_rail: pitted_rail([]) }
 }
 
 test "a move is a jump only if it crosses 2 mm of untouched rail in one piece" with scenarios {
-  with_pitted_rails(() => {
+  with_survey(pitted_survey(), () => {
     expect run_command("pairs s").stdout == """
       wheel,rail,traffic,rail_band_mm,wheel_band_mm,jump_mm,split_mm,faults
       W1,smooth,2,40.3,50.3,0.0,0.0,
@@ -319,7 +288,7 @@ test "a move is a jump only if it crosses 2 mm of untouched rail in one piece" w
 }
 
 test "--jump-clear says how wide that piece has to be" with scenarios {
-  with_pitted_rails(() => {
+  with_survey(pitted_survey(), () => {
     expect run_command("pairs s --jump-clear 0.1").stdout == """
       wheel,rail,traffic,rail_band_mm,wheel_band_mm,jump_mm,split_mm,faults
       W1,smooth,2,40.3,50.3,0.0,0.0,
@@ -365,14 +334,14 @@ fn with_first_point(point: Str, file: Str) -> Text { file.replace("z_mm\n", "z_m
 test "a stray point beside a rail sets it aside, unless the way there is all 40 mm down"
     with scenarios {
   head: List<Corner> = [(-40, -2.7), (-20, 0), (20, 0), (40, -2.7)]
-  rails: List<(Str, Text)> = [
-    ("clean", traced(head)),
-    ("stray", with_first_point("-50,-2.7", traced(head))),
-    ("field", traced(head) + "60,-170\n"),
-    ("low", with_first_point("-70,-45", traced([(-41, -40), (-41, -2.7)] + head))),
-    ("high", with_first_point("-70,-45", traced([(-41, -39.999), (-41, -2.7)] + head))),
+  rails: List<Row> = [
+    ("clean,1", traced(head)),
+    ("stray,2", with_first_point("-50,-2.7", traced(head))),
+    ("field,3", traced(head) + "60,-170\n"),
+    ("low,4", with_first_point("-70,-45", traced([(-41, -40), (-41, -2.7)] + head))),
+    ("high,5", with_first_point("-70,-45", traced([(-41, -39.999), (-41, -2.7)] + head))),
   ]
-  with_profiles([("W1", traced(flanged))], rails, () => {
+  with_survey(Layout { wheels: [("W1,1", traced(flanged))], rails }, () => {
     expect run_command("survey s").stdout == good_report("1 wheel on 2 rails", 2, [
       "rails/stray.csv  not measured from -50.0 to -40.0 mm",
       "rails/field.csv  not measured from 40.0 to 60.0 mm",
@@ -394,14 +363,14 @@ fn head_down_to(flange_side: Millimeters, other_side: Millimeters) -> List<Corne
 
 test "a rail's trace has to go 16 mm down its flange side, and 10 mm down the other"
     with scenarios {
-  rails: List<(Str, Text)> = [
-    ("deep", traced(head_down_to(16, 10))),
-    ("shallow", traced(head_down_to(15.999, 20))),
-    ("backward", traced(head_down_to(12, 20).reversed())),
-    ("field", traced(head_down_to(20, 9.999))),
-    ("wide", traced([(-40, -5), (-20, 0), (20, 0), (40, -5)])),
+  rails: List<Row> = [
+    ("deep,1", traced(head_down_to(16, 10))),
+    ("shallow,2", traced(head_down_to(15.999, 20))),
+    ("backward,3", traced(head_down_to(12, 20).reversed())),
+    ("field,4", traced(head_down_to(20, 9.999))),
+    ("wide,5", traced([(-40, -5), (-20, 0), (20, 0), (40, -5)])),
   ]
-  with_profiles([("W1", traced([(-50, 0), (50, 0)]))], rails, () => {
+  with_survey(Layout { wheels: [("W1,1", traced([(-50, 0), (50, 0)]))], rails }, () => {
     expect run_command("survey s").stdout == good_report("1 wheel on 2 rails", 2, [
       "rails/shallow.csv   not measured from -40.0 to -35.0 mm",
       "rails/backward.csv  not measured from -40.0 to -35.0 mm",
@@ -419,19 +388,18 @@ test "a rail's trace has to go 16 mm down its flange side, and 10 mm down the ot
 test "a wheel whose flange is on the wrong side is set aside" with scenarios {
   wrong_way = mirrored(flanged)
   beyond_hole = traced([(-0.555, 0), (-60, 0)]).trim_prefix("y_mm,z_mm\n")
-  wheels: List<(Str, Text)> = [
-    ("right", traced(flanged)),
-    ("mirrored", traced(wrong_way)),
-    ("lip", traced([(-50, 0), (50, 0), (55, -10)])),
-    ("smalllip", traced([(-50, 0), (50, 0), (55, -9.999)])),
-    ("both", traced(wrong_way[..4] + [(4.399, 0)]) + beyond_hole),
+  wheels: List<Row> = [
+    ("right,1", traced(flanged)),
+    ("mirrored,2", traced(wrong_way)),
+    ("lip,3", traced([(-50, 0), (50, 0), (55, -10)])),
+    ("smalllip,4", traced([(-50, 0), (50, 0), (55, -9.999)])),
+    ("both,5", traced(wrong_way[..4] + [(4.399, 0)]) + beyond_hole),
   ]
-  rails: List<(Str, Text)> = [
-    ("R1", traced(head_down_to(16, 10))),
-    ("ridge", traced([(-36, -18), (0, 0), (36, -18)])),
+  rails: List<Row> = [
+    ("R1,1", traced(head_down_to(16, 10))),
+    ("ridge,2", traced([(-36, -18), (0, 0), (36, -18)])),
   ]
-  with_profiles(wheels, rails, () => {
-    write_file("s/target-wheel.csv", traced(wrong_way))
+  with_survey(Layout { wheels, rails, target_wheel: traced(wrong_way) }, () => {
     expect run_command("survey s").stdout == """
       Tried 2 wheels on 2 rails, at 21 shifts each.
       Bad pairings: 2 of 4, with traffic 10 (66.7%).
@@ -474,16 +442,17 @@ test "a wheel whose flange is on the wrong side is set aside" with scenarios {
 
 test "a wheel is set aside if the rest of it hangs far below what's in its zone" with scenarios {
   back: List<Corner> = [(62, 0), (62, 50), (-68, 50), (-68, -28), (-50, -28), (-50, 0)]
-  wheels: List<(Str, Text)> = [
-    ("whole", traced([(0, 0)] + back + [(0, 0)])),
-    ("notread", traced([(46, 0)] + back + [(-46, 0)])),
-    ("field10", traced([(-60, -28), (-50, 0), (50, 0), (60, -10)])),
-    ("field9", traced([(-60, -28), (-50, 0), (50, 0), (60, -9.999)])),
-    ("flange45", traced([(-60, -45), (-50, 0), (50, 0)])),
-    ("flange44", traced([(-60, -44.999), (-50, 0), (50, 0)])),
-    ("mirrored", traced([(-50, 0), (50, 0), (60, -28)])),
+  wheels: List<Row> = [
+    ("whole,1", traced([(0, 0)] + back + [(0, 0)])),
+    ("notread,2", traced([(46, 0)] + back + [(-46, 0)])),
+    ("field10,3", traced([(-60, -28), (-50, 0), (50, 0), (60, -10)])),
+    ("field9,4", traced([(-60, -28), (-50, 0), (50, 0), (60, -9.999)])),
+    ("flange45,5", traced([(-60, -45), (-50, 0), (50, 0)])),
+    ("flange44,6", traced([(-60, -44.999), (-50, 0), (50, 0)])),
+    ("mirrored,7", traced([(-50, 0), (50, 0), (60, -28)])),
   ]
-  with_profiles(wheels, [("R1", traced([(-36, -20), (-36, 0), (36, 0), (36, -20)]))], () => {
+  rail = traced([(-36, -20), (-36, 0), (36, 0), (36, -20)])
+  with_survey(Layout { wheels, rails: [("R1,1", rail)] }, () => {
     expect run_command("survey s").stdout == good_report("3 wheels on 1 rail", 3, [
       "wheels/notread.csv   running surface not measured",
       "wheels/field10.csv   running surface not measured",
@@ -507,16 +476,16 @@ test "a rail is set aside if something is above its top, and nothing is far belo
   foot: List<Corner> = [(75, -150), (75, -160), (-75, -160), (-75, -150)]
   side: List<Corner> = [(-8, -135), (-8, -50), (-36, -40), (-36, 0)]
   head: List<Corner> = [(-36, -45), (-36, 0), (36, 0), (36, -20)]
-  rails: List<(Str, Text)> = [
-    ("whole", traced(foot + side + mirrored(side).reversed() + [(75, -150)])),
-    ("foot", traced(foot + [(-66, -148)])),
-    ("up5", traced([(-45, 0), (60, 0), (60, 5)])),
-    ("up4", traced([(-45, 0), (60, 0), (60, 4.999)])),
-    ("down10", traced([(-45, -10), (-45, 0), (60, 0), (60, 5)])),
-    ("down9", traced([(-45, -9.999), (-45, 0), (60, 0), (60, 5)])),
-    ("check", traced([(-90, 20), (-80, 20), (-80, -45)] + head)),
+  rails: List<Row> = [
+    ("whole,1", traced(foot + side + mirrored(side).reversed() + [(75, -150)])),
+    ("foot,2", traced(foot + [(-66, -148)])),
+    ("up5,3", traced([(-45, 0), (60, 0), (60, 5)])),
+    ("up4,4", traced([(-45, 0), (60, 0), (60, 4.999)])),
+    ("down10,5", traced([(-45, -10), (-45, 0), (60, 0), (60, 5)])),
+    ("down9,6", traced([(-45, -9.999), (-45, 0), (60, 0), (60, 5)])),
+    ("check,7", traced([(-90, 20), (-80, 20), (-80, -45)] + head)),
   ]
-  with_profiles([("W1", traced([(-46, 0), (46, 0)]))], rails, () => {
+  with_survey(Layout { wheels: [("W1,1", traced([(-46, 0), (46, 0)]))], rails }, () => {
     write_file("s/target-rail.csv", rails[1].1)
     expect run_command("survey s").stdout == good_report("1 wheel on 4 rails", 4, [
       "rails/foot.csv   running surface not measured",
@@ -535,40 +504,6 @@ test "a rail is set aside if something is above its top, and nothing is far belo
   })
 }
 
-// A survey in the folder s, whose profiles are named W1, W2 and so on, and R1, R2 and so on.
-fn write_fleet(wheel_list: Str, wheels: [Text], rail_list: Str, rails: [Text]) {
-  write_file("s/wheels.csv", wheel_list)
-  write_file("s/rails.csv", rail_list)
-  for i, text in wheels { write_file("s/wheels/W{i + 1}.csv", text) }
-  for i, text in rails { write_file("s/rails/R{i + 1}.csv", text) }
-}
-
-fn with_new_targets(scene: fn()) {
-  with_files([("s/target-wheel.csv", worn_wheel()), ("s/target-rail.csv", worn_rail())], scene)
-}
-
-fn with_worn_fleet(scene: fn()) {
-  with_new_targets(() => {
-    write_worn_fleet()
-    scene()
-  })
-}
-
-fn write_worn_fleet() {
-  write_fleet(
-    "name,traffic,axle\nW1,10,A\nW2,10,A\nW3,4,B\nW4,6,B\nW5,3,\n",
-    [
-      worn_wheel(1, 1.5),
-      worn_wheel(),
-      worn_wheel(0, 1.5, 460),
-      worn_wheel(0.8),
-      worn_wheel(1.6, 1.5),
-    ],
-    "name,traffic\nR1,40\nR2,30\nR3,50\n",
-    [worn_rail(), worn_rail(0.4, 172), worn_rail(1.001)],
-  )
-}
-
 fn planned(rows: [Str], warnings: [Str] = []) -> CommandResult {
   CommandResult {
     stdout: "rank,job,name,mate,cut_mm,cost,saves,bad_traffic_left\n{as_lines(rows)}",
@@ -579,7 +514,7 @@ fn planned(rows: [Str], warnings: [Str] = []) -> CommandResult {
 fn as_lines(lines: [Str]) -> Text { lines.map(line => "{line}\n").join("") }
 
 test "plan ranks whole jobs by what they save for their cost, within the budget" with scenarios {
-  with_worn_fleet(() => {
+  with_survey(worn_fleet, () => {
     expect run_command("plan s") == planned([
       "1,turn,W1,W2,1.0,1,400,2920",
       "2,grind,R2,,0.4,2,780,2140",
@@ -594,7 +529,7 @@ test "plan ranks whole jobs by what they save for their cost, within the budget"
 }
 
 test "the jobs that are too worn come after the ranked ones" with scenarios {
-  with_worn_fleet(() => {
+  with_survey(worn_fleet, () => {
     write_file(
       "s/wheels.csv",
       "name,traffic,axle,spare_mm\nW1,10,A,1\nW2,10,A,1.000\nW3,4,B,1.999\nW4,6,B,30\nW5,3,,0\n",
@@ -612,17 +547,18 @@ test "the jobs that are too worn come after the ranked ones" with scenarios {
 
 test "a cut takes in a wheel's whole zone, even over narrow rails, and 25 mm each way on a rail"
     with scenarios {
-  with_new_targets(() => {
-    write_fleet(
-      "name,traffic\nW1,5\nW2,5\n",
-      [worn_wheel(3.5, 1.5), worn_wheel()],
-      "name,traffic\nR1,7\nR2,7\nR3,7\n",
-      [
-        worn_rail(),
-        worn_rail(0.3, 0, [(-29, -20), (-25.1, -1.51)]),
-        worn_rail(0.3, 0, [(-34, -18), (-30, -2.5), (-25, -2), (-24, -1.4)]),
-      ],
-    )
+  layout = Layout {
+    wheels: [("W1,5", worn_wheel(thinner: 3.5, hollow: 1.5)), ("W2,5", worn_wheel())],
+    rails: [
+      ("R1,7", worn_rail()),
+      ("R2,7", worn_rail(0.3, flange_side: [(-29, -20), (-25.1, -1.51)])),
+      ("R3,7", worn_rail(0.3, flange_side: [(-34, -18), (-30, -2.5), (-25, -2), (-24, -1.4)])),
+    ],
+    target_wheel: worn_wheel(),
+    target_rail: worn_rail(),
+  }
+
+  with_survey(layout, () => {
     expect run_command("plan s --max-shift 3.0") == planned([
       "1,turn,W1,,3.625,1,35,140", "2,grind,R2,,0.3,2,70,70", "3,grind,R3,,0.775,4,70,0",
     ])
@@ -631,13 +567,18 @@ test "a cut takes in a wheel's whole zone, even over narrow rails, and 25 mm eac
 
 test "the best measured shapes stand in, and a wheel whose mate is set aside is turned alone"
     with scenarios {
-  with_files([], () => {
-    write_fleet(
-      "name,traffic,axle,spare_mm\nW1,9,7,0\nW2,2,7,5\nW3,2,8,\nW4,5,8,\n",
-      [holed_wheel, worn_wheel(1, 1.5), worn_wheel(0, 1.5), worn_wheel(lift: 3)],
-      "name,traffic\nR1,3\nR2,4\n",
-      [worn_rail(0.2), worn_rail()],
-    )
+  layout = Layout {
+    wheel_columns: "name,traffic,axle,spare_mm",
+    wheels: [
+      ("W1,9,7,0", holed_wheel),
+      ("W2,2,7,5", worn_wheel(thinner: 1, hollow: 1.5)),
+      ("W3,2,8,", worn_wheel(hollow: 1.5)),
+      ("W4,5,8,", worn_wheel(lift: 3)),
+    ],
+    rails: [("R1,3", worn_rail(ridge: 0.2)), ("R2,4", worn_rail())],
+  }
+
+  with_survey(layout, () => {
     rows = ["1,grind,R1,,0.2,1,15,28", "2,turn,W2,,1.0,1,14,14", "3,turn,W3,W4,0.0,1,14,0"]
     expect run_command("plan s") == planned(rows, [
       "set aside wheels/W1.csv: not measured from 0.0 to 5.0 mm",
@@ -652,23 +593,25 @@ test "an axle isn't turned if its other wheel would lose more than the first gai
   stepped = traced([(-56, -25), (-51, -25), (-41, 1), (0, 1), (5, 0), (50, 0)])
   half: List<Corner> = new_side + [(-20, 0), (-8, 0), (-7, -0.3)]
   dished = traced(half + mirrored(half).reversed())
-  with_new_targets(() => {
-    write_fleet(
-      "name,traffic,axle\nW1,10,A\nW2,100,A\nW3,1,\n",
-      [worn_wheel(0, 1.5), stepped, worn_wheel()],
-      "name,traffic\nR1,5\nR2,2\n",
-      [worn_rail(), dished],
-    )
+  layout = Layout {
+    ..worn_fleet,
+    wheels: [("W1,10,A", worn_wheel(hollow: 1.5)), ("W2,100,A", stepped), ("W3,1,", worn_wheel())],
+    rails: [("R1,5", worn_rail()), ("R2,2", dished)],
+  }
+
+  with_survey(layout, () => {
     expect run_command("plan s") == planned(["1,grind,R2,,1.295,7,2,70"])
   })
 }
 
 test "a third wheel on an axle stops plan, but not pairs" with scenarios {
-  with_files([], () => {
-    wheels = List.filled(3, worn_wheel())
-    write_fleet("name,traffic,axle\nW1,1,A\nW2,1,A\nW3,1,A\n", wheels, "name,traffic\nR1,1\n", [
-      worn_rail(),
-    ])
+  layout = Layout {
+    wheel_columns: "name,traffic,axle",
+    wheels: List.filled_by(3, i => ("W{i + 1},1,A", worn_wheel())),
+    rails: [("R1,1", worn_rail())],
+  }
+
+  with_survey(layout, () => {
     expect run_command("plan s")
       == failure("\"s/wheels.csv\", line 4: axle A already has two wheels")
     expect run_command("pairs s") == CommandResult {
@@ -702,7 +645,7 @@ test "a bad spare_mm or a third wheel stops plan, even on a set-aside profile, a
       "line 4: axle A already has two wheels",
     ),
   )
-  with_survey([], () => {
+  with_survey(small_survey, () => {
     (report, pairs) = (run_command("survey s"), run_command("pairs s"))
     write_file(file, text)
     expect run_command("plan s") == failure("\"{file}\", {message}")
@@ -715,7 +658,7 @@ test "a bad due stops plan, even on a set-aside profile, and nothing else" with 
     ("s/wheels.csv", "name,traffic,due\nflat,10,yes\nholed,1000,soon\nhollow,3,\n"),
     ("s/rails.csv", "name,traffic,due\nround,5,no\nridged,2,soon\n"),
   )
-  with_survey([], () => {
+  with_survey(small_survey, () => {
     (report, pairs) = (run_command("survey s"), run_command("pairs s"))
     write_file(file, text)
     expect run_command("plan s")
@@ -725,7 +668,7 @@ test "a bad due stops plan, even on a set-aside profile, and nothing else" with 
 }
 
 test "a column's heading in capitals stops plan, and nothing else" with scenarios {
-  with_worn_fleet(() => {
+  with_survey(worn_fleet, () => {
     (report, pairs) = (run_command("survey s"), run_command("pairs s"))
     write_file(
       "s/wheels.csv",
@@ -752,7 +695,8 @@ test "plan fails just as pairs does" with scenarios {
     ("s/wheels/flat.csv", "y_mm,z_mm\n1,2,3"),
     ("s/target-wheel.csv", ""),
   )
-  with_survey([change], () => {
+  with_survey(small_survey, () => {
+    write_file(change.0, change.1)
     ran = run_command("plan s")
     expect ran.exit_code == 1 and ran == run_command("pairs s")
   })
@@ -761,7 +705,8 @@ test "plan fails just as pairs does" with scenarios {
 test "set-aside profiles change nothing in a plan, even as mates with no metal left"
     with scenarios {
   place = each(0, 1, 2)
-  with_survey([("s/wheels.csv", "name,traffic\nflat,10\nhollow,3\n")], () => {
+  with_survey(small_survey, () => {
+    write_file("s/wheels.csv", "name,traffic\nflat,10\nhollow,3\n")
     expected = planned(["1,turn,hollow,,0.0,1,15,26", "2,grind,ridged,,5.603,29,26,0"]).stdout
     expect run_command("plan s").stdout == expected
 
@@ -789,7 +734,7 @@ test "set-aside profiles change nothing in a plan, even as mates with no metal l
 }
 
 test "plan's options take just their ranges" with scenarios {
-  with_worn_fleet(() => {
+  with_survey(worn_fleet, () => {
     for option in [
       "--turn-cost 0",
       "--turn-cost 4294967296",
@@ -813,12 +758,10 @@ test "plan's options take just their ranges" with scenarios {
 }
 
 test "plan quotes names as pairs does" with scenarios {
-  changes: List<(Str, Str)> = [
-    ("s/wheels.csv", "name,traffic,axle\n\"a,\"\"b\",3,A\n=c,10,A\n"),
-    ("s/wheels/a,\"b.csv", hollow_wheel),
-    ("s/wheels/=c.csv", flat_wheel),
-  ]
-  with_survey(changes, () => {
+  with_survey(small_survey, () => {
+    write_file("s/wheels.csv", "name,traffic,axle\n\"a,\"\"b\",3,A\n=c,10,A\n")
+    write_file("s/wheels/a,\"b.csv", hollow_wheel)
+    write_file("s/wheels/=c.csv", flat_wheel)
     pairs = run_command("pairs s").stdout
     expect pairs.contains(`"a,""b",round,15,`) and pairs.contains(`"'=c","round","50",`)
     expect run_command("plan s").stdout.lines()[1] == `"1","turn","a,""b","'=c","0.0","1","15","26"`
@@ -826,7 +769,7 @@ test "plan quotes names as pairs does" with scenarios {
 }
 
 test "a due job opens the plan, and is paid for out of the budget" with scenarios {
-  with_worn_fleet(() => {
+  with_survey(worn_fleet, () => {
     write_file("s/rails.csv", "name,traffic,due\nR1,40,\nR2,30,\nR3,50,yes\n")
     expect run_command("plan s") == planned([
       "1,grind,R3,,1.001,6,800,2520",
@@ -841,7 +784,7 @@ test "a due job opens the plan, and is paid for out of the budget" with scenario
 }
 
 test "due wheels come before due rails, and one wheel makes its axle due" with scenarios {
-  with_worn_fleet(() => {
+  with_survey(worn_fleet, () => {
     write_file(
       "s/wheels.csv",
       "name,traffic,axle,due\nW1,10,A,\nW2,10,A,\nW3,4,B,no\nW4,6,B,yes\nW5,3,, yes \n",
@@ -858,7 +801,7 @@ test "due wheels come before due rails, and one wheel makes its axle due" with s
 }
 
 test "with nothing marked yes, the plan is as it is without the column" with scenarios {
-  with_worn_fleet(() => {
+  with_survey(worn_fleet, () => {
     unmarked = run_command("plan s")
     write_file(
       "s/wheels.csv",
@@ -881,7 +824,7 @@ test "an axle with both wheels due is turned once, and a too-worn job is last, d
     []
   }
 
-  with_worn_fleet(() => {
+  with_survey(worn_fleet, () => {
     write_file(
       "s/wheels.csv",
       "name,traffic,axle,due\nW1,10,A,\nW2,10,A,\nW3,4,B,yes\nW4,6,B,yes\nW5,3,,\n",
@@ -899,7 +842,7 @@ test "an axle with both wheels due is turned once, and a too-worn job is last, d
 }
 
 test "a due job that saves nothing, or costs too much, leaves the plan as it was" with scenarios {
-  with_worn_fleet(() => {
+  with_survey(worn_fleet, () => {
     write_file("s/rails.csv", "name,traffic,due\nR1,40,yes\nR2,30,\nR3,50,yes\n")
     expect run_command("plan s --turn-cost 300 --pass-cost 100 --budget 599") == planned(
       ["1,grind,R2,,0.4,200,480,2840", "2,turn,W1,W2,1.0,300,700,2140"],
@@ -912,7 +855,7 @@ test "a due job that saves nothing, or costs too much, leaves the plan as it was
 }
 
 test "a wheel that's set aside doesn't make its mate due" with scenarios {
-  with_worn_fleet(() => {
+  with_survey(worn_fleet, () => {
     unmarked = run_command("plan s").stdout
     write_file("s/wheels/W6.csv", holed_wheel)
     write_file(
@@ -924,7 +867,7 @@ test "a wheel that's set aside doesn't make its mate due" with scenarios {
 }
 
 test "a bad due stops plan after good ones, and survey still runs" with scenarios {
-  with_worn_fleet(() => {
+  with_survey(worn_fleet, () => {
     report = run_command("survey s")
     expect report.stdout.contains("Bad pairings: 13 of 15, with traffic 3,320 (83.8%).")
     write_file(
@@ -939,8 +882,8 @@ test "a bad due stops plan after good ones, and survey still runs" with scenario
 }
 
 test "plan says which shape stands in for a target, even if no job is ranked" with scenarios {
-  with_files([("s/target-wheel.csv", worn_wheel()), ("s/target_rail.csv", worn_rail())], () => {
-    write_worn_fleet()
+  with_survey(Layout { ..worn_fleet, target_rail: none }, () => {
+    write_file("s/target_rail.csv", worn_rail())
     write_file("s/rails.csv", "name,traffic,Axle,Notes\nR1,40,x,\nR2,30,x,curve\nR3,50,x,\n")
     expect run_command("plan s") == planned(
       [
@@ -966,7 +909,7 @@ test "plan says which shape stands in for a target, even if no job is ranked" wi
 }
 
 test "plan warns of each set-aside mate that a ranked job would cut" with scenarios {
-  with_worn_fleet(() => {
+  with_survey(worn_fleet, () => {
     write_file(
       "s/wheels.csv",
       "name,traffic,axle,spare_mm\nW1,10,A,\nW2,10,A,0\nW3,4,B,\nW4,6,B,\nW5,3,,\n",
@@ -988,7 +931,7 @@ test "plan warns of each set-aside mate that a ranked job would cut" with scenar
 
 test "plan names each due job that gets no rank, with the first reason that applies"
     with scenarios {
-  with_worn_fleet(() => {
+  with_survey(worn_fleet, () => {
     plan = "plan s --turn-cost 300 --pass-cost 100"
     write_file("s/rails.csv", "name,traffic,due\nR1,40,\nR2,30,\nR3,50,yes\n")
     expect run_command("{plan} --budget 500") == planned(
