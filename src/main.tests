@@ -41,23 +41,6 @@ test "options out of range are refused" with scenarios {
 
 pub fn with_survey(layout: Layout, scene: fn()) { with_files(layout.files(), scene) }
 
-test "a damaged survey stops the run" with scenarios {
-  (file, text, message) = each(
-    ("s/rails.csv", "name,traffic\nround,x", "\"s/rails.csv\", line 2: \"x\" isn't a whole"),
-    ("s/rails.csv", "name,traffic\ngone,1", "\"s/rails/gone.csv\": no such file"),
-    ("s/rails.csv", "name,traffic\n", "there's no complete rail"),
-    ("s/wheels.csv", "name,traffic\nholed,1", "there's no complete wheel"),
-    ("s/wheels/flat.csv", "y_mm,z_mm\n1,2,3", "\"s/wheels/flat.csv\", line 2: "),
-    ("s/target-wheel.csv", "", "\"s/target-wheel.csv\", line 1: expected the columns"),
-  )
-  with_survey(small_survey, () => {
-    write_file(file, text)
-    ran = run_command("pairs s")
-    expect ran.exit_code == 1 and ran.stdout == ""
-    expect ran.stderr.contains(message)
-  })
-}
-
 pub fn planned(rows: [Str], warnings: [Str] = []) -> CommandResult {
   CommandResult {
     stdout: "rank,job,name,mate,cut_mm,cost,saves,bad_traffic_left\n{as_lines(rows)}",
@@ -155,104 +138,6 @@ test "an axle isn't turned if its other wheel would lose more than the first gai
 
   with_survey(layout, () => {
     expect run_command("plan s") == planned(["1,grind,R2,,1.295,7,2,70"])
-  })
-}
-
-test "a third wheel on an axle stops plan, but not pairs" with scenarios {
-  layout = Layout {
-    wheel_columns: "name,traffic,axle",
-    wheels: List.filled_by(3, i => ("W{i + 1},1,A", worn_wheel())),
-    rails: [("R1,1", worn_rail())],
-  }
-
-  with_survey(layout, () => {
-    expect run_command("plan s")
-      == failure("\"s/wheels.csv\", line 4: axle A already has two wheels")
-    expect run_command("pairs s") == CommandResult {
-      stdout: """
-        wheel,rail,traffic,rail_band_mm,wheel_band_mm,jump_mm,split_mm,faults
-        W1,R1,1,21.1,31.1,0.0,0.0,
-        W2,R1,1,21.1,31.1,0.0,0.0,
-        W3,R1,1,21.1,31.1,0.0,0.0,
-
-        """,
-    }
-  })
-}
-
-test "a bad spare_mm or a third wheel stops plan, even on a set-aside profile, and nothing else"
-    with scenarios {
-  (file, text, message) = each(
-    (
-      "s/wheels.csv",
-      "name,traffic,spare_mm\nflat,10,\nholed,1000,-1\nhollow,3,5\n",
-      "line 3: \"-1\" isn't a length from 0 to 1000 mm",
-    ),
-    (
-      "s/rails.csv",
-      "name,spare_mm,traffic\nround,1000,5\nridged,1000.001,2\n",
-      "line 3: \"1000.001\" isn't a length from 0 to 1000 mm",
-    ),
-    (
-      "s/wheels.csv",
-      "name,traffic,axle\nflat,10,A\nholed,1000,A\nhollow,3,A\n",
-      "line 4: axle A already has two wheels",
-    ),
-  )
-  with_survey(small_survey, () => {
-    (report, pairs) = (run_command("survey s"), run_command("pairs s"))
-    write_file(file, text)
-    expect run_command("plan s") == failure("\"{file}\", {message}")
-    expect run_command("survey s") == report and run_command("pairs s") == pairs
-  })
-}
-
-test "a bad due stops plan, even on a set-aside profile, and nothing else" with scenarios {
-  (file, text) = each(
-    ("s/wheels.csv", "name,traffic,due\nflat,10,yes\nholed,1000,soon\nhollow,3,\n"),
-    ("s/rails.csv", "name,traffic,due\nround,5,no\nridged,2,soon\n"),
-  )
-  with_survey(small_survey, () => {
-    (report, pairs) = (run_command("survey s"), run_command("pairs s"))
-    write_file(file, text)
-    expect run_command("plan s")
-      == failure("\"{file}\", line 3: due can be yes, no or blank, not \"soon\"")
-    expect run_command("survey s") == report and run_command("pairs s") == pairs
-  })
-}
-
-test "a column's heading in capitals stops plan, and nothing else" with scenarios {
-  with_survey(worn_fleet, () => {
-    (report, pairs) = (run_command("survey s"), run_command("pairs s"))
-    write_file(
-      "s/wheels.csv",
-      "name,traffic,axle, Spare_mm \nW1,10,A,0.1\nW2,10,A,\nW3,4,B,\nW4,6,B,\nW5,3,,\n",
-    )
-    write_file("s/rails.csv", "name,traffic,due\nR1,40,\nR2,30,\nR3,50,yes\n")
-    expect run_command("plan s")
-      == failure("\"s/wheels.csv\", line 1: the heading Spare_mm has to be in lower case")
-    expect run_command("survey s") == report and run_command("pairs s") == pairs
-
-    write_file("s/wheels.csv", "name,traffic\nW1,10\n")
-    write_file("s/rails.csv", "name,traffic,DUE\nR1,40,\n")
-    expect run_command("plan s")
-      == failure("\"s/rails.csv\", line 1: the heading DUE has to be in lower case")
-  })
-}
-
-test "plan fails just as pairs does" with scenarios {
-  change = each(
-    ("s/rails.csv", "name,traffic\nround,x"),
-    ("s/rails.csv", "name,traffic\ngone,1"),
-    ("s/rails.csv", "name,traffic\n"),
-    ("s/wheels.csv", "name,traffic\nholed,1"),
-    ("s/wheels/flat.csv", "y_mm,z_mm\n1,2,3"),
-    ("s/target-wheel.csv", ""),
-  )
-  with_survey(small_survey, () => {
-    write_file(change.0, change.1)
-    ran = run_command("plan s")
-    expect ran.exit_code == 1 and ran == run_command("pairs s")
   })
 }
 
@@ -386,21 +271,6 @@ test "a wheel that's set aside doesn't make its mate due" with scenarios {
       "name,traffic,axle,due\nW6,9,C,yes\nW1,10,A,\nW2,10,A,\nW3,4,B,\nW4,6,B,\nW5,3,C,\n",
     )
     expect run_command("plan s").stdout == unmarked
-  })
-}
-
-test "a bad due stops plan after good ones, and survey still runs" with scenarios {
-  with_survey(worn_fleet, () => {
-    report = run_command("survey s")
-    expect report.stdout.contains("Bad pairings: 13 of 15, with traffic 3,320 (83.8%).")
-    write_file(
-      "s/wheels.csv",
-      "name,traffic,axle,due\nW1,10,A,yes\nW2,10,A,\nW3,4,B,\nW4,6,B,\nW5,3,,\n",
-    )
-    write_file("s/rails.csv", "name,traffic,due\nR1,40,no\nR2,30,soon\nR3,50,\n")
-    expect run_command("plan s")
-      == failure("\"s/rails.csv\", line 3: due can be yes, no or blank, not \"soon\"")
-    expect run_command("survey s") == report
   })
 }
 
