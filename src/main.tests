@@ -7,12 +7,13 @@ pub fn with_files(files: [(Text, Text)], scene: fn()) {
   scenarios.run(main, autostart: false, files: files.map(x => (x.0, x.1.bytes)), scene)
 }
 
+pub fn with_survey(layout: Layout, scene: fn()) { with_files(layout.files(), scene) }
+
 pub fn failure(message: Str) -> CommandResult {
   CommandResult { exit_code: 1, stderr: "wheelrail: {message}\n" }
 }
 
-pub fn with_survey(layout: Layout, scene: fn()) { with_files(layout.files(), scene) }
-
+// What `plan` prints, given its rows and the lines on standard error.
 pub fn planned(rows: [Str], warnings: [Str] = []) -> CommandResult {
   CommandResult {
     stdout: "rank,job,name,mate,cut_mm,cost,saves,bad_traffic_left\n{as_lines(rows)}",

@@ -4,7 +4,7 @@ import ./drawings { worn_rail, worn_wheel }
 import ./layouts { Layout, small_survey, worn_fleet }
 import ./main { failure, with_survey }
 
-test "a damaged survey stops the run" with scenarios {
+test "a damaged survey stops the run, in plan just as in pairs" with scenarios {
   (file, text, message) = each(
     ("s/rails.csv", "name,traffic\nround,x", "\"s/rails.csv\", line 2: \"x\" isn't a whole"),
     ("s/rails.csv", "name,traffic\ngone,1", "\"s/rails/gone.csv\": no such file"),
@@ -18,26 +18,11 @@ test "a damaged survey stops the run" with scenarios {
     ran = run_command("pairs s")
     expect ran.exit_code == 1 and ran.stdout == ""
     expect ran.stderr.contains(message)
+    expect run_command("plan s") == ran
   })
 }
 
-test "plan fails just as pairs does" with scenarios {
-  change = each(
-    ("s/rails.csv", "name,traffic\nround,x"),
-    ("s/rails.csv", "name,traffic\ngone,1"),
-    ("s/rails.csv", "name,traffic\n"),
-    ("s/wheels.csv", "name,traffic\nholed,1"),
-    ("s/wheels/flat.csv", "y_mm,z_mm\n1,2,3"),
-    ("s/target-wheel.csv", ""),
-  )
-  with_survey(small_survey, () => {
-    write_file(change.0, change.1)
-    ran = run_command("plan s")
-    expect ran.exit_code == 1 and ran == run_command("pairs s")
-  })
-}
-
-test "a bad spare_mm or a third wheel stops plan, even on a set-aside profile, and nothing else"
+test "a bad spare_mm, due or axle stops plan, even on a set-aside profile, and nothing else"
     with scenarios {
   (file, text, message) = each(
     (
@@ -52,44 +37,30 @@ test "a bad spare_mm or a third wheel stops plan, even on a set-aside profile, a
     ),
     (
       "s/wheels.csv",
+      "name,traffic,due\nflat,10,yes\nholed,1000,soon\nhollow,3,\n",
+      "line 3: due can be yes, no or blank, not \"soon\"",
+    ),
+    (
+      "s/rails.csv",
+      "name,traffic,due\nround,5,no\nridged,2,soon\n",
+      "line 3: due can be yes, no or blank, not \"soon\"",
+    ),
+    (
+      "s/wheels.csv",
       "name,traffic,axle\nflat,10,A\nholed,1000,A\nhollow,3,A\n",
       "line 4: axle A already has two wheels",
     ),
   )
+  is_a_wheel_due = each(false, true)
   with_survey(small_survey, () => {
     (report, pairs) = (run_command("survey s"), run_command("pairs s"))
+    if is_a_wheel_due {
+      write_file("s/wheels.csv", "name,traffic,due\nflat,10,yes\nholed,1000,\nhollow,3,\n")
+    }
+
     write_file(file, text)
     expect run_command("plan s") == failure("\"{file}\", {message}")
     expect run_command("survey s") == report and run_command("pairs s") == pairs
-  })
-}
-
-test "a bad due stops plan, even on a set-aside profile, and nothing else" with scenarios {
-  (file, text) = each(
-    ("s/wheels.csv", "name,traffic,due\nflat,10,yes\nholed,1000,soon\nhollow,3,\n"),
-    ("s/rails.csv", "name,traffic,due\nround,5,no\nridged,2,soon\n"),
-  )
-  with_survey(small_survey, () => {
-    (report, pairs) = (run_command("survey s"), run_command("pairs s"))
-    write_file(file, text)
-    expect run_command("plan s")
-      == failure("\"{file}\", line 3: due can be yes, no or blank, not \"soon\"")
-    expect run_command("survey s") == report and run_command("pairs s") == pairs
-  })
-}
-
-test "a bad due stops plan after good ones, and survey still runs" with scenarios {
-  with_survey(worn_fleet, () => {
-    report = run_command("survey s")
-    expect report.stdout.contains("Bad pairings: 13 of 15, with traffic 3,320 (83.8%).")
-    write_file(
-      "s/wheels.csv",
-      "name,traffic,axle,due\nW1,10,A,yes\nW2,10,A,\nW3,4,B,\nW4,6,B,\nW5,3,,\n",
-    )
-    write_file("s/rails.csv", "name,traffic,due\nR1,40,no\nR2,30,soon\nR3,50,\n")
-    expect run_command("plan s")
-      == failure("\"s/rails.csv\", line 3: due can be yes, no or blank, not \"soon\"")
-    expect run_command("survey s") == report
   })
 }
 
@@ -118,6 +89,7 @@ test "a third wheel on an axle stops plan, but not pairs" with scenarios {
 test "a column's heading in capitals stops plan, and nothing else" with scenarios {
   with_survey(worn_fleet, () => {
     (report, pairs) = (run_command("survey s"), run_command("pairs s"))
+    expect report.stdout.contains("Bad pairings: 13 of 15, with traffic 3,320 (83.8%).")
     write_file(
       "s/wheels.csv",
       "name,traffic,axle, Spare_mm \nW1,10,A,0.1\nW2,10,A,\nW3,4,B,\nW4,6,B,\nW5,3,,\n",
