@@ -38,6 +38,10 @@ pub const holed_wheel = holed(45, 1)
 pub const ridged_rail = traced(parabola(0.01))
 pub const round_rail = traced(parabola(0.001))
 
+// These have no flange, and reach just past the contact zone.
+pub const level_tread = traced([(-46, 0), (46, 0)])
+pub const hollow_tread = traced([(-46, 0), (-20, 0), (-12, 1.5), (12, 1.5), (20, 0), (46, 0)])
+
 // A wheel with a level tread, whose flange has worn `thinner`, and whose tread is `hollow`.
 pub fn worn_wheel(
   thinner: Millimeters = 0,

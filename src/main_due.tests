@@ -1,7 +1,7 @@
 // How `plan` treats the work that's due.
 import server/scenarios { run_command, write_file }
-import ./drawings { holed_wheel }
-import ./layouts { worn_fleet }
+import ./drawings { holed_wheel, hollow_tread, level_tread, worn_rail }
+import ./layouts { Layout, worn_fleet }
 import ./main { planned, with_survey }
 
 test "a due job opens the plan, and is paid for out of the budget" with scenarios {
@@ -98,6 +98,23 @@ test "a due job that saves nothing, or costs too much, leaves the plan as it was
         "due but not ranked: grind R1: doesn't help",
         "due but not ranked: grind R3: over the budget",
       ],
+    )
+  })
+}
+
+test "a due wheel that has the target's shape already holds up no other" with scenarios {
+  layout = Layout {
+    wheel_columns: "name,traffic,due",
+    wheels: [("W1,4,yes", level_tread), ("W2,3,yes", hollow_tread)],
+    rails: [("R1,5", worn_rail()), ("R2,2", worn_rail(ridge: 0.4))],
+    target_wheel: level_tread,
+    target_rail: worn_rail(),
+  }
+
+  with_survey(layout, () => {
+    expect run_command("plan s") == planned(
+      ["1,turn,W2,,0.0,1,15,14", "2,grind,R2,,0.4,2,14,0"],
+      ["due but not ranked: turn W1: doesn't help"],
     )
   })
 }

@@ -1,6 +1,9 @@
 // How `inspect`, `pairs` and `survey` judge the pairings, and the repairs that `survey` ranks.
 import server/scenarios { CommandResult, run_command, write_file }
-import ./drawings { Corner, hollow_wheel, mirrored, ridged_rail, round_rail, traced }
+import ./drawings {
+  Corner, hollow_tread, hollow_wheel, mirrored, new_side, ridged_rail, round_rail, traced,
+  worn_rail,
+}
 import ./layouts { Layout, Row, small_survey }
 import ./lengths { Millimeters }
 import ./main { with_files, with_survey }
@@ -21,6 +24,27 @@ test "inspect shows each shift of one pairing" with scenarios {
       Verdict: narrow band, jump, double contact
 
       """
+  })
+}
+
+test "inspect takes the shifts that it's given" with scenarios {
+  with_files([("w.csv", hollow_tread), ("r.csv", worn_rail())], () => {
+    expect run_command("inspect w.csv r.csv --max-shift 2.0 --shift-step 1.0") == CommandResult {
+      stdout: """
+        shift mm  gap um  rail mm  wheel mm  flange side
+            -2.0     794     17.9      19.9  ..................................O...........
+            -1.0     894     18.9      19.9  ..................................=O..........
+             0.0     994    -19.9     -19.9  .........O.........................==.........
+             1.0     894    -18.9     -19.9  .........=O...................................
+             2.0     794    -17.9     -19.9  ..........O=..................................
+
+        Wear band: 6.2 mm on the rail, 2.2 mm on the wheel
+        Longest jump: 38.8 mm
+        Widest split: 38.7 mm
+        Verdict: narrow band, jump, double contact
+
+        """,
+    }
   })
 }
 
@@ -93,6 +117,75 @@ test "a flange that lands on a ledge beside the rail's head is judged as inspect
     expect run_command("pairs s").stdout.contains("flat,round,50,2.1,0.1,0.0,0.0,narrow band\n")
     expect run_command("pairs s --jump-clear 0.1").stdout.contains("flat,round,50,2.1,0.1,0.5,0.0,")
     expect run_command("survey s").stdout.contains("flat   round       50  0.1 mm on the wheel\n")
+  })
+}
+
+fn beside_new_rail(corners: [Corner]) -> Text { worn_rail(flange_side: corners + new_side) }
+
+test "a rail with a ledge or a check rail is judged like any other" with scenarios {
+  layout = Layout {
+    wheels: [
+      ("short,3", traced([(-62, -20), (-57, -28), (-46, 0), (46, 0)])),
+      ("deep,2", traced([(-62, -25), (-57, -35), (-46, 0), (46, 0)])),
+      ("hollow,1", hollow_tread),
+    ],
+    rails: [
+      ("plain,7", worn_rail()),
+      ("ledge,5", beside_new_rail([(-66, -32), (-37, -32)])),
+      ("check,4", beside_new_rail([(-80, 5), (-72, 5), (-72, -45), (-37, -45)])),
+    ],
+  }
+
+  with_survey(layout, () => {
+    expect run_command("pairs s") == CommandResult {
+      stdout: """
+        wheel,rail,traffic,rail_band_mm,wheel_band_mm,jump_mm,split_mm,faults
+        short,plain,21,21.1,31.1,0.0,0.0,
+        short,ledge,15,21.1,31.1,0.0,0.0,
+        short,check,12,21.1,31.1,0.0,0.0,
+        deep,plain,14,21.1,31.1,0.0,0.0,
+        deep,ledge,10,2.1,0.1,0.0,0.0,narrow band
+        deep,check,8,21.1,31.1,0.0,0.0,
+        hollow,plain,7,12.2,2.2,39.3,38.7,narrow band & jump & double contact
+        hollow,ledge,5,12.2,2.2,39.3,38.7,narrow band & jump & double contact
+        hollow,check,4,12.2,2.2,39.3,38.7,narrow band & jump & double contact
+
+        """,
+    }
+
+    expect run_command("survey s") == CommandResult {
+      stdout: """
+        Tried 3 wheels on 3 rails, at 21 shifts each.
+        Bad pairings: 4 of 9, with traffic 26 (27.1%).
+
+        Narrow wear bands: 4 pairings, with traffic 26 (27.1%).
+          wheel   rail   traffic  size
+          deep    ledge       10  0.1 mm on the wheel
+          hollow  plain        7  2.2 mm on the wheel
+          hollow  ledge        5  2.2 mm on the wheel
+          hollow  check        4  2.2 mm on the wheel
+
+        Contact jumps: 3 pairings, with traffic 16 (16.7%).
+          wheel   rail   traffic  size
+          hollow  plain        7  39.3 mm
+          hollow  ledge        5  39.3 mm
+          hollow  check        4  39.3 mm
+
+        Double contacts: 3 pairings, with traffic 16 (16.7%).
+          wheel   rail   traffic  size
+          hollow  plain        7  38.7 mm apart
+          hollow  ledge        5  38.7 mm apart
+          hollow  check        4  38.7 mm apart
+
+        Repairs, best first
+          Wheels would be reshaped to the shape of short, the best one measured.
+          Rails would be ground to the shape of plain, the best one measured.
+          rank  repair                saves  bad traffic left
+             1  reshape wheel hollow     16                10
+             2  reshape wheel deep       10                 0
+
+        """,
+    }
   })
 }
 

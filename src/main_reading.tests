@@ -1,8 +1,69 @@
 // What the commands make of the files that they read, and the mistakes that stop them.
 import server/scenarios { CommandResult, run_command, write_file }
-import ./drawings { worn_rail, worn_wheel }
+import ./drawings { hollow_tread, level_tread, worn_rail, worn_wheel }
 import ./layouts { Layout, small_survey, worn_fleet }
 import ./main { failure, with_survey }
+
+// The same points as a spreadsheet might save them: backward, with their columns swapped and a
+// note.
+fn resaved(file: Str) -> Text {
+  var text = "\u{feff}z_mm,note,y_mm\r\n"
+  for line in reverse file.lines()[1..] {
+    (y, some(z)) = line.cut(',') else panic("a point has two cells")
+    text.add("{z},x,{y}\r\n")
+  }
+
+  text
+}
+
+test "dropouts and other layouts of a file are read, and only a stray .csv file is named"
+    with scenarios {
+  dropouts = level_tread
+    .replace("\n-7420e-3,0e-3\n", "\n-7.42,NaN\n")
+    .replace("\n12365e-3,0e-3\n", "\n12.365,\n")
+  expect dropouts.contains(",NaN\n") and dropouts.contains(",\n")
+  layout = Layout {
+    wheels: [("W1,4", dropouts), ("W2,3", hollow_tread)],
+    rails: [("R1,5", resaved(worn_rail())), ("R2,2", worn_rail(ridge: 0.4))],
+    target_wheel: hollow_tread,
+    target_rail: worn_rail(ridge: 0.4),
+  }
+
+  with_survey(layout, () => {
+    write_file("s/rails/R3.csv", worn_rail())
+    write_file("s/rails/notes.txt", "not a profile\n")
+    expect run_command("survey s") == CommandResult {
+      stdout: """
+        Tried 2 wheels on 2 rails, at 21 shifts each.
+        Bad pairings: 3 of 4, with traffic 29 (59.2%).
+
+        Set aside
+          rails/R3.csv  not in the list of traffic
+
+        Narrow wear bands: 3 pairings, with traffic 29 (59.2%).
+          wheel  rail  traffic  size
+          W2     R1         15  2.2 mm on the wheel
+          W1     R2          8  0.7 mm on the rail
+          W2     R2          6  2.2 mm on the wheel
+
+        Contact jumps: 2 pairings, with traffic 21 (42.9%).
+          wheel  rail  traffic  size
+          W2     R1         15  39.3 mm
+          W2     R2          6  39.3 mm
+
+        Double contacts: 2 pairings, with traffic 21 (42.9%).
+          wheel  rail  traffic  size
+          W2     R1         15  38.7 mm apart
+          W2     R2          6  38.7 mm apart
+
+        Repairs: none would reduce the bad traffic
+          Wheels would be reshaped to target-wheel.csv.
+          Rails would be ground to target-rail.csv.
+
+        """,
+    }
+  })
+}
 
 test "a damaged survey stops the run, in plan just as in pairs" with scenarios {
   (file, text, message) = each(
@@ -19,6 +80,18 @@ test "a damaged survey stops the run, in plan just as in pairs" with scenarios {
     expect ran.exit_code == 1 and ran.stdout == ""
     expect ran.stderr.contains(message)
     expect run_command("plan s") == ran
+  })
+}
+
+test "a mistake in the wheels is named before one in the rails" with scenarios {
+  layout = Layout {
+    wheels: [("W1,4", "y_mm,z_mm\n-46,0\n-45,oops\n")],
+    rails: [("R1,many", worn_rail())],
+  }
+
+  with_survey(layout, () => {
+    expect run_command("survey s")
+      == failure("\"s/wheels/W1.csv\", line 3: \"oops\" isn't a length from -1000 to 1000 mm")
   })
 }
 

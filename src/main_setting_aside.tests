@@ -1,6 +1,8 @@
 // Which profiles the commands set aside, rule by rule, and that those then change nothing.
-import server/scenarios { run_command, write_file }
-import ./drawings { Corner, holed, holed_wheel, hollow_wheel, mirrored, round_rail, traced }
+import server/scenarios { CommandResult, run_command, write_file }
+import ./drawings {
+  Corner, holed, holed_wheel, hollow_wheel, level_tread, mirrored, round_rail, traced, worn_rail,
+}
 import ./layouts { Layout, Row, small_survey }
 import ./lengths { Millimeters }
 import ./main { as_lines, failure, planned, with_files, with_survey }
@@ -180,6 +182,22 @@ test "a wheel is set aside if the rest of it hangs far below what's in its zone"
   })
 }
 
+// A wheel that's traced all the way around, from the middle of its tread.
+fn whole_wheel(flange: Millimeters) -> Text {
+  traced([(0, 0), (62, 0), (62, 30), (-60, 30), (-60, -flange), (-50, -flange), (-50, 0), (0, 0)])
+}
+
+test "a wheel with a flange 45 mm deep is set aside even as a whole section" with scenarios {
+  wheels: List<Row> = [("deep,2", whole_wheel(45)), ("less,3", whole_wheel(44.999))]
+  with_survey(Layout { wheels, rails: [("R1,5", worn_rail())] }, () => {
+    expect run_command("survey s") == CommandResult {
+      stdout: good_report("1 wheel on 1 rail", 1, [
+        "wheels/deep.csv  running surface not measured",
+      ]),
+    }
+  })
+}
+
 test "a rail is set aside if something is above its top, and nothing is far below it"
     with scenarios {
   foot: List<Corner> = [(75, -150), (75, -160), (-75, -160), (-75, -150)]
@@ -194,7 +212,7 @@ test "a rail is set aside if something is above its top, and nothing is far belo
     ("down9,6", traced([(-45, -9.999), (-45, 0), (60, 0), (60, 5)])),
     ("check,7", traced([(-90, 20), (-80, 20), (-80, -45)] + head)),
   ]
-  with_survey(Layout { wheels: [("W1,1", traced([(-46, 0), (46, 0)]))], rails }, () => {
+  with_survey(Layout { wheels: [("W1,1", level_tread)], rails }, () => {
     write_file("s/target-rail.csv", rails[1].1)
     expect run_command("survey s").stdout == good_report("1 wheel on 4 rails", 4, [
       "rails/foot.csv   running surface not measured",
@@ -282,5 +300,22 @@ test "set-aside profiles change nothing in a plan, even as mates with no metal l
       "unchecked mate: turning hollow also cuts holed, which is set aside",
     ])
     expect ran.stderr == set_aside + warnings
+  })
+}
+
+test "plan fails if every rail is set aside" with scenarios {
+  layout = Layout {
+    wheels: [("W1,4", level_tread)],
+    rails: [("R1,5", traced([(-10, 0), (10, 0)]))],
+  }
+
+  with_survey(layout, () => {
+    expect run_command("plan s") == CommandResult {
+      exit_code: 1,
+      stderr: as_lines([
+        "set aside rails/R1.csv: not measured from -40.0 to -10.0 mm",
+        "wheelrail: there's no complete rail",
+      ]),
+    }
   })
 }
