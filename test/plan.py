@@ -100,90 +100,130 @@ def mark_due(rng, lists):
         write(f"s/{part}s.csv", rows)
 
 
-def slow_plan(lists, shift, turn_cost, pass_cost, pass_depth, budget):
-    """Returns the rows, and the warnings that follow the lines for what's set aside."""
-    pairs, _ = run("pairs", "all", "--max-shift", shift)
-    bad = {(pair["wheel"], pair["rail"]) for pair in pairs if pair["faults"]}
-    kept = {p: [row for row in lists[p] if any(row["name"] == x[p] for x in pairs)] for p in lists}
+class Fleet:
+    """The profiles that are surveyed, which of their pairings are bad, and each part's target."""
 
-    def met(wheel):
-        return sum(rail["traffic"] for rail in kept["rail"] if (wheel, rail["name"]) in bad)
+    def __init__(self, lists, shift):
+        pairs, _ = run("pairs", "all", "--max-shift", shift)
+        self.bad = {(pair["wheel"], pair["rail"]) for pair in pairs if pair["faults"]}
+        self.kept = {
+            part: [row for row in rows if any(row["name"] == pair[part] for pair in pairs)]
+            for part, rows in lists.items()
+        }
+        self.targets = {part: "target" if has_target(part) else self.stand_in(part) for part in lists}
 
-    def borne(rail):
-        return sum(wheel["traffic"] for wheel in kept["wheel"] if (wheel["name"], rail) in bad)
+    def stand_in(self, part):
+        def met(wheel):
+            return sum(row["traffic"] for row in self.kept["rail"] if (wheel, row["name"]) in self.bad)
 
-    targets, jobs = {}, []
-    for part, badness in ("wheel", met), ("rail", borne):
-        stand_in = min((row["name"] for row in kept[part]), key=badness)
-        targets[part] = "target" if has_target(part) else stand_in
+        def borne(rail):
+            return sum(row["traffic"] for row in self.kept["wheel"] if (row["name"], rail) in self.bad)
+
+        return min((row["name"] for row in self.kept[part]), key=met if part == "wheel" else borne)
+
+    def bad_traffic(self, jobs):
+        """Counts everything again, with these jobs done."""
+        done = {name for job in jobs for name in job.names}
+
+        def shape(part, row):
+            return self.targets[part] if row["name"] in done else row["name"]
+
+        return sum(
+            wheel["traffic"] * rail["traffic"]
+            for wheel in self.kept["wheel"]
+            for rail in self.kept["rail"]
+            if (shape("wheel", wheel), shape("rail", rail)) in self.bad
+        )
+
+    def saving(self, done, job):
+        return self.bad_traffic(done) - self.bad_traffic(done + [job])
+
+
+def list_jobs(fleet, shift, turn_cost, pass_cost, pass_depth):
+    jobs = []
+    for part in "wheel", "rail":
         groups = defaultdict(list)
-        for row in kept[part]:
+        for row in fleet.kept[part]:
             groups[part == "wheel" and row["axle"] or row["name"]].append(row)
         for rows in groups.values():
             names = [row["name"] for row in rows]
-            depth = max(cut(part, name, targets[part], shift) for name in names)
+            depth = max(cut(part, name, fleet.targets[part], shift) for name in names)
             passes = max(1, -(-depth // pass_depth))
             verb, cost = ("turn", turn_cost) if part == "wheel" else ("grind", passes * pass_cost)
             is_worn = any(row["spare_mm"] and depth > micrometers(row["spare_mm"]) for row in rows)
             is_due = any(row.get("due") == "yes" for row in rows)
             jobs.append(Job(verb, names, depth, cost, is_worn, is_due))
+    return jobs
 
-    def bad_traffic(done):
-        def shape(part, row):
-            return targets[part] if row["name"] in done else row["name"]
 
-        return sum(
-            wheel["traffic"] * rail["traffic"]
-            for wheel in kept["wheel"]
-            for rail in kept["rail"]
-            if (shape("wheel", wheel), shape("rail", rail)) in bad
-        )
-
-    def saving(done, names):
-        return bad_traffic(done) - bad_traffic(done + names)
+def rank(fleet, jobs, budget):
+    ranked = []
 
     def can_do(job):
-        return not job.is_worn and job.cost <= budget and saving(done, job.names) > 0
+        fits = sum(each.cost for each in ranked) + job.cost <= budget
+        return not job.is_worn and fits and fleet.saving(ranked, job) > 0
 
-    def in_turn():
-        yield from (job for job in helpful if job.is_due and can_do(job))
-        while choices := [job for job in helpful if not job.is_due and can_do(job)]:
-            yield max(choices, key=lambda job: Fraction(saving(done, job.names), job.cost))
+    helpful = [job for job in jobs if fleet.saving([], job) > 0]
+    for job in helpful:
+        if job.is_due and can_do(job):
+            ranked.append(job)
+    while choices := [job for job in helpful if not job.is_due and can_do(job)]:
+        ranked.append(max(choices, key=lambda job: Fraction(fleet.saving(ranked, job), job.cost)))
+    return ranked
 
-    helpful = [job for job in jobs if saving([], job.names) > 0]
-    done, plan, money = [], [], budget
-    for verb, names, depth, cost, _, _ in in_turn():
-        left = bad_traffic(done + names)
-        plan.append([len(plan) + 1, verb, *(names + [""])[:2], depth, cost, saving(done, names), left])
-        done, budget = done + names, budget - cost
-    for verb, names, depth, _, is_worn, _ in helpful:
-        if is_worn:
-            job = f"too worn to {verb}"
-            plan.append(["", job, *(names + [""])[:2], depth, "", saving([], names), ""])
 
-    warnings = [
+def plan_rows(fleet, jobs, ranked):
+    def work(job):
+        return [*(job.names + [""])[:2], job.depth]
+
+    rows = []
+    for i, job in enumerate(ranked):
+        saves, left = fleet.saving(ranked[:i], job), fleet.bad_traffic(ranked[: i + 1])
+        rows.append([i + 1, job.verb, *work(job), job.cost, saves, left])
+    for job in jobs:
+        if job.is_worn and (saves := fleet.saving([], job)) > 0:
+            rows.append(["", f"too worn to {job.verb}", *work(job), "", saves, ""])
+    return [[str(cell) for cell in row] for row in rows]
+
+
+def stand_in_warnings(fleet):
+    return [
         f"no target for {part}s: cuts are to the shape of {name}"
-        for part, name in targets.items()
+        for part, name in fleet.targets.items()
         if name != "target"
     ]
 
-    # The lathe cuts every wheel that's listed on the axle, so any that the job leaves out is named.
-    axle_of = {row["name"]: row["axle"] for row in lists["wheel"]}
-    warnings += [
-        f"unchecked mate: turning {name} also cuts {other}, which is set aside"
-        for _, verb, name, mate, *_ in plan
-        if verb == "turn" and axle_of[name]
+
+def mate_warnings(wheels, ranked):
+    """The lathe cuts every wheel that's listed on the axle, so any that a job leaves out is named."""
+    axle_of = {row["name"]: row["axle"] for row in wheels}
+    return [
+        f"unchecked mate: turning {job.names[0]} also cuts {other}, which is set aside"
+        for job in ranked
+        if job.verb == "turn" and axle_of[job.names[0]]
         for other, axle in axle_of.items()
-        if axle == axle_of[name] and other not in (name, mate)
+        if axle == axle_of[job.names[0]] and other not in job.names
     ]
 
+
+def due_warnings(jobs, ranked, money):
+    warnings = []
     for job in (job for job in jobs if job.is_due):
-        if job.names[0] in done:
+        if job in ranked:
             money -= job.cost
             continue
         why = "too worn" if job.is_worn else "over the budget" if job.cost > money else "doesn't help"
         warnings.append(f"due but not ranked: {job.verb} {' and '.join(job.names)}: {why}")
-    return [[str(cell) for cell in row] for row in plan], warnings
+    return warnings
+
+
+def slow_plan(lists, shift, turn_cost, pass_cost, pass_depth, budget):
+    """Returns the rows, and the warnings that follow the lines for what's set aside."""
+    fleet = Fleet(lists, shift)
+    jobs = list_jobs(fleet, shift, turn_cost, pass_cost, pass_depth)
+    ranked = rank(fleet, jobs, budget)
+    warnings = stand_in_warnings(fleet) + mate_warnings(lists["wheel"], ranked)
+    return plan_rows(fleet, jobs, ranked), warnings + due_warnings(jobs, ranked, budget)
 
 
 def forgotten(lists, plan, logged):
