@@ -24,7 +24,7 @@ fn expect_plain_answers(scene: Scene) -> Bool {
       expected = plain.settle(scene.wheel, scene.rails[rail], shift, scene.sweep.tolerance)
       expect lowering.gap(stance, bundle, step, k) == expected.gap
       expect rack.first + Int(contacts.group[k]) * 5 + contacts.bit[k] == expected.cell
-      expect shapes.cells_in(patch.groups, patch.from, patch.to, k, rack.first) == expected.touching
+      expect shapes.cells_in(patch, k, rack.first) == expected.touching
       for block, row in reached {
         expect (row[k] == 1) == expected.touching.any(cell => (cell - rack.first) / 10 == block)
       }

@@ -1,4 +1,5 @@
 import random
+import ./shapes { cells_in }
 
 // Each lane is a few runs of cells, or for some a scatter. The list has stale groups around them.
 fn random_patch(edit rng: random.Rng, from: Size, to: Size) -> Patch {
@@ -20,15 +21,6 @@ fn random_patch(edit rng: random.Rng, from: Size, to: Size) -> Patch {
   Patch { from, to, groups }
 }
 
-fn members(patch: Patch, lane: Int) -> List<Int> {
-  var cells = List<Int>()
-  for cell in patch.from * 5..patch.to * 5 {
-    if ((patch.groups[cell / 5][lane] >> (cell % 5)) & 1) == 1 { cells.push(cell) }
-  }
-
-  cells
-}
-
 test "counts and breaks agree with a list" (seed: u32) {
   var rng = random.new(seed)
   from = rng.below(9)
@@ -38,7 +30,7 @@ test "counts and breaks agree with a list" (seed: u32) {
   patch.widen_to_breaks(edit widest)
   count = patch.count()
   for k in 0..lane_count {
-    cells = members(patch, k)
+    cells = cells_in(patch, k)
     var expected = Int(at_least)
     for i in 1..cells.size { expected = max(expected, cells[i] - cells[i - 1] - 1) }
     expect (Int(widest[k]), Int(count[k])) == (expected, cells.size)
@@ -54,7 +46,7 @@ test "adding moved patches agrees with a list" (seed: u32) {
   whole.add(part, a)
   whole.add(part, b)
   for k in 0..lane_count {
-    expect Set.of(members(whole, k)) == Set.of(members(part, k).flat_map(n => [n + a, n + b]))
+    expect Set.of(cells_in(whole, k)) == Set.of(cells_in(part, k).flat_map(n => [n + a, n + b]))
   }
 }
 
@@ -66,12 +58,13 @@ test "a move is a leap if it passes enough cells in a row that are in neither pa
   var rng = random.new(seed), way = random_patch(edit rng, 0, 9)
   clear = u16([1, 1, 2, 3, 4, 5, 6, 20][rng.below(8)])
   (before, after) = (random_patch(edit rng, 1, 6), random_patch(edit rng, 3 + rng.below(5), 9))
-  last = List.filled_by(lane_count, k => rng.choice(members(before, k)) else panic("it has one"))
-  now = List.filled_by(lane_count, k => rng.choice(members(after, k)) else panic("it has one"))
+  last = List.filled_by(lane_count, k => rng.choice(cells_in(before, k)) else panic("it has one"))
+  now = List.filled_by(lane_count, k => rng.choice(cells_in(after, k)) else panic("it has one"))
   found = leaps(before, places(last), after, places(now), clear, edit way)
   for k in 0..lane_count {
     (low, high) = (min(last[k], now[k]), max(last[k], now[k]))
-    touched = (members(before, k) + members(after, k)).filter(cell => low <= cell <= high).sorted()
+    touched =
+      (cells_in(before, k) + cells_in(after, k)).filter(cell => low <= cell <= high).sorted()
     is_leap =
       touched.any(cell => cell < high and not touched.any(next => cell < next <= cell + clear))
     expect found[k] == if is_leap { high - low } else { 0 }

@@ -2,6 +2,7 @@
 import random
 import ./packed { Packed }
 import ./pairing { Sweep }
+import ./patch { Patch }
 import ./profile { Height, Profile }
 import ./rack { Rack }
 
@@ -59,11 +60,11 @@ fn bumpy(edit rng: random.Rng, reach: Int, curve: Int, ripple: Int, noise: Int) 
   Profile { first, heights }
 }
 
-// The cells of one lane of a patch, as a rail numbers them.
-pub fn cells_in(groups: [[u8; 64]], from: Size, to: Size, lane: Int, first: Int) -> List<Int> {
+// The cells of one lane of a patch, numbered from `first`.
+pub fn cells_in(patch: Patch, lane: Int, first: Int = 0) -> List<Int> {
   var cells = List<Int>()
-  for cell in from * 5..to * 5 {
-    if ((groups[cell / 5][lane] >> (cell % 5)) & 1) == 1 { cells.push(first + cell) }
+  for cell in patch.from * 5..patch.to * 5 {
+    if ((patch.groups[cell / 5][lane] >> (cell % 5)) & 1) == 1 { cells.push(first + cell) }
   }
 
   cells
