@@ -16,8 +16,10 @@ data Offers { stripes: List<List<Offer>>, tops: List<Bid> }
 
 data Market { running: Running, wheels: Offers, rails: Offers }
 
-fn Market.new(verdicts: Verdicts, jobs: [Job]) -> Market {
-  running = Running(verdicts)
+// Offers `jobs`, with what each would save after those that are `done`.
+fn Market.new(verdicts: Verdicts, jobs: [Job], done: [Job]) -> Market {
+  var running = Running(verdicts)
+  for repair in done.flat_map(repairs_in) { running.carry_out(verdicts, repair) }
   wheels = Offers(jobs, :wheel, verdicts.wheels.traffic, running.wheels)
   rails = Offers(jobs, :rail, verdicts.rails.traffic, running.rails)
   Market { running, wheels, rails }
@@ -32,11 +34,7 @@ fn Market.take_best(edit self) -> Size? {
 
 // A job changes the savings on the opposite side, and none on its own.
 fn Market.carry_out(edit self, verdicts: Verdicts, job: Job) {
-  @running.carry_out(verdicts, Repair { part: job.part, index: job.index })
-  if job.mate is some(index) {
-    @running.carry_out(verdicts, Repair { part: job.part, index })
-  }
-
+  for repair in repairs_in(job) { @running.carry_out(verdicts, repair) }
   match job.part {
     :wheel => @rails.update(@running.rails)
     :rail => @wheels.update(@running.wheels)

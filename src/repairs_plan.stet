@@ -48,91 +48,118 @@ pub fn plan(verdicts: Verdicts, jobs: [Job], budget: u32?) -> Plan {
     == jobs.filter(job => job.is_too_worn and saved_alone(verdicts, job) > 0)
   claim every pick in result.too_worn { pick.saving == saved_alone(verdicts, pick.job) }
 
-  nothing_done = verdicts.nothing_done()
-  var others = List<Job>(), too_worn = List<Pick>()
-  for job in jobs {
-    saving = verdicts.job_saving(nothing_done, job)
-    proof job_saving_is_exact(verdicts, nothing_done, [], job)
-    if saving <= 0 { continue }
-    if job.is_too_worn {
-      too_worn.push(Pick { job, saving })
-    } else if not job.is_due {
-      others.push(job)
+  var draft = Draft(verdicts, budget)
+  var due = List<Candidate>(), others = List<Candidate>(), too_worn = List<Pick>()
+  for at, job in jobs {
+    invariant jobs_of(due) == jobs[..at].filter(each => each.is_due)
+    invariant every each in due { each.job.is_due and jobs.has(each.job) }
+    invariant every each in others { not each.job.is_due and jobs.has(each.job) }
+    invariant every listed in jobs[..at] {
+      not listed.is_due or any each in due { each.job == listed }
     }
+
+    saving = verdicts.job_saving(draft.done, job)
+    proof job_saving_is_exact(verdicts, draft.done, [], job)
+    candidate = Candidate { job, saving_alone: saving }
+    if job.is_due { due.push(candidate) } else { others.push(candidate) }
+    if job.is_too_worn and saving > 0 { too_worn.push(Pick { job, saving }) }
   }
 
-  (ranked, missed) = rank_jobs(verdicts, jobs.filter(job => job.is_due), others, budget)
-  Plan { ranked, too_worn, missed }
+  missed = draft.rank_due(verdicts, due)
+  draft.rank_by_value(verdicts, others)
+  Plan { ranked: draft.ranked, too_worn, missed }
 }
 
-// Each of the `others` would help by itself, and isn't too worn.
-fn rank_jobs(
-  verdicts: Verdicts,
-  due: [Job],
-  others: [Job],
-  budget: u32?,
-) -> (List<Pick>, List<Miss>) {
-  proved require every job in due { job.is_due }
-  proved require every job in others { not job.is_due and could_help(verdicts, job) }
-  claim is_sound(verdicts, result.0, budget)
-  claim every pick in result.0 {
-    (due.has(pick.job) or others.has(pick.job)) and could_help(verdicts, pick.job)
+// A job, and what it would save if it were the only one done.
+data Candidate { job: Job, saving_alone: i128 }
+
+// A plan in the making. `done` marks the profiles that the ranked jobs cut.
+data Draft { budget: u32?, ranked: List<Pick>, spent: i128, done: Each<Bool> }
+
+fn Draft.new(verdicts: Verdicts, budget: u32?) -> Draft {
+  Draft { budget, ranked: [], spent: 0, done: verdicts.nothing_done() }
+}
+
+// Gives each due job one turn, in order, and returns those that got no rank.
+fn Draft.rank_due(edit self, verdicts: Verdicts, due: [Candidate]) -> List<Miss> {
+  proved require @is_consistent(verdicts), @ranked.is_empty(), have_true_savings(verdicts, due)
+  claim @is_consistent(verdicts), @budget == old @budget
+  claim @ranked == taken_in_turn(verdicts, jobs_of(due), @budget)
+  claim result == missed_in_turn(verdicts, jobs_of(due), @budget)
+  claim every pick in @ranked { is_fair_pick(verdicts, due, pick) }
+  claim every each in due { is_mentioned(each.job, @ranked, result) }
+
+  var missed = List<Miss>()
+  for turn, candidate in due {
+    invariant @is_consistent(verdicts), @budget == old @budget
+    invariant @ranked == taken_in_turn(verdicts, jobs_of(due)[..turn], @budget)
+    invariant missed == missed_in_turn(verdicts, jobs_of(due)[..turn], @budget)
+    invariant every pick in @ranked { is_fair_pick(verdicts, due, pick) }
+    invariant every each in due[..turn] { is_mentioned(each.job, @ranked, missed) }
+
+    if @try_to_rank(verdicts, candidate) is some(obstacle) {
+      missed.push(Miss { job: candidate.job, obstacle })
+    }
   }
 
-  claim opens_with(result.0, taken_in_turn(verdicts, due, budget))
-  claim result.1 == missed_in_turn(verdicts, due, budget)
-  claim every job in due { is_mentioned(job, result.0, result.1) }
+  missed
+}
 
-  nothing_done = verdicts.nothing_done()
-  var done = copy nothing_done, ranked = List<Pick>(), missed = List<Miss>(), spent: i128 = 0
-  var market = Market(verdicts, others)
+// Ranks the job that saves the most for its cost, again and again.
+fn Draft.rank_by_value(edit self, verdicts: Verdicts, others: [Candidate]) {
+  proved require @is_consistent(verdicts), have_true_savings(verdicts, others)
+  claim @is_consistent(verdicts), @budget == old @budget
+  claim is_extended(verdicts, old @ranked, @ranked, others)
 
-  // Each job gets one turn at most.
-  for turn in 0..due.size + others.size {
-    invariant records(verdicts, done, steps_in(ranked))
-    invariant spent == ranked.sum(pick => pick.job.cost)
-    invariant is_sound(verdicts, ranked, budget)
-    invariant if turn <= due.size { ranked == taken_in_turn(verdicts, due[..turn], budget) }
-    invariant missed == missed_in_turn(verdicts, due[..min(turn, due.size)], budget)
-    invariant every job in due[..min(turn, due.size)] { is_mentioned(job, ranked, missed) }
-
-    invariant if turn >= due.size { opens_with(ranked, taken_in_turn(verdicts, due, budget)) }
-    invariant if turn <= due.size {
-      every pick in ranked { pick.job.is_due }
-    }
-
-    job = if turn < due.size { due[turn] } else { others[market.take_best() else break] }
-    if job.is_too_worn {
-      missed.push(Miss { job, obstacle: :too_worn })
-      continue
-    }
-
-    // The money left only falls, so a job that doesn't fit now never will.
-    if budget is some(limit) and spent + job.cost > limit {
-      if job.is_due { missed.push(Miss { job, obstacle: :over_budget }) }
-      continue
-    }
+  // The money left only falls, so what's in a job's way now always will be.
+  open = others.filter(each => @lasting_obstacle(each) is none)
+  var market = Market(verdicts, open.map(each => each.job), @ranked.map(pick => pick.job))
+  while market.take_best() is some(at) {
+    invariant @is_consistent(verdicts), @budget == old @budget
+    invariant is_extended(verdicts, old @ranked, @ranked, others)
 
     // The market only chooses the job. What's recommended is worked out afresh.
-    saving = verdicts.job_saving(done, job)
-    proof job_saving_is_exact(verdicts, done, steps_in(ranked), job)
-    proof job_saving_is_exact(verdicts, nothing_done, [], job)
-    if job.is_due and (saving <= 0 or verdicts.job_saving(nothing_done, job) <= 0) {
-      missed.push(Miss { job, obstacle: :no_help })
-      continue
+    match @try_to_rank(verdicts, open[at]) {
+      none => market.carry_out(verdicts, open[at].job)
+      some(:over_budget) => {}
+      some(:too_worn | :no_help) => panic("the running savings are wrong")
     }
-
-    if saving <= 0 { panic("the running savings are wrong") }
-
-    proof uncut_overlaps_none(verdicts, done, ranked, job)
-    ranked.push(Pick { job, saving })
-    spent += job.cost
-    market.carry_out(verdicts, job)
-    done.set(Repair { part: job.part, index: job.index }, true)
-    if job.mate is some(index) { done.set(Repair { part: job.part, index }, true) }
   }
+}
 
-  (ranked, missed)
+// Gives the job the next rank, or else returns the first thing that's in its way.
+fn Draft.try_to_rank(edit self, verdicts: Verdicts, candidate: Candidate) -> Obstacle? {
+  proved require @is_consistent(verdicts),
+    candidate.saving_alone == saved_alone(verdicts, candidate.job)
+  claim @is_consistent(verdicts), @budget == old @budget
+  claim result == obstacle_to(verdicts, candidate.job, old @ranked, @budget)
+  claim @ranked == after_turn(verdicts, candidate.job, old @ranked, @budget)
+
+  if @lasting_obstacle(candidate) is some(obstacle) { return obstacle }
+
+  job = candidate.job
+  saving = verdicts.job_saving(@done, job)
+  proof job_saving_is_exact(verdicts, @done, steps_in(@ranked), job)
+  if saving <= 0 { return :no_help }
+
+  proof uncut_overlaps_none(verdicts, @done, @ranked, job)
+  @ranked.push(Pick { job, saving })
+  @spent += job.cost
+  for repair in repairs_in(job) { @done.set(repair, true) }
+  none
+}
+
+// Returns the first thing in a job's way that ranking other jobs can't remove.
+fn Draft.lasting_obstacle(self, candidate: Candidate) -> Obstacle? {
+  if candidate.job.is_too_worn { return :too_worn }
+  if @budget is some(limit) and @spent + candidate.job.cost > limit { return :over_budget }
+  if candidate.saving_alone <= 0 { :no_help } else { none }
+}
+
+// A job repairs its own wheel or rail, and then any mate.
+fn repairs_in(job: Job) -> List<Repair> {
+  own = Repair { part: job.part, index: job.index }
+  if job.mate is some(index) { [own, Repair { part: job.part, index }] } else { [own] }
 }
 
 // A wheel's pairings are all with rails, so what turning it saves doesn't depend on its mate.
@@ -140,9 +167,11 @@ fn Verdicts.job_saving(self, done: Each<Bool>, job: Job) -> i128 {
   require done.wheels.size == @wheels.traffic.size, done.rails.size == @rails.traffic.size
   claim is_uncut(done, job), result == saved_by_job(self, done, job)
 
-  is_cut = done.of(job.part)
-  if is_cut[job.index] or is_cut[job.mate else job.index] { panic("a profile is in just one job") }
+  var total: i128 = 0
+  for repair in repairs_in(job) {
+    if done.of(repair.part)[repair.index] { panic("a profile is in just one job") }
+    total += @saving(done, repair)
+  }
 
-  own = @saving(done, Repair { part: job.part, index: job.index })
-  if job.mate is some(index) { own + @saving(done, Repair { part: job.part, index }) } else { own }
+  total
 }

@@ -25,7 +25,10 @@ spec fn opens_with(ranked: [Pick], due: [Pick]) -> Bool {
 // Goes through the jobs in order, and takes each that has nothing in its way.
 spec fn taken_in_turn(verdicts: Verdicts, jobs: [Job], budget: u32?) -> [Pick] {
   job = jobs.last() else return []
-  above = taken_in_turn(verdicts, jobs[..jobs.size - 1], budget)
+  after_turn(verdicts, job, taken_in_turn(verdicts, jobs[..jobs.size - 1], budget), budget)
+}
+
+spec fn after_turn(verdicts: Verdicts, job: Job, above: [Pick], budget: u32?) -> [Pick] {
   if obstacle_to(verdicts, job, above, budget) is none
       and i128.of(saved_after(verdicts, above, job)) is some(saving) {
     above + [Pick { job, saving }]
@@ -59,8 +62,31 @@ spec fn is_mentioned(job: Job, ranked: [Pick], missed: [Miss]) -> Bool {
   (any pick in ranked { pick.job == job }) or (any miss in missed { miss.job == job })
 }
 
-spec fn could_help(verdicts: Verdicts, job: Job) -> Bool {
-  not job.is_too_worn and saved_alone(verdicts, job) > 0
+// Whether the draft's jobs are sound, and it has kept count of what they cut and cost.
+spec fn Draft.is_consistent(self, verdicts: Verdicts) -> Bool {
+  is_sound(verdicts, @ranked, @budget)
+    and records(verdicts, @done, steps_in(@ranked))
+    and @spent == @ranked.sum(pick => pick.job.cost)
+}
+
+spec fn have_true_savings(verdicts: Verdicts, candidates: [Candidate]) -> Bool {
+  every each in candidates { each.saving_alone == saved_alone(verdicts, each.job) }
+}
+
+spec fn jobs_of(candidates: [Candidate]) -> [Job] { candidates.map(each => each.job) }
+
+// Whether the job is one of the candidates, isn't too worn, and would help by itself.
+spec fn is_fair_pick(verdicts: Verdicts, candidates: [Candidate], pick: Pick) -> Bool {
+  (any each in candidates { each.job == pick.job })
+    and not pick.job.is_too_worn
+    and saved_alone(verdicts, pick.job) > 0
+}
+
+// Whether `after` is `before`, and then only fair picks from the candidates.
+spec fn is_extended(verdicts: Verdicts, before: [Pick], after: [Pick], from: [Candidate]) -> Bool {
+  before.size <= after.size
+    and after[..before.size] == before
+    and every i in before.size..after.size { is_fair_pick(verdicts, from, after[i]) }
 }
 
 spec fn saved_after(verdicts: Verdicts, above: [Pick], job: Job) -> Int {
