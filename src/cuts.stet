@@ -4,14 +4,14 @@ import ./profile { Profile, cell_width }
 import ./zone { Zone }
 
 // A rail is compared with its target this far each way from its center, which leaves out its sides.
-const rail_reach = 25_000
+const compared_rail_reach = 25_000
 
 // Returns the cut in micrometers. Every complete profile has the cell at y = 0.
 pub simd fn depth(zone: Zone, shape: Profile, target: Profile) -> Size {
   require shape.first <= 0 < shape.end(), target.first <= 0 < target.end()
   claim is_cut(zone, shape, target, result)
 
-  reach = (if zone.part is :rail { rail_reach } else { zone.reach }) / cell_width
+  reach = (if zone.part is :rail { compared_rail_reach } else { zone.reach }) / cell_width
   from = max(-reach, max(shape.first, target.first))
   to = min(reach + 1, min(shape.end(), target.end()))
   own = shape.heights[from - shape.first..to - shape.first]

@@ -2,10 +2,7 @@
 import ./outline { Point }
 import ./packed { Packed, Span }
 import ./survey { Listing, Member }
-import ./zone { Stretch, Zone }
-
-// A wheel that's this much lower at positive y than on the other side has its flange there.
-const flange_depth = 10_000
+import ./zone { Stretch, Zone, has_flange_on_wrong_side, has_flange_on_wrong_side_spec }
 
 pub type Reading = complete(Packed) | refused(Reason)
 
@@ -23,21 +20,21 @@ pub fn Reason.description(self) -> Text {
   }
 }
 
-// Every profile comes in through here, as main.stet claims.
+// Applies zone.stet's three rules. Every profile comes in through here, as main.stet claims.
 pub fn examine(points: [Point], zone: Zone, span: Span) -> Reading {
   // An outline becomes a profile just if it has no missing stretch, isn't a wheel that's the
   // wrong way round, and isn't just the back of a section.
   claim (result is :complete(_))
     == (zone.missing_stretch(points) is none
-      and not (zone.part is :wheel and hangs_on_wrong_side(points))
-      and not zone.lacks_running_surface(points))
+      and not (zone.part is :wheel and has_flange_on_wrong_side_spec(points))
+      and not zone.holds_only_back_spec(points))
 
   // The first of those that applies is the reason that's given.
   claim if result is :refused(reason) {
     reason
       == if zone.missing_stretch(points) is some(stretch) {
         :incomplete(stretch)
-      } else if zone.part is :wheel and hangs_on_wrong_side(points) {
+      } else if zone.part is :wheel and has_flange_on_wrong_side_spec(points) {
         :wrong_side
       } else {
         :only_back
@@ -52,20 +49,6 @@ pub fn examine(points: [Point], zone: Zone, span: Span) -> Reading {
   if zone.part is :wheel and has_flange_on_wrong_side(points) { return :refused(:wrong_side) }
   if zone.holds_only_back(points) { return :refused(:only_back) }
   :complete(packed.resample(zone.part, points, span))
-}
-
-fn has_flange_on_wrong_side(points: [Point]) -> Bool {
-  require points.size > 0
-
-  lowest = points.min_by(point => point.z) else panic("it has points")
-  lowest.y > 0 and points.all(point => point.y > 0 or point.z - lowest.z >= flange_depth)
-}
-
-// Whether some point at positive y is 10 mm or more below all of those that aren't.
-spec fn hangs_on_wrong_side(points: [Point]) -> Bool {
-  any low in points {
-    low.y > 0 and every other in points { other.y > 0 or other.z - low.z >= 10_000 }
-  }
 }
 
 // One line of a list, and what was found in its file.

@@ -1,47 +1,81 @@
-// The contact zone, and the rule for setting aside an outline that doesn't cover it.
+// The contact zone, and the three rules for setting an outline aside. `intake.examine` applies them
+// in this order, and each has its own lengths below, in micrometers.
+// 1. It has a missing stretch: a hole that counts, or an end that comes too soon.
+// 2. It's a wheel with its flange on the wrong side.
+// 3. The zone holds only the back of its section, so its running surface isn't measured.
+part zone_proof
+
 import ./lengths { Coordinate, in_millimeters }
 import ./outline { Part, Point }
 
 // A rail's zone reaches this far each way from its center, which takes in the widest heads.
-const rail_reach = 40_000
-
-// A rail's head may be narrower than the zone. A trace that gets this far below the top has gone
-// around the corner, and is taken to have left the running surface. So has one that doubles back
-// this far above a wheel's tread.
-const corner_depth = 10_000
-
-// On a rail's flange side it takes this much, which is as deep as track gauge is measured.
-const gauge_depth = 16_000
-
-// Beside the zone, a wheel is taken not to reach what's this far below a rail's top.
-const unreached_depth = 40_000
-
-// A wheel's flange doesn't hang this far below its tread.
-const max_flange_depth = 45_000
-
-// A rail's foot rises at least this far above its underside.
-const foot_height = 5000
+const rail_zone_reach = 40_000
 
 pub type Distance = Int where 0 <= it <= lengths.max_coordinate
 
 // What an outline has to cover: y from -reach to reach, with points at most max_spacing apart.
 pub data Zone { part: Part, reach: Int where it > 0, max_spacing: Distance }
 
+// A wheel's zone is all of it that can be shifted over the rail's.
+pub fn Zone.new(part: Part, max_shift: Distance, max_spacing: Distance) -> Zone {
+  reach = match part {
+    :wheel => rail_zone_reach + max_shift
+    :rail => rail_zone_reach
+  }
+
+  Zone { part, reach, max_spacing }
+}
+
+fn Zone.has(self, point: Point) -> Bool { -@reach < point.y < @reach }
+
+// The height of the highest point in the zone. A check rail beside it, say, may be higher.
+fn Zone.top(self, points: [Point]) -> Coordinate {
+  claim @is_all_below(points, result)
+  claim result == -lengths.max_coordinate
+    or any point in points { -@reach < point.y < @reach and point.z == result }
+
+  var top: Coordinate = -lengths.max_coordinate
+  for point in points {
+    if @has(point) { top = max(top, point.z) }
+  }
+
+  top
+}
+
+// The height of the lowest point in the zone.
+fn Zone.bottom(self, points: [Point]) -> Coordinate {
+  claim @is_all_above(points, result)
+  claim result == lengths.max_coordinate
+    or any point in points { @has(point) and point.z == result }
+
+  var bottom: Coordinate = lengths.max_coordinate
+  for point in points {
+    if @has(point) { bottom = min(bottom, point.z) }
+  }
+
+  bottom
+}
+
+// Rule 1: a missing stretch.
+
+// A rail's head may be narrower than the zone. A trace that gets this far below the top has gone
+// around the corner, and is taken to have left the running surface.
+const corner_depth = 10_000
+
+// On a rail's flange side it takes this much, which is as deep as track gauge is measured.
+const gauge_corner_depth = 16_000
+
+// A wheel's trace has left the running surface once it doubles back this far above the tread.
+const doubled_back_height = 10_000
+
+// Beside the zone, a wheel is taken not to reach what's this far below a rail's top.
+const unreached_depth = 40_000
+
 // The sideways extent of a stretch that wasn't measured.
 pub data Stretch { from: Int, to: Int }
 
 pub fn Stretch.description(self) -> Text {
   "not measured from {in_millimeters(@from)} to {in_millimeters(@to)} mm"
-}
-
-// A wheel's zone is all of it that can be shifted over the rail's.
-pub fn Zone.new(part: Part, max_shift: Distance, max_spacing: Distance) -> Zone {
-  reach = match part {
-    :wheel => rail_reach + max_shift
-    :rail => rail_reach
-  }
-
-  Zone { part, reach, max_spacing }
 }
 
 // Returns a stretch that the outline leaves out where a wheel could touch, or none if it's
@@ -99,43 +133,6 @@ pub fn Zone.missing_stretch(self, points: [Point]) -> Stretch? {
   @short_end(points)
 }
 
-spec fn spans(points: [Point], y: Int) -> Bool {
-  (any point in points { point.y <= y }) and (any point in points { point.y >= y })
-}
-
-spec fn Zone.is_near(self, points: [Point], y: Int) -> Bool {
-  any point in points { y - @max_spacing <= point.y <= y + @max_spacing }
-}
-
-// A trace without holes can't get from one side of y to the other without a point near it.
-proof fn a_trace_passes_near(zone: Zone, points: [Point], top: Coordinate, y: Int, count: Size) {
-  require 0 < count <= points.size, -zone.reach < y < zone.reach
-  require every i in 1..points.size { not zone.is_hole(points[i - 1], points[i], top) }
-  claim zone.is_near(points, y)
-    or (every i in 0..count { points[i].y < y })
-    or (every i in 0..count { points[i].y > y })
-
-  if count > 1 { a_trace_passes_near(zone, points, top, y, count - 1) }
-}
-
-// Whether some point in the zone is at least `depth` above z.
-spec fn Zone.is_below_top(self, points: [Point], z: Int, depth: Int) -> Bool {
-  any point in points { -@reach < point.y < @reach and point.z - z >= depth }
-}
-
-// Whether a place is in the zone, and has nothing 10 mm or more in front of it. That's any higher
-// part of a rail in the zone, or the part of a wheel that's beneath it. On a rail's flange side it
-// takes 16 mm.
-spec fn Zone.is_exposed(self, points: [Point], place: Point) -> Bool {
-  -@reach < place.y < @reach and not any point in points {
-    if @part is :rail {
-      -@reach < point.y < @reach and point.z - place.z >= if place.y < 0 { 16_000 } else { 10_000 }
-    } else {
-      place.y - @max_spacing <= point.y <= place.y + @max_spacing and place.z - point.z >= 10_000
-    }
-  }
-}
-
 // Spacing is measured along the outline, so that a hole in a steep flange counts in full.
 fn Zone.is_hole(self, a: Point, b: Point, top: Coordinate) -> Bool {
   (across, up) = (b.y - a.y, b.z - a.z)
@@ -173,27 +170,13 @@ fn Zone.short_end(self, points: [Point]) -> Stretch? {
 fn Zone.may_end_at(self, end: Point, points: [Point]) -> Bool {
   claim if result { not @is_exposed(points, end) }
 
-  if end.y.abs() >= @reach { return true }
+  if not @has(end) { return true }
   match @part {
     :rail => is_around_corner(end, @top(points))
     :wheel => points.any(
-      point => (point.y - end.y).abs() <= @max_spacing and end.z - point.z >= corner_depth
+      point => (point.y - end.y).abs() <= @max_spacing and end.z - point.z >= doubled_back_height
     )
   }
-}
-
-// The height of the highest point in the zone. A check rail beside it, say, may be higher.
-fn Zone.top(self, points: [Point]) -> Coordinate {
-  claim every point in points { not -@reach < point.y < @reach or point.z <= result }
-  claim result == -lengths.max_coordinate
-    or any point in points { -@reach < point.y < @reach and point.z == result }
-
-  var top: Coordinate = -lengths.max_coordinate
-  for point in points {
-    if -@reach < point.y < @reach { top = max(top, point.z) }
-  }
-
-  top
 }
 
 // Whether one side is covered by a trace that gets to a point, which is `out` from the center.
@@ -202,66 +185,54 @@ fn Zone.is_far_enough(self, out: Int, point: Point, top: Coordinate) -> Bool {
 }
 
 fn is_around_corner(point: Point, top: Coordinate) -> Bool {
-  top - point.z >= if point.y < 0 { gauge_depth } else { corner_depth }
+  top - point.z >= if point.y < 0 { gauge_corner_depth } else { corner_depth }
 }
+
+// Rule 2: a flange on the wrong side.
+
+// A wheel that's this much lower at positive y than on the other side has its flange there.
+const wrong_side_drop = 10_000
+
+pub fn has_flange_on_wrong_side(points: [Point]) -> Bool {
+  require points.size > 0
+  claim result == has_flange_on_wrong_side_spec(points)
+
+  lowest = points.min_by(point => point.z) else panic("it has points")
+  lowest.y > 0 and points.all(point => point.y > 0 or point.z - lowest.z >= wrong_side_drop)
+}
+
+// Rule 3: only the back of a section.
+
+// Beside its zone, a wheel's flange doesn't hang this far below the tread.
+const too_deep_for_flange = 45_000
+
+// Nor does a lip, which is worn metal on the tread's other edge, hang this far.
+const too_deep_for_lip = 10_000
+
+// A rail's foot rises at least this far above its underside.
+const foot_height = 5000
+
+// A check rail may be that much higher than a head too, but a head has sides that go this far down.
+const head_side_depth = 10_000
 
 // A trace around a section's back can span the zone, and have none of the running surface. What
 // gives it away is a part outside the zone that stands out in front of all that's inside.
 pub fn Zone.holds_only_back(self, points: [Point]) -> Bool {
-  claim result == @lacks_running_surface(points)
+  claim result == @holds_only_back_spec(points)
 
   if not points.any(point => @has(point)) { return false }
   match @part {
     :wheel => {
       bottom = @bottom(points)
       points.any(
-        point => bottom - point.z >= if point.y < 0 { max_flange_depth } else { corner_depth }
+        point => bottom - point.z
+          >= if point.y < 0 { too_deep_for_flange } else { too_deep_for_lip }
       )
     }
     :rail => {
-      // A check rail may be higher too, but then the head has sides that go down.
       top = @top(points)
       points.any(point => point.z - top >= foot_height)
-        and points.all(point => top - point.z < corner_depth)
+        and points.all(point => top - point.z < head_side_depth)
     }
   }
-}
-
-// Whether the zone has measured points, and either a wheel has a point far below all of those, or a
-// rail has one 5 mm or more above them all and none 10 mm or more below its top.
-pub spec fn Zone.lacks_running_surface(self, points: [Point]) -> Bool {
-  (any point in points { -@reach < point.y < @reach })
-    and if @part is :wheel {
-      any low in points {
-        (low.y > 0 and @is_all_above(points, low.z + 10_000))
-          or (low.y < 0 and @is_all_above(points, low.z + 45_000))
-      }
-    } else {
-      (any high in points { @is_all_below(points, high.z - 5000) })
-        and not any low in points { @is_below_top(points, low.z, 10_000) }
-    }
-}
-
-spec fn Zone.is_all_above(self, points: [Point], z: Int) -> Bool {
-  every point in points { not -@reach < point.y < @reach or point.z >= z }
-}
-
-spec fn Zone.is_all_below(self, points: [Point], z: Int) -> Bool {
-  every point in points { not -@reach < point.y < @reach or point.z <= z }
-}
-
-fn Zone.has(self, point: Point) -> Bool { -@reach < point.y < @reach }
-
-// The height of the lowest point in the zone.
-fn Zone.bottom(self, points: [Point]) -> Coordinate {
-  claim @is_all_above(points, result)
-  claim result == lengths.max_coordinate
-    or any point in points { @has(point) and point.z == result }
-
-  var bottom: Coordinate = lengths.max_coordinate
-  for point in points {
-    if @has(point) { bottom = min(bottom, point.z) }
-  }
-
-  bottom
 }
