@@ -17,7 +17,8 @@ pub fn print(survey: Survey, settings: Settings) {
   rails = survey.rails.members
   (rack, sweep) = (Rack(rails.map(rail => rail.profile)), settings.sweep())
   widest_rail = rails.map(rail => rail.profile.size).max() else 0
-  writer = RowWriter(rails, settings.limits(), widest_rail + 2 * sweep.reach())
+  writer =
+    RowWriter(rails.map(rail => rail.listing), settings.limits(), widest_rail + 2 * sweep.reach())
 
   wheels_per_job = min(pairings_per_job.ceil_div(rails.size), max_wheels_per_job)
   io.with_stdout(add => add(rows.header))
@@ -39,7 +40,7 @@ fn rows_of(wheels: [Member], rack: Rack, sweep: Sweep, writer: RowWriter) -> Lis
   text.reserve(wheels.size * rack.rails.size * rows.usual_row_size)
   for wheel in wheels {
     fitter.measure(wheel.profile.unpack(), rack, edit widths)
-    writer.add_rows(wheel.name, wheel.traffic, widths, edit text)
+    writer.add_rows(wheel.listing.name, wheel.listing.traffic, widths, edit text)
   }
 
   text

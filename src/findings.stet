@@ -87,7 +87,7 @@ fn judge_wheels(
     part.add_verdicts(faults)
     if members.get(w) is some(wheel) {
       measured = faults[..rail_traffic.size]
-      part.add_row(Row { wheel: w, traffic: wheel.traffic, rail_traffic, faults: measured })
+      part.add_row(Row { wheel: w, traffic: wheel.listing.traffic, rail_traffic, faults: measured })
     }
   }
 
@@ -101,14 +101,14 @@ spec fn was_judged(wheel: Packed, rack: Rack, settings: Settings) -> Bool {
 }
 
 pub fn every_pairing(survey: Survey) -> Tally {
-  (wheels, rails) = (survey.wheels.members, survey.rails.members)
+  (wheels, rails) = (traffic_of(survey.wheels), traffic_of(survey.rails))
   Tally {
     count: wheels.size * rails.size,
-    traffic: wheels.sum(wheel => i128(wheel.traffic)) * rails.sum(rail => i128(rail.traffic)),
+    traffic: wheels.sum(wheel => i128(wheel)) * rails.sum(rail => i128(rail)),
   }
 }
 
-fn traffic_of(group: Group) -> List<Traffic> { group.members.map(member => member.traffic) }
+fn traffic_of(group: Group) -> List<Traffic> { group.members.map(member => member.listing.traffic) }
 
 // One measured wheel, and the bits of its faults on each measured rail.
 data Row { wheel: Size, traffic: Traffic, rail_traffic: [Traffic], faults: [u8] }

@@ -3,7 +3,7 @@ import ./packed { Packed }
 import ./plain
 import ./profile { Height, Profile }
 import ./repairs { Repair }
-import ./survey { Member }
+import ./survey { Listing, Member }
 
 // These limits suit profiles that are only a few millimeters wide.
 const small = Settings {
@@ -27,7 +27,7 @@ fn wavy(edit rng: random.Rng) -> Packed {
 
 fn random_group(edit rng: random.Rng) -> Group {
   members = List.filled_by(1 + rng.below(4), i => {
-    Member { name: "{i}", traffic: u32(rng.below(9)), profile: wavy(edit rng) }
+    Member { listing: Listing { name: "{i}", traffic: u32(rng.below(9)) }, profile: wavy(edit rng) }
   })
 
   Group { members, target: if rng.chance(0.5) { wavy(edit rng) } else { none } }
@@ -40,7 +40,7 @@ fn plain_bad(survey: Survey) -> List<i128> {
     for rail in survey.rails.members {
       fit = plain.fit(wheel.profile.unpack(), rail.profile.unpack(), [-2, 0, 2], 50, 3)
       if fit.rail_band < 1200 or fit.wheel_band < 1200 or fit.jump >= 1500 or fit.split >= 1000 {
-        weights.push(wheel.traffic * rail.traffic)
+        weights.push(wheel.listing.traffic * rail.listing.traffic)
       }
     }
   }
@@ -104,7 +104,7 @@ test "each verdict is its own pairing's, over several jobs, bundles and stripes"
 
 fn group_of(shapes: [Packed], chosen: [Int]) -> Group {
   members = List.filled_by(chosen.size, i => {
-    Member { name: "{i}", traffic: u32(i + 1), profile: shapes[chosen[i]] }
+    Member { listing: Listing { name: "{i}", traffic: u32(i + 1) }, profile: shapes[chosen[i]] }
   })
 
   Group { members, target: none }

@@ -64,10 +64,7 @@ pub fn sort_out(take entries: List<Entry>, edit set_aside: List<SetAside>) -> Li
   for entry in take entries {
     Entry { listing, file, reading } = take entry
     match take reading {
-      :complete(profile) => {
-        Listing { name, traffic, spare, axle, is_due } = take listing
-        members.push(Member { name, traffic, profile, spare, axle, is_due })
-      }
+      :complete(profile) => members.push(Member { listing, profile })
       :refused(reason) => set_aside.push(SetAside { file, reason, listing })
     }
   }
@@ -77,8 +74,7 @@ pub fn sort_out(take entries: List<Entry>, edit set_aside: List<SetAside>) -> Li
 
 spec fn as_member(entry: Entry) -> [Member] {
   :complete(profile) = entry.reading else return []
-  Listing { name, traffic, spare, axle, is_due } = entry.listing
-  [Member { name, traffic, profile, spare, axle, is_due }]
+  [Member { listing: entry.listing, profile }]
 }
 
 spec fn as_set_aside(entry: Entry) -> [SetAside] {

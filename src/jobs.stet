@@ -59,7 +59,7 @@ pub fn list(zone: Zone, members: [Member], target: Profile, costs: Costs) -> Lis
       cut,
       cost: cost_of(zone.part, cut, costs),
       is_too_worn: not can_spare(members[index], cut) or not can_spare(members[other], cut),
-      is_due: members[index].is_due or members[other].is_due,
+      is_due: members[index].listing.is_due or members[other].listing.is_due,
     })
   }
 
@@ -80,13 +80,13 @@ fn find_mates(members: [Member]) -> List<Size?> {
       every b: Int { (mates[a] == b) == (b < i and are_mates(members, a, b)) }
     }
 
-    invariant every axle, first in first_on { first < i and members[first].axle == axle }
+    invariant every axle, first in first_on { first < i and members[first].listing.axle == axle }
     invariant every a in 0..i {
-      if members[a].axle is some(axle) { first_on.has(axle) }
+      if members[a].listing.axle is some(axle) { first_on.has(axle) }
     }
 
     mates.push(none)
-    axle = member.axle else continue
+    axle = member.listing.axle else continue
     first = first_on.get_or_insert(axle, i)
     if first == i { continue }
     if mates[first] is not none { panic("a list with three wheels on an axle is refused") }
@@ -104,15 +104,15 @@ fn cost_of(part: Part, cut: Size, costs: Costs) -> Cost {
 }
 
 fn can_spare(member: Member, cut: Size) -> Bool {
-  if member.spare is some(spare) { cut <= spare } else { true }
+  if member.listing.spare is some(spare) { cut <= spare } else { true }
 }
 
 spec fn are_mates(members: [Member], a: Int, b: Int) -> Bool {
   0 <= a < members.size
     and 0 <= b < members.size
     and a != b
-    and members[a].axle is not none
-    and members[a].axle == members[b].axle
+    and members[a].listing.axle is not none
+    and members[a].listing.axle == members[b].listing.axle
 }
 
 // Whether the job has one member, and with it just those that are on the same axle.
@@ -142,10 +142,10 @@ spec fn is_priced(job: Job, costs: Costs) -> Bool {
 
 spec fn exceeds_spare(job: Job, members: [Member]) -> Bool {
   any i in 0..members.size {
-    job.has(i) and members[i].spare is some(spare) and job.cut > spare
+    job.has(i) and members[i].listing.spare is some(spare) and job.cut > spare
   }
 }
 
 spec fn has_due_member(job: Job, members: [Member]) -> Bool {
-  any i in 0..members.size { job.has(i) and members[i].is_due }
+  any i in 0..members.size { job.has(i) and members[i].listing.is_due }
 }

@@ -1,13 +1,13 @@
 import ./packed { Packed }
 import ./profile { Height }
-import ./survey { Spare }
+import ./survey { Listing, Spare }
 
 const level = Profile { first: 0, heights: [0, 0] }
 
 // As a wheel or as a rail, it takes `cut` to make it level.
-fn worn(cut: Int, spare: Spare? = none, take axle: Text? = none) -> Member {
+fn worn(cut: Int, spare: Spare? = none, take axle: Text? = none, is_due: Bool = false) -> Member {
   profile = Packed(Profile { first: 0, heights: [0, Height(cut)] })
-  Member { name: "", traffic: 1, profile, spare, axle }
+  Member { listing: Listing { name: "", traffic: 1, spare, axle, is_due }, profile }
 }
 
 fn jobs_of(part: Part, members: [Member], costs: Costs = Costs {}) -> List<Job> {
@@ -51,10 +51,6 @@ test "a wheel that needs no cut can still be too thin for its mate's" {
 
 test "a job is due if either of its wheels is" {
   (first, second) = (each(false, true), each(false, true))
-  wheels = [
-    Member { ..worn(1, axle: "A"), is_due: first },
-    worn(2),
-    Member { ..worn(3, axle: "A"), is_due: second },
-  ]
+  wheels = [worn(1, axle: "A", is_due: first), worn(2), worn(3, axle: "A", is_due: second)]
   expect jobs_of(:wheel, wheels).map(job => job.is_due) == [first or second, false]
 }

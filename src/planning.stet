@@ -67,12 +67,12 @@ fn work(survey: Survey, job: Job) -> List<Text> {
 }
 
 fn name_of(survey: Survey, part: Part, index: Size) -> Text {
-  if part is :wheel { survey.wheels.members[index].name } else { survey.rails.members[index].name }
+  if part is :wheel { survey.wheels.name_of(index) } else { survey.rails.name_of(index) }
 }
 
 fn stand_in_warnings(part: Part, group: Group, side: Side) -> List<Text> {
   if group.target is not none { return [] }
-  ["no target for {part.name}s: cuts are to the shape of {group.members[side.target].name}"]
+  ["no target for {part.name}s: cuts are to the shape of {group.name_of(side.target)}"]
 }
 
 // The lathe cuts both wheels of an axle, even if one of them couldn't be surveyed.
@@ -86,7 +86,7 @@ fn mate_warnings(ranked: [Pick], wheels: [Member], set_aside: [SetAside]) -> Lis
 
   ranked.filter_map(pick => {
     if pick.job.part is :rail { return none }
-    wheel = wheels[pick.job.index]
+    wheel = wheels[pick.job.index].listing
     mate = try set_aside_on.get(try wheel.axle)
     "unchecked mate: turning {wheel.name} also cuts {mate}, which is set aside"
   })

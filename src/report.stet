@@ -53,7 +53,12 @@ fn fault_section(
   for pairing in tally.busiest {
     (wheel, rail) = (survey.wheels.members[pairing.wheel], survey.rails.members[pairing.rail])
     fit = settings.sweep().measure(wheel.profile.unpack(), rail.profile.unpack())
-    rows.push([wheel.name, rail.name, grouped(pairing.traffic), size_of(fault, fit)])
+    rows.push([
+      wheel.listing.name,
+      rail.listing.name,
+      grouped(pairing.traffic),
+      size_of(fault, fit),
+    ])
   }
 
   more = if tally.count > tally.busiest.size { " The busiest:" } else { "" }
@@ -89,8 +94,8 @@ fn repair_section(survey: Survey, verdicts: Verdicts, bad_traffic: i128) -> Text
   for i, step in steps {
     left -= step.saving
     action = match step.repair.part {
-      :wheel => "reshape wheel {survey.wheels.members[step.repair.index].name}"
-      :rail => "grind rail {survey.rails.members[step.repair.index].name}"
+      :wheel => "reshape wheel {survey.wheels.name_of(step.repair.index)}"
+      :rail => "grind rail {survey.rails.name_of(step.repair.index)}"
     }
 
     rows.push(["{i + 1}", action, grouped(step.saving), grouped(left)])
@@ -101,7 +106,7 @@ fn repair_section(survey: Survey, verdicts: Verdicts, bad_traffic: i128) -> Text
 
 fn target_name(group: Group, side: Side, part: Str) -> Text {
   if group.target is not none { return "target-{part}.csv" }
-  name = printf.replace_control_chars(group.members[side.target].name)
+  name = printf.replace_control_chars(group.name_of(side.target))
   "the shape of {name}, the best one measured"
 }
 

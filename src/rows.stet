@@ -4,7 +4,7 @@ import ./fitter { Widths }
 import ./lengths { in_millimeters }
 import ./pairing { Faults, Fit, Limits }
 import ./profile { cell_width }
-import ./survey { Member, Traffic }
+import ./survey { Listing, Traffic }
 
 pub const header = "wheel,rail,traffic,rail_band_mm,wheel_band_mm,jump_mm,split_mm,faults\n"
 
@@ -39,7 +39,7 @@ pub type RowWriter {
 }
 
 // No measure may be wider than `max_width` cells.
-pub fn RowWriter.new(rails: [Member], limits: Limits, max_width: Size) -> RowWriter {
+pub fn RowWriter.new(rails: [Listing], limits: Limits, max_width: Size) -> RowWriter {
   RowWriter {
     names: rails.map(rail => rail.name),
     rails: rails.map(rail => Rail { cell: name_cell(rail.name), traffic: rail.traffic }),

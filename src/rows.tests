@@ -1,6 +1,4 @@
 import random
-import ./packed { Packed }
-import ./profile { Profile }
 
 const limits = Limits { band: 8000, jump: 10_000, split: 10_000 }
 
@@ -17,8 +15,7 @@ fn any_traffic(edit rng: random.Rng) -> Traffic {
 test "rows are just what the CSV writer makes of them" (seed: u32) {
   var rng = random.new(seed)
   rails = List.filled_by(1 + rng.below(40), _ => {
-    profile = Packed(Profile { first: 0, heights: [] })
-    Member { name: any_name(edit rng), traffic: any_traffic(edit rng), profile }
+    Listing { name: any_name(edit rng), traffic: any_traffic(edit rng) }
   })
 
   widths = rails.map(_ => {
