@@ -3,13 +3,15 @@ import cores
 import error
 import io
 import system
+import ./csv_files { BadLine }
 import ./intake { Entry, Reading, SetAside }
 import ./lengths { max_coordinate }
-import ./outline { BadLine }
+import ./lists { Purpose }
+import ./outline
 import ./packed { Span }
 import ./profile { cell_at }
 import ./settings { Settings }
-import ./survey { Group, Purpose, Survey }
+import ./survey { Group, Survey }
 import ./zone { Zone }
 
 const every_cell = Span { from: cell_at(-max_coordinate), to: cell_at(max_coordinate) + 1 }
@@ -81,7 +83,7 @@ fn read_group(folder: Path, zone: Zone, span: Span, purpose: Purpose) -> (Group,
 
   kind = "{zone.part.name}s"
   list_path: Path = "{folder}/{kind}.csv"
-  listings = survey.parse_list(io.read_text(list_path), zone.part, purpose) catch BadLine(bad) {
+  listings = lists.parse(io.read_text(list_path), zone.part, purpose) catch BadLine(bad) {
     fail mistake_in(list_path, bad)
   }
 

@@ -1,12 +1,13 @@
 // Tries every wheel on every rail, and sums up what was found.
 import cores
 import ./fitter { Fitter }
+import ./lists { Traffic }
 import ./packed { Packed }
 import ./pairing { Fault }
 import ./rack { Rack }
 import ./repairs { Side, Verdicts, run_size, stripe_rails }
 import ./settings { Settings }
-import ./survey { Group, Member, Survey, Traffic }
+import ./survey { Group, Member, Survey }
 
 pub data Pairing { wheel: Size, rail: Size, traffic: i128 }
 

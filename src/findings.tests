@@ -1,9 +1,10 @@
 import random
+import ./lists { Listing }
 import ./packed { Packed }
 import ./plain
 import ./profile { Height, Profile }
 import ./repairs { Repair }
-import ./survey { Listing, Member }
+import ./survey { Member }
 
 // These limits suit profiles that are only a few millimeters wide.
 const small = Settings {

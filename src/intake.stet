@@ -1,7 +1,8 @@
 // Sorts the outlines that were read into those that are surveyed and those that are set aside.
+import ./lists { Listing }
 import ./outline { Point }
 import ./packed { Packed, Span }
-import ./survey { Listing, Member }
+import ./survey { Member }
 import ./zone { Stretch, Zone, has_flange_on_wrong_side, has_flange_on_wrong_side_spec }
 
 pub type Reading = complete(Packed) | refused(Reason)

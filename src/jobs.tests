@@ -1,6 +1,6 @@
+import ./lists { Listing, Spare }
 import ./packed { Packed }
 import ./profile { Height }
-import ./survey { Listing, Spare }
 
 const level = Profile { first: 0, heights: [0, 0] }
 

@@ -2,9 +2,9 @@
 import csv
 import ./fitter { Widths }
 import ./lengths { in_millimeters }
+import ./lists { Listing, Traffic }
 import ./pairing { Faults, Fit, Limits }
 import ./profile { cell_width }
-import ./survey { Listing, Traffic }
 
 pub const header = "wheel,rail,traffic,rail_band_mm,wheel_band_mm,jump_mm,split_mm,faults\n"
 
