@@ -1,7 +1,7 @@
 // Every pairing's measures as CSV, for a spreadsheet or another program.
 import cores
 import io
-import ./fitter { Fitter, Widths }
+import ./fitter { Answers, Fitter }
 import ./pairing { Sweep }
 import ./rack { Rack }
 import ./rows { RowWriter }
@@ -35,12 +35,12 @@ fn rows_of(wheels: [Member], rack: Rack, sweep: Sweep, writer: RowWriter) -> Lis
   // Each of the wheels is measured on the whole rack, at the shifts that were asked for.
   claim every wheel in wheels { was_measured(wheel, rack, sweep) }
 
-  var fitter = Fitter(rack, sweep), widths = List.filled(rack.rails.size, Widths {})
+  var fitter = Fitter(rack, sweep), answers = Answers(rack)
   var text = List<u8>()
   text.reserve(wheels.size * rack.rails.size * rows.usual_row_size)
   for wheel in wheels {
-    fitter.measure(wheel.profile.unpack(), rack, edit widths)
-    writer.add_rows(wheel.listing.name, wheel.listing.traffic, widths, edit text)
+    fitter.measure(wheel.profile.unpack(), rack, edit answers)
+    writer.add_rows(wheel.listing.name, wheel.listing.traffic, answers.widths, edit text)
   }
 
   text

@@ -1,6 +1,6 @@
 // Tries every wheel on every rail, and sums up what was found.
 import cores
-import ./fitter { Fitter }
+import ./fitter { Answers, Fitter }
 import ./lists { Traffic }
 import ./packed { Packed }
 import ./pairing { Fault }
@@ -77,17 +77,17 @@ fn judge_wheels(
   // Each of the job's wheels is judged on the whole rack, at the shifts that were asked for.
   claim every w in job.from..job.to { w < wheels.size and was_judged(wheels[w], rack, settings) }
 
-  var fitter = Fitter(rack, settings.sweep()), faults = List.filled(rack.rails.size, u8(0))
+  var fitter = Fitter(rack, settings.sweep()), answers = Answers(rack)
   var part = Found(rack.rails.size)
   for w in job.from..job.to {
     invariant every done in job.from..w {
       done < wheels.size and was_judged(wheels[done], rack, settings)
     }
 
-    fitter.judge(wheels[w].unpack(), rack, settings.limits(), edit faults)
-    part.add_verdicts(faults)
+    fitter.judge(wheels[w].unpack(), rack, settings.limits(), edit answers)
+    part.add_verdicts(answers.faults)
     if members.get(w) is some(wheel) {
-      measured = faults[..rail_traffic.size]
+      measured = answers.faults[..rail_traffic.size]
       part.add_row(Row { wheel: w, traffic: wheel.listing.traffic, rail_traffic, faults: measured })
     }
   }

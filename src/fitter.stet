@@ -1,7 +1,7 @@
 // Measures how one wheel after another fits every rail, as `Sweep.measure` would for each pairing.
 //
 // Nothing here wraps: a block's number is below 128, and a lower one is taken from a higher.
-part fitter_faults
+part fitter_faults, fitter_rails
 
 import ./lanes { Words, any_lane, bytes_by, lane_count, words_by }
 import ./lowering { Gauge, Lowering }
@@ -66,91 +66,6 @@ pub fn Fitter.new(rack: Rack, sweep: Sweep) -> Fitter {
     contacts: Places { group: [0; lane_count], bit: [0; lane_count] },
     way: Patch(groups),
   }
-}
-
-// Sets widths[r] to how the wheel fits the rack's rail r.
-pub fn Fitter.measure(edit self, wheel: Profile, rack: Rack, edit widths: [Widths]) {
-  // No rail is left out, and each has the answer that was worked out for it.
-  claim every r in 0..rack.rails.size { is_measured(widths, r) }
-
-  // Those answers are for this wheel, at every shift.
-  claim before Fitter.measure_bundle(fitter, _) { fitter.is_trying(wheel, rack, old @stance.sweep) }
-  claim before Fitter.measure_alone(fitter, _, _, _) {
-    fitter.is_trying(wheel, rack, old @stance.sweep)
-  }
-
-  claim @stance.sweep == old @stance.sweep
-
-  @stance.place(wheel, rack)
-  for b, bundle in rack.bundles {
-    invariant @is_trying(wheel, rack, old @stance.sweep)
-    invariant every r in 0..rack.rails.size {
-      not is_in(rack.bundles[..b], r) or is_measured(widths, r)
-    }
-
-    if @lowering.settle(@stance, bundle) {
-      found = @measure_bundle(bundle)
-      for k, r in bundle.rails {
-        invariant every done in 0..rack.rails.size {
-          not (is_in(rack.bundles[..b], done) or bundle.rails[..k].has(done))
-            or is_measured(widths, done)
-        }
-
-        widths[r] = found.in_lane(k)
-      }
-    } else {
-      for k, r in bundle.rails {
-        invariant every done in 0..rack.rails.size {
-          not (is_in(rack.bundles[..b], done) or bundle.rails[..k].has(done))
-            or is_measured(widths, done)
-        }
-
-        widths[r] = Widths.of(@measure_alone(wheel, rack, r))
-      }
-    }
-  }
-
-  for k, r in rack.loose {
-    invariant every done in 0..rack.rails.size {
-      not (is_in(rack.bundles, done) or rack.loose[..k].has(done)) or is_measured(widths, done)
-    }
-
-    widths[r] = Widths.of(@measure_alone(wheel, rack, r))
-  }
-
-  proof every_rail_has_a_place(rack)
-}
-
-// Whether widths[r] came from the lane that has rail r, or from measuring that rail alone.
-spec fn is_measured(widths: [Widths], r: Int) -> Bool {
-  0 <= r < widths.size
-    and ((any Fitter.measure_bundle(_, bundle) returned found {
-      any k in 0..min(bundle.rails.size, lane_count) {
-        bundle.rails[k] == r and widths[r] == found.in_lane(k)
-      }
-    })
-      or any Fitter.measure_alone(_, _, _, rail) returned found {
-        rail == r and widths[r] == Widths.of(found)
-      })
-}
-
-spec fn is_in(bundles: [Bundle], r: Int) -> Bool {
-  any bundle in bundles { bundle.rails.has(r) }
-}
-
-spec fn Fitter.is_trying(self, wheel: Profile, rack: Rack, sweep: Sweep) -> Bool {
-  @stance.is_placed()
-    and identical(@stance.wheel, wheel)
-    and identical(@stance.rack, rack)
-    and @stance.sweep == sweep
-}
-
-// Measures one pairing, for a rail that's loose or in a bundle that couldn't be settled.
-fn Fitter.measure_alone(self, wheel: Profile, rack: Rack, r: Size) -> Fit {
-  proved require identical(@stance.wheel, wheel), identical(@stance.rack, rack)
-  claim result == @stance.sweep.measure(wheel, rack.rails[r].cells)
-
-  @stance.sweep.measure(wheel, rack.rails[r].unpack())
 }
 
 data LaneWidths { rail_band: Words, wheel_band: Words, jump: Words, split: Words }

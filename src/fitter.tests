@@ -11,16 +11,16 @@ fn plain_fits(scene: Scene) -> List<Fit> {
 
 fn expect_plain_fits(scene: Scene) {
   rack = shapes.rack_of(scene.rails)
-  var fitter = Fitter(rack, scene.sweep), widths = List.filled(scene.rails.size, Widths {})
+  var fitter = Fitter(rack, scene.sweep), answers = Answers(rack)
 
   // What's left from another wheel mustn't matter.
   fitter.measure(
     Profile { ..scene.wheel, heights: scene.wheel.heights.reversed() },
     rack,
-    edit widths,
+    edit answers,
   )
-  fitter.measure(scene.wheel, rack, edit widths)
-  expect widths.map(each => each.fit()) == plain_fits(scene)
+  fitter.measure(scene.wheel, rack, edit answers)
+  expect answers.widths.map(each => each.fit()) == plain_fits(scene)
 }
 
 test "every pairing measures as a plain calculation says" (seed: u32) {
@@ -44,7 +44,8 @@ test "faults are those of the plain measures, with limits at or just above one o
 ) {
   scene = shapes.scene(seed, 4)
   (rack, fits) = (shapes.rack_of(scene.rails), plain_fits(scene))
-  var fitter = Fitter(rack, scene.sweep), faults = List.filled(fits.size, u8(7))
+  var fitter = Fitter(rack, scene.sweep), answers = Answers(rack)
+  answers.faults.fill(7)
   for extra in [0, 1, 2500] {
     limits = Limits {
       band: min(fits[0].rail_band, fits[0].wheel_band) + extra,
@@ -52,8 +53,8 @@ test "faults are those of the plain measures, with limits at or just above one o
       split: max(fits[0].split + extra, 1),
     }
 
-    fitter.judge(scene.wheel, rack, limits, edit faults)
-    expect faults == fits.map(fit => fit.faults(limits).bits())
+    fitter.judge(scene.wheel, rack, limits, edit answers)
+    expect answers.faults == fits.map(fit => fit.faults(limits).bits())
   }
 }
 
@@ -75,9 +76,14 @@ test "a split or a jump that just reaches its limit is found, wherever it is in 
 
   (rack, fit) = (shapes.rack_of(scene.rails), plain_fits(scene)[0])
   expect (fit.split, fit.jump) == (clear * 100, (clear + 2) * 100)
-  var fitter = Fitter(rack, scene.sweep), faults = [u8(0)]
-  fitter.judge(scene.wheel, rack, Limits { band: 0, jump: fit.jump, split: fit.split }, edit faults)
-  expect Faults.from_bits(faults[0])
+  var fitter = Fitter(rack, scene.sweep), answers = Answers(rack)
+  fitter.judge(
+    scene.wheel,
+    rack,
+    Limits { band: 0, jump: fit.jump, split: fit.split },
+    edit answers,
+  )
+  expect Faults.from_bits(answers.faults[0])
     == Faults { narrow_band: false, jump: true, double_contact: true }
 }
 
@@ -110,11 +116,10 @@ test "a move jumps just if one pit on the way is wide enough, wherever that is" 
   expect rails.map(rail => sweep.measure(wheel, rail).jump) == jumps
 
   rack = shapes.rack_of(rails)
-  var fitter = Fitter(rack, sweep), widths = List.filled(rails.size, Widths {})
-  fitter.measure(wheel, rack, edit widths)
-  expect widths.map(each => each.fit().jump) == jumps
+  var fitter = Fitter(rack, sweep), answers = Answers(rack)
+  fitter.measure(wheel, rack, edit answers)
+  expect answers.widths.map(each => each.fit().jump) == jumps
 
-  var faults = List.filled(rails.size, u8(0))
-  fitter.judge(wheel, rack, Limits { band: 0, jump: 1, split: 1_000_000 }, edit faults)
-  expect faults.map(bits => Faults.from_bits(bits).jump) == jumps.map(jump => jump > 0)
+  fitter.judge(wheel, rack, Limits { band: 0, jump: 1, split: 1_000_000 }, edit answers)
+  expect answers.faults.map(bits => Faults.from_bits(bits).jump) == jumps.map(jump => jump > 0)
 }

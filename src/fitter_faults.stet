@@ -2,77 +2,6 @@
 // but the cells that touch are only marked where they could change the verdict.
 part of fitter
 
-// Sets faults[r] to the bits of the wheel's faults on the rack's rail r.
-pub fn Fitter.judge(edit self, wheel: Profile, rack: Rack, limits: Limits, edit faults: [u8]) {
-  // No rail is left out, and each has the answer that was worked out for it.
-  claim every r in 0..rack.rails.size { is_judged(faults, limits, r) }
-
-  // Those answers are for this wheel, at every shift.
-  claim before Fitter.judge_bundle(fitter, _, _) {
-    fitter.is_trying(wheel, rack, old @stance.sweep)
-  }
-
-  claim before Fitter.measure_alone(fitter, _, _, _) {
-    fitter.is_trying(wheel, rack, old @stance.sweep)
-  }
-
-  claim @stance.sweep == old @stance.sweep
-
-  least = Thresholds(limits)
-  @lowering.remember_blocks(rack.blocks())
-  @stance.place(wheel, rack)
-  for b, bundle in rack.bundles {
-    invariant every r in 0..rack.rails.size {
-      not is_in(rack.bundles[..b], r) or is_judged(faults, limits, r)
-    }
-
-    if @lowering.settle(@stance, bundle) {
-      found = @judge_bundle(bundle, least)
-      for k, r in bundle.rails {
-        invariant every done in 0..rack.rails.size {
-          not (is_in(rack.bundles[..b], done) or bundle.rails[..k].has(done))
-            or is_judged(faults, limits, done)
-        }
-
-        faults[r] = u8.wrap(found[k])
-      }
-    } else {
-      for k, r in bundle.rails {
-        invariant every done in 0..rack.rails.size {
-          not (is_in(rack.bundles[..b], done) or bundle.rails[..k].has(done))
-            or is_judged(faults, limits, done)
-        }
-
-        faults[r] = @measure_alone(wheel, rack, r).faults(limits).bits()
-      }
-    }
-  }
-
-  for k, r in rack.loose {
-    invariant every done in 0..rack.rails.size {
-      not (is_in(rack.bundles, done) or rack.loose[..k].has(done))
-        or is_judged(faults, limits, done)
-    }
-
-    faults[r] = @measure_alone(wheel, rack, r).faults(limits).bits()
-  }
-
-  proof every_rail_has_a_place(rack)
-}
-
-// Whether faults[r] came from the lane that has rail r, or from measuring that rail alone.
-spec fn is_judged(faults: [u8], limits: Limits, r: Int) -> Bool {
-  0 <= r < faults.size
-    and ((any Fitter.judge_bundle(_, bundle, _) returned found {
-      any k in 0..min(bundle.rails.size, lane_count) {
-        bundle.rails[k] == r and faults[r] == u8.wrap(found[k])
-      }
-    })
-      or any Fitter.measure_alone(_, _, _, rail) returned found {
-        rail == r and faults[r] == found.faults(limits).bits()
-      })
-}
-
 // The fewest cells that reach each limit.
 data Thresholds { band: u16, jump: u16, split: u16 }
 
