@@ -8,10 +8,10 @@ import ./rows { RowWriter }
 import ./settings { Settings }
 import ./survey { Member, Survey }
 
-// Each core takes whole wheels, with about this many pairings in all, and their rows are printed
-// while others are made.
-const pairings_per_job = 5000
-const max_wheels_per_job = 64
+// Each core takes a batch of whole wheels, with about this many pairings in all, and their rows are
+// printed while others are made.
+const pairings_per_batch = 5000
+const max_wheels_per_batch = 64
 
 pub fn print(survey: Survey, settings: Settings) {
   rails = survey.rails.members
@@ -20,13 +20,13 @@ pub fn print(survey: Survey, settings: Settings) {
   writer =
     RowWriter(rails.map(rail => rail.listing), settings.limits(), widest_rail + 2 * sweep.reach())
 
-  wheels_per_job = min(pairings_per_job.ceil_div(rails.size), max_wheels_per_job)
+  wheels_per_batch = min(pairings_per_batch.ceil_div(rails.size), max_wheels_per_batch)
   io.with_stdout(add => add(rows.header))
   _ = cores.fold(
-    survey.wheels.members.chunks(wheels_per_job).list(),
+    survey.wheels.members.chunks(wheels_per_batch).list(),
     :in_order,
     0,
-    job => rows_of(job, rack, sweep, writer),
+    batch => rows_of(batch, rack, sweep, writer),
     (edit _, take text) => io.with_stdout(add => add(text)),
   )
 }

@@ -18,7 +18,7 @@ pub data Tally { count: Int = 0, traffic: i128 = 0, busiest: List<Pairing> = [] 
 pub data Findings { bad: Tally, by_fault: List<Tally>, verdicts: Verdicts }
 
 const busiest_shown = 5
-const wheels_per_job = 32
+const wheels_per_batch = 32
 
 // What's found for a few wheels. `stripes` has their part of `Verdicts.bad`.
 data Found { bad: Tally, by_fault: List<Tally>, stripes: List<List<u64>> }
@@ -34,10 +34,10 @@ pub fn Findings.new(survey: Survey, settings: Settings) -> Findings {
   var nothing_found = Found(rails.size)
   for edit stripe in nothing_found.stripes { stripe.reserve_exact(wheels.size) }
   var found = cores.fold(
-    jobs(wheels.size),
+    batches(wheels.size),
     :in_order,
     nothing_found,
-    job => judge_wheels(job, wheels, survey.wheels.members, rack, rail_traffic, settings),
+    batch => judge_wheels(batch, wheels, survey.wheels.members, rack, rail_traffic, settings),
     (edit so_far, take part) => so_far.append(part),
   )
 
@@ -50,37 +50,39 @@ pub fn Findings.new(survey: Survey, settings: Settings) -> Findings {
   Findings { bad: found.bad, by_fault: found.by_fault, verdicts }
 }
 
-// The wheels from..to.
-data Job { from: Size, to: Size }
+// The wheels from..to, which one core judges in one go.
+data Batch { from: Size, to: Size }
 
-fn jobs(wheels: Size) -> List<Job> {
+fn batches(wheels: Size) -> List<Batch> {
   // One after another, they take in every wheel once.
-  claim every j, job in result {
-    job.from == (if j == 0 { 0 } else { result[j - 1].to }) and job.from < job.to
+  claim every b, batch in result {
+    batch.from == (if b == 0 { 0 } else { result[b - 1].to }) and batch.from < batch.to
   }
 
   claim (result.last()?.to else 0) == wheels
 
-  List.filled_by(wheels.ceil_div(wheels_per_job), j => {
-    Job { from: j * wheels_per_job, to: min((j + 1) * wheels_per_job, wheels) }
+  List.filled_by(wheels.ceil_div(wheels_per_batch), b => {
+    Batch { from: b * wheels_per_batch, to: min((b + 1) * wheels_per_batch, wheels) }
   })
 }
 
 fn judge_wheels(
-  job: Job,
+  batch: Batch,
   wheels: [Packed],
   members: [Member],
   rack: Rack,
   rail_traffic: [Traffic],
   settings: Settings,
 ) -> Found {
-  // Each of the job's wheels is judged on the whole rack, at the shifts that were asked for.
-  claim every w in job.from..job.to { w < wheels.size and was_judged(wheels[w], rack, settings) }
+  // Each of the batch's wheels is judged on the whole rack, at the shifts that were asked for.
+  claim every w in batch.from..batch.to {
+    w < wheels.size and was_judged(wheels[w], rack, settings)
+  }
 
   var fitter = Fitter(rack, settings.sweep()), answers = Answers(rack)
   var part = Found(rack.rails.size)
-  for w in job.from..job.to {
-    invariant every done in job.from..w {
+  for w in batch.from..batch.to {
+    invariant every done in batch.from..w {
       done < wheels.size and was_judged(wheels[done], rack, settings)
     }
 

@@ -80,7 +80,7 @@ test "carrying out each repair and surveying again shows its saving" (seed: u32)
   }
 }
 
-test "each verdict is its own pairing's, over several jobs, bundles and stripes" {
+test "each verdict is its own pairing's, over several batches, bundles and stripes" {
   var rng = random.new(3)
   shapes = List.filled_by(12, _ => wavy(edit rng))
   is_bad = shapes.map(wheel => {
