@@ -26,7 +26,8 @@ pub fn settle(
 ) -> Contact {
   require max(rail.first, wheel.first + shift) < min(rail.end(), wheel.end() + shift)
 
-  // The settled wheel is nowhere below the rail, and rests on it at the reported cell.
+  // The settled wheel is nowhere below the rail, and rests on it at the reported cell. The last
+  // claim covers the first, but its proof needs that one as a step.
   claim every cell in rail.first..rail.end() {
     if is_under(wheel, rail, shift, cell) { gap_at(wheel, rail, shift, cell) >= result.gap }
   }

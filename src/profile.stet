@@ -44,19 +44,8 @@ pub fn cell_at(y: Coordinate) -> Int {
   (y + max_coordinate + cell_width / 2) / cell_width - max_coordinate / cell_width
 }
 
-spec fn Profile.height_at(self, y: Int) -> Height? {
-  @heights.get((y + cell_width / 2).floor_div(cell_width) - @first)
-}
-
-// Whether the profile has each cell that the straight line from a to b passes through, and the line
-// doesn't stick out of any. A cell's two edges count, so that covers fractions of a micrometer too.
-pub spec fn Profile.encloses(self, part: Part, a: Point, b: Point) -> Bool {
-  (left, right) = if a.y <= b.y { (a, b) } else { (b, a) }
-  every cell in cell_at(left.y)..cell_at(right.y) + 1 {
-    @has(cell) and encloses_in_cell(part, @at(cell), cell, left, right)
-  }
-}
-
+// Whether the line doesn't stick out of a cell. The cell's two edges count, so that covers
+// fractions of a micrometer too.
 spec fn encloses_in_cell(part: Part, height: Int, cell: Int, left: Point, right: Point) -> Bool {
   every y in max(left.y, edge_before(cell))..min(right.y, edge_before(cell + 1)) + 1 {
     if part is :rail {
@@ -110,16 +99,9 @@ spec fn is_within(part: Part, z: Int, height: Int) -> Bool {
 pub simd fn resample(part: Part, points: [Point]) -> Profile {
   require points.size > 0
 
-  // No measured point sticks out of the profile, where the other part could pass through it.
-  claim every point in points {
-    result.height_at(point.y) is some(height)
-      and if part is :rail { height >= point.z } else { height <= point.z }
-  }
-
-  // Nor does any part of the lines between them.
-  claim every i in 1..points.size { result.encloses(part, points[i - 1], points[i]) }
-
-  // And no cell stands a micrometer farther out than that needs, which leaves just one answer.
+  // No measured point, or line between two, sticks out of the profile, where the other part could
+  // pass through it. And no cell stands a micrometer farther out than that needs, which leaves just
+  // one answer.
   claim every cell: Int { result.follows(part, points, cell) }
 
   match part {
@@ -143,11 +125,6 @@ pub simd fn resample(part: Part, points: [Point]) -> Profile {
 
 simd fn upper_envelope(points: [Point]) -> Profile {
   require points.size > 0
-  claim every point in points {
-    result.height_at(point.y) is some(height) and height >= point.z
-  }
-
-  claim every i in 1..points.size { result.encloses(:rail, points[i - 1], points[i]) }
   claim every cell: Int { result.follows(:rail, points, cell) }
 
   var low = points[0].y, high = points[0].y

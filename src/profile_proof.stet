@@ -30,6 +30,15 @@ proof fn tops_between(height: Int, left: Point, right: Point, from: Int, to: Int
   claim every y in from..to + 1 { tops(height, left, right, y) }
 }
 
+// Whether the profile has each cell that the straight line from a to b passes through, and the line
+// doesn't stick out of any.
+spec fn Profile.encloses(self, part: Part, a: Point, b: Point) -> Bool {
+  (left, right) = if a.y <= b.y { (a, b) } else { (b, a) }
+  every cell in cell_at(left.y)..cell_at(right.y) + 1 {
+    @has(cell) and encloses_in_cell(part, @at(cell), cell, left, right)
+  }
+}
+
 proof fn edges_and_ends_enclose(profile: Profile, edges: [Height], a: Point, b: Point) {
   require edges.size == profile.heights.size + 1, tops_line(edges, profile.first, a, b)
   require every i in 0..profile.heights.size { profile.heights[i] >= max(edges[i], edges[i + 1]) }
