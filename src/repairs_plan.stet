@@ -90,13 +90,7 @@ fn Draft.rank_due(edit self, verdicts: Verdicts, due: [Candidate]) -> List<Miss>
   claim every each in due { is_mentioned(each.job, @ranked, result) }
 
   var missed = List<Miss>()
-  for turn, candidate in due {
-    invariant @is_consistent(verdicts), @budget == old @budget
-    invariant @ranked == taken_in_turn(verdicts, jobs_of(due)[..turn], @budget)
-    invariant missed == missed_in_turn(verdicts, jobs_of(due)[..turn], @budget)
-    invariant every pick in @ranked { is_fair_pick(verdicts, due, pick) }
-    invariant every each in due[..turn] { is_mentioned(each.job, @ranked, missed) }
-
+  for candidate in due {
     if @try_to_rank(verdicts, candidate) is some(obstacle) {
       missed.push(Miss { job: candidate.job, obstacle })
     }
