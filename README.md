@@ -1,19 +1,95 @@
 # wheelrail
 
-Lowers every measured wagon wheel onto every measured rail profile, at a range of sideways shifts.
-It reports the pairings that wear in a narrow band, jump or touch in two places, and ranks which
-wheels to reshape and which rail sections to grind. It also plans that work within a budget.
+Heavy trains wear wheels and rails into shapes that may fit each other badly. wheelrail is a command
+for the railway engineer who has measured cross-sections of both, and has to decide what to repair.
+
+It lowers every wheel onto every rail, at a range of sideways shifts. A pairing is *bad* if it wears
+a narrow band, if its contact jumps suddenly, or if it touches in two places. The program reports the
+bad pairings, ranks which wheels to reshape and which rail sections to grind, and plans that work within
+a budget. It has only been tried on made-up data, and never on real measurements.
+
+Before you rely on it, read [its limits](#limits), [what is proved](#what-is-proved) and
+[what is only tested](#what-is-only-tested).
+
+## Try it
+
+Build the program, have it write a made-up survey, and then run `survey` on that folder.
 
     stet build -o tmp/wheelrail
-    tmp/wheelrail sample --out tmp/demo       # a made-up survey to try
-    tmp/wheelrail survey tmp/demo             # the findings and the ranked repairs
-    tmp/wheelrail pairs tmp/demo > tmp/pairs.csv
+    tmp/wheelrail sample --out tmp/demo
+    tmp/wheelrail survey tmp/demo
+
+The report names the profiles that couldn't be used, shows the five busiest pairings for each fault, and
+ranks the repairs. A pairing's *traffic* is its wheel's times its rail's, and a repair *saves* the traffic
+of the bad pairings that it cures, less that of any that it spoils.
+
+    Tried 23 wheels on 9 rails, at 21 shifts each.
+    Bad pairings: 55 of 207, with traffic 339,457 (34.4%).
+
+    Set aside
+      wheels/W07.csv  not measured from 3.995 to 11.236 mm
+      rails/R07.csv   not measured from 3.996 to 11.244 mm
+
+    Narrow wear bands: 17 pairings, with traffic 135,000 (13.7%). The busiest:
+      wheel  rail  traffic  size
+      W14    R04    13,410  6.0 mm on the rail
+      W19    R04    13,095  6.2 mm on the rail
+      W17    R04    10,755  6.4 mm on the rail
+      W06    R04    10,710  6.0 mm on the rail
+      W13    R04    10,125  6.3 mm on the rail
+
+    Contact jumps: 32 pairings, with traffic 180,135 (18.3%). The busiest:
+      wheel  rail  traffic  size
+      W11    R04    11,340  27.2 mm
+      W22    R09    10,730  28.9 mm
+      W22    R05     9,570  27.9 mm
+      W11    R09     9,324  32.0 mm
+      W22    R06     9,280  24.3 mm
+
+    Double contacts: 37 pairings, with traffic 193,117 (19.6%). The busiest:
+      wheel  rail  traffic  size
+      W22    R09    10,730  24.6 mm apart
+      W22    R05     9,570  25.4 mm apart
+      W11    R09     9,324  27.4 mm apart
+      W22    R06     9,280  18.7 mm apart
+      W22    R02     8,410  21.3 mm apart
+
+    Repairs, best first
+      Wheels would be reshaped to target-wheel.csv.
+      Rails would be ground to target-rail.csv.
+      rank  repair               saves  bad traffic left
+         1  grind rail R04     121,950           217,507
+         2  reshape wheel W22   69,020           148,487
+         3  reshape wheel W11   59,976            88,511
+         4  grind rail R09      38,961            49,550
+         5  grind rail R05      27,621            21,929
+         6  grind rail R10      14,680             7,249
+         7  reshape wheel W18    5,125             2,124
+         8  reshape wheel W15    2,124                 0
+
+`plan` turns those findings into jobs that fit a budget, and prints them as CSV.
+
     tmp/wheelrail plan tmp/demo --turn-cost 300 --pass-cost 100 --budget 2000
+
+It names the same two set-aside profiles on standard error, and spends 1,900 on seven jobs.
+
+    rank,job,name,mate,cut_mm,cost,saves,bad_traffic_left
+    1,grind,R04,,0.279,200,121950,217507
+    2,turn,W22,,0.018,300,69020,148487
+    3,turn,W11,,0.011,300,59976,88511
+    4,grind,R09,,0.494,300,38961,49550
+    5,grind,R05,,0.439,300,27621,21929
+    6,grind,R10,,0.431,300,14680,7249
+    7,grind,R02,,0.209,200,3625,3624
+
+Two more commands give the details. `pairs` prints every pairing's measures as CSV, and names what's set
+aside on standard error. `inspect` shows one pairing, shift by shift.
+
+    tmp/wheelrail pairs tmp/demo > tmp/pairs.csv
     tmp/wheelrail inspect tmp/demo/wheels/W22.csv tmp/demo/rails/R09.csv --shift-step 1
 
-`survey` shows the five busiest pairings for each fault. `pairs` gives every pairing's measures, and
-names what's set aside on standard error. `inspect` shows one pairing, with `O` at the smallest gap
-and `=` wherever else it touches. These three of its rows show a hollow wheel changing sides:
+It marks the smallest gap with `O`, and wherever else the wheel touches with `=`. These three of its
+rows show a hollow wheel changing sides.
 
     shift mm  gap um  rail mm  wheel mm  flange side
         -3.0    1944     13.9      16.9  ...............................=O===.............
@@ -25,11 +101,13 @@ used, and 2 for a wrong command line.
 
 ## A survey's folder
 
-| File | Columns | |
+To survey your own measurements, put these CSV files in a folder.
+
+| File | Columns | Meaning |
 |-|-|-|
 | `wheels.csv`, `rails.csv` | `name`, `traffic` | Traffic is a whole number, such as a wheel's trips or a section's million gross tonnes. `plan` also reads `spare_mm`, `axle` and `due` (below) |
-| `wheels/NAME.csv`, `rails/NAME.csv` | `y_mm`, `z_mm` | One cross-section, with its points in the order traced |
-| `target-wheel.csv`, `target-rail.csv` | `y_mm`, `z_mm` | Optional: the shape that a repair leaves. If it's missing or set aside, the measured profile that meets the least bad traffic stands in |
+| `wheels/NAME.csv`, `rails/NAME.csv` | `y_mm`, `z_mm` | This is one cross-section, or *profile*, with its points in the order traced |
+| `target-wheel.csv`, `target-rail.csv` | `y_mm`, `z_mm` | A *target* is the shape that a repair leaves, and is optional. If it's missing or set aside, the measured profile that meets the least bad traffic stands in |
 
 Give both parts as they sit on the track, with the rail's inclination included. z points up, so a
 flange hangs down. y points away from the flange, and is 0 at the center of the rail's head and at
@@ -53,8 +131,16 @@ lowest, so a gap may be a little under the true one: by about 5 micrometers on a
 | `--split` | 10 | **Double contact:** two places touch at once, with this much clear between them |
 | `--max-spacing` | 2 | Neighboring points that are farther apart have a missing stretch between them |
 
+A pairing's traffic is its wheel's times its rail's, as if every wheel ran over every section, since
+routes aren't modeled. Repairs are ranked one at a time, by how much of the bad pairings' traffic each
+removes after those above it. That's a good order, but not always the shortest possible list. A repair
+also has to help by itself, so one that only pays once another is done waits for the next survey.
+
+## Which profiles are set aside
+
 The contact zone is 40 mm each side of a rail's center, and on a wheel that plus the largest shift.
-A rail's top is its highest point in the zone. A profile, even a target, is set aside and named if:
+A rail's top is its highest point in the zone. A profile, even a target, is named and left out of the
+survey if one of these applies.
 - **It has a missing stretch in the zone,** at any depth, even in a rail's web.
 - **It's a rail with a missing stretch outside the zone,** unless both ends of that are 40 mm or more
   below its top. So take stray points out of a file, and any check rail that the trace jumps to.
@@ -69,20 +155,11 @@ A rail's top is its highest point in the zone. A profile, even a target, is set 
   at negative y. Or it's a rail with a point 5 mm or more above its top, and none 10 mm or more below its
   top. This is only named if nothing above applies, and if the zone has measured points.
 
-A pairing's traffic is its wheel's times its rail's, as if every wheel ran over every section, since
-routes aren't modeled. Repairs are ranked one at a time, by how much of the bad pairings' traffic each
-removes after those above it. That's a good order, but not always the shortest possible list. A repair
-also has to help by itself, so one that only pays once another is done waits for the next survey.
-
 ## Planning the work
 
 `survey`'s repairs ignore axles, the metal that's left and money. `plan` counts all three. It has
-`survey`'s options, verdicts and targets, names what's set aside on standard error, and prints CSV:
-
-    rank,job,name,mate,cut_mm,cost,saves,bad_traffic_left
-    1,grind,R2,,0.4,2,840,1630
-    2,turn,W1,W2,1.0,1,400,1230
-    ,too worn to turn,W5,,2.5,,120,
+`survey`'s options, verdicts and targets, and names what's set aside on standard error. It also reads
+three optional columns in the lists.
 
 | Optional column | In | Meaning |
 |-|-|-|
@@ -112,37 +189,27 @@ To be ranked, a job has to fit the money left, not be too worn, and lower the ba
 in its turn, counting any harm to a mate. The due jobs come first, whatever their value for money:
 wheels before rails, then in the lists' order, with mates placed by the earlier one. Of the others, the
 one that saves the most for its cost is taken, again and again, from the money that the due jobs leave.
-Then come the too-worn jobs that would have helped, due or not, with what each would save alone.
+Then come the too-worn jobs that would have helped, due or not, with what each would save alone. Such a
+row has no rank or cost, and its job is `too worn to turn` or `too worn to grind`.
 
 After what's set aside, standard error has these warnings, in this order. They change neither the CSV
 nor the exit code.
 
 | Warning | When |
 |-|-|
-| `no target for wheels: cuts are to the shape of W3` | The target is missing or set aside, so a measured profile stands in, even if no job is ranked. Then the same for `rails` |
+| `no target for wheels: cuts are to the shape of W3` | The target is missing or set aside, so a measured profile stands in, even if no job is ranked. The same follows for `rails` |
 | `unchecked mate: turning W1 also cuts W2, which is set aside` | For each ranked wheel whose listed mate is set aside, in the order of rank |
 | `due but not ranked: turn W3 and W4: too worn` | For each due job that gets no rank, in the order of their turns. The reason is the first that applies of `too worn`, `over the budget` (it costs more than the money left at its turn) and `doesn't help` (alone, or in its turn). A due profile that's set aside has just its set-aside line |
 
-A plan has these limits:
-- **A due job can be left out,** which only standard error tells you. The rest is planned as if that work
-  won't be done or paid for.
-- **Mates are assumed to start equal in size.** If they don't, the larger one loses more than is shown.
-- **A wheel whose mate is set aside counts as having none,** so that mate's cut and metal aren't checked.
-  The job is still ranked, with a warning.
-- **A rail's sides aren't compared.** Beyond 25 mm from its center, the target may need a deeper cut, or
-  metal that isn't there, and so may a wheel's outside its zone. Savings assume the whole target.
-- **A better plan may exist.** Jobs are chosen one at a time, and another set may save more for the
-  same money.
+## Limits
 
-## What these rules can't catch
-
-Each of these can still give a wrong verdict, with no warning.
+Each of these can give a wrong verdict, with no warning.
 - **Heavier noise.** Gauge noise mostly makes narrow bands, which `--jump-clear` doesn't help. On a sample
   of 60 wheels and 50 rails, noise in the rails' heights alone made 31% of the good pairings bad at a
   standard deviation of 0.02 mm, and 77% at 0.03 mm. Smooth such profiles.
-- **A jump that noise made.** Noise can leave 2 mm of a patch untouched, and a move that meets the jump rule
-  counts even so. On a sample of that size, a standard deviation of 0.01 mm gave a jump to under 1% of
-  the good pairings, 0.02 mm to about 5%, and 0.03 mm to about 18%. These figures count only jumps.
+- **A jump that noise made.** Noise can leave 2 mm of a patch untouched, and a move that meets the jump
+  rule counts even so. On a sample of that size, a standard deviation of 0.01 mm gave a jump to under 1%
+  of the good pairings, 0.02 mm to about 5%, and 0.03 mm to about 18%. These figures count only jumps.
   Smooth such profiles, or raise `--touch` or `--jump-clear`.
 - **A flange that touches deeper.** A contact is missed if it's beyond where a rail's trace ends, which
   may be just 16 mm down, or at the zone's edge. Outside the zone, a missing stretch that's 40 mm or
@@ -159,6 +226,17 @@ Each of these can still give a wrong verdict, with no warning.
 **A few odd shapes are set aside though their running surface is measured,** even as whole sections,
 because they look like a section's back. They are a wheel with a flange 45 mm deep or a lip 10 mm deep
 beside its zone, and a rail with a higher check rail whose trace never gets 10 mm below the rail's top.
+
+A plan has these limits too.
+- **A due job can be left out,** which only standard error tells you. The rest is planned as if that work
+  won't be done or paid for.
+- **Mates are assumed to start equal in size.** If they don't, the larger one loses more than is shown.
+- **A wheel whose mate is set aside counts as having none,** so that mate's cut and metal aren't checked.
+  The job is still ranked, with a warning.
+- **A rail's sides aren't compared.** Beyond 25 mm from its center, the target may need a deeper cut, or
+  metal that isn't there, and so may a wheel's outside its zone. Savings assume the whole target.
+- **A better plan may exist.** Jobs are chosen one at a time, and another set may save more for the
+  same money.
 
 ## Speed
 
@@ -184,83 +262,72 @@ same either way.
 **One odd rail can slow the whole survey.** Under flanges 37 mm deep, giving just one rail a ledge about
 30 mm down took that survey from 0.5 s to 27 s.
 
-## What's proved, and what's tested
+## What is proved
 
-Each rule below is proved of one step of the work, for every input on which that step finishes. **What
-joins the steps is only tested:** reading the files, handing each step the right profiles, target and
-options (even `--budget`), adding up the answers, and printing them. So the totals of bad traffic,
-including what's left after each repair or job, are only tested.
+Each rule here is proved of one step of the work, for every input on which that step finishes. The
+proofs don't cover what joins the steps. `inspect` takes one pairing at a time, and the other commands
+usually take 64 rails at once, so a rule that's proved of only one of those says which.
 
-Profiles:
-- **Setting aside.** A profile is surveyed just if no missing stretch is found in it, it isn't a
-  wheel with its flange on the wrong side, and it doesn't meet the rule above for a section's back. No
-  profile can skip that check. A listed profile that fails it goes on the set-aside list with its reason,
-  and leaves the others, with their order and traffic, as they'd be without it. Naming unlisted files is
-  only tested, and so is how well that rule tells a back from a running surface.
-- **Missing stretches.** A profile with a missing stretch in the contact zone has to be set aside. These
-  parts of that rule are proved, for each profile that's surveyed:
-  - A rail has no missing stretch, anywhere across, that comes less than 40 mm below its top. On the
-    flange side, its trace gets to the zone's edge or 16 mm down.
-  - Every place in a wheel's zone is within `--max-spacing`, sideways, of a measured point. So is every
-    place in a rail's zone that its trace goes across.
-  - Unless a trace ends where it began, each end is outside the zone, 10 mm below a rail's top (16 mm
-    on the flange side), or 10 mm above a wheel's tread.
-
-  That leaves out a wheel's hole that's under twice `--max-spacing` across, as on a steep flange, and
-  a rail's that's 40 mm or more down, as in its web. Finding those is only tested. So are accepting a
-  complete profile, and which stretch is named.
+Of profiles:
+- **Setting aside.** A profile is surveyed just if no missing stretch is found in it, and it meets neither
+  the rule for a flange on the wrong side nor the one for a section's back. None can skip that check. A
+  listed one that fails goes on the set-aside list with its reason, and leaves the others as they'd be
+  without it.
+- **Holes.** A surveyed rail has no missing stretch that comes less than 40 mm below its top. Every place
+  in a surveyed wheel's zone, and in as much of a rail's as its trace crosses, is within `--max-spacing`
+  of a measured point, sideways.
+- **Ends.** A surveyed rail's trace gets to the zone's edge or 16 mm down on the flange side. Unless a
+  surveyed trace is a loop, each end is outside the zone, 10 mm below a rail's top (16 mm on the flange
+  side), or 10 mm above a wheel's tread.
 - **Cells.** No measured point, or line between two, sticks out of its cell, and no cell stands farther
   out than that needs. Each cell of a wheel that a shift can put over a rail is kept, unchanged.
 
-Contact (`inspect` takes one pairing at a time, and the other commands usually take 64 rails at once):
+Of contact:
 - **The gap** is exactly the smallest over the cells that wheel and rail share, and the contact is at a
-  cell with that gap. That holds in every command. For 64 rails at once, it's also proved that a tie goes to
-  the cell nearest the flange, and that the cells that touch are just those within `--touch`.
-- **A settled wheel never passes through the rail.** At each whole micrometer across, its outline is
-  nowhere below the rail's, at a measured point or on a line between two.
-- **Every wheel is tried on every rail at every shift.** It's proved that a wheel that's tried meets
-  every rail, and that each answer goes to its own rail. That no shift is missed is proved for 64 rails
-  at once, and only tested for one pairing at a time. That no wheel is missed is proved within each batch
-  of wheels, and that the batches take in every wheel is proved for `survey` and `plan`, but not `pairs`.
-- **A jump's clear stretch,** for one pairing at a time. Given two contacts and the cells that touch, the
-  move counts just if an unbroken `--jump-clear` of the rail between them is touched at neither shift.
-  **The rest of judging a pairing is only tested:** its bands, its longest jump, its splits and its verdict.
+  cell with that gap. A settled wheel never passes through the rail, at any whole micrometer across.
+- **Every rail is tried.** A wheel that's tried meets every rail, and each answer goes to its own rail.
+  Each batch of wheels is tried in full, and in `survey` and `plan` the batches take in every wheel.
+- **For 64 rails at once,** no shift is missed, a tie goes to the cell nearest the flange, and the cells
+  that touch are just those within `--touch`.
+- **For one pairing at a time,** given two contacts and the cells that touch, the move crosses a clear
+  stretch just if an unbroken `--jump-clear` of the rail between them is touched at neither shift.
 
-Repairs and plans, given which pairings are bad:
+Of repairs and plans, given which pairings are bad:
 - **Each saving,** of a repair or of a ranked job, is exactly the fall in bad traffic after those above it.
 - **A cut** is exact to the micrometer at the cells that are compared. The target meets the profile at
   one of them, and needs metal added at none. A wheel's whole zone is kept, however narrow the rails are.
 - **Jobs.** Each surveyed profile is in just one job, along with any mate. The job has the deeper cut and
-  the right cost. It's too worn just if that cut exceeds a `spare_mm`, and due just if one of its
-  profiles is.
+  the right cost, and is too worn or due just as this page says.
 - **A plan** stays within its budget, and ranks only whole jobs that aren't too worn and would help
   alone. It lists just the too-worn jobs that would help, with what each would save alone.
-- **Due jobs come first.** No other job is ranked above a due one. One is left out only if it's too worn,
-  doesn't fit the money left, or doesn't help, alone or in its turn. They keep the lists' order, but that
-  wheels come before rails is only tested.
-- **No due job is forgotten.** Each is ranked, or else is listed for a warning, in its turn and with the
-  first reason that applies. Printing that list is only tested, and so are the other two warnings.
+- **Due jobs** take their turns in their list's order, and no other job is ranked above one.
+  Each is ranked unless one of the three reasons applies, and is then listed with the first that does.
 
-The other choices are only tested: which profile stands in for a target, that the best repair or other
-job comes next, that none that would help is left out, and that a plan with nothing due is unchanged.
+## What is checked on every run
 
-Checked on every run: each repair's saving is above zero, both in its turn and if it's the only one
-done. So is each ranked job's in its turn, and it cuts no profile that's been cut already. The program
-would stop rather than recommend one that breaks those rules, except that a due job that saves nothing
-is just passed over and named.
+Each repair saves something, both in its turn and if it's the only one done. Each ranked job saves
+something in its turn, and cuts no profile that's been cut already. The program would stop rather than
+break those rules, except that a due job that saves nothing is just passed over and named.
 
-Tested, beyond what's proved:
-- Against plain calculations: bands, jumps, splits and verdicts, the tallies, that the best repair
-  or job comes first, and for one pairing at a time, ties and which cells touch.
-- Against the CSV library: the quick ways of reading a profile and of writing the rows of `pairs`.
-- Against how they were drawn: which pieces of a whole section, of any length and from any place, are
-  set aside, which of a rail's holes is named, and which pits make a jump, in the code behind each of the
-  commands.
-- With drawn capitals: which headings `plan` refuses.
-- By examples: reading files, the printed output, and when the code for 64 rails gives up and leaves
-  them to be measured one at a time.
-- On the built program: gaps and clearances against exact fractions (test/plain.py), `pairs` and
-  `survey` against `inspect` (test/bundles.py), whole plans and their warnings against a slow one
-  (test/plan.py), and carrying out a large survey's repairs and its plan and surveying again (test/run.sh).
+## What is only tested
 
-All of the test data is made up. The program hasn't been tried on real measurements.
+- **What joins the steps.** That is reading the files, handing each step the right profiles, target and
+  options (even `--budget`), adding up the answers, and printing them. It takes in every total of bad
+  traffic, including what's left after each repair or job, and all three of `plan`'s warnings.
+- **The rest of setting aside.** That is finding a wheel's hole that's under twice `--max-spacing` across,
+  as on a steep flange, or a rail's that's 40 mm or more down. It's also accepting a complete profile,
+  which stretch is named, naming unlisted files, and how well the rule tells a back from a running surface.
+- **The rest of judging a pairing.** That is its bands, its longest jump, its splits and its verdict. For
+  one pairing at a time, it's also ties, which cells touch, and that no shift is missed. For `pairs`,
+  it's also that the batches take in every wheel. When the code for 64 rails gives up, and leaves them to
+  be measured one at a time, is only tested too.
+- **The other choices.** These are which profile stands in for a target, that due wheels come before due
+  rails, that the best repair or other job comes next, and that none that would help is left out.
+
+The tests in src/ compare the program with plain calculations, with the CSV library and with drawn shapes
+whose answers are known. Those named main*.tests run the commands on examples. The scripts in test/
+check the built program against exact fractions, against `inspect` and against a slow plan, and one
+carries out a large survey's repairs and surveys again. These two commands run all the proofs and tests.
+
+    stet prove --thorough
+    stet test --thorough --scripts
